@@ -1,0 +1,93 @@
+// The ground along the barrier's line. It's measured at pegs, and taken to slope evenly from each
+// peg to the next.
+import json { Json }
+
+// The pegs are lettered from A to Z.
+pub const most_pegs = 26
+pub const fewest_pegs = 2
+
+// Centimeters above the one mark that everything is measured from.
+pub type Level = Int where -500 <= it <= 500, "Enter whole centimetres, from -500 to 500."
+
+pub type Meters = Decimal(1) where 0.1 <= it <= 500, "Enter from 0.1 to 500 metres."
+
+// The last peg's `to_next` only counts in a ring, where it leads back to the first.
+pub data Peg { ground: Level, to_next: Meters }
+pub Peg is Json
+
+// The line stops in the open, unless it meets a wall or a bank. `wall_top` is remembered either
+// way.
+pub data End { meets_wall: Bool = false, wall_top: Level = 150 }
+pub End is Json
+
+// A ring has no ends, so `start` and `finish` don't count in one.
+pub data Survey {
+  pegs: List<Peg>,
+  is_ring: Bool = false,
+  start: End = End {},
+  finish: End = End {},
+} where fewest_pegs <= pegs.size <= most_pegs
+
+pub Survey is Json
+
+pub type Length = Int where 1 <= it <= 50_000
+
+// The ground between two neighboring pegs. Its length is in centimeters.
+pub data Stretch { from: Level, to: Level, length: Length }
+
+pub fn Stretch.low(self) -> Level { min(@from, @to) }
+
+pub fn Stretch.high(self) -> Level { max(@from, @to) }
+
+// How much of the stretch lies below a level, measured from its low end and rounded up.
+pub fn Stretch.length_below(self, level: Int) -> Int {
+  claim 0 <= result <= @length
+  claim every along in 0..@length { @is_below(along, level) == (along < result) }
+
+  if level <= @low() { return 0 }
+  if level >= @high() { return @length }
+  ((level - @low()) * @length).ceil_div(@high() - @low())
+}
+
+// Whether the ground is below a level, at `along` centimeters from the stretch's low end. Both
+// sides are multiplied by the length, so that nothing is rounded.
+pub spec fn Stretch.is_below(self, along: Int, level: Int) -> Bool {
+  min(@from, @to) * (@length - along) + max(@from, @to) * along < level * @length
+}
+
+pub fn Survey.stretches(self) -> List<Stretch> {
+  // A stretch joins each peg to the next, and in a ring one more joins the last to the first.
+  claim result.size == if @is_ring { @pegs.size } else { @pegs.size - 1 }
+  claim every i, stretch in result {
+    stretch.from == @pegs[i].ground
+      and stretch.to == @pegs[if i + 1 == @pegs.size { 0 } else { i + 1 }].ground
+      and stretch.length == @pegs[i].to_next.units * 10
+  }
+
+  count = if @is_ring { @pegs.size } else { @pegs.size - 1 }
+  List.filled_by(count, i => Stretch {
+    from: @pegs[i].ground,
+    to: @pegs[@peg_after(i)].ground,
+    length: @pegs[i].to_next.units * 10,
+  })
+}
+
+pub fn Survey.peg_after(self, peg: Size) -> Size {
+  if peg + 1 == @pegs.size { 0 } else { peg + 1 }
+}
+
+// The first of the pegs that stand on the lowest ground.
+pub fn Survey.lowest_peg(self) -> Size {
+  claim result < @pegs.size and every peg in @pegs { @pegs[result].ground <= peg.ground }
+
+  var lowest: Size = 0
+  for i, peg in @pegs {
+    if peg.ground < @pegs[lowest].ground { lowest = i }
+  }
+
+  lowest
+}
+
+pub fn Survey.lowest_ground(self) -> Level { @pegs[@lowest_peg()].ground }
+
+pub fn letter(peg: Size) -> Text { "{Char(u8('A') + u8(peg))}" }
