@@ -1,0 +1,76 @@
+// The barrier's shape. Its courses are level, and are counted from 0 at the lowest ground. Each one
+// runs wherever the ground is below its top, and is wider the more courses there are above it. So
+// the base widens wherever the ground dips.
+import ./bag { Bag }
+import ./survey { Level, Stretch, Survey }
+
+// That's enough of the thinnest bags to get from the lowest ground to above the highest water.
+pub const most_courses = 220
+
+pub type Courses = Int where 0 <= it <= most_courses
+
+// The base is this many times as wide as the barrier is high.
+pub type Spread = Int where 2 <= it <= 3
+
+pub data Barrier {
+  stretches: List<Stretch>,
+  floor: Level,
+  bag: Bag,
+  spread: Spread,
+  courses: Courses,
+} where stretches.size <= survey.most_pegs
+
+pub fn Barrier.over(ground: Survey, bag: Bag, spread: Spread, courses: Courses) -> Barrier {
+  // Nothing is left open under the first course.
+  claim every peg in ground.pegs { result.floor <= peg.ground }
+
+  Barrier { stretches: ground.stretches(), floor: ground.lowest_ground(), bag, spread, courses }
+}
+
+// The level that this many courses come up to.
+pub fn Barrier.level_of(self, courses: Courses) -> Int { @floor + courses * @bag.thickness }
+
+pub fn Barrier.crest(self) -> Int { @level_of(@courses) }
+
+// The fewest courses that come up to a level.
+pub fn Barrier.courses_to(self, level: Int) -> Courses {
+  require -500 <= level <= 600
+  claim @level_of(result) >= level
+  claim result == 0 or @level_of(result) - @bag.thickness < level
+
+  max(level - @floor, 0).ceil_div(@bag.thickness)
+}
+
+// How many bags lie side by side across a course.
+pub fn Barrier.bags_across(self, course: Courses) -> Int {
+  // A course is at least `spread` times as wide as the height that it carries, counting its own.
+  claim result * @bag.width >= @spread * (@crest() - @level_of(course))
+  claim 0 <= result <= 1320
+
+  (@spread * max(@courses - course, 0) * @bag.thickness).ceil_div(@bag.width)
+}
+
+// How many bags lie end to end along one stretch of a course, starting from its low end.
+pub fn Barrier.bags_along(self, stretch: Stretch, course: Courses) -> Int {
+  // There's no gap: the bags cover every point where the ground is below the course's top.
+  claim every along in 0..stretch.length {
+    if stretch.is_below(along, @level_of(course) + @bag.thickness) { along < result * @bag.length }
+  }
+
+  claim 0 <= result <= 3334
+
+  stretch.length_below(@level_of(course) + @bag.thickness).ceil_div(@bag.length)
+}
+
+pub fn Barrier.bags_in(self, stretch: Stretch, course: Courses) -> Int {
+  claim 0 <= result <= 5_000_000
+
+  @bags_along(stretch, course) * @bags_across(course)
+}
+
+// Every course has at least one bag across, and none overhangs the one below it.
+pub proof fn no_course_overhangs(barrier: Barrier, lower: Courses, upper: Courses) {
+  require lower < upper < barrier.courses
+
+  claim barrier.bags_across(lower) >= barrier.bags_across(upper) >= 1
+}
