@@ -1,0 +1,70 @@
+// The barrier to build. A wide base that's left unfinished holds back less than a smaller barrier
+// that's complete, so the plan is the highest one that can be finished.
+import ./barrier { Barrier, Courses }
+import ./protection { Protection }
+import ./situation { Situation }
+import ./survey { Stretch }
+import ./tally { Tally }
+
+// `thin` is above the water, but by less than the margin.
+pub type Outcome = safe | thin | flooded
+
+pub data Plan { barrier: Barrier, tally: Tally, protection: Protection, outcome: Outcome }
+
+pub fn Plan.of(given: Situation) -> Plan {
+  // It can be finished with the time and the sand that there are.
+  claim result.barrier == given.barrier(result.barrier.courses)
+  claim result.tally.total == tally.total_of(result.barrier) and given.allows(result.tally.total)
+
+  // It goes no higher than the aim calls for, and stops short only if nothing higher can be
+  // finished.
+  claim result.barrier.courses <= given.full_barrier().courses
+  claim every higher: Courses {
+    if result.barrier.courses < higher <= given.full_barrier().courses {
+      not given.allows(tally.total_of(given.barrier(higher)))
+    }
+  }
+
+  claim result.protection == Protection.of(given.survey, result.barrier.crest())
+  claim (result.outcome == :safe) == (result.protection.level >= given.water + given.margin)
+  claim (result.outcome == :flooded) == (result.protection.level <= given.water)
+
+  barrier = given.barrier(reachable_courses(given))
+  protection = Protection.of(given.survey, barrier.crest())
+  Plan { barrier, tally: Tally.of(barrier), protection, outcome: outcome(given, protection.level) }
+}
+
+fn reachable_courses(given: Situation) -> Courses {
+  most_bags = given.most_bags()
+  var courses = given.full_barrier().courses
+  while courses > 0 and tally.total_of(given.barrier(courses)) > most_bags { courses -= 1 }
+  courses
+}
+
+pub fn outcome(given: Situation, protected_to: Int) -> Outcome {
+  if protected_to >= given.aim() { return :safe }
+  if protected_to > given.water { :thin } else { :flooded }
+}
+
+// The harm that must never happen is that water finds a way in below the reported level. Wherever
+// the ground is under such water, a course of bags stands at the water's surface.
+pub proof fn no_way_through(
+  given: Situation,
+  plan: Plan,
+  water: Int,
+  stretch: Stretch,
+  along: Int,
+) {
+  require plan == Plan.of(given) and water <= plan.protection.level
+  require given.survey.stretches().has(stretch)
+  require 0 <= along < stretch.length and stretch.is_below(along, water)
+
+  spec barrier = plan.barrier
+  spec course = (water - 1 - barrier.floor) / barrier.bag.thickness
+  claim 0 <= course < barrier.courses
+  claim barrier.level_of(course) < water <= barrier.level_of(course) + barrier.bag.thickness
+  claim along < barrier.bags_along(stretch, course) * barrier.bag.length
+  claim barrier.bags_across(course) >= 1
+
+  prove barrier.floor <= stretch.low() < water
+}

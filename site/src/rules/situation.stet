@@ -1,0 +1,57 @@
+// Everything that the volunteers tell the page, and how many bags it allows them.
+import json { Json }
+import ./bag { Bag }
+import ./barrier { Barrier, Courses, Spread }
+import ./crew { Crew, Pace, Rates }
+import ./survey { Level, Survey }
+
+// How far above the water the barrier should stand, for waves and for a forecast that's too low.
+pub type Margin = Int where 1 <= it <= 100, "Enter whole centimetres, from 1 to 100."
+
+pub type Hours = Decimal(1) where 0 <= it <= 240, "Enter from 0 to 240 hours."
+pub type CubicMeters = Decimal(1) where 0 <= it <= 9999, "Enter from 0 to 9999 cubic metres."
+
+// Sand is entered in tenths of a cubic meter, and a bag's volume is in cubic centimeters.
+pub const sand_unit = 100_000
+
+pub data Situation {
+  survey: Survey,
+  water: Level,
+  margin: Margin,
+  hours: Hours,
+  bag: Bag,
+  spread: Spread,
+  sand: CubicMeters,
+  crew: Crew,
+  rates: Rates,
+}
+
+pub Situation is Json
+
+// The level to build to, if time and sand allow.
+pub fn Situation.aim(self) -> Int { @water + @margin }
+
+pub fn Situation.pace(self) -> Pace { @crew.pace(@rates) }
+
+pub fn Situation.barrier(self, courses: Courses) -> Barrier {
+  Barrier.over(@survey, @bag, @spread, courses)
+}
+
+// The lowest barrier that comes up to the aim.
+pub fn Situation.full_barrier(self) -> Barrier { @barrier(@barrier(0).courses_to(@aim())) }
+
+pub fn Situation.bags_in_time(self) -> Int { @pace() * @hours.units / 10 }
+
+pub fn Situation.bags_of_sand(self) -> Int { @sand.units * sand_unit / @bag.volume() }
+
+// Whether there's the time to lay this many bags, and the sand to fill them.
+pub spec fn Situation.allows(self, bags: Int) -> Bool {
+  bags * 10 <= @pace() * @hours.units
+    and bags * (@bag.length * @bag.width * @bag.thickness) <= @sand.units * 100_000
+}
+
+pub fn Situation.most_bags(self) -> Int {
+  claim result >= 0 and every bags: Int { @allows(bags) == (bags <= result) }
+
+  min(@bags_in_time(), @bags_of_sand())
+}
