@@ -1,8 +1,8 @@
 // A sandbag's size in centimeters, once it has been filled, laid flat and trodden down.
 import json { Json }
 
-pub type Side = Int where 15 <= it <= 100, "Enter whole centimetres, from 15 to 100."
-pub type Thickness = Int where 5 <= it <= 30, "Enter whole centimetres, from 5 to 30."
+pub type Side = Int where 15 <= it <= 100
+pub type Thickness = Int where 5 <= it <= 30
 
 // A bag lies with its length along the barrier.
 pub data Bag { length: Side, width: Side, thickness: Thickness }

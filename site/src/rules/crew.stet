@@ -8,7 +8,7 @@ pub type Job = filling | carrying | laying
 pub type Headcount = Int where 0 <= it <= most_helpers
 
 // How many bags one person gets through in an hour, counting their rests.
-pub type Rate = Int where 1 <= it <= 300, "Enter from 1 to 300 bags an hour."
+pub type Rate = Int where 1 <= it <= 300
 
 // Bags an hour.
 pub type Pace = Int where 0 <= it <= most_helpers * 300

@@ -6,10 +6,10 @@ import ./crew { Crew, Pace, Rates }
 import ./survey { Level, Survey }
 
 // How far above the water the barrier should stand, for waves and for a forecast that's too low.
-pub type Margin = Int where 1 <= it <= 100, "Enter whole centimetres, from 1 to 100."
+pub type Margin = Int where 1 <= it <= 100
 
-pub type Hours = Decimal(1) where 0 <= it <= 240, "Enter from 0 to 240 hours."
-pub type CubicMeters = Decimal(1) where 0 <= it <= 9999, "Enter from 0 to 9999 cubic metres."
+pub type Hours = Decimal(1) where 0 <= it <= 240
+pub type CubicMeters = Decimal(1) where 0 <= it <= 9999
 
 // Sand is entered in tenths of a cubic meter, and a bag's volume is in cubic centimeters.
 pub const sand_unit = 100_000

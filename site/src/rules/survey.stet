@@ -7,9 +7,9 @@ pub const most_pegs = 26
 pub const fewest_pegs = 2
 
 // Centimeters above the one mark that everything is measured from.
-pub type Level = Int where -500 <= it <= 500, "Enter whole centimetres, from -500 to 500."
+pub type Level = Int where -500 <= it <= 500
 
-pub type Meters = Decimal(1) where 0.1 <= it <= 500, "Enter from 0.1 to 500 metres."
+pub type Meters = Decimal(1) where 0.1 <= it <= 500
 
 // The last peg's `to_next` only counts in a ring, where it leads back to the first.
 pub data Peg { ground: Level, to_next: Meters }

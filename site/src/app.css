@@ -1,0 +1,32 @@
+.page { max-width: 90rem; margin-inline: auto; padding: 1.25rem clamp(0.6rem, 2vw, 1.75rem) 3rem }
+
+.masthead {
+  display: flex;
+  flex-wrap: wrap;
+  gap: 0.75rem 1.5rem;
+  align-items: center;
+  justify-content: space-between;
+  margin-block-end: 1.1rem;
+}
+
+h1 { margin: 0; font-size: clamp(1.5rem, 3vw, 2rem) }
+hgroup p { margin: 0; color: var(--muted-foreground) }
+
+main, .answer, .entries, .details {
+  display: grid;
+  gap: 1rem;
+  align-content: start;
+  grid-template-columns: minmax(0, 1fr);
+}
+
+@media screen and (min-width: 66rem) {
+  main {
+    grid-template-columns: 24rem minmax(0, 1fr);
+    grid-template-rows: auto 1fr;
+    grid-template-areas: "entries answer" "entries details";
+  }
+
+  .answer { grid-area: answer }
+  .entries { grid-area: entries }
+  .details { grid-area: details }
+}

@@ -1,0 +1,45 @@
+// The answer that the page exists to give: how high the protection will be when time runs out.
+import ../rules/plan { Outcome, Plan }
+import ../rules/situation { Situation }
+import ../rules/survey
+import ../state
+import ../words { Say, say }
+
+pub view Verdict() {
+  live plan = state.current_plan
+
+  <section class="verdict" data-outcome={@plan.outcome.name}>
+    <p class="figure">
+      <span>{say(:protected_to)}</span>
+      <strong>{say(:in_cm(@plan.protection.level))}</strong>
+    </p>
+    <div role="status">
+      <h2>{say(headline(@plan.outcome))}</h2>
+      <p>"{say(against_water(state.given, @plan))} {say(lowest_point(state.given, @plan))}"</p>
+    </div>
+  </section>
+}
+
+pub fn headline(outcome: Outcome) -> Say {
+  match outcome {
+    :safe => :safe
+    :thin => :thin
+    :flooded => :flooded
+  }
+}
+
+pub fn against_water(given: Situation, plan: Plan) -> Say {
+  above = plan.protection.level - given.water
+  if above == 0 { return :level_with_water }
+  if above > 0 { :above_water(above, given.water) } else { :below_water(-above, given.water) }
+}
+
+pub fn lowest_point(given: Situation, plan: Plan) -> Say {
+  match plan.protection.at {
+    :crest if plan.barrier.courses == 0 =>
+      :lowest_is_ground(survey.letter(given.survey.lowest_peg()))
+    :crest => :lowest_is_crest
+    :open_end(peg) => :lowest_is_open_end(survey.letter(peg), plan.barrier.crest())
+    :wall(peg) => :lowest_is_wall(survey.letter(peg), plan.barrier.crest())
+  }
+}

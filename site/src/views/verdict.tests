@@ -1,0 +1,55 @@
+import test_tabs { css, role }
+import ../helpers { dip, enter, open_with, protected_to, verdict }
+import ../rules/survey { line_over }
+
+with test_tabs
+
+test "the verdict follows the hours that are left" {
+  tab = open_with(dip())
+  expect protected_to(tab) == "40 cm"
+  expect verdict(tab) == [
+    "The water stays out",
+    "That is 15 cm above the water, which is expected at 25 cm. The lowest point is the top of the barrier.",
+  ]
+
+  enter(tab, "Time left", "3.2")
+  expect protected_to(tab) == "30 cm" and verdict(tab)[0] == "Above the water, but only just"
+
+  enter(tab, "Time left", "3.1")
+  expect protected_to(tab) == "20 cm"
+  expect verdict(tab) == [
+    "The water gets in",
+    "That is 5 cm below the water, which is expected at 25 cm. The lowest point is the top of the barrier.",
+  ]
+
+  enter(tab, "Time left", "0")
+  expect protected_to(tab) == "0 cm" and verdict(tab)[1].ends_with("the bare ground at peg B.")
+}
+
+test "an open end is reported, and not the top of the bags" {
+  tab = open_with(Situation { ..dip(), survey: line_over([60, 0, 25]) })
+  expect protected_to(tab) == "25 cm"
+  expect verdict(tab) == [
+    "The water gets in",
+    "That is level with the water, so the first ripple comes over. The lowest point is the open end at peg C, although the bags reach 40 cm.",
+  ]
+}
+
+test "the aim is the water plus the margin, and both last through a reload" {
+  tab = open_with(dip())
+  enter(tab, "Expected level", "12")
+  enter(tab, "Safety margin", "5")
+  tab.reload()
+  expect tab.is_visible("The barrier aims for 17 cm, which is the water plus the margin.")
+  expect protected_to(tab) == "20 cm"
+}
+
+test "a number that's refused changes nothing, and the field says so until it's mended" {
+  tab = open_with(dip())
+  enter(tab, "Expected level", each("900", "0.6", "", "high"))
+  expect tab.texts(role(:alert)) == ["Enter a whole number from -500 to 500. Still using 25."]
+  expect protected_to(tab) == "40 cm"
+
+  enter(tab, "Expected level", "25")
+  expect tab.count(css(".refusal")) == 0
+}

@@ -1,0 +1,36 @@
+// Everything that the page says, kept in one table so that it can be translated.
+import messages
+
+pub table Say                               | text: Literal? {
+  title                                     | `Sandbags Before the Water`
+  tagline                                   | `How high can you get the barrier in the hours left?`
+  cm                                        | `cm`
+  in_cm(level: Int)                         | `{level} cm`
+
+  // The verdict.
+  protected_to                              | `Protected to`
+  safe                                      | `The water stays out`
+  thin                                      | `Above the water, but only just`
+  flooded                                   | `The water gets in`
+  above_water(by: Int, water: Int)          | `That is {by} cm above the water, which is expected at {water} cm.`
+  below_water(by: Int, water: Int)          | `That is {by} cm below the water, which is expected at {water} cm.`
+  level_with_water                          | `That is level with the water, so the first ripple comes over.`
+  lowest_is_crest                           | `The lowest point is the top of the barrier.`
+  lowest_is_ground(peg: Text)               | `The lowest point is the bare ground at peg {peg}.`
+  lowest_is_open_end(peg: Text, crest: Int) | `The lowest point is the open end at peg {peg}, although the bags reach {crest} cm.`
+  lowest_is_wall(peg: Text, crest: Int)     | `The lowest point is the wall at peg {peg}, although the bags reach {crest} cm.`
+
+  // The water.
+  water_heading                             | `The water`
+  water_level                               | `Expected level`
+  margin                                    | `Safety margin`
+  hours_left                                | `Time left`
+  hours_unit                                | `hours`
+  aim_is(level: Int)                        | `The barrier aims for {level} cm, which is the water plus the margin.`
+
+  // A number that's refused.
+  enter_whole(low: Text, high: Text, kept: Text) | `Enter a whole number from {low} to {high}. Still using {kept}.`
+  enter_tenths(low: Text, high: Text, kept: Text) | `Enter {low} to {high}, with one decimal at most. Still using {kept}.`
+}
+
+pub Say is translated
