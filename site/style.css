@@ -11,9 +11,20 @@
   --safe: light-dark(#1d6b3f, #6fd39a);
   --thin: light-dark(#8a5300, #f2bb5c);
   --flooded: light-dark(#b02a1c, #ff9383);
+
+  --sky: light-dark(#eef4f3, #1a2428);
+  --water: light-dark(#2a93cc, #2f86b8);
+  --water-deep: light-dark(#12608a, #8fd0f5);
+  --earth: light-dark(#a07d55, #5d4730);
+  --earth-deep: light-dark(#6b4d33, #382a1c);
+  --earth-edge: light-dark(#4d3621, #8d6f4d);
+  --brick: light-dark(#bd7657, #8f573f);
+  --bag-light: light-dark(#f6e3ad, #dcc78f);
+  --bag-dark: light-dark(#d29c45, #b07f33);
+  --bag-edge: light-dark(#86642c, #8a6c3a);
 }
 
-body { background: var(--paper) }
+html, body { background: var(--paper) }
 
 h2 { margin: 0; font-size: 1.25rem }
 
@@ -52,6 +63,27 @@ h2 { margin: 0; font-size: 1.25rem }
 }
 
 .fields label { font-size: 0.85rem }
+
+/* The drawings share these. */
+svg .bags {
+  fill: color-mix(in srgb, var(--bag-dark) var(--depth), var(--bag-light));
+  stroke: var(--bag-edge);
+}
+
+svg .water { fill: var(--water); opacity: 0.5 }
+svg .waterline { stroke: var(--water); stroke-width: 2 }
+svg .earth { fill: url(#soil) }
+svg .topsoil { stop-color: var(--earth) }
+svg .subsoil { stop-color: var(--earth-deep) }
+svg .surface { fill: none; stroke: var(--earth-edge); stroke-width: 2.5; stroke-linejoin: round }
+
+svg .label {
+  fill: var(--foreground);
+  stroke: var(--sky);
+  stroke-width: 4;
+  stroke-linejoin: round;
+  paint-order: stroke;
+}
 
 @media (max-width: 40rem) {
   .panel { padding: 0.9rem }

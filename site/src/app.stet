@@ -1,3 +1,4 @@
+import ./views/side_view { SideView }
 import ./views/verdict { Verdict }
 import ./views/water_form { WaterForm }
 import ./words { say }
@@ -11,7 +12,7 @@ view Page() {
       </hgroup>
     </header>
     <main>
-      <div class="answer"><Verdict/></div>
+      <div class="answer"><Verdict/><SideView/></div>
       <div class="entries"><WaterForm/></div>
     </main>
   </div>

@@ -12,8 +12,8 @@ pub fn hollow() -> Situation {
         peg(66, 5), peg(100, 5),
       ],
     },
-    water: 60,
-    margin: 20,
+    water: 65,
+    margin: 15,
     hours: 9,
     bag: Bag { length: 35, width: 25, thickness: 10 },
     spread: 2,

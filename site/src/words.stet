@@ -31,6 +31,15 @@ pub table Say                               | text: Literal? {
   // A number that's refused.
   enter_whole(low: Text, high: Text, kept: Text) | `Enter a whole number from {low} to {high}. Still using {kept}.`
   enter_tenths(low: Text, high: Text, kept: Text) | `Enter {low} to {high}, with one decimal at most. Still using {kept}.`
+
+  // The side view.
+  side_heading                              | `The barrier, seen from the clinic`
+  side_description                          | `The courses of bags over the ground, with the water level and the lowest point`
+  side_hint                                 | `Darker courses are wider. Heights are stretched, so one drawn bag may stand for several.`
+  key_laid                                  | `Laid in time`
+  key_missing                               | `Out of reach`
+  aim_label(level: Int)                     | `Aim {level} cm`
+  lowest_label(level: Int)                  | `Lowest point {level} cm`
 }
 
 pub Say is translated

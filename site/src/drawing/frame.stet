@@ -1,0 +1,52 @@
+// Turns places along the line and levels into pixels, for the side view.
+import ../rules/runs
+import ../rules/situation { Situation }
+
+// The room that's left round the line, for the scale, the ends and the pegs' labels.
+pub const left_edge = 34.0
+pub const end_room = 26.0
+const sky_room = 40.0
+const earth_room = 52.0
+
+// The levels from `low` to `high` fill the height.
+pub data Frame { width: F64, height: F64, length: Int, low: Int, high: Int }
+
+pub fn Frame.around(given: Situation, width: F64) -> Frame {
+  highest_ground = given.survey.pegs.map(peg => Int(peg.ground)).max() else 0
+  low = min(given.survey.lowest_ground(), given.water)
+  high = max(max(highest_ground, given.full_barrier().crest()), given.aim())
+  height = (width * 0.36).clamp(250.0, 350.0)
+  Frame {
+    width,
+    height,
+    length: runs.line_length(given.survey.stretches()),
+    low,
+    high: max(high, low + 50),
+  }
+}
+
+pub fn Frame.x(self, place: Int) -> F64 {
+  left_edge + end_room + F64(place) / F64(@length) * (@width - left_edge - 2.0 * end_room)
+}
+
+pub fn Frame.y(self, level: Int) -> F64 { sky_room + F64(@high - level) * @pixels_per_cm() }
+
+pub fn Frame.pixels_per_cm(self) -> F64 { (@height - sky_room - earth_room) / F64(@high - @low) }
+
+// These two place the labels and handles that lie over the picture.
+pub fn Frame.percent_across(self, place: Int) -> F64 { 100.0 * @x(place) / @width }
+
+pub fn Frame.percent_down(self, level: Int) -> F64 { 100.0 * @y(level) / @height }
+
+// Round levels to mark on the scale.
+pub fn Frame.ticks(self) -> List<Int> {
+  step = [10, 20, 50, 100].first_where(size => size * 7 >= @high - @low) else 200
+  var levels = List<Int>()
+  for tick in @low.ceil_div(step)..=@high.floor_div(step) { levels.push(tick * step) }
+  levels
+}
+
+test "the scale has round levels, on both sides of zero" {
+  frame = Frame { width: 900.0, height: 300.0, length: 1000, low: -35, high: 70 }
+  expect frame.ticks() == [-20, 0, 20, 40, 60]
+}

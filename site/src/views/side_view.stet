@@ -1,0 +1,148 @@
+// The whole barrier, as it would be seen from the clinic, with the water behind it.
+import ../drawing/frame { Frame, end_room, left_edge }
+import ../drawing/shapes
+import ../rules/barrier { Barrier, Courses }
+import ../rules/plan as plans { Plan }
+import ../rules/runs
+import ../rules/situation { Situation }
+import ../rules/survey { End }
+import ../state
+import ../words { say }
+
+pub view SideView() {
+  var width = picture_width()
+  live frame = Frame.around(state.given, @width)
+
+  task follow_window {
+    loop {
+      await Window.wait_for(["resize"])
+      @width = picture_width()
+    }
+  }
+
+  <section class="panel">
+    <header><h2>{say(:side_heading)}</h2><Legend/></header>
+    <div id="side-view" dir="ltr">
+      <svg
+        viewBox="0 0 {@frame.width} {@frame.height}"
+        role="img"
+        aria-label={say(:side_description)}
+      >
+        <rect class="sky" width={@frame.width} height={@frame.height}/>
+        <Water frame={@frame} level={state.given.water}/>
+        <Scale frame={@frame}/>
+        <Bags
+          frame={@frame}
+          barrier={state.current_plan.barrier}
+          full={state.given.full_barrier()}
+        />
+        <Level frame={@frame} level={state.given.water} class="waterline"/>
+        <Level frame={@frame} level={state.given.aim()} class="aim"/>
+        <Ground frame={@frame} given={state.given}/>
+      </svg>
+      <span class="tag aim-tag" style.top="{@frame.percent_down(state.given.aim())}%">
+        {say(:aim_label(state.given.aim()))}
+      </span>
+      <LowestPoint frame={@frame} given={state.given} plan={state.current_plan}/>
+    </div>
+    <p class="hint">{say(:side_hint)}</p>
+  </section>
+}
+
+// About how many pixels wide app.css makes the picture. It's scaled to fit, so this only has to be
+// near enough to keep its writing at a good size.
+fn picture_width() -> F64 {
+  window = Window.size().0
+  F64(if window >= 1056 { min(window, 1440) - 500 } else { max(window - 50, 240) })
+}
+
+view Legend() {
+  <ul class="legend">
+    <li><i class="key laid"></i>{say(:key_laid)}</li>
+    if state.current_plan.barrier.courses < state.given.full_barrier().courses {
+      <li><i class="key missing"></i>{say(:key_missing)}</li>
+    }
+  </ul>
+}
+
+view Scale(frame: Frame) {
+  <text class="tick" x={left_edge - 6.0} y="14">{say(:cm)}</text>
+  for level in frame.ticks() {
+    <Level frame={frame} level={level} class="rule"/>
+    <text class="tick" x={left_edge - 6.0} y={frame.y(level) + 4.0}>"{level}"</text>
+  }
+}
+
+// The courses that can be laid, and above them the outlines of those that the aim calls for.
+view Bags(frame: Frame, barrier: Barrier, full: Barrier) {
+  for course in 0..full.courses {
+    for i, run in runs.of_course(full, course) key i {
+      outline = shapes.run_of_bags(frame, full, course, run)
+      if course < barrier.courses {
+        <path class="shadow" d={shapes.band(frame, barrier, course, run)}/>
+        <path class="bags" style.--depth="{depth(barrier, course)}%" d={outline}/>
+      } else {
+        <path class="missing" d={outline}/>
+      }
+    }
+  }
+}
+
+// Wider courses are drawn darker.
+pub fn depth(barrier: Barrier, course: Courses) -> Int {
+  100 * barrier.bags_across(course) / max(barrier.bags_across(0), 4)
+}
+
+// The water also runs up the scale, like a gauge, since a good barrier hides the rest of it.
+view Water(frame: Frame, level: Int) {
+  top = frame.y(level)
+
+  <rect class="water" x="0" y={top} width={frame.width} height={frame.height - top}/>
+}
+
+view Level(frame: Frame, level: Int, ...line) {
+  <line x1={left_edge} x2={frame.width} y1={frame.y(level)} y2={frame.y(level)} .../>
+}
+
+view Ground(frame: Frame, given: Situation) {
+  stretches = given.survey.stretches()
+
+  if not given.survey.is_ring {
+    <Wall frame={frame} end={given.survey.start} left={left_edge}/>
+    <Wall frame={frame} end={given.survey.finish} left={frame.width - end_room}/>
+  }
+  <linearGradient id="soil" x2="0" y2="1">
+    <stop class="topsoil" offset="0"/><stop class="subsoil" offset="1"/>
+  </linearGradient>
+  <path class="earth" d={shapes.earth(frame, stretches)}/>
+  <path class="surface" d={shapes.surface(frame, stretches)}/>
+}
+
+view Wall(frame: Frame, end: End, left: F64) {
+  if not end.meets_wall { return }
+
+  top = frame.y(end.wall_top).clamp(0.0, frame.height)
+
+  <rect class="wall" x={left} y={top} width={end_room} height={frame.height - top}/>
+}
+
+view LowestPoint(frame: Frame, given: Situation, plan: Plan) {
+  peg = match plan.protection.at {
+    :crest => given.survey.lowest_peg()
+    :open_end(end) | :wall(end) => end
+  }
+
+  across = frame.percent_across(runs.peg_places(plan.barrier.stretches)[peg])
+
+  <div
+    class="lowest"
+    data-outcome={plan.outcome.name}
+    style.left="{across}%"
+    style.top="{frame.percent_down(plan.protection.level)}%"
+  >
+    // The label slides so that it stays inside the picture.
+    <span class="tag" style.translate="{-across}% 0">
+      {say(:lowest_label(plan.protection.level))}
+    </span>
+  </div>
+}

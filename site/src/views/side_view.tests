@@ -1,0 +1,52 @@
+import test_tabs { BrowserTab, css }
+import ../helpers { dip, enter, open_with }
+import ../rules/survey { line_over }
+
+with test_tabs
+
+// Reads the drawing of `dip` against its own ground, which runs from 60 cm down to 0, and against
+// the 30 meters between its ends.
+fn level_at(tab: BrowserTab, y: F64) -> Int {
+  ground = tab.bounding_box(css("#side-view .surface"))
+  (60.0 * (ground.y + ground.height - y) / ground.height).round().to_int() else -999
+}
+
+fn meters_at(tab: BrowserTab, x: F64) -> Text {
+  ground = tab.bounding_box(css("#side-view .surface"))
+  flat_end = (ground.x - tab.bounding_box(css("#side-view svg")).x) * end_room / left_edge
+  (30.0 * (x - ground.x - flat_end) / (ground.width - 2.0 * flat_end)).to_fixed(1)
+}
+
+fn drawn_runs(tab: BrowserTab, kind: Str) -> List<Text> {
+  tab.bounding_boxes(css("#side-view .{kind}")).map(box => {
+    "{meters_at(tab, box.x)} to {meters_at(tab, box.x + box.width)} m, up to {level_at(tab, box.y)}"
+  })
+}
+
+test "each course is drawn level, from ground to ground" {
+  tab = open_with(dip())
+  expect drawn_runs(tab, "bags") == [
+    "8.3 to 15.0 m, up to 10",
+    "6.7 to 20.0 m, up to 20",
+    "5.0 to 23.3 m, up to 30",
+    "3.3 to 26.7 m, up to 40",
+  ]
+  expect tab.count(css("#side-view .missing")) == 0 and not tab.is_visible("Out of reach")
+}
+
+test "courses that are out of reach are only outlined" {
+  tab = open_with(dip())
+  enter(tab, "Time left", "3.2")
+  expect drawn_runs(tab, "bags").size == 3 and tab.is_visible("Out of reach")
+  expect drawn_runs(tab, "missing") == ["3.3 to 26.7 m, up to 40"]
+  expect level_at(tab, tab.bounding_box(css("#side-view .water")).y) == 25
+  expect level_at(tab, tab.bounding_box(css("#side-view .aim")).y) == 40
+  expect level_at(tab, tab.bounding_box(css(".lowest")).y) == 30
+}
+
+test "the lowest point is marked at an open end" {
+  tab = open_with(Situation { ..dip(), survey: line_over([60, 0, 20, 10]) })
+  mark = tab.bounding_box(css(".lowest"))
+  expect meters_at(tab, mark.x) == "30.0" and level_at(tab, mark.y) == 10
+  expect tab.is_visible("Lowest point 10 cm")
+}
