@@ -64,6 +64,8 @@ h2 { margin: 0; font-size: 1.25rem }
 
 .fields label { font-size: 0.85rem }
 
+.segmented { justify-self: start }
+
 /* The drawings share these. */
 svg .bags {
   fill: color-mix(in srgb, var(--bag-dark) var(--depth), var(--bag-light));

@@ -1,3 +1,4 @@
+import ./views/ground_form { GroundForm }
 import ./views/side_view { SideView }
 import ./views/verdict { Verdict }
 import ./views/water_form { WaterForm }
@@ -13,7 +14,7 @@ view Page() {
     </header>
     <main>
       <div class="answer"><Verdict/><SideView/></div>
-      <div class="entries"><WaterForm/></div>
+      <div class="entries"><WaterForm/><GroundForm/></div>
     </main>
   </div>
 }

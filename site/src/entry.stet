@@ -6,6 +6,7 @@ pub table Quantity | low: Int | high: Int | has_tenths: Bool {
   level            | -500     | 500       | false
   margin           | 1        | 100       | false
   hours            | 0        | 2400      | true
+  meters           | 1        | 5000      | true
 }
 
 // Returns none unless the text is a number that this quantity can have.

@@ -40,6 +40,28 @@ pub table Say                               | text: Literal? {
   key_missing                               | `Out of reach`
   aim_label(level: Int)                     | `Aim {level} cm`
   lowest_label(level: Int)                  | `Lowest point {level} cm`
+
+  // The ground.
+  ground_heading                            | `The ground`
+  ground_hint                               | `Put a peg wherever the slope changes. Measure every height, the water’s too, from one mark, such as the lowest peg.`
+  shape                                     | `Shape`
+  shape_line                                | `Line`
+  shape_ring                                | `Ring`
+  ring_hint(last: Text)                     | `The ring closes from peg {last} back to A, so it has no ends.`
+  pegs                                      | `Pegs`
+  peg                                       | `Peg`
+  ground                                    | `Ground`
+  to_next                                   | `To the next`
+  peg_actions                               | `Add or remove`
+  m                                         | `m`
+  ground_at(peg: Text)                      | `Ground at peg {peg}`
+  distance(from: Text, to: Text)            | `Distance from {from} to {to}`
+  add_peg                                   | `Add a peg`
+  add_peg_after(peg: Text)                  | `Add a peg after {peg}`
+  remove_peg(peg: Text)                     | `Remove peg {peg}`
+  meets_wall(peg: Text)                     | `End {peg} is sealed against a wall or bank`
+  wall_top                                  | `Its top is at`
+  wall_top_at(peg: Text)                    | `Top of the wall at {peg}`
 }
 
 pub Say is translated

@@ -90,4 +90,55 @@ pub fn Survey.lowest_peg(self) -> Size {
 
 pub fn Survey.lowest_ground(self) -> Level { @pegs[@lowest_peg()].ground }
 
+// Whether a stretch begins at this peg.
+pub fn Survey.leads_on(self, peg: Size) -> Bool { @is_ring or peg + 1 < @pegs.size }
+
+// Adds a peg halfway along the stretch after this one, or beyond it if it ends the line. Returns
+// none if there's no room.
+pub fn Survey.with_peg_after(self, peg: Size) -> Survey? {
+  before = try @pegs.get(peg)
+  if @pegs.size == most_pegs { return none }
+
+  var pegs = copy @pegs
+  if @leads_on(peg) {
+    half = before.to_next.units / 2
+    ground = (before.ground + @pegs[@peg_after(peg)].ground).floor_div(2)
+    pegs[peg].to_next = try meters_from_tenths(half)
+    pegs.insert(peg + 1, Peg {
+      ground,
+      to_next: try meters_from_tenths(before.to_next.units - half),
+    })
+  } else {
+    pegs.push(before)
+  }
+
+  Survey { ..self, pegs, finish: @finish_after_moving(peg) }
+}
+
+// Joins the stretches on either side of a peg, so that the other pegs stay where they are. Returns
+// none if that would leave too few pegs, or too long a stretch.
+pub fn Survey.without_peg(self, peg: Size) -> Survey? {
+  removed = try @pegs.get(peg)
+  if @pegs.size == fewest_pegs { return none }
+
+  var pegs = copy @pegs
+  if @is_ring or 0 < peg < @pegs.size - 1 {
+    edit before = pegs[(peg - 1).floor_mod(@pegs.size)]
+    before.to_next = try meters_from_tenths(before.to_next.units + removed.to_next.units)
+  }
+
+  _ = pegs.remove(peg)
+  start = if peg == 0 { End {} } else { @start }
+  Survey { ..self, pegs, start, finish: @finish_after_moving(peg) }
+}
+
+// An end that has moved is taken to be open, since its wall didn't move with it.
+fn Survey.finish_after_moving(self, peg: Size) -> End {
+  if peg + 1 == @pegs.size { End {} } else { @finish }
+}
+
+fn meters_from_tenths(tenths: Int) -> Meters? {
+  if 1 <= tenths <= 5000 { Meters.units(tenths) } else { none }
+}
+
 pub fn letter(peg: Size) -> Text { "{Char(u8('A') + u8(peg))}" }

@@ -27,3 +27,41 @@ test "the lowest peg is the first of those that tie" {
 }
 
 test "pegs are lettered" { expect letter(0) == "A" and letter(most_pegs - 1) == "Z" }
+
+test "a new peg halves a stretch, or extends the line" {
+  line = line_over([50, 5])
+  expect line.with_peg_after(0)?.stretches()
+    == [Stretch { from: 50, to: 27, length: 500 }, Stretch { from: 27, to: 5, length: 500 }]
+  expect line.with_peg_after(1) == line_over([50, 5, 5])
+  expect line_over(List.filled(most_pegs, Level(0))).with_peg_after(0) is none
+}
+
+test "removing an end shortens the line, and two pegs always stay" {
+  expect line_over([50, 0, 20]).without_peg(0) == line_over([0, 20])
+  expect line_over([50, 0, 20]).without_peg(2) == line_over([50, 0])
+  expect line_over([50, 0]).without_peg(0) is none
+}
+
+test "a peg that comes or goes between two others leaves the length as it was" (
+  ground: Survey,
+  pick: u8,
+) {
+  peg = Size(pick % ground.pegs.size)
+  if not ground.leads_on(peg) { return }
+  if ground.with_peg_after(peg) is some(more) { expect length_of(more) == length_of(ground) }
+  if (ground.is_ring or peg > 0) and ground.without_peg(peg) is some(fewer) {
+    expect length_of(fewer) == length_of(ground)
+  }
+}
+
+fn length_of(ground: Survey) -> Int { ground.stretches().sum(stretch => Int(stretch.length)) }
+
+test "an end that moves away from its wall is open" {
+  wall = End { meets_wall: true }
+  walled = Survey { ..line_over([50, 0, 20]), start: wall, finish: wall }
+  changed = [
+    walled.without_peg(0), walled.without_peg(1), walled.without_peg(2), walled.with_peg_after(2),
+  ]
+  expect changed.filter_map(it => it).map(it => (it.start.meets_wall, it.finish.meets_wall))
+    == [(false, true), (true, true), (true, false), (true, false)]
+}

@@ -1,0 +1,27 @@
+.pegs { border: 0; background: none }
+.pegs :global(:is(th, td)) { height: auto; padding: 0.15rem 0.25rem; border: 0; background: none }
+.pegs :global(.input) { min-width: 5.5rem }
+
+.letter {
+  display: grid;
+  place-items: center;
+  width: 1.6rem;
+  height: 1.6rem;
+  border-radius: 50%;
+  background: var(--earth-deep);
+  color: white;
+  font-size: 0.8rem;
+}
+
+.peg-buttons { display: flex }
+
+.end-fields { display: grid; gap: 0.4rem }
+
+.wall-top {
+  display: grid;
+  grid-template-columns: auto 7rem;
+  gap: 0.25rem 0.75rem;
+  align-items: center;
+  justify-content: start;
+  padding-inline-start: 1.6rem;
+}
