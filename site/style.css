@@ -63,6 +63,7 @@ h2 { margin: 0; font-size: 1.25rem }
 }
 
 .fields label { font-size: 0.85rem }
+.fields .two-wide { grid-column: span 2 }
 
 .segmented { justify-self: start }
 

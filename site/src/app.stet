@@ -1,3 +1,4 @@
+import ./views/bags_form { BagsForm }
 import ./views/ground_form { GroundForm }
 import ./views/side_view { SideView }
 import ./views/verdict { Verdict }
@@ -14,7 +15,7 @@ view Page() {
     </header>
     <main>
       <div class="answer"><Verdict/><SideView/></div>
-      <div class="entries"><WaterForm/><GroundForm/></div>
+      <div class="entries"><WaterForm/><GroundForm/><BagsForm/></div>
     </main>
   </div>
 }

@@ -7,6 +7,9 @@ pub table Quantity | low: Int | high: Int | has_tenths: Bool {
   margin           | 1        | 100       | false
   hours            | 0        | 2400      | true
   meters           | 1        | 5000      | true
+  bag_side         | 15       | 100       | false
+  bag_thickness    | 5        | 30        | false
+  sand             | 0        | 99_990    | true
 }
 
 // Returns none unless the text is a number that this quantity can have.

@@ -62,6 +62,23 @@ pub table Say                               | text: Literal? {
   meets_wall(peg: Text)                     | `End {peg} is sealed against a wall or bank`
   wall_top                                  | `Its top is at`
   wall_top_at(peg: Text)                    | `Top of the wall at {peg}`
+
+  // The bags and the sand.
+  bags_heading                              | `The bags and the sand`
+  usual_sacks                               | `Usual sacks`
+  sandbag                                   | `Sandbag`
+  cement_sack                               | `Cement sack`
+  grain_sack                                | `Grain sack`
+  bag_length                                | `Length`
+  bag_width                                 | `Width`
+  bag_thickness                             | `Thickness`
+  bag_hint(kilograms: Int)                  | `Measure one that’s half filled, laid flat and trodden down. This one weighs about {kilograms} kg.`
+  sand                                      | `Sand`
+  cubic_meters                              | `m³`
+  base_width                                | `Width of the base`
+  spread_two                                | `2 × the height`
+  spread_three                              | `3 × the height (sturdier)`
+  sand_hint(bags: Int)                      | `That sand fills {bags, plural, one {# bag} other {# bags}}. A heap of 100 cubic feet is 2.8 m³.`
 }
 
 pub Say is translated
