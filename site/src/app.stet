@@ -1,3 +1,5 @@
+import widgets/toasts
+import ./views/crew_panel { CrewPanel }
 import ./views/bags_form { BagsForm }
 import ./views/ground_form { GroundForm }
 import ./views/side_view { SideView }
@@ -16,6 +18,8 @@ view Page() {
     <main>
       <div class="answer"><Verdict/><SideView/></div>
       <div class="entries"><WaterForm/><GroundForm/><BagsForm/></div>
+      <div class="details"><CrewPanel/></div>
     </main>
+    <toasts.ToastList/>
   </div>
 }

@@ -10,6 +10,8 @@ pub table Quantity | low: Int | high: Int | has_tenths: Bool {
   bag_side         | 15       | 100       | false
   bag_thickness    | 5        | 30        | false
   sand             | 0        | 99_990    | true
+  people           | 0        | 999       | false
+  rate             | 1        | 300       | false
 }
 
 // Returns none unless the text is a number that this quantity can have.

@@ -14,3 +14,5 @@ pub fn change(make_change: fn(edit Situation)) {
   make_change(edit changed)
   @saved.set(changed)
 }
+
+pub fn divide_best() { change(it => it = it.with_best_division()) }

@@ -79,6 +79,27 @@ pub table Say                               | text: Literal? {
   spread_two                                | `2 × the height`
   spread_three                              | `3 × the height (sturdier)`
   sand_hint(bags: Int)                      | `That sand fills {bags, plural, one {# bag} other {# bags}}. A heap of 100 cubic feet is 2.8 m³.`
+
+  // The helpers.
+  crew_heading(helpers: Int)                | `{helpers, plural, one {The # helper} other {The # helpers}}`
+  pace_is(pace: Int)                        | `Together they lay {pace, plural, one {# bag} other {# bags}} an hour`
+  filling                                   | `Filling`
+  carrying                                  | `Carrying`
+  laying                                    | `Laying`
+  sets_the_pace                             | `Sets the pace`
+  people_on(job: Text)                      | `{job}: people`
+  one_more(job: Text)                       | `{job}: one more`
+  one_fewer(job: Text)                      | `{job}: one fewer`
+  rate_of(job: Text)                        | `{job}: each manages`
+  each_manages                              | `Each manages`
+  bags_an_hour                              | `bags an hour`
+  output(bags: Int)                         | `Could do {bags, plural, one {# bag} other {# bags}} an hour`
+  best_is(filling: Int, carrying: Int, laying: Int, pace: Int) | `The best division is {filling} filling, {carrying} carrying and {laying} laying, for {pace, number} bags an hour.`
+  use_best                                  | `Use this division`
+  already_best                              | `No other division of these helpers is faster.`
+  too_few_helpers                           | `Each helper has one job, so it takes at least three to lay a bag.`
+  too_many_helpers(most: Int)               | `The page can plan for {most} helpers at most.`
+  rates_hint                                | `Faded figures would be waiting for the slowest job. The rates are guesses, so time your own helpers, rests included. A long carry is much slower.`
 }
 
 pub Say is translated

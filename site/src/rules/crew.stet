@@ -30,6 +30,14 @@ pub fn Rates.of(self, job: Job) -> Rate {
   }
 }
 
+pub fn Rates.set(edit self, job: Job, rate: Rate) {
+  match job {
+    :filling => @filling = rate
+    :carrying => @carrying = rate
+    :laying => @laying = rate
+  }
+}
+
 pub fn Crew.on(self, job: Job) -> Headcount {
   match job {
     :filling => @filling

@@ -2,7 +2,7 @@
 import json { Json }
 import ./bag { Bag }
 import ./barrier { Barrier, Courses, Spread }
-import ./crew { Crew, Pace, Rates }
+import ./crew as crews { Crew, Pace, Rates }
 import ./survey { Level, Survey }
 
 // How far above the water the barrier should stand, for waves and for a forecast that's too low.
@@ -32,6 +32,10 @@ pub Situation is Json
 pub fn Situation.aim(self) -> Int { @water + @margin }
 
 pub fn Situation.pace(self) -> Pace { @crew.pace(@rates) }
+
+pub fn Situation.with_best_division(self) -> Situation {
+  Situation { ..self, crew: crews.best_division(@crew.size(), @rates) }
+}
 
 pub fn Situation.barrier(self, courses: Courses) -> Barrier {
   Barrier.over(@survey, @bag, @spread, courses)
