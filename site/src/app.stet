@@ -1,4 +1,5 @@
 import widgets/toasts
+import ./views/bag_tables { ByCourse, ByStretch }
 import ./views/crew_panel { CrewPanel }
 import ./views/bags_form { BagsForm }
 import ./views/ground_form { GroundForm }
@@ -18,7 +19,7 @@ view Page() {
     <main>
       <div class="answer"><Verdict/><SideView/></div>
       <div class="entries"><WaterForm/><GroundForm/><BagsForm/></div>
-      <div class="details"><CrewPanel/></div>
+      <div class="details"><CrewPanel/><ByStretch/><ByCourse/></div>
     </main>
     <toasts.ToastList/>
   </div>

@@ -100,6 +100,37 @@ pub table Say                               | text: Literal? {
   too_few_helpers                           | `Each helper has one job, so it takes at least three to lay a bag.`
   too_many_helpers(most: Int)               | `The page can plan for {most} helpers at most.`
   rates_hint                                | `Faded figures would be waiting for the slowest job. The rates are guesses, so time your own helpers, rests included. A long carry is much slower.`
+
+  // The tables.
+  by_stretch                                | `Bags by stretch`
+  by_course                                 | `Bags by course`
+  stretch                                   | `Stretch`
+  stretch_length                            | `Length`
+  courses                                   | `Courses`
+  widest                                    | `Widest base`
+  bags                                      | `Bags`
+  course                                    | `Course`
+  course_top                                | `Top at`
+  bags_across                               | `Bags across`
+  course_place                              | `Where, from peg A`
+  done_after                                | `Done after`
+  bags_in_all                               | `Bags in all`
+  no_courses                                | `There are no courses to lay.`
+  in_meters(length: Text)                   | `{length} m`
+  from_to(from: Text, to: Text)             | `{from} to {to} m`
+  in_minutes(minutes: Int)                  | `{minutes} min`
+  in_hours(hours: Int)                      | `{hours} h`
+  in_hours_and_minutes(hours: Int, minutes: Int) | `{hours} h {minutes} min`
+  laying_hint                               | `Finish each course before the next. Lay the bags lengthwise, over the joints below, and tread them down. Cover the water’s side with plastic sheet.`
 }
 
 pub Say is translated
+
+pub fn duration(minutes: Int) -> Say {
+  if minutes < 60 { return :in_minutes(minutes) }
+  if minutes % 60 == 0 {
+    :in_hours(minutes / 60)
+  } else {
+    :in_hours_and_minutes(minutes / 60, minutes % 60)
+  }
+}

@@ -41,6 +41,13 @@ pub fn Barrier.courses_to(self, level: Int) -> Courses {
   max(level - @floor, 0).ceil_div(@bag.thickness)
 }
 
+// The course that rests on ground at this level. It's `courses` if the ground needs none.
+pub fn Barrier.bottom_course(self, ground: Int) -> Courses {
+  require ground >= @floor
+
+  min((ground - @floor) / @bag.thickness, @courses)
+}
+
 // How many bags lie side by side across a course.
 pub fn Barrier.bags_across(self, course: Courses) -> Int {
   // A course is at least `spread` times as wide as the height that it carries, counting its own.

@@ -1,0 +1,13 @@
+.counts { border: 0; background: none; font-variant-numeric: tabular-nums }
+.counts :global(:is(th, td)) { height: auto; padding: 0.35rem 0.5rem; background: none }
+.counts :global(th) { white-space: normal; vertical-align: bottom }
+.counts :global(td:is(:first-child, :last-child)) { font-weight: 600 }
+
+.total {
+  display: flex;
+  justify-content: space-between;
+  padding: 0.45rem 0.5rem;
+  border-radius: 6px;
+  background: color-mix(in srgb, var(--bag-light) 30%, transparent);
+  font-weight: 600;
+}

@@ -1,0 +1,118 @@
+// The bag counts, by stretch for sharing out the bags, and by course for laying them.
+import fields
+import locale
+import extra/data_table { Column, Query }
+import ../entry { write_tenths }
+import ../rules/barrier as barriers { Barrier, Courses }
+import ../rules/plan as plans { Plan }
+import ../rules/runs { Run }
+import ../rules/schedule
+import ../rules/situation { Situation }
+import ../rules/survey
+import ../state
+import ../words { Say, say }
+
+data StretchRow { name: Text, length: Text, courses: Int, base: Text, bags: Text }
+StretchRow is fields.Fields
+
+data CourseRow { number: Int, top: Text, across: Int, place: Text, done: Text, bags: Text }
+CourseRow is fields.Fields
+
+const every_row = Query { page_size: barriers.most_courses }
+
+pub view ByStretch() {
+  live columns = [
+    column("name", :stretch), figures("length", :stretch_length), figures("courses", :courses),
+    figures("base", :widest), figures("bags", :bags),
+  ]
+  live table = data_table.table(
+    stretch_rows(state.given, state.current_plan),
+    row => row.name,
+    @columns,
+    every_row,
+  )
+
+  <section class="panel by-stretch">
+    <h2>{say(:by_stretch)}</h2>
+    <data_table.Table table={@table} label={say(:by_stretch)} cards={false} class="counts"/>
+    <Total bags={state.current_plan.tally.by_stretch.sum()}/>
+  </section>
+}
+
+pub view ByCourse() {
+  live columns = [
+    figures("number", :course),
+    figures("top", :course_top),
+    figures("across", :bags_across),
+    data_table.column("place", say(:course_place), sortable: false, cell_class: "wrap"),
+    figures("done", :done_after),
+    figures("bags", :bags),
+  ]
+  live table = data_table.table(
+    course_rows(state.given, state.current_plan),
+    row => "{row.number}",
+    @columns,
+    every_row,
+  )
+
+  <section class="panel by-course">
+    <h2>{say(:by_course)}</h2>
+    <data_table.Table
+      table={@table}
+      label={say(:by_course)}
+      empty={say(:no_courses)}
+      cards={false}
+      class="counts"
+    />
+    <Total bags={state.current_plan.tally.by_course.sum()}/>
+    <p class="hint">{say(:laying_hint)}</p>
+  </section>
+}
+
+view Total(bags: Int) {
+  <p class="total"><span>{say(:bags_in_all)}</span><b>{locale.number(bags)}</b></p>
+}
+
+// The rows are in the order of the ground and of the work, so neither table is sorted.
+fn column(field: Str, label: Say) -> Column {
+  data_table.column(field, say(label), sortable: false)
+}
+
+fn figures(field: Str, label: Say) -> Column { Column { ..column(field, label), numeric: true } }
+
+fn stretch_rows(given: Situation, plan: Plan) -> List<StretchRow> {
+  barrier = plan.barrier
+  List.filled_by(barrier.stretches.size, i => {
+    stretch = barrier.stretches[i]
+    bottom = barrier.bottom_course(stretch.low())
+    StretchRow {
+      name: "{survey.letter(i)}–{survey.letter(given.survey.peg_after(i))}",
+      length: say(:in_meters(write_tenths(stretch.length / 10))),
+      courses: barrier.courses - bottom,
+      base: say(:in_cm(barrier.bags_across(bottom) * barrier.bag.width)),
+      bags: locale.number(plan.tally.by_stretch[i]),
+    }
+  })
+}
+
+fn course_rows(given: Situation, plan: Plan) -> List<CourseRow> {
+  barrier = plan.barrier
+  List.filled_by(barrier.courses, i => {
+    course = Courses(i)
+    minutes = schedule.minutes_for(plan.tally.by_course[..i + 1].sum(), given.pace())
+      else panic("a plan has only bags that can be laid")
+    CourseRow {
+      number: course + 1,
+      top: say(:in_cm(barrier.level_of(course + 1))),
+      across: barrier.bags_across(course),
+      place: locale.list(runs.of_course(barrier, course).map(run => say(place_of(run)))),
+      done: say(words.duration(minutes)),
+      bags: locale.number(plan.tally.by_course[i]),
+    }
+  })
+}
+
+// The ends are rounded outward, so that following them leaves no gap.
+fn place_of(run: Run) -> Say {
+  :from_to(write_tenths(run.from / 10), write_tenths(run.to.ceil_div(10)))
+}
