@@ -19,6 +19,8 @@ main, .answer, .entries, .details {
   grid-template-columns: minmax(0, 1fr);
 }
 
+.pair { display: grid; gap: 1rem; grid-template-columns: repeat(auto-fit, minmax(min(22rem, 100%), 1fr)) }
+
 @media screen and (min-width: 66rem) {
   main {
     grid-template-columns: 24rem minmax(0, 1fr);

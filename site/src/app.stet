@@ -1,4 +1,5 @@
 import widgets/toasts
+import ./views/advice_panel { AdvicePanel }
 import ./views/bag_tables { ByCourse, ByStretch }
 import ./views/crew_panel { CrewPanel }
 import ./views/bags_form { BagsForm }
@@ -17,7 +18,7 @@ view Page() {
       </hgroup>
     </header>
     <main>
-      <div class="answer"><Verdict/><SideView/></div>
+      <div class="answer"><Verdict/><SideView/><div class="pair"><AdvicePanel/></div></div>
       <div class="entries"><WaterForm/><GroundForm/><BagsForm/></div>
       <div class="details"><CrewPanel/><ByStretch/><ByCourse/></div>
     </main>

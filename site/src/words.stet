@@ -122,6 +122,23 @@ pub table Say                               | text: Literal? {
   in_hours(hours: Int)                      | `{hours} h`
   in_hours_and_minutes(hours: Int, minutes: Int) | `{hours} h {minutes} min`
   laying_hint                               | `Finish each course before the next. Lay the bags lengthwise, over the joints below, and tread them down. Cover the water’s side with plastic sheet.`
+
+  // The advice.
+  aim_reached                               | `The aim is within reach`
+  to_reach(level: Int)                      | `What it takes to reach {level} cm`
+  no_barrier_needed                         | `The ground is high enough all along the line, so it needs no bags.`
+  full_barrier(courses: Int, bags: Int, sand: Text) | `The full barrier has {courses, plural, one {# course} other {# courses}}. It takes {bags, plural, one {# bag} other {# bags}} and {sand} m³ of sand.`
+  close_open_end(peg: Text, level: Int)     | `Water above {level} cm comes round the open end at peg {peg}. Carry the line on to higher ground, seal it against a wall, or close it into a ring.`
+  raise_wall(peg: Text, level: Int)         | `Water above {level} cm comes over the wall at peg {peg}. Carry the line on to something higher, or close it into a ring.`
+  dividing_gives(level: Int)                | `The same helpers, better divided, protect to {level} cm.`
+  divide_them                               | `Divide them`
+  find_helpers(more: Int)                   | `With {more, plural, one {# more helper} other {# more helpers}} and the best division, every bag could be laid in time.`
+  find_time(time: Text)                     | `As they’re divided now, the helpers would need {time}.`
+  find_sand(more: Text)                     | `Find {more} m³ more sand.`
+  too_tall(height: Int)                     | `The full barrier would stand {height} cm tall. One that tall can slide or burst, so get an engineer’s advice, and plan to move out.`
+  caution                                   | `This is an estimate, and sandbags always seep. Move patients and medicines up early, and leave if you’re told to.`
+  sand_used                                 | `Sand used`
+  in_cubic_meters(sand: Text)               | `{sand} m³`
 }
 
 pub Say is translated

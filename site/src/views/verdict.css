@@ -22,3 +22,7 @@ strong {
   font-variant-numeric: lining-nums;
   white-space: nowrap;
 }
+
+dl { display: flex; gap: 1.4rem; margin: 0 }
+dt { color: var(--muted-foreground); font-size: 0.8rem; font-weight: 400 }
+dd { margin: 0; font-size: 1.1rem; font-weight: 700; white-space: nowrap }

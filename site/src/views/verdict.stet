@@ -1,5 +1,9 @@
 // The answer that the page exists to give: how high the protection will be when time runs out.
-import ../rules/plan { Outcome, Plan }
+import locale
+import ../entry { write_tenths }
+import ../rules/advice
+import ../rules/schedule
+import ../rules/plan as plans { Outcome, Plan }
 import ../rules/situation { Situation }
 import ../rules/survey
 import ../state
@@ -17,7 +21,23 @@ pub view Verdict() {
       <h2>{say(headline(@plan.outcome))}</h2>
       <p>"{say(against_water(state.given, @plan))} {say(lowest_point(state.given, @plan))}"</p>
     </div>
+    <Totals given={state.given} plan={@plan}/>
   </section>
+}
+
+view Totals(given: Situation, plan: Plan) {
+  bags = plan.tally.total
+  minutes =
+    schedule.minutes_for(bags, given.pace()) else panic("a plan has only bags that can be laid")
+
+  <dl>
+    <div><dt>{say(:bags)}</dt><dd>{locale.number(bags)}</dd></div>
+    <div>
+      <dt>{say(:sand_used)}</dt>
+      <dd>{say(:in_cubic_meters(write_tenths(advice.sand_for(given, bags))))}</dd>
+    </div>
+    <div><dt>{say(:done_after)}</dt><dd>{say(words.duration(minutes))}</dd></div>
+  </dl>
 }
 
 pub fn headline(outcome: Outcome) -> Say {

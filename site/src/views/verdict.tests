@@ -53,3 +53,11 @@ test "a number that's refused changes nothing, and the field says so until it's 
   enter(tab, "Expected level", "25")
   expect tab.count(css(".refusal")) == 0
 }
+
+test "the totals are those of the barrier that can be finished" {
+  tab = open_with(dip())
+  expect tab.texts(css(".verdict dd")) == ["374", "3.3 m³", "6 h 14 min"]
+
+  enter(tab, "Time left", "6")
+  expect tab.texts(css(".verdict dd")) == ["192", "1.7 m³", "3 h 12 min"]
+}

@@ -1,0 +1,65 @@
+// What stands between the volunteers and the aim, and what they could do about it.
+import ./crew
+import ./plan as plans { Plan }
+import ./protection { Protection }
+import ./schedule
+import ./situation { Situation, sand_unit }
+import ./tally
+
+// Guides to sandbagging stop at about five feet, beyond which a barrier may slide or burst.
+pub const tallest_usual_barrier = 150
+
+// Sand is in tenths of a cubic meter.
+pub type Advice =
+  | close_end(Protection)
+  | divide_best(protected_to: Int)
+  | find_helpers(more: Int)
+  | find_time(minutes: Int)
+  | find_sand(more: Int)
+  | too_tall(height: Int)
+
+// The most pressing comes first. No amount of work makes up for an end that's too low.
+pub fn all(given: Situation, plan: Plan) -> List<Advice> {
+  full = given.full_barrier()
+  bags = tally.total_of(full)
+
+  var advice: List<Advice> =
+    protection.ends_below(given.survey, given.aim()).map(end => :close_end(end))
+  if full.crest() - full.floor > tallest_usual_barrier {
+    advice.push(:too_tall(full.crest() - full.floor))
+  }
+
+  if bags > given.bags_of_sand() {
+    advice.push(:find_sand(sand_for(given, bags) - given.sand.units))
+  }
+
+  if bags > given.bags_in_time() { advice.append(ways_to_be_in_time(given, plan, bags)) }
+  advice
+}
+
+fn ways_to_be_in_time(given: Situation, plan: Plan, bags: Int) -> List<Advice> {
+  var ways = List<Advice>()
+  at_best = Plan.of(given.with_best_division()).protection.level
+  if at_best > plan.protection.level { ways.push(:divide_best(at_best)) }
+
+  if helpers_to_lay(given, bags) is some(helpers) and helpers > given.crew.size() {
+    ways.push(:find_helpers(helpers - given.crew.size()))
+  }
+
+  if schedule.minutes_for(bags, given.pace()) is some(minutes) { ways.push(:find_time(minutes)) }
+  ways
+}
+
+// The fewest helpers who could lay the bags in the time left.
+fn helpers_to_lay(given: Situation, bags: Int) -> Int? {
+  if given.hours.units == 0 { return none }
+  crew.helpers_for(Size((bags * 10).ceil_div(given.hours.units)), given.rates)
+}
+
+// The sand that some bags take, in tenths of a cubic meter and rounded up.
+pub fn sand_for(given: Situation, bags: Int) -> Int {
+  require bags >= 0
+  claim (result - 1) * sand_unit < bags * given.bag.volume() <= result * sand_unit
+
+  (bags * given.bag.volume()).ceil_div(sand_unit)
+}

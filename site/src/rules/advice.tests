@@ -1,0 +1,54 @@
+import ./crew { Headcount, Rates }
+import ./plan { between_walls }
+import ./situation { CubicMeters, Hours }
+import ./survey { line_over }
+
+type ShallowWater = Int where 0 <= it <= 60
+
+fn advice_for(given: Situation) -> List<Advice> { all(given, Plan.of(given)) }
+
+test "a plan that reaches the aim needs no advice" { expect advice_for(between_walls()).is_empty() }
+
+test "an open end is named before anything else" {
+  given = Situation { ..between_walls(), survey: line_over([0, 50]), sand: 0 }
+  expect advice_for(given)[0] == :close_end(Protection { level: 0, at: :open_end(0) })
+}
+
+test "a barrier taller than the guides allow gets a warning" {
+  plenty = Situation { ..between_walls(), hours: 240, sand: 999 }
+  expect advice_for(Situation { ..plenty, water: 130 }).is_empty()
+  expect advice_for(Situation { ..plenty, water: 131 }) == [:too_tall(160)]
+}
+
+test "the sand and the helpers that are asked for are just enough" (
+  water: ShallowWater,
+  hours: Hours,
+  sand: CubicMeters,
+  rates: Rates,
+) {
+  given = Situation { ..between_walls(), water, hours, sand, rates }
+  bags = tally.total_of(given.full_barrier())
+  for advice in advice_for(given) {
+    if advice is :find_sand(more) {
+      expect fills(given, more) >= bags and fills(given, more - 1) < bags
+    }
+
+    if advice is :find_helpers(more) and Headcount.of(given.crew.size() + more) is some(helpers) {
+      expect lays(given, helpers) >= bags and lays(given, helpers - 1) < bags
+    }
+  }
+}
+
+fn fills(given: Situation, more_sand: Int) -> Int {
+  Situation { ..given, sand: CubicMeters.units(given.sand.units + more_sand) }.bags_of_sand()
+}
+
+fn lays(given: Situation, helpers: Headcount) -> Int {
+  Situation { ..given, crew: crew.best_division(helpers, given.rates) }.bags_in_time()
+}
+
+test "there's always advice unless the plan is safe" (given: Situation) {
+  if Plan.of(given).outcome != :safe and given.pace() > 0 {
+    expect not advice_for(given).is_empty()
+  }
+}

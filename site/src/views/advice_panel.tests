@@ -1,0 +1,45 @@
+import test_tabs { BrowserTab, css }
+import ../helpers { dip, enter, open_with, protected_to }
+import ../rules/situation { Situation }
+import ../rules/survey { line_over }
+
+with test_tabs
+
+fn advice(tab: BrowserTab) -> List<Text> { tab.texts(css(".advice li > span")) }
+
+test "when time and sand are short, it says how much more of each is needed" {
+  tab = open_with(Situation { ..dip(), hours: 3, sand: 2 })
+  expect tab.is_visible("What it takes to reach 40 cm")
+  expect tab.is_visible("The full barrier has 4 courses. It takes 374 bags and 3.3 m³ of sand.")
+
+  // That's 125 bags an hour, which takes 11 filling, 7 carrying and 5 laying.
+  expect advice(tab) == [
+    "Find 1.3 m³ more sand.",
+    "The same helpers, better divided, protect to 30 cm.",
+    "With 8 more helpers and the best division, every bag could be laid in time.",
+    "As they’re divided now, the helpers would need 6 h 14 min.",
+  ]
+
+  tab.click("Divide them")
+  expect protected_to(tab) == "30 cm"
+
+  enter(tab, "Sand", "3.3")
+  enter(tab, "Filling: people", "15")
+  tab.click("Divide them")
+  expect protected_to(tab) == "40 cm" and advice(tab).is_empty()
+  expect tab.is_visible("The aim is within reach")
+}
+
+test "both low ends are named, and a better division isn't promised to help" {
+  tab = open_with(Situation { ..dip(), survey: line_over([5, 0, 8]), hours: 5 })
+  tab.click("End C is sealed against a wall or bank")
+  enter(tab, "Top of the wall at C", "30")
+  expect advice(tab)[0].starts_with("Water above 5 cm comes round the open end at peg A.")
+  expect advice(tab)[1].starts_with("Water above 30 cm comes over the wall at peg C.")
+  expect not tab.is_visible("Divide them")
+}
+
+test "high ground needs no bags" {
+  tab = open_with(Situation { ..dip(), survey: line_over([40, 60]) })
+  expect tab.is_visible("The ground is high enough all along the line, so it needs no bags.")
+}
