@@ -12,7 +12,7 @@
 h1 { margin: 0; font-size: clamp(1.5rem, 3vw, 2rem) }
 hgroup p { margin: 0; color: var(--muted-foreground) }
 
-main, .answer, .entries, .details {
+main, .answer, .entries, .helpers, .tables {
   display: grid;
   gap: 1rem;
   align-content: start;
@@ -24,11 +24,12 @@ main, .answer, .entries, .details {
 @media screen and (min-width: 66rem) {
   main {
     grid-template-columns: 24rem minmax(0, 1fr);
-    grid-template-rows: auto 1fr;
-    grid-template-areas: "entries answer" "entries details";
+    grid-template-rows: auto 1fr auto;
+    grid-template-areas: "entries answer" "entries helpers" "tables tables";
   }
 
   .answer { grid-area: answer }
   .entries { grid-area: entries }
-  .details { grid-area: details }
+  .helpers { grid-area: helpers }
+  .tables { grid-area: tables; grid-template-columns: minmax(0, 2fr) minmax(0, 3fr) }
 }

@@ -1,27 +1,51 @@
+import widgets/shortcuts { Command }
 import widgets/toasts
+import ./state
 import ./views/advice_panel { AdvicePanel }
 import ./views/bag_tables { ByCourse, ByStretch }
-import ./views/crew_panel { CrewPanel }
 import ./views/bags_form { BagsForm }
+import ./views/crew_panel { CrewPanel }
 import ./views/ground_form { GroundForm }
 import ./views/side_view { SideView }
+import ./views/toolbar { ExampleNotice, Toolbar }
 import ./views/verdict { Verdict }
 import ./views/water_form { WaterForm }
 import ./words { say }
 
+type Shortcut = undo | redo
+
 view Page() {
-  <div class="page">
+  var listener = shortcuts.Listener()
+  live commands = [
+    Command { id: Shortcut.undo, label: say(:undo), keys: "mod+z" },
+    Command { id: Shortcut.redo, label: say(:redo), keys: "mod+shift+z" },
+  ]
+
+  <div
+    class="page"
+    on.keydown={if @listener.press(event, @commands) is some(shortcut) { run(shortcut) }}
+  >
     <header class="masthead">
       <hgroup>
         <h1>{say(:title)}</h1>
         <p>{say(:tagline)}</p>
       </hgroup>
+      <ExampleNotice/>
+      <Toolbar/>
     </header>
     <main>
       <div class="answer"><Verdict/><SideView/><div class="pair"><AdvicePanel/></div></div>
       <div class="entries"><WaterForm/><GroundForm/><BagsForm/></div>
-      <div class="details"><CrewPanel/><ByStretch/><ByCourse/></div>
+      <div class="helpers"><CrewPanel/></div>
+      <div class="tables"><ByStretch/><ByCourse/></div>
     </main>
     <toasts.ToastList/>
   </div>
+}
+
+fn run(shortcut: Shortcut) {
+  match shortcut {
+    :undo => state.step_back()
+    :redo => state.step_forward()
+  }
 }

@@ -1,18 +1,60 @@
 // What has been entered, which is saved in the browser, and the plan that follows from it.
 import storage
+import extra/undo
 import ./examples
 import ./rules/plan { Plan }
 import ./rules/situation { Situation }
 
-live saved = storage.slot("sandbags", examples.hollow())
+var history = undo.History<Situation>.new(200)
 
-pub live given = @saved.value
+// While something is being dragged, this is how things would be if it were let go.
+var draft: Situation? = none
+
+live saved = storage.slot("sandbags", examples.hollow(), on.outside_change: forget_history())
+
+pub live settled = @saved.value
+pub live given = @draft else @settled
 pub live current_plan = Plan.of(@given)
+pub live can_undo = @history.can_undo()
+pub live can_redo = @history.can_redo()
 
+// Makes a change, saves it, and lets it be undone.
 pub fn change(make_change: fn(edit Situation)) {
+  preview(make_change)
+  keep_preview()
+}
+
+pub fn preview(make_change: fn(edit Situation)) {
   var changed = copy @given
   make_change(edit changed)
+  @draft = changed
+}
+
+pub fn keep_preview() {
+  changed = @draft.take() else return
+  if changed == @settled { return }
+  @history.record(@settled)
   @saved.set(changed)
 }
 
+pub fn drop_preview() { @draft = none }
+
 pub fn divide_best() { change(it => it = it.with_best_division()) }
+
+pub fn step_back() {
+  var situation = copy @settled
+  if @history.undo(edit situation) { @saved.set(situation) }
+  drop_preview()
+}
+
+pub fn step_forward() {
+  var situation = copy @settled
+  if @history.redo(edit situation) { @saved.set(situation) }
+  drop_preview()
+}
+
+// Undoing past another tab's change would erase it.
+fn forget_history() {
+  @history.clear()
+  drop_preview()
+}

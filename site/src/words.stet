@@ -139,6 +139,16 @@ pub table Say                               | text: Literal? {
   caution                                   | `This is an estimate, and sandbags always seep. Move patients and medicines up early, and leave if you’re told to.`
   sand_used                                 | `Sand used`
   in_cubic_meters(sand: Text)               | `{sand} m³`
+
+  // The toolbar.
+  start_from                                | `Start from…`
+  example_hollow                            | `Example: a hollow between two banks`
+  example_ring                              | `Example: a ring round the clinic`
+  example_open_end                          | `Example: a line with an open end`
+  example_blank                             | `Two pegs on flat ground`
+  is_example                                | `This ground is made up. Enter your own.`
+  undo                                      | `Undo`
+  redo                                      | `Redo`
 }
 
 pub Say is translated

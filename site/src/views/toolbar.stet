@@ -1,0 +1,41 @@
+import icons { Icon }
+import widgets/menus
+import ../examples { Example }
+import ../state
+import ../words { say }
+
+pub view Toolbar() {
+  <div class="toolbar">
+    <menus.Menu class="ghost">
+      view label() { <Icon name={icons.map}/>{say(:start_from)} }
+      for example in Example.all {
+        <menus.MenuItem on.click={state.change(it => it = example.situation())}>
+          {say(example.label)}
+        </menus.MenuItem>
+      }
+    </menus.Menu>
+    <button
+      class="ghost icon"
+      aria-label={say(:undo)}
+      disabled={not state.can_undo}
+      on.click={state.step_back()}
+    >
+      <Icon name={icons.undo_2}/>
+    </button>
+    <button
+      class="ghost icon"
+      aria-label={say(:redo)}
+      disabled={not state.can_redo}
+      on.click={state.step_forward()}
+    >
+      <Icon name={icons.redo_2}/>
+    </button>
+  </div>
+}
+
+// Nobody should take an example's verdict for their own.
+pub view ExampleNotice() {
+  if Example.all.any(example => example.situation().survey == state.settled.survey) {
+    <p class="example-notice"><Icon name={icons.info}/>{say(:is_example)}</p>
+  }
+}
