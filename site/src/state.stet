@@ -15,6 +15,7 @@ live saved = storage.slot("sandbags", examples.hollow(), on.outside_change: forg
 pub live settled = @saved.value
 pub live given = @draft else @settled
 pub live current_plan = Plan.of(@given)
+pub live is_previewing = @draft is not none
 pub live can_undo = @history.can_undo()
 pub live can_redo = @history.can_redo()
 
@@ -23,6 +24,8 @@ pub fn change(make_change: fn(edit Situation)) {
   preview(make_change)
   keep_preview()
 }
+
+pub fn begin_preview() { @draft = @given }
 
 pub fn preview(make_change: fn(edit Situation)) {
   var changed = copy @given

@@ -35,7 +35,7 @@ pub table Say                               | text: Literal? {
   // The side view.
   side_heading                              | `The barrier, seen from the clinic`
   side_description                          | `The courses of bags over the ground, with the water level and the lowest point`
-  side_hint                                 | `Darker courses are wider. Heights are stretched, so one drawn bag may stand for several.`
+  side_hint                                 | `Drag the pegs or the water. Darker courses are wider. Heights are stretched, so one drawn bag may stand for several.`
   key_laid                                  | `Laid in time`
   key_missing                               | `Out of reach`
   aim_label(level: Int)                     | `Aim {level} cm`
@@ -149,6 +149,11 @@ pub table Say                               | text: Literal? {
   is_example                                | `This ground is made up. Enter your own.`
   undo                                      | `Undo`
   redo                                      | `Redo`
+
+  // The handles in the side view.
+  water_handle                              | `Water`
+  water_label(level: Int)                   | `Water {level} cm`
+  peg_handle(peg: Text)                     | `Peg {peg}`
 }
 
 pub Say is translated

@@ -1,12 +1,14 @@
 // Turns places along the line and levels into pixels, for the side view.
 import ../rules/runs
 import ../rules/situation { Situation }
+import ../rules/survey { Level }
 
 // The room that's left round the line, for the scale, the ends and the pegs' labels.
 pub const left_edge = 34.0
 pub const end_room = 26.0
 const sky_room = 40.0
-const earth_room = 52.0
+const earth_room = 56.0
+const drag_room = 26.0
 
 // The levels from `low` to `high` fill the height.
 pub data Frame { width: F64, height: F64, length: Int, low: Int, high: Int }
@@ -37,6 +39,12 @@ pub fn Frame.pixels_per_cm(self) -> F64 { (@height - sky_room - earth_room) / F6
 pub fn Frame.percent_across(self, place: Int) -> F64 { 100.0 * @x(place) / @width }
 
 pub fn Frame.percent_down(self, level: Int) -> F64 { 100.0 * @y(level) / @height }
+
+// The nearest level that a handle can be dragged to without leaving the picture.
+pub fn Frame.within_sight(self, level: Int) -> Level {
+  slack = (drag_room / @pixels_per_cm()).to_int_clamped(0, 1000)
+  Level(level.clamp(@low - slack, @high + slack).clamp(survey.lowest_level, survey.highest_level))
+}
 
 // Round levels to mark on the scale.
 pub fn Frame.ticks(self) -> List<Int> {

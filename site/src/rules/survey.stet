@@ -6,8 +6,11 @@ import json { Json }
 pub const most_pegs = 26
 pub const fewest_pegs = 2
 
+pub const lowest_level = -500
+pub const highest_level = 500
+
 // Centimeters above the one mark that everything is measured from.
-pub type Level = Int where -500 <= it <= 500
+pub type Level = Int where lowest_level <= it <= highest_level
 
 pub type Meters = Decimal(1) where 0.1 <= it <= 500
 

@@ -2,16 +2,18 @@
 import ../drawing/frame { Frame, end_room, left_edge }
 import ../drawing/shapes
 import ../rules/barrier { Barrier, Courses }
-import ../rules/plan as plans { Plan }
 import ../rules/runs
 import ../rules/situation { Situation }
 import ../rules/survey { End }
 import ../state
 import ../words { say }
+import ./side_marks { SideMarks }
 
 pub view SideView() {
   var width = picture_width()
-  live frame = Frame.around(state.given, @width)
+
+  // The scale holds still during a drag, so that the handle stays under the pointer.
+  live frame = Frame.around(state.settled, @width)
 
   task follow_window {
     loop {
@@ -21,7 +23,7 @@ pub view SideView() {
   }
 
   <section class="panel">
-    <header><h2>{say(:side_heading)}</h2><Legend/></header>
+    <header><h2>{say(:side_heading)}</h2></header>
     <div id="side-view" dir="ltr">
       <svg
         viewBox="0 0 {@frame.width} {@frame.height}"
@@ -40,12 +42,13 @@ pub view SideView() {
         <Level frame={@frame} level={state.given.aim()} class="aim"/>
         <Ground frame={@frame} given={state.given}/>
       </svg>
-      <span class="tag aim-tag" style.top="{@frame.percent_down(state.given.aim())}%">
-        {say(:aim_label(state.given.aim()))}
-      </span>
-      <LowestPoint frame={@frame} given={state.given} plan={state.current_plan}/>
+      <SideMarks
+        frame={@frame}
+        protection={state.current_plan.protection}
+        outcome={state.current_plan.outcome}
+      />
     </div>
-    <p class="hint">{say(:side_hint)}</p>
+    <footer><Legend/><p class="hint">{say(:side_hint)}</p></footer>
   </section>
 }
 
@@ -62,6 +65,7 @@ view Legend() {
     if state.current_plan.barrier.courses < state.given.full_barrier().courses {
       <li><i class="key missing"></i>{say(:key_missing)}</li>
     }
+    <li><i class="key aimed"></i>{say(:aim_label(state.given.aim()))}</li>
   </ul>
 }
 
@@ -124,25 +128,4 @@ view Wall(frame: Frame, end: End, left: F64) {
   top = frame.y(end.wall_top).clamp(0.0, frame.height)
 
   <rect class="wall" x={left} y={top} width={end_room} height={frame.height - top}/>
-}
-
-view LowestPoint(frame: Frame, given: Situation, plan: Plan) {
-  peg = match plan.protection.at {
-    :crest => given.survey.lowest_peg()
-    :open_end(end) | :wall(end) => end
-  }
-
-  across = frame.percent_across(runs.peg_places(plan.barrier.stretches)[peg])
-
-  <div
-    class="lowest"
-    data-outcome={plan.outcome.name}
-    style.left="{across}%"
-    style.top="{frame.percent_down(plan.protection.level)}%"
-  >
-    // The label slides so that it stays inside the picture.
-    <span class="tag" style.translate="{-across}% 0">
-      {say(:lowest_label(plan.protection.level))}
-    </span>
-  </div>
 }

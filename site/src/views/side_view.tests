@@ -13,7 +13,7 @@ fn level_at(tab: BrowserTab, y: F64) -> Int {
 
 fn meters_at(tab: BrowserTab, x: F64) -> Text {
   ground = tab.bounding_box(css("#side-view .surface"))
-  flat_end = (ground.x - tab.bounding_box(css("#side-view svg")).x) * end_room / left_edge
+  flat_end = (ground.x - tab.bounding_box(css("#side-view > svg")).x) * end_room / left_edge
   (30.0 * (x - ground.x - flat_end) / (ground.width - 2.0 * flat_end)).to_fixed(1)
 }
 

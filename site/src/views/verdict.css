@@ -2,6 +2,7 @@
   display: flex;
   flex-wrap: wrap;
   gap: 0.5rem 1.75rem;
+  align-content: center;
   align-items: center;
   padding: 1rem 1.25rem;
   border: 1px solid color-mix(in srgb, var(--outcome) 35%, transparent);

@@ -1,5 +1,6 @@
 // The answer that the page exists to give: how high the protection will be when time runs out.
 import locale
+import page
 import ../entry { write_tenths }
 import ../rules/advice
 import ../rules/schedule
@@ -10,9 +11,22 @@ import ../state
 import ../words { Say, say }
 
 pub view Verdict() {
+  var held_height: F64? = none
   live plan = state.current_plan
 
-  <section class="verdict" data-outcome={@plan.outcome.name}>
+  // If the verdict grew by a line during a drag, the picture below would jump from under the
+  // pointer.
+  task hold_height {
+    restart on state.is_previewing
+
+    @held_height = if state.is_previewing { page.rect(".verdict")?.height } else { none }
+  }
+
+  <section
+    class="verdict"
+    data-outcome={@plan.outcome.name}
+    style.height={if @held_height is some(height) { "{height}px" } else { "auto" }}
+  >
     <p class="figure">
       <span>{say(:protected_to)}</span>
       <strong>{say(:in_cm(@plan.protection.level))}</strong>
