@@ -73,20 +73,13 @@ svg .bags {
   stroke: var(--bag-edge);
 }
 
+svg .sky { fill: var(--sky) }
 svg .water { fill: var(--water); opacity: 0.5 }
 svg .waterline { stroke: var(--water); stroke-width: 2 }
 svg .earth { fill: url(#soil) }
 svg .topsoil { stop-color: var(--earth) }
 svg .subsoil { stop-color: var(--earth-deep) }
 svg .surface { fill: none; stroke: var(--earth-edge); stroke-width: 2.5; stroke-linejoin: round }
-
-svg .label {
-  fill: var(--foreground);
-  stroke: var(--sky);
-  stroke-width: 4;
-  stroke-linejoin: round;
-  paint-order: stroke;
-}
 
 @media (max-width: 40rem) {
   .panel { padding: 0.9rem }

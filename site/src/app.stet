@@ -5,6 +5,7 @@ import ./views/advice_panel { AdvicePanel }
 import ./views/bag_tables { ByCourse, ByStretch }
 import ./views/bags_form { BagsForm }
 import ./views/crew_panel { CrewPanel }
+import ./views/cross_section { CrossSection }
 import ./views/ground_form { GroundForm }
 import ./views/side_view { SideView }
 import ./views/toolbar { ExampleNotice, Toolbar }
@@ -34,7 +35,9 @@ view Page() {
       <Toolbar/>
     </header>
     <main>
-      <div class="answer"><Verdict/><SideView/><div class="pair"><AdvicePanel/></div></div>
+      <div class="answer">
+        <Verdict/><SideView/><div class="pair"><AdvicePanel/><CrossSection/></div>
+      </div>
       <div class="entries"><WaterForm/><GroundForm/><BagsForm/></div>
       <div class="helpers"><CrewPanel/></div>
       <div class="tables"><ByStretch/><ByCourse/></div>

@@ -154,6 +154,15 @@ pub table Say                               | text: Literal? {
   water_handle                              | `Water`
   water_label(level: Int)                   | `Water {level} cm`
   peg_handle(peg: Text)                     | `Peg {peg}`
+
+  // The cross-section.
+  section_heading                           | `A cut across it`
+  section_place                             | `Where to cut`
+  section_description                       | `The bags stacked in a pyramid between the water and the clinic, beside a person for scale`
+  deepest_peg(peg: Text)                    | `Deepest (peg {peg})`
+  base_is(width: Int)                       | `Base {width} cm`
+  section_size(peg: Text, height: Int, across: Int) | `At peg {peg} it stands {height} cm tall, on a base {across, plural, one {# bag} other {# bags}} across.`
+  no_bags_here(peg: Text)                   | `There are no bags at peg {peg}.`
 }
 
 pub Say is translated

@@ -16,6 +16,11 @@ pub fn bag(left: F64, top: F64, width: F64, height: F64) -> Text {
     + "L{point(left + round, bottom)}Q{point(left, bottom)} {point(left, middle)}Z"
 }
 
+// How dark to draw a course, from 0 to 100. Wider ones are darker.
+pub fn depth(barrier: Barrier, course: Courses) -> Int {
+  100 * barrier.bags_across(course) / max(barrier.bags_across(0), 4)
+}
+
 // The rectangle that one run of a course fills.
 pub fn band(frame: Frame, barrier: Barrier, course: Courses, run: Run) -> Text {
   bottom = barrier.level_of(course)

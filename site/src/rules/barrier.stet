@@ -57,6 +57,16 @@ pub fn Barrier.bags_across(self, course: Courses) -> Int {
   (@spread * max(@courses - course, 0) * @bag.thickness).ceil_div(@bag.width)
 }
 
+// How wide the barrier is where it rests on ground at this level.
+pub fn Barrier.base_width(self, ground: Int) -> Int {
+  require ground >= @floor
+
+  // The lower the ground, the wider the base has to be.
+  claim result >= @spread * (@crest() - ground)
+
+  @bags_across(@bottom_course(ground)) * @bag.width
+}
+
 // How many bags lie end to end along one stretch of a course, starting from its low end.
 pub fn Barrier.bags_along(self, stretch: Stretch, course: Courses) -> Int {
   // There's no gap: the bags cover every point where the ground is below the course's top.

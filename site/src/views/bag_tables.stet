@@ -84,12 +84,11 @@ fn stretch_rows(given: Situation, plan: Plan) -> List<StretchRow> {
   barrier = plan.barrier
   List.filled_by(barrier.stretches.size, i => {
     stretch = barrier.stretches[i]
-    bottom = barrier.bottom_course(stretch.low())
     StretchRow {
       name: "{survey.letter(i)}–{survey.letter(given.survey.peg_after(i))}",
       length: say(:in_meters(write_tenths(stretch.length / 10))),
-      courses: barrier.courses - bottom,
-      base: say(:in_cm(barrier.bags_across(bottom) * barrier.bag.width)),
+      courses: barrier.courses - barrier.bottom_course(stretch.low()),
+      base: say(:in_cm(barrier.base_width(stretch.low()))),
       bags: locale.number(plan.tally.by_stretch[i]),
     }
   })

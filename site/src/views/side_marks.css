@@ -8,7 +8,7 @@
 }
 
 .water-handle {
-  right: 14%;
+  right: 21%;
   display: flex;
   gap: 0.2rem;
   align-items: center;

@@ -2,7 +2,6 @@
 
 svg { display: block; width: 100%; border-radius: 8px; font-size: 12px }
 
-.sky { fill: var(--sky) }
 .rule { stroke: var(--foreground); opacity: 0.07 }
 .tick { fill: var(--foreground); text-anchor: end; font-size: 11px }
 

@@ -84,17 +84,12 @@ view Bags(frame: Frame, barrier: Barrier, full: Barrier) {
       outline = shapes.run_of_bags(frame, full, course, run)
       if course < barrier.courses {
         <path class="shadow" d={shapes.band(frame, barrier, course, run)}/>
-        <path class="bags" style.--depth="{depth(barrier, course)}%" d={outline}/>
+        <path class="bags" style.--depth="{shapes.depth(barrier, course)}%" d={outline}/>
       } else {
         <path class="missing" d={outline}/>
       }
     }
   }
-}
-
-// Wider courses are drawn darker.
-pub fn depth(barrier: Barrier, course: Courses) -> Int {
-  100 * barrier.bags_across(course) / max(barrier.bags_across(0), 4)
 }
 
 // The water also runs up the scale, like a gauge, since a good barrier hides the rest of it.
