@@ -163,6 +163,10 @@ pub table Say                               | text: Literal? {
   base_is(width: Int)                       | `Base {width} cm`
   section_size(peg: Text, height: Int, across: Int) | `At peg {peg} it stands {height} cm tall, on a base {across, plural, one {# bag} other {# bags}} across.`
   no_bags_here(peg: Text)                   | `There are no bags at peg {peg}.`
+
+  // The view from above.
+  from_above                                | `From above`
+  top_description                           | `The barrier from above, widest where the ground is lowest`
 }
 
 pub Say is translated

@@ -8,6 +8,7 @@ import ../rules/survey { End }
 import ../state
 import ../words { say }
 import ./side_marks { SideMarks }
+import ./top_view { TopView }
 
 pub view SideView() {
   var width = picture_width()
@@ -48,6 +49,7 @@ pub view SideView() {
         outcome={state.current_plan.outcome}
       />
     </div>
+    <TopView frame={@frame} barrier={state.current_plan.barrier}/>
     <footer><Legend/><p class="hint">{say(:side_hint)}</p></footer>
   </section>
 }

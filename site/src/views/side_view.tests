@@ -50,3 +50,15 @@ test "the lowest point is marked at an open end" {
   expect meters_at(tab, mark.x) == "30.0" and level_at(tab, mark.y) == 10
   expect tab.is_visible("Lowest point 10 cm")
 }
+
+test "from above, each course lies under itself in the side view, and the base is widest" {
+  tab = open_with(dip())
+  courses = tab.bounding_boxes(css("#top-view .bags"))
+  expect courses.map(box => (box.height / courses[3].height).to_fixed(1))
+    == ["4.0", "3.0", "2.0", "1.0"]
+  expect courses.map(box => meters_at(tab, box.x)) == ["8.3", "6.7", "5.0", "3.3"]
+  expect courses.map(box => meters_at(tab, box.x + box.width)) == ["15.0", "20.0", "23.3", "26.7"]
+
+  enter(tab, "Distance from B to C", "7.5")
+  expect tab.texts(css("#top-view .length")) == ["10 m", "7.5 m", "10 m"]
+}
