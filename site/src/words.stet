@@ -167,6 +167,12 @@ pub table Say                               | text: Literal? {
   // The view from above.
   from_above                                | `From above`
   top_description                           | `The barrier from above, widest where the ground is lowest`
+
+  // Watching the work.
+  watch                                     | `Watch it go up`
+  pause                                     | `Pause`
+  time_worked                               | `Time worked`
+  laid_after(time: Text, bags: Int)         | `{bags, plural, one {# bag} other {# bags}} after {time}`
 }
 
 pub Say is translated

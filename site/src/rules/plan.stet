@@ -1,7 +1,9 @@
 // The barrier to build. A wide base that's left unfinished holds back less than a smaller barrier
 // that's complete, so the plan is the highest one that can be finished.
 import ./barrier { Barrier, Courses }
+import ./crew { Pace }
 import ./protection { Protection }
+import ./schedule
 import ./situation { Situation }
 import ./survey { Stretch }
 import ./tally { Tally }
@@ -32,6 +34,12 @@ pub fn Plan.of(given: Situation) -> Plan {
   barrier = given.barrier(reachable_courses(given))
   protection = Protection.of(given.survey, barrier.crest())
   Plan { barrier, tally: Tally.of(barrier), protection, outcome: outcome(given, protection.level) }
+}
+
+// How long the first few courses take, in minutes.
+pub fn Plan.minutes_to_lay(self, courses: Size, pace: Pace) -> Int {
+  schedule.minutes_for(@tally.by_course[..courses].sum(), pace)
+    else panic("a plan has only bags that can be laid")
 }
 
 fn reachable_courses(given: Situation) -> Courses {

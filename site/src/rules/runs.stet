@@ -25,6 +25,18 @@ pub fn of_course(barrier: Barrier, course: Courses) -> List<Run> {
   runs
 }
 
+// The part of a course that's down, when `laid` of its `bags` have been laid from peg A onward.
+pub fn laid_part(runs: [Run], laid: Int, bags: Int) -> List<Run> {
+  var left = runs.sum(run => run.to - run.from) * laid / bags, part = List<Run>()
+  for run in runs {
+    length = min(run.to - run.from, left)
+    if length > 0 { part.push(Run { from: run.from, to: run.from + length }) }
+    left -= length
+  }
+
+  part
+}
+
 fn add_run(edit runs: List<Run>, run: Run) {
   if runs.last()?.to == run.from { runs[runs.size - 1].to = run.to } else { runs.push(run) }
 }

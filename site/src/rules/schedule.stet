@@ -14,5 +14,28 @@ pub fn minutes_for(bags: Int, pace: Pace) -> Int? {
   (bags * 60).ceil_div(pace)
 }
 
+// How far the work has got. `in_next` is how many bags of the next course have been laid.
+pub data Progress { courses_done: Size, in_next: Int }
+
+pub fn Progress.after(bags_laid: Size, by_course: [Int]) -> Progress {
+  // A course counts only when its last bag is down, since a gap in it is as low as no course at
+  // all.
+  claim result.courses_done <= by_course.size
+  claim result.in_next == bags_laid - by_course[..result.courses_done].sum() and result.in_next >= 0
+  claim if by_course.get(result.courses_done) is some(next) { result.in_next < next }
+
+  var left: Int = bags_laid
+  for course, bags in by_course {
+    invariant left >= 0 and left == bags_laid - by_course[..course].sum()
+
+    if left < bags { return Progress { courses_done: course, in_next: left } }
+    left -= bags
+  }
+
+  Progress { courses_done: by_course.size, in_next: left }
+}
+
 expect minutes_for(100, 90) == 67
 expect minutes_for(1, 0) is none
+expect Progress.after(49, [20, 30, 40]) == Progress { courses_done: 1, in_next: 29 }
+expect Progress.after(50, [20, 30, 40]) == Progress { courses_done: 2, in_next: 0 }

@@ -33,7 +33,7 @@ pub fn Situation.aim(self) -> Int { @water + @margin }
 
 pub fn Situation.pace(self) -> Pace { @crew.pace(@rates) }
 
-pub fn Situation.with_best_division(self) -> Situation {
+pub fn Situation.with_best_division(take self) -> Situation {
   Situation { ..self, crew: crews.best_division(@crew.size(), @rates) }
 }
 

@@ -6,7 +6,6 @@ import ../entry { write_tenths }
 import ../rules/barrier as barriers { Barrier, Courses }
 import ../rules/plan as plans { Plan }
 import ../rules/runs { Run }
-import ../rules/schedule
 import ../rules/situation { Situation }
 import ../rules/survey
 import ../state
@@ -98,14 +97,12 @@ fn course_rows(given: Situation, plan: Plan) -> List<CourseRow> {
   barrier = plan.barrier
   List.filled_by(barrier.courses, i => {
     course = Courses(i)
-    minutes = schedule.minutes_for(plan.tally.by_course[..i + 1].sum(), given.pace())
-      else panic("a plan has only bags that can be laid")
     CourseRow {
       number: course + 1,
       top: say(:in_cm(barrier.level_of(course + 1))),
       across: barrier.bags_across(course),
       place: locale.list(runs.of_course(barrier, course).map(run => say(place_of(run)))),
-      done: say(words.duration(minutes)),
+      done: say(words.duration(plan.minutes_to_lay(i + 1, given.pace()))),
       bags: locale.number(plan.tally.by_course[i]),
     }
   })

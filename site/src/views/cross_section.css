@@ -5,7 +5,7 @@ select { width: auto }
 .base { fill: #fffdf8; font-weight: 600; text-anchor: middle }
 
 .volunteer { fill: light-dark(#56706f, #7f9897) }
-.plaster { fill: light-dark(#fffdf8, #b9b3a5); stroke: light-dark(#cfc6b4, #6d675c) }
+.plaster { fill: light-dark(#efe2c8, #8f8672); stroke: light-dark(#cfc6b4, #6d675c) }
 .brickwork { fill: var(--brick) }
 .door { fill: light-dark(#4f9484, #35695e) }
 .crescent { fill: #c9392b }

@@ -2,23 +2,19 @@
 // lowest point.
 import icons { Icon }
 import ../drawing/frame as frames { Frame }
-import ../rules/plan { Outcome }
-import ../rules/protection { Protection }
+import ../replay
+import ../rules/plan
 import ../rules/runs
 import ../rules/survey
 import ../state
 import ../words { say }
 import ./handle { Handle }
 
-pub view SideMarks(frame: Frame, protection: Protection, outcome: Outcome) {
+pub view SideMarks(frame: Frame) {
   ground = state.given.survey
   places = runs.peg_places(ground.stretches())
-  lowest_peg = match protection.at {
-    :crest => ground.lowest_peg()
-    :open_end(end) | :wall(end) => end
-  }
-
-  lowest_across = frame.percent_across(places[lowest_peg])
+  lowest = replay.protection.level
+  lowest_across = frame.percent_across(replay.lowest_place)
 
   // The water's handle keeps to the side that the lowest point's label isn't on.
   <Handle
@@ -50,13 +46,11 @@ pub view SideMarks(frame: Frame, protection: Protection, outcome: Outcome) {
 
   <div
     class="lowest"
-    data-outcome={outcome.name}
+    data-outcome={plan.outcome(state.given, lowest).name}
     style.left="{lowest_across}%"
-    style.top="{frame.percent_down(protection.level)}%"
+    style.top="{frame.percent_down(lowest)}%"
   >
     // The label slides so that it stays inside the picture.
-    <span class="tag" style.translate="{-lowest_across}% 0">
-      {say(:lowest_label(protection.level))}
-    </span>
+    <span class="tag" style.translate="{-lowest_across}% 0">{say(:lowest_label(lowest))}</span>
   </div>
 }

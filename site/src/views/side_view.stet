@@ -2,11 +2,13 @@
 import ../drawing/frame { Frame, end_room, left_edge }
 import ../drawing/shapes
 import ../rules/barrier { Barrier, Courses }
-import ../rules/runs
+import ../replay
+import ../rules/runs { Run }
 import ../rules/situation { Situation }
 import ../rules/survey { End }
 import ../state
 import ../words { say }
+import ./replay_controls { ReplayControls }
 import ./side_marks { SideMarks }
 import ./top_view { TopView }
 
@@ -24,7 +26,7 @@ pub view SideView() {
   }
 
   <section class="panel">
-    <header><h2>{say(:side_heading)}</h2></header>
+    <header><h2>{say(:side_heading)}</h2><ReplayControls/></header>
     <div id="side-view" dir="ltr">
       <svg
         viewBox="0 0 {@frame.width} {@frame.height}"
@@ -37,19 +39,25 @@ pub view SideView() {
         <Bags
           frame={@frame}
           barrier={state.current_plan.barrier}
+          courses_done={replay.progress.courses_done}
+          unfinished={replay.unfinished_course}
+        />
+        <MissingBags
+          frame={@frame}
           full={state.given.full_barrier()}
+          from={state.current_plan.barrier.courses}
         />
         <Level frame={@frame} level={state.given.water} class="waterline"/>
         <Level frame={@frame} level={state.given.aim()} class="aim"/>
         <Ground frame={@frame} given={state.given}/>
       </svg>
-      <SideMarks
-        frame={@frame}
-        protection={state.current_plan.protection}
-        outcome={state.current_plan.outcome}
-      />
+      <SideMarks frame={@frame}/>
     </div>
-    <TopView frame={@frame} barrier={state.current_plan.barrier}/>
+    <TopView
+      frame={@frame}
+      barrier={state.current_plan.barrier}
+      courses_done={replay.progress.courses_done}
+    />
     <footer><Legend/><p class="hint">{say(:side_hint)}</p></footer>
   </section>
 }
@@ -79,17 +87,29 @@ view Scale(frame: Frame) {
   }
 }
 
-// The courses that can be laid, and above them the outlines of those that the aim calls for.
-view Bags(frame: Frame, barrier: Barrier, full: Barrier) {
-  for course in 0..full.courses {
+view Bags(frame: Frame, barrier: Barrier, courses_done: Size, unfinished: [Run]) {
+  for course in 0..min(courses_done + 1, barrier.courses) {
+    laid: List<Run> = if course < courses_done {
+      runs.of_course(barrier, course)
+    } else {
+      unfinished
+    }
+    for i, run in laid key i {
+      <path class="shadow" d={shapes.band(frame, barrier, course, run)}/>
+      <path
+        class="bags"
+        style.--depth="{shapes.depth(barrier, course)}%"
+        d={shapes.run_of_bags(frame, barrier, course, run)}
+      />
+    }
+  }
+}
+
+// The outlines of the courses that the aim calls for, but that can't be reached.
+view MissingBags(frame: Frame, full: Barrier, from: Courses) {
+  for course in from..full.courses {
     for i, run in runs.of_course(full, course) key i {
-      outline = shapes.run_of_bags(frame, full, course, run)
-      if course < barrier.courses {
-        <path class="shadow" d={shapes.band(frame, barrier, course, run)}/>
-        <path class="bags" style.--depth="{shapes.depth(barrier, course)}%" d={outline}/>
-      } else {
-        <path class="missing" d={outline}/>
-      }
+      <path class="missing" d={shapes.run_of_bags(frame, full, course, run)}/>
     }
   }
 }

@@ -62,3 +62,10 @@ test "from above, each course lies under itself in the side view, and the base i
   enter(tab, "Distance from B to C", "7.5")
   expect tab.texts(css("#top-view .length")) == ["10 m", "7.5 m", "10 m"]
 }
+
+test "a course that's half laid is drawn so, and the lowest point is where it stops" {
+  tab = open_with(dip())
+  tab.type("Time worked", "40")
+  expect drawn_runs(tab, "bags") == ["8.3 to 11.7 m, up to 10"]
+  expect meters_at(tab, tab.bounding_box(css(".lowest")).x) == "11.7"
+}

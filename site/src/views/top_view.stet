@@ -2,7 +2,7 @@
 import ../drawing/frame as frames { Frame }
 import ../drawing/shapes
 import ../entry { write_tenths }
-import ../rules/barrier as barriers { Barrier }
+import ../rules/barrier as barriers { Barrier, Courses }
 import ../rules/runs
 import ../words { say }
 
@@ -13,7 +13,7 @@ const widest_drawn = 44.0
 // A length is left off a stretch that's drawn narrower than this.
 const room_for_length = 34.0
 
-pub view TopView(frame: Frame, barrier: Barrier) {
+pub view TopView(frame: Frame, barrier: Barrier, courses_done: Size) {
   places = runs.peg_places(barrier.stretches)
   pixels_per_bag = widest_drawn / F64(max(barrier.bags_across(0), 5))
 
@@ -29,7 +29,7 @@ pub view TopView(frame: Frame, barrier: Barrier) {
     for i, place in places key i {
       <line x1={frame.x(place)} x2={frame.x(place)} y1="2" y2={height - 4.0}/>
     }
-    for course in 0..barrier.courses {
+    for course in 0..Courses(courses_done) {
       width = F64(barrier.bags_across(course)) * pixels_per_bag
       for i, run in runs.of_course(barrier, course) key i {
         <rect

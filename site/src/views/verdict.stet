@@ -3,7 +3,6 @@ import locale
 import page
 import ../entry { write_tenths }
 import ../rules/advice
-import ../rules/schedule
 import ../rules/plan as plans { Outcome, Plan }
 import ../rules/situation { Situation }
 import ../rules/survey
@@ -41,8 +40,7 @@ pub view Verdict() {
 
 view Totals(given: Situation, plan: Plan) {
   bags = plan.tally.total
-  minutes =
-    schedule.minutes_for(bags, given.pace()) else panic("a plan has only bags that can be laid")
+  minutes = plan.minutes_to_lay(plan.barrier.courses, given.pace())
 
   <dl>
     <div><dt>{say(:bags)}</dt><dd>{locale.number(bags)}</dd></div>

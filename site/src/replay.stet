@@ -1,0 +1,74 @@
+// The moment of the work that the side view shows. It's the finished barrier, unless someone is
+// looking at how it goes up.
+import ./rules/barrier { Courses }
+import ./rules/plan as plans { Plan }
+import ./rules/runs { Run }
+import ./rules/protection as protections { Protection }
+import ./rules/schedule { Progress }
+import ./state
+
+// However long the work is, it's played in this many milliseconds.
+const playing_time = 7000.0
+
+var chosen_minute: Int? = none
+
+pub live last_minute =
+  state.current_plan.minutes_to_lay(state.current_plan.barrier.courses, state.given.pace())
+
+pub live minute = min(@chosen_minute else @last_minute, @last_minute)
+pub live bags_laid = Size(min(state.given.pace() * @minute / 60, state.current_plan.tally.total))
+pub live progress = Progress.after(@bags_laid, state.current_plan.tally.by_course)
+
+pub live protection = Protection.of(
+  state.given.survey,
+  state.current_plan.barrier.level_of(Courses(@progress.courses_done)),
+)
+
+// Where the protection is lowest, in centimeters from peg A. In a course that's half laid, that's
+// just past its last bag.
+pub live lowest_place = match @protection.at {
+  :open_end(peg) | :wall(peg) => place_of(peg)
+  :crest => @unfinished_course.last()?.to else place_of(state.given.survey.lowest_peg())
+}
+
+// The part that's down of the course that's being laid.
+pub live unfinished_course = laid_part(state.current_plan, @progress)
+
+fn place_of(peg: Size) -> Int { runs.peg_places(state.current_plan.barrier.stretches)[peg] }
+
+fn laid_part(plan: Plan, so_far: Progress) -> List<Run> {
+  bags = plan.tally.by_course.get(so_far.courses_done) else return []
+  runs.laid_part(runs.of_course(plan.barrier, Courses(so_far.courses_done)), so_far.in_next, bags)
+}
+
+// A changed plan is shown finished, so that the picture agrees with the verdict.
+task show_changes {
+  restart on state.given
+
+  play.stop()
+  @chosen_minute = none
+}
+
+pub fn go_to(target: Int) {
+  play.stop()
+  @chosen_minute = target
+}
+
+pub fn pause() { play.stop() }
+
+pub action play() {
+  restart if running
+
+  var position = if @minute == @last_minute { 0.0 } else { F64(@minute) }
+  var last_frame = await Window.next_frame()
+  while position < F64(@last_minute) {
+    @chosen_minute = position.to_int()
+    now = await Window.next_frame()
+
+    // A hidden tab gets no frames, so the gap between two is limited.
+    position += F64(@last_minute) * min(now - last_frame, 250.0) / playing_time
+    last_frame = now
+  }
+
+  @chosen_minute = none
+}

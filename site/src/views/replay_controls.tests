@@ -1,0 +1,49 @@
+import test_tabs { css, wait }
+import ../helpers { dip, enter, open_with, protected_to }
+
+with test_tabs
+
+test "a course protects only once its last bag is down" {
+  tab = open_with(dip())
+  expect tab.is_visible("374 bags after 6 h 14 min")
+
+  // The first two courses take 80 and 117 bags, at one a minute.
+  tab.type("Time worked", "196")
+  expect tab.is_visible("196 bags after 3 h 16 min") and tab.is_visible("Lowest point 10 cm")
+  expect tab.count(css("#side-view .bags")) == 2 and tab.count(css("#top-view .bags")) == 1
+
+  tab.type("Time worked", "197")
+  expect tab.is_visible("Lowest point 20 cm")
+  expect protected_to(tab) == "40 cm"
+}
+
+test "the work plays from the start, can be paused, and ends finished" {
+  tab = open_with(dip())
+  tab.set_frame_rate(10)
+  tab.click("Watch it go up")
+  wait(500ms)
+  expect tab.is_visible("Lowest point 0 cm")
+
+  wait(2s)
+  tab.click("Pause")
+  wait(10s)
+  expect tab.is_visible("Lowest point 10 cm")
+
+  tab.click("Watch it go up")
+  wait(5s)
+  expect tab.is_visible("Lowest point 40 cm") and tab.is_visible("Watch it go up")
+}
+
+test "a change to the plan stops the playing, and shows the new barrier finished" {
+  tab = open_with(dip())
+  tab.click("Watch it go up")
+  wait(500ms)
+  enter(tab, "Time left", "2")
+  expect tab.is_visible("79 bags after 1 h 19 min") and tab.is_visible("Watch it go up")
+
+  enter(tab, "Time left", "10")
+  expect tab.value("Time worked") == "374"
+
+  enter(tab, "Time left", "0")
+  expect tab.is_disabled("Watch it go up")
+}
