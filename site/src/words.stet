@@ -173,6 +173,12 @@ pub table Say                               | text: Literal? {
   pause                                     | `Pause`
   time_worked                               | `Time worked`
   laid_after(time: Text, bags: Int)         | `{bags, plural, one {# bag} other {# bags}} after {time}`
+
+  // What there's enough of.
+  time_for(bags: Int)                       | `Time for {bags, plural, one {# bag} other {# bags}}`
+  sand_for(bags: Int)                       | `Sand for {bags, plural, one {# bag} other {# bags}}`
+  bags_short(bags: Int)                     | `{bags, number} short`
+  bags_spare(bags: Int)                     | `{bags, number} to spare`
 }
 
 pub Say is translated

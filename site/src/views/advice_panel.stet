@@ -23,6 +23,11 @@ pub view AdvicePanel() {
         if @bags == 0 { :no_barrier_needed } else { :full_barrier(@full.courses, @bags, @sand) }
       )}
     </p>
+    if @bags > 0 {
+      (in_time, of_sand) = (state.given.bags_in_time(), state.given.bags_of_sand())
+      <Supply label={say(:time_for(in_time))} has={in_time} needs={@bags}/>
+      <Supply label={say(:sand_for(of_sand))} has={of_sand} needs={@bags}/>
+    }
     <ul>
       for i, item in @advice key i {
         <li class.urgent={item is :close_end(_) | :too_tall(_)}>
@@ -36,6 +41,16 @@ pub view AdvicePanel() {
     </ul>
     <p class="hint">{say(:caution)}</p>
   </section>
+}
+
+view Supply(label: Str, has: Int, needs: Int) {
+  <div class="supply" class.short={has < needs}>
+    <span>{label}</span>
+    <b>
+      {say(if has < needs { :bags_short(needs - has) } else { :bags_spare(has - needs) })}
+    </b>
+    <div class="track"><i style.width="{min(100 * has / needs, 100)}%"></i></div>
+  </div>
 }
 
 view AdviceIcon(advice: Advice) {

@@ -43,3 +43,9 @@ test "high ground needs no bags" {
   tab = open_with(Situation { ..dip(), survey: line_over([40, 60]) })
   expect tab.is_visible("The ground is high enough all along the line, so it needs no bags.")
 }
+
+test "time and sand are each set against the full barrier's 374 bags" {
+  tab = open_with(Situation { ..dip(), hours: 3, sand: 4 })
+  expect tab.texts(css(".supply > :is(span, b)"))
+    == ["Time for 180 bags", "194 short", "Sand for 457 bags", "83 to spare"]
+}
