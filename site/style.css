@@ -84,3 +84,11 @@ svg .surface { fill: none; stroke: var(--earth-edge); stroke-width: 2.5; stroke-
 @media (max-width: 40rem) {
   .panel { padding: 0.9rem }
 }
+
+/* On paper it's a work sheet: the same figures, without the controls. */
+@media print {
+  html, body { background: none }
+  .toolbar, .replay, .stepper button, .peg-buttons, .panel > button, .advice button, .best button { display: none !important }
+  .panel { break-inside: avoid }
+  * { print-color-adjust: exact }
+}

@@ -8,7 +8,7 @@ pub table Say                               | text: Literal? {
   in_cm(level: Int)                         | `{level} cm`
 
   // The verdict.
-  protected_to                              | `Protected to`
+  protected_to(time: Text)                  | `In {time}, protected to`
   safe                                      | `The water stays out`
   thin                                      | `Above the water, but only just`
   flooded                                   | `The water gets in`
@@ -179,6 +179,16 @@ pub table Say                               | text: Literal? {
   sand_for(bags: Int)                       | `Sand for {bags, plural, one {# bag} other {# bags}}`
   bags_short(bags: Int)                     | `{bags, number} short`
   bags_spare(bags: Int)                     | `{bags, number} to spare`
+
+  // Passing the plan on.
+  copy_message                              | `Copy as a message`
+  print                                     | `Print`
+  copied                                    | `Copied. Paste it into an SMS or WhatsApp.`
+  not_copied                                | `This browser wouldn’t copy it.`
+  protected_in_time(time: Text, level: Int) | `In {time}, protected to {level} cm`
+  message_crew(filling: Int, carrying: Int, laying: Int) | `Helpers: {filling} filling, {carrying} carrying, {laying} laying`
+  message_total(bags: Int)                  | `Bags in all: {bags, number}`
+  message_stretch(stretch: Text, bags: Int, base: Int) | `{stretch}: {bags, plural, one {# bag} other {# bags}}, base up to {base} cm`
 }
 
 pub Say is translated

@@ -31,6 +31,8 @@ pub Situation is Json
 // The level to build to, if time and sand allow.
 pub fn Situation.aim(self) -> Int { @water + @margin }
 
+pub fn Situation.minutes_left(self) -> Int { @hours.units * 6 }
+
 pub fn Situation.pace(self) -> Pace { @crew.pace(@rates) }
 
 pub fn Situation.with_best_division(take self) -> Situation {

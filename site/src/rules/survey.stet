@@ -144,4 +144,6 @@ fn meters_from_tenths(tenths: Int) -> Meters? {
   if 1 <= tenths <= 5000 { Meters.units(tenths) } else { none }
 }
 
+pub fn Survey.stretch_name(self, peg: Size) -> Text { "{letter(peg)}–{letter(@peg_after(peg))}" }
+
 pub fn letter(peg: Size) -> Text { "{Char(u8('A') + u8(peg))}" }

@@ -7,7 +7,6 @@ import ../rules/barrier as barriers { Barrier, Courses }
 import ../rules/plan as plans { Plan }
 import ../rules/runs { Run }
 import ../rules/situation { Situation }
-import ../rules/survey
 import ../state
 import ../words { Say, say }
 
@@ -84,7 +83,7 @@ fn stretch_rows(given: Situation, plan: Plan) -> List<StretchRow> {
   List.filled_by(barrier.stretches.size, i => {
     stretch = barrier.stretches[i]
     StretchRow {
-      name: "{survey.letter(i)}–{survey.letter(given.survey.peg_after(i))}",
+      name: given.survey.stretch_name(i),
       length: say(:in_meters(write_tenths(stretch.length / 10))),
       courses: barrier.courses - barrier.bottom_course(stretch.low()),
       base: say(:in_cm(barrier.base_width(stretch.low()))),

@@ -3,6 +3,7 @@ import widgets/menus
 import ../examples { Example }
 import ../state
 import ../words { say }
+import ./sharing { Sharing }
 
 pub view Toolbar() {
   <div class="toolbar">
@@ -14,6 +15,7 @@ pub view Toolbar() {
         </menus.MenuItem>
       }
     </menus.Menu>
+    <Sharing/>
     <button
       class="ghost icon"
       aria-label={say(:undo)}

@@ -27,7 +27,7 @@ pub view Verdict() {
     style.height={if @held_height is some(height) { "{height}px" } else { "auto" }}
   >
     <p class="figure">
-      <span>{say(:protected_to)}</span>
+      <span>{say(:protected_to(say(words.duration(state.given.minutes_left()))))}</span>
       <strong>{say(:in_cm(@plan.protection.level))}</strong>
     </p>
     <div role="status">

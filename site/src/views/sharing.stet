@@ -1,0 +1,50 @@
+// Ways to get the plan to people who aren't looking at the page.
+import icons { Icon }
+import widgets/toasts
+import ../rules/plan as plans { Plan }
+import ../rules/situation { Situation }
+import ../state
+import ../words { Say, say }
+import ./verdict
+
+pub view Sharing() {
+  <button class="ghost" on.click={copy_message()}>
+    <Icon name={icons.message_square_text}/>{say(:copy_message)}
+  </button>
+  <button class="ghost wide-only" on.click={Window.print()}>
+    <Icon name={icons.printer}/>{say(:print)}
+  </button>
+}
+
+action copy_message() {
+  skip if running
+
+  if await Clipboard.write(message(state.given, state.current_plan)) {
+    toasts.show(say(:copied), kind: :success)
+  } else {
+    toasts.show(say(:not_copied), kind: :error)
+  }
+}
+
+// It's plain text, so that it can go by SMS to a phone that has no browser.
+fn message(given: Situation, plan: Plan) -> Text {
+  var lines: List<Say> = [
+    :protected_in_time(say(words.duration(given.minutes_left())), plan.protection.level),
+    verdict.headline(plan.outcome),
+    verdict.against_water(given, plan),
+    verdict.lowest_point(given, plan),
+    :message_crew(given.crew.filling, given.crew.carrying, given.crew.laying),
+    :message_total(plan.tally.total),
+  ]
+
+  for i, stretch in plan.barrier.stretches {
+    bags = plan.tally.by_stretch[i]
+    if bags > 0 {
+      lines.push(
+        :message_stretch(given.survey.stretch_name(i), bags, plan.barrier.base_width(stretch.low()))
+      )
+    }
+  }
+
+  lines.map(line => say(line)).join("\n")
+}

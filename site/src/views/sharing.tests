@@ -1,0 +1,31 @@
+import test_tabs { css }
+import ../helpers { dip, enter, open_with }
+
+with test_tabs
+
+test "the message has the verdict, the crew and each stretch that needs bags" {
+  tab = open_with(dip())
+  enter(tab, "Time left", "2.5")
+  enter(tab, "Carrying: people", "4")
+  enter(tab, "Laying: people", "3")
+  tab.click("Copy as a message")
+  expect tab.is_visible("Copied. Paste it into an SMS or WhatsApp.")
+  expect tab.copied() == """
+    In 2 h 30 min, protected to 20 cm
+    The water gets in
+    That is 5 cm below the water, which is expected at 25 cm.
+    The lowest point is the top of the barrier.
+    Helpers: 5 filling, 4 carrying, 3 laying
+    Bags in all: 79
+    A–B: 20 bags, base up to 50 cm
+    B–C: 59 bags, base up to 50 cm
+    """
+}
+
+test "a printout has the figures and not the buttons" {
+  tab = open_with(dip())
+  expect tab.is_visible("Watch it go up")
+
+  tab.set_printing(true)
+  expect not tab.is_visible("Watch it go up") and tab.texts(css(".total b")) == ["374", "374"]
+}
