@@ -88,7 +88,7 @@ svg .surface { fill: none; stroke: var(--earth-edge); stroke-width: 2.5; stroke-
 /* On paper it's a work sheet: the same figures, without the controls. */
 @media print {
   html, body { background: none }
-  .toolbar, .replay, .stepper button, .peg-buttons, .panel > button, .advice button, .best button { display: none !important }
+  .toolbar, button:not([aria-pressed]), input[type="range"] { display: none !important }
   .panel { break-inside: avoid }
   * { print-color-adjust: exact }
 }

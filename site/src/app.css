@@ -1,9 +1,13 @@
-.page { max-width: 90rem; margin-inline: auto; padding: 1.25rem clamp(0.6rem, 2vw, 1.75rem) 3rem }
+.page {
+  max-width: 90rem;
+  margin-inline: auto;
+  padding: 1.25rem clamp(0.6rem, 2vw, 1.75rem) 3rem;
+}
 
 .masthead {
   display: flex;
   flex-wrap: wrap;
-  gap: 0.75rem 1.5rem;
+  gap: 0.4rem 1.5rem;
   align-items: center;
   justify-content: space-between;
   margin-block-end: 1.1rem;
@@ -19,6 +23,10 @@ main, .answer, .entries, .helpers, .tables {
   grid-template-columns: minmax(0, 1fr);
 }
 
+main { position: relative }
+
+.over-everything { position: absolute; z-index: 5; inset: 0; pointer-events: none }
+
 .pair { display: grid; gap: 1rem; grid-template-columns: repeat(auto-fit, minmax(min(22rem, 100%), 1fr)) }
 
 @media screen and (min-width: 66rem) {
@@ -28,8 +36,14 @@ main, .answer, .entries, .helpers, .tables {
     grid-template-areas: "entries answer" "entries helpers" "tables tables";
   }
 
+  .over-everything { inset-inline-start: 25rem }
   .answer { grid-area: answer }
   .entries { grid-area: entries }
   .helpers { grid-area: helpers }
   .tables { grid-area: tables; grid-template-columns: minmax(0, 2fr) minmax(0, 3fr) }
+}
+
+@media print {
+  .entries { order: 1 }
+  .over-everything { display: none }
 }

@@ -7,6 +7,7 @@ import ./views/bags_form { BagsForm }
 import ./views/crew_panel { CrewPanel }
 import ./views/cross_section { CrossSection }
 import ./views/ground_form { GroundForm }
+import ./views/pinned_verdict { PinnedVerdict }
 import ./views/side_view { SideView }
 import ./views/toolbar { ExampleNotice, Toolbar }
 import ./views/verdict { Verdict }
@@ -38,9 +39,10 @@ view Page() {
       <div class="answer">
         <Verdict/><SideView/><div class="pair"><AdvicePanel/><CrossSection/></div>
       </div>
-      <div class="entries"><WaterForm/><GroundForm/><BagsForm/></div>
+      <div class="entries" id="entries"><WaterForm/><GroundForm/><BagsForm/></div>
       <div class="helpers"><CrewPanel/></div>
       <div class="tables"><ByStretch/><ByCourse/></div>
+      <div class="over-everything"><PinnedVerdict/></div>
     </main>
     <toasts.ToastList/>
   </div>

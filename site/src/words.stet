@@ -117,7 +117,7 @@ pub table Say                               | text: Literal? {
   bags_in_all                               | `Bags in all`
   no_courses                                | `There are no courses to lay.`
   in_meters(length: Text)                   | `{length} m`
-  from_to(from: Text, to: Text)             | `{from} to {to} m`
+  from_to(from: Text, to: Text)             | `{from}–{to} m`
   in_minutes(minutes: Int)                  | `{minutes} min`
   in_hours(hours: Int)                      | `{hours} h`
   in_hours_and_minutes(hours: Int, minutes: Int) | `{hours} h {minutes} min`
@@ -146,7 +146,8 @@ pub table Say                               | text: Literal? {
   example_ring                              | `Example: a ring round the clinic`
   example_open_end                          | `Example: a line with an open end`
   example_blank                             | `Two pegs on flat ground`
-  is_example                                | `This ground is made up. Enter your own.`
+  is_example                                | `This ground is made up.`
+  enter_own                                 | `Enter your own`
   undo                                      | `Undo`
   redo                                      | `Redo`
 

@@ -11,3 +11,8 @@
   background: color-mix(in srgb, var(--bag-light) 30%, transparent);
   font-weight: 600;
 }
+
+@media (max-width: 40rem) {
+  .counts :global(:is(th, td)) { padding-inline: 0.2rem; font-size: 0.78rem }
+  .counts :global(td.wrap) { min-width: 4.5rem }
+}

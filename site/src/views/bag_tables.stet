@@ -13,7 +13,7 @@ import ../words { Say, say }
 data StretchRow { name: Text, length: Text, courses: Int, base: Text, bags: Text }
 StretchRow is fields.Fields
 
-data CourseRow { number: Int, top: Text, across: Int, place: Text, done: Text, bags: Text }
+data CourseRow { number: Text, place: Text, top: Text, across: Int, done: Text, bags: Text }
 CourseRow is fields.Fields
 
 const every_row = Query { page_size: barriers.most_courses }
@@ -39,16 +39,16 @@ pub view ByStretch() {
 
 pub view ByCourse() {
   live columns = [
-    figures("number", :course),
+    column("number", :course),
+    data_table.column("place", say(:course_place), sortable: false, cell_class: "wrap"),
     figures("top", :course_top),
     figures("across", :bags_across),
-    data_table.column("place", say(:course_place), sortable: false, cell_class: "wrap"),
     figures("done", :done_after),
     figures("bags", :bags),
   ]
   live table = data_table.table(
     course_rows(state.given, state.current_plan),
-    row => "{row.number}",
+    row => row.number,
     @columns,
     every_row,
   )
@@ -97,7 +97,7 @@ fn course_rows(given: Situation, plan: Plan) -> List<CourseRow> {
   List.filled_by(barrier.courses, i => {
     course = Courses(i)
     CourseRow {
-      number: course + 1,
+      number: "{course + 1}",
       top: say(:in_cm(barrier.level_of(course + 1))),
       across: barrier.bags_across(course),
       place: locale.list(runs.of_course(barrier, course).map(run => say(place_of(run)))),

@@ -18,10 +18,10 @@ test "the tables agree with a count by hand, and with each other" {
     "C–D | 10 m | 2 | 50 cm | 40",
   ]
   expect rows(tab, ".by-course", 6) == [
-    "1 | 10 cm | 4 | 8.3 to 15 m | 1 h 20 min | 80",
-    "2 | 20 cm | 3 | 6.6 to 20 m | 3 h 17 min | 117",
-    "3 | 30 cm | 2 | 5 to 23.4 m | 5 h 5 min | 108",
-    "4 | 40 cm | 1 | 3.3 to 26.7 m | 6 h 14 min | 69",
+    "1 | 8.3–15 m | 10 cm | 4 | 1 h 20 min | 80",
+    "2 | 6.6–20 m | 20 cm | 3 | 3 h 17 min | 117",
+    "3 | 5–23.4 m | 30 cm | 2 | 5 h 5 min | 108",
+    "4 | 3.3–26.7 m | 40 cm | 1 | 6 h 14 min | 69",
   ]
   expect tab.texts(css(".total b")) == ["374", "374"]
 }
@@ -31,7 +31,7 @@ test "the tables are of the barrier that can be finished, whose base is narrower
   enter(tab, "Time left", "2")
   expect rows(tab, ".by-stretch", 5)
     == ["A–B | 10 m | 2 | 50 cm | 20", "B–C | 10 m | 2 | 50 cm | 59", "C–D | 10 m | 0 | 0 cm | 0"]
-  expect rows(tab, ".by-course", 6)[0] == "1 | 10 cm | 2 | 8.3 to 15 m | 40 min | 40"
+  expect rows(tab, ".by-course", 6)[0] == "1 | 8.3–15 m | 10 cm | 2 | 40 min | 40"
   expect tab.texts(css(".total b")) == ["79", "79"]
 }
 
@@ -39,7 +39,7 @@ test "a ring's last stretch leads back to A, and a course may be in two places" 
   tab = open_with(Situation { ..dip(), survey: line_over([0, 50, 20]), water: 5, margin: 5 })
   tab.click("Ring")
   expect rows(tab, ".by-stretch", 5)[2] == "C–A | 10 m | 1 | 25 cm | 15"
-  expect rows(tab, ".by-course", 6) == ["1 | 10 cm | 1 | 0 to 2 m and 25 to 30 m | 21 min | 21"]
+  expect rows(tab, ".by-course", 6) == ["1 | 0–2 m and 25–30 m | 10 cm | 1 | 21 min | 21"]
 }
 
 test "with no time there are no courses" {

@@ -37,3 +37,17 @@ label { font-size: 0.85rem }
 
 .best { display: flex; flex-wrap: wrap; gap: 0.5rem 1rem; align-items: center }
 .best p { flex: 1 1 18rem; font-weight: 500 }
+
+@media print {
+  .stepper { display: block }
+}
+
+@media (max-width: 30rem) {
+  .job { display: grid; gap: 0.4rem 0.75rem; align-items: center; grid-template-columns: minmax(0, 1fr) 9.5rem }
+  h3 { flex-wrap: wrap; gap: 0 0.4rem; justify-content: start }
+  .figures, label { grid-column: span 2 }
+  label { display: grid; gap: 0.2rem 0.75rem; align-items: center; grid-template-columns: minmax(0, 1fr) 9.5rem }
+  label :global(.input) { grid-area: 1 / 2 }
+  label :global(.refusal) { grid-column: span 2 }
+  .output { font-size: 0.78rem }
+}

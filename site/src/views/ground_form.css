@@ -17,6 +17,8 @@
 
 .end-fields { display: grid; gap: 0.4rem }
 
+.wall-top :global(.input) { grid-area: 1 / 2 }
+
 .wall-top {
   display: grid;
   grid-template-columns: auto 7rem;

@@ -8,8 +8,8 @@ import ../words { Say, say }
 import ./verdict
 
 pub view Sharing() {
-  <button class="ghost" on.click={copy_message()}>
-    <Icon name={icons.message_square_text}/>{say(:copy_message)}
+  <button class="ghost" aria-label={say(:copy_message)} on.click={copy_message()}>
+    <Icon name={icons.message_square_text}/><span class="wide-only">{say(:copy_message)}</span>
   </button>
   <button class="ghost wide-only" on.click={Window.print()}>
     <Icon name={icons.printer}/>{say(:print)}

@@ -60,3 +60,10 @@
   background: var(--outcome);
   clip-path: polygon(0 0, 100% 0, 50% 100%);
 }
+
+/* There's no room for two labels on a phone, so the water's handle moves to the gauge. */
+@media (max-width: 40rem) {
+  .water-handle, .water-handle.on-left { right: auto; left: 30px; padding: 0.3rem }
+  .water-handle .words { display: none }
+  .lowest .tag { font-size: 0.72rem }
+}

@@ -25,7 +25,8 @@ pub view SideMarks(frame: Frame) {
     class.on-left={lowest_across > 50.0}
     on.move={state.preview(it => it.water = value)}
   >
-    {say(:water_label(state.given.water))}<Icon name={icons.chevrons_up_down}/>
+    <span class="words">{say(:water_label(state.given.water))}</span>
+    <Icon name={icons.chevrons_up_down}/>
   </Handle>
 
   // A ring has one more place than it has pegs, where it comes back to the first.

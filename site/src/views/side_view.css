@@ -16,6 +16,7 @@ svg { display: block; width: 100%; border-radius: 8px; font-size: 12px }
 .key { width: 1.5rem; height: 0.8rem; border: 1px solid var(--bag-edge); border-radius: 0.4rem }
 .key.laid { background: var(--bag-light) }
 .key.missing { border-style: dashed }
+.key.flood { height: 0; border: 0; border-top: 3px solid var(--water); border-radius: 0 }
 .key.aimed { height: 0; border: 0; border-top: 2px dashed var(--muted-foreground); border-radius: 0 }
 
 footer { display: flex; flex-wrap: wrap; gap: 0.25rem 1.5rem; justify-content: space-between }

@@ -75,6 +75,7 @@ view Legend() {
     if state.current_plan.barrier.courses < state.given.full_barrier().courses {
       <li><i class="key missing"></i>{say(:key_missing)}</li>
     }
+    <li><i class="key flood"></i>{say(:water_label(state.given.water))}</li>
     <li><i class="key aimed"></i>{say(:aim_label(state.given.aim()))}</li>
   </ul>
 }

@@ -38,6 +38,8 @@ pub view Toolbar() {
 // Nobody should take an example's verdict for their own.
 pub view ExampleNotice() {
   if Example.all.any(example => example.situation().survey == state.settled.survey) {
-    <p class="example-notice"><Icon name={icons.info}/>{say(:is_example)}</p>
+    <p class="example-notice">
+      <Icon name={icons.info}/>{say(:is_example)}<a href="#entries">{say(:enter_own)}</a>
+    </p>
   }
 }

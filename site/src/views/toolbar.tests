@@ -5,7 +5,7 @@ with test_tabs
 
 test "a first visit shows an example, and says so until the ground is changed" {
   tab = open_tab("/")
-  expect tab.is_visible("This ground is made up. Enter your own.")
+  expect tab.has_text(css(".example-notice"), "This ground is made up.")
   expect verdict(tab)[0] == "The water gets in"
 
   tab.click("Divide them")

@@ -1,4 +1,6 @@
 .verdict {
+  position: relative;
+  z-index: 6;
   display: flex;
   flex-wrap: wrap;
   gap: 0.5rem 1.75rem;
