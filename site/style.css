@@ -26,6 +26,11 @@
 
 html, body { background: var(--paper) }
 
+/* Nastaliq is tall, and its letters have to stay joined. */
+:root:lang(ur) { --font-sans: "Noto Nastaliq Urdu", "Jameel Noori Nastaleeq", system-ui, sans-serif; --font-heading: var(--font-sans) }
+:root:lang(ur) :is(h1, h2, h3) { letter-spacing: 0; line-height: 1.8 }
+:root:lang(ur) :is(p, li, label) { line-height: 1.9 }
+
 h2 { margin: 0; font-size: 1.25rem }
 
 [data-outcome="safe"] { --outcome: var(--safe) }

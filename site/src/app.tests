@@ -1,5 +1,5 @@
 import test_tabs { css, open_tab, wait }
-import ./helpers { enter }
+import ./helpers { dip, enter, open_with, protected_to, verdict }
 
 with test_tabs
 
@@ -20,4 +20,15 @@ test "the verdict stays in sight while the fields far below it are changed" {
   tab.click("Use this division")
   wait(1s)
   expect tab.texts(css(".pinned b")) == ["80 cm"] and tab.bounding_box(css(".pinned")).y == 8.0
+}
+
+test "the page switches to Urdu and back, and keeps what was entered" {
+  tab = open_with(dip())
+  tab.click("اردو")
+  expect tab.attribute(css("html"), "dir") == "rtl"
+  expect protected_to(tab) == "40 سم" and verdict(tab)[0] == "پانی باہر رہے گا"
+
+  enter(tab, "باقی وقت", "۲")
+  tab.click("English")
+  expect protected_to(tab) == "20 cm"
 }

@@ -20,6 +20,7 @@ pub view NumberInput(name: Str, unit: Str, quantity: Quantity, number: Int, on.e
 
   <span class="input">
     <input
+      dir="ltr"
       inputmode="decimal"
       autocomplete="off"
       aria-label={name}

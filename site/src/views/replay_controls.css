@@ -1,9 +1,9 @@
 .replay {
   display: grid;
-  flex: 0 1 32rem;
+  flex: 0 1 34rem;
   gap: 0.25rem 0.75rem;
   align-items: center;
-  grid-template-columns: 9rem minmax(0, 1fr) 12rem;
+  grid-template-columns: 9rem minmax(0, 1fr) 13.5rem;
 }
 
 input { width: 100%; min-width: 0 }

@@ -4,6 +4,7 @@
   border-radius: 1rem;
   font-size: 0.78rem;
   font-weight: 600;
+  unicode-bidi: plaintext;
   white-space: nowrap;
 }
 

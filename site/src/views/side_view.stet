@@ -93,7 +93,7 @@ view Bags(frame: Frame, barrier: Barrier, courses_done: Size, unfinished: [Run])
     laid: List<Run> = if course < courses_done {
       runs.of_course(barrier, course)
     } else {
-      unfinished
+      copy unfinished
     }
     for i, run in laid key i {
       <path class="shadow" d={shapes.band(frame, barrier, course, run)}/>

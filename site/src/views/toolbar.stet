@@ -1,4 +1,5 @@
 import icons { Icon }
+import locale
 import widgets/menus
 import ../examples { Example }
 import ../state
@@ -32,7 +33,17 @@ pub view Toolbar() {
     >
       <Icon name={icons.redo_2}/>
     </button>
+    <OtherLanguage/>
   </div>
+}
+
+// Each language has a document of its own. A plain host goes by the file, and Stet's by the query.
+view OtherLanguage() {
+  if locale.language() == "ur" {
+    <a class="button ghost" href="index.html?lang=en" lang="en">"English"</a>
+  } else {
+    <a class="button ghost" href="index.ur.html?lang=ur" lang="ur">"اردو"</a>
+  }
 }
 
 // Nobody should take an example's verdict for their own.

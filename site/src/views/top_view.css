@@ -4,7 +4,6 @@ svg {
   margin-block-start: -0.45rem;
   border-radius: 8px;
   background: color-mix(in srgb, var(--earth) 16%, var(--sheet));
-  direction: ltr;
 }
 
 line { stroke: var(--earth); stroke-dasharray: 2 3 }

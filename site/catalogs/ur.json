@@ -1,0 +1,198 @@
+{
+  "deps/extra/data_table/data_table.Say.table_search: Search": "تلاش",
+  "deps/extra/data_table/data_table.Say.table_filter: Filter by {column}": "{column} سے چھانٹیں",
+  "deps/extra/data_table/data_table.Say.table_filter_in_use: Filter by {column} ({count, number})": "{column} سے چھانٹیں ({count, number})",
+  "deps/extra/data_table/data_table.Say.table_yes: Yes": "ہاں",
+  "deps/extra/data_table/data_table.Say.table_no: No": "نہیں",
+  "deps/extra/data_table/data_table.Say.table_number: {n, number}": "{n, number}",
+  "deps/extra/data_table/data_table.Say.table_reset: Reset": "پہلے جیسا کریں",
+  "deps/extra/data_table/data_table.Say.table_columns: Columns": "کالم",
+  "deps/extra/data_table/data_table.Say.table_resize: Resize {column}": "{column} کی چوڑائی بدلیں",
+  "deps/extra/data_table/data_table.Say.table_sort: Sort by": "ترتیب",
+  "deps/extra/data_table/data_table.Say.table_unsorted: Default order": "اصل ترتیب",
+  "deps/extra/data_table/data_table.Say.table_ascending: {column}, ascending": "{column}، بڑھتی ترتیب",
+  "deps/extra/data_table/data_table.Say.table_descending: {column}, descending": "{column}، گھٹتی ترتیب",
+  "deps/extra/data_table/data_table.Say.table_sort_rank: {column}, sort {rank, number}": "{column}، ترتیب {rank, number}",
+  "deps/extra/data_table/data_table.Say.table_blank: (blank)": "(خالی)",
+  "deps/extra/data_table/data_table.Say.table_loading: Loading…": "لوڈ ہو رہا ہے…",
+  "deps/extra/data_table/data_table.Say.table_no_rows: Nothing here yet": "ابھی یہاں کچھ نہیں",
+  "deps/extra/data_table/data_table.Say.table_no_matches: No results": "کچھ نہیں ملا",
+  "deps/extra/data_table/data_table.Say.table_no_matches_hint: Try other words, or fewer filters.": "دوسرے الفاظ یا کم فلٹر آزمائیں۔",
+  "deps/extra/data_table/data_table.Say.table_clear_filters: Clear filters": "فلٹر ہٹائیں",
+  "deps/extra/data_table/data_table.Say.table_select_row: Select {row}": "{row} منتخب کریں",
+  "deps/extra/data_table/data_table.Say.table_select_page: Select all rows shown": "دکھائی گئی سب قطاریں منتخب کریں",
+  "deps/extra/data_table/data_table.Say.table_select_all: Select all {total, number}": "سب {total, number} منتخب کریں",
+  "deps/extra/data_table/data_table.Say.table_selected: {count, number} of {total, number} selected": "{total, number} میں سے {count, number} منتخب",
+  "deps/extra/data_table/data_table.Say.table_clear_selection: Clear selection": "انتخاب ختم کریں",
+  "deps/extra/data_table/data_table.Say.table_showing: {first, number}–{last, number} of {total, number}": "{total, number} میں سے {first, number} تا {last, number}",
+  "deps/extra/data_table/data_table.Say.table_page_size: Rows per page": "فی صفحہ قطاریں",
+  "site/src/words.Say.title: Sandbags Before the Water": "پانی سے پہلے ریت کی بوریاں",
+  "site/src/words.Say.tagline: How high can you get the barrier in the hours left?": "باقی وقت میں آپ بند کتنا اونچا کر سکتے ہیں؟",
+  "site/src/words.Say.cm: cm": "سم",
+  "site/src/words.Say.in_cm: {level} cm": "{level, number} سم",
+  "site/src/words.Say.protected_to: In {time}, protected to": "{time} میں حفاظت کی سطح",
+  "site/src/words.Say.safe: The water stays out": "پانی باہر رہے گا",
+  "site/src/words.Say.thin: Above the water, but only just": "پانی سے اونچا، مگر بہت کم",
+  "site/src/words.Say.flooded: The water gets in": "پانی اندر آ جائے گا",
+  "site/src/words.Say.above_water: That is {by} cm above the water, which is expected at {water} cm.": "یہ پانی سے {by} سم اونچا ہے۔ پانی {water, number} سم تک متوقع ہے۔",
+  "site/src/words.Say.below_water: That is {by} cm below the water, which is expected at {water} cm.": "یہ پانی سے {by} سم نیچا ہے۔ پانی {water, number} سم تک متوقع ہے۔",
+  "site/src/words.Say.level_with_water: That is level with the water, so the first ripple comes over.": "یہ پانی کے برابر ہے، اس لیے پہلی ہی لہر اوپر سے آ جائے گی۔",
+  "site/src/words.Say.lowest_is_crest: The lowest point is the top of the barrier.": "سب سے نیچی جگہ بند کی اوپری سطح ہے۔",
+  "site/src/words.Say.lowest_is_ground: The lowest point is the bare ground at peg {peg}.": "سب سے نیچی جگہ کھونٹی {peg} کے پاس خالی زمین ہے۔",
+  "site/src/words.Say.lowest_is_open_end: The lowest point is the open end at peg {peg}, although the bags reach {crest} cm.": "سب سے نیچی جگہ کھونٹی {peg} والا کھلا سرا ہے، حالانکہ بوریاں {crest, number} سم تک پہنچتی ہیں۔",
+  "site/src/words.Say.lowest_is_wall: The lowest point is the wall at peg {peg}, although the bags reach {crest} cm.": "سب سے نیچی جگہ کھونٹی {peg} والی دیوار ہے، حالانکہ بوریاں {crest, number} سم تک پہنچتی ہیں۔",
+  "site/src/words.Say.water_heading: The water": "پانی",
+  "site/src/words.Say.water_level: Expected level": "متوقع سطح",
+  "site/src/words.Say.margin: Safety margin": "حفاظتی گنجائش",
+  "site/src/words.Say.hours_left: Time left": "باقی وقت",
+  "site/src/words.Say.hours_unit: hours": "گھنٹے",
+  "site/src/words.Say.aim_is: The barrier aims for {level} cm, which is the water plus the margin.": "بند کا ہدف {level, number} سم ہے، یعنی پانی کی سطح جمع حفاظتی گنجائش۔",
+  "site/src/words.Say.enter_whole: Enter a whole number from {low} to {high}. Still using {kept}.": "\u2066{low}\u2069 سے {high} تک پورا عدد لکھیں۔ ابھی \u2066{kept}\u2069 ہی استعمال ہو رہا ہے۔",
+  "site/src/words.Say.enter_tenths: Enter {low} to {high}, with one decimal at most. Still using {kept}.": "{low} سے {high} تک عدد لکھیں، اعشاریہ کے بعد زیادہ سے زیادہ ایک ہندسہ۔ ابھی {kept} ہی استعمال ہو رہا ہے۔",
+  "site/src/words.Say.side_heading: The barrier, seen from the clinic": "بند، کلینک کی طرف سے",
+  "site/src/words.Say.side_description: The courses of bags over the ground, with the water level and the lowest point": "زمین پر بوریوں کی تہیں، پانی کی سطح اور سب سے نیچی جگہ",
+  "site/src/words.Say.side_hint: Drag the pegs or the water. Darker courses are wider. Heights are stretched, so one drawn bag may stand for several.": "کھونٹیوں یا پانی کو اوپر نیچے کھینچیں۔ گہرے رنگ کی تہیں زیادہ چوڑی ہیں۔ اونچائی بڑھا کر دکھائی گئی ہے، اس لیے تصویر کی ایک بوری کئی بوریوں کے برابر ہو سکتی ہے۔",
+  "site/src/words.Say.key_laid: Laid in time": "وقت پر لگ جائیں گی",
+  "site/src/words.Say.key_missing: Out of reach": "نہیں لگ سکیں گی",
+  "site/src/words.Say.aim_label: Aim {level} cm": "ہدف {level, number} سم",
+  "site/src/words.Say.lowest_label: Lowest point {level} cm": "سب سے نیچی جگہ {level, number} سم",
+  "site/src/words.Say.ground_heading: The ground": "زمین",
+  "site/src/words.Say.ground_hint: Put a peg wherever the slope changes. Measure every height, the water’s too, from one mark, such as the lowest peg.": "جہاں ڈھلوان بدلے وہاں کھونٹی لگائیں۔ ہر اونچائی، پانی کی بھی، ایک ہی نشان سے ناپیں، مثلاً سب سے نیچی کھونٹی سے۔",
+  "site/src/words.Say.shape: Shape": "شکل",
+  "site/src/words.Say.shape_line: Line": "لکیر",
+  "site/src/words.Say.shape_ring: Ring": "گھیرا",
+  "site/src/words.Say.ring_hint: The ring closes from peg {last} back to A, so it has no ends.": "گھیرا کھونٹی {last} سے واپس A پر بند ہوتا ہے، اس لیے اس کا کوئی سرا نہیں۔",
+  "site/src/words.Say.pegs: Pegs": "کھونٹیاں",
+  "site/src/words.Say.peg: Peg": "کھونٹی",
+  "site/src/words.Say.ground: Ground": "زمین",
+  "site/src/words.Say.to_next: To the next": "اگلی تک فاصلہ",
+  "site/src/words.Say.peg_actions: Add or remove": "لگائیں یا ہٹائیں",
+  "site/src/words.Say.m: m": "میٹر",
+  "site/src/words.Say.ground_at: Ground at peg {peg}": "کھونٹی {peg} پر زمین",
+  "site/src/words.Say.distance: Distance from {from} to {to}": "{from} سے {to} تک فاصلہ",
+  "site/src/words.Say.add_peg: Add a peg": "کھونٹی لگائیں",
+  "site/src/words.Say.add_peg_after: Add a peg after {peg}": "{peg} کے بعد کھونٹی لگائیں",
+  "site/src/words.Say.remove_peg: Remove peg {peg}": "کھونٹی {peg} ہٹائیں",
+  "site/src/words.Say.meets_wall: End {peg} is sealed against a wall or bank": "سرا {peg} دیوار یا پشتے سے اچھی طرح جڑا ہے",
+  "site/src/words.Say.wall_top: Its top is at": "اس کی اوپری سطح",
+  "site/src/words.Say.wall_top_at: Top of the wall at {peg}": "{peg} پر دیوار کی اوپری سطح",
+  "site/src/words.Say.bags_heading: The bags and the sand": "بوریاں اور ریت",
+  "site/src/words.Say.usual_sacks: Usual sacks": "عام بوریاں",
+  "site/src/words.Say.sandbag: Sandbag": "ریت کی بوری",
+  "site/src/words.Say.cement_sack: Cement sack": "سیمنٹ کی بوری",
+  "site/src/words.Say.grain_sack: Grain sack": "اناج کی بوری",
+  "site/src/words.Say.bag_length: Length": "لمبائی",
+  "site/src/words.Say.bag_width: Width": "چوڑائی",
+  "site/src/words.Say.bag_thickness: Thickness": "موٹائی",
+  "site/src/words.Say.bag_hint: Measure one that’s half filled, laid flat and trodden down. This one weighs about {kilograms} kg.": "آدھی بھری بوری کو لٹا کر اور پاؤں سے دبا کر ناپیں۔ اس بوری کا وزن تقریباً {kilograms} کلو ہے۔",
+  "site/src/words.Say.sand: Sand": "ریت",
+  "site/src/words.Say.cubic_meters: m³": "میٹر³",
+  "site/src/words.Say.base_width: Width of the base": "بنیاد کی چوڑائی",
+  "site/src/words.Say.spread_two: 2 × the height": "اونچائی سے دو گنا",
+  "site/src/words.Say.spread_three: 3 × the height (sturdier)": "اونچائی سے تین گنا (زیادہ مضبوط)",
+  "site/src/words.Say.sand_hint: That sand fills {bags, plural, one {# bag} other {# bags}}. A heap of 100 cubic feet is 2.8 m³.": "اس ریت سے {bags, plural, one {# بوری بھرے گی} other {# بوریاں بھریں گی}}۔ 100 مکعب فٹ کا ڈھیر 2.8 مکعب میٹر ہوتا ہے۔",
+  "site/src/words.Say.crew_heading: {helpers, plural, one {The # helper} other {The # helpers}}": "{helpers, number} رضاکار",
+  "site/src/words.Say.pace_is: Together they lay {pace, plural, one {# bag} other {# bags}} an hour": "سب مل کر فی گھنٹہ {pace, plural, one {# بوری} other {# بوریاں}} لگاتے ہیں",
+  "site/src/words.Say.filling: Filling": "بھرنا",
+  "site/src/words.Say.carrying: Carrying": "ڈھونا",
+  "site/src/words.Say.laying: Laying": "لگانا",
+  "site/src/words.Say.sets_the_pace: Sets the pace": "رفتار اسی سے ہے",
+  "site/src/words.Say.people_on: {job}: people": "{job}: افراد",
+  "site/src/words.Say.one_more: {job}: one more": "{job}: ایک اور",
+  "site/src/words.Say.one_fewer: {job}: one fewer": "{job}: ایک کم",
+  "site/src/words.Say.rate_of: {job}: each manages": "{job}: ایک فرد کی رفتار",
+  "site/src/words.Say.each_manages: Each manages": "ایک فرد کی رفتار",
+  "site/src/words.Say.bags_an_hour: bags an hour": "بوریاں فی گھنٹہ",
+  "site/src/words.Say.output: Could do {bags, plural, one {# bag} other {# bags}} an hour": "فی گھنٹہ {bags, plural, one {# بوری} other {# بوریاں}} ممکن",
+  "site/src/words.Say.best_is: The best division is {filling} filling, {carrying} carrying and {laying} laying, for {pace, number} bags an hour.": "بہترین تقسیم: {filling} بھریں، {carrying} ڈھوئیں اور {laying} لگائیں۔ رفتار {pace, number} بوریاں فی گھنٹہ ہو گی۔",
+  "site/src/words.Say.use_best: Use this division": "یہ تقسیم اپنائیں",
+  "site/src/words.Say.already_best: No other division of these helpers is faster.": "ان رضاکاروں کی کوئی اور تقسیم اس سے تیز نہیں۔",
+  "site/src/words.Say.too_few_helpers: Each helper has one job, so it takes at least three to lay a bag.": "ہر رضاکار کا ایک ہی کام ہے، اس لیے کم از کم تین افراد چاہییں۔",
+  "site/src/words.Say.too_many_helpers: The page can plan for {most} helpers at most.": "یہ صفحہ زیادہ سے زیادہ {most} رضاکاروں کا حساب کر سکتا ہے۔",
+  "site/src/words.Say.rates_hint: Faded figures would be waiting for the slowest job. The rates are guesses, so time your own helpers, rests included. A long carry is much slower.": "مدھم دکھائے گئے افراد سب سے سست کام کا انتظار کریں گے۔ یہ رفتاریں اندازے ہیں، اس لیے اپنے رضاکاروں کی رفتار آرام سمیت خود ناپیں۔ دور سے ڈھونے میں کہیں زیادہ وقت لگتا ہے۔",
+  "site/src/words.Say.by_stretch: Bags by stretch": "ہر حصے کی بوریاں",
+  "site/src/words.Say.by_course: Bags by course": "ہر تہہ کی بوریاں",
+  "site/src/words.Say.stretch: Stretch": "حصہ",
+  "site/src/words.Say.stretch_length: Length": "لمبائی",
+  "site/src/words.Say.courses: Courses": "تہیں",
+  "site/src/words.Say.widest: Widest base": "سب سے چوڑی بنیاد",
+  "site/src/words.Say.bags: Bags": "بوریاں",
+  "site/src/words.Say.course: Course": "تہہ",
+  "site/src/words.Say.course_top: Top at": "اوپری سطح",
+  "site/src/words.Say.bags_across: Bags across": "چوڑائی میں بوریاں",
+  "site/src/words.Say.course_place: Where, from peg A": "کہاں، کھونٹی A سے",
+  "site/src/words.Say.done_after: Done after": "کتنی دیر میں مکمل",
+  "site/src/words.Say.bags_in_all: Bags in all": "کل بوریاں",
+  "site/src/words.Say.no_courses: There are no courses to lay.": "لگانے کو کوئی تہہ نہیں۔",
+  "site/src/words.Say.in_meters: {length} m": "{length} میٹر",
+  "site/src/words.Say.from_to: {from}–{to} m": "{from} تا {to} میٹر",
+  "site/src/words.Say.in_minutes: {minutes} min": "{minutes} منٹ",
+  "site/src/words.Say.in_hours: {hours} h": "{hours} گھنٹے",
+  "site/src/words.Say.in_hours_and_minutes: {hours} h {minutes} min": "{hours} گھنٹے {minutes} منٹ",
+  "site/src/words.Say.laying_hint: Finish each course before the next. Lay the bags lengthwise, over the joints below, and tread them down. Cover the water’s side with plastic sheet.": "اگلی تہہ سے پہلے ہر تہہ پوری کریں۔ بوریاں لمبائی کے رخ، نیچے کے جوڑوں کے اوپر رکھیں اور پاؤں سے دبائیں۔ پانی والی طرف پلاسٹک کی شیٹ ڈالیں۔",
+  "site/src/words.Say.aim_reached: The aim is within reach": "ہدف پورا ہو سکتا ہے",
+  "site/src/words.Say.to_reach: What it takes to reach {level} cm": "{level, number} سم تک پہنچنے کے لیے کیا چاہیے",
+  "site/src/words.Say.no_barrier_needed: The ground is high enough all along the line, so it needs no bags.": "پوری لکیر پر زمین کافی اونچی ہے، اس لیے بوریوں کی ضرورت نہیں۔",
+  "site/src/words.Say.full_barrier: The full barrier has {courses, plural, one {# course} other {# courses}}. It takes {bags, plural, one {# bag} other {# bags}} and {sand} m³ of sand.": "پورے بند میں {courses, plural, one {# تہہ ہے} other {# تہیں ہیں}}۔ اس کے لیے {bags, plural, one {# بوری} other {# بوریاں}} اور {sand} مکعب میٹر ریت چاہیے۔",
+  "site/src/words.Say.close_open_end: Water above {level} cm comes round the open end at peg {peg}. Carry the line on to higher ground, seal it against a wall, or close it into a ring.": "{level, number} سم سے اونچا پانی کھونٹی {peg} والے کھلے سرے سے اندر آ جائے گا۔ بند کو اونچی زمین تک لے جائیں، دیوار سے جوڑیں، یا گھیرا پورا کریں۔",
+  "site/src/words.Say.raise_wall: Water above {level} cm comes over the wall at peg {peg}. Carry the line on to something higher, or close it into a ring.": "{level, number} سم سے اونچا پانی کھونٹی {peg} والی دیوار کے اوپر سے آ جائے گا۔ بند کو کسی اونچی جگہ تک لے جائیں، یا گھیرا پورا کریں۔",
+  "site/src/words.Say.dividing_gives: The same helpers, better divided, protect to {level} cm.": "یہی رضاکار بہتر تقسیم سے {level, number} سم تک حفاظت دے سکتے ہیں۔",
+  "site/src/words.Say.divide_them: Divide them": "تقسیم کریں",
+  "site/src/words.Say.find_helpers: With {more, plural, one {# more helper} other {# more helpers}} and the best division, every bag could be laid in time.": "مزید {more, number} رضاکار ہوں اور تقسیم بہترین ہو تو سب بوریاں وقت پر لگ سکتی ہیں۔",
+  "site/src/words.Say.find_time: As they’re divided now, the helpers would need {time}.": "موجودہ تقسیم کے ساتھ رضاکاروں کو {time} لگیں گے۔",
+  "site/src/words.Say.find_sand: Find {more} m³ more sand.": "مزید {more} مکعب میٹر ریت کا بندوبست کریں۔",
+  "site/src/words.Say.too_tall: The full barrier would stand {height} cm tall. One that tall can slide or burst, so get an engineer’s advice, and plan to move out.": "پورا بند {height} سم اونچا ہو گا۔ اتنا اونچا بند کھسک یا ٹوٹ سکتا ہے، اس لیے انجینئر سے مشورہ کریں اور جگہ خالی کرنے کی تیاری رکھیں۔",
+  "site/src/words.Say.caution: This is an estimate, and sandbags always seep. Move patients and medicines up early, and leave if you’re told to.": "یہ ایک اندازہ ہے، اور بوریوں سے پانی ہمیشہ رستا ہے۔ مریضوں اور دواؤں کو پہلے ہی اونچی جگہ لے جائیں، اور نکلنے کو کہا جائے تو نکل جائیں۔",
+  "site/src/words.Say.sand_used: Sand used": "درکار ریت",
+  "site/src/words.Say.in_cubic_meters: {sand} m³": "{sand} میٹر³",
+  "site/src/words.Say.start_from: Start from…": "نمونے…",
+  "site/src/words.Say.example_hollow: Example: a hollow between two banks": "مثال: دو پشتوں کے بیچ نشیب",
+  "site/src/words.Say.example_ring: Example: a ring round the clinic": "مثال: کلینک کے گرد گھیرا",
+  "site/src/words.Say.example_open_end: Example: a line with an open end": "مثال: کھلے سرے والا بند",
+  "site/src/words.Say.example_blank: Two pegs on flat ground": "ہموار زمین پر دو کھونٹیاں",
+  "site/src/words.Say.is_example: This ground is made up.": "یہ زمین فرضی ہے۔",
+  "site/src/words.Say.enter_own: Enter your own": "اپنی پیمائش لکھیں",
+  "site/src/words.Say.undo: Undo": "تبدیلی واپس لیں",
+  "site/src/words.Say.redo: Redo": "دوبارہ کریں",
+  "site/src/words.Say.water_handle: Water": "پانی",
+  "site/src/words.Say.water_label: Water {level} cm": "پانی {level, number} سم",
+  "site/src/words.Say.peg_handle: Peg {peg}": "کھونٹی {peg}",
+  "site/src/words.Say.section_heading: A cut across it": "بند کا کٹا ہوا رخ",
+  "site/src/words.Say.section_place: Where to cut": "کہاں سے دیکھیں",
+  "site/src/words.Say.section_description: The bags stacked in a pyramid between the water and the clinic, beside a person for scale": "پانی اور کلینک کے بیچ اہرام کی شکل میں بوریاں، اور اندازے کے لیے ساتھ کھڑا ایک فرد",
+  "site/src/words.Say.deepest_peg: Deepest (peg {peg})": "سب سے گہری جگہ ({peg})",
+  "site/src/words.Say.base_is: Base {width} cm": "بنیاد {width} سم",
+  "site/src/words.Say.section_size: At peg {peg} it stands {height} cm tall, on a base {across, plural, one {# bag} other {# bags}} across.": "کھونٹی {peg} پر بند {height} سم اونچا ہے، اور بنیاد کی چوڑائی {across, plural, one {# بوری} other {# بوریاں}} ہے۔",
+  "site/src/words.Say.no_bags_here: There are no bags at peg {peg}.": "کھونٹی {peg} پر کوئی بوری نہیں۔",
+  "site/src/words.Say.from_above: From above": "اوپر سے",
+  "site/src/words.Say.top_description: The barrier from above, widest where the ground is lowest": "بند اوپر سے، جہاں زمین سب سے نیچی ہے وہاں سب سے چوڑا",
+  "site/src/words.Say.watch: Watch it go up": "بنتا دیکھیں",
+  "site/src/words.Say.pause: Pause": "روکیں",
+  "site/src/words.Say.time_worked: Time worked": "کام کا گزرا وقت",
+  "site/src/words.Say.laid_after: {bags, plural, one {# bag} other {# bags}} after {time}": "{time} میں {bags, plural, one {# بوری} other {# بوریاں}}",
+  "site/src/words.Say.time_for: Time for {bags, plural, one {# bag} other {# bags}}": "وقت کی گنجائش: {bags, plural, one {# بوری} other {# بوریاں}}",
+  "site/src/words.Say.sand_for: Sand for {bags, plural, one {# bag} other {# bags}}": "ریت کی گنجائش: {bags, plural, one {# بوری} other {# بوریاں}}",
+  "site/src/words.Say.bags_short: {bags, number} short": "{bags, number} کم",
+  "site/src/words.Say.bags_spare: {bags, number} to spare": "{bags, number} زائد",
+  "site/src/words.Say.copy_message: Copy as a message": "پیغام کاپی کریں",
+  "site/src/words.Say.print: Print": "پرنٹ",
+  "site/src/words.Say.copied: Copied. Paste it into an SMS or WhatsApp.": "کاپی ہو گیا۔ اسے ایس ایم ایس یا واٹس ایپ میں پیسٹ کریں۔",
+  "site/src/words.Say.not_copied: This browser wouldn’t copy it.": "یہ براؤزر کاپی نہیں کر سکا۔",
+  "site/src/words.Say.protected_in_time: In {time}, protected to {level} cm": "{time} میں {level, number} سم تک حفاظت",
+  "site/src/words.Say.message_crew: Helpers: {filling} filling, {carrying} carrying, {laying} laying": "رضاکار: {filling} بھریں، {carrying} ڈھوئیں، {laying} لگائیں",
+  "site/src/words.Say.message_total: Bags in all: {bags, number}": "کل بوریاں: {bags, number}",
+  "site/src/words.Say.message_stretch: {stretch}: {bags, plural, one {# bag} other {# bags}}, base up to {base} cm": "حصہ {stretch}: {bags, plural, one {# بوری} other {# بوریاں}}، بنیاد {base} سم تک",
+  "document: Sandbags Before the Water": "پانی سے پہلے ریت کی بوریاں",
+  "document: Plan a level sandbag barrier over uneven ground, and see how high you can get it in the hours left.": "ناہموار زمین پر ریت کی بوریوں کے ہموار بند کا منصوبہ بنائیں، اور دیکھیں کہ باقی وقت میں وہ کتنا اونچا ہو سکتا ہے۔",
+  "text: Your changes couldn't be saved on this device.": "آپ کی تبدیلیاں اس آلے پر محفوظ نہیں ہو سکیں۔",
+  "text: Dismiss": "بند کریں",
+  "text: This isn't valid.": "یہ درست نہیں۔",
+  "text: This page has changed, and your text may not have been saved. You had typed: “{text}”": "یہ صفحہ بدل گیا ہے، اور شاید آپ کا لکھا محفوظ نہیں ہوا۔ آپ نے لکھا تھا: ”{text}“",
+  "text: That could be two numbers. Write {whole} or {decimal}.": "اس کے دو مطلب ہو سکتے ہیں۔ {whole} یا {decimal} لکھیں۔",
+  "text: Something went wrong.": "کچھ خرابی ہو گئی۔",
+  "text: Notifications": "اطلاعات",
+  "text: This page did not load fully.": "یہ صفحہ پورا لوڈ نہیں ہوا۔",
+  "text: This browser is too old for this page, so parts of it may not work.": "یہ براؤزر اس صفحے کے لیے بہت پرانا ہے، اس لیے کچھ حصے شاید کام نہ کریں۔",
+  "text: Reload": "دوبارہ لوڈ کریں",
+  "text: (what you haven't saved will be lost)": "(جو محفوظ نہیں ہوا وہ ضائع ہو جائے گا)"
+}
