@@ -1,3 +1,4 @@
+import site
 import widgets/shortcuts { Command }
 import widgets/toasts
 import ./state
@@ -13,6 +14,12 @@ import ./views/toolbar { ExampleNotice, Toolbar }
 import ./views/verdict { Verdict }
 import ./views/water_form { WaterForm }
 import ./words { say }
+
+// The network is often the first thing that a flood takes, so the page opens without one.
+const config = site.Config {
+  base: "./",
+  offline: site.Offline { routes: ["", "index.html", "index.ur.html"], files: ["icon.svg"] },
+}
 
 type Shortcut = undo | redo
 
