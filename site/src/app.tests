@@ -1,4 +1,7 @@
-import test_tabs { css, open_tab, wait }
+import test_tabs { css, open_blank_tab, open_tab, wait }
+import ./entry { Quantity }
+import ./rules/plan { Plan }
+import ./rules/situation { Situation }
 import ./helpers { dip, enter, open_with, protected_to, verdict }
 
 with test_tabs
@@ -31,4 +34,90 @@ test "the page switches to Urdu and back, and keeps what was entered" {
   enter(tab, "باقی وقت", "۲")
   tab.click("English")
   expect protected_to(tab) == "20 cm"
+}
+
+// The fields' limits are in entry.stet and the rules' are on their types, so they could drift
+// apart.
+test "every field takes the lowest and the highest number that it offers" {
+  fields: List<(Text, Quantity)> = [
+    ("Expected level", :level),
+    ("Safety margin", :margin),
+    ("Time left", :hours),
+    ("Ground at peg B", :level),
+    ("Distance from A to B", :meters),
+    ("Length", :bag_side),
+    ("Width", :bag_side),
+    ("Thickness", :bag_thickness),
+    ("Sand", :sand),
+    ("Laying: each manages", :rate),
+  ]
+
+  tab = open_with(dip())
+  for (field, quantity) in fields {
+    for number in [quantity.high, quantity.low] {
+      enter(tab, field, quantity.write(number))
+      expect tab.value(field) == quantity.write(number) and tab.count(css(".refusal")) == 0
+    }
+  }
+}
+
+test "whatever was entered, the page's three totals are the same" (given: Situation) {
+  set_time_limit(120s)
+  tab = open_with(given)
+  total = tab.texts(css(".verdict dd"))[0]
+  expect tab.texts(css(".total b")) == [total, total]
+  expect protected_to(tab) == "{Plan.of(given).protection.level} cm"
+}
+
+test "saved figures that can't be read give way to an example that says it is one" {
+  tab = open_with(dip())
+  tab.store(:local, "sandbags", `{"survey": {"pegs": []}}`)
+  tab.reload()
+  expect tab.count(css(".example-notice")) == 1
+}
+
+test "the plan still follows the fields when nothing can be saved" {
+  tab = open_with(dip())
+  tab.set_storage_full(true)
+  enter(tab, "Time left", "2")
+  expect protected_to(tab) == "20 cm"
+}
+
+test "a click lands even if the number that it leaves behind moves the button" {
+  tab = open_tab("/")
+  tab.resize(1400, 1500)
+  top = tab.bounding_box(css(".crew")).y
+
+  // Water this high adds a warning about each end.
+  tab.type("Expected level", "120")
+  tab.click("Use this division")
+  expect tab.bounding_box(css(".crew")).y != top
+  expect tab.value("Filling: people") == "15" and tab.count(css(".urgent")) == 2
+}
+
+test "a number is taken before the button that's clicked next acts on it" {
+  tab = open_blank_tab()
+  tab.add_touch_screen()
+  tab.visit("/")
+  tab.type("Filling: people", "20")
+  tab.click("Filling: one more")
+  expect tab.value("Filling: people") == "21"
+
+  tab.type("Filling: people", "30")
+  tab.tap("Filling: one more")
+  expect tab.value("Filling: people") == "31"
+}
+
+test "a number is taken even if the press that left it never ends" {
+  tab = open_with(dip())
+  tab.type("Time left", "2")
+  tab.point_at(css("h1"), 5.0, 5.0)
+  tab.pointer_down()
+  wait(1s)
+  expect protected_to(tab) == "20 cm"
+}
+
+test "random use never breaks the page" {
+  set_time_limit(120s)
+  open_tab("/").run_random_steps(80)
 }

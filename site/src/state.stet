@@ -19,10 +19,12 @@ pub live is_previewing = @draft is not none
 pub live can_undo = @history.can_undo()
 pub live can_redo = @history.can_redo()
 
-// Makes a change, saves it, and lets it be undone.
+// Makes a change, saves it, and lets it be undone. A drag that's under way goes on.
 pub fn change(make_change: fn(edit Situation)) {
-  preview(make_change)
-  keep_preview()
+  var changed = copy @settled
+  make_change(edit changed)
+  save(changed)
+  if @is_previewing { preview(make_change) }
 }
 
 pub fn begin_preview() { @draft = @given }
@@ -34,10 +36,7 @@ pub fn preview(make_change: fn(edit Situation)) {
 }
 
 pub fn keep_preview() {
-  changed = @draft.take() else return
-  if changed == @settled { return }
-  @history.record(@settled)
-  @saved.set(changed)
+  if @draft.take() is some(changed) { save(changed) }
 }
 
 pub fn drop_preview() { @draft = none }
@@ -54,6 +53,12 @@ pub fn step_forward() {
   var situation = copy @settled
   if @history.redo(edit situation) { @saved.set(situation) }
   drop_preview()
+}
+
+fn save(changed: Situation) {
+  if changed == @settled { return }
+  @history.record(@settled)
+  @saved.set(changed)
 }
 
 // Undoing past another tab's change would erase it.

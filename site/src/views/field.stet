@@ -1,10 +1,14 @@
+import page
 import ../entry { Quantity }
 import ../words { Say, say }
+
+const longest_press = 600ms
 
 // A number is taken when the person presses Enter or leaves the field, so the plan never rests on a
 // half-typed one. Text that's refused stays, with a note of the number that's still in use.
 pub view NumberInput(name: Str, unit: Str, quantity: Quantity, number: Int, on.enter: Int) {
   var refused: Text? = none
+  var waiting: Text? = none
 
   task forget_refusal {
     restart on number
@@ -12,9 +16,27 @@ pub view NumberInput(name: Str, unit: Str, quantity: Quantity, number: Int, on.e
     @refused = none
   }
 
-  fn enter(typed: Str) {
+  // A new number can change the height of the advice. If the field is being left by a press on a
+  // button, that would move the button from under the pointer, so the number waits for the release.
+  task enter_on_release {
+    run while @waiting is not none
+
+    await Window.wait_for(["mouseup"])
+    if @waiting is some(typed) { enter(typed) }
+  }
+
+  // Some presses, such as one that opens a select, are never seen to end.
+  task enter_anyway {
+    run while @waiting is not none
+
+    await sleep(longest_press)
+    if @waiting is some(typed) { enter(typed) }
+  }
+
+  fn enter(typed: Text) {
+    @waiting = none
     entered = quantity.read(typed)
-    @refused = if entered is none { Text(typed) } else { none }
+    @refused = if entered is none { typed } else { none }
     if entered is some(valid) { on.enter(valid) }
   }
 
@@ -26,8 +48,8 @@ pub view NumberInput(name: Str, unit: Str, quantity: Quantity, number: Int, on.e
       aria-label={name}
       aria-description={unit}
       aria-invalid={@refused is not none}
-      value={@refused else quantity.write(number)}
-      on.change={enter(value)}
+      value={@waiting else @refused else quantity.write(number)}
+      on.change={if page.exists(":active") { @waiting = value } else { enter(value) }}
     />
     if not unit.is_empty() { <span aria-hidden="true">{unit}</span> }
   </span>
