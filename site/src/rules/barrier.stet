@@ -52,6 +52,8 @@ pub fn Barrier.bottom_course(self, ground: Int) -> Courses {
 pub fn Barrier.bags_across(self, course: Courses) -> Int {
   // A course is at least `spread` times as wide as the height that it carries, counting its own.
   claim result * @bag.width >= @spread * (@crest() - @level_of(course))
+
+  // The bounds here and below follow from the limits on the entries, and rule out overflow.
   claim 0 <= result <= 1320
 
   (@spread * max(@courses - course, 0) * @bag.thickness).ceil_div(@bag.width)
@@ -74,6 +76,9 @@ pub fn Barrier.bags_along(self, stretch: Stretch, course: Courses) -> Int {
     if stretch.is_below(along, @level_of(course) + @bag.thickness) { along < result * @bag.length }
   }
 
+  // And no bag is spare: the last one begins where the ground is still below that.
+  claim result == 0
+    or stretch.is_below((result - 1) * @bag.length, @level_of(course) + @bag.thickness)
   claim 0 <= result <= 3334
 
   stretch.length_below(@level_of(course) + @bag.thickness).ceil_div(@bag.length)

@@ -27,6 +27,7 @@ pub fn Plan.of(given: Situation) -> Plan {
     }
   }
 
+  // The verdict goes by the lowest point, and a barrier that's only level with the water fails.
   claim result.protection == Protection.of(given.survey, result.barrier.crest())
   claim (result.outcome == :safe) == (result.protection.level >= given.water + given.margin)
   claim (result.outcome == :flooded) == (result.protection.level <= given.water)

@@ -40,11 +40,19 @@ pub fn Situation.with_best_division(take self) -> Situation {
 }
 
 pub fn Situation.barrier(self, courses: Courses) -> Barrier {
+  claim result.stretches == @survey.stretches() and result.courses == courses
+  claim result.bag == @bag and result.spread == @spread
+
   Barrier.over(@survey, @bag, @spread, courses)
 }
 
 // The lowest barrier that comes up to the aim.
-pub fn Situation.full_barrier(self) -> Barrier { @barrier(@barrier(0).courses_to(@aim())) }
+pub fn Situation.full_barrier(self) -> Barrier {
+  claim result.crest() >= @water + @margin
+  claim result.courses == 0 or result.crest() - @bag.thickness < @water + @margin
+
+  @barrier(@barrier(0).courses_to(@aim()))
+}
 
 pub fn Situation.bags_in_time(self) -> Int { @pace() * @hours.units / 10 }
 

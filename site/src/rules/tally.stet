@@ -32,6 +32,8 @@ pub fn Tally.of(barrier: Barrier) -> Tally {
 }
 
 pub fn total_of(barrier: Barrier) -> Int {
+  claim never panics
+
   courses_of(barrier).sum(course => in_course(barrier, course))
 }
 
