@@ -27,7 +27,7 @@ main { position: relative }
 
 .over-everything { position: absolute; z-index: 5; inset: 0; pointer-events: none }
 
-.pair { display: grid; gap: 1rem; grid-template-columns: repeat(auto-fit, minmax(min(22rem, 100%), 1fr)) }
+.pair { display: grid; gap: 1rem; grid-template-columns: repeat(auto-fit, minmax(min(19rem, 100%), 1fr)) }
 
 @media screen and (min-width: 66rem) {
   main {

@@ -1,5 +1,5 @@
 // Turns places along the line and levels into pixels, for the side view.
-import ../rules/runs
+import ../rules/runs { Run }
 import ../rules/situation { Situation }
 import ../rules/survey { Level }
 
@@ -11,7 +11,7 @@ const earth_room = 56.0
 const drag_room = 26.0
 
 // The levels from `low` to `high` fill the height.
-pub data Frame { width: F64, height: F64, length: Int, low: Int, high: Int }
+pub data Frame { width: F64, height: F64, length: Int, low: Int, high: Int, is_ring: Bool = false }
 
 pub fn Frame.around(given: Situation, width: F64) -> Frame {
   highest_ground = given.survey.pegs.map(peg => Int(peg.ground)).max() else 0
@@ -24,11 +24,20 @@ pub fn Frame.around(given: Situation, width: F64) -> Frame {
     length: runs.line_length(given.survey.stretches()),
     low,
     high: max(high, low + 50),
+    is_ring: given.survey.is_ring,
   }
 }
 
 pub fn Frame.x(self, place: Int) -> F64 {
   left_edge + end_room + F64(place) / F64(@length) * (@width - left_edge - 2.0 * end_room)
+}
+
+// Where a run begins and ends. In a ring it goes on out of the picture, so that it doesn't look as
+// if the barrier had open ends.
+pub fn Frame.edges(self, run: Run) -> (F64, F64) {
+  left = if @is_ring and run.from == 0 { left_edge } else { @x(run.from) }
+  right = if @is_ring and run.to == @length { @width } else { @x(run.to) }
+  (left, right)
 }
 
 pub fn Frame.y(self, level: Int) -> F64 { sky_room + F64(@high - level) * @pixels_per_cm() }

@@ -24,8 +24,8 @@ pub fn depth(barrier: Barrier, course: Courses) -> Int {
 // The rectangle that one run of a course fills.
 pub fn band(frame: Frame, barrier: Barrier, course: Courses, run: Run) -> Text {
   bottom = barrier.level_of(course)
-  top_left = point(frame.x(run.from), frame.y(bottom + barrier.bag.thickness))
-  "M{top_left}H{frame.x(run.to)}V{frame.y(bottom)}H{frame.x(run.from)}Z"
+  (left, right) = frame.edges(run)
+  "M{point(left, frame.y(bottom + barrier.bag.thickness))}H{right}V{frame.y(bottom)}H{left}Z"
 }
 
 // One run of a course, from the side. Heights are stretched there, so real bags would be slivers.
@@ -37,11 +37,12 @@ pub fn run_of_bags(frame: Frame, barrier: Barrier, course: Courses, run: Run) ->
   width = max(real_width, (height * 1.9).clamp(24.0, max(frame.width / 16.0, 24.0)))
   first_joint = frame.x(0) + if course % 2 == 0 { 0.0 } else { width / 2.0 }
 
-  var path = "", left = frame.x(run.from)
-  while left < frame.x(run.to) {
+  (start, end) = frame.edges(run)
+  var path = "", left = start
+  while left < end {
     // A scrap of a bag at either end is drawn as part of its neighbor.
     joint = first_joint + ((left - first_joint) / width + 1.3).floor() * width
-    right = if joint > frame.x(run.to) - width * 0.3 { frame.x(run.to) } else { joint }
+    right = if joint > end - width * 0.3 { end } else { joint }
     path.add(bag(left, top, right - left, height))
     left = right
   }

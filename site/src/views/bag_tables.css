@@ -12,6 +12,9 @@
   font-weight: 600;
 }
 
+/* Centered, the bags across can't be misread as part of the time beside them. */
+.by-course .counts :global(:is(th, td):nth-child(4)) { text-align: center }
+
 @media (max-width: 40rem) {
   .counts :global(:is(th, td)) { padding-inline: 0.2rem; font-size: 0.78rem }
   .counts :global(td.wrap) { min-width: 4.5rem }

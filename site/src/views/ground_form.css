@@ -1,5 +1,6 @@
 .pegs { border: 0; background: none }
 .pegs :global(:is(th, td)) { height: auto; padding: 0.15rem 0.25rem; border: 0; background: none }
+.pegs :global(td) { vertical-align: top }
 .pegs :global(.input) { min-width: 5.5rem }
 
 .letter {
@@ -7,6 +8,7 @@
   place-items: center;
   width: 1.6rem;
   height: 1.6rem;
+  margin-block-start: 0.2rem;
   border-radius: 50%;
   background: var(--earth-deep);
   color: white;

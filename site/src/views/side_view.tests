@@ -69,3 +69,12 @@ test "a course that's half laid is drawn so, and the lowest point is where it st
   expect drawn_runs(tab, "bags") == ["8.3 to 11.7 m, up to 10"]
   expect meters_at(tab, tab.bounding_box(css(".lowest")).x) == "11.7"
 }
+
+test "a ring's courses run out of both sides of the picture, and a line's stop at its ends" {
+  tab = open_with(Situation { ..dip(), survey: line_over([0, 0]), water: 1, margin: 5 })
+  ground = tab.bounding_box(css("#side-view .surface")).width
+  expect tab.bounding_box(css("#side-view .bags")).width < ground - 40.0
+
+  tab.click("Ring")
+  expect (tab.bounding_box(css("#side-view .bags")).width - ground).abs() < 1.0
+}
