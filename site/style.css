@@ -70,7 +70,7 @@ h2 { margin: 0; font-size: 1.25rem }
 .fields label { font-size: 0.85rem }
 .fields .two-wide { grid-column: span 2 }
 
-.segmented { justify-self: start }
+.segmented { flex-wrap: wrap; justify-self: start; height: auto }
 
 /* The drawings share these. */
 svg .bags {

@@ -43,7 +43,7 @@
   "site/src/words.Say.lowest_is_wall: The lowest point is the wall at peg {peg}, although the bags reach {crest} cm.": "سب سے نیچی جگہ کھونٹی {peg} والی دیوار ہے، حالانکہ بوریاں {crest, number} سم تک پہنچتی ہیں۔",
   "site/src/words.Say.water_heading: The water": "پانی",
   "site/src/words.Say.water_level: Expected level": "متوقع سطح",
-  "site/src/words.Say.margin: Safety margin": "حفاظتی گنجائش",
+  "site/src/words.Say.margin: Safety margin": "گنجائش",
   "site/src/words.Say.hours_left: Time left": "باقی وقت",
   "site/src/words.Say.hours_unit: hours": "گھنٹے",
   "site/src/words.Say.aim_is: The barrier aims for {level} cm, which is the water plus the margin.": "بند کا ہدف {level, number} سم ہے، یعنی پانی کی سطح جمع حفاظتی گنجائش۔",

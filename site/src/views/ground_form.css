@@ -15,7 +15,7 @@
   font-size: 0.8rem;
 }
 
-.peg-buttons { display: flex }
+.peg-buttons { display: flex; margin-block-start: 0.15rem }
 
 .end-fields { display: grid; gap: 0.4rem }
 

@@ -26,6 +26,6 @@ strong {
   white-space: nowrap;
 }
 
-dl { display: flex; gap: 1.4rem; margin: 0 }
+dl { display: flex; flex-wrap: wrap; gap: 0.25rem 1.4rem; margin: 0 }
 dt { color: var(--muted-foreground); font-size: 0.8rem; font-weight: 400 }
 dd { margin: 0; font-size: 1.1rem; font-weight: 700; white-space: nowrap }
