@@ -48,4 +48,5 @@ test "time and sand are each set against the full barrier's 374 bags" {
   tab = open_with(Situation { ..dip(), hours: 3, sand: 4 })
   expect tab.texts(css(".supply > :is(span, b)"))
     == ["Time for 180 bags", "194 short", "Sand for 457 bags", "83 to spare"]
+  expect tab.attribute(css(".short .track i"), "style") == "width: 48%;"
 }

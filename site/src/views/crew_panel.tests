@@ -54,3 +54,11 @@ test "too many helpers are refused" {
   expect tab.is_visible("The page can plan for 999 helpers at most.")
   expect people(tab) == ["5", "5", "5"]
 }
+
+test "each job's bar is solid up to the pace, and hatched for what would go unused" {
+  tab = open_with(dip())
+  whole = tab.bounding_boxes(css(".bar"))[0].width
+  expect tab.bounding_boxes(css(".used")).map(box => (150.0 * box.width / whole).round())
+    == [60.0, 60.0, 60.0]
+  expect tab.attribute(css(".job:last-child .spare"), "style") == "width: 60%;"
+}

@@ -78,3 +78,15 @@ test "a ring's courses run out of both sides of the picture, and a line's stop a
   tab.click("Ring")
   expect (tab.bounding_box(css("#side-view .bags")).width - ground).abs() < 1.0
 }
+
+test "the scale, the waterline and a wall are drawn at their levels" {
+  tab = open_with(dip())
+  tab.click("End D is sealed against a wall or bank")
+  enter(tab, "Top of the wall at D", "55")
+  expect level_at(tab, tab.bounding_box(css("#side-view .wall")).y) == 55
+  expect level_at(tab, tab.bounding_box(css("#side-view .waterline")).y) == 25
+  for level in [0, 30, 60] {
+    tick = tab.bounding_box(css(".tick", text: "{level}"))
+    expect level_at(tab, tick.y + tick.height / 2.0) == level
+  }
+}

@@ -61,3 +61,15 @@ test "the totals are those of the barrier that can be finished" {
   enter(tab, "Time left", "6")
   expect tab.texts(css(".verdict dd")) == ["192", "1.7 m³", "3 h 12 min"]
 }
+
+test "everything that reports the protection gives the open end, and not the crest" {
+  tab = open_with(Situation { ..dip(), survey: line_over([60, 0, 15]), hours: 9.5 })
+  expect tab.is_visible("In 9 h 30 min, protected to") and protected_to(tab) == "15 cm"
+  expect tab.texts(css(".pinned b")) == ["15 cm"] and tab.is_visible("Lowest point 15 cm")
+  for part in [".verdict", ".pinned", ".lowest"] {
+    expect tab.attribute(css(part), "data-outcome") == "flooded"
+  }
+
+  tab.click("Copy as a message")
+  expect (tab.copied() else "").starts_with("In 9 h 30 min, protected to 15 cm")
+}
