@@ -52,8 +52,8 @@ These are proved for every entry that the page accepts. The claims are in site/s
 
 ## What's only tested
 
-- That the counts are no larger than they need be. They're compared with laying the bags one by
-  one on generated ground, and with counts by hand.
+- That the counts are the right number of bags for the barrier's shape. They're compared with laying
+  the bags one by one on generated ground, and with counts by hand.
 - Which advice is given, and that the extra helpers and sand that it asks for are just enough.
 - Where each course begins and ends, adding and removing pegs, and reading typed numbers.
 - All that the page shows. Page tests read back the figures, the tables and the three drawings, and

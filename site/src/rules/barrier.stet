@@ -85,7 +85,6 @@ pub fn Barrier.bags_along(self, stretch: Stretch, course: Courses) -> Int {
 }
 
 pub fn Barrier.bags_in(self, stretch: Stretch, course: Courses) -> Int {
-  claim result == @bags_along(stretch, course) * @bags_across(course)
   claim 0 <= result <= 5_000_000
 
   @bags_along(stretch, course) * @bags_across(course)

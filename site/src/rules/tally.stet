@@ -44,6 +44,10 @@ fn courses_of(barrier: Barrier) -> List<Courses> {
 }
 
 fn in_course(barrier: Barrier, course: Courses) -> Int {
+  // This bound is what keeps the total from overflowing.
+  claim 0 <= result <= 5_000_000 * barrier.stretches.size
+  claim never panics
+
   barrier.stretches.sum(stretch => barrier.bags_in(stretch, course))
 }
 
