@@ -21,8 +21,10 @@ pub data Barrier {
 } where stretches.size <= survey.most_pegs
 
 pub fn Barrier.over(ground: Survey, bag: Bag, spread: Spread, courses: Courses) -> Barrier {
-  // Nothing is left open under the first course.
+  // Nothing is left open under the first course, and no height is lost by starting below the
+  // ground.
   claim every peg in ground.pegs { result.floor <= peg.ground }
+  claim any peg in ground.pegs { result.floor == peg.ground }
 
   Barrier { stretches: ground.stretches(), floor: ground.lowest_ground(), bag, spread, courses }
 }
@@ -31,6 +33,15 @@ pub fn Barrier.over(ground: Survey, bag: Bag, spread: Spread, courses: Courses) 
 pub fn Barrier.level_of(self, courses: Courses) -> Int { @floor + courses * @bag.thickness }
 
 pub fn Barrier.crest(self) -> Int { @level_of(@courses) }
+
+// The claims all measure with `level_of` and `crest`, so this says what those have to mean.
+pub proof fn courses_stack_on_the_floor(barrier: Barrier, course: Courses) {
+  require course < barrier.courses
+
+  claim barrier.level_of(0) == barrier.floor
+  claim barrier.level_of(course + 1) - barrier.level_of(course) == barrier.bag.thickness
+  claim barrier.crest() == barrier.level_of(barrier.courses)
+}
 
 // The fewest courses that come up to a level.
 pub fn Barrier.courses_to(self, level: Int) -> Courses {
@@ -44,6 +55,8 @@ pub fn Barrier.courses_to(self, level: Int) -> Courses {
 // The course that rests on ground at this level. It's `courses` if the ground needs none.
 pub fn Barrier.bottom_course(self, ground: Int) -> Courses {
   require ground >= @floor
+  claim result <= @courses and @level_of(result) <= ground
+  claim result == @courses or ground < @level_of(result) + @bag.thickness
 
   min((ground - @floor) / @bag.thickness, @courses)
 }
@@ -52,6 +65,9 @@ pub fn Barrier.bottom_course(self, ground: Int) -> Courses {
 pub fn Barrier.bags_across(self, course: Courses) -> Int {
   // A course is at least `spread` times as wide as the height that it carries, counting its own.
   claim result * @bag.width >= @spread * (@crest() - @level_of(course))
+
+  // With one bag fewer it wouldn't be, so no time or sand goes into width that isn't needed.
+  claim result == 0 or (result - 1) * @bag.width < @spread * (@crest() - @level_of(course))
 
   // The bounds here and below follow from the limits on the entries, and rule out overflow.
   claim 0 <= result <= 1320
@@ -65,6 +81,15 @@ pub fn Barrier.base_width(self, ground: Int) -> Int {
 
   // The lower the ground, the wider the base has to be.
   claim result >= @spread * (@crest() - ground)
+
+  // It's the width of the course that rests there, and ground above the crest has no base.
+  claim every course in 0..@courses {
+    if @level_of(course) <= ground < @level_of(course) + @bag.thickness {
+      result == @bags_across(course) * @bag.width
+    }
+  }
+
+  claim (result == 0) == (ground >= @crest())
 
   @bags_across(@bottom_course(ground)) * @bag.width
 }

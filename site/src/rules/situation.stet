@@ -42,12 +42,14 @@ pub fn Situation.with_best_division(take self) -> Situation {
 pub fn Situation.barrier(self, courses: Courses) -> Barrier {
   claim result.stretches == @survey.stretches() and result.courses == courses
   claim result.bag == @bag and result.spread == @spread
+  claim result.floor == @survey.pegs.map(peg => peg.ground).min()
 
   Barrier.over(@survey, @bag, @spread, courses)
 }
 
 // The lowest barrier that comes up to the aim.
 pub fn Situation.full_barrier(self) -> Barrier {
+  claim result == @barrier(result.courses)
   claim result.crest() >= @water + @margin
   claim result.courses == 0 or result.crest() - @bag.thickness < @water + @margin
 
