@@ -110,9 +110,40 @@ pub fn Barrier.bags_along(self, stretch: Stretch, course: Courses) -> Int {
 }
 
 pub fn Barrier.bags_in(self, stretch: Stretch, course: Courses) -> Int {
+  // They're the bags that lie there, and those are enough to close this part of the course.
+  spec end_to_end = @bags_along(stretch, course)
+  spec side_by_side = @bags_across(course)
+  claim result == end_to_end * side_by_side
+    and @is_closed_by(stretch, course, end_to_end, side_by_side)
+
+  // No fewer would close it.
+  claim every along: Size {
+    every across: Size {
+      if @is_closed_by(stretch, course, along, across) { result <= along * across }
+    }
+  }
+
   claim 0 <= result <= 5_000_000
 
   @bags_along(stretch, course) * @bags_across(course)
+}
+
+// Whether a layer of bags, so many along and so many across, closes one stretch of a course. It has
+// to reach every point where the ground is below the course's top, and be wide enough for the
+// height that it carries. This works from the measurements alone, and calls none of the code that
+// counts.
+pub spec fn Barrier.is_closed_by(
+  self,
+  stretch: Stretch,
+  course: Int,
+  along: Int,
+  across: Int,
+) -> Bool {
+  top = @floor + (course + 1) * @bag.thickness
+  across * @bag.width >= @spread * (@courses - course) * @bag.thickness
+    and every point in 0..stretch.length {
+      if stretch.is_below(point, top) { point < along * @bag.length }
+    }
 }
 
 // Every course has at least one bag across, and none overhangs the one below it.

@@ -75,5 +75,8 @@ pub proof fn no_way_through(
   claim along < barrier.bags_along(stretch, course) * barrier.bag.length
   claim barrier.bags_across(course) >= 1
 
+  // And there's the time and the sand for the bags of all such courses.
+  claim given.allows(tally.bags_lying_in(barrier))
+
   prove barrier.floor <= stretch.low() < water
 }

@@ -3,6 +3,15 @@ pub fn line_over(grounds: [Level]) -> Survey {
   Survey { pegs: grounds.map(ground => Peg { ground, to_next: 10 }) }
 }
 
+// Generated pegs, any number and any distance apart. Their heights are close enough that a few
+// courses cut across the slopes.
+pub type LowGround = Int where -20 <= it <= 60
+pub type UnevenPegs = List<(LowGround, Meters)> where fewest_pegs <= it.size <= most_pegs
+
+pub fn survey_of(pegs: UnevenPegs, is_ring: Bool) -> Survey {
+  Survey { pegs: pegs.map(((ground, to_next)) => Peg { ground, to_next }), is_ring }
+}
+
 test "a line has a stretch between each two pegs, and a ring has one more" {
   line = line_over([50, 0, 20])
   down = Stretch { from: 50, to: 0, length: 1000 }

@@ -15,6 +15,17 @@ pub fn Tally.of(barrier: Barrier) -> Tally {
   claim result.by_stretch == barrier.stretches.map(stretch => in_stretch(barrier, stretch))
   claim result.total == total_of(barrier)
 
+  // Each course's count has all of its stretches in it, and each stretch's has all of its courses.
+  claim result.by_course.size == barrier.courses
+  claim every course in 0..barrier.courses {
+    result.by_course[course] == barrier.stretches.sum(stretch => barrier.bags_in(stretch, course))
+  }
+
+  claim every i, stretch in barrier.stretches {
+    result.by_stretch[i]
+      == range_list(0, barrier.courses).sum(course => barrier.bags_in(stretch, course))
+  }
+
   courses = courses_of(barrier)
   proof sum_by_rows_or_columns(
     courses,
@@ -31,7 +42,17 @@ pub fn Tally.of(barrier: Barrier) -> Tally {
   }
 }
 
+// The bags that lie in the barrier: a layer for every course, on every stretch.
+pub spec fn bags_lying_in(barrier: Barrier) -> Int {
+  range_list(0, barrier.courses).sum(course => {
+    barrier.stretches.sum(
+      stretch => barrier.bags_along(stretch, course) * barrier.bags_across(course)
+    )
+  })
+}
+
 pub fn total_of(barrier: Barrier) -> Int {
+  claim result == bags_lying_in(barrier)
   claim never panics
 
   courses_of(barrier).sum(course => in_course(barrier, course))

@@ -1,11 +1,10 @@
 import ./bag { Bag }
 import ./barrier { Spread }
-import ./survey { Survey, line_over }
+import ./survey { Level, Meters, Peg, Survey, UnevenPegs, line_over, survey_of }
 
 const small_bag = Bag { length: 35, width: 25, thickness: 10 }
 
 type FewCourses = Int where 0 <= it <= 8
-type LowGround = Int where -20 <= it <= 60
 
 test "a barrier on flat ground is the same pyramid all along" {
   barrier = Barrier.over(line_over([0, 0]), small_bag, 2, 4)
@@ -32,18 +31,41 @@ test "no courses take no bags" {
 }
 
 test "the count matches laying the bags one by one" (
-  grounds: [LowGround; 3],
+  pegs: UnevenPegs,
   is_ring: Bool,
   bag: Bag,
   spread: Spread,
   courses: FewCourses,
 ) {
-  ground = Survey { ..line_over(grounds.map(level => survey.Level(level))), is_ring }
-  floor = grounds.min() else 0
+  expect_count_by_laying(survey_of(pegs, is_ring), bag, spread, courses)
+}
+
+test "so does the count on the shortest stretches, the longest, and the most pegs" {
+  to_next = each(Meters.units(1), Meters.units(7), Meters.units(5000))
+  pegs = List.filled_by(survey.most_pegs, i => Peg { ground: Level(i * 37 % 101 - 50), to_next })
+  expect_count_by_laying(Survey { pegs, is_ring: each(false, true) }, small_bag, 3, 9)
+}
+
+test "the largest barrier is counted exactly" {
+  ground = Survey {
+    pegs: List.filled(survey.most_pegs, Peg { ground: -500, to_next: 500 }),
+    is_ring: true,
+  }
+
+  tally = Tally.of(Barrier.over(ground, Bag { length: 15, width: 15, thickness: 5 }, 3, 220))
+
+  // Each stretch takes 3,334 bags end to end, and the courses are 220, 219 … 1 bags across.
+  expect tally.total == 26 * 3334 * (220 * 221 / 2)
+}
+
+fn expect_count_by_laying(ground: Survey, bag: Bag, spread: Spread, courses: Courses) {
+  pegs = ground.pegs
+  floor = pegs.map(peg => Int(peg.ground)).min() else 0
 
   var by_course = List.filled(courses, 0), by_stretch = List<Int>()
-  for peg in 0..if is_ring { 3 } else { 2 } {
-    (a, b) = (grounds[peg], grounds[(peg + 1) % 3])
+  for peg in 0..if ground.is_ring { pegs.size } else { pegs.size - 1 } {
+    (a, b) = (pegs[peg].ground, pegs[(peg + 1) % pegs.size].ground)
+    length = pegs[peg].to_next.units * 10
     by_stretch.push(0)
     for course in 0..courses {
       top = floor + (course + 1) * bag.thickness
@@ -52,7 +74,7 @@ test "the count matches laying the bags one by one" (
 
       // Walk uphill, laying bags until the ground comes up to the top of the course.
       var at = 0
-      while at < 1000 and min(a, b) * 1000 + (a - b).abs() * at < top * 1000 {
+      while at < length and min(a, b) * length + (a - b).abs() * at < top * length {
         by_course[course] += across
         by_stretch[peg] += across
         at += bag.length
