@@ -3,6 +3,7 @@
 import ./barrier { Barrier, Courses }
 import ./crew { Pace }
 import ./protection { Protection }
+import ./runs
 import ./schedule
 import ./situation { Situation }
 import ./survey { Stretch }
@@ -79,4 +80,35 @@ pub proof fn no_way_through(
   claim given.allows(tally.bags_lying_in(barrier))
 
   prove barrier.floor <= stretch.low() < water
+}
+
+// Nor does it get past volunteers who go only by the column "Where, from peg A". Wherever the
+// ground is under such water, the course at the water's surface lists that place.
+pub proof fn no_gap_in_the_directions(
+  given: Situation,
+  plan: Plan,
+  water: Int,
+  peg: Size,
+  past: Int,
+) {
+  require plan == Plan.of(given) and water <= plan.protection.level
+  require peg < given.survey.stretches().size
+  require 0 <= past < given.survey.stretches()[peg].length
+  require runs.dips_below(given.survey.stretches()[peg], past, water)
+
+  spec barrier = plan.barrier
+  spec course = (water - 1 - barrier.floor) / barrier.bag.thickness
+  spec place = runs.place_of_peg(given.survey.stretches(), peg) + past
+  claim 0 <= course < barrier.courses
+  claim barrier.level_of(course) < water <= barrier.level_of(course) + barrier.bag.thickness
+  claim any run in runs.of_course(barrier, course) {
+    run.marks().from * 10 <= place < run.marks().to * 10
+  }
+
+  spec stretch = barrier.stretches[peg]
+  spec along = if stretch.from <= stretch.to { past } else { stretch.length - 1 - past }
+  prove stretch.is_below(along, water)
+  no_way_through(given, plan, water, stretch, along)
+  prove runs.dips_below(stretch, past, barrier.level_of(course) + barrier.bag.thickness)
+  prove runs.cover(runs.of_course(barrier, course), place)
 }

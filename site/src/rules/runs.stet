@@ -5,8 +5,41 @@ import ./survey { Stretch }
 // An unbroken length of one course.
 pub data Run { from: Int, to: Int }
 
+// Whether one of the runs takes in the centimeter that begins at `place`.
+pub spec fn cover(runs: [Run], place: Int) -> Bool {
+  any run in runs { run.from <= place < run.to }
+}
+
+pub spec fn place_of_peg(stretches: [Stretch], peg: Int) -> Int {
+  stretches[..peg].sum(stretch => Int(stretch.length))
+}
+
+// Whether any of the centimeter that begins `past` a stretch's first peg is below a level. The
+// ground is straight, so it's enough to look at that centimeter's two edges.
+pub spec fn dips_below(stretch: Stretch, past: Int, level: Int) -> Bool {
+  stretch.from * (stretch.length - past) + stretch.to * past < level * stretch.length
+    or stretch.from * (stretch.length - past - 1) + stretch.to * (past + 1) < level * stretch.length
+}
+
+// Whether the runs take in just the part of a stretch that's below a level.
+pub spec fn follow_the_ground(runs: [Run], stretch: Stretch, start: Int, level: Int) -> Bool {
+  every place in start..start + stretch.length {
+    cover(runs, place) == dips_below(stretch, place - start, level)
+  }
+}
+
+spec fn are_in_order(runs: [Run], line_end: Int) -> Bool {
+  (every run in runs { 0 <= run.from < run.to <= line_end })
+    and every i in 1..runs.size { runs[i - 1].to < runs[i].from }
+}
+
+spec fn length_of(runs: [Run]) -> Int { runs.sum(run => run.to - run.from) }
+
 // Where each stretch begins, and then where the last one ends.
 pub fn peg_places(stretches: [Stretch]) -> List<Int> {
+  claim result.size == stretches.size + 1
+  claim every peg, place in result { place == place_of_peg(stretches, peg) }
+
   List.filled_by(stretches.size + 1, peg => stretches[..peg].sum(stretch => Int(stretch.length)))
 }
 
@@ -14,15 +47,60 @@ pub fn line_length(stretches: [Stretch]) -> Int { stretches.sum(stretch => Int(s
 
 // A course breaks wherever the ground comes up through it.
 pub fn of_course(barrier: Barrier, course: Courses) -> List<Run> {
+  // The runs take in every centimeter where the ground is below the course's top, and no other.
+  spec stretches = barrier.stretches
+  spec top = barrier.level_of(course) + barrier.bag.thickness
+  claim every i, stretch in stretches {
+    follow_the_ground(result, stretch, place_of_peg(stretches, i), top)
+  }
+
+  // They stay on the line, and come in order with a break between each two.
+  claim are_in_order(result, place_of_peg(stretches, stretches.size))
+
+  // The bags that are counted for the course are enough to reach along them.
+  claim length_of(result)
+    <= stretches.sum(stretch => barrier.bags_along(stretch, course) * barrier.bag.length)
+
   var runs = List<Run>(), start = 0
-  for stretch in barrier.stretches {
-    covered = stretch.length_below(barrier.level_of(course) + barrier.bag.thickness)
-    from = if stretch.from <= stretch.to { start } else { start + stretch.length - covered }
-    if covered > 0 { add_run(edit runs, Run { from, to: from + covered }) }
+  for at, stretch in barrier.stretches {
+    invariant start == place_of_peg(stretches, at) and are_in_order(runs, start)
+    invariant every i in 0..at { place_of_peg(stretches, i) + stretches[i].length <= start }
+    invariant every i in 0..at {
+      follow_the_ground(runs, stretches[i], place_of_peg(stretches, i), top)
+    }
+
+    invariant length_of(runs)
+      <= stretches[..at].sum(each => barrier.bags_along(each, course) * barrier.bag.length)
+
+    run = part_below(stretch, start, barrier.level_of(course) + barrier.bag.thickness)
+    if run.from < run.to { add_run(edit runs, run) }
     start += stretch.length
   }
 
   runs
+}
+
+// Where the volunteers are told to lay a run, in tenths of a meter from the first peg.
+pub data Marks { from: Int, to: Int }
+
+pub fn Run.marks(self) -> Marks {
+  // The ends are rounded outward, so that following them leaves no gap, and by less than 10 cm.
+  claim @from - 10 < result.from * 10 <= @from and @to <= result.to * 10 < @to + 10
+
+  Marks { from: @from.floor_div(10), to: @to.ceil_div(10) }
+}
+
+// The part of a stretch that's below a level, if the stretch begins at `start`.
+fn part_below(stretch: Stretch, start: Int, level: Int) -> Run {
+  claim start <= result.from <= result.to <= start + stretch.length
+  claim result.to - result.from == stretch.length_below(level)
+  claim every place in start..start + stretch.length {
+    (result.from <= place < result.to) == dips_below(stretch, place - start, level)
+  }
+
+  covered = stretch.length_below(level)
+  from = if stretch.from <= stretch.to { start } else { start + stretch.length - covered }
+  Run { from, to: from + covered }
 }
 
 // The part of a course that's down, when `laid` of its `bags` have been laid from peg A onward.
@@ -38,5 +116,13 @@ pub fn laid_part(runs: [Run], laid: Int, bags: Int) -> List<Run> {
 }
 
 fn add_run(edit runs: List<Run>, run: Run) {
+  proved require are_in_order(runs, run.from) and 0 <= run.from < run.to
+  claim are_in_order(runs, run.to)
+  claim every place: Int {
+    cover(runs, place) == (cover(old runs, place) or run.from <= place < run.to)
+  }
+
+  claim length_of(runs) == length_of(old runs) + run.to - run.from
+
   if runs.last()?.to == run.from { runs[runs.size - 1].to = run.to } else { runs.push(run) }
 }

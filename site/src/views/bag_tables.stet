@@ -5,7 +5,7 @@ import extra/data_table { Column, Query }
 import ../entry { write_tenths }
 import ../rules/barrier as barriers { Barrier, Courses }
 import ../rules/plan as plans { Plan }
-import ../rules/runs { Run }
+import ../rules/runs { Marks }
 import ../rules/situation { Situation }
 import ../state
 import ../words { Say, say }
@@ -100,14 +100,11 @@ fn course_rows(given: Situation, plan: Plan) -> List<CourseRow> {
       number: "{course + 1}",
       top: say(:in_cm(barrier.level_of(course + 1))),
       across: barrier.bags_across(course),
-      place: locale.list(runs.of_course(barrier, course).map(run => say(place_of(run)))),
+      place: locale.list(runs.of_course(barrier, course).map(run => say(place_of(run.marks())))),
       done: say(words.duration(plan.minutes_to_lay(i + 1, given.pace()))),
       bags: locale.number(plan.tally.by_course[i]),
     }
   })
 }
 
-// The ends are rounded outward, so that following them leaves no gap.
-fn place_of(run: Run) -> Say {
-  :from_to(write_tenths(run.from / 10), write_tenths(run.to.ceil_div(10)))
-}
+fn place_of(marks: Marks) -> Say { :from_to(write_tenths(marks.from), write_tenths(marks.to)) }

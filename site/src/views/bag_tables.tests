@@ -1,6 +1,6 @@
 import test_tabs { BrowserTab, css }
 import ../helpers { dip, enter, open_with }
-import ../rules/survey { line_over }
+import ../rules/survey { line_over, survey_of }
 
 with test_tabs
 
@@ -40,6 +40,23 @@ test "a ring's last stretch leads back to A, and a course may be in two places" 
   tab.click("Ring")
   expect rows(tab, ".by-stretch", 5)[2] == "C–A | 10 m | 1 | 25 cm | 15"
   expect rows(tab, ".by-course", 6) == ["1 | 0–2 m and 25–30 m | 10 cm | 1 | 21 min | 21"]
+}
+
+// The pegs are at 0, 2.5, 9.8, 10.2 and 22.2 m. The ground is below 10 cm from 1.67 to 5.54 m and
+// from 10.09 to 11.91, and below 20 cm from 0.83 to 8.58 m and from 9.88 to 15.34.
+test "the places follow pegs that are unevenly spaced, and are rounded outward" {
+  survey = survey_of([(30, 2.5), (0, 7.3), (24, 0.4), (5, 12), (40, 1)], false)
+  tab = open_with(Situation { ..dip(), survey, water: 15, margin: 5 })
+  expect rows(tab, ".by-course", 6) == [
+    "1 | 1.6–5.6 m and 10–12 m | 10 cm | 2 | 36 min | 36",
+    "2 | 0.8–8.6 m and 9.8–15.4 m | 20 cm | 1 | 1 h 15 min | 39",
+  ]
+  expect rows(tab, ".by-stretch", 5) == [
+    "A–B | 2.5 m | 2 | 50 cm | 11",
+    "B–C | 7.3 m | 2 | 50 cm | 36",
+    "C–D | 0.4 m | 2 | 50 cm | 3",
+    "D–E | 12 m | 2 | 50 cm | 25",
+  ]
 }
 
 test "with no time there are no courses" {
