@@ -20,6 +20,17 @@ pub type Advice =
 
 // The most pressing comes first. No amount of work makes up for an end that's too low.
 pub fn all(given: Situation, plan: Plan) -> List<Advice> {
+  // Every end below the aim gets its warning, whatever else is short, and no other end does.
+  claim every point: Protection {
+    result.has(:close_end(point))
+      == (protection.is_an_end(given.survey, point) and point.level < given.water + given.margin)
+  }
+  claim every i in 1..result.size { if result[i] is :close_end(_) { result[i - 1] is :close_end(_) } }
+
+  // So does a barrier that would be over 150 cm tall.
+  spec height = given.full_barrier().courses * given.bag.thickness
+  claim every said: Int { result.has(:too_tall(said)) == (said == height and height > 150) }
+
   full = given.full_barrier()
   bags = tally.total_of(full)
 

@@ -18,19 +18,7 @@ pub fn Protection.of(ground: Survey, crest: Int) -> Protection {
   }
 
   // And it's no lower than it has to be, since it's the level of the point that it names.
-  claim match result.at {
-    :crest => result.level == crest
-    :open_end(peg) => {
-      end_at(ground, peg) is some(end)
-        and not end.meets_wall
-        and result.level == ground.pegs[peg].ground
-    }
-    :wall(peg) => {
-      end_at(ground, peg) is some(end)
-        and end.meets_wall
-        and result.level == max(end.wall_top, ground.pegs[peg].ground)
-    }
-  }
+  claim if result.at == :crest { result.level == crest } else { is_an_end(ground, result) }
 
   var lowest = Protection { level: crest, at: :crest }
   if ground.is_ring { return lowest }
@@ -47,8 +35,30 @@ spec fn end_at(ground: Survey, peg: Int) -> End? {
   if peg == ground.pegs.size - 1 { ground.finish } else { none }
 }
 
+// Whether a point is one of the line's ends, at the level where water would come round it.
+pub spec fn is_an_end(ground: Survey, point: Protection) -> Bool {
+  match point.at {
+    :crest => false
+    :open_end(peg) => {
+      end_at(ground, peg) is some(end) and not end.meets_wall and point.level == ground.pegs[peg].ground
+    }
+    :wall(peg) => {
+      end_at(ground, peg) is some(end)
+        and end.meets_wall
+        and point.level == max(end.wall_top, ground.pegs[peg].ground)
+    }
+  }
+}
+
 // The ends where water at this level would come round the barrier, however high it's built.
 pub fn ends_below(ground: Survey, level: Int) -> List<Protection> {
+  // It lists each of them once, and nothing else.
+  claim every point: Protection { result.has(point) == (is_an_end(ground, point) and point.level < level) }
+  claim result.size <= 2 and (result.size < 2 or result[0] != result[1])
+
+  // If it lists none, a barrier up to that level protects up to that level.
+  claim result.is_empty() == (Protection.of(ground, level).level == level)
+
   if ground.is_ring { return [] }
   (start, finish) = both_ends(ground)
   [start, finish].filter(end => end.level < level)

@@ -39,6 +39,15 @@ test "both low ends are named, and a better division isn't promised to help" {
   expect not tab.is_visible("Divide them")
 }
 
+test "an end is warned of until it's as high as the aim, even though it's above the water" {
+  tab = open_with(Situation { ..dip(), survey: line_over([40, 0, 39]) })
+  expect tab.count(css(".urgent")) == 1
+  expect advice(tab)[0].starts_with("Water above 39 cm comes round the open end at peg C.")
+
+  enter(tab, "Ground at peg C", "40")
+  expect advice(tab).is_empty()
+}
+
 test "high ground needs no bags" {
   tab = open_with(Situation { ..dip(), survey: line_over([40, 60]) })
   expect tab.is_visible("The ground is high enough all along the line, so it needs no bags.")
