@@ -130,6 +130,7 @@ pub table Say                               | text: Literal? {
   full_barrier(courses: Int, bags: Int, sand: Text) | `The full barrier has {courses, plural, one {# course} other {# courses}}. It takes {bags, plural, one {# bag} other {# bags}} and {sand} m³ of sand.`
   close_open_end(peg: Text, level: Int)     | `Water above {level} cm comes round the open end at peg {peg}. Carry the line on to higher ground, seal it against a wall, or close it into a ring.`
   raise_wall(peg: Text, level: Int)         | `Water above {level} cm comes over the wall at peg {peg}. Carry the line on to something higher, or close it into a ring.`
+  fill_job(job: Text)                       | `{job}: nobody has this job, so no bags get laid. Put someone on it.`
   dividing_gives(level: Int)                | `The same helpers, better divided, protect to {level} cm.`
   divide_them                               | `Divide them`
   find_helpers(more: Int)                   | `With {more, plural, one {# more helper} other {# more helpers}} and the best division, every bag could be laid in time.`

@@ -1,5 +1,5 @@
 // What stands between the volunteers and the aim, and what they could do about it.
-import ./crew
+import ./crew { Job }
 import ./plan as plans { Plan }
 import ./protection { Protection }
 import ./schedule
@@ -12,6 +12,7 @@ pub const tallest_usual_barrier = 150
 // Sand is in tenths of a cubic meter.
 pub type Advice =
   | close_end(Protection)
+  | fill_job(Job)
   | divide_best(protected_to: Int)
   | find_helpers(more: Int)
   | find_time(minutes: Int)
@@ -25,11 +26,25 @@ pub fn all(given: Situation, plan: Plan) -> List<Advice> {
     result.has(:close_end(point))
       == (protection.is_an_end(given.survey, point) and point.level < given.water + given.margin)
   }
-  claim every i in 1..result.size { if result[i] is :close_end(_) { result[i - 1] is :close_end(_) } }
+
+  claim every i in 1..result.size {
+    if result[i] is :close_end(_) { result[i - 1] is :close_end(_) }
+  }
 
   // So does a barrier that would be over 150 cm tall.
   spec height = given.full_barrier().courses * given.bag.thickness
-  claim every said: Int { result.has(:too_tall(said)) == (said == height and height > 150) }
+  claim every said: Int {
+    result.has(:too_tall(said)) == (said == height and height > 150)
+  }
+
+  // If there are bags to lay, every job that has nobody is named.
+  spec needed = tally.total_of(given.full_barrier())
+  claim every job: Job {
+    result.has(:fill_job(job)) == (needed > 0 and given.crew.on(job) == 0)
+  }
+
+  // Whatever the time or the sand is short by, something is said.
+  claim given.allows(needed) or not result.is_empty()
 
   full = given.full_barrier()
   bags = tally.total_of(full)
@@ -48,8 +63,22 @@ pub fn all(given: Situation, plan: Plan) -> List<Advice> {
   advice
 }
 
+// Volunteers are never told that the aim is out of reach without being told why.
+pub proof fn never_at_a_loss(given: Situation) {
+  spec plan = Plan.of(given)
+  claim if all(given, plan) returns advice { plan.outcome == :safe or not advice.is_empty() }
+}
+
 fn ways_to_be_in_time(given: Situation, plan: Plan, bags: Int) -> List<Advice> {
-  var ways = List<Advice>()
+  claim not result.is_empty()
+  claim every way in result {
+    way is :fill_job(_) | :divide_best(_) | :find_helpers(_) | :find_time(_)
+  }
+
+  claim every job: Job { result.has(:fill_job(job)) == (given.crew.on(job) == 0) }
+
+  var ways: List<Advice> = Job.all.filter(job => given.crew.on(job) == 0).map(job => :fill_job(job))
+
   at_best = Plan.of(given.with_best_division()).protection.level
   if at_best > plan.protection.level { ways.push(:divide_best(at_best)) }
 

@@ -1,4 +1,4 @@
-import ./crew { Headcount, Rates }
+import ./crew { Crew, Headcount, Rates }
 import ./plan { between_walls }
 import ./situation { CubicMeters, Hours }
 import ./survey { line_over }
@@ -48,7 +48,29 @@ fn lays(given: Situation, helpers: Headcount) -> Int {
 }
 
 test "there's always advice unless the plan is safe" (given: Situation) {
-  if Plan.of(given).outcome != :safe and given.pace() > 0 {
-    expect not advice_for(given).is_empty()
+  if Plan.of(given).outcome != :safe { expect not advice_for(given).is_empty() }
+}
+
+test "a job that has nobody is named, even when there's no time left" {
+  given = Situation {
+    ..between_walls(),
+    hours: 0,
+    crew: Crew { filling: 5, carrying: 0, laying: 5 },
   }
+
+  expect advice_for(given) == [:fill_job(:carrying)]
+
+  nobody = Situation { ..given, crew: Crew { filling: 0, carrying: 0, laying: 0 } }
+  expect advice_for(nobody) == [:fill_job(:filling), :fill_job(:carrying), :fill_job(:laying)]
+  expect advice_for(Situation { ..nobody, survey: line_over([45, 60]) }).is_empty()
+}
+
+test "a job that has nobody is named when dividing the helpers wouldn't help yet" {
+  idle = Situation {
+    ..between_walls(),
+    sand: 0,
+    crew: Crew { filling: 15, carrying: 9, laying: 0 },
+  }
+
+  expect advice_for(idle) == [:find_sand(36), :fill_job(:laying)]
 }

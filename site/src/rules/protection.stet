@@ -40,7 +40,9 @@ pub spec fn is_an_end(ground: Survey, point: Protection) -> Bool {
   match point.at {
     :crest => false
     :open_end(peg) => {
-      end_at(ground, peg) is some(end) and not end.meets_wall and point.level == ground.pegs[peg].ground
+      end_at(ground, peg) is some(end)
+        and not end.meets_wall
+        and point.level == ground.pegs[peg].ground
     }
     :wall(peg) => {
       end_at(ground, peg) is some(end)
@@ -53,7 +55,10 @@ pub spec fn is_an_end(ground: Survey, point: Protection) -> Bool {
 // The ends where water at this level would come round the barrier, however high it's built.
 pub fn ends_below(ground: Survey, level: Int) -> List<Protection> {
   // It lists each of them once, and nothing else.
-  claim every point: Protection { result.has(point) == (is_an_end(ground, point) and point.level < level) }
+  claim every point: Protection {
+    result.has(point) == (is_an_end(ground, point) and point.level < level)
+  }
+
   claim result.size <= 2 and (result.size < 2 or result[0] != result[1])
 
   // If it lists none, a barrier up to that level protects up to that level.

@@ -56,14 +56,27 @@ pub fn Situation.full_barrier(self) -> Barrier {
   @barrier(@barrier(0).courses_to(@aim()))
 }
 
-pub fn Situation.bags_in_time(self) -> Int { @pace() * @hours.units / 10 }
+pub fn Situation.bags_in_time(self) -> Int {
+  claim result >= 0 and every bags: Int { @has_time_for(bags) == (bags <= result) }
 
-pub fn Situation.bags_of_sand(self) -> Int { @sand.units * sand_unit / @bag.volume() }
+  @pace() * @hours.units / 10
+}
+
+pub fn Situation.bags_of_sand(self) -> Int {
+  claim result >= 0 and every bags: Int { @has_sand_for(bags) == (bags <= result) }
+
+  @sand.units * sand_unit / @bag.volume()
+}
+
+pub spec fn Situation.has_time_for(self, bags: Int) -> Bool { bags * 10 <= @pace() * @hours.units }
+
+pub spec fn Situation.has_sand_for(self, bags: Int) -> Bool {
+  bags * (@bag.length * @bag.width * @bag.thickness) <= @sand.units * 100_000
+}
 
 // Whether there's the time to lay this many bags, and the sand to fill them.
 pub spec fn Situation.allows(self, bags: Int) -> Bool {
-  bags * 10 <= @pace() * @hours.units
-    and bags * (@bag.length * @bag.width * @bag.thickness) <= @sand.units * 100_000
+  @has_time_for(bags) and @has_sand_for(bags)
 }
 
 pub fn Situation.most_bags(self) -> Int {

@@ -6,6 +6,7 @@ import ../rules/survey
 import ../rules/tally
 import ../state
 import ../words { Say, say }
+import ./crew_panel { job_name }
 
 pub view AdvicePanel() {
   live advice = advising.all(state.given, state.current_plan)
@@ -56,6 +57,7 @@ view Supply(label: Str, has: Int, needs: Int) {
 view AdviceIcon(advice: Advice) {
   match advice {
     :close_end(_) | :too_tall(_) => <Icon name={icons.triangle_alert}/>
+    :fill_job(_) => <Icon name={icons.user_plus}/>
     :divide_best(_) => <Icon name={icons.shuffle}/>
     :find_helpers(_) => <Icon name={icons.users}/>
     :find_time(_) => <Icon name={icons.clock}/>
@@ -69,6 +71,7 @@ fn wording(advice: Advice) -> Say {
       :close_open_end(survey.letter(peg), level)
     :close_end(Protection { level, at: :wall(peg) }) => :raise_wall(survey.letter(peg), level)
     :close_end(_) => panic("the crest isn't an end")
+    :fill_job(job) => :fill_job(say(job_name(job)))
     :divide_best(level) => :dividing_gives(level)
     :find_helpers(more) => :find_helpers(more)
     :find_time(minutes) => :find_time(say(words.duration(minutes)))

@@ -48,6 +48,16 @@ test "an end is warned of until it's as high as the aim, even though it's above 
   expect advice(tab).is_empty()
 }
 
+test "a job that has nobody is named, and once it has someone the time that's needed is given" {
+  tab = open_with(Situation { ..dip(), hours: 0 })
+  enter(tab, "Carrying: people", "0")
+  expect advice(tab) == ["Carrying: nobody has this job, so no bags get laid. Put someone on it."]
+
+  // One carrier manages 20 of the 374 bags an hour.
+  tab.click("Carrying: one more")
+  expect advice(tab) == ["As they’re divided now, the helpers would need 18 h 42 min."]
+}
+
 test "high ground needs no bags" {
   tab = open_with(Situation { ..dip(), survey: line_over([40, 60]) })
   expect tab.is_visible("The ground is high enough all along the line, so it needs no bags.")

@@ -108,7 +108,7 @@ fn set_count(job: Job, people: Int) {
   }
 }
 
-fn job_name(job: Job) -> Say {
+pub fn job_name(job: Job) -> Say {
   match job {
     :filling => :filling
     :carrying => :carrying
