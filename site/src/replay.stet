@@ -3,8 +3,8 @@
 import ./rules/barrier { Courses }
 import ./rules/plan as plans { Plan }
 import ./rules/runs { Run }
-import ./rules/protection as protections { Protection }
 import ./rules/schedule { Progress }
+import ./rules/snapshot { Minute, Snapshot }
 import ./state
 
 // However long the work is, it's played in this many milliseconds.
@@ -16,13 +16,11 @@ pub live last_minute =
   state.current_plan.minutes_to_lay(state.current_plan.barrier.courses, state.given.pace())
 
 pub live minute = min(@chosen_minute else @last_minute, @last_minute)
-pub live bags_laid = Size(min(state.given.pace() * @minute / 60, state.current_plan.tally.total))
-pub live progress = Progress.after(@bags_laid, state.current_plan.tally.by_course)
 
-pub live protection = Protection.of(
-  state.given.survey,
-  state.current_plan.barrier.level_of(Courses(@progress.courses_done)),
-)
+live shown = Snapshot.at(state.given, state.current_plan, Minute(@minute))
+pub live bags_laid = @shown.bags_laid
+pub live progress = @shown.progress
+pub live protection = @shown.protection
 
 // Where the protection is lowest, in centimeters from peg A. In a course that's half laid, that's
 // just past its last bag.

@@ -40,8 +40,24 @@ pub fn Plan.of(given: Situation) -> Plan {
 
 // How long the first few courses take, in minutes.
 pub fn Plan.minutes_to_lay(self, courses: Size, pace: Pace) -> Int {
+  // It's the first whole minute by which their bags can all be down.
+  spec bags = @tally.by_course[..courses].sum()
+  claim result * pace >= bags * 60 and (result == 0 or (result - 1) * pace < bags * 60)
+
   schedule.minutes_for(@tally.by_course[..courses].sum(), pace)
     else panic("a plan has only bags that can be laid")
+}
+
+// A crew that lays nothing is given no bags, and the time that's shown for the whole barrier is within the hours that are left.
+pub proof fn done_in_time(given: Situation, plan: Plan) {
+  require plan == Plan.of(given)
+
+  claim given.pace() > 0 or plan.tally.total == 0
+  claim if plan.minutes_to_lay(plan.barrier.courses, given.pace()) returns minutes {
+    minutes <= given.minutes_left()
+  }
+
+  prove plan.tally.by_course[..plan.barrier.courses] == plan.tally.by_course
 }
 
 fn reachable_courses(given: Situation) -> Courses {

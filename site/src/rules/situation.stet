@@ -31,7 +31,11 @@ pub Situation is Json
 // The level to build to, if time and sand allow.
 pub fn Situation.aim(self) -> Int { @water + @margin }
 
-pub fn Situation.minutes_left(self) -> Int { @hours.units * 6 }
+pub fn Situation.minutes_left(self) -> Int {
+  claim result * 10 == @hours.units * 60
+
+  @hours.units * 6
+}
 
 pub fn Situation.pace(self) -> Pace { @crew.pace(@rates) }
 

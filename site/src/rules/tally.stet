@@ -9,6 +9,7 @@ pub type Tally {
 }
   // Bags by course and by stretch add up to the same whole number.
   claim @by_course.sum() == @total and @by_stretch.sum() == @total
+  claim @by_course.size <= barrier.most_courses and every bags in @by_course { bags >= 0 }
 
 pub fn Tally.of(barrier: Barrier) -> Tally {
   claim result.by_course == courses_of(barrier).map(course => in_course(barrier, course))

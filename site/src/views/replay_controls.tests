@@ -1,5 +1,8 @@
 import test_tabs { css, wait }
 import ../helpers { dip, enter, open_with, protected_to }
+import ../rules/crew { Crew }
+import ../rules/situation { Situation }
+import ../rules/survey { line_over }
 
 with test_tabs
 
@@ -15,6 +18,23 @@ test "a course protects only once its last bag is down" {
   tab.type("Time worked", "197")
   expect tab.is_visible("Lowest point 20 cm")
   expect protected_to(tab) == "40 cm"
+}
+
+// The courses take 4 × (5 + 20), 3 × (10 + 29), 2 × (15 + 29) and 20 + 29 bags, at 84 an hour.
+test "partway through, the lowest point is an open end once the bags have passed it" {
+  crew = Crew { filling: 7, carrying: 5, laying: 3 }
+  tab = open_with(Situation { ..dip(), survey: line_over([60, 0, 15]), crew })
+  for (minute, moment, level) in [
+    ("71", "99 bags after 1 h 11 min", 0),
+    ("72", "100 bags after 1 h 12 min", 10),
+    ("154", "215 bags after 2 h 34 min", 10),
+    ("155", "217 bags after 2 h 35 min", 15),
+    ("253", "354 bags after 4 h 13 min", 15),
+  ] {
+    tab.type("Time worked", minute)
+    expect tab.texts(css(".moment")) == [moment]
+    expect tab.texts(css(".lowest")) == ["Lowest point {level} cm"]
+  }
 }
 
 test "the work plays from the start, can be paused, and ends finished" {

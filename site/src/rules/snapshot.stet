@@ -1,0 +1,68 @@
+// How things stand partway through the work, for playing it back.
+import ./barrier { Courses }
+import ./plan as plans { Plan }
+import ./protection { Protection }
+import ./schedule { Progress }
+import ./situation { Situation }
+
+// Counted from the start of the work, which takes 240 hours at most.
+pub type Minute = Int where 0 <= it <= 240 * 60
+
+pub data Snapshot { bags_laid: Size, progress: Progress, protection: Protection }
+
+pub fn Snapshot.at(given: Situation, plan: Plan, minute: Minute) -> Snapshot {
+  // The bags that are down are as many as the pace allows, until the plan has no more.
+  spec could_lay = given.pace() * minute
+  claim result.bags_laid <= plan.tally.total and result.bags_laid * 60 <= could_lay
+  claim result.bags_laid == plan.tally.total or could_lay < (result.bags_laid + 1) * 60
+
+  // The courses that count are those whose last bag is down.
+  spec by_course = plan.tally.by_course
+  spec done = result.progress.courses_done
+  claim done <= by_course.size
+    and by_course[..done].sum() + result.progress.in_next == result.bags_laid
+  claim result.progress.in_next >= 0
+  claim done == by_course.size or result.progress.in_next < by_course[done]
+
+  // The level is that of the lowest point, which is the top of those courses or else a lower end.
+  claim result.protection
+    == Protection.of(given.survey, plan.barrier.floor + done * plan.barrier.bag.thickness)
+
+  bags_laid = Size(min(given.pace() * minute / 60, plan.tally.total))
+  progress = Progress.after(bags_laid, plan.tally.by_course)
+  crest = plan.barrier.level_of(Courses(progress.courses_done))
+  Snapshot { bags_laid, progress, protection: Protection.of(given.survey, crest) }
+}
+
+// The harm would be to show a level that the bags don't yet hold. For any water up to the level
+// that's shown, there has been time to lay every course up to the one at its surface.
+pub proof fn never_ahead_of_the_work(given: Situation, plan: Plan, minute: Minute, water: Int) {
+  require plan == Plan.of(given)
+  require plan.barrier.floor < water <= Snapshot.at(given, plan, minute).protection.level
+
+  spec course = (water - 1 - plan.barrier.floor) / plan.barrier.bag.thickness
+  claim water <= plan.protection.level and 0 <= course < plan.barrier.courses
+  claim plan.tally.by_course[..course + 1].sum() * 60 <= given.pace() * minute
+
+  spec done = Snapshot.at(given, plan, minute).progress.courses_done
+  more_courses_take_more(plan.tally.by_course, course + 1, done)
+}
+
+// When the time is up, the playback agrees with the verdict.
+pub proof fn ends_at_the_verdict(given: Situation, plan: Plan, minute: Minute) {
+  require plan == Plan.of(given)
+  require minute >= plan.minutes_to_lay(plan.barrier.courses, given.pace())
+
+  claim Snapshot.at(given, plan, minute).bags_laid == plan.tally.total
+  claim Snapshot.at(given, plan, minute).protection == plan.protection
+
+  spec by_course = plan.tally.by_course
+  prove by_course[..plan.barrier.courses] == by_course
+  spec done = Snapshot.at(given, plan, minute).progress.courses_done
+  if done < by_course.size { more_courses_take_more(by_course, done + 1, by_course.size) }
+}
+
+proof fn more_courses_take_more(by_course: [Int], fewer: Int, more: Int) {
+  require 0 <= fewer <= more <= by_course.size and every bags in by_course { bags >= 0 }
+  claim by_course[..fewer].sum() <= by_course[..more].sum()
+}
