@@ -76,6 +76,18 @@ test "saved figures that can't be read give way to an example that says it is on
   expect tab.count(css(".example-notice")) == 1
 }
 
+// test/offline.py tries this with the real service worker.
+test "after one visit, the page opens without a network and keeps what was entered" {
+  tab = open_with(dip())
+  enter(tab, "Time left", "2")
+  tab.set_network(:offline, optional: true)
+  tab.reload()
+  expect protected_to(tab) == "20 cm"
+
+  enter(tab, "Time left", "10")
+  expect protected_to(tab) == "40 cm"
+}
+
 test "the plan still follows the fields when nothing can be saved" {
   tab = open_with(dip())
   tab.set_storage_full(true)
