@@ -1,5 +1,5 @@
 // What stands between the volunteers and the aim, and what they could do about it.
-import ./crew { Job }
+import ./crew { Crew, Job }
 import ./plan as plans { Plan }
 import ./protection { Protection }
 import ./schedule
@@ -43,6 +43,9 @@ pub fn all(given: Situation, plan: Plan) -> List<Advice> {
     result.has(:fill_job(job)) == (needed > 0 and given.crew.on(job) == 0)
   }
 
+  // Each amount that it asks for is just enough for the full barrier.
+  claim every advice in result { is_just_enough(given, needed, advice) }
+
   // Whatever the time or the sand is short by, something is said.
   claim given.allows(needed) or not result.is_empty()
 
@@ -63,6 +66,30 @@ pub fn all(given: Situation, plan: Plan) -> List<Advice> {
   advice
 }
 
+spec fn is_just_enough(given: Situation, bags: Int, advice: Advice) -> Bool {
+  match advice {
+    :find_sand(more) => {
+      volume = bags * (given.bag.length * given.bag.width * given.bag.thickness)
+      more > 0
+        and (given.sand.units + more - 1) * 100_000 < volume <= (given.sand.units + more) * 100_000
+    }
+    :find_time(minutes) => minutes > given.minutes_left()
+      and (minutes - 1) * given.pace() < bags * 60 <= minutes * given.pace()
+    :find_helpers(more) => more > 0 and is_fewest_to_lay(given, bags, given.crew.size() + more)
+    else => true
+  }
+}
+
+// No smaller crew could lay the bags in time. This one could, unless it's too large to enter.
+spec fn is_fewest_to_lay(given: Situation, bags: Int, helpers: Int) -> Bool {
+  (every other: Crew {
+    if other.size() < helpers { other.pace(given.rates) * given.hours.units < bags * 10 }
+  })
+    and (helpers > crew.most_helpers
+      or crew.best_division(helpers, given.rates).pace(given.rates) * given.hours.units
+        >= bags * 10)
+}
+
 // Volunteers are never told that the aim is out of reach without being told why.
 pub proof fn never_at_a_loss(given: Situation) {
   spec plan = Plan.of(given)
@@ -70,7 +97,8 @@ pub proof fn never_at_a_loss(given: Situation) {
 }
 
 fn ways_to_be_in_time(given: Situation, plan: Plan, bags: Int) -> List<Advice> {
-  claim not result.is_empty()
+  proved require not given.has_time_for(bags)
+  claim not result.is_empty() and every way in result { is_just_enough(given, bags, way) }
   claim every way in result {
     way is :fill_job(_) | :divide_best(_) | :find_helpers(_) | :find_time(_)
   }
@@ -92,6 +120,8 @@ fn ways_to_be_in_time(given: Situation, plan: Plan, bags: Int) -> List<Advice> {
 
 // The fewest helpers who could lay the bags in the time left.
 fn helpers_to_lay(given: Situation, bags: Int) -> Int? {
+  claim if result is some(helpers) { is_fewest_to_lay(given, bags, helpers) }
+
   if given.hours.units == 0 { return none }
   crew.helpers_for(Size((bags * 10).ceil_div(given.hours.units)), given.rates)
 }

@@ -1,4 +1,4 @@
-import ./crew { Crew, Headcount, Rates }
+import ./crew { Headcount, Rates }
 import ./plan { between_walls }
 import ./situation { CubicMeters, Hours }
 import ./survey { line_over }

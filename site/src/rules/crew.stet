@@ -89,9 +89,11 @@ pub fn Crew.pace(self, rates: Rates) -> Pace {
 // Divides the helpers among the jobs, by sending each in turn to the job that's slowest.
 pub fn best_division(helpers: Headcount, rates: Rates) -> Crew {
   // Everyone has exactly one job, and no other division of them is faster.
-  claim result.size() == helpers
+  claim result.filling + result.carrying + result.laying == helpers
   claim every other: Crew {
-    if other.size() <= helpers { other.pace(rates) <= result.pace(rates) }
+    if other.filling + other.carrying + other.laying <= helpers {
+      other.pace(rates) <= result.pace(rates)
+    }
   }
 
   var crew = Crew { filling: 0, carrying: 0, laying: 0 }
@@ -119,5 +121,15 @@ pub fn helpers_for(pace: Size, rates: Rates) -> Int {
     if crew.pace(rates) >= pace { crew.size() >= result }
   }
 
-  pace.ceil_div(rates.filling) + pace.ceil_div(rates.carrying) + pace.ceil_div(rates.laying)
+  // And that many are enough.
+  claim if result <= most_helpers { best_division(result, rates).pace(rates) >= pace }
+
+  filling = pace.ceil_div(rates.filling)
+  carrying = pace.ceil_div(rates.carrying)
+  laying = pace.ceil_div(rates.laying)
+  prove if filling + carrying + laying <= most_helpers {
+    Crew { filling, carrying, laying }.pace(rates) >= pace
+  }
+
+  filling + carrying + laying
 }

@@ -48,7 +48,8 @@ pub fn Plan.minutes_to_lay(self, courses: Size, pace: Pace) -> Int {
     else panic("a plan has only bags that can be laid")
 }
 
-// A crew that lays nothing is given no bags, and the time that's shown for the whole barrier is within the hours that are left.
+// A crew that lays nothing is given no bags, and the time that's shown for the whole barrier is
+// within the hours that are left.
 pub proof fn done_in_time(given: Situation, plan: Plan) {
   require plan == Plan.of(given)
 

@@ -2,7 +2,7 @@
 import json { Json }
 import ./bag { Bag }
 import ./barrier { Barrier, Courses, Spread }
-import ./crew as crews { Crew, Pace, Rates }
+import ./crew as crews { Crew, Job, Pace, Rates }
 import ./survey { Level, Survey }
 
 // How far above the water the barrier should stand, for waves and for a forecast that's too low.
@@ -37,9 +37,22 @@ pub fn Situation.minutes_left(self) -> Int {
   @hours.units * 6
 }
 
-pub fn Situation.pace(self) -> Pace { @crew.pace(@rates) }
+pub fn Situation.pace(self) -> Pace {
+  // Plans go by the helpers as they're divided now, and so by the slowest of their jobs.
+  claim every job: Job { result <= @crew.on(job) * @rates.of(job) }
+  claim any job: Job { result == @crew.on(job) * @rates.of(job) }
+
+  @crew.pace(@rates)
+}
 
 pub fn Situation.with_best_division(take self) -> Situation {
+  // Only the division changes. Nobody comes or goes, and no division of them is faster.
+  claim result == Situation { ..old self, crew: result.crew }
+    and result.crew.size() == (old self).crew.size()
+  claim every other: Crew {
+    if other.size() == result.crew.size() { other.pace(result.rates) <= result.pace() }
+  }
+
   Situation { ..self, crew: crews.best_division(@crew.size(), @rates) }
 }
 
