@@ -5,6 +5,7 @@ test "numbers are read as people type them" {
   expect Quantity.hours.read(".5") == 5
   expect Quantity.hours.read("2,5") == 25
   expect Quantity.hours.read("۱۲٫۵") == 125
+  expect Quantity.level.read("−٣٠٩") == -309
 }
 
 test "anything else is refused, and never rounded" {

@@ -48,6 +48,7 @@ pub fn all(given: Situation, plan: Plan) -> List<Advice> {
 
   // Whatever the time or the sand is short by, something is said.
   claim given.allows(needed) or not result.is_empty()
+  claim never panics
 
   full = given.full_barrier()
   bags = tally.total_of(full)

@@ -31,6 +31,10 @@ pub fn Rates.of(self, job: Job) -> Rate {
 }
 
 pub fn Rates.set(edit self, job: Job, rate: Rate) {
+  claim every other: Job {
+    @of(other) == if other == job { rate } else { (old self).of(other) }
+  }
+
   match job {
     :filling => @filling = rate
     :carrying => @carrying = rate

@@ -33,6 +33,9 @@ pub fn Plan.of(given: Situation) -> Plan {
   claim (result.outcome == :safe) == (result.protection.level >= given.water + given.margin)
   claim (result.outcome == :flooded) == (result.protection.level <= given.water)
 
+  // The claims above are about calls that return, so no entry may make it panic.
+  claim never panics
+
   barrier = given.barrier(reachable_courses(given))
   protection = Protection.of(given.survey, barrier.crest())
   Plan { barrier, tally: Tally.of(barrier), protection, outcome: outcome(given, protection.level) }

@@ -60,6 +60,7 @@ pub fn of_course(barrier: Barrier, course: Courses) -> List<Run> {
   // The bags that are counted for the course are enough to reach along them.
   claim length_of(result)
     <= stretches.sum(stretch => barrier.bags_along(stretch, course) * barrier.bag.length)
+  claim never panics
 
   var runs = List<Run>(), start = 0
   for at, stretch in barrier.stretches {

@@ -27,6 +27,7 @@ pub fn Snapshot.at(given: Situation, plan: Plan, minute: Minute) -> Snapshot {
   // The level is that of the lowest point, which is the top of those courses or else a lower end.
   claim result.protection
     == Protection.of(given.survey, plan.barrier.floor + done * plan.barrier.bag.thickness)
+  claim never panics
 
   bags_laid = Size(min(given.pace() * minute / 60, plan.tally.total))
   progress = Progress.after(bags_laid, plan.tally.by_course)

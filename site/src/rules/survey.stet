@@ -99,6 +99,17 @@ pub fn Survey.leads_on(self, peg: Size) -> Bool { @is_ring or peg + 1 < @pegs.si
 // Adds a peg halfway along the stretch after this one, or beyond it if it ends the line. Returns
 // none if there's no room.
 pub fn Survey.with_peg_after(self, peg: Size) -> Survey? {
+  // The other pegs keep their heights, and a new end is open.
+  claim if result is some(more) {
+    more.pegs.size == @pegs.size + 1
+      and (every i, kept in @pegs {
+        more.pegs[if i > peg { i + 1 } else { i }].ground == kept.ground
+      })
+      and more.is_ring == @is_ring
+      and more.start == @start
+      and if peg == @pegs.size - 1 { not more.finish.meets_wall } else { more.finish == @finish }
+  }
+
   before = try @pegs.get(peg)
   if @pegs.size == most_pegs { return none }
 
@@ -121,6 +132,17 @@ pub fn Survey.with_peg_after(self, peg: Size) -> Survey? {
 // Joins the stretches on either side of a peg, so that the other pegs stay where they are. Returns
 // none if that would leave too few pegs, or too long a stretch.
 pub fn Survey.without_peg(self, peg: Size) -> Survey? {
+  // The other pegs keep their heights, and an end that moves is open.
+  claim if result is some(fewer) {
+    fewer.pegs.size == @pegs.size - 1
+      and (every i, kept in fewer.pegs {
+        kept.ground == @pegs[if i >= peg { i + 1 } else { i }].ground
+      })
+      and fewer.is_ring == @is_ring
+      and (if peg == 0 { not fewer.start.meets_wall } else { fewer.start == @start })
+      and if peg == @pegs.size - 1 { not fewer.finish.meets_wall } else { fewer.finish == @finish }
+  }
+
   removed = try @pegs.get(peg)
   if @pegs.size == fewest_pegs { return none }
 

@@ -54,6 +54,7 @@ pub spec fn bags_lying_in(barrier: Barrier) -> Int {
 
 pub fn total_of(barrier: Barrier) -> Int {
   claim result == bags_lying_in(barrier)
+  claim 0 <= result <= 130_000_000 * barrier.courses
   claim never panics
 
   courses_of(barrier).sum(course => in_course(barrier, course))
