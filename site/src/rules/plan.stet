@@ -125,9 +125,9 @@ pub proof fn no_gap_in_the_directions(
     run.marks().from * 10 <= place < run.marks().to * 10
   }
 
+  // It's the same place as in `no_way_through`, which measures from the stretch's low end.
   spec stretch = barrier.stretches[peg]
   spec along = if stretch.from <= stretch.to { past } else { stretch.length - 1 - past }
-  prove stretch.is_below(along, water)
   no_way_through(given, plan, water, stretch, along)
   prove runs.dips_below(stretch, past, barrier.level_of(course) + barrier.bag.thickness)
   prove runs.cover(runs.of_course(barrier, course), place)

@@ -66,6 +66,8 @@ pub fn of_course(barrier: Barrier, course: Courses) -> List<Run> {
   for at, stretch in barrier.stretches {
     invariant start == place_of_peg(stretches, at) and are_in_order(runs, start)
     invariant every i in 0..at { place_of_peg(stretches, i) + stretches[i].length <= start }
+
+    // A later run begins past the stretches that are done, so those stay right.
     invariant every i in 0..at {
       follow_the_ground(runs, stretches[i], place_of_peg(stretches, i), top)
     }

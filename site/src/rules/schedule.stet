@@ -26,6 +26,7 @@ pub fn Progress.after(bags_laid: Size, by_course: [Int]) -> Progress {
 
   var left: Int = bags_laid
   for course, bags in by_course {
+    // What's left is the bags that the courses below didn't take.
     invariant left >= 0 and left == bags_laid - by_course[..course].sum()
 
     if left < bags { return Progress { courses_done: course, in_next: left } }

@@ -59,8 +59,6 @@ pub proof fn ends_at_the_verdict(given: Situation, plan: Plan, minute: Minute) {
 
   spec by_course = plan.tally.by_course
   prove by_course[..plan.barrier.courses] == by_course
-  spec done = Snapshot.at(given, plan, minute).progress.courses_done
-  if done < by_course.size { more_courses_take_more(by_course, done + 1, by_course.size) }
 }
 
 proof fn more_courses_take_more(by_course: [Int], fewer: Int, more: Int) {
