@@ -1,7 +1,11 @@
+import json
 import test_tabs { css, open_blank_tab, open_tab, wait }
 import ./entry { Quantity }
+import ./rules/bag { Bag }
+import ./rules/crew { Crew, Rates }
 import ./rules/plan { Plan }
 import ./rules/situation { Situation }
+import ./rules/survey { Survey, survey_of }
 import ./helpers { dip, enter, open_with, protected_to, verdict }
 
 with test_tabs
@@ -58,6 +62,47 @@ test "every field takes the lowest and the highest number that it offers" {
       enter(tab, field, quantity.write(number))
       expect tab.value(field) == quantity.write(number) and tab.count(css(".refusal")) == 0
     }
+  }
+}
+
+// The proofs begin at the Situation, so they'd miss a field that set the wrong part of it.
+test "each field sets its own part of the situation" {
+  tab = open_with(dip())
+  for (field, typed) in [
+    ("Expected level", "31"),
+    ("Safety margin", "9"),
+    ("Time left", "7.5"),
+    ("Ground at peg A", "55"),
+    ("Ground at peg B", "-4"),
+    ("Ground at peg C", "18"),
+    ("Ground at peg D", "47"),
+    ("Distance from A to B", "2.5"),
+    ("Distance from B to C", "6"),
+    ("Distance from C to D", "12.1"),
+    ("Length", "44"),
+    ("Width", "27"),
+    ("Thickness", "13"),
+    ("Sand", "8.2"),
+    ("Filling: people", "11"),
+    ("Carrying: people", "6"),
+    ("Laying: people", "3"),
+    ("Filling: each manages", "14"),
+    ("Carrying: each manages", "22"),
+    ("Laying: each manages", "33"),
+  ] {
+    enter(tab, field, typed)
+  }
+
+  expect json.decode<Situation>(tab.stored(:local, "sandbags") else "") == Situation {
+    survey: survey_of([(55, 2.5), (-4, 6), (18, 12.1), (47, 10)], false),
+    water: 31,
+    margin: 9,
+    hours: 7.5,
+    bag: Bag { length: 44, width: 27, thickness: 13 },
+    spread: 2,
+    sand: 8.2,
+    crew: Crew { filling: 11, carrying: 6, laying: 3 },
+    rates: Rates { filling: 14, carrying: 22, laying: 33 },
   }
 }
 

@@ -58,6 +58,13 @@ test "a job that has nobody is named, and once it has someone the time that's ne
   expect advice(tab) == ["As they’re divided now, the helpers would need 18 h 42 min."]
 }
 
+test "a barrier that's too tall gets an urgent warning, with its height above the lowest ground" {
+  tab = open_with(Situation { ..dip(), survey: line_over([200, -20, 200]), water: 125 })
+  expect tab.texts(css(".urgent > span")) == [
+    "The full barrier would stand 160 cm tall. One that tall can slide or burst, so get an engineer’s advice, and plan to move out.",
+  ]
+}
+
 test "high ground needs no bags" {
   tab = open_with(Situation { ..dip(), survey: line_over([40, 60]) })
   expect tab.is_visible("The ground is high enough all along the line, so it needs no bags.")

@@ -1,4 +1,4 @@
-import test_tabs { BrowserTab, open_blank_tab }
+import test_tabs { BrowserTab, open_blank_tab, wait }
 import ../helpers { dip, enter, open_with, protected_to }
 
 with test_tabs
@@ -63,6 +63,15 @@ test "a number that's half typed when a drag begins is kept" {
   tab = open_with(dip())
   tab.type("Safety margin", "5")
   lift(tab, "Peg C", 10.0)
+  tab.pointer_up()
+  expect tab.value("Safety margin") == "5" and tab.value("Ground at peg C") == "30"
+}
+
+test "a number that's taken in the middle of a long drag is kept too" {
+  tab = open_with(dip())
+  tab.type("Safety margin", "5")
+  lift(tab, "Peg C", 10.0)
+  wait(1s)
   tab.pointer_up()
   expect tab.value("Safety margin") == "5" and tab.value("Ground at peg C") == "30"
 }

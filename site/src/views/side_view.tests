@@ -51,6 +51,14 @@ test "the lowest point is marked at an open end" {
   expect tab.is_visible("Lowest point 10 cm")
 }
 
+test "the lowest point is marked on top of a low wall" {
+  tab = open_with(Situation { ..dip(), survey: line_over([60, 0, 20, 10]) })
+  tab.click("End D is sealed against a wall or bank")
+  enter(tab, "Top of the wall at D", "35")
+  mark = tab.bounding_box(css(".lowest"))
+  expect meters_at(tab, mark.x) == "30.0" and level_at(tab, mark.y) == 35
+}
+
 test "from above, each course lies under itself in the side view, and the base is widest" {
   tab = open_with(dip())
   courses = tab.bounding_boxes(css("#top-view .bags"))
