@@ -14,10 +14,13 @@ level barrier over uneven ground, and says how high they can get it in the hours
 The page has no server. It keeps what you enter in the browser, opens offline after the first
 visit, and is in English and Urdu. It's written in Stet, whose pages are experimental.
 
-    stet run --watch    # serves it at http://127.0.0.1:8080
-    stet test           # runs the tests, some of them in Chromium
-    stet prove          # proves the claims
-    stet release        # writes the site to site/dist, for any static host
+    stet run --watch       # serves it at http://127.0.0.1:8080
+    stet test              # runs the tests, some of them in Chromium
+    stet test --scripts    # also opens the built site offline, which needs Python 3.10
+    stet prove             # proves the claims
+    stet release           # writes the site to site/dist, for any static host
+
+Serve it over HTTPS, since a browser won't keep a page for offline use otherwise.
 
 **It's an estimate, and not an engineer's design.** It knows nothing of seepage, currents or soft
 ground. The starting rates and bag sizes are guesses. No Urdu speaker has checked the translation.
@@ -34,32 +37,61 @@ The brief leaves these open, and the page decides them so.
   or three times if you choose that.
 - **How high.** The aim is the water plus a safety margin, of at least 1 cm. Level with the water
   counts as flooded. There's a warning if the full barrier would be over 150 cm tall.
+- **What a half-laid course protects.** Nothing, until its last bag is down. So the playback's level
+  can be up to one course too low, if the bags that are missing belong on higher ground.
 
 ## The rules, and what's proved
 
-These are proved for every entry that the page accepts. The claims are in site/src/rules/.
+These are proved for every entry that the page accepts, and so is that working out the plan, the
+advice and the playback's level never panics. The claims are in site/src/rules/.
 
 - **Protection is reported at the lowest point.** It's the lowest of the crest, the ground at an
   open end, and the top of a wall that closes an end. Wherever the ground is under water at or below
   that level, a course of bags stands at the water's surface.
+- **The bags that are counted are the bags of those courses.** On each stretch, a course's count is
+  the fewest whole bags that cover all the ground below its top, at the width that it needs.
 - **Bags by course and by stretch add up to the same whole number.**
+- **Following "Where, from peg A" leaves no gap.** A course's places take in every centimeter where
+  the ground is below its top. They take in no other, apart from rounding each end outward by less
+  than 10 cm. The course's bags are enough for the places before that rounding.
 - **Each helper has one job, and the slowest job sets the pace.** The best division uses everyone,
   and no other division of them is faster.
 - **The height can be reached.** The plan's bags fit both the time and the sand, and no higher
   barrier up to the aim would. It has no more courses than the aim calls for.
 - **The base widens where the ground dips,** to at least the chosen multiple of the height, and no
   course overhangs the one below.
+- **No height is thrown away.** The first course starts at the lowest peg's level, and no course
+  would be wide enough with one bag fewer across.
+- **Every end below the aim gets a warning,** ahead of all other advice, and no other end does. A
+  full barrier that's over 150 cm tall gets one too.
+- **There's always advice unless the plan is safe.** If there are bags to lay, each job that has
+  nobody is named. Any sand, time or helpers that it asks for are just enough for the full barrier,
+  though a crew of over 999 is only proved to be no more than is needed.
+- **The playback shows the lowest point at that minute.** It's the top of the courses that there's
+  been time to finish, or an end if that's lower. It's never above the verdict's level, and it ends
+  at that level.
+- **Adding or removing a peg** keeps the other pegs' heights, and an end that moves is open.
+
+**Where the proofs stop.** They begin with the numbers that were taken from the fields, and end with
+the numbers that are handed to the views. They take the ground to be straight between pegs, and a
+bag to be a box that keeps its size.
 
 ## What's only tested
 
-- That the counts are the right number of bags for the barrier's shape. They're compared with laying
-  the bags one by one on generated ground, and with counts by hand.
-- Which advice is given, and that the extra helpers and sand that it asks for are just enough.
-- Where each course begins and ends, adding and removing pegs, and reading typed numbers.
-- All that the page shows. Page tests read back the figures, the tables and the three drawings, and
-  try dragging, interrupted drags, undo, two tabs, full or damaged storage, and a small phone.
+- That each field sets the right number, and how typed numbers are read.
+- That the page shows the proved numbers, in the right places and with the right words. Page tests
+  read back the figures, the tables, the advice and the three drawings, and try dragging,
+  interrupted drags, undo, two tabs, full or damaged storage, and a small phone.
+- When the advice offers more sand, time or helpers or a better division, and the level that it
+  promises for that division.
+- Where the lowest point's mark is drawn, and the part of a course that's drawn as half laid.
+- The distances after a peg is added or removed, and a bag's weight.
+- Opening offline. test/offline.py visits the built site once in Chromium and restarts the browser.
+  It then uses the page with no network, with a host that fails and with one that never answers. It
+  tries the site at the top of a host and in a folder, and switches language with no network.
 
-Opening offline was tried by hand in Chromium, and has no test. No other browser has been tried.
+The counts are also compared with laying the bags one by one, on up to 26 pegs at any distances. No
+browser but Chromium has been tried.
 
 ## Other things that you'd notice
 
