@@ -2,7 +2,7 @@
 """Opens the built site in Chromium as it would be opened in a flood.
 
 It's visited once, the browser is closed, and the network goes. A page test can't show this, since it
-has no service worker. `stet test --scripts` runs this, and sets SITE and PORT.
+has no service worker. `stet test --scripts` runs this, and sets SITE.
 """
 import contextlib
 import http.server
@@ -10,14 +10,18 @@ import json
 import os
 import select
 import shutil
+import socket
 import subprocess
 import tempfile
 import threading
 import time
 
 SITE = os.path.abspath(os.environ["SITE"])
-PORT = int(os.environ["PORT"])
 PATIENCE = 60  # Seconds to wait for anything.
+
+# The browser keeps the page by its address, so every host below takes the same free port.
+with socket.create_server(("127.0.0.1", 0)) as probe:
+    PORT = probe.getsockname()[1]
 
 # The page starts on an example that protects to 60 cm, and with 20 hours it reaches 80.
 PROTECTED_TO = "document.querySelector('.verdict strong')?.textContent"
