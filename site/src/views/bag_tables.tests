@@ -63,3 +63,10 @@ test "with no time there are no courses" {
   tab = open_with(Situation { ..dip(), hours: 0 })
   expect tab.is_visible("There are no courses to lay.") and tab.texts(css(".total b")) == ["0", "0"]
 }
+
+// The ground is below 10 cm from 1.05 to 1.75 m, which is just two bags long.
+test "bags that are laid from the place that's listed reach the far side of the dip" {
+  survey = survey_of([(40, 1.4), (0, 1.4), (40, 1)], false)
+  tab = open_with(Situation { ..dip(), survey, water: 5, margin: 5 })
+  expect rows(tab, ".by-course", 6) == ["1 | 1.05–1.75 m | 10 cm | 1 | 2 min | 2"]
+}
