@@ -1,6 +1,9 @@
 import test_tabs { BrowserTab, css }
 import ../helpers { dip, enter, open_with }
-import ../rules/survey { line_over, survey_of }
+import ../rules/bag { Bag }
+import ../rules/crew { Crew, Rates }
+import ../rules/runs { Run }
+import ../rules/survey { UnevenPegs, line_over, survey_of }
 
 with test_tabs
 
@@ -69,4 +72,48 @@ test "bags that are laid from the place that's listed reach the far side of the 
   survey = survey_of([(40, 1.4), (0, 1.4), (40, 1)], false)
   tab = open_with(Situation { ..dip(), survey, water: 5, margin: 5 })
   expect rows(tab, ".by-course", 6) == ["1 | 1.05–1.75 m | 10 cm | 1 | 2 min | 2"]
+}
+
+// Reads a cell such as "1.05–1.75 m and 3–4 m", in centimeters.
+fn listed_places(cell: Str) -> List<Run> {
+  cell.words().list().filter(word => word.contains("–")).map(word => {
+    (from, to) = word.cut_text("–")
+    Run { from: centimeters(from), to: centimeters(to else "") }
+  })
+}
+
+fn centimeters(meters: Str) -> Int {
+  (100.0 * (meters.to_float() else panic("not a length"))).round().to_int_clamped(0, 2_000_000)
+}
+
+// This goes by what the table says, since no claim reaches that far.
+test "each course's row gives enough bags to lay every place that it lists, and lists every dip" (
+  pegs: UnevenPegs,
+  is_ring: Bool,
+  bag: Bag,
+) {
+  set_time_limit(120s)
+  given = Situation {
+    ..dip(),
+    survey: survey_of(pegs, is_ring),
+    bag,
+    hours: 240,
+    sand: 9999,
+    crew: Crew { filling: 333, carrying: 333, laying: 333 },
+    rates: Rates { filling: 300, carrying: 300, laying: 300 },
+  }
+
+  barrier = Plan.of(given).barrier
+  table = open_with(given).texts(css(".by-course tbody td"))
+  for course in 0..barrier.courses {
+    row = table[course * 6..course * 6 + 6]
+    places = listed_places(row[1])
+    end_to_end = places.sum(place => (place.to - place.from).ceil_div(bag.length))
+    across = row[3].to_int() else panic("not a count")
+    bags = row[5].replace(",", "").to_int() else panic("not a count")
+    expect end_to_end * across <= bags
+    for run in runs.of_course(barrier, course) {
+      expect places.any(place => place.from <= run.from and run.to <= place.to)
+    }
+  }
 }
