@@ -52,8 +52,7 @@ advice and the playback's level never panics. The claims are in site/src/rules/.
   the fewest whole bags that cover all the ground below its top, at the width that it needs.
 - **Bags by course and by stretch add up to the same whole number.**
 - **Following "Where, from peg A" leaves no gap.** A course's places take in every centimeter where
-  the ground is below its top. They take in no other, apart from rounding each end outward by less
-  than 10 cm. The course's bags are enough for the places before that rounding.
+  the ground is below its top, and no other. The course's bags are enough for their whole length.
 - **Each helper has one job, and the slowest job sets the pace.** The best division uses everyone,
   and no other division of them is faster.
 - **The height can be reached.** The plan's bags fit both the time and the sand, and no higher

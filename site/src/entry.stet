@@ -34,6 +34,13 @@ pub fn write_tenths(tenths: Int) -> Text {
   if tenths % 10 == 0 { "{tenths / 10}" } else { "{tenths / 10}.{tenths % 10}" }
 }
 
+pub fn write_meters(centimeters: Int) -> Text {
+  require centimeters >= 0
+
+  if centimeters % 10 == 0 { return write_tenths(centimeters / 10) }
+  "{centimeters / 100}.{(centimeters % 100).zero_pad(2)}"
+}
+
 fn read_tenths(text: Str) -> Int? {
   unsigned = text.strip_prefix("-") else text
   (whole, fraction) = unsigned.cut('.')

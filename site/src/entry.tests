@@ -32,3 +32,7 @@ test "what's written reads back" (quantity: Quantity, offset: u16) {
   number = min(quantity.low + offset, quantity.high)
   expect quantity.read(quantity.write(number)) == number
 }
+
+test "meters are written to the centimeter, with no more decimals than they need" {
+  expect [0, 5, 105, 250, 1500].map(write_meters) == ["0", "0.05", "1.05", "2.5", "15"]
+}

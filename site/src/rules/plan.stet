@@ -121,9 +121,7 @@ pub proof fn no_gap_in_the_directions(
   spec place = runs.place_of_peg(given.survey.stretches(), peg) + past
   claim 0 <= course < barrier.courses
   claim barrier.level_of(course) < water <= barrier.level_of(course) + barrier.bag.thickness
-  claim any run in runs.of_course(barrier, course) {
-    run.marks().from * 10 <= place < run.marks().to * 10
-  }
+  claim any run in runs.of_course(barrier, course) { run.from <= place < run.to }
 
   // It's the same place as in `no_way_through`, which measures from the stretch's low end.
   spec stretch = barrier.stretches[peg]

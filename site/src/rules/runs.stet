@@ -83,16 +83,6 @@ pub fn of_course(barrier: Barrier, course: Courses) -> List<Run> {
   runs
 }
 
-// Where the volunteers are told to lay a run, in tenths of a meter from the first peg.
-pub data Marks { from: Int, to: Int }
-
-pub fn Run.marks(self) -> Marks {
-  // The ends are rounded outward, so that following them leaves no gap, and by less than 10 cm.
-  claim @from - 10 < result.from * 10 <= @from and @to <= result.to * 10 < @to + 10
-
-  Marks { from: @from.floor_div(10), to: @to.ceil_div(10) }
-}
-
 // The part of a stretch that's below a level, if the stretch begins at `start`.
 fn part_below(stretch: Stretch, start: Int, level: Int) -> Run {
   claim start <= result.from <= result.to <= start + stretch.length

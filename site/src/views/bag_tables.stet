@@ -2,10 +2,10 @@
 import fields
 import locale
 import extra/data_table { Column, Query }
-import ../entry { write_tenths }
+import ../entry { write_meters }
 import ../rules/barrier as barriers { Barrier, Courses }
 import ../rules/plan as plans { Plan }
-import ../rules/runs { Marks }
+import ../rules/runs { Run }
 import ../rules/situation { Situation }
 import ../state
 import ../words { Say, say }
@@ -84,7 +84,7 @@ fn stretch_rows(given: Situation, plan: Plan) -> List<StretchRow> {
     stretch = barrier.stretches[i]
     StretchRow {
       name: given.survey.stretch_name(i),
-      length: say(:in_meters(write_tenths(stretch.length / 10))),
+      length: say(:in_meters(write_meters(stretch.length))),
       courses: barrier.courses - barrier.bottom_course(stretch.low()),
       base: say(:in_cm(barrier.base_width(stretch.low()))),
       bags: locale.number(plan.tally.by_stretch[i]),
@@ -100,11 +100,13 @@ fn course_rows(given: Situation, plan: Plan) -> List<CourseRow> {
       number: "{course + 1}",
       top: say(:in_cm(barrier.level_of(course + 1))),
       across: barrier.bags_across(course),
-      place: locale.list(runs.of_course(barrier, course).map(run => say(place_of(run.marks())))),
+      place: locale.list(runs.of_course(barrier, course).map(run => say(place_of(run)))),
       done: say(words.duration(plan.minutes_to_lay(i + 1, given.pace()))),
       bags: locale.number(plan.tally.by_course[i]),
     }
   })
 }
 
-fn place_of(marks: Marks) -> Say { :from_to(write_tenths(marks.from), write_tenths(marks.to)) }
+// A place isn't rounded, since a shorter one would leave a gap and a longer one would run out of
+// bags.
+fn place_of(run: Run) -> Say { :from_to(write_meters(run.from), write_meters(run.to)) }

@@ -21,10 +21,10 @@ test "the tables agree with a count by hand, and with each other" {
     "C–D | 10 m | 2 | 50 cm | 40",
   ]
   expect rows(tab, ".by-course", 6) == [
-    "1 | 8.3–15 m | 10 cm | 4 | 1 h 20 min | 80",
-    "2 | 6.6–20 m | 20 cm | 3 | 3 h 17 min | 117",
-    "3 | 5–23.4 m | 30 cm | 2 | 5 h 5 min | 108",
-    "4 | 3.3–26.7 m | 40 cm | 1 | 6 h 14 min | 69",
+    "1 | 8.33–15 m | 10 cm | 4 | 1 h 20 min | 80",
+    "2 | 6.66–20 m | 20 cm | 3 | 3 h 17 min | 117",
+    "3 | 5–23.34 m | 30 cm | 2 | 5 h 5 min | 108",
+    "4 | 3.33–26.67 m | 40 cm | 1 | 6 h 14 min | 69",
   ]
   expect tab.texts(css(".total b")) == ["374", "374"]
 }
@@ -34,7 +34,7 @@ test "the tables are of the barrier that can be finished, whose base is narrower
   enter(tab, "Time left", "2")
   expect rows(tab, ".by-stretch", 5)
     == ["A–B | 10 m | 2 | 50 cm | 20", "B–C | 10 m | 2 | 50 cm | 59", "C–D | 10 m | 0 | 0 cm | 0"]
-  expect rows(tab, ".by-course", 6)[0] == "1 | 8.3–15 m | 10 cm | 2 | 40 min | 40"
+  expect rows(tab, ".by-course", 6)[0] == "1 | 8.33–15 m | 10 cm | 2 | 40 min | 40"
   expect tab.texts(css(".total b")) == ["79", "79"]
 }
 
@@ -45,14 +45,14 @@ test "a ring's last stretch leads back to A, and a course may be in two places" 
   expect rows(tab, ".by-course", 6) == ["1 | 0–2 m and 25–30 m | 10 cm | 1 | 21 min | 21"]
 }
 
-// The pegs are at 0, 2.5, 9.8, 10.2 and 22.2 m. The ground is below 10 cm from 1.67 to 5.54 m and
-// from 10.09 to 11.91, and below 20 cm from 0.83 to 8.58 m and from 9.88 to 15.34.
-test "the places follow pegs that are unevenly spaced, and are rounded outward" {
+// The pegs are at 0, 2.5, 9.8, 10.2 and 22.2 m. The ground is below 10 cm from 1.667 to 5.542 m and
+// from 10.095 to 11.914, and below 20 cm from 0.833 to 8.583 m and from 9.884 to 15.343.
+test "the places follow pegs that are unevenly spaced, and take in every centimeter of a dip" {
   survey = survey_of([(30, 2.5), (0, 7.3), (24, 0.4), (5, 12), (40, 1)], false)
   tab = open_with(Situation { ..dip(), survey, water: 15, margin: 5 })
   expect rows(tab, ".by-course", 6) == [
-    "1 | 1.6–5.6 m and 10–12 m | 10 cm | 2 | 36 min | 36",
-    "2 | 0.8–8.6 m and 9.8–15.4 m | 20 cm | 1 | 1 h 15 min | 39",
+    "1 | 1.66–5.55 m and 10.09–11.92 m | 10 cm | 2 | 36 min | 36",
+    "2 | 0.83–8.59 m and 9.88–15.35 m | 20 cm | 1 | 1 h 15 min | 39",
   ]
   expect rows(tab, ".by-stretch", 5) == [
     "A–B | 2.5 m | 2 | 50 cm | 11",

@@ -1,7 +1,7 @@
 // The barrier from above, lined up with the side view. Its widths are stretched.
 import ../drawing/frame as frames { Frame }
 import ../drawing/shapes
-import ../entry { write_tenths }
+import ../entry { write_meters }
 import ../rules/barrier as barriers { Barrier, Courses }
 import ../rules/runs
 import ../words { say }
@@ -47,7 +47,7 @@ pub view TopView(frame: Frame, barrier: Barrier, courses_done: Size) {
       (left, right) = (frame.x(places[i]), frame.x(places[i + 1]))
       if right - left >= room_for_length {
         <text class="length" x={(left + right) / 2.0} y={height - 7.0}>
-          {say(:in_meters(write_tenths(stretch.length / 10)))}
+          {say(:in_meters(write_meters(stretch.length)))}
         </text>
       }
     }
