@@ -1,5 +1,6 @@
-import test_tabs { css }
+import test_tabs { css, open_tab }
 import ../helpers { dip, enter, open_with }
+import ../rules/survey { line_over }
 
 with test_tabs
 
@@ -20,6 +21,21 @@ test "the message has the verdict, the crew and each stretch that needs bags" {
     A–B: 20 bags, base up to 50 cm
     B–C: 59 bags, base up to 50 cm
     """
+}
+
+test "a message that says the water stays out also says that the barrier may burst" {
+  tall = Situation { ..dip(), survey: line_over([300, 0, 300]), water: 250, hours: 240, sand: 99 }
+  tab = open_with(tall)
+  tab.click("Copy as a message")
+  lines = (tab.copied() else "").lines()
+  expect lines[1] == "The water stays out"
+  expect lines[4].starts_with("The full barrier would stand 270 cm tall. One that tall can slide")
+}
+
+test "an example's message begins by saying that it's made up" {
+  tab = open_tab("/")
+  tab.click("Copy as a message")
+  expect (tab.copied() else "").starts_with("This ground is made up.\nIn 10 h, protected to 60 cm")
 }
 
 test "a printout has the figures and not the buttons" {
