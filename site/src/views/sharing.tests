@@ -1,6 +1,7 @@
 import test_tabs { css, open_tab }
+import ../examples { Example }
 import ../helpers { dip, enter, open_with }
-import ../rules/survey { line_over }
+import ../rules/survey { Level, line_over }
 
 with test_tabs
 
@@ -36,6 +37,21 @@ test "an example's message begins by saying that it's made up" {
   tab = open_tab("/")
   tab.click("Copy as a message")
   expect (tab.copied() else "").starts_with("This ground is made up.\nIn 10 h, protected to 60 cm")
+}
+
+test "every warning that's on the page is in the message" (
+  example: Example?,
+  start: Level,
+  finish: Level,
+  water: Level,
+) {
+  set_time_limit(120s)
+  survey = example?.situation().survey else line_over([start, 0, finish])
+  tab = open_with(Situation { ..dip(), survey, water })
+  tab.click("Copy as a message")
+  lines = (tab.copied() else "").lines()
+  for warning in tab.texts(css(".urgent > span")) { expect lines.has(warning) }
+  expect lines.has("This ground is made up.") == (tab.count(css(".example-notice")) == 1)
 }
 
 test "a printout has the figures and not the buttons" {
