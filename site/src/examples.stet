@@ -21,6 +21,10 @@ pub fn Example.situation(self) -> Situation {
   }
 }
 
+pub fn is_made_up(ground: Survey) -> Bool {
+  Example.all.any(example => example.situation().survey == ground)
+}
+
 // There are enough helpers here, but too few of them are filling.
 pub fn hollow() -> Situation {
   Situation {

@@ -19,6 +19,9 @@ pub type Advice =
   | find_sand(more: Int)
   | too_tall(height: Int)
 
+// A warning is about a danger that more work won't remove. It goes wherever the plan does.
+pub fn Advice.is_warning(self) -> Bool { self is :close_end(_) | :too_tall(_) }
+
 // The most pressing comes first. No amount of work makes up for an end that's too low.
 pub fn all(given: Situation, plan: Plan) -> List<Advice> {
   // Every end below the aim gets its warning, whatever else is short, and no other end does.

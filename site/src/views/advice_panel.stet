@@ -31,7 +31,7 @@ pub view AdvicePanel() {
     }
     <ul>
       for i, item in @advice key i {
-        <li class.urgent={item is :close_end(_) | :too_tall(_)}>
+        <li class.urgent={item.is_warning()}>
           <AdviceIcon advice={item}/>
           <span>{say(wording(item))}</span>
           if item is :divide_best(_) {
@@ -65,7 +65,7 @@ view AdviceIcon(advice: Advice) {
   }
 }
 
-fn wording(advice: Advice) -> Say {
+pub fn wording(advice: Advice) -> Say {
   match advice {
     :close_end(Protection { level, at: :open_end(peg) }) =>
       :close_open_end(survey.letter(peg), level)

@@ -1,10 +1,13 @@
 // Ways to get the plan to people who aren't looking at the page.
 import icons { Icon }
 import widgets/toasts
+import ../examples
+import ../rules/advice
 import ../rules/plan as plans { Plan }
 import ../rules/situation { Situation }
 import ../state
 import ../words { Say, say }
+import ./advice_panel { wording }
 import ./verdict
 
 pub view Sharing() {
@@ -33,9 +36,12 @@ fn message(given: Situation, plan: Plan) -> Text {
     verdict.headline(plan.outcome),
     verdict.against_water(given, plan),
     verdict.lowest_point(given, plan),
-    :message_crew(given.crew.filling, given.crew.carrying, given.crew.laying),
-    :message_total(plan.tally.total),
   ]
+
+  if examples.is_made_up(given.survey) { lines.insert(0, :is_example) }
+  lines.append(advice.all(given, plan).filter(item => item.is_warning()).map(wording))
+  lines.push(:message_crew(given.crew.filling, given.crew.carrying, given.crew.laying))
+  lines.push(:message_total(plan.tally.total))
 
   for i, stretch in plan.barrier.stretches {
     bags = plan.tally.by_stretch[i]

@@ -48,7 +48,7 @@ view OtherLanguage() {
 
 // Nobody should take an example's verdict for their own.
 pub view ExampleNotice() {
-  if Example.all.any(example => example.situation().survey == state.settled.survey) {
+  if examples.is_made_up(state.settled.survey) {
     <p class="example-notice">
       <Icon name={icons.info}/>{say(:is_example)}<a href="#entries">{say(:enter_own)}</a>
     </p>
