@@ -76,3 +76,16 @@ test "time and sand are each set against the full barrier's 374 bags" {
     == ["Time for 180 bags", "194 short", "Sand for 457 bags", "83 to spare"]
   expect tab.attribute(css(".short .track i"), "style") == "width: 48%;"
 }
+
+// Best divided, the crew lays 420 bags in five hours, but there's sand for only 228.
+test "helpers who are enough are told to divide, even while the sand holds the level down" {
+  tab = open_with(Situation { ..dip(), hours: 5, sand: 2 })
+  expect advice(tab) == [
+    "Find 1.3 m³ more sand.",
+    "With the best division, every bag could be laid in time.",
+    "As they’re divided now, the helpers would need 6 h 14 min.",
+  ]
+
+  tab.click("Divide them")
+  expect advice(tab) == ["Find 1.3 m³ more sand."]
+}
