@@ -49,6 +49,21 @@ pub fn all(given: Situation, plan: Plan) -> List<Advice> {
   // Each amount that it asks for is just enough for the full barrier.
   claim every advice in result { is_just_enough(given, needed, advice) }
 
+  // Sand is asked for whenever it's short, and so is time unless a job has nobody.
+  claim result.any(advice => advice is :find_sand(_)) == not given.has_sand_for(needed)
+  claim result.any(advice => advice is :find_time(_))
+    == (not given.has_time_for(needed) and given.pace() > 0)
+
+  // The water won't wait. So while there's any time left, there's a way to finish within it,
+  // whatever else is short.
+  claim if not given.has_time_for(needed) and given.hours.units > 0 {
+    if given.with_best_division().has_time_for(needed) {
+      result.any(advice => advice is :divide_best(_))
+    } else {
+      result.any(advice => advice is :find_helpers(_))
+    }
+  }
+
   // Whatever the time or the sand is short by, something is said.
   claim given.allows(needed) or not result.is_empty()
   claim never panics
