@@ -64,8 +64,12 @@ advice and the playback's level never panics. The claims are in site/src/rules/.
 - **Every end below the aim gets a warning,** ahead of all other advice, and no other end does. A
   full barrier that's over 150 cm tall gets one too.
 - **There's always advice unless the plan is safe.** If there are bags to lay, each job that has
-  nobody is named. Any sand, time or helpers that it asks for are just enough for the full barrier,
-  though a crew of over 999 is only proved to be no more than is needed.
+  nobody is named. Sand is asked for whenever it's short. If time is short but there's some left,
+  it offers a better division where that's enough, and more helpers where it isn't. It also gives
+  the time that's needed, unless a job has nobody.
+- **The advice keeps its promises.** A better division gives the level or the finish that's promised
+  for it. Any sand, time or helpers that it asks for are just enough for the full barrier, though a
+  crew of over 999 is only proved to be no more than is needed.
 - **The playback shows the lowest point at that minute.** It's the top of the courses that there's
   been time to finish, or an end if that's lower. It's never above the verdict's level, and it ends
   at that level.
@@ -81,8 +85,8 @@ bag to be a box that keeps its size.
 - That the page shows the proved numbers, in the right places and with the right words. Page tests
   read back the figures, the tables, the advice and the three drawings, and try dragging,
   interrupted drags, undo, two tabs, full or damaged storage, and a small phone.
-- When the advice offers more sand, time or helpers or a better division, and the level that it
-  promises for that division.
+- That the advice offers a better division that raises the level but doesn't finish in time.
+- That the copied message has the verdict and every warning.
 - Where the lowest point's mark is drawn, and the part of a course that's drawn as half laid.
 - The distances after a peg is added or removed, and a bag's weight.
 - Opening offline. test/offline.py visits the built site once in Chromium and restarts the browser.

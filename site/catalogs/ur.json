@@ -138,6 +138,7 @@
   "site/src/words.Say.raise_wall: Water above {level} cm comes over the wall at peg {peg}. Carry the line on to something higher, or close it into a ring.": "{level, number} سم سے اونچا پانی کھونٹی {peg} والی دیوار کے اوپر سے آ جائے گا۔ بند کو کسی اونچی جگہ تک لے جائیں، یا گھیرا پورا کریں۔",
   "site/src/words.Say.fill_job: {job}: nobody has this job, so no bags get laid. Put someone on it.": "{job}: اس کام پر کوئی نہیں ہے، اس لیے کوئی بوری نہیں لگے گی۔ کسی کو اس پر لگائیں۔",
   "site/src/words.Say.dividing_gives: The same helpers, better divided, protect to {level} cm.": "یہی رضاکار بہتر تقسیم سے {level, number} سم تک حفاظت دے سکتے ہیں۔",
+  "site/src/words.Say.dividing_is_enough: With the best division, every bag could be laid in time.": "تقسیم بہترین ہو تو سب بوریاں وقت پر لگ سکتی ہیں۔",
   "site/src/words.Say.divide_them: Divide them": "تقسیم کریں",
   "site/src/words.Say.find_helpers: With {more, plural, one {# more helper} other {# more helpers}} and the best division, every bag could be laid in time.": "مزید {more, number} رضاکار ہوں اور تقسیم بہترین ہو تو سب بوریاں وقت پر لگ سکتی ہیں۔",
   "site/src/words.Say.find_time: As they’re divided now, the helpers would need {time}.": "موجودہ تقسیم کے ساتھ رضاکاروں کو {time} لگیں گے۔",

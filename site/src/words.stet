@@ -132,6 +132,7 @@ pub table Say                               | text: Literal? {
   raise_wall(peg: Text, level: Int)         | `Water above {level} cm comes over the wall at peg {peg}. Carry the line on to something higher, or close it into a ring.`
   fill_job(job: Text)                       | `{job}: nobody has this job, so no bags get laid. Put someone on it.`
   dividing_gives(level: Int)                | `The same helpers, better divided, protect to {level} cm.`
+  dividing_is_enough                        | `With the best division, every bag could be laid in time.`
   divide_them                               | `Divide them`
   find_helpers(more: Int)                   | `With {more, plural, one {# more helper} other {# more helpers}} and the best division, every bag could be laid in time.`
   find_time(time: Text)                     | `As they’re divided now, the helpers would need {time}.`

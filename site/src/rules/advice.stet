@@ -14,6 +14,7 @@ pub type Advice =
   | close_end(Protection)
   | fill_job(Job)
   | divide_best(protected_to: Int)
+  | divide_in_time
   | find_helpers(more: Int)
   | find_time(minutes: Int)
   | find_sand(more: Int)
@@ -46,8 +47,9 @@ pub fn all(given: Situation, plan: Plan) -> List<Advice> {
     result.has(:fill_job(job)) == (needed > 0 and given.crew.on(job) == 0)
   }
 
-  // Each amount that it asks for is just enough for the full barrier.
-  claim every advice in result { is_just_enough(given, needed, advice) }
+  // Each amount that it asks for is just enough for the full barrier, and a better division does
+  // what's promised for it.
+  claim every advice in result { keeps_its_promise(given, needed, advice) }
 
   // Sand is asked for whenever it's short, and so is time unless a job has nobody.
   claim result.any(advice => advice is :find_sand(_)) == not given.has_sand_for(needed)
@@ -58,7 +60,7 @@ pub fn all(given: Situation, plan: Plan) -> List<Advice> {
   // whatever else is short.
   claim if not given.has_time_for(needed) and given.hours.units > 0 {
     if given.with_best_division().has_time_for(needed) {
-      result.any(advice => advice is :divide_best(_))
+      result.any(advice => advice is :divide_best(_) | :divide_in_time)
     } else {
       result.any(advice => advice is :find_helpers(_))
     }
@@ -85,7 +87,7 @@ pub fn all(given: Situation, plan: Plan) -> List<Advice> {
   advice
 }
 
-spec fn is_just_enough(given: Situation, bags: Int, advice: Advice) -> Bool {
+spec fn keeps_its_promise(given: Situation, bags: Int, advice: Advice) -> Bool {
   match advice {
     :find_sand(more) => {
       volume = bags * (given.bag.length * given.bag.width * given.bag.thickness)
@@ -95,7 +97,9 @@ spec fn is_just_enough(given: Situation, bags: Int, advice: Advice) -> Bool {
     :find_time(minutes) => minutes > given.minutes_left()
       and (minutes - 1) * given.pace() < bags * 60 <= minutes * given.pace()
     :find_helpers(more) => more > 0 and is_fewest_to_lay(given, bags, given.crew.size() + more)
-    else => true
+    :divide_best(level) => level == Plan.of(given.with_best_division()).protection.level
+    :divide_in_time => given.with_best_division().has_time_for(bags)
+    :close_end(_) | :fill_job(_) | :too_tall(_) => true
   }
 }
 
@@ -117,28 +121,57 @@ pub proof fn never_at_a_loss(given: Situation) {
 
 fn ways_to_be_in_time(given: Situation, plan: Plan, bags: Int) -> List<Advice> {
   proved require not given.has_time_for(bags)
-  claim not result.is_empty() and every way in result { is_just_enough(given, bags, way) }
+  claim not result.is_empty() and every way in result { keeps_its_promise(given, bags, way) }
   claim every way in result {
-    way is :fill_job(_) | :divide_best(_) | :find_helpers(_) | :find_time(_)
+    way is :fill_job(_) | :divide_best(_) | :divide_in_time | :find_helpers(_) | :find_time(_)
   }
 
   claim every job: Job { result.has(:fill_job(job)) == (given.crew.on(job) == 0) }
+  claim result.any(way => way is :find_time(_)) == (given.pace() > 0)
+  claim if given.with_best_division().has_time_for(bags) {
+    result.any(way => way is :divide_best(_) | :divide_in_time)
+  } else {
+    given.hours.units == 0 or result.any(way => way is :find_helpers(_))
+  }
 
   var ways: List<Advice> = Job.all.filter(job => given.crew.on(job) == 0).map(job => :fill_job(job))
 
-  at_best = Plan.of(given.with_best_division()).protection.level
-  if at_best > plan.protection.level { ways.push(:divide_best(at_best)) }
-
-  if helpers_to_lay(given, bags) is some(helpers) and helpers > given.crew.size() {
-    ways.push(:find_helpers(helpers - given.crew.size()))
+  // A better division may not raise the level yet, if the sand or an end is holding it down.
+  divided = given.with_best_division()
+  at_best = Plan.of(divided).protection.level
+  if at_best > plan.protection.level {
+    ways.push(:divide_best(at_best))
+  } else if bags <= divided.bags_in_time() {
+    ways.push(:divide_in_time)
   }
 
-  if schedule.minutes_for(bags, given.pace()) is some(minutes) { ways.push(:find_time(minutes)) }
+  if helpers_to_lay(given, bags) is some(helpers) {
+    prove every way in ways { keeps_its_promise(given, bags, way) }
+    proof enough_helpers_are_in_time(given, bags, helpers)
+    if helpers > given.crew.size() { ways.push(:find_helpers(helpers - given.crew.size())) }
+  }
+
+  if schedule.minutes_for(bags, given.pace()) is some(minutes) {
+    prove keeps_its_promise(given, bags, :find_time(minutes))
+    ways.push(:find_time(minutes))
+  }
+
   ways
+}
+
+proof fn enough_helpers_are_in_time(given: Situation, bags: Int, helpers: Int) {
+  require helpers >= 0 and is_fewest_to_lay(given, bags, helpers)
+  claim helpers > given.crew.size() or given.with_best_division().has_time_for(bags)
+
+  // Helpers beyond those that are needed can't make the best division slower.
+  prove if helpers <= given.crew.size() {
+    crew.best_division(helpers, given.rates).pace(given.rates) <= given.with_best_division().pace()
+  }
 }
 
 // The fewest helpers who could lay the bags in the time left.
 fn helpers_to_lay(given: Situation, bags: Int) -> Int? {
+  claim (result is none) == (given.hours.units == 0)
   claim if result is some(helpers) { is_fewest_to_lay(given, bags, helpers) }
 
   if given.hours.units == 0 { return none }

@@ -65,12 +65,12 @@ test "a job that has nobody is named, even when there's no time left" {
   expect advice_for(Situation { ..nobody, survey: line_over([45, 60]) }).is_empty()
 }
 
-test "a job that has nobody is named when dividing the helpers wouldn't help yet" {
+test "a job that has nobody is named when dividing the helpers wouldn't raise the level yet" {
   idle = Situation {
     ..between_walls(),
     sand: 0,
     crew: Crew { filling: 15, carrying: 9, laying: 0 },
   }
 
-  expect advice_for(idle) == [:find_sand(36), :fill_job(:laying)]
+  expect advice_for(idle) == [:find_sand(36), :fill_job(:laying), :divide_in_time]
 }

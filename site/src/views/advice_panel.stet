@@ -34,7 +34,7 @@ pub view AdvicePanel() {
         <li class.urgent={item.is_warning()}>
           <AdviceIcon advice={item}/>
           <span>{say(wording(item))}</span>
-          if item is :divide_best(_) {
+          if item is :divide_best(_) | :divide_in_time {
             <button class="primary" on.click={state.divide_best()}>{say(:divide_them)}</button>
           }
         </li>
@@ -58,7 +58,7 @@ view AdviceIcon(advice: Advice) {
   match advice {
     :close_end(_) | :too_tall(_) => <Icon name={icons.triangle_alert}/>
     :fill_job(_) => <Icon name={icons.user_plus}/>
-    :divide_best(_) => <Icon name={icons.shuffle}/>
+    :divide_best(_) | :divide_in_time => <Icon name={icons.shuffle}/>
     :find_helpers(_) => <Icon name={icons.users}/>
     :find_time(_) => <Icon name={icons.clock}/>
     :find_sand(_) => <Icon name={icons.shovel}/>
@@ -73,6 +73,7 @@ pub fn wording(advice: Advice) -> Say {
     :close_end(_) => panic("the crest isn't an end")
     :fill_job(job) => :fill_job(say(job_name(job)))
     :divide_best(level) => :dividing_gives(level)
+    :divide_in_time => :dividing_is_enough
     :find_helpers(more) => :find_helpers(more)
     :find_time(minutes) => :find_time(say(words.duration(minutes)))
     :find_sand(more) => :find_sand(write_tenths(more))
