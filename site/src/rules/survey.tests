@@ -45,6 +45,12 @@ test "a new peg halves a stretch, or extends the line" {
   expect line_over(List.filled(most_pegs, Level(0))).with_peg_after(0) is none
 }
 
+test "a new peg that can't be just halfway still stands on the slope" {
+  bank = survey_of([(0, 1.5), (60, 1)], false)
+  expect bank.with_peg_after(0)?.stretches()
+    == [Stretch { from: 0, to: 28, length: 70 }, Stretch { from: 28, to: 60, length: 80 }]
+}
+
 test "removing an end shortens the line, and two pegs always stay" {
   expect line_over([50, 0, 20]).without_peg(0) == line_over([0, 20])
   expect line_over([50, 0, 20]).without_peg(2) == line_over([50, 0])
