@@ -110,6 +110,19 @@ pub fn Survey.with_peg_after(self, peg: Size) -> Survey? {
       and if peg == @pegs.size - 1 { not more.finish.meets_wall } else { more.finish == @finish }
   }
 
+  // The other pegs also stay where they are, and the ground between them is as it was measured.
+  claim if result is some(more) {
+    (every i, kept in @pegs {
+      i == peg or more.pegs[if i > peg { i + 1 } else { i }].to_next == kept.to_next
+    })
+      and (not @leads_on(peg)
+        or splits(@pegs[peg], @pegs[@peg_after(peg)], more.pegs[peg], more.pegs[peg + 1]))
+  }
+
+  // It's refused only if the letters have run out, or the stretch is too short to split.
+  claim (result is none)
+    == (peg >= @pegs.size or @pegs.size == 26 or (@leads_on(peg) and @pegs[peg].to_next.units == 1))
+
   before = try @pegs.get(peg)
   if @pegs.size == most_pegs { return none }
 
@@ -129,6 +142,17 @@ pub fn Survey.with_peg_after(self, peg: Size) -> Survey? {
   Survey { ..self, pegs, finish: @finish_after_moving(peg) }
 }
 
+// Whether the stretch from `first` to `last` is as long as the two that lead on from `before` and
+// `added`, and `added` stands on its slope. It may be under a centimeter too low, but never too
+// high, since that would leave out bags.
+spec fn splits(first: Peg, last: Peg, before: Peg, added: Peg) -> Bool {
+  (near, far) = (before.to_next.units, added.to_next.units)
+  near + far == first.to_next.units
+    and added.ground * (near + far)
+      <= first.ground * far + last.ground * near
+      < (added.ground + 1) * (near + far)
+}
+
 // Joins the stretches on either side of a peg, so that the other pegs stay where they are. Returns
 // none if that would leave too few pegs, or too long a stretch.
 pub fn Survey.without_peg(self, peg: Size) -> Survey? {
@@ -142,6 +166,24 @@ pub fn Survey.without_peg(self, peg: Size) -> Survey? {
       and (if peg == 0 { not fewer.start.meets_wall } else { fewer.start == @start })
       and if peg == @pegs.size - 1 { not fewer.finish.meets_wall } else { fewer.finish == @finish }
   }
+
+  // The other pegs stay where they are, so the one before it takes over its distance.
+  spec previous = if peg == 0 { @pegs.size - 1 } else { peg - 1 }
+  spec is_joined = @is_ring or 0 < peg < @pegs.size - 1
+  claim if result is some(fewer) {
+    every i, kept in fewer.pegs {
+      was = if i >= peg { i + 1 } else { i }
+      kept.to_next.units
+        == @pegs[was].to_next.units
+          + if is_joined and was == previous { @pegs[peg].to_next.units } else { 0 }
+    }
+  }
+
+  // It's refused only if that would leave one peg, or over 500 m between two.
+  claim (result is none)
+    == (peg >= @pegs.size
+      or @pegs.size == 2
+      or (is_joined and @pegs[previous].to_next.units + @pegs[peg].to_next.units > 5000))
 
   removed = try @pegs.get(peg)
   if @pegs.size == fewest_pegs { return none }
