@@ -73,7 +73,8 @@ advice and the playback's level never panics. The claims are in site/src/rules/.
 - **The playback shows the lowest point at that minute.** It's the top of the courses that there's
   been time to finish, or an end if that's lower. It's never above the verdict's level, and it ends
   at that level.
-- **Adding or removing a peg** keeps the other pegs' heights, and an end that moves is open.
+- **Adding or removing a peg** keeps the other pegs' heights and places, and an end that moves is
+  open. A peg that's added between two stands on their slope, rounded down to the centimeter.
 
 **Where the proofs stop.** They begin with the numbers that were taken from the fields, and end with
 the numbers that are handed to the views. They take the ground to be straight between pegs, and a
@@ -88,7 +89,7 @@ bag to be a box that keeps its size.
 - That the advice offers a better division that raises the level but doesn't finish in time.
 - That the copied message has the verdict and every warning.
 - Where the lowest point's mark is drawn, and the part of a course that's drawn as half laid.
-- The distances after a peg is added or removed, and a bag's weight.
+- A bag's weight.
 - Opening offline. test/offline.py visits the built site once in Chromium and restarts the browser.
   It then uses the page with no network, with a host that fails and with one that never answers. It
   tries the site at the top of a host and in a folder, and switches language with no network.

@@ -128,12 +128,14 @@ pub fn Survey.with_peg_after(self, peg: Size) -> Survey? {
 
   var pegs = copy @pegs
   if @leads_on(peg) {
-    half = before.to_next.units / 2
-    ground = (before.ground + @pegs[@peg_after(peg)].ground).floor_div(2)
-    pegs[peg].to_next = try meters_from_tenths(half)
+    // An odd number of tenths has no exact middle, so the height goes by where the peg lands.
+    whole = before.to_next.units
+    near = whole / 2
+    rise = @pegs[@peg_after(peg)].ground - before.ground
+    pegs[peg].to_next = try meters_from_tenths(near)
     pegs.insert(peg + 1, Peg {
-      ground,
-      to_next: try meters_from_tenths(before.to_next.units - half),
+      ground: before.ground + (rise * near).floor_div(whole),
+      to_next: try meters_from_tenths(whole - near),
     })
   } else {
     pegs.push(before)
