@@ -44,6 +44,14 @@ test "an example that replaces someone's own figures can be undone, and redone" 
   expect tab.value("Ground at peg A") == "60"
 }
 
+test "a look at an example doesn't cost someone their own figures" {
+  tab = open_with(dip())
+  tab.click("Start from…")
+  tab.click("Example: a ring round the clinic")
+  tab.reload()
+  expect tab.value("Ground at peg A") == "60"
+}
+
 test "a change that changes nothing isn't a step to undo" {
   tab = open_with(dip())
   tab.click("Line")
