@@ -1,4 +1,3 @@
-import json
 import test_tabs { css, open_blank_tab, open_tab, wait }
 import ./entry { Quantity }
 import ./rules/bag { Bag }
@@ -6,7 +5,7 @@ import ./rules/crew { Crew, Rates }
 import ./rules/plan { Plan }
 import ./rules/situation { Situation }
 import ./rules/survey { Survey, survey_of }
-import ./helpers { dip, enter, open_with, protected_to, verdict }
+import ./helpers { dip, enter, open_with, protected_to, saved_by, verdict }
 
 with test_tabs
 
@@ -93,7 +92,7 @@ test "each field sets its own part of the situation" {
     enter(tab, field, typed)
   }
 
-  expect json.decode<Situation>(tab.stored(:local, "sandbags") else "") == Situation {
+  expect saved_by(tab) == Situation {
     survey: survey_of([(55, 2.5), (-4, 6), (18, 12.1), (47, 10)], false),
     water: 31,
     margin: 9,

@@ -13,6 +13,10 @@ pub fn open_with(given: Situation) -> BrowserTab {
   tab
 }
 
+pub fn saved_by(tab: BrowserTab) -> Situation? {
+  json.try_decode<Situation>(try tab.stored(:local, "sandbags"))
+}
+
 // Pegs at 60, 0, 20 and 50 cm, ten meters apart, and a crew that lays 60 bags an hour. The aim is
 // 40 cm. One to four courses take 20, 79, 192 and 374 bags.
 pub fn dip() -> Situation {

@@ -1,5 +1,8 @@
-import test_tabs { css, open_tab }
-import ../helpers { dip, enter, open_with, protected_to, verdict }
+import test_tabs { css, open_tab, role }
+import ../helpers { dip, enter, open_with, protected_to, saved_by, verdict }
+import ../rules/crew { Rates }
+import ../rules/situation { Situation }
+import ../rules/survey { line_over }
 
 with test_tabs
 
@@ -50,6 +53,27 @@ test "a look at an example doesn't cost someone their own figures" {
   tab.click("Example: a ring round the clinic")
   tab.reload()
   expect tab.value("Ground at peg A") == "60"
+}
+
+test "no example replaces even one entry of someone's own until they agree" {
+  example = each(Example.all)
+  start = examples.hollow()
+  own = each(
+    Situation { ..start, survey: line_over([0, 1]) },
+    Situation { ..start, water: 64 },
+    Situation { ..start, sand: 3 },
+    Situation { ..start, rates: Rates { ..start.rates, laying: 7 } },
+  )
+
+  tab = open_with(own)
+  for (answer, kept) in [("Keep mine", own), ("Replace them", example.situation())] {
+    tab.click("Start from…")
+    tab.click(tab.texts(role(:menuitem))[Int(example)])
+    expect saved_by(tab) == own
+
+    tab.click(answer)
+    expect saved_by(tab) == kept
+  }
 }
 
 test "a change that changes nothing isn't a step to undo" {
