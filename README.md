@@ -105,6 +105,8 @@ browser but Chromium has been tried.
   the rates.
 - A number is taken at Enter, or when you leave its field. One that's refused stays in the field,
   with a note of the number that's still in use.
+- "Start from…" asks before it replaces anything that you've entered. Undo lasts only until the page
+  is reloaded, its language is switched, or another tab makes a change.
 - Removing a peg leaves the others where they are. An end that moves, because a peg was removed or
   added there, is open until you seal it again.
 - The limits are 26 pegs, 500 m between two, heights within 5 m of the mark, 240 hours and 999
@@ -116,6 +118,6 @@ In site/src/, rules/ has the arithmetic and its claims, drawing/ has the picture
 views/ has the page's parts, each beside its styles and tests. state.stet saves the entries, and
 words.stet has all the wording, which site/catalogs/ur.json translates.
 
-The page uses Stet's look, icons, menus, toasts, shortcuts, extra/undo and extra/data_table. It
-leaves out data_table's grid, since a plain field is easier to tap on a phone than a spreadsheet's
+The page uses Stet's look, icons, menus, dialog, toasts, shortcuts, extra/undo and extra/data_table.
+It leaves out data_table's grid, since a plain field is easier to tap on a phone than a spreadsheet's
 cell, and extra/zoomable, since dragging in the drawing moves the pegs.

@@ -152,6 +152,9 @@
   "site/src/words.Say.example_ring: Example: a ring round the clinic": "مثال: کلینک کے گرد گھیرا",
   "site/src/words.Say.example_open_end: Example: a line with an open end": "مثال: کھلے سرے والا بند",
   "site/src/words.Say.example_blank: Two pegs on flat ground": "ہموار زمین پر دو کھونٹیاں",
+  "site/src/words.Say.replace_own: Replace all the figures that you’ve entered?": "کیا آپ کے لکھے ہوئے سب اعداد بدل دیے جائیں؟",
+  "site/src/words.Say.replace_them: Replace them": "بدل دیں",
+  "site/src/words.Say.keep_mine: Keep mine": "میرے اعداد رہنے دیں",
   "site/src/words.Say.is_example: This ground is made up.": "یہ زمین فرضی ہے۔",
   "site/src/words.Say.enter_own: Enter your own": "اپنی پیمائش لکھیں",
   "site/src/words.Say.undo: Undo": "تبدیلی واپس لیں",
@@ -187,6 +190,9 @@
   "document: Sandbags Before the Water": "پانی سے پہلے ریت کی بوریاں",
   "document: Plan a level sandbag barrier over uneven ground, and see how high you can get it in the hours left.": "ناہموار زمین پر ریت کی بوریوں کے ہموار بند کا منصوبہ بنائیں، اور دیکھیں کہ باقی وقت میں وہ کتنا اونچا ہو سکتا ہے۔",
   "text: Your changes couldn't be saved on this device.": "آپ کی تبدیلیاں اس آلے پر محفوظ نہیں ہو سکیں۔",
+  "text: This page changed before you could answer “{text}”": "آپ کے جواب سے پہلے صفحہ بدل گیا: ”{text}“",
+  "text: Cancel": "منسوخ کریں",
+  "text: OK": "ٹھیک ہے",
   "text: Dismiss": "بند کریں",
   "text: This isn't valid.": "یہ درست نہیں۔",
   "text: This page has changed, and your text may not have been saved. You had typed: “{text}”": "یہ صفحہ بدل گیا ہے، اور شاید آپ کا لکھا محفوظ نہیں ہوا۔ آپ نے لکھا تھا: ”{text}“",

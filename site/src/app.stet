@@ -1,4 +1,5 @@
 import site
+import widgets/dialog
 import widgets/shortcuts { Command }
 import widgets/toasts
 import ./state
@@ -51,6 +52,7 @@ view Page() {
       <div class="tables"><ByStretch/><ByCourse/></div>
       <div class="over-everything"><PinnedVerdict/></div>
     </main>
+    <dialog.ConfirmDialog/>
     <toasts.ToastList/>
   </div>
 }

@@ -1,5 +1,6 @@
 import icons { Icon }
 import locale
+import widgets/dialog
 import widgets/menus
 import ../examples { Example }
 import ../state
@@ -11,9 +12,7 @@ pub view Toolbar() {
     <menus.Menu class="ghost">
       view label() { <Icon name={icons.map}/>{say(:start_from)} }
       for example in Example.all {
-        <menus.MenuItem on.click={state.change(it => it = example.situation())}>
-          {say(example.label)}
-        </menus.MenuItem>
+        <menus.MenuItem on.click={start_from(example)}>{say(example.label)}</menus.MenuItem>
       }
     </menus.Menu>
     <Sharing/>
@@ -35,6 +34,24 @@ pub view Toolbar() {
     </button>
     <OtherLanguage/>
   </div>
+}
+
+// Undo doesn't outlast the page, so it isn't enough to protect what someone has entered.
+action start_from(example: Example) {
+  skip if running
+
+  is_own = not Example.all.any(other => other.situation() == state.settled)
+  if is_own {
+    is_agreed = await dialog.confirm(
+      say(:replace_own),
+      accept: say(:replace_them),
+      decline: say(:keep_mine),
+      is_destructive: true,
+    )
+    if not is_agreed { return }
+  }
+
+  state.change(it => it = example.situation())
 }
 
 // Each language has a document of its own. A plain host goes by the file, and Stet's by the query.

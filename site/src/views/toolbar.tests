@@ -34,6 +34,7 @@ test "an example that replaces someone's own figures can be undone, and redone" 
   expect tab.is_disabled("Undo")
   tab.click("Start from…")
   tab.click("Two pegs on flat ground")
+  tab.click("Replace them")
   expect protected_to(tab) == "0 cm"
 
   tab.click("Undo")
