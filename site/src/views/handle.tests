@@ -1,4 +1,4 @@
-import test_tabs { BrowserTab, open_blank_tab, wait }
+import test_tabs { BrowserTab, css, open_blank_tab, wait }
 import ../helpers { dip, enter, open_with, protected_to }
 
 with test_tabs
@@ -57,6 +57,18 @@ test "a touch that the browser takes over changes nothing" {
 
   tab.cancel_touch()
   expect tab.value("Ground at peg B") == "58" and tab.is_disabled("Undo")
+}
+
+test "a drag ends if its peg is removed under the finger" {
+  tab = open_blank_tab()
+  tab.add_touch_screen()
+  tab.visit("/")
+  tab.finger_down("Peg I", 10.0, 10.0)
+  tab.finger_move("Peg I", 10.0, 60.0)
+  tab.press_in("Remove peg A", "enter")
+  tab.finger_up()
+  expect tab.value("Ground at peg H") == "100"
+  expect tab.attribute(css(".verdict"), "style") == "height: auto;"
 }
 
 test "a number that's half typed when a drag begins is kept" {
