@@ -1,5 +1,5 @@
 import test_tabs { BrowserTab, css, open_blank_tab, wait }
-import ../helpers { dip, enter, open_with, protected_to }
+import ../helpers { dip, enter, open_with, protected_to, saved_by }
 
 with test_tabs
 
@@ -69,6 +69,27 @@ test "a drag ends if its peg is removed under the finger" {
   tab.finger_up()
   expect tab.value("Ground at peg H") == "100"
   expect tab.attribute(css(".verdict"), "style") == "height: auto;"
+}
+
+test "whatever reletters the pegs during a drag does just what it would do with no drag" {
+  peg = each("Peg B", "Peg H")
+  button = each("Remove peg A", "Add a peg after A", "Undo")
+  [held, idle] = ["held", "idle"].map(browser => {
+    tab = open_blank_tab(browser: browser)
+    tab.add_touch_screen()
+    tab.visit("/")
+    tab.press_in("Remove peg D", "enter")
+    tab
+  }) else panic("two tabs")
+
+  held.finger_down(peg, 10.0, 10.0)
+  held.finger_move(peg, 10.0, 30.0)
+  held.press_in(button, "enter")
+  held.finger_move("Peg C", 10.0, 10.0)
+  held.finger_up()
+  idle.press_in(button, "enter")
+  expect saved_by(held) == saved_by(idle)
+  expect held.texts(css(".peg small, .verdict dd")) == idle.texts(css(".peg small, .verdict dd"))
 }
 
 test "a number that's half typed when a drag begins is kept" {
