@@ -19,10 +19,13 @@ pub live is_previewing = @draft is not none
 pub live can_undo = @history.can_undo()
 pub live can_redo = @history.can_redo()
 
-// Makes a change, saves it, and lets it be undone. A drag that's under way goes on.
+// Makes a change, saves it, and lets it be undone. A drag that's under way goes on, unless handles
+// come or go, since its own may then be gone or stand for another peg.
 pub fn change(make_change: fn(edit Situation)) {
   var changed = copy @settled
   make_change(edit changed)
+  (before, after) = (@settled.survey, changed.survey)
+  if after.pegs.size != before.pegs.size or after.is_ring != before.is_ring { drop_preview() }
   save(changed)
   if @is_previewing { preview(make_change) }
 }

@@ -148,9 +148,9 @@ pub table Say                               | text: Literal? {
   example_ring                              | `Example: a ring round the clinic`
   example_open_end                          | `Example: a line with an open end`
   example_blank                             | `Two pegs on flat ground`
-  replace_own | `Replace all the figures that you’ve entered?`
-  replace_them | `Replace them`
-  keep_mine | `Keep mine`
+  replace_own                               | `Replace all the figures that you’ve entered?`
+  replace_them                              | `Replace them`
+  keep_mine                                 | `Keep mine`
   is_example                                | `This ground is made up.`
   enter_own                                 | `Enter your own`
   undo                                      | `Undo`

@@ -113,11 +113,13 @@ view PegCell(peg: Size, field: Str) {
 }
 
 fn add_peg(after: Size) {
-  if state.given.survey.with_peg_after(after) is some(more) { state.change(it => it.survey = more) }
+  if state.settled.survey.with_peg_after(after) is some(more) {
+    state.change(it => it.survey = more)
+  }
 }
 
 fn remove_peg(peg: Size) {
-  if state.given.survey.without_peg(peg) is some(fewer) { state.change(it => it.survey = fewer) }
+  if state.settled.survey.without_peg(peg) is some(fewer) { state.change(it => it.survey = fewer) }
 }
 
 view EndFields(peg: Str, end: End, on.set: End) {

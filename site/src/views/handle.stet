@@ -10,6 +10,13 @@ data Grip { pointer: Int, start_y: F64, start_level: Level, pixels_per_cm: F64 }
 pub view Handle(frame: Frame, level: Level, label: Str, on.move: Level, children: view(), ...div) {
   var grip: Grip? = none
 
+  // Undo, another tab or a change to the pegs can end the drag before the pointer is lifted.
+  task lose_grip {
+    run while not state.is_previewing
+
+    @grip = none
+  }
+
   fn take_hold(event: PointerEvent) {
     if event.button != 0 or @grip is not none { return }
     picture = page.rect("#side-view") else return

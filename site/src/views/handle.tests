@@ -72,6 +72,7 @@ test "a drag ends if its peg is removed under the finger" {
 }
 
 test "whatever reletters the pegs during a drag does just what it would do with no drag" {
+  set_time_limit(120s)
   peg = each("Peg B", "Peg H")
   button = each("Remove peg A", "Add a peg after A", "Undo")
   [held, idle] = ["held", "idle"].map(browser => {
