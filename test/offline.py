@@ -10,6 +10,7 @@ import json
 import os
 import select
 import shutil
+import signal
 import socket
 import subprocess
 import tempfile
@@ -87,6 +88,7 @@ class Browser:
             stdout=subprocess.PIPE,
             stderr=subprocess.DEVNULL,
             bufsize=0,
+            start_new_session=True,
         )
         self.unread, self.last_id, self.session = b"", 0, {}
 
@@ -96,12 +98,19 @@ class Browser:
         return self
 
     def __exit__(self, *_):
+        if self.process.poll() is not None:
+            return
         self.session = {}
         try:
             self.send("Browser.close")
             self.process.wait(PATIENCE)
         finally:
             self.process.kill()
+
+    def kill(self):
+        """Ends every process of this browser with no warning, as a flat battery does."""
+        os.killpg(self.process.pid, signal.SIGKILL)
+        self.process.wait(PATIENCE)
 
     def send(self, method, **params):
         self.last_id += 1
@@ -188,5 +197,24 @@ def check(folder):
     print(f"At {folder}, it opens with no network, a failing host and a host that never answers.")
 
 
+def check_kill():
+    with tempfile.TemporaryDirectory(ignore_cleanup_errors=True) as profile, host("/"):
+        with Browser(profile) as browser:
+            assert browser.open("/") is None
+            browser.wait_for(PROTECTED_TO, "60 cm")
+            browser.enter("Time left", "20")
+            browser.wait_for(PROTECTED_TO, "80 cm")
+
+            # Chromium holds localStorage's writes in memory for longer than this.
+            time.sleep(3)
+            browser.kill()
+
+        with Browser(profile) as browser:
+            expect_working_page(browser, "/")
+
+    print("What was entered outlasts a browser that's killed.")
+
+
 check("/")
 check("/flood/sandbags/")
+check_kill()
