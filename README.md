@@ -90,6 +90,7 @@ bag to be a box that keeps its size.
 - That the copied message has the verdict and every warning.
 - Where the lowest point's mark is drawn, and the part of a course that's drawn as half laid.
 - A bag's weight.
+- That what was entered outlasts a browser that's killed a few seconds later.
 - Opening offline. test/offline.py visits the built site once in Chromium and restarts the browser.
   It then uses the page with no network, with a host that fails and with one that never answers. It
   tries the site at the top of a host and in a folder, and switches language with no network.

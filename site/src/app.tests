@@ -1,4 +1,5 @@
-import test_tabs { css, open_blank_tab, open_tab, wait }
+import json
+import test_tabs { TabStorageArea, css, open_blank_tab, open_tab, wait }
 import ./entry { Quantity }
 import ./rules/bag { Bag }
 import ./rules/crew { Crew, Rates }
@@ -115,9 +116,21 @@ test "whatever was entered, the page's three totals are the same" (given: Situat
 
 test "saved figures that can't be read give way to an example that says it is one" {
   tab = open_with(dip())
-  tab.store(:local, "sandbags", `{"survey": {"pegs": []}}`)
+  area = each(TabStorageArea.unsent, TabStorageArea.local)
+  tab.store(area, "sandbags", `{"survey": {"pegs": []}}`)
   tab.reload()
   expect tab.count(css(".example-notice")) == 1
+}
+
+test "what an earlier version of the page saved is carried on with" {
+  tab = open_blank_tab()
+  tab.store(:local, "sandbags", json.encode(dip()))
+  tab.visit("/")
+  expect protected_to(tab) == "40 cm"
+
+  enter(tab, "Time left", "2")
+  tab.reload()
+  expect protected_to(tab) == "20 cm" and saved_by(tab) == Situation { ..dip(), hours: 2 }
 }
 
 // test/offline.py tries this with the real service worker.

@@ -5,7 +5,8 @@ import ./rules/plan { between_walls }
 import ./rules/situation { Situation }
 import ./rules/survey { line_over }
 
-// Opens the page as if this had been entered on an earlier visit.
+// Opens the page as if this had been entered on an earlier visit. A test can't fill `:unsent`
+// before the page has loaded, so this uses the area that earlier versions saved in.
 pub fn open_with(given: Situation) -> BrowserTab {
   tab = open_blank_tab()
   tab.store(:local, "sandbags", json.encode(given))
@@ -14,7 +15,8 @@ pub fn open_with(given: Situation) -> BrowserTab {
 }
 
 pub fn saved_by(tab: BrowserTab) -> Situation? {
-  json.try_decode<Situation>(try tab.stored(:local, "sandbags"))
+  text = tab.stored(:unsent, "sandbags") else try tab.stored(:local, "sandbags")
+  json.try_decode<Situation>(text)
 }
 
 // Pegs at 60, 0, 20 and 50 cm, ten meters apart, and a crew that lays 60 bags an hour. The aim is

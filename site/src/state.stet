@@ -10,9 +10,15 @@ var history = undo.History<Situation>.new(200)
 // While something is being dragged, this is how things would be if it were let go.
 var draft: Situation? = none
 
-live saved = storage.slot("sandbags", examples.hollow(), on.outside_change: forget_history())
+// `:unsent` is the area that outlasts a browser that's killed, as by a flat battery.
+live saved =
+  storage.slot("sandbags", examples.hollow(), area: :unsent, on.outside_change: forget_history())
 
-pub live settled = @saved.value
+// Earlier versions of the page saved here. It's only read, and only until the first change.
+live legacy = storage.slot("sandbags", examples.hollow())
+live has_saved = @saved.found is not none or @saved.is_unreadable
+
+pub live settled = if @has_saved { @saved.value } else { @legacy.value }
 pub live given = @draft else @settled
 pub live current_plan = Plan.of(@given)
 pub live is_previewing = @draft is not none
