@@ -170,12 +170,15 @@ def expect_working_page(browser, path):
         browser.wait_for(PROTECTED_TO, level)
 
 
-def expect_both_languages(browser):
-    """Urdu is there, though it was never opened while there was a network."""
-    browser.run("document.querySelector('a[lang=ur]').click()")
-    browser.wait_for(PROTECTED_TO, "80 سم")
-    browser.run("document.querySelector('a[lang=en]').click()")
-    browser.wait_for(PROTECTED_TO, "80 cm")
+def expect_both_languages(browser, folder):
+    """Urdu is there, even if it was never opened while there was a network."""
+    for language, level in [("ur", "80 سم"), ("en", "80 cm")]:
+        browser.run(f"document.querySelector('a[lang={language}]').click()")
+        browser.wait_for(PROTECTED_TO, level)
+
+        # The choice is kept for the next visit to the site's own address.
+        browser.open(folder)
+        browser.wait_for(PROTECTED_TO, level)
 
 
 def check(folder):
@@ -188,7 +191,11 @@ def check(folder):
         with Browser(profile) as browser:
             for address in ["", "index.html", "?from=sms#entries"]:
                 expect_working_page(browser, folder + address)
-            expect_both_languages(browser)
+            expect_both_languages(browser, folder)
+
+        with host(folder), Browser(profile) as browser:
+            expect_working_page(browser, folder)
+            expect_both_languages(browser, folder)
 
         for behavior in ["fails", "hangs"]:
             with host(folder, behavior), Browser(profile) as browser:
