@@ -93,7 +93,8 @@ bag to be a box that keeps its size.
 - That what was entered outlasts a browser that's killed a few seconds later.
 - Opening offline. test/offline.py visits the built site once in Chromium and restarts the browser.
   It then uses the page with no network, with a host that fails and with one that never answers. It
-  tries the site at the top of a host and in a folder, and switches language with no network.
+  tries the site at the top of a host and in a folder. It switches language with and without a
+  network, and sees that the choice is kept.
 
 The counts are also compared with laying the bags one by one, on up to 26 pegs at any distances. No
 browser but Chromium has been tried.

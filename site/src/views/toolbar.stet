@@ -1,3 +1,4 @@
+import browser
 import icons { Icon }
 import locale
 import widgets/dialog
@@ -56,6 +57,13 @@ action start_from(example: Example) {
 
 // Each language has a document of its own. A plain host goes by the file, and Stet's by the query.
 view OtherLanguage() {
+  // Stet asks for a language that was chosen earlier by the query alone.
+  task open_chosen_language {
+    if Window.address().contains("lang=ur") and locale.language() != "ur" {
+      window.location.replace("./index.ur.html?lang=ur")
+    }
+  }
+
   if locale.language() == "ur" {
     <a class="button ghost" href="index.html?lang=en" lang="en">"English"</a>
   } else {
