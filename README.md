@@ -68,8 +68,7 @@ advice and the playback's level never panics. The claims are in site/src/rules/.
   it offers a better division where that's enough, and more helpers where it isn't. It also gives
   the time that's needed, unless a job has nobody.
 - **The advice keeps its promises.** A better division gives the level or the finish that's promised
-  for it. Any sand, time or helpers that it asks for are just enough for the full barrier, though a
-  crew of over 999 is only proved to be no more than is needed.
+  for it. Any sand, time or helpers that it asks for are just enough for the full barrier.
 - **The playback shows the lowest point at that minute.** It's the top of the courses that there's
   been time to finish, or an end if that's lower. It's never above the verdict's level, and it ends
   at that level.

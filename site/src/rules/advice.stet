@@ -80,7 +80,9 @@ pub fn all(given: Situation, plan: Plan) -> List<Advice> {
   }
 
   if bags > given.bags_of_sand() {
-    advice.push(:find_sand(sand_for(given, bags) - given.sand.units))
+    more = sand_for(given, bags) - given.sand.units
+    prove keeps_its_promise(given, bags, :find_sand(more))
+    advice.push(:find_sand(more))
   }
 
   if bags > given.bags_in_time() { advice.append(ways_to_be_in_time(given, plan, bags)) }
@@ -96,7 +98,9 @@ spec fn keeps_its_promise(given: Situation, bags: Int, advice: Advice) -> Bool {
     }
     :find_time(minutes) => minutes > given.minutes_left()
       and (minutes - 1) * given.pace() < bags * 60 <= minutes * given.pace()
-    :find_helpers(more) => more > 0 and is_fewest_to_lay(given, bags, given.crew.size() + more)
+    :find_helpers(more) => more > 0
+      and is_fewest_to_lay(given, bags, given.crew.size() + more)
+      and keeps_up_with_none_spare(given, bags, given.crew.size() + more)
     :divide_best(level) => level == Plan.of(given.with_best_division()).protection.level
     :divide_in_time => given.with_best_division().has_time_for(bags)
     :close_end(_) | :fill_job(_) | :too_tall(_) => true
@@ -111,6 +115,16 @@ spec fn is_fewest_to_lay(given: Situation, bags: Int, helpers: Int) -> Bool {
     and (helpers > crew.most_helpers
       or crew.best_division(helpers, given.rates).pace(given.rates) * given.hours.units
         >= bags * 10)
+}
+
+// A Crew can't have over 999 helpers, so this says the same of plain numbers. They can be divided
+// so that each job gets through the bags in time, and can't be with one fewer.
+spec fn keeps_up_with_none_spare(given: Situation, bags: Int, helpers: Int) -> Bool {
+  any pace: Int {
+    (pace - 1) * given.hours.units < bags * 10 <= pace * given.hours.units
+      and crew.can_keep_up(helpers, pace, given.rates)
+      and not crew.can_keep_up(helpers - 1, pace, given.rates)
+  }
 }
 
 // Volunteers are never told that the aim is out of reach without being told why.
@@ -172,7 +186,9 @@ proof fn enough_helpers_are_in_time(given: Situation, bags: Int, helpers: Int) {
 // The fewest helpers who could lay the bags in the time left.
 fn helpers_to_lay(given: Situation, bags: Int) -> Int? {
   claim (result is none) == (given.hours.units == 0)
-  claim if result is some(helpers) { is_fewest_to_lay(given, bags, helpers) }
+  claim if result is some(helpers) {
+    is_fewest_to_lay(given, bags, helpers) and keeps_up_with_none_spare(given, bags, helpers)
+  }
 
   if given.hours.units == 0 { return none }
   crew.helpers_for(Size((bags * 10).ceil_div(given.hours.units)), given.rates)
@@ -181,7 +197,8 @@ fn helpers_to_lay(given: Situation, bags: Int) -> Int? {
 // The sand that some bags take, in tenths of a cubic meter and rounded up.
 pub fn sand_for(given: Situation, bags: Int) -> Int {
   require bags >= 0
-  claim (result - 1) * sand_unit < bags * given.bag.volume() <= result * sand_unit
+  spec volume = bags * (given.bag.length * given.bag.width * given.bag.thickness)
+  claim (result - 1) * 100_000 < volume <= result * 100_000
 
   (bags * given.bag.volume()).ceil_div(sand_unit)
 }

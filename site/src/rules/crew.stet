@@ -128,6 +128,9 @@ pub fn helpers_for(pace: Size, rates: Rates) -> Int {
   // And that many are enough.
   claim if result <= most_helpers { best_division(result, rates).pace(rates) >= pace }
 
+  // Both hold for a number that's too large for a Crew, too.
+  claim can_keep_up(result, pace, rates) and not can_keep_up(result - 1, pace, rates)
+
   filling = pace.ceil_div(rates.filling)
   carrying = pace.ceil_div(rates.carrying)
   laying = pace.ceil_div(rates.laying)
@@ -135,5 +138,19 @@ pub fn helpers_for(pace: Size, rates: Rates) -> Int {
     Crew { filling, carrying, laying }.pace(rates) >= pace
   }
 
+  prove keeps_up(filling, carrying, laying, pace, rates)
   filling + carrying + laying
+}
+
+// Whether there's some division of this many helpers in which every job keeps up a pace.
+pub spec fn can_keep_up(helpers: Int, pace: Int, rates: Rates) -> Bool {
+  any filling: Int {
+    any carrying: Int {
+      keeps_up(filling, carrying, helpers - filling - carrying, pace, rates)
+    }
+  }
+}
+
+spec fn keeps_up(filling: Int, carrying: Int, laying: Int, pace: Int, rates: Rates) -> Bool {
+  min(filling * rates.filling, min(carrying * rates.carrying, laying * rates.laying)) >= pace
 }

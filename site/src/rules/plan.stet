@@ -19,6 +19,9 @@ pub fn Plan.of(given: Situation) -> Plan {
   claim result.barrier == given.barrier(result.barrier.courses)
   claim result.tally.total == tally.total_of(result.barrier) and given.allows(result.tally.total)
 
+  // The counts by course and by stretch are this barrier's too, and not just their total.
+  claim result.tally == Tally.of(result.barrier)
+
   // It goes no higher than the aim calls for, and stops short only if nothing higher can be
   // finished.
   claim result.barrier.courses <= given.full_barrier().courses
