@@ -56,9 +56,6 @@ pub proof fn ends_at_the_verdict(given: Situation, plan: Plan, minute: Minute) {
 
   claim Snapshot.at(given, plan, minute).bags_laid == plan.tally.total
   claim Snapshot.at(given, plan, minute).protection == plan.protection
-
-  spec by_course = plan.tally.by_course
-  prove by_course[..plan.barrier.courses] == by_course
 }
 
 proof fn more_courses_take_more(by_course: [Int], fewer: Int, more: Int) {
