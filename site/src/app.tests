@@ -19,6 +19,14 @@ test "nothing is cut off on a small phone" {
   }
 }
 
+test "the Urdu table by course shows the first digits of its counts on a small phone" {
+  tab = open_tab("/")
+  tab.resize(360, 740)
+  enter(tab, "Time left", "19")
+  tab.click("اردو")
+  expect not tab.overflows_horizontally(css(".by-course .counts"))
+}
+
 test "the verdict stays in sight while the fields far below it are changed" {
   tab = open_tab("/")
   tab.resize(360, 740)
