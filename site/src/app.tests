@@ -19,6 +19,17 @@ test "nothing is cut off on a small phone" {
   }
 }
 
+test "nothing is cut off in either language, with long distances and counts in the thousands" {
+  set_time_limit(120s)
+  survey = survey_of([(60, 123.4), (0, 234.5), (20, 345.6), (50, 1)], false)
+  tab = open_with(Situation { ..dip(), survey, hours: 240, sand: 999 })
+  tab.resize(360, 740)
+  if each("en", "ur") == "ur" { tab.click("اردو") }
+  for box in ["html", ".pegs", ".by-stretch .counts", ".by-course .counts"] {
+    expect not tab.overflows_horizontally(css(box))
+  }
+}
+
 test "the Urdu table by course shows the first digits of its counts on a small phone" {
   tab = open_tab("/")
   tab.resize(360, 740)
