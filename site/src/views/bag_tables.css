@@ -16,6 +16,8 @@
 .by-course .counts :global(:is(th, td):nth-child(4)) { text-align: center }
 
 @media (max-width: 40rem) {
-  .counts :global(:is(th, td)) { padding-inline: 0.2rem; font-size: 0.78rem }
+  /* The cells wrap, since a table that scrolled would hide part of each count. */
+  .counts :global(:is(th, td)) { padding-inline: 0.2rem; font-size: 0.78rem; white-space: normal }
+  .counts :global(td:first-child) { white-space: nowrap }
   .counts :global(td.wrap) { min-width: 4.5rem }
 }
