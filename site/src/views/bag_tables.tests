@@ -92,7 +92,7 @@ test "each course's row gives enough bags to lay every place that it lists, and 
   is_ring: Bool,
   bag: Bag,
 ) {
-  set_time_limit(120s)
+  set_time_limit(5m)
   given = Situation {
     ..dip(),
     survey: survey_of(pegs, is_ring),

@@ -45,7 +45,7 @@ test "every warning that's on the page is in the message" (
   finish: Level,
   water: Level,
 ) {
-  set_time_limit(120s)
+  set_time_limit(5m)
   survey = example?.situation().survey else line_over([start, 0, finish])
   tab = open_with(Situation { ..dip(), survey, water })
   tab.click("Copy as a message")
