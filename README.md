@@ -29,6 +29,12 @@ ground. The starting rates and bag sizes are guesses. No Urdu speaker has checke
 
 The brief leaves these open, and the page decides them so.
 
+- **Numbers that nobody measured.** Sealing an end starts its wall at 150 cm, and making a ring
+  starts the way back at a distance that's left over from another peg. Both are shown in fields, but
+  they count at once, so one tap can turn the verdict to "The water stays out". The page could
+  instead treat the line as open until they're entered.
+- **Whether a very tall barrier is safe.** The verdict goes by height alone, so it can say that the
+  water stays out while the advice warns that the barrier may burst.
 - **What to build when time or sand is short.** The plan is the highest *complete* barrier, on the
   narrower base that it needs, and not the bottom of a taller one. Leftover bags aren't planned.
 - **Whether to build above an open end.** The bags still go up toward the aim, since the end may
@@ -39,6 +45,9 @@ The brief leaves these open, and the page decides them so.
   counts as flooded. There's a warning if the full barrier would be over 150 cm tall.
 - **What a half-laid course protects.** Nothing, until its last bag is down. So the playback's level
   can be up to one course too low, if the bags that are missing belong on higher ground.
+- **Planning again partway through.** The time left doesn't count down, even overnight, and the page
+  doesn't know of bags that are already laid. With fewer hours it plans a new barrier from bare
+  ground.
 
 ## The rules, and what's proved
 
@@ -85,6 +94,7 @@ bag to be a box that keeps its size.
 - That the page shows the proved numbers, in the right places and with the right words. Page tests
   read back the figures, the tables, the advice and the three drawings, and try dragging,
   interrupted drags, undo, two tabs, full or damaged storage, and a small phone.
+- That each listed place can be laid with whole bags, and not just their total length.
 - That the advice offers a better division that raises the level but doesn't finish in time.
 - That the copied message has the verdict and every warning.
 - Where the lowest point's mark is drawn, and the part of a course that's drawn as half laid.
@@ -102,10 +112,12 @@ browser but Chromium has been tried.
 
 - The ground is taken to slope evenly between pegs. Each course is rounded up to whole bags on each
   stretch, and a bag that the slope only partly needs counts as a whole one.
-- The time left doesn't count down. The pace is steady from the first minute, so allow for rests in
-  the rates.
+- The pace is steady from the first minute, so allow for rests in the rates.
 - A number is taken at Enter, or when you leave its field. One that's refused stays in the field,
-  with a note of the number that's still in use.
+  with a note of the number that's still in use, until that number changes. It stays with the row's
+  letter, and not its peg, when a peg is added or removed.
+- The copied message carries the warnings about low ends and a tall barrier, and says so if the
+  ground is an example's.
 - "Start from…" asks before it replaces anything that you've entered. Undo lasts only until the page
   is reloaded, its language is switched, or another tab makes a change.
 - Removing a peg leaves the others where they are. An end that moves, because a peg was removed or
@@ -120,5 +132,5 @@ views/ has the page's parts, each beside its styles and tests. state.stet saves 
 words.stet has all the wording, which site/catalogs/ur.json translates.
 
 The page uses Stet's look, icons, menus, dialog, toasts, shortcuts, extra/undo and extra/data_table.
-It leaves out data_table's grid, since a plain field is easier to tap on a phone than a spreadsheet's
-cell, and extra/zoomable, since dragging in the drawing moves the pegs.
+It leaves out data_table's grid, since a plain field is easier to tap on a phone than a
+spreadsheet's cell, and extra/zoomable, since dragging in the drawing moves the pegs.

@@ -2,7 +2,8 @@
 """Opens the built site in Chromium as it would be opened in a flood.
 
 It's visited once, the browser is closed, and the network goes. A page test can't show this, since it
-has no service worker. `stet test --scripts` runs this, and sets SITE.
+has no service worker. Nor can it kill the browser, or use a plain static host, so those are tried
+here too. `stet test --scripts` runs this, and sets SITE.
 """
 import contextlib
 import http.server
