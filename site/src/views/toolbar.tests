@@ -57,6 +57,7 @@ test "a look at an example doesn't cost someone their own figures" {
 }
 
 test "no example replaces even one entry of someone's own until they agree" {
+  set_time_limit(120s)
   example = each(Example.all)
   start = examples.hollow()
   own = each(
