@@ -35,19 +35,26 @@ The brief leaves these open, and the page decides them so.
   instead treat the line as open until they're entered.
 - **Whether a very tall barrier is safe.** The verdict goes by height alone, so it can say that the
   water stays out while the advice warns that the barrier may burst.
+
+## How it plans, and its limits
+
 - **What to build when time or sand is short.** The plan is the highest *complete* barrier, on the
   narrower base that it needs, and not the bottom of a taller one. Leftover bags aren't planned.
-- **Whether to build above an open end.** The bags still go up toward the aim, since the end may
-  yet be closed. The protection is reported at the end, with a warning.
+- **Above an open end,** the bags still go up toward the aim, since the end may yet be closed. The
+  protection is reported at the end, with a warning.
 - **How wide.** A course is at least two times as wide as the height from its bottom to the crest,
   or three times if you choose that.
 - **How high.** The aim is the water plus a safety margin, of at least 1 cm. Level with the water
   counts as flooded. There's a warning if the full barrier would be over 150 cm tall.
-- **What a half-laid course protects.** Nothing, until its last bag is down. So the playback's level
-  can be up to one course too low, if the bags that are missing belong on higher ground.
-- **Planning again partway through.** The time left doesn't count down, even overnight, and the page
-  doesn't know of bags that are already laid. With fewer hours it plans a new barrier from bare
-  ground.
+- **A half-laid course protects nothing,** until its last bag is down. So the playback's level can
+  be up to one course too low, if the bags that are missing belong on higher ground.
+- **Each stretch rounds up to whole bags,** in every course, so many close pegs count a few more. A
+  bag that the slope only partly needs counts as a whole one. Places are listed to the centimeter.
+- **The time left doesn't count down,** even overnight. For now, the page doesn't know of bags that
+  are already laid, so with fewer hours it plans a new barrier from bare ground.
+- **A number that's typed but never entered isn't saved.** It's taken at Enter, or when you leave
+  its field.
+- **If your keypad has no minus,** measure from the lowest peg. No iPhone has been tried.
 
 ## The rules, and what's proved
 
@@ -110,12 +117,11 @@ browser but Chromium has been tried.
 
 ## Other things that you'd notice
 
-- The ground is taken to slope evenly between pegs. Each course is rounded up to whole bags on each
-  stretch, and a bag that the slope only partly needs counts as a whole one.
+- The ground is taken to slope evenly between pegs.
 - The pace is steady from the first minute, so allow for rests in the rates.
-- A number is taken at Enter, or when you leave its field. One that's refused stays in the field,
-  with a note of the number that's still in use, until that number changes. It stays with the row's
-  letter, and not its peg, when a peg is added or removed.
+- A number that's refused stays in its field, with a note of the number that's still in use, until
+  that number changes. It stays with the row's letter, and not its peg, when a peg is added or
+  removed.
 - The copied message carries the warnings about low ends and a tall barrier, and says so if the
   ground is an example's.
 - "Start from…" asks before it replaces anything that you've entered. Undo lasts only until the page
