@@ -1,4 +1,5 @@
 import test_tabs { css }
+import ../examples { Example }
 import ../helpers { dip, enter, open_with, protected_to, verdict }
 import ../rules/survey { line_over }
 import ../rules/situation { Situation }
@@ -48,4 +49,11 @@ test "there are always from two to twenty-six pegs, and all of them are listed" 
   expect tab.is_disabled("Remove peg A") and tab.is_disabled("Remove peg B")
   for _ in 0..24 { tab.click("Add a peg") }
   expect tab.is_disabled("Add a peg") and tab.count(css(".letter")) == 26
+}
+
+test "sealing an end doesn't raise the level on a wall that nobody measured" {
+  tab = open_with(Example.open_end.situation())
+  tab.click("End E is sealed against a wall or bank")
+  expect protected_to(tab) == "35 cm" and verdict(tab)[0] == "The water gets in"
+  expect tab.value("Top of the wall at E") == ""
 }
