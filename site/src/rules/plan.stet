@@ -6,7 +6,7 @@ import ./protection { Protection }
 import ./runs
 import ./schedule
 import ./situation { Situation }
-import ./survey { Stretch }
+import ./survey { End, Stretch, Survey }
 import ./tally { Tally }
 
 // `thin` is above the water, but by less than the margin.
@@ -132,4 +132,18 @@ pub proof fn no_gap_in_the_directions(
   no_way_through(given, plan, water, stretch, along)
   prove runs.dips_below(stretch, past, barrier.level_of(course) + barrier.bag.thickness)
   prove runs.cover(runs.of_course(barrier, course), place)
+}
+
+// Nor is protection promised on a guess. Sealing an end that's new leaves the whole plan as it was,
+// since nobody has yet measured the wall.
+pub proof fn no_wall_is_guessed(given: Situation, seals_start: Bool, seals_finish: Bool) {
+  spec open = Survey { ..given.survey, start: End {}, finish: End {} }
+  spec sealed = Survey {
+    ..open,
+    start: End { meets_wall: seals_start },
+    finish: End { meets_wall: seals_finish },
+  }
+
+  claim Plan.of(Situation { ..given, survey: sealed })
+    == Plan.of(Situation { ..given, survey: open })
 }
