@@ -29,15 +29,19 @@ ground. The starting rates and bag sizes are guesses. No Urdu speaker has checke
 
 The brief leaves these open, and the page decides them so.
 
-- **Numbers that nobody measured.** Sealing an end starts its wall at 150 cm, and making a ring
-  starts the way back at a distance that's left over from another peg. Both are shown in fields, but
-  they count at once, so one tap can turn the verdict to "The water stays out". The page could
-  instead treat the line as open until they're entered.
+- **Numbers that nobody measured.** Making a ring starts the way back at a distance that's left over
+  from another peg. It counts at once, so one tap can turn the verdict to "The water stays out".
 - **Whether a very tall barrier is safe.** The verdict goes by height alone, so it can say that the
   water stays out while the advice warns that the barrier may burst.
 
 ## How it plans, and its limits
 
+- **A wall's top starts empty,** and its end counts as open until it's entered. An entered top comes
+  back if the box is unticked and ticked again, and is forgotten when that end moves.
+- **A missing number is asked for** at its field, in the advice and in the copied message, after any
+  warnings about low ends. The wait is saved, and can be undone, like any other change.
+- **In entries that an earlier version saved,** a sealed end keeps its top, and an unsealed end has
+  none.
 - **What to build when time or sand is short.** The plan is the highest *complete* barrier, on the
   narrower base that it needs, and not the bottom of a taller one. Leftover bags aren't planned.
 - **Above an open end,** the bags still go up toward the aim, since the end may yet be closed. The
@@ -64,6 +68,8 @@ advice and the playback's level never panics. The claims are in site/src/rules/.
 - **Protection is reported at the lowest point.** It's the lowest of the crest, the ground at an
   open end, and the top of a wall that closes an end. Wherever the ground is under water at or below
   that level, a course of bags stands at the water's surface.
+- **No wall is guessed.** A sealed end with no top counts as open, and sealing a new end leaves the
+  whole plan as it was. The advice asks for each top that's missing, and no other.
 - **The bags that are counted are the bags of those courses.** On each stretch, a course's count is
   the fewest whole bags that cover all the ground below its top, at the width that it needs.
 - **Bags by course and by stretch add up to the same whole number.**
@@ -89,7 +95,8 @@ advice and the playback's level never panics. The claims are in site/src/rules/.
   been time to finish, or an end if that's lower. It's never above the verdict's level, and it ends
   at that level.
 - **Adding or removing a peg** keeps the other pegs' heights and places, and an end that moves is
-  open. A peg that's added between two stands on their slope, rounded down to the centimeter.
+  open and forgets its wall's top. A peg that's added between two stands on their slope, rounded
+  down to the centimeter.
 
 **Where the proofs stop.** They begin with the numbers that were taken from the fields, and end with
 the numbers that are handed to the views. They take the ground to be straight between pegs, and a

@@ -49,6 +49,9 @@
   "site/src/words.Say.aim_is: The barrier aims for {level} cm, which is the water plus the margin.": "بند کا ہدف {level, number} سم ہے، یعنی پانی کی سطح جمع حفاظتی گنجائش۔",
   "site/src/words.Say.enter_whole: Enter a whole number from {low} to {high}. Still using {kept}.": "\u2066{low}\u2069 سے {high} تک پورا عدد لکھیں۔ ابھی \u2066{kept}\u2069 ہی استعمال ہو رہا ہے۔",
   "site/src/words.Say.enter_tenths: Enter {low} to {high}, with one decimal at most. Still using {kept}.": "{low} سے {high} تک عدد لکھیں، اعشاریہ کے بعد زیادہ سے زیادہ ایک ہندسہ۔ ابھی {kept} ہی استعمال ہو رہا ہے۔",
+  "site/src/words.Say.first_whole: Enter a whole number from {low} to {high}.": "\u2066{low}\u2069 سے {high} تک پورا عدد لکھیں۔",
+  "site/src/words.Say.first_tenths: Enter {low} to {high}, with one decimal at most.": "{low} سے {high} تک عدد لکھیں، اعشاریہ کے بعد زیادہ سے زیادہ ایک ہندسہ۔",
+  "site/src/words.Say.measure_this: Measure this and enter it.": "اسے ناپ کر یہاں لکھیں۔",
   "site/src/words.Say.side_heading: The barrier, seen from the clinic": "بند، کلینک کی طرف سے",
   "site/src/words.Say.side_description: The courses of bags over the ground, with the water level and the lowest point": "زمین پر بوریوں کی تہیں، پانی کی سطح اور سب سے نیچی جگہ",
   "site/src/words.Say.side_hint: Drag the pegs or the water. Darker courses are wider. Heights are stretched, so one drawn bag may stand for several.": "کھونٹیوں یا پانی کو اوپر نیچے کھینچیں۔ گہرے رنگ کی تہیں زیادہ چوڑی ہیں۔ اونچائی بڑھا کر دکھائی گئی ہے، اس لیے تصویر کی ایک بوری کئی بوریوں کے برابر ہو سکتی ہے۔",
@@ -136,6 +139,7 @@
   "site/src/words.Say.full_barrier: The full barrier has {courses, plural, one {# course} other {# courses}}. It takes {bags, plural, one {# bag} other {# bags}} and {sand} m³ of sand.": "پورے بند میں {courses, plural, one {# تہہ ہے} other {# تہیں ہیں}}۔ اس کے لیے {bags, plural, one {# بوری} other {# بوریاں}} اور {sand} مکعب میٹر ریت چاہیے۔",
   "site/src/words.Say.close_open_end: Water above {level} cm comes round the open end at peg {peg}. Carry the line on to higher ground, seal it against a wall, or close it into a ring.": "{level, number} سم سے اونچا پانی کھونٹی {peg} والے کھلے سرے سے اندر آ جائے گا۔ بند کو اونچی زمین تک لے جائیں، دیوار سے جوڑیں، یا گھیرا پورا کریں۔",
   "site/src/words.Say.raise_wall: Water above {level} cm comes over the wall at peg {peg}. Carry the line on to something higher, or close it into a ring.": "{level, number} سم سے اونچا پانی کھونٹی {peg} والی دیوار کے اوپر سے آ جائے گا۔ بند کو کسی اونچی جگہ تک لے جائیں، یا گھیرا پورا کریں۔",
+  "site/src/words.Say.measure_wall: Measure the top of the wall at peg {peg}, and enter it. Until then, that end counts as open.": "کھونٹی {peg} والی دیوار کی اوپری سطح ناپ کر لکھیں۔ تب تک یہ سرا کھلا شمار ہو گا۔",
   "site/src/words.Say.fill_job: {job}: nobody has this job, so no bags get laid. Put someone on it.": "{job}: اس کام پر کوئی نہیں ہے، اس لیے کوئی بوری نہیں لگے گی۔ کسی کو اس پر لگائیں۔",
   "site/src/words.Say.dividing_gives: The same helpers, better divided, protect to {level} cm.": "یہی رضاکار بہتر تقسیم سے {level, number} سم تک حفاظت دے سکتے ہیں۔",
   "site/src/words.Say.dividing_is_enough: With the best division, every bag could be laid in time.": "تقسیم بہترین ہو تو سب بوریاں وقت پر لگ سکتی ہیں۔",

@@ -33,3 +33,15 @@ pub fn enter(tab: BrowserTab, field: Str, text: Str) {
 pub fn protected_to(tab: BrowserTab) -> Text { tab.texts(css(".verdict strong")).join("") }
 
 pub fn verdict(tab: BrowserTab) -> List<Text> { tab.texts(css(".verdict h2, .verdict h2 + p")) }
+
+// The level, the headline and the bags in all.
+pub fn gist(tab: BrowserTab) -> List<Text> {
+  [protected_to(tab), verdict(tab)[0], tab.texts(css(".verdict dd"))[0]]
+}
+
+pub fn advice_list(tab: BrowserTab) -> List<Text> { tab.texts(css(".advice li > span")) }
+
+pub fn message_lines(tab: BrowserTab) -> List<Text> {
+  tab.click("Copy as a message")
+  (tab.copied() else "").lines().map(line => "{line}")
+}

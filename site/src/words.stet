@@ -28,9 +28,12 @@ pub table Say                               | text: Literal? {
   hours_unit                                | `hours`
   aim_is(level: Int)                        | `The barrier aims for {level} cm, which is the water plus the margin.`
 
-  // A number that's refused.
+  // A number that's refused, or missing.
   enter_whole(low: Text, high: Text, kept: Text) | `Enter a whole number from {low} to {high}. Still using {kept}.`
   enter_tenths(low: Text, high: Text, kept: Text) | `Enter {low} to {high}, with one decimal at most. Still using {kept}.`
+  first_whole(low: Text, high: Text)        | `Enter a whole number from {low} to {high}.`
+  first_tenths(low: Text, high: Text)       | `Enter {low} to {high}, with one decimal at most.`
+  measure_this                              | `Measure this and enter it.`
 
   // The side view.
   side_heading                              | `The barrier, seen from the clinic`
@@ -130,6 +133,7 @@ pub table Say                               | text: Literal? {
   full_barrier(courses: Int, bags: Int, sand: Text) | `The full barrier has {courses, plural, one {# course} other {# courses}}. It takes {bags, plural, one {# bag} other {# bags}} and {sand} m³ of sand.`
   close_open_end(peg: Text, level: Int)     | `Water above {level} cm comes round the open end at peg {peg}. Carry the line on to higher ground, seal it against a wall, or close it into a ring.`
   raise_wall(peg: Text, level: Int)         | `Water above {level} cm comes over the wall at peg {peg}. Carry the line on to something higher, or close it into a ring.`
+  measure_wall(peg: Text)                   | `Measure the top of the wall at peg {peg}, and enter it. Until then, that end counts as open.`
   fill_job(job: Text)                       | `{job}: nobody has this job, so no bags get laid. Put someone on it.`
   dividing_gives(level: Int)                | `The same helpers, better divided, protect to {level} cm.`
   dividing_is_enough                        | `With the best division, every bag could be laid in time.`

@@ -4,6 +4,7 @@ import ./plan as plans { Plan }
 import ./protection { Protection }
 import ./schedule
 import ./situation { Situation, sand_unit }
+import ./survey { Survey }
 import ./tally
 
 // Guides to sandbagging stop at about five feet, beyond which a barrier may slide or burst.
@@ -12,6 +13,7 @@ pub const tallest_usual_barrier = 150
 // Sand is in tenths of a cubic meter.
 pub type Advice =
   | close_end(Protection)
+  | measure_wall(peg: Size)
   | fill_job(Job)
   | divide_best(protected_to: Int)
   | divide_in_time
@@ -22,6 +24,9 @@ pub type Advice =
 
 // A warning is about a danger that more work won't remove. It goes wherever the plan does.
 pub fn Advice.is_warning(self) -> Bool { self is :close_end(_) | :too_tall(_) }
+
+// A request is for a number that the plan is doing without. It goes wherever the plan does too.
+pub fn Advice.is_request(self) -> Bool { self is :measure_wall(_) }
 
 // The most pressing comes first. No amount of work makes up for an end that's too low.
 pub fn all(given: Situation, plan: Plan) -> List<Advice> {
@@ -39,6 +44,14 @@ pub fn all(given: Situation, plan: Plan) -> List<Advice> {
   spec height = given.full_barrier().courses * given.bag.thickness
   claim every said: Int {
     result.has(:too_tall(said)) == (said == height and height > 150)
+  }
+
+  // A wall's top is asked for at each sealed end that has none, however high the ground is there.
+  claim every peg: Size {
+    result.has(:measure_wall(peg))
+      == (protection.end_at(given.survey, peg) is some(end)
+        and end.meets_wall
+        and end.wall_top is none)
   }
 
   // If there are bags to lay, every job that has nobody is named.
@@ -75,6 +88,7 @@ pub fn all(given: Situation, plan: Plan) -> List<Advice> {
 
   var advice: List<Advice> =
     protection.ends_below(given.survey, given.aim()).map(end => :close_end(end))
+  advice.append(requests(given.survey))
   if full.crest() - full.floor > tallest_usual_barrier {
     advice.push(:too_tall(full.crest() - full.floor))
   }
@@ -87,6 +101,15 @@ pub fn all(given: Situation, plan: Plan) -> List<Advice> {
 
   if bags > given.bags_in_time() { advice.append(ways_to_be_in_time(given, plan, bags)) }
   advice
+}
+
+fn requests(ground: Survey) -> List<Advice> {
+  var missing = List<Advice>()
+  if ground.is_ring { return missing }
+
+  if ground.start.awaits_top() { missing.push(:measure_wall(0)) }
+  if ground.finish.awaits_top() { missing.push(:measure_wall(ground.pegs.size - 1)) }
+  missing
 }
 
 spec fn keeps_its_promise(given: Situation, bags: Int, advice: Advice) -> Bool {
@@ -103,7 +126,7 @@ spec fn keeps_its_promise(given: Situation, bags: Int, advice: Advice) -> Bool {
       and keeps_up_with_none_spare(given, bags, given.crew.size() + more)
     :divide_best(level) => level == Plan.of(given.with_best_division()).protection.level
     :divide_in_time => given.with_best_division().has_time_for(bags)
-    :close_end(_) | :fill_job(_) | :too_tall(_) => true
+    :close_end(_) | :measure_wall(_) | :fill_job(_) | :too_tall(_) => true
   }
 }
 

@@ -1,7 +1,7 @@
 import ./crew { Headcount, Rates }
 import ./plan { between_walls }
 import ./situation { CubicMeters, Hours }
-import ./survey { line_over }
+import ./survey { End, line_over }
 
 type ShallowWater = Int where 0 <= it <= 60
 
@@ -73,4 +73,11 @@ test "a job that has nobody is named when dividing the helpers wouldn't raise th
   }
 
   expect advice_for(idle) == [:find_sand(36), :fill_job(:laying), :divide_in_time]
+}
+
+test "a wall's top is asked for after the low ends, and even where the ground is high enough" {
+  sealed = End { meets_wall: true }
+  survey = Survey { ..line_over([50, 0]), start: sealed, finish: sealed }
+  expect advice_for(Situation { ..between_walls(), survey })
+    == [:close_end(Protection { level: 0, at: :open_end(1) }), :measure_wall(0), :measure_wall(1)]
 }

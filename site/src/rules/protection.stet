@@ -9,11 +9,12 @@ pub data Protection { level: Int, at: LowPoint }
 
 // The protection that a barrier with a level crest gives on this ground.
 pub fn Protection.of(ground: Survey, crest: Int) -> Protection {
-  // It's never above the crest, the ground at an open end, or a wall that closes an end.
+  // It's never above the crest, the ground at an open end, or a measured wall that closes an end.
   claim result.level <= crest
   claim every peg, _ in ground.pegs {
     if end_at(ground, peg) is some(end) {
-      result.level <= ground.pegs[peg].ground or (end.meets_wall and result.level <= end.wall_top)
+      result.level <= ground.pegs[peg].ground
+        or (end.meets_wall and end.wall_top is some(top) and result.level <= top)
     }
   }
 
@@ -29,7 +30,7 @@ pub fn Protection.of(ground: Survey, crest: Int) -> Protection {
   lowest
 }
 
-spec fn end_at(ground: Survey, peg: Int) -> End? {
+pub spec fn end_at(ground: Survey, peg: Int) -> End? {
   if ground.is_ring { return none }
   if peg == 0 { return ground.start }
   if peg == ground.pegs.size - 1 { ground.finish } else { none }
@@ -41,13 +42,14 @@ pub spec fn is_an_end(ground: Survey, point: Protection) -> Bool {
     :crest => false
     :open_end(peg) => {
       end_at(ground, peg) is some(end)
-        and not end.meets_wall
+        and (not end.meets_wall or end.wall_top is none)
         and point.level == ground.pegs[peg].ground
     }
     :wall(peg) => {
       end_at(ground, peg) is some(end)
         and end.meets_wall
-        and point.level == max(end.wall_top, ground.pegs[peg].ground)
+        and end.wall_top is some(top)
+        and point.level == max(top, ground.pegs[peg].ground)
     }
   }
 }
@@ -75,6 +77,6 @@ fn both_ends(ground: Survey) -> (Protection, Protection) {
 
 fn low_point_of(ground: Survey, end: End, peg: Size) -> Protection {
   level = ground.pegs[peg].ground
-  if not end.meets_wall { return Protection { level, at: :open_end(peg) } }
-  Protection { level: max(end.wall_top, level), at: :wall(peg) }
+  top = end.closed_to() else return Protection { level, at: :open_end(peg) }
+  Protection { level: max(top, level), at: :wall(peg) }
 }

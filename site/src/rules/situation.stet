@@ -26,7 +26,7 @@ pub data Situation {
   rates: Rates,
 }
 
-pub Situation is Json
+pub Situation is Json { is_saved = true }
 
 // The level to build to, if time and sand allow.
 pub fn Situation.aim(self) -> Int { @water + @margin }

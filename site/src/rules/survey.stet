@@ -18,10 +18,18 @@ pub type Meters = Decimal(1) where 0.1 <= it <= 500
 pub data Peg { ground: Level, to_next: Meters }
 pub Peg is Json
 
-// The line stops in the open, unless it meets a wall or a bank. `wall_top` is remembered either
-// way.
-pub data End { meets_wall: Bool = false, wall_top: Level = 150 }
+// The line stops in the open, unless it meets a wall or a bank. `wall_top` is none until it's
+// entered, and is then remembered either way.
+pub data End { meets_wall: Bool = false, wall_top: Level? = none }
+
 pub End is Json
+
+// The top of the wall that closes this end. If there's none, the end counts as open.
+pub fn End.closed_to(self) -> Level? {
+  if @meets_wall { @wall_top } else { none }
+}
+
+pub fn End.awaits_top(self) -> Bool { @meets_wall and @wall_top is none }
 
 // A ring has no ends, so `start` and `finish` don't count in one.
 pub data Survey {
@@ -31,7 +39,34 @@ pub data Survey {
   finish: End = End {},
 } where fewest_pegs <= pegs.size <= most_pegs
 
-pub Survey is Json
+pub Survey is Json {
+  version = 2
+  fn upgrade(take old: SurveyV1) -> Survey {
+    Survey {
+      pegs: old.pegs,
+      is_ring: old.is_ring,
+      start: old.start.upgraded(),
+      finish: old.finish.upgraded(),
+    }
+  }
+}
+
+// Earlier versions of the page saved a top for every end. It's kept only where it was in use.
+data SurveyV1 {
+  pegs: List<Peg>,
+  is_ring: Bool = false,
+  start: EndV1 = EndV1 {},
+  finish: EndV1 = EndV1 {},
+} where fewest_pegs <= pegs.size <= most_pegs
+
+pub SurveyV1 is Json
+
+data EndV1 { meets_wall: Bool = false, wall_top: Level = 150 }
+pub EndV1 is Json
+
+fn EndV1.upgraded(self) -> End {
+  if @meets_wall { End { meets_wall: true, wall_top: @wall_top } } else { End {} }
+}
 
 pub type Length = Int where 1 <= it <= 50_000
 
@@ -99,7 +134,7 @@ pub fn Survey.leads_on(self, peg: Size) -> Bool { @is_ring or peg + 1 < @pegs.si
 // Adds a peg halfway along the stretch after this one, or beyond it if it ends the line. Returns
 // none if there's no room.
 pub fn Survey.with_peg_after(self, peg: Size) -> Survey? {
-  // The other pegs keep their heights, and a new end is open.
+  // The other pegs keep their heights, and a new end is open, with no wall's top to remember.
   claim if result is some(more) {
     more.pegs.size == @pegs.size + 1
       and (every i, kept in @pegs {
@@ -107,7 +142,7 @@ pub fn Survey.with_peg_after(self, peg: Size) -> Survey? {
       })
       and more.is_ring == @is_ring
       and more.start == @start
-      and if peg == @pegs.size - 1 { not more.finish.meets_wall } else { more.finish == @finish }
+      and if peg == @pegs.size - 1 { is_bare(more.finish) } else { more.finish == @finish }
   }
 
   // The other pegs also stay where they are, and the ground between them is as it was measured.
@@ -158,15 +193,15 @@ spec fn splits(first: Peg, last: Peg, before: Peg, added: Peg) -> Bool {
 // Joins the stretches on either side of a peg, so that the other pegs stay where they are. Returns
 // none if that would leave too few pegs, or too long a stretch.
 pub fn Survey.without_peg(self, peg: Size) -> Survey? {
-  // The other pegs keep their heights, and an end that moves is open.
+  // The other pegs keep their heights, and an end that moves is open, and forgets its wall's top.
   claim if result is some(fewer) {
     fewer.pegs.size == @pegs.size - 1
       and (every i, kept in fewer.pegs {
         kept.ground == @pegs[if i >= peg { i + 1 } else { i }].ground
       })
       and fewer.is_ring == @is_ring
-      and (if peg == 0 { not fewer.start.meets_wall } else { fewer.start == @start })
-      and if peg == @pegs.size - 1 { not fewer.finish.meets_wall } else { fewer.finish == @finish }
+      and (if peg == 0 { is_bare(fewer.start) } else { fewer.start == @start })
+      and if peg == @pegs.size - 1 { is_bare(fewer.finish) } else { fewer.finish == @finish }
   }
 
   // The other pegs stay where they are, so the one before it takes over its distance.
@@ -200,6 +235,8 @@ pub fn Survey.without_peg(self, peg: Size) -> Survey? {
   start = if peg == 0 { End {} } else { @start }
   Survey { ..self, pegs, start, finish: @finish_after_moving(peg) }
 }
+
+spec fn is_bare(end: End) -> Bool { not end.meets_wall and end.wall_top is none }
 
 // An end that has moved is taken to be open, since its wall didn't move with it.
 fn Survey.finish_after_moving(self, peg: Size) -> End {

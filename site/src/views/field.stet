@@ -5,8 +5,9 @@ import ../words { Say, say }
 const longest_press = 600ms
 
 // A number is taken when the person presses Enter or leaves the field, so the plan never rests on a
-// half-typed one. Text that's refused stays, with a note of the number that's still in use.
-pub view NumberInput(name: Str, unit: Str, quantity: Quantity, number: Int, on.enter: Int) {
+// half-typed one. Text that's refused stays, with a note of the number that's still in use. If
+// there's no number yet, the field is empty and asks for one.
+pub view NumberInput(name: Str, unit: Str, quantity: Quantity, number: Int?, on.enter: Int) {
   var refused: Text? = none
   var waiting: Text? = none
 
@@ -36,7 +37,8 @@ pub view NumberInput(name: Str, unit: Str, quantity: Quantity, number: Int, on.e
   fn enter(typed: Text) {
     @waiting = none
     entered = quantity.read(typed)
-    @refused = if entered is none { typed } else { none }
+    is_still_empty = number is none and typed.is_blank()
+    @refused = if entered is none and not is_still_empty { typed } else { none }
     if entered is some(valid) { on.enter(valid) }
   }
 
@@ -47,14 +49,17 @@ pub view NumberInput(name: Str, unit: Str, quantity: Quantity, number: Int, on.e
       autocomplete="off"
       aria-label={name}
       aria-description={unit}
+      aria-required={number is none}
       aria-invalid={@refused is not none}
-      value={@waiting else @refused else quantity.write(number)}
+      value={@waiting else @refused else number.map(it => quantity.write(it)) else ""}
       on.change={if page.exists(":active") { @waiting = value } else { enter(value) }}
     />
     if not unit.is_empty() { <span aria-hidden="true">{unit}</span> }
   </span>
   if @refused is not none {
     <small class="refusal" role="alert">{say(refusal(quantity, number))}</small>
+  } else if number is none {
+    <small class="request">{say(:measure_this)}</small>
   }
 }
 
@@ -71,8 +76,12 @@ pub view Field(label: Str, unit: Str, quantity: Quantity, number: Int, on.enter:
   </label>
 }
 
-fn refusal(quantity: Quantity, in_use: Int) -> Say {
-  (low, high, kept) =
-    (quantity.write(quantity.low), quantity.write(quantity.high), quantity.write(in_use))
+fn refusal(quantity: Quantity, in_use: Int?) -> Say {
+  (low, high) = (quantity.write(quantity.low), quantity.write(quantity.high))
+  number = in_use else {
+    return if quantity.has_tenths { :first_tenths(low, high) } else { :first_whole(low, high) }
+  }
+
+  kept = quantity.write(number)
   if quantity.has_tenths { :enter_tenths(low, high, kept) } else { :enter_whole(low, high, kept) }
 }

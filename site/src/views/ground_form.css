@@ -21,6 +21,9 @@
 
 .wall-top :global(.input) { grid-area: 1 / 2 }
 
+/* A note goes under the whole row, and doesn't push the field aside. */
+.wall-top :global(small) { grid-column: span 2; contain: inline-size }
+
 .wall-top {
   display: grid;
   grid-template-columns: auto 7rem;

@@ -1,10 +1,15 @@
 import test_tabs { css }
 import ../examples { Example }
-import ../helpers { dip, enter, open_with, protected_to, verdict }
+import ../helpers { advice_list, dip, enter, gist, message_lines, open_with, protected_to, verdict }
 import ../rules/survey { line_over }
 import ../rules/situation { Situation }
 
 with test_tabs
+
+const open_at_e = "Water above 35 cm comes round the open end at peg E. Carry the line on to higher ground, seal it against a wall, or close it into a ring."
+
+const asks_for_wall =
+  "Measure the top of the wall at peg E, and enter it. Until then, that end counts as open."
 
 test "lowering an end opens it, and a wall closes it up to the wall's top" {
   tab = open_with(dip())
@@ -15,6 +20,9 @@ test "lowering an end opens it, and a wall closes it up to the wall's top" {
   expect protected_to(tab) == "15 cm"
 
   tab.click("End D is sealed against a wall or bank")
+  expect protected_to(tab) == "15 cm"
+
+  enter(tab, "Top of the wall at D", "150")
   expect protected_to(tab) == "40 cm"
 
   enter(tab, "Top of the wall at D", "33")
@@ -56,4 +64,53 @@ test "sealing an end doesn't raise the level on a wall that nobody measured" {
   tab.click("End E is sealed against a wall or bank")
   expect protected_to(tab) == "35 cm" and verdict(tab)[0] == "The water gets in"
   expect tab.value("Top of the wall at E") == ""
+}
+
+test "a wall's top is asked for until it's entered, even after a reload, and again after Undo" {
+  tab = open_with(Example.open_end.situation())
+  tab.click("End E is sealed against a wall or bank")
+  tab.reload()
+  expect gist(tab) == ["35 cm", "The water gets in", "1,331"]
+  expect verdict(tab)[1].ends_with("the open end at peg E, although the bags reach 70 cm.")
+  expect tab.value("Top of the wall at E") == "" and tab.count(css("#side-view .wall")) == 1
+  expect tab.texts(css(".wall-top .request")) == ["Measure this and enter it."]
+  expect advice_list(tab) == [open_at_e, asks_for_wall]
+  expect message_lines(tab)[4..6] == [open_at_e, asks_for_wall]
+
+  enter(tab, "Top of the wall at E", "55")
+  expect gist(tab) == ["55 cm", "Above the water, but only just", "1,331"]
+  expect tab.count(css(".request")) == 0 and tab.count(css("#side-view .wall")) == 2
+  expect not advice_list(tab).has(asks_for_wall) and not message_lines(tab).has(asks_for_wall)
+
+  tab.click("Undo")
+  expect tab.value("Top of the wall at E") == "" and protected_to(tab) == "35 cm"
+}
+
+test "a wall's top comes back when its box is ticked again, but not once the end has moved" {
+  tab = open_with(Example.open_end.situation())
+  tab.click("End E is sealed against a wall or bank")
+  enter(tab, "Top of the wall at E", "90")
+  expect gist(tab) == ["70 cm", "The water stays out", "1,331"]
+
+  tab.click("End E is sealed against a wall or bank")
+  expect protected_to(tab) == "35 cm"
+
+  tab.reload()
+  tab.click("End E is sealed against a wall or bank")
+  expect tab.value("Top of the wall at E") == "90" and protected_to(tab) == "70 cm"
+
+  tab.click("Add a peg after E")
+  tab.click("End F is sealed against a wall or bank")
+  expect tab.value("Top of the wall at F") == "" and protected_to(tab) == "35 cm"
+}
+
+test "an empty field refuses a bad number without saying that another is in use" {
+  tab = open_with(Example.open_end.situation())
+  tab.click("End E is sealed against a wall or bank")
+  enter(tab, "Top of the wall at E", "900")
+  expect tab.texts(css(".refusal")) == ["Enter a whole number from -500 to 500."]
+  expect protected_to(tab) == "35 cm"
+
+  enter(tab, "Top of the wall at E", "")
+  expect tab.count(css(".refusal")) == 0 and tab.count(css(".request")) == 1
 }

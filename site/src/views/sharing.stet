@@ -39,7 +39,9 @@ fn message(given: Situation, plan: Plan) -> Text {
   ]
 
   if examples.is_made_up(given.survey) { lines.insert(0, :is_example) }
-  lines.append(advice.all(given, plan).filter(item => item.is_warning()).map(wording))
+  lines.append(
+    advice.all(given, plan).filter(item => item.is_warning() or item.is_request()).map(wording)
+  )
   lines.push(:message_crew(given.crew.filling, given.crew.carrying, given.crew.laying))
   lines.push(:message_total(plan.tally.total))
 

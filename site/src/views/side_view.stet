@@ -141,9 +141,8 @@ view Ground(frame: Frame, given: Situation) {
 }
 
 view Wall(frame: Frame, end: End, left: F64) {
-  if not end.meets_wall { return }
-
-  top = frame.y(end.wall_top).clamp(0.0, frame.height)
+  level = end.closed_to() else return
+  top = frame.y(level).clamp(0.0, frame.height)
 
   <rect class="wall" x={left} y={top} width={end_room} height={frame.height - top}/>
 }

@@ -1,0 +1,38 @@
+import test_tabs { BrowserTab, TabStorageArea, css, open_tab }
+import ./helpers { gist, protected_to }
+
+with test_tabs
+
+// Opens the open-end example as it was saved when every end had a top and every line a way back.
+fn open_earlier(is_ring: Bool, is_sealed: Bool, area: TabStorageArea) -> BrowserTab {
+  text = `{"survey":{"pegs":[{"ground":30,"to_next":6.0},{"ground":10,"to_next":5.0},`
+    + `{"ground":0,"to_next":7.0},{"ground":22,"to_next":6.0},{"ground":35,"to_next":5.0}],`
+    + `"is_ring":`
+    + "{is_ring}"
+    + `,"start":{"meets_wall":true,"wall_top":120},`
+    + `"finish":{"meets_wall":`
+    + "{is_sealed}"
+    + `,"wall_top":150}},`
+    + `"water":50,"margin":15,"hours":10.0,"bag":{"length":35,"width":25,"thickness":10},`
+    + `"spread":2,"sand":16.0,"crew":{"filling":15,"carrying":9,"laying":6},`
+    + `"rates":{"filling":12,"carrying":20,"laying":30}}`
+
+  tab = open_tab("/")
+  tab.store(area, "sandbags", text)
+  tab.reload()
+  tab
+}
+
+test "an end that was saved sealed keeps its top" {
+  tab = open_earlier(false, true, each(TabStorageArea.unsent, TabStorageArea.local))
+  expect gist(tab) == ["70 cm", "The water stays out", "1,331"]
+  expect tab.value("Top of the wall at E") == "150"
+}
+
+test "an end that was saved open has no top, and an example is still known for one" {
+  tab = open_earlier(false, false, each(TabStorageArea.unsent, TabStorageArea.local))
+  expect protected_to(tab) == "35 cm" and tab.count(css(".example-notice")) == 1
+
+  tab.click("End E is sealed against a wall or bank")
+  expect tab.value("Top of the wall at E") == "" and protected_to(tab) == "35 cm"
+}
