@@ -114,3 +114,10 @@ test "an empty field refuses a bad number without saying that another is in use"
   enter(tab, "Top of the wall at E", "")
   expect tab.count(css(".refusal")) == 0 and tab.count(css(".request")) == 1
 }
+
+test "choosing a ring doesn't raise the level on a way back that nobody measured" {
+  tab = open_with(Example.open_end.situation())
+  tab.click("Ring")
+  expect gist(tab) == ["35 cm", "The water gets in", "1,331"]
+  expect tab.value("Distance from E to A") == ""
+}
