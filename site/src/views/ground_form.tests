@@ -1,4 +1,4 @@
-import test_tabs { css }
+import test_tabs { BrowserTab, css }
 import ../examples { Example }
 import ../helpers { advice_list, dip, enter, gist, message_lines, open_with, protected_to, verdict }
 import ../rules/survey { line_over }
@@ -120,4 +120,50 @@ test "choosing a ring doesn't raise the level on a way back that nobody measured
   tab.click("Ring")
   expect gist(tab) == ["35 cm", "The water gets in", "1,331"]
   expect tab.value("Distance from E to A") == ""
+}
+
+type Tap =
+  | ring
+  | line
+  | seal_start
+  | seal_finish
+  | add_first
+  | add_last
+  | remove_first
+  | remove_last
+  | undo
+  | reload
+
+type Taps = List<Tap> where it.size <= 8
+
+// The level, the bags and the drawings' lengths, pegs and walls.
+fn plan_shown(tab: BrowserTab) -> List<Text> {
+  tab.texts(css(".verdict strong, .verdict dd, #top-view .length, .peg, #side-view .wall"))
+}
+
+test "while nothing is measured, no choice of shape or seal changes the plan" (taps: Taps) {
+  set_time_limit(5m)
+  tab = open_with(Situation { ..dip(), survey: line_over([10, 0, 5, 15]), water: 5 })
+  for tap in taps {
+    before = plan_shown(tab)
+    last = survey.letter(tab.count(css(".letter")) - 1)
+    control = match tap {
+      :ring => "Ring"
+      :line => "Line"
+      :seal_start => "End A is sealed against a wall or bank"
+      :seal_finish => "End {last} is sealed against a wall or bank"
+      :add_first => "Add a peg after A"
+      :add_last => "Add a peg after {last}"
+      :remove_first => "Remove peg A"
+      :remove_last => "Remove peg {last}"
+      :undo => "Undo"
+      :reload => {
+        tab.reload()
+        continue
+      }
+    }
+
+    if not tab.is_disabled(control) { tab.click(control) }
+    if tap is :ring | :line | :seal_start | :seal_finish { expect plan_shown(tab) == before }
+  }
 }
