@@ -29,8 +29,6 @@ ground. The starting rates and bag sizes are guesses. No Urdu speaker has checke
 
 The brief leaves these open, and the page decides them so.
 
-- **Numbers that nobody measured.** Making a ring starts the way back at a distance that's left over
-  from another peg. It counts at once, so one tap can turn the verdict to "The water stays out".
 - **Whether a very tall barrier is safe.** The verdict goes by height alone, so it can say that the
   water stays out while the advice warns that the barrier may burst.
 
@@ -38,10 +36,13 @@ The brief leaves these open, and the page decides them so.
 
 - **A wall's top starts empty,** and its end counts as open until it's entered. An entered top comes
   back if the box is unticked and ticked again, and is forgotten when that end moves.
+- **A ring's way back starts empty.** Until it's entered, the plan and the drawings are the line's,
+  with its ends, and pegs are added and removed as on a line. An entered way back outlasts a switch
+  to "Line" and back, unless an end of the line moves meanwhile.
 - **A missing number is asked for** at its field, in the advice and in the copied message, after any
   warnings about low ends. The wait is saved, and can be undone, like any other change.
-- **In entries that an earlier version saved,** a sealed end keeps its top, and an unsealed end has
-  none.
+- **In entries that an earlier version saved,** a sealed end keeps its top and a ring its way back,
+  while an unsealed end and a line have none. An earlier version can't read what this one saves.
 - **What to build when time or sand is short.** The plan is the highest *complete* barrier, on the
   narrower base that it needs, and not the bottom of a taller one. Leftover bags aren't planned.
 - **Above an open end,** the bags still go up toward the aim, since the end may yet be closed. The
@@ -70,6 +71,9 @@ advice and the playback's level never panics. The claims are in site/src/rules/.
   that level, a course of bags stands at the water's surface.
 - **No wall is guessed.** A sealed end with no top counts as open, and sealing a new end leaves the
   whole plan as it was. The advice asks for each top that's missing, and no other.
+- **No way back is guessed.** While there's none, choosing a ring leaves the whole plan as it was,
+  and the advice asks for it. Neither a change of pegs nor another distance supplies one, and a line
+  forgets it when an end moves.
 - **The bags that are counted are the bags of those courses.** On each stretch, a course's count is
   the fewest whole bags that cover all the ground below its top, at the width that it needs.
 - **Bags by course and by stretch add up to the same whole number.**

@@ -140,6 +140,7 @@
   "site/src/words.Say.close_open_end: Water above {level} cm comes round the open end at peg {peg}. Carry the line on to higher ground, seal it against a wall, or close it into a ring.": "{level, number} سم سے اونچا پانی کھونٹی {peg} والے کھلے سرے سے اندر آ جائے گا۔ بند کو اونچی زمین تک لے جائیں، دیوار سے جوڑیں، یا گھیرا پورا کریں۔",
   "site/src/words.Say.raise_wall: Water above {level} cm comes over the wall at peg {peg}. Carry the line on to something higher, or close it into a ring.": "{level, number} سم سے اونچا پانی کھونٹی {peg} والی دیوار کے اوپر سے آ جائے گا۔ بند کو کسی اونچی جگہ تک لے جائیں، یا گھیرا پورا کریں۔",
   "site/src/words.Say.measure_wall: Measure the top of the wall at peg {peg}, and enter it. Until then, that end counts as open.": "کھونٹی {peg} والی دیوار کی اوپری سطح ناپ کر لکھیں۔ تب تک یہ سرا کھلا شمار ہو گا۔",
+  "site/src/words.Say.measure_way_back: Measure the distance from peg {last} back to A, and enter it. Until then, the plan is for a line, and not a ring.": "کھونٹی {last} سے واپس A تک فاصلہ ناپ کر لکھیں۔ تب تک منصوبہ لکیر کا ہے، گھیرے کا نہیں۔",
   "site/src/words.Say.fill_job: {job}: nobody has this job, so no bags get laid. Put someone on it.": "{job}: اس کام پر کوئی نہیں ہے، اس لیے کوئی بوری نہیں لگے گی۔ کسی کو اس پر لگائیں۔",
   "site/src/words.Say.dividing_gives: The same helpers, better divided, protect to {level} cm.": "یہی رضاکار بہتر تقسیم سے {level, number} سم تک حفاظت دے سکتے ہیں۔",
   "site/src/words.Say.dividing_is_enough: With the best division, every bag could be laid in time.": "تقسیم بہترین ہو تو سب بوریاں وقت پر لگ سکتی ہیں۔",

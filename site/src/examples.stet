@@ -48,7 +48,8 @@ fn ring() -> Situation {
     ..hollow(),
     survey: Survey {
       pegs: pegs([(42, 9), (30, 9), (8, 6), (0, 6), (14, 9), (36, 9), (24, 12)]),
-      is_ring: true,
+      wants_ring: true,
+      has_way_back: true,
     },
     water: 45,
     hours: 14,

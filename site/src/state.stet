@@ -31,7 +31,7 @@ pub fn change(make_change: fn(edit Situation)) {
   var changed = copy @settled
   make_change(edit changed)
   (before, after) = (@settled.survey, changed.survey)
-  if after.pegs.size != before.pegs.size or after.is_ring != before.is_ring { drop_preview() }
+  if after.pegs.size != before.pegs.size or after.is_ring() != before.is_ring() { drop_preview() }
   save(changed)
   if @is_previewing { preview(make_change) }
 }

@@ -29,10 +29,19 @@ test "an end that was saved sealed keeps its top" {
   expect tab.value("Top of the wall at E") == "150"
 }
 
-test "an end that was saved open has no top, and an example is still known for one" {
+test "a ring that was saved keeps its way back" {
+  tab = open_earlier(true, false, each(TabStorageArea.unsent, TabStorageArea.local))
+  expect gist(tab) == ["70 cm", "The water stays out", "1,481"]
+  expect tab.value("Distance from E to A") == "5"
+}
+
+test "an open line that was saved has no top or way back, and is still known for an example" {
   tab = open_earlier(false, false, each(TabStorageArea.unsent, TabStorageArea.local))
   expect protected_to(tab) == "35 cm" and tab.count(css(".example-notice")) == 1
 
   tab.click("End E is sealed against a wall or bank")
   expect tab.value("Top of the wall at E") == "" and protected_to(tab) == "35 cm"
+
+  tab.click("Ring")
+  expect tab.value("Distance from E to A") == "" and protected_to(tab) == "35 cm"
 }

@@ -134,6 +134,7 @@ pub table Say                               | text: Literal? {
   close_open_end(peg: Text, level: Int)     | `Water above {level} cm comes round the open end at peg {peg}. Carry the line on to higher ground, seal it against a wall, or close it into a ring.`
   raise_wall(peg: Text, level: Int)         | `Water above {level} cm comes over the wall at peg {peg}. Carry the line on to something higher, or close it into a ring.`
   measure_wall(peg: Text)                   | `Measure the top of the wall at peg {peg}, and enter it. Until then, that end counts as open.`
+  measure_way_back(last: Text)              | `Measure the distance from peg {last} back to A, and enter it. Until then, the plan is for a line, and not a ring.`
   fill_job(job: Text)                       | `{job}: nobody has this job, so no bags get laid. Put someone on it.`
   dividing_gives(level: Int)                | `The same helpers, better divided, protect to {level} cm.`
   dividing_is_enough                        | `With the best division, every bag could be laid in time.`

@@ -24,7 +24,7 @@ pub fn Frame.around(given: Situation, width: F64) -> Frame {
     length: runs.line_length(given.survey.stretches()),
     low,
     high: max(high, low + 50),
-    is_ring: given.survey.is_ring,
+    is_ring: given.survey.is_ring(),
   }
 }
 

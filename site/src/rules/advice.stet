@@ -14,6 +14,7 @@ pub const tallest_usual_barrier = 150
 pub type Advice =
   | close_end(Protection)
   | measure_wall(peg: Size)
+  | measure_way_back(from_peg: Size)
   | fill_job(Job)
   | divide_best(protected_to: Int)
   | divide_in_time
@@ -26,7 +27,7 @@ pub type Advice =
 pub fn Advice.is_warning(self) -> Bool { self is :close_end(_) | :too_tall(_) }
 
 // A request is for a number that the plan is doing without. It goes wherever the plan does too.
-pub fn Advice.is_request(self) -> Bool { self is :measure_wall(_) }
+pub fn Advice.is_request(self) -> Bool { self is :measure_wall(_) | :measure_way_back(_) }
 
 // The most pressing comes first. No amount of work makes up for an end that's too low.
 pub fn all(given: Situation, plan: Plan) -> List<Advice> {
@@ -52,6 +53,14 @@ pub fn all(given: Situation, plan: Plan) -> List<Advice> {
       == (protection.end_at(given.survey, peg) is some(end)
         and end.meets_wall
         and end.wall_top is none)
+  }
+
+  // So is the way back of a ring that has none.
+  claim every peg: Size {
+    result.has(:measure_way_back(peg))
+      == (given.survey.wants_ring
+        and not given.survey.has_way_back
+        and peg == given.survey.pegs.size - 1)
   }
 
   // If there are bags to lay, every job that has nobody is named.
@@ -105,10 +114,12 @@ pub fn all(given: Situation, plan: Plan) -> List<Advice> {
 
 fn requests(ground: Survey) -> List<Advice> {
   var missing = List<Advice>()
-  if ground.is_ring { return missing }
+  if ground.is_ring() { return missing }
 
+  last = ground.pegs.size - 1
   if ground.start.awaits_top() { missing.push(:measure_wall(0)) }
-  if ground.finish.awaits_top() { missing.push(:measure_wall(ground.pegs.size - 1)) }
+  if ground.finish.awaits_top() { missing.push(:measure_wall(last)) }
+  if ground.wants_ring { missing.push(:measure_way_back(last)) }
   missing
 }
 
@@ -126,7 +137,7 @@ spec fn keeps_its_promise(given: Situation, bags: Int, advice: Advice) -> Bool {
       and keeps_up_with_none_spare(given, bags, given.crew.size() + more)
     :divide_best(level) => level == Plan.of(given.with_best_division()).protection.level
     :divide_in_time => given.with_best_division().has_time_for(bags)
-    :close_end(_) | :measure_wall(_) | :fill_job(_) | :too_tall(_) => true
+    :close_end(_) | :measure_wall(_) | :measure_way_back(_) | :fill_job(_) | :too_tall(_) => true
   }
 }
 

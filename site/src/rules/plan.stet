@@ -134,8 +134,8 @@ pub proof fn no_gap_in_the_directions(
   prove runs.cover(runs.of_course(barrier, course), place)
 }
 
-// Nor is protection promised on a guess. Sealing an end that's new leaves the whole plan as it was,
-// since nobody has yet measured the wall.
+// Protection is never promised on a guess. Sealing an end that's new leaves the whole plan as it
+// was, since nobody has yet measured the wall.
 pub proof fn no_wall_is_guessed(given: Situation, seals_start: Bool, seals_finish: Bool) {
   spec open = Survey { ..given.survey, start: End {}, finish: End {} }
   spec sealed = Survey {
@@ -146,4 +146,29 @@ pub proof fn no_wall_is_guessed(given: Situation, seals_start: Bool, seals_finis
 
   claim Plan.of(Situation { ..given, survey: sealed })
     == Plan.of(Situation { ..given, survey: open })
+
+  same_courses(given, sealed, open)
+}
+
+// Nor does choosing a ring change the plan, while nobody has measured the way back.
+pub proof fn no_way_back_is_guessed(given: Situation) {
+  spec line = Survey { ..given.survey, wants_ring: false, has_way_back: false }
+  spec ring = Survey { ..line, wants_ring: true }
+
+  claim Plan.of(Situation { ..given, survey: ring }) == Plan.of(Situation { ..given, survey: line })
+
+  prove ring.stretches() == line.stretches()
+  same_courses(given, ring, line)
+}
+
+// The ends have no say in how high the bags go.
+proof fn same_courses(given: Situation, one: Survey, other: Survey) {
+  require one.pegs == other.pegs and one.stretches() == other.stretches()
+
+  spec first = Situation { ..given, survey: one }
+  spec second = Situation { ..given, survey: other }
+  claim Plan.of(first).barrier == Plan.of(second).barrier
+
+  prove every courses: Courses { first.barrier(courses) == second.barrier(courses) }
+  prove first.full_barrier() == second.full_barrier()
 }

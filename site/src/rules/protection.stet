@@ -22,7 +22,7 @@ pub fn Protection.of(ground: Survey, crest: Int) -> Protection {
   claim if result.at == :crest { result.level == crest } else { is_an_end(ground, result) }
 
   var lowest = Protection { level: crest, at: :crest }
-  if ground.is_ring { return lowest }
+  if ground.is_ring() { return lowest }
 
   (start, finish) = both_ends(ground)
   if start.level < lowest.level { lowest = start }
@@ -31,7 +31,7 @@ pub fn Protection.of(ground: Survey, crest: Int) -> Protection {
 }
 
 pub spec fn end_at(ground: Survey, peg: Int) -> End? {
-  if ground.is_ring { return none }
+  if ground.is_ring() { return none }
   if peg == 0 { return ground.start }
   if peg == ground.pegs.size - 1 { ground.finish } else { none }
 }
@@ -66,7 +66,7 @@ pub fn ends_below(ground: Survey, level: Int) -> List<Protection> {
   // If it lists none, a barrier up to that level protects up to that level.
   claim result.is_empty() == (Protection.of(ground, level).level == level)
 
-  if ground.is_ring { return [] }
+  if ground.is_ring() { return [] }
   (start, finish) = both_ends(ground)
   [start, finish].filter(end => end.level < level)
 }

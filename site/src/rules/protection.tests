@@ -1,4 +1,4 @@
-import ./survey { line_over }
+import ./survey { line_over, ring_of }
 
 test "the crest is the lowest point if both ends are on higher ground" {
   expect Protection.of(line_over([90, 0, 80]), 70) == Protection { level: 70, at: :crest }
@@ -20,7 +20,7 @@ test "a wall closes an end only up to its own top" {
 }
 
 test "a ring has no ends" {
-  ring = Survey { ..line_over([10, 0, 20]), is_ring: true }
+  ring = ring_of(line_over([10, 0, 20]))
   expect Protection.of(ring, 70).level == 70
   expect ends_below(ring, 70).is_empty()
 }

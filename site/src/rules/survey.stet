@@ -14,7 +14,7 @@ pub type Level = Int where lowest_level <= it <= highest_level
 
 pub type Meters = Decimal(1) where 0.1 <= it <= 500
 
-// The last peg's `to_next` only counts in a ring, where it leads back to the first.
+// The last peg's `to_next` only counts in a closed ring, where it's the way back to the first.
 pub data Peg { ground: Level, to_next: Meters }
 pub Peg is Json
 
@@ -31,10 +31,11 @@ pub fn End.closed_to(self) -> Level? {
 
 pub fn End.awaits_top(self) -> Bool { @meets_wall and @wall_top is none }
 
-// A ring has no ends, so `start` and `finish` don't count in one.
+// A ring has no ends, so `start` and `finish` don't count once it's closed.
 pub data Survey {
   pegs: List<Peg>,
-  is_ring: Bool = false,
+  wants_ring: Bool = false,
+  has_way_back: Bool = false,  // Whether the last peg's `to_next` was entered as the way back.
   start: End = End {},
   finish: End = End {},
 } where fewest_pegs <= pegs.size <= most_pegs
@@ -44,14 +45,16 @@ pub Survey is Json {
   fn upgrade(take old: SurveyV1) -> Survey {
     Survey {
       pegs: old.pegs,
-      is_ring: old.is_ring,
+      wants_ring: old.is_ring,
+      has_way_back: old.is_ring,
       start: old.start.upgraded(),
       finish: old.finish.upgraded(),
     }
   }
 }
 
-// Earlier versions of the page saved a top for every end. It's kept only where it was in use.
+// Earlier versions of the page saved a top for every end, and a way back for every line. Each is
+// kept only where it was switched on.
 data SurveyV1 {
   pegs: List<Peg>,
   is_ring: Bool = false,
@@ -93,16 +96,19 @@ pub spec fn Stretch.is_below(self, along: Int, level: Int) -> Bool {
   min(@from, @to) * (@length - along) + max(@from, @to) * along < level * @length
 }
 
+// A ring is closed only once its way back has been entered. Until then it's still a line.
+pub fn Survey.is_ring(self) -> Bool { @wants_ring and @has_way_back }
+
 pub fn Survey.stretches(self) -> List<Stretch> {
   // A stretch joins each peg to the next, and in a ring one more joins the last to the first.
-  claim result.size == if @is_ring { @pegs.size } else { @pegs.size - 1 }
+  claim result.size == if @is_ring() { @pegs.size } else { @pegs.size - 1 }
   claim every i, stretch in result {
     stretch.from == @pegs[i].ground
       and stretch.to == @pegs[if i + 1 == @pegs.size { 0 } else { i + 1 }].ground
       and stretch.length == @pegs[i].to_next.units * 10
   }
 
-  count = if @is_ring { @pegs.size } else { @pegs.size - 1 }
+  count = if @is_ring() { @pegs.size } else { @pegs.size - 1 }
   List.filled_by(count, i => Stretch {
     from: @pegs[i].ground,
     to: @pegs[@peg_after(i)].ground,
@@ -129,7 +135,20 @@ pub fn Survey.lowest_peg(self) -> Size {
 pub fn Survey.lowest_ground(self) -> Level { @pegs[@lowest_peg()].ground }
 
 // Whether a stretch begins at this peg.
-pub fn Survey.leads_on(self, peg: Size) -> Bool { @is_ring or peg + 1 < @pegs.size }
+pub fn Survey.leads_on(self, peg: Size) -> Bool { @is_ring() or peg + 1 < @pegs.size }
+
+// It's none for a way back that hasn't been entered.
+pub fn Survey.distance_after(self, peg: Size) -> Meters? {
+  if peg + 1 < @pegs.size or @has_way_back { @pegs[peg].to_next } else { none }
+}
+
+pub fn Survey.set_distance_after(edit self, peg: Size, distance: Meters) {
+  // No other distance stands in for the way back.
+  claim @has_way_back == (old @has_way_back or peg == @pegs.size - 1)
+
+  @pegs[peg].to_next = distance
+  if peg + 1 == @pegs.size { @has_way_back = true }
+}
 
 // Adds a peg halfway along the stretch after this one, or beyond it if it ends the line. Returns
 // none if there's no room.
@@ -140,7 +159,7 @@ pub fn Survey.with_peg_after(self, peg: Size) -> Survey? {
       and (every i, kept in @pegs {
         more.pegs[if i > peg { i + 1 } else { i }].ground == kept.ground
       })
-      and more.is_ring == @is_ring
+      and more.wants_ring == @wants_ring
       and more.start == @start
       and if peg == @pegs.size - 1 { is_bare(more.finish) } else { more.finish == @finish }
   }
@@ -152,6 +171,11 @@ pub fn Survey.with_peg_after(self, peg: Size) -> Survey? {
     })
       and (not @leads_on(peg)
         or splits(@pegs[peg], @pegs[@peg_after(peg)], more.pegs[peg], more.pegs[peg + 1]))
+  }
+
+  // A line that grows at its end forgets its way back, and a new peg never supplies one.
+  claim if result is some(more) {
+    more.has_way_back == (@has_way_back and (@wants_ring or peg < @pegs.size - 1))
   }
 
   // It's refused only if the letters have run out, or the stretch is too short to split.
@@ -176,7 +200,8 @@ pub fn Survey.with_peg_after(self, peg: Size) -> Survey? {
     pegs.push(before)
   }
 
-  Survey { ..self, pegs, finish: @finish_after_moving(peg) }
+  has_way_back = @has_way_back and @leads_on(peg)
+  Survey { ..self, pegs, has_way_back, finish: @finish_after_moving(peg) }
 }
 
 // Whether the stretch from `first` to `last` is as long as the two that lead on from `before` and
@@ -199,14 +224,14 @@ pub fn Survey.without_peg(self, peg: Size) -> Survey? {
       and (every i, kept in fewer.pegs {
         kept.ground == @pegs[if i >= peg { i + 1 } else { i }].ground
       })
-      and fewer.is_ring == @is_ring
+      and fewer.wants_ring == @wants_ring
       and (if peg == 0 { is_bare(fewer.start) } else { fewer.start == @start })
       and if peg == @pegs.size - 1 { is_bare(fewer.finish) } else { fewer.finish == @finish }
   }
 
   // The other pegs stay where they are, so the one before it takes over its distance.
   spec previous = if peg == 0 { @pegs.size - 1 } else { peg - 1 }
-  spec is_joined = @is_ring or 0 < peg < @pegs.size - 1
+  spec is_joined = @is_ring() or 0 < peg < @pegs.size - 1
   claim if result is some(fewer) {
     every i, kept in fewer.pegs {
       was = if i >= peg { i + 1 } else { i }
@@ -214,6 +239,11 @@ pub fn Survey.without_peg(self, peg: Size) -> Survey? {
         == @pegs[was].to_next.units
           + if is_joined and was == previous { @pegs[peg].to_next.units } else { 0 }
     }
+  }
+
+  // A line that loses an end forgets its way back, and a closed ring stays closed.
+  claim if result is some(fewer) {
+    fewer.has_way_back == (@has_way_back and (@wants_ring or 0 < peg < @pegs.size - 1))
   }
 
   // It's refused only if that would leave one peg, or over 500 m between two.
@@ -226,14 +256,16 @@ pub fn Survey.without_peg(self, peg: Size) -> Survey? {
   if @pegs.size == fewest_pegs { return none }
 
   var pegs = copy @pegs
-  if @is_ring or 0 < peg < @pegs.size - 1 {
+  is_between = @is_ring() or 0 < peg < @pegs.size - 1
+  if is_between {
     edit before = pegs[(peg - 1).floor_mod(@pegs.size)]
     before.to_next = try meters_from_tenths(before.to_next.units + removed.to_next.units)
   }
 
   _ = pegs.remove(peg)
   start = if peg == 0 { End {} } else { @start }
-  Survey { ..self, pegs, start, finish: @finish_after_moving(peg) }
+  has_way_back = @has_way_back and is_between
+  Survey { ..self, pegs, has_way_back, start, finish: @finish_after_moving(peg) }
 }
 
 spec fn is_bare(end: End) -> Bool { not end.meets_wall and end.wall_top is none }

@@ -9,16 +9,19 @@ pub type LowGround = Int where -20 <= it <= 60
 pub type UnevenPegs = List<(LowGround, Meters)> where fewest_pegs <= it.size <= most_pegs
 
 pub fn survey_of(pegs: UnevenPegs, is_ring: Bool) -> Survey {
-  Survey { pegs: pegs.map(((ground, to_next)) => Peg { ground, to_next }), is_ring }
+  line = Survey { pegs: pegs.map(((ground, to_next)) => Peg { ground, to_next }) }
+  if is_ring { ring_of(line) } else { line }
 }
+
+// Closes a line, with its last peg's distance as the way back.
+pub fn ring_of(line: Survey) -> Survey { Survey { ..line, wants_ring: true, has_way_back: true } }
 
 test "a line has a stretch between each two pegs, and a ring has one more" {
   line = line_over([50, 0, 20])
   down = Stretch { from: 50, to: 0, length: 1000 }
   up = Stretch { from: 0, to: 20, length: 1000 }
   expect line.stretches() == [down, up]
-  expect Survey { ..line, is_ring: true }.stretches()
-    == [down, up, Stretch { from: 20, to: 50, length: 1000 }]
+  expect ring_of(line).stretches() == [down, up, Stretch { from: 20, to: 50, length: 1000 }]
 }
 
 test "the part of a slope below a level is rounded up" {
@@ -64,7 +67,7 @@ test "a peg that comes or goes between two others leaves the length as it was" (
   peg = Size(pick % ground.pegs.size)
   if not ground.leads_on(peg) { return }
   if ground.with_peg_after(peg) is some(more) { expect length_of(more) == length_of(ground) }
-  if (ground.is_ring or peg > 0) and ground.without_peg(peg) is some(fewer) {
+  if (ground.is_ring() or peg > 0) and ground.without_peg(peg) is some(fewer) {
     expect length_of(fewer) == length_of(ground)
   }
 }

@@ -43,13 +43,19 @@ test "the count matches laying the bags one by one" (
 test "so does the count on the shortest stretches, the longest, and the most pegs" {
   to_next = each(Meters.units(1), Meters.units(7), Meters.units(5000))
   pegs = List.filled_by(survey.most_pegs, i => Peg { ground: Level(i * 37 % 101 - 50), to_next })
-  expect_count_by_laying(Survey { pegs, is_ring: each(false, true) }, small_bag, 3, 9)
+  expect_count_by_laying(
+    Survey { pegs, wants_ring: each(false, true), has_way_back: true },
+    small_bag,
+    3,
+    9,
+  )
 }
 
 test "the largest barrier is counted exactly" {
   ground = Survey {
     pegs: List.filled(survey.most_pegs, Peg { ground: -500, to_next: 500 }),
-    is_ring: true,
+    wants_ring: true,
+    has_way_back: true,
   }
 
   tally = Tally.of(Barrier.over(ground, Bag { length: 15, width: 15, thickness: 5 }, 3, 220))
@@ -63,7 +69,7 @@ fn expect_count_by_laying(ground: Survey, bag: Bag, spread: Spread, courses: Cou
   floor = pegs.map(peg => Int(peg.ground)).min() else 0
 
   var by_course = List.filled(courses, 0), by_stretch = List<Int>()
-  for peg in 0..if ground.is_ring { pegs.size } else { pegs.size - 1 } {
+  for peg in 0..if ground.wants_ring and ground.has_way_back { pegs.size } else { pegs.size - 1 } {
     (a, b) = (pegs[peg].ground, pegs[(peg + 1) % pegs.size].ground)
     length = pegs[peg].to_next.units * 10
     by_stretch.push(0)

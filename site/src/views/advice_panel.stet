@@ -57,7 +57,7 @@ view Supply(label: Str, has: Int, needs: Int) {
 view AdviceIcon(advice: Advice) {
   match advice {
     :close_end(_) | :too_tall(_) => <Icon name={icons.triangle_alert}/>
-    :measure_wall(_) => <Icon name={icons.ruler}/>
+    :measure_wall(_) | :measure_way_back(_) => <Icon name={icons.ruler}/>
     :fill_job(_) => <Icon name={icons.user_plus}/>
     :divide_best(_) | :divide_in_time => <Icon name={icons.shuffle}/>
     :find_helpers(_) => <Icon name={icons.users}/>
@@ -73,6 +73,7 @@ pub fn wording(advice: Advice) -> Say {
     :close_end(Protection { level, at: :wall(peg) }) => :raise_wall(survey.letter(peg), level)
     :close_end(_) => panic("the crest isn't an end")
     :measure_wall(peg) => :measure_wall(survey.letter(peg))
+    :measure_way_back(peg) => :measure_way_back(survey.letter(peg))
     :fill_job(job) => :fill_job(say(job_name(job)))
     :divide_best(level) => :dividing_gives(level)
     :divide_in_time => :dividing_is_enough

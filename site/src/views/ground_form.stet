@@ -20,14 +20,14 @@ pub view GroundForm() {
       <h2>{say(:ground_heading)}</h2>
       <div class="segmented" role="group" aria-label={say(:shape)}>
         <button
-          aria-pressed={not @ground.is_ring}
-          on.click={state.change(it => it.survey.is_ring = false)}
+          aria-pressed={not @ground.wants_ring}
+          on.click={state.change(it => it.survey.wants_ring = false)}
         >
           {say(:shape_line)}
         </button>
         <button
-          aria-pressed={@ground.is_ring}
-          on.click={state.change(it => it.survey.is_ring = true)}
+          aria-pressed={@ground.wants_ring}
+          on.click={state.change(it => it.survey.wants_ring = true)}
         >
           {say(:shape_ring)}
         </button>
@@ -38,7 +38,7 @@ pub view GroundForm() {
     <button disabled={@longer is none} on.click={add_peg(@last)}>
       <Icon name={icons.plus}/>{say(:add_peg)}
     </button>
-    if @ground.is_ring {
+    if @ground.is_ring() {
       <p class="hint">{say(:ring_hint(survey.letter(@last)))}</p>
     } else {
       <EndFields peg="A" end={@ground.start} on.set={state.change(it => it.survey.start = value)}/>
@@ -82,13 +82,13 @@ view PegCell(peg: Size, field: Str) {
       number={measured.ground}
       on.enter={state.change(it => it.survey.pegs[peg].ground = value)}
     />
-    "to_next" => if ground.leads_on(peg) {
+    "to_next" => if ground.leads_on(peg) or ground.wants_ring {
       <NumberInput
         name={say(:distance(name, survey.letter(ground.peg_after(peg))))}
         unit={say(:m)}
         quantity={:meters}
-        number={measured.to_next.units}
-        on.enter={state.change(it => it.survey.pegs[peg].to_next = Meters.units(value))}
+        number={ground.distance_after(peg)?.units}
+        on.enter={state.change(it => it.survey.set_distance_after(peg, Meters.units(value)))}
       />
     }
     else => <span class="peg-buttons">

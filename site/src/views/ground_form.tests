@@ -11,6 +11,8 @@ const open_at_e = "Water above 35 cm comes round the open end at peg E. Carry th
 const asks_for_wall =
   "Measure the top of the wall at peg E, and enter it. Until then, that end counts as open."
 
+const asks_for_way_back = "Measure the distance from peg E back to A, and enter it. Until then, the plan is for a line, and not a ring."
+
 test "lowering an end opens it, and a wall closes it up to the wall's top" {
   tab = open_with(dip())
   enter(tab, "Ground at peg D", "15")
@@ -35,7 +37,11 @@ test "a ring has no open end, and asks for the way back to the first peg" {
   expect protected_to(tab) == "10 cm" and not tab.is_visible("Distance from C to A")
 
   tab.click("Ring")
-  expect protected_to(tab) == "40 cm" and tab.is_visible("Distance from C to A")
+  expect protected_to(tab) == "10 cm" and tab.is_visible("Distance from C to A")
+
+  // This is the number that peg C already held, so entering it changes nothing but the ring.
+  enter(tab, "Distance from C to A", "10")
+  expect protected_to(tab) == "40 cm"
 
   // The third course would now run 200 meters up that stretch, which leaves time for only two.
   enter(tab, "Distance from C to A", "500")
@@ -120,6 +126,77 @@ test "choosing a ring doesn't raise the level on a way back that nobody measured
   tab.click("Ring")
   expect gist(tab) == ["35 cm", "The water gets in", "1,331"]
   expect tab.value("Distance from E to A") == ""
+}
+
+test "a way back is asked for until it's entered, even after a reload, and again after Undo" {
+  tab = open_with(Example.open_end.situation())
+  tab.click("Ring")
+  tab.reload()
+  expect tab.attribute("Ring", "aria-pressed") == "true" and tab.value("Distance from E to A") == ""
+  expect gist(tab) == ["35 cm", "The water gets in", "1,331"]
+  expect tab.count(css(".by-stretch tbody tr")) == 4 and tab.value("Top of the wall at A") == "120"
+  expect tab.texts(css(".pegs .request")) == ["Measure this and enter it."]
+  expect advice_list(tab) == [open_at_e, asks_for_way_back]
+  expect message_lines(tab)[4..6] == [open_at_e, asks_for_way_back]
+
+  enter(tab, "Distance from E to A", "20")
+  expect gist(tab) == ["60 cm", "Above the water, but only just", "1,327"]
+  expect tab.count(css(".by-stretch tbody tr")) == 5 and tab.count(css(".request")) == 0
+  expect tab.has_text(css(".advice"), "It takes 1,911 bags")
+    and tab.is_focused("Distance from E to A")
+  expect not advice_list(tab).has(asks_for_way_back)
+    and not message_lines(tab).has(asks_for_way_back)
+
+  tab.click("Undo")
+  expect tab.value("Distance from E to A") == "" and protected_to(tab) == "35 cm"
+}
+
+test "a way back outlasts a switch to a line, but not once an end has moved" {
+  tab = open_with(Example.open_end.situation())
+  tab.click("Ring")
+  enter(tab, "Distance from E to A", "20")
+  tab.click("Line")
+  expect protected_to(tab) == "35 cm"
+
+  tab.reload()
+  tab.click("Ring")
+  expect tab.value("Distance from E to A") == "20" and protected_to(tab) == "60 cm"
+
+  (button, last, way_back, level) = each(
+    ("Remove peg E", "D", "", "22 cm"),
+    ("Remove peg A", "D", "", "10 cm"),
+    ("Add a peg after E", "F", "", "35 cm"),
+    ("Add a peg after D", "F", "20", "60 cm"),
+  )
+
+  tab.click("Line")
+  tab.click(button)
+  tab.click("Ring")
+  expect tab.value("Distance from {last} to A") == way_back and protected_to(tab) == level
+  expect verdict(tab)[1].contains("the open end at peg") == way_back.is_empty()
+}
+
+test "until a ring is closed, pegs come and go as on a line, and no other distance closes it" {
+  tab = open_with(Example.open_end.situation())
+  tab.click("Ring")
+  enter(tab, "Distance from D to E", "8")
+  tab.click("Add a peg after E")
+  tab.click("Remove peg A")
+  expect tab.texts(css("#top-view .length")) == ["5 m", "7 m", "8 m", "5 m"]
+  expect tab.value("Ground at peg E") == "35" and tab.value("Distance from E to A") == ""
+
+  enter(tab, "Distance from E to A", "0")
+  expect tab.texts(css(".refusal")) == ["Enter 0.1 to 500, with one decimal at most."]
+}
+
+test "a ring that isn't closed asks for its walls too, and a closed one doesn't" {
+  tab = open_with(Example.open_end.situation())
+  tab.click("Ring")
+  tab.click("End E is sealed against a wall or bank")
+  expect advice_list(tab) == [open_at_e, asks_for_wall, asks_for_way_back]
+
+  enter(tab, "Distance from E to A", "5")
+  expect advice_list(tab).is_empty() and tab.count(css(".request")) == 0
 }
 
 type Tap =

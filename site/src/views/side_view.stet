@@ -129,7 +129,7 @@ view Level(frame: Frame, level: Int, ...line) {
 view Ground(frame: Frame, given: Situation) {
   stretches = given.survey.stretches()
 
-  if not given.survey.is_ring {
+  if not given.survey.is_ring() {
     <Wall frame={frame} end={given.survey.start} left={left_edge}/>
     <Wall frame={frame} end={given.survey.finish} left={frame.width - end_room}/>
   }

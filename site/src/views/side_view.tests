@@ -84,6 +84,7 @@ test "a ring's courses run out of both sides of the picture, and a line's stop a
   expect tab.bounding_box(css("#side-view .bags")).width < ground - 40.0
 
   tab.click("Ring")
+  enter(tab, "Distance from B to A", "10")
   expect (tab.bounding_box(css("#side-view .bags")).width - ground).abs() < 1.0
 }
 
