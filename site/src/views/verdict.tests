@@ -1,6 +1,7 @@
 import test_tabs { css, role }
-import ../helpers { dip, enter, open_with, protected_to, verdict }
-import ../rules/survey { line_over }
+import ../examples { Example }
+import ../helpers { dip, enter, gist, open_with, protected_to, verdict }
+import ../rules/survey { Peg, Survey, line_over }
 
 with test_tabs
 
@@ -72,4 +73,20 @@ test "everything that reports the protection gives the open end, and not the cre
 
   tab.click("Copy as a message")
   expect (tab.copied() else "").starts_with("In 9 h 30 min, protected to 15 cm")
+}
+
+const too_tall = "Above the water, but too tall to trust"
+
+// The open-end example's bags and helpers, with plenty of time and sand, across a deep gully.
+fn gully() -> Situation {
+  survey = Survey { pegs: line_over([280, 0, 280]).pegs.map(peg => Peg { ..peg, to_next: 3 }) }
+  Situation { ..Example.open_end.situation(), survey, water: 255, sand: 200, hours: 48 }
+}
+
+test "a barrier that may burst isn't said to keep the water out" {
+  tab = open_with(gully())
+  expect gist(tab) == ["270 cm", too_tall, "2,188"]
+
+  enter(tab, "Time left", "5")
+  expect gist(tab) == ["190 cm", "The water gets in", "852"]
 }
