@@ -134,6 +134,14 @@ pub proof fn no_gap_in_the_directions(
   prove runs.cover(runs.of_course(barrier, course), place)
 }
 
+// Nobody is told that they're safe behind a barrier that may burst. A safe plan's crest is within
+// 150 cm of the ground at every peg.
+pub proof fn never_safe_if_tall(given: Situation, plan: Plan) {
+  require plan == Plan.of(given) and plan.outcome == :safe
+
+  claim every peg in given.survey.pegs { plan.barrier.crest() - peg.ground <= 150 }
+}
+
 // Protection is never promised on a guess. Sealing an end that's new leaves the whole plan as it
 // was, since nobody has yet measured the wall.
 pub proof fn no_wall_is_guessed(given: Situation, seals_start: Bool, seals_finish: Bool) {
