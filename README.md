@@ -25,13 +25,6 @@ Serve it over HTTPS, since a browser won't keep a page for offline use otherwise
 **It's an estimate, and not an engineer's design.** It knows nothing of seepage, currents or soft
 ground. The starting rates and bag sizes are guesses. No Urdu speaker has checked the translation.
 
-## Open questions
-
-The brief leaves these open, and the page decides them so.
-
-- **Whether a very tall barrier is safe.** The verdict goes by height alone, so it can say that the
-  water stays out while the advice warns that the barrier may burst.
-
 ## How it plans, and its limits
 
 - **A wall's top starts empty,** and its end counts as open until it's entered. An entered top comes
@@ -51,6 +44,9 @@ The brief leaves these open, and the page decides them so.
   or three times if you choose that.
 - **How high.** The aim is the water plus a safety margin, of at least 1 cm. Level with the water
   counts as flooded. There's a warning if the full barrier would be over 150 cm tall.
+- **Too tall to trust.** If the planned barrier stands over 150 cm above the lowest peg, and the
+  protected level is above the water, the headline is "Above the water, but too tall to trust". The
+  verdict and the lowest point's mark are then amber, and never green.
 - **A half-laid course protects nothing,** until its last bag is down. So the playback's level can
   be up to one course too low, if the bags that are missing belong on higher ground.
 - **Each stretch rounds up to whole bags,** in every course, so many close pegs count a few more. A
@@ -74,6 +70,8 @@ advice and the playback's level never panics. The claims are in site/src/rules/.
 - **No way back is guessed.** While there's none, choosing a ring leaves the whole plan as it was,
   and the advice asks for it. Neither a change of pegs nor another distance supplies one, and a line
   forgets it when an end moves.
+- **No barrier over 150 cm tall is rated safe,** in the verdict or at any minute of the playback. If
+  the protection is above the water, it's rated too tall, and no lower barrier is.
 - **The bags that are counted are the bags of those courses.** On each stretch, a course's count is
   the fewest whole bags that cover all the ground below its top, at the width that it needs.
 - **Bags by course and by stretch add up to the same whole number.**

@@ -33,6 +33,7 @@
   "site/src/words.Say.protected_to: In {time}, protected to": "{time} میں حفاظت کی سطح",
   "site/src/words.Say.safe: The water stays out": "پانی باہر رہے گا",
   "site/src/words.Say.thin: Above the water, but only just": "پانی سے اونچا، مگر بہت کم",
+  "site/src/words.Say.too_tall_to_trust: Above the water, but too tall to trust": "پانی سے اونچا، مگر اتنا اونچا کہ بھروسا نہیں",
   "site/src/words.Say.flooded: The water gets in": "پانی اندر آ جائے گا",
   "site/src/words.Say.above_water: That is {by} cm above the water, which is expected at {water} cm.": "یہ پانی سے {by} سم اونچا ہے۔ پانی {water, number} سم تک متوقع ہے۔",
   "site/src/words.Say.below_water: That is {by} cm below the water, which is expected at {water} cm.": "یہ پانی سے {by} سم نیچا ہے۔ پانی {water, number} سم تک متوقع ہے۔",

@@ -11,6 +11,7 @@ pub table Say                               | text: Literal? {
   protected_to(time: Text)                  | `In {time}, protected to`
   safe                                      | `The water stays out`
   thin                                      | `Above the water, but only just`
+  too_tall_to_trust                         | `Above the water, but too tall to trust`
   flooded                                   | `The water gets in`
   above_water(by: Int, water: Int)          | `That is {by} cm above the water, which is expected at {water} cm.`
   below_water(by: Int, water: Int)          | `That is {by} cm below the water, which is expected at {water} cm.`

@@ -7,9 +7,6 @@ import ./situation { Situation, sand_unit }
 import ./survey { Survey }
 import ./tally
 
-// Guides to sandbagging stop at about five feet, beyond which a barrier may slide or burst.
-pub const tallest_usual_barrier = 150
-
 // Sand is in tenths of a cubic meter.
 pub type Advice =
   | close_end(Protection)
@@ -98,9 +95,7 @@ pub fn all(given: Situation, plan: Plan) -> List<Advice> {
   var advice: List<Advice> =
     protection.ends_below(given.survey, given.aim()).map(end => :close_end(end))
   advice.append(requests(given.survey))
-  if full.crest() - full.floor > tallest_usual_barrier {
-    advice.push(:too_tall(full.crest() - full.floor))
-  }
+  if full.is_too_tall() { advice.push(:too_tall(full.crest() - full.floor)) }
 
   if bags > given.bags_of_sand() {
     more = sand_for(given, bags) - given.sand.units

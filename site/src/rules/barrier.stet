@@ -7,6 +7,9 @@ import ./survey { Level, Stretch, Survey }
 // That's enough of the thinnest bags to get from the lowest ground to above the highest water.
 pub const most_courses = 220
 
+// Guides to sandbagging stop at about five feet, beyond which a barrier may slide or burst.
+const tallest_usual_barrier = 150
+
 pub type Courses = Int where 0 <= it <= most_courses
 
 // The base is this many times as wide as the barrier is high.
@@ -33,6 +36,8 @@ pub fn Barrier.over(ground: Survey, bag: Bag, spread: Spread, courses: Courses) 
 pub fn Barrier.level_of(self, courses: Courses) -> Int { @floor + courses * @bag.thickness }
 
 pub fn Barrier.crest(self) -> Int { @level_of(@courses) }
+
+pub fn Barrier.is_too_tall(self) -> Bool { @crest() - @floor > tallest_usual_barrier }
 
 // The claims all measure with `level_of` and `crest`, so this says what those have to mean.
 pub proof fn courses_stack_on_the_floor(barrier: Barrier, course: Courses) {

@@ -9,8 +9,9 @@ import ./situation { Situation }
 import ./survey { End, Stretch, Survey }
 import ./tally { Tally }
 
-// `thin` is above the water, but by less than the margin.
-pub type Outcome = safe | thin | flooded
+// `thin` is above the water, but by less than the margin. `too_tall` is above it by any amount, on
+// a barrier that may burst.
+pub type Outcome = safe | thin | too_tall | flooded
 
 pub data Plan { barrier: Barrier, tally: Tally, protection: Protection, outcome: Outcome }
 
@@ -33,15 +34,25 @@ pub fn Plan.of(given: Situation) -> Plan {
 
   // The verdict goes by the lowest point, and a barrier that's only level with the water fails.
   claim result.protection == Protection.of(given.survey, result.barrier.crest())
-  claim (result.outcome == :safe) == (result.protection.level >= given.water + given.margin)
   claim (result.outcome == :flooded) == (result.protection.level <= given.water)
+
+  // Above the water, it's the planned barrier's height that decides whether it can be trusted.
+  spec height = result.barrier.courses * given.bag.thickness
+  claim (result.outcome == :too_tall) == (result.protection.level > given.water and height > 150)
+  claim (result.outcome == :safe)
+    == (result.protection.level >= given.water + given.margin and height <= 150)
 
   // The claims above are about calls that return, so no entry may make it panic.
   claim never panics
 
   barrier = given.barrier(reachable_courses(given))
   protection = Protection.of(given.survey, barrier.crest())
-  Plan { barrier, tally: Tally.of(barrier), protection, outcome: outcome(given, protection.level) }
+  Plan {
+    barrier,
+    tally: Tally.of(barrier),
+    protection,
+    outcome: outcome(given, barrier, protection.level),
+  }
 }
 
 // How long the first few courses take, in minutes.
@@ -74,9 +85,13 @@ fn reachable_courses(given: Situation) -> Courses {
   courses
 }
 
-pub fn outcome(given: Situation, protected_to: Int) -> Outcome {
-  if protected_to >= given.aim() { return :safe }
-  if protected_to > given.water { :thin } else { :flooded }
+pub fn outcome(given: Situation, planned: Barrier, protected_to: Int) -> Outcome {
+  // This holds at any level, so it covers the playback's mark too.
+  claim result != :safe or planned.courses * planned.bag.thickness <= 150
+
+  if protected_to <= given.water { return :flooded }
+  if planned.is_too_tall() { return :too_tall }
+  if protected_to >= given.aim() { :safe } else { :thin }
 }
 
 // The harm that must never happen is that water finds a way in below the reported level. Wherever

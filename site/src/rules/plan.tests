@@ -71,3 +71,10 @@ test "more time never lowers the protection" (given: Situation, hours: Hours) {
   longer = Situation { ..given, hours: max(given.hours, hours) }
   expect Plan.of(longer).protection.level >= Plan.of(given).protection.level
 }
+
+test "a barrier's height is measured from the lowest peg, and not from the mark" {
+  plenty = Situation { ..between_walls(), hours: 240, sand: 999 }
+  sunken = Situation { ..plenty, survey: line_over([100, -100, 100]), water: 40 }
+  raised = Situation { ..plenty, survey: line_over([400, 200, 400]), water: 300 }
+  expect Plan.of(sunken).outcome == :too_tall and Plan.of(raised).outcome == :safe
+}

@@ -13,11 +13,11 @@ pub view AdvicePanel() {
   live full = state.given.full_barrier()
   live bags = tally.total_of(@full)
   live sand = write_tenths(advising.sand_for(state.given, @bags))
-  live is_safe = state.current_plan.outcome == :safe
+  live reaches_aim = state.current_plan.protection.level >= state.given.aim()
 
   <section class="panel advice">
     <h2>
-      {say(if @is_safe { :aim_reached } else { :to_reach(state.given.aim()) })}
+      {say(if @reaches_aim { :aim_reached } else { :to_reach(state.given.aim()) })}
     </h2>
     <p>
       {say(

@@ -12,7 +12,6 @@
   background: var(--outcome);
   box-shadow: 0 2px 12px rgb(0 0 0 / 25%);
   color: var(--sheet);
-  white-space: nowrap;
 }
 
-b { font-size: 1.15rem }
+b { font-size: 1.15rem; white-space: nowrap }

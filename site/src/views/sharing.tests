@@ -24,12 +24,12 @@ test "the message has the verdict, the crew and each stretch that needs bags" {
     """
 }
 
-test "a message that says the water stays out also says that the barrier may burst" {
+test "a message about a tall barrier says that it can't be trusted, and why" {
   tall = Situation { ..dip(), survey: line_over([300, 0, 300]), water: 250, hours: 240, sand: 99 }
   tab = open_with(tall)
   tab.click("Copy as a message")
   lines = (tab.copied() else "").lines()
-  expect lines[1] == "The water stays out"
+  expect lines[1] == "Above the water, but too tall to trust"
   expect lines[4].starts_with("The full barrier would stand 270 cm tall. One that tall can slide")
 }
 

@@ -47,7 +47,7 @@ pub view SideMarks(frame: Frame) {
 
   <div
     class="lowest"
-    data-outcome={plan.outcome(state.given, lowest).name}
+    data-outcome={plan.outcome(state.given, state.current_plan.barrier, lowest).name}
     style.left="{lowest_across}%"
     style.top="{frame.percent_down(lowest)}%"
   >

@@ -56,6 +56,7 @@ pub fn headline(outcome: Outcome) -> Say {
   match outcome {
     :safe => :safe
     :thin => :thin
+    :too_tall => :too_tall_to_trust
     :flooded => :flooded
   }
 }

@@ -1,6 +1,6 @@
 import test_tabs { css, role }
 import ../examples { Example }
-import ../helpers { dip, enter, gist, open_with, protected_to, verdict }
+import ../helpers { dip, enter, gist, message_lines, open_with, protected_to, verdict }
 import ../rules/survey { Peg, Survey, line_over }
 
 with test_tabs
@@ -85,8 +85,49 @@ fn gully() -> Situation {
 
 test "a barrier that may burst isn't said to keep the water out" {
   tab = open_with(gully())
-  expect gist(tab) == ["270 cm", too_tall, "2,188"]
+  expect gist(tab) == ["270 cm", too_tall, "2,188"] and message_lines(tab)[1] == too_tall
+  expect tab.is_visible("The aim is within reach") and tab.has_text(css(".pinned"), too_tall)
+  for part in [".verdict", ".pinned", ".lowest"] {
+    expect tab.attribute(css(part), "data-outcome") == "too_tall"
+  }
 
   enter(tab, "Time left", "5")
   expect gist(tab) == ["190 cm", "The water gets in", "852"]
+}
+
+test "150 cm is trusted and 160 cm isn't, even if it's only just above the water" {
+  tab = open_with(Situation { ..gully(), water: 135 })
+  expect gist(tab) == ["150 cm", "The water stays out", "462"]
+
+  enter(tab, "Expected level", "136")
+  expect gist(tab) == ["160 cm", too_tall, "544"]
+
+  enter(tab, "Expected level", "155")
+  enter(tab, "Time left", "3.5")
+  expect gist(tab) == ["160 cm", too_tall, "544"]
+}
+
+test "it's the planned barrier's height that counts, and not the full one's" {
+  tab = open_with(Situation { ..gully(), water: 140, hours: 3 })
+  expect gist(tab) == ["150 cm", "Above the water, but only just", "462"]
+}
+
+test "a tall barrier's mark is never green as it goes up, and its printout has the same verdict" {
+  tab = open_with(gully())
+  for (minute, outcome) in [("0", "flooded"), ("729", "too_tall"), ("730", "too_tall")] {
+    tab.type("Time worked", minute)
+    expect tab.attribute(css(".lowest"), "data-outcome") == outcome
+  }
+
+  tab.set_printing(true)
+  expect verdict(tab)[0] == too_tall
+}
+
+test "the longest headline fits a small phone when it's pinned, in either language" {
+  tab = open_with(gully())
+  tab.resize(360, 740)
+  if each("en", "ur") == "ur" { tab.click("اردو") }
+  pinned = tab.bounding_box(css(".pinned"))
+  expect pinned.x >= 0.0 and pinned.x + pinned.width <= 360.0
+  expect not tab.overflows_horizontally(css("html"))
 }
