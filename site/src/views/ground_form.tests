@@ -244,3 +244,13 @@ test "while nothing is measured, no choice of shape or seal changes the plan" (t
     if tap is :ring | :line | :seal_start | :seal_finish { expect plan_shown(tab) == before }
   }
 }
+
+test "a refused number doesn't move to another stretch when a peg is removed" {
+  tab = open_with(dip())
+  enter(tab, "Distance from B to C", "12x")
+  expect tab.count(css(".refusal")) == 1
+
+  tab.click("Remove peg A")
+  expect tab.value("Distance from A to B") == "10" and tab.value("Distance from B to C") == "10"
+  expect tab.count(css(".refusal")) == 0
+}
