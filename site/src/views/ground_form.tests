@@ -254,3 +254,35 @@ test "a refused number doesn't move to another stretch when a peg is removed" {
   expect tab.value("Distance from A to B") == "10" and tab.value("Distance from B to C") == "10"
   expect tab.count(css(".refusal")) == 0
 }
+
+// The ground is flat and evenly pegged, so that no field is cleared just by a change in its number.
+test "however a peg comes or goes, each field in the pegs' table shows the number in use" {
+  set_time_limit(120s)
+  tab = open_with(Situation { ..dip(), survey: line_over([7, 7, 7, 7, 7]) })
+  tab.click("Ring")
+  button = each("Add a peg after A", "Add a peg", "Remove peg A", "Remove peg C")
+  steps = each<List<Text>>([button], [button, "Undo"], [button, "Undo", "Redo"])
+  for step in steps[..steps.size - 1] { tab.click(step) }
+
+  enter(tab, "Sand", "lots")
+  for field in peg_fields(tab) { enter(tab, field, "12x") }
+  expect tab.count(css(".pegs .refusal")) == peg_fields(tab).size
+
+  tab.click(steps[steps.size - 1])
+  expect tab.count(css(".pegs .refusal")) == 0 and tab.value("Sand") == "lots"
+
+  shown = peg_fields(tab).map(field => tab.value(field))
+  tab.reload()
+  expect shown == peg_fields(tab).map(field => tab.value(field))
+}
+
+fn peg_fields(tab: BrowserTab) -> List<Text> {
+  letters = tab.texts(css(".letter"))
+  var fields = List<Text>()
+  for i, letter in letters {
+    fields.push("Ground at peg {letter}")
+    fields.push("Distance from {letter} to {letters[(i + 1) % letters.size]}")
+  }
+
+  fields
+}
