@@ -129,8 +129,8 @@ browser but Chromium has been tried.
 - The ground is taken to slope evenly between pegs.
 - The pace is steady from the first minute, so allow for rests in the rates.
 - A number that's refused stays in its field, with a note of the number that's still in use, until
-  that number changes. It stays with the row's letter, and not its peg, when a peg is added or
-  removed.
+  that number changes. Adding or removing a peg, also by Undo or Redo, clears every refusal in the
+  pegs' table.
 - The copied message carries the warnings about low ends and a tall barrier, and says so if the
   ground is an example's.
 - "Start from…" asks before it replaces anything that you've entered. Undo lasts only until the page

@@ -68,6 +68,8 @@ view PegTable() {
   </data_table.Table>
 }
 
+// The letters shift when a peg comes or goes, so the fields start afresh then. The buttons stay, to
+// keep the focus.
 view PegCell(peg: Size, field: Str) {
   ground = state.given.survey
   measured = ground.pegs.get(peg) else return
@@ -76,6 +78,7 @@ view PegCell(peg: Size, field: Str) {
   match field {
     "peg" => <b class="letter">{name}</b>
     "ground" => <NumberInput
+      key={ground.pegs.size}
       name={say(:ground_at(name))}
       unit={say(:cm)}
       quantity={:level}
@@ -84,6 +87,7 @@ view PegCell(peg: Size, field: Str) {
     />
     "to_next" => if ground.leads_on(peg) or ground.wants_ring {
       <NumberInput
+        key={ground.pegs.size}
         name={say(:distance(name, survey.letter(ground.peg_after(peg))))}
         unit={say(:m)}
         quantity={:meters}

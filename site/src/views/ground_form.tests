@@ -1,4 +1,4 @@
-import test_tabs { BrowserTab, css }
+import test_tabs { BrowserTab, css, open_tab, wait }
 import ../examples { Example }
 import ../helpers { advice_list, dip, enter, gist, message_lines, open_with, protected_to, verdict }
 import ../rules/survey { line_over }
@@ -253,6 +253,25 @@ test "a refused number doesn't move to another stretch when a peg is removed" {
   tab.click("Remove peg A")
   expect tab.value("Distance from A to B") == "10" and tab.value("Distance from B to C") == "10"
   expect tab.count(css(".refusal")) == 0
+}
+
+test "text that's still being typed doesn't move to another stretch either" {
+  set_time_limit(120s)
+  tab = open_with(dip())
+  typed = each("12", "12x")
+  is_elsewhere = each(false, true)
+  remover = if is_elsewhere { open_tab("/") } else { tab }
+
+  // The check of the layout makes this run in Chromium, which has its own ways with a field's
+  // focus.
+  expect not tab.overflows_horizontally(css("html"))
+  tab.type("Distance from B to C", typed)
+  remover.click("Remove peg A")
+  wait(1s)
+  tab.click("Line")
+  expect tab.value("Distance from A to B")
+    == if typed == "12" and not is_elsewhere { "12" } else { "10" }
+  expect tab.value("Distance from B to C") == "10" and tab.count(css(".refusal")) == 0
 }
 
 // The ground is flat and evenly pegged, so that no field is cleared just by a change in its number.
