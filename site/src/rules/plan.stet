@@ -180,7 +180,6 @@ pub proof fn no_way_back_is_guessed(given: Situation) {
 
   claim Plan.of(Situation { ..given, survey: ring }) == Plan.of(Situation { ..given, survey: line })
 
-  prove ring.stretches() == line.stretches()
   same_courses(given, ring, line)
 }
 
@@ -193,5 +192,4 @@ proof fn same_courses(given: Situation, one: Survey, other: Survey) {
   claim Plan.of(first).barrier == Plan.of(second).barrier
 
   prove every courses: Courses { first.barrier(courses) == second.barrier(courses) }
-  prove first.full_barrier() == second.full_barrier()
 }
