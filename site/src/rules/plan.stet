@@ -157,20 +157,22 @@ pub proof fn never_safe_if_tall(given: Situation, plan: Plan) {
   claim every peg in given.survey.pegs { plan.barrier.crest() - peg.ground <= 150 }
 }
 
-// Protection is never promised on a guess. Sealing an end that's new leaves the whole plan as it
-// was, since nobody has yet measured the wall.
-pub proof fn no_wall_is_guessed(given: Situation, seals_start: Bool, seals_finish: Bool) {
-  spec open = Survey { ..given.survey, start: End {}, finish: End {} }
-  spec sealed = Survey {
-    ..open,
-    start: End { meets_wall: seals_start },
-    finish: End { meets_wall: seals_finish },
+// Protection is never promised on a guess. Sealing an end whose wall nobody has measured leaves the
+// whole plan as it was, whatever is at the other end.
+pub proof fn no_wall_is_guessed(given: Situation, is_start: Bool) {
+  spec ground = given.survey
+
+  require (if is_start { ground.start } else { ground.finish }).wall_top is none
+
+  spec sealed = if is_start {
+    Survey { ..ground, start: End { meets_wall: true } }
+  } else {
+    Survey { ..ground, finish: End { meets_wall: true } }
   }
 
-  claim Plan.of(Situation { ..given, survey: sealed })
-    == Plan.of(Situation { ..given, survey: open })
+  claim Plan.of(Situation { ..given, survey: sealed }) == Plan.of(given)
 
-  same_courses(given, sealed, open)
+  same_courses(given, sealed, ground)
 }
 
 // Nor does choosing a ring change the plan, while nobody has measured the way back.
