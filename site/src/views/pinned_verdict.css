@@ -6,6 +6,7 @@
   gap: 0.6rem;
   align-items: baseline;
   width: fit-content;
+  max-width: calc(100% - 1.5rem);
   margin: 1.5rem auto 0;
   padding: 0.35rem 1.1rem;
   border-radius: 2rem;
