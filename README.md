@@ -23,7 +23,7 @@ visit, and is in English and Urdu. It's written in Stet, whose pages are experim
 Serve it over HTTPS, since a browser won't keep a page for offline use otherwise.
 
 **It's an estimate, and not an engineer's design.** It knows nothing of seepage, currents or soft
-ground. The starting rates and bag sizes are guesses. No Urdu speaker has checked the translation.
+ground. The starting rates and bag sizes are guesses. No Urdu speaker has read the translation.
 
 ## How it plans, and its limits
 
@@ -65,13 +65,13 @@ advice and the playback's level never panics. The claims are in site/src/rules/.
 - **Protection is reported at the lowest point.** It's the lowest of the crest, the ground at an
   open end, and the top of a wall that closes an end. Wherever the ground is under water at or below
   that level, a course of bags stands at the water's surface.
-- **No wall is guessed.** A sealed end with no top counts as open, and sealing a new end leaves the
-  whole plan as it was. The advice asks for each top that's missing, and no other.
+- **No wall is guessed.** A sealed end with no top counts as open, so sealing it leaves the whole
+  plan as it was. The advice asks for each top that's missing, and no other.
 - **No way back is guessed.** While there's none, choosing a ring leaves the whole plan as it was,
   and the advice asks for it. Neither a change of pegs nor another distance supplies one, and a line
   forgets it when an end moves.
-- **No barrier over 150 cm tall is rated safe,** in the verdict or at any minute of the playback. If
-  the protection is above the water, it's rated too tall, and no lower barrier is.
+- **No barrier over 150 cm tall is rated safe,** whatever level it protects to. If that's above the
+  water, it's rated too tall, and no lower barrier is.
 - **The bags that are counted are the bags of those courses.** On each stretch, a course's count is
   the fewest whole bags that cover all the ground below its top, at the width that it needs.
 - **Bags by course and by stretch add up to the same whole number.**
@@ -112,7 +112,11 @@ bag to be a box that keeps its size.
   interrupted drags, undo, two tabs, full or damaged storage, and a small phone.
 - That each listed place can be laid with whole bags, and not just their total length.
 - That the advice offers a better division that raises the level but doesn't finish in time.
-- That the copied message has the verdict and every warning.
+- That the headline and the colors are those of the planned barrier's rating, in the playback too.
+- That the copied message has the verdict, every warning, and the requests for missing numbers.
+- That the box and the "Ring" button supply no number themselves, and that a refusal goes when a peg
+  comes or goes.
+- That entries which an earlier version saved open as they should.
 - Where the lowest point's mark is drawn, and the part of a course that's drawn as half laid.
 - A bag's weight.
 - That what was entered outlasts a browser that's killed a few seconds later.
@@ -135,8 +139,9 @@ browser but Chromium has been tried.
   ground is an example's.
 - "Start from…" asks before it replaces anything that you've entered. Undo lasts only until the page
   is reloaded, its language is switched, or another tab makes a change.
-- Removing a peg leaves the others where they are. An end that moves, because a peg was removed or
-  added there, is open until you seal it again.
+- Removing a peg leaves the others where they are. An end moves when a peg is removed or added
+  there, and not when a height or a distance is changed. It's then open until you seal it again and
+  enter the wall's top.
 - The limits are 26 pegs, 500 m between two, heights within 5 m of the mark, 240 hours and 999
   helpers.
 
