@@ -41,6 +41,7 @@ test "the tables are of the barrier that can be finished, whose base is narrower
 test "a ring's last stretch leads back to A, and a course may be in two places" {
   tab = open_with(Situation { ..dip(), survey: line_over([0, 50, 20]), water: 5, margin: 5 })
   tab.click("Ring")
+  enter(tab, "Distance from C to A", "10")
   expect rows(tab, ".by-stretch", 5)[2] == "C–A | 10 m | 1 | 25 cm | 15"
   expect rows(tab, ".by-course", 6) == ["1 | 0–2 m and 25–30 m | 10 cm | 1 | 21 min | 21"]
 }
