@@ -10,6 +10,8 @@ level barrier over uneven ground, and says how high they can get it in the hours
    filling, carrying and laying. All heights are in centimeters from one mark of your choice.
 3. Read off the level that's protected, what it would take to get higher, the best division of the
    helpers, and the bags by stretch and by course. Then print it, or copy it as a text message.
+4. If things change once the work has begun, use "Record progress". The page then plans on from the
+   bags that are down.
 
 The page has no server. It keeps what you enter in the browser, opens offline after the first
 visit, and is in English and Urdu. It's written in Stet, whose pages are experimental.
@@ -51,11 +53,31 @@ ground. The starting rates and bag sizes are guesses. No Urdu speaker has read t
   be up to one course too low, if the bags that are missing belong on higher ground.
 - **Each stretch rounds up to whole bags,** in every course, so many close pegs count a few more. A
   bag that the slope only partly needs counts as a whole one. Places are listed to the centimeter.
-- **The time left doesn't count down,** even overnight. For now, the page doesn't know of bags that
-  are already laid, so with fewer hours it plans a new barrier from bare ground.
+- **The time left doesn't count down,** even overnight. "Record progress" asks for it afresh.
 - **A number that's typed but never entered isn't saved.** It's taken at Enter, or when you leave
   its field.
 - **If your keypad has no minus,** measure from the lowest peg. No iPhone has been tried.
+
+## Planning on from the bags that are down
+
+- **The record** holds, for each stretch and course, how many bags across are finished along all of
+  that course's part of the stretch. No course is wider than the one under it on that stretch.
+- **Marking courses as finished** fills in the widths of the plan that's on the page, and narrows
+  nothing. Any width can be corrected, on a course up to the aim or already recorded.
+- **The form can't be saved without the time left,** which starts empty. Saving is one change, and
+  cancelling is none. The record can be cleared, and "Start from…" clears it after asking.
+- **A course lacks only the bags across that aren't recorded** on that stretch, so raising a barrier
+  includes widening the courses below. Spare width makes up for nothing elsewhere.
+- **"Protected now"** is the level of the highest barrier that lacks no bag, or of an end if that's
+  lower. The plan is the highest barrier up to the aim whose missing bags fit the time and the sand.
+  It's never lower than the barrier that stands, even if the aim is.
+- **"Sand" is all the sand,** including what's in the laid bags. Every recorded bag is taken off it,
+  needed or not, and what's left is never below zero. The advice is for the missing bags.
+- **The 150 cm warning and headline** also count the highest recorded course.
+- **A stretch keeps its record** only while its two heights, its length, the bag's size and the
+  lowest peg's level stay the same, whatever its pegs are lettered. Otherwise the page says what it
+  forgot, and Undo brings that back. A new stretch starts bare, as does one that a new peg splits.
+  No other entry touches the record, and earlier saves open with none.
 
 ## The rules, and what's proved
 
@@ -131,6 +153,7 @@ browser but Chromium has been tried.
 ## Other things that you'd notice
 
 - The ground is taken to slope evenly between pegs.
+- A number stays on the same line as its unit.
 - The pace is steady from the first minute, so allow for rests in the rates.
 - A number that's refused stays in its field, with a note of the number that's still in use, until
   that number changes. Adding or removing a peg, also by Undo or Redo, clears every refusal in the
