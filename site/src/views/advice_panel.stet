@@ -7,6 +7,7 @@ import ../rules/tally
 import ../state
 import ../words { Say, say }
 import ./crew_panel { job_name }
+import ./prose { Prose }
 
 pub view AdvicePanel() {
   live advice = advising.all(state.given, state.current_plan)
@@ -17,12 +18,14 @@ pub view AdvicePanel() {
 
   <section class="panel advice">
     <h2>
-      {say(if @reaches_aim { :aim_reached } else { :to_reach(state.given.aim()) })}
+      <Prose text={say(if @reaches_aim { :aim_reached } else { :to_reach(state.given.aim()) })}/>
     </h2>
     <p>
-      {say(
-        if @bags == 0 { :no_barrier_needed } else { :full_barrier(@full.courses, @bags, @sand) }
-      )}
+      <Prose
+        text={say(
+          if @bags == 0 { :no_barrier_needed } else { :full_barrier(@full.courses, @bags, @sand) }
+        )}
+      />
     </p>
     if @bags > 0 {
       (in_time, of_sand) = (state.given.bags_in_time(), state.given.bags_of_sand())
@@ -33,7 +36,7 @@ pub view AdvicePanel() {
       for i, item in @advice key i {
         <li class.urgent={item.is_warning()}>
           <AdviceIcon advice={item}/>
-          <span>{say(wording(item))}</span>
+          <span><Prose text={say(wording(item))}/></span>
           if item is :divide_best(_) | :divide_in_time {
             <button class="primary" on.click={state.divide_best()}>{say(:divide_them)}</button>
           }

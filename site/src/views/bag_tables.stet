@@ -9,6 +9,7 @@ import ../rules/runs { Run }
 import ../rules/situation { Situation }
 import ../state
 import ../words { Say, say }
+import ./prose { Prose }
 
 data StretchRow { name: Text, length: Text, courses: Int, base: Text, bags: Text }
 StretchRow is fields.Fields
@@ -32,7 +33,9 @@ pub view ByStretch() {
 
   <section class="panel by-stretch">
     <h2>{say(:by_stretch)}</h2>
-    <data_table.Table table={@table} label={say(:by_stretch)} cards={false} class="counts"/>
+    <data_table.Table table={@table} label={say(:by_stretch)} cards={false} class="counts">
+      view cell(row, field) { <Prose text={@table.cell_text(row, field)}/> }
+    </data_table.Table>
     <Total bags={state.current_plan.tally.by_stretch.sum()}/>
   </section>
 }
@@ -61,7 +64,9 @@ pub view ByCourse() {
       empty={say(:no_courses)}
       cards={false}
       class="counts"
-    />
+    >
+      view cell(row, field) { <Prose text={@table.cell_text(row, field)}/> }
+    </data_table.Table>
     <Total bags={state.current_plan.tally.by_course.sum()}/>
     <p class="hint">{say(:laying_hint)}</p>
   </section>

@@ -3,6 +3,7 @@ import ../rules/situation { CubicMeters }
 import ../state
 import ../words { Say, say }
 import ./field { Field }
+import ./prose { Prose }
 
 // The sacks that a village is likely to have, each about half full.
 table Sack | label: Say   | size: Bag {
@@ -46,7 +47,7 @@ pub view BagsForm() {
         on.enter={state.change(it => it.bag.thickness = value)}
       />
     </div>
-    <p class="hint">{say(:bag_hint(@size.kilograms()))}</p>
+    <p class="hint"><Prose text={say(:bag_hint(@size.kilograms()))}/></p>
     <div class="fields">
       <Field
         label={say(:sand)}
@@ -63,6 +64,6 @@ pub view BagsForm() {
         </select>
       </label>
     </div>
-    <p class="hint">{say(:sand_hint(state.given.bags_of_sand()))}</p>
+    <p class="hint"><Prose text={say(:sand_hint(state.given.bags_of_sand()))}/></p>
   </section>
 }

@@ -4,6 +4,7 @@ import ../drawing/shapes
 import ../rules/survey
 import ../state
 import ../words { say }
+import ./prose { Prose }
 
 pub view CrossSection() {
   var chosen: Size? = none
@@ -46,15 +47,15 @@ pub view CrossSection() {
       if @bottom == @barrier.courses {
         {say(:no_bags_here(survey.letter(@peg)))}
       } else {
-        {
-          say(
+        <Prose
+          text={say(
             :section_size(
               survey.letter(@peg),
               @barrier.crest() - @cut.ground,
               @barrier.bags_across(@bottom),
             )
-          )
-        }
+          )}
+        />
       }
     </p>
   </section>

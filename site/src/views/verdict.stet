@@ -8,6 +8,7 @@ import ../rules/situation { Situation }
 import ../rules/survey
 import ../state
 import ../words { Say, say }
+import ./prose { Prose }
 
 pub view Verdict() {
   var held_height: F64? = none
@@ -32,7 +33,9 @@ pub view Verdict() {
     </p>
     <div role="status">
       <h2>{say(headline(@plan.outcome))}</h2>
-      <p>"{say(against_water(state.given, @plan))} {say(lowest_point(state.given, @plan))}"</p>
+      <p>
+        <Prose text="{say(against_water(state.given, @plan))} {say(lowest_point(state.given, @plan))}"/>
+      </p>
     </div>
     <Totals given={state.given} plan={@plan}/>
   </section>

@@ -2,6 +2,7 @@ import ../rules/situation { Hours }
 import ../state
 import ../words { say }
 import ./field { Field }
+import ./prose { Prose }
 
 pub view WaterForm() {
   <section class="panel">
@@ -29,6 +30,6 @@ pub view WaterForm() {
         on.enter={state.change(it => it.hours = Hours.units(value))}
       />
     </div>
-    <p class="hint">{say(:aim_is(state.given.aim()))}</p>
+    <p class="hint"><Prose text={say(:aim_is(state.given.aim()))}/></p>
   </section>
 }
