@@ -7,6 +7,9 @@ import ./survey { Level, Stretch, Survey }
 // That's enough of the thinnest bags to get from the lowest ground to above the highest water.
 pub const most_courses = 220
 
+// No course is ever planned to be more bags across than this.
+pub const most_across = 1320
+
 // Guides to sandbagging stop at about five feet, beyond which a barrier may slide or burst.
 const tallest_usual_barrier = 150
 
@@ -75,7 +78,7 @@ pub fn Barrier.bags_across(self, course: Courses) -> Int {
   claim result == 0 or (result - 1) * @bag.width < @spread * (@crest() - @level_of(course))
 
   // The bounds here and below follow from the limits on the entries, and rule out overflow.
-  claim 0 <= result <= 1320
+  claim 0 <= result <= most_across
 
   (@spread * max(@courses - course, 0) * @bag.thickness).ceil_div(@bag.width)
 }
@@ -131,6 +134,55 @@ pub fn Barrier.bags_in(self, stretch: Stretch, course: Courses) -> Int {
   claim 0 <= result <= 5_000_000
 
   @bags_along(stretch, course) * @bags_across(course)
+}
+
+// The lowest course that has a part on this stretch, whether or not the barrier comes up to it.
+pub fn Barrier.first_course(self, stretch: Stretch) -> Int {
+  claim @floor + result * @bag.thickness <= stretch.low() < @floor + (result + 1) * @bag.thickness
+
+  (stretch.low() - @floor).floor_div(@bag.thickness)
+}
+
+// How many bags across the record has for one stretch of a course.
+pub fn Barrier.laid_across(self, stretch: Stretch, course: Courses) -> Int {
+  claim 0 <= result <= most_across
+
+  if stretch.laid.is_empty() { return 0 }
+  stretch.laid.get(course - @first_course(stretch)) else 0
+}
+
+pub fn Barrier.across_to_add(self, stretch: Stretch, course: Courses) -> Int {
+  max(@bags_across(course) - @laid_across(stretch, course), 0)
+}
+
+// The recorded bags on one stretch of a course, whether or not this barrier needs them.
+pub fn Barrier.bags_laid(self, stretch: Stretch, course: Courses) -> Int {
+  claim 0 <= result <= 5_000_000
+
+  @bags_along(stretch, course) * @laid_across(stretch, course)
+}
+
+pub fn Barrier.bags_lacking(self, stretch: Stretch, course: Courses) -> Int {
+  // A recorded bag is never asked for again, and counts only where it was laid.
+  claim result == max(@bags_in(stretch, course) - @bags_laid(stretch, course), 0)
+  claim 0 <= result <= 5_000_000
+
+  @bags_along(stretch, course) * @across_to_add(stretch, course)
+}
+
+// How many courses there are up to the highest one that's recorded anywhere.
+pub fn Barrier.recorded_courses(self) -> Courses {
+  claim result == 0 or any stretch in @stretches { @laid_across(stretch, result - 1) > 0 }
+  claim every course in result..most_courses {
+    every stretch in @stretches { @laid_across(stretch, course) == 0 }
+  }
+
+  var courses: Courses = most_courses
+  while courses > 0 and @stretches.all(stretch => @laid_across(stretch, courses - 1) == 0) {
+    courses -= 1
+  }
+
+  courses
 }
 
 // Whether a layer of bags, so many along and so many across, closes one stretch of a course. It has

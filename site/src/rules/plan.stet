@@ -115,7 +115,7 @@ pub proof fn no_way_through(
   claim barrier.bags_across(course) >= 1
 
   // And there's the time and the sand for the bags of all such courses.
-  claim given.allows(tally.bags_lying_in(barrier))
+  claim given.allows(tally.bags_missing_from(barrier))
 
   prove barrier.floor <= stretch.low() < water
 }

@@ -1,6 +1,7 @@
 // The ground along the barrier's line. It's measured at pegs, and taken to slope evenly from each
 // peg to the next.
 import json { Json }
+import ./record { Widths }
 
 // The pegs are lettered from A to Z.
 pub const most_pegs = 26
@@ -14,8 +15,9 @@ pub type Level = Int where lowest_level <= it <= highest_level
 
 pub type Meters = Decimal(1) where 0.1 <= it <= 500
 
-// The last peg's `to_next` only counts in a closed ring, where it's the way back to the first.
-pub data Peg { ground: Level, to_next: Meters }
+// The last peg's `to_next` only counts in a closed ring, where it's the way back to the first. `laid`
+// is the record of the stretch that begins at the peg.
+pub data Peg { ground: Level, to_next: Meters, laid: Widths = [] }
 pub Peg is Json
 
 // The line stops in the open, unless it meets a wall or a bank. `wall_top` is none until it's
@@ -74,7 +76,7 @@ fn EndV1.upgraded(self) -> End {
 pub type Length = Int where 1 <= it <= 50_000
 
 // The ground between two neighboring pegs. Its length is in centimeters.
-pub data Stretch { from: Level, to: Level, length: Length }
+pub data Stretch { from: Level, to: Level, length: Length, laid: Widths = [] }
 
 pub fn Stretch.low(self) -> Level { min(@from, @to) }
 
@@ -106,6 +108,7 @@ pub fn Survey.stretches(self) -> List<Stretch> {
     stretch.from == @pegs[i].ground
       and stretch.to == @pegs[if i + 1 == @pegs.size { 0 } else { i + 1 }].ground
       and stretch.length == @pegs[i].to_next.units * 10
+      and stretch.laid == @pegs[i].laid
   }
 
   count = if @is_ring() { @pegs.size } else { @pegs.size - 1 }
@@ -113,6 +116,7 @@ pub fn Survey.stretches(self) -> List<Stretch> {
     from: @pegs[i].ground,
     to: @pegs[@peg_after(i)].ground,
     length: @pegs[i].to_next.units * 10,
+    laid: @pegs[i].laid,
   })
 }
 

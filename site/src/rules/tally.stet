@@ -1,4 +1,4 @@
-// Counts a barrier's bags, both by course and by stretch.
+// Counts the bags that a barrier lacks, and those that are laid, both by course and by stretch.
 import ./barrier { Barrier, Courses }
 import ./survey { Stretch }
 
@@ -11,6 +11,7 @@ pub type Tally {
   claim @by_course.sum() == @total and @by_stretch.sum() == @total
   claim @by_course.size <= barrier.most_courses and every bags in @by_course { bags >= 0 }
 
+// The bags to lay.
 pub fn Tally.of(barrier: Barrier) -> Tally {
   claim result.by_course == courses_of(barrier).map(course => in_course(barrier, course))
   claim result.by_stretch == barrier.stretches.map(stretch => in_stretch(barrier, stretch))
@@ -19,19 +20,20 @@ pub fn Tally.of(barrier: Barrier) -> Tally {
   // Each course's count has all of its stretches in it, and each stretch's has all of its courses.
   claim result.by_course.size == barrier.courses
   claim every course in 0..barrier.courses {
-    result.by_course[course] == barrier.stretches.sum(stretch => barrier.bags_in(stretch, course))
+    result.by_course[course]
+      == barrier.stretches.sum(stretch => barrier.bags_lacking(stretch, course))
   }
 
   claim every i, stretch in barrier.stretches {
     result.by_stretch[i]
-      == range_list(0, barrier.courses).sum(course => barrier.bags_in(stretch, course))
+      == range_list(0, barrier.courses).sum(course => barrier.bags_lacking(stretch, course))
   }
 
   courses = courses_of(barrier)
   proof sum_by_rows_or_columns(
     courses,
     barrier.stretches,
-    (course, stretch) => barrier.bags_in(stretch, course),
+    (course, stretch) => barrier.bags_lacking(stretch, course),
     course => in_course(barrier, course),
     stretch => in_stretch(barrier, stretch),
   )
@@ -43,27 +45,60 @@ pub fn Tally.of(barrier: Barrier) -> Tally {
   }
 }
 
-// The bags that lie in the barrier: a layer for every course, on every stretch.
-pub spec fn bags_lying_in(barrier: Barrier) -> Int {
+// Every bag in the record, including any that are beside the barrier or above it.
+pub fn Tally.laid(barrier: Barrier) -> Tally {
+  claim result.by_course.size == barrier.recorded_courses()
+  claim every course, bags in result.by_course {
+    bags == barrier.stretches.sum(stretch => barrier.bags_laid(stretch, course))
+  }
+
+  claim result.by_stretch.size == barrier.stretches.size
+  claim every i, stretch in barrier.stretches {
+    result.by_stretch[i]
+      == range_list(0, barrier.recorded_courses()).sum(course => barrier.bags_laid(stretch, course))
+  }
+
+  claim 0 <= result.total <= 130_000_000 * barrier.recorded_courses()
+  claim never panics
+
+  courses = first_courses(barrier.recorded_courses())
+  proof sum_by_rows_or_columns(
+    courses,
+    barrier.stretches,
+    (course, stretch) => barrier.bags_laid(stretch, course),
+    course => laid_in_course(barrier, course),
+    stretch => laid_in_stretch(barrier, courses, stretch),
+  )
+
+  by_course = courses.map(course => laid_in_course(barrier, course))
+  by_stretch = barrier.stretches.map(stretch => laid_in_stretch(barrier, courses, stretch))
+  Tally { by_course, by_stretch, total: by_course.sum() }
+}
+
+// The bags that the barrier lacks. It has a layer for every course on every stretch, and each layer
+// lacks what it needs beyond the bags that were laid just there.
+pub spec fn bags_missing_from(barrier: Barrier) -> Int {
   range_list(0, barrier.courses).sum(course => {
     barrier.stretches.sum(
-      stretch => barrier.bags_along(stretch, course) * barrier.bags_across(course)
+      stretch => max(barrier.bags_in(stretch, course) - barrier.bags_laid(stretch, course), 0)
     )
   })
 }
 
 pub fn total_of(barrier: Barrier) -> Int {
-  claim result == bags_lying_in(barrier)
+  claim result == bags_missing_from(barrier)
   claim 0 <= result <= 130_000_000 * barrier.courses
   claim never panics
 
   courses_of(barrier).sum(course => in_course(barrier, course))
 }
 
-fn courses_of(barrier: Barrier) -> List<Courses> {
-  claim result.size == barrier.courses and every i, course in result { course == i }
+fn courses_of(barrier: Barrier) -> List<Courses> { first_courses(barrier.courses) }
 
-  List.filled_by(barrier.courses, course => Courses(course))
+fn first_courses(count: Courses) -> List<Courses> {
+  claim result.size == count and every i, course in result { course == i }
+
+  List.filled_by(count, course => Courses(course))
 }
 
 fn in_course(barrier: Barrier, course: Courses) -> Int {
@@ -71,9 +106,20 @@ fn in_course(barrier: Barrier, course: Courses) -> Int {
   claim 0 <= result <= 5_000_000 * barrier.stretches.size
   claim never panics
 
-  barrier.stretches.sum(stretch => barrier.bags_in(stretch, course))
+  barrier.stretches.sum(stretch => barrier.bags_lacking(stretch, course))
 }
 
 fn in_stretch(barrier: Barrier, stretch: Stretch) -> Int {
-  courses_of(barrier).sum(course => barrier.bags_in(stretch, course))
+  courses_of(barrier).sum(course => barrier.bags_lacking(stretch, course))
+}
+
+fn laid_in_course(barrier: Barrier, course: Courses) -> Int {
+  claim 0 <= result <= 5_000_000 * barrier.stretches.size
+  claim never panics
+
+  barrier.stretches.sum(stretch => barrier.bags_laid(stretch, course))
+}
+
+fn laid_in_stretch(barrier: Barrier, courses: [Courses], stretch: Stretch) -> Int {
+  courses.sum(course => barrier.bags_laid(stretch, course))
 }

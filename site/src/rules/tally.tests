@@ -1,5 +1,6 @@
 import ./bag { Bag }
 import ./barrier { Spread }
+import ./record { FewWidths, with_record }
 import ./survey { Level, Meters, Peg, Survey, UnevenPegs, line_over, survey_of }
 
 const small_bag = Bag { length: 35, width: 25, thickness: 10 }
@@ -40,7 +41,29 @@ test "the count matches laying the bags one by one" (
   expect_count_by_laying(survey_of(pegs, is_ring), bag, spread, courses)
 }
 
-test "so does the count on the shortest stretches, the longest, and the most pegs" {
+test "so do the counts of bags laid and bags to lay, with any record" (
+  pegs: UnevenPegs,
+  is_ring: Bool,
+  bag: Bag,
+  spread: Spread,
+  courses: FewCourses,
+  laid: List<FewWidths>,
+) {
+  ground = with_record(survey_of(pegs, is_ring), laid.map(widths => widths.sorted().reversed()))
+  expect_count_by_laying(ground, bag, spread, courses)
+}
+
+test "spare width makes up for nothing in another course, or on another stretch" {
+  barrier = Barrier.over(with_record(line_over([0, 0, 0]), [[9, 1, 1, 1]]), small_bag, 2, 3)
+
+  // The courses have to be 3, 2 and 1 bags across, and the fourth isn't needed.
+  expect Tally.of(barrier).by_course == [29 * 3, 29 * (1 + 2), 29]
+  expect Tally.of(barrier).by_stretch == [29, 29 * 6]
+  expect Tally.laid(barrier).by_course == [29 * 9, 29, 29, 29]
+  expect Tally.laid(barrier).by_stretch == [29 * 12, 0]
+}
+
+test "the count matches on the shortest stretches, the longest, and the most pegs" {
   to_next = each(Meters.units(1), Meters.units(7), Meters.units(5000))
   pegs = List.filled_by(survey.most_pegs, i => Peg { ground: Level(i * 37 % 101 - 50), to_next })
   expect_count_by_laying(
@@ -69,20 +92,28 @@ fn expect_count_by_laying(ground: Survey, bag: Bag, spread: Spread, courses: Cou
   floor = pegs.map(peg => Int(peg.ground)).min() else 0
 
   var by_course = List.filled(courses, 0), by_stretch = List<Int>()
+  var laid_by_course = List<Int>(), laid_by_stretch = List<Int>()
   for peg in 0..if ground.wants_ring and ground.has_way_back { pegs.size } else { pegs.size - 1 } {
     (a, b) = (pegs[peg].ground, pegs[(peg + 1) % pegs.size].ground)
     length = pegs[peg].to_next.units * 10
     by_stretch.push(0)
-    for course in 0..courses {
+    laid_by_stretch.push(0)
+    var unused = pegs[peg].laid.map(it => Int(it)), course = -1
+    while course + 1 < courses or not unused.is_empty() {
+      course += 1
       top = floor + (course + 1) * bag.thickness
-      var across = 1
-      while across * bag.width < spread * (courses - course) * bag.thickness { across += 1 }
+      laid = if min(a, b) < top and not unused.is_empty() { unused.remove(0) } else { 0 }
+      var added = 0
+      while (laid + added) * bag.width < spread * (courses - course) * bag.thickness { added += 1 }
+      while laid > 0 and laid_by_course.size <= course { laid_by_course.push(0) }
 
       // Walk uphill, laying bags until the ground comes up to the top of the course.
       var at = 0
       while at < length and min(a, b) * length + (a - b).abs() * at < top * length {
-        by_course[course] += across
-        by_stretch[peg] += across
+        if added > 0 { by_course[course] += added }
+        if laid > 0 { laid_by_course[course] += laid }
+        by_stretch[peg] += added
+        laid_by_stretch[peg] += laid
         at += bag.length
       }
     }
@@ -90,4 +121,7 @@ fn expect_count_by_laying(ground: Survey, bag: Bag, spread: Spread, courses: Cou
 
   tally = Tally.of(Barrier.over(ground, bag, spread, courses))
   expect tally.by_course == by_course and tally.by_stretch == by_stretch
+
+  recorded = Tally.laid(Barrier.over(ground, bag, spread, courses))
+  expect recorded.by_course == laid_by_course and recorded.by_stretch == laid_by_stretch
 }
