@@ -38,8 +38,9 @@ pub fn all(given: Situation, plan: Plan) -> List<Advice> {
     if result[i] is :close_end(_) { result[i - 1] is :close_end(_) }
   }
 
-  // So does a barrier that would be over 150 cm tall.
-  spec height = given.full_barrier().courses * given.bag.thickness
+  // So does a barrier that would be over 150 cm tall, or a recorded course that's so high.
+  spec height =
+    max(given.full_barrier().courses, given.full_barrier().recorded_courses()) * given.bag.thickness
   claim every said: Int {
     result.has(:too_tall(said)) == (said == height and height > 150)
   }
@@ -66,8 +67,8 @@ pub fn all(given: Situation, plan: Plan) -> List<Advice> {
     result.has(:fill_job(job)) == (needed > 0 and given.crew.on(job) == 0)
   }
 
-  // Each amount that it asks for is just enough for the full barrier, and a better division does
-  // what's promised for it.
+  // Each amount that it asks for is just enough for the bags that the full barrier lacks, and a
+  // better division does what's promised for it.
   claim every advice in result { keeps_its_promise(given, needed, advice) }
 
   // Sand is asked for whenever it's short, and so is time unless a job has nobody.
@@ -95,10 +96,10 @@ pub fn all(given: Situation, plan: Plan) -> List<Advice> {
   var advice: List<Advice> =
     protection.ends_below(given.survey, given.aim()).map(end => :close_end(end))
   advice.append(requests(given.survey))
-  if full.is_too_tall() { advice.push(:too_tall(full.crest() - full.floor)) }
+  if full.is_too_tall() { advice.push(:too_tall(full.height())) }
 
   if bags > given.bags_of_sand() {
-    more = sand_for(given, bags) - given.sand.units
+    more = sand_for(given, given.bags_laid() + bags) - given.sand.units
     prove keeps_its_promise(given, bags, :find_sand(more))
     advice.push(:find_sand(more))
   }
@@ -121,7 +122,8 @@ fn requests(ground: Survey) -> List<Advice> {
 spec fn keeps_its_promise(given: Situation, bags: Int, advice: Advice) -> Bool {
   match advice {
     :find_sand(more) => {
-      volume = bags * (given.bag.length * given.bag.width * given.bag.thickness)
+      volume =
+        (given.bags_laid() + bags) * (given.bag.length * given.bag.width * given.bag.thickness)
       more > 0
         and (given.sand.units + more - 1) * 100_000 < volume <= (given.sand.units + more) * 100_000
     }

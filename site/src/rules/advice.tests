@@ -1,5 +1,5 @@
 import ./crew { Headcount, Rates }
-import ./plan { between_walls }
+import ./plan { begun, between_walls }
 import ./situation { CubicMeters, Hours }
 import ./survey { End, line_over }
 
@@ -80,4 +80,18 @@ test "a wall's top is asked for after the low ends, and even where the ground is
   survey = Survey { ..line_over([50, 0]), start: sealed, finish: sealed }
   expect advice_for(Situation { ..between_walls(), survey })
     == [:close_end(Protection { level: 0, at: :open_end(1) }), :measure_wall(0), :measure_wall(1)]
+}
+
+test "the advice is for the missing bags, and the sand has to fill the laid ones too" {
+  // 174 bags are laid and 232 are missing, which together take 3.55 cubic meters.
+  given = Situation { ..begun([3, 2, 1]), hours: 0, sand: 1 }
+  expect advice_for(given) == [:find_sand(26), :find_time(232)]
+}
+
+test "no sand is asked for if no bag is missing, however little was entered" {
+  expect advice_for(Situation { ..begun([4, 4, 3, 2, 1]), hours: 0, sand: 0 }).is_empty()
+}
+
+test "a recorded course over 150 cm gets the warning, though the full barrier is lower" {
+  expect advice_for(begun(List.filled(16, 1))) == [:too_tall(160)]
 }

@@ -40,7 +40,10 @@ pub fn Barrier.level_of(self, courses: Courses) -> Int { @floor + courses * @bag
 
 pub fn Barrier.crest(self) -> Int { @level_of(@courses) }
 
-pub fn Barrier.is_too_tall(self) -> Bool { @crest() - @floor > tallest_usual_barrier }
+// From the lowest ground up to the crest, or to the top of a recorded course if that's higher.
+pub fn Barrier.height(self) -> Int { max(@courses, @recorded_courses()) * @bag.thickness }
+
+pub fn Barrier.is_too_tall(self) -> Bool { @height() > tallest_usual_barrier }
 
 // The claims all measure with `level_of` and `crest`, so this says what those have to mean.
 pub proof fn courses_stack_on_the_floor(barrier: Barrier, course: Courses) {
@@ -183,6 +186,35 @@ pub fn Barrier.recorded_courses(self) -> Courses {
   }
 
   courses
+}
+
+pub fn Barrier.with_courses(take self, courses: Courses) -> Barrier { Barrier { ..self, courses } }
+
+// Whether it lacks no bag, leaving aside the first few courses.
+pub fn Barrier.is_complete_above(self, finished: Courses) -> Bool {
+  claim result == every course in finished..@courses {
+    every stretch in @stretches { @bags_lacking(stretch, course) == 0 }
+  }
+
+  for course in finished..@courses {
+    if @stretches.any(stretch => @bags_lacking(stretch, course) > 0) { return false }
+  }
+
+  true
+}
+
+// The courses of the highest barrier, up to this one, that lacks no bag once this one's first few
+// courses are finished.
+pub fn Barrier.courses_standing(self, finished: Courses) -> Courses {
+  require finished <= @courses
+  claim finished <= result <= @courses and @with_courses(result).is_complete_above(finished)
+  claim every higher: Courses {
+    if result < higher <= @courses { not @with_courses(higher).is_complete_above(finished) }
+  }
+
+  var lower = copy self
+  while lower.courses > finished and not lower.is_complete_above(finished) { lower.courses -= 1 }
+  lower.courses
 }
 
 // Whether a layer of bags, so many along and so many across, closes one stretch of a course. It has

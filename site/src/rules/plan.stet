@@ -1,5 +1,6 @@
 // The barrier to build. A wide base that's left unfinished holds back less than a smaller barrier
-// that's complete, so the plan is the highest one that can be finished.
+// that's complete, so the plan is the highest one that can be finished. Bags that are already
+// laid count toward it.
 import ./barrier { Barrier, Courses }
 import ./crew { Pace }
 import ./protection { Protection }
@@ -13,7 +14,15 @@ import ./tally { Tally }
 // a barrier that may burst.
 pub type Outcome = safe | thin | too_tall | flooded
 
-pub data Plan { barrier: Barrier, tally: Tally, protection: Protection, outcome: Outcome }
+// `tally` has the bags to lay, and `now` is the protection before any of them is down.
+pub data Plan {
+  barrier: Barrier,
+  tally: Tally,
+  laid: Tally,
+  now: Protection,
+  protection: Protection,
+  outcome: Outcome,
+}
 
 pub fn Plan.of(given: Situation) -> Plan {
   // It can be finished with the time and the sand that there are.
@@ -22,10 +31,14 @@ pub fn Plan.of(given: Situation) -> Plan {
 
   // The counts by course and by stretch are this barrier's too, and not just their total.
   claim result.tally == Tally.of(result.barrier)
+  claim result.laid == Tally.laid(result.barrier) and result.laid.total == given.bags_laid()
 
-  // It goes no higher than the aim calls for, and stops short only if nothing higher can be
-  // finished.
-  claim result.barrier.courses <= given.full_barrier().courses
+  // It's never lower than the barrier that stands. Beyond that, it goes no higher than the aim
+  // calls for, and stops short only if nothing higher can be finished.
+  spec standing = given.standing_barrier()
+  claim standing.courses
+    <= result.barrier.courses
+    <= max(given.full_barrier().courses, standing.courses)
   claim every higher: Courses {
     if result.barrier.courses < higher <= given.full_barrier().courses {
       not given.allows(tally.total_of(given.barrier(higher)))
@@ -34,10 +47,12 @@ pub fn Plan.of(given: Situation) -> Plan {
 
   // The verdict goes by the lowest point, and a barrier that's only level with the water fails.
   claim result.protection == Protection.of(given.survey, result.barrier.crest())
+  claim result.now == Protection.of(given.survey, standing.crest())
   claim (result.outcome == :flooded) == (result.protection.level <= given.water)
 
-  // Above the water, it's the planned barrier's height that decides whether it can be trusted.
-  spec height = result.barrier.courses * given.bag.thickness
+  // Above the water, it's the highest course, planned or recorded, that decides whether it can be
+  // trusted.
+  spec height = max(result.barrier.courses, result.barrier.recorded_courses()) * given.bag.thickness
   claim (result.outcome == :too_tall) == (result.protection.level > given.water and height > 150)
   claim (result.outcome == :safe)
     == (result.protection.level >= given.water + given.margin and height <= 150)
@@ -45,17 +60,22 @@ pub fn Plan.of(given: Situation) -> Plan {
   // The claims above are about calls that return, so no entry may make it panic.
   claim never panics
 
-  barrier = given.barrier(reachable_courses(given))
+  stands = given.standing_barrier()
+  barrier = given.barrier(reachable_courses(given, stands.courses))
   protection = Protection.of(given.survey, barrier.crest())
   Plan {
     barrier,
     tally: Tally.of(barrier),
+    laid: Tally.laid(barrier),
+    now: Protection.of(given.survey, stands.crest()),
     protection,
     outcome: outcome(given, barrier, protection.level),
   }
 }
 
-// How long the first few courses take, in minutes.
+pub fn Plan.has_record(self) -> Bool { @laid.total > 0 }
+
+// How long the first few courses take, in minutes from now.
 pub fn Plan.minutes_to_lay(self, courses: Size, pace: Pace) -> Int {
   // It's the first whole minute by which their bags can all be down.
   spec bags = @tally.by_course[..courses].sum()
@@ -78,16 +98,17 @@ pub proof fn done_in_time(given: Situation, plan: Plan) {
   prove plan.tally.by_course[..plan.barrier.courses] == plan.tally.by_course
 }
 
-fn reachable_courses(given: Situation) -> Courses {
+fn reachable_courses(given: Situation, standing: Courses) -> Courses {
   most_bags = given.most_bags()
-  var courses = given.full_barrier().courses
-  while courses > 0 and tally.total_of(given.barrier(courses)) > most_bags { courses -= 1 }
+  var courses = max(given.full_barrier().courses, standing)
+  while courses > standing and tally.total_of(given.barrier(courses)) > most_bags { courses -= 1 }
   courses
 }
 
 pub fn outcome(given: Situation, planned: Barrier, protected_to: Int) -> Outcome {
   // This holds at any level, so it covers the playback's mark too.
-  claim result != :safe or planned.courses * planned.bag.thickness <= 150
+  claim result != :safe
+    or max(planned.courses, planned.recorded_courses()) * planned.bag.thickness <= 150
 
   if protected_to <= given.water { return :flooded }
   if planned.is_too_tall() { return :too_tall }

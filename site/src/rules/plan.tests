@@ -1,7 +1,8 @@
 import ./bag { Bag }
 import ./crew { Crew, Rates }
+import ./record { FewWidths, with_record }
 import ./situation { CubicMeters, Hours }
-import ./survey { End, Survey, line_over }
+import ./survey { End, Survey, UnevenPegs, line_over, survey_of }
 
 // Ten flat meters between two high walls. One to five courses take 29, 87, 174, 290 and 406 bags,
 // and the crew lays 60 an hour.
@@ -18,6 +19,11 @@ pub fn between_walls() -> Situation {
     crew: Crew { filling: 5, carrying: 5, laying: 5 },
     rates: Rates { filling: 12, carrying: 20, laying: 30 },
   }
+}
+
+// The same, with these widths laid.
+pub fn begun(widths: List<Int>) -> Situation {
+  Situation { ..between_walls(), survey: with_record(between_walls().survey, [widths]) }
 }
 
 test "with time and sand to spare, the barrier stops at the first course above the aim" {
@@ -77,4 +83,55 @@ test "a barrier's height is measured from the lowest peg, and not from the mark"
   sunken = Situation { ..plenty, survey: line_over([100, -100, 100]), water: 40 }
   raised = Situation { ..plenty, survey: line_over([400, 200, 400]), water: 300 }
   expect Plan.of(sunken).outcome == :too_tall and Plan.of(raised).outcome == :safe
+}
+
+test "raising a barrier includes widening the courses below" {
+  plan = Plan.of(begun([3, 2, 1]))
+  expect plan.now.level == 30 and plan.protection.level == 50
+  expect plan.tally.by_course == [29, 58, 58, 58, 29] and plan.laid.total == 174
+}
+
+test "courses that are too narrow for their height protect only as a lower barrier does" {
+  expect Plan.of(begun([2, 2, 2, 2])).now.level == 20
+}
+
+test "the plan is never lower than the barrier that stands" {
+  plan = Plan.of(Situation { ..begun([3, 2, 1]), water: each(-100, 25), hours: 0, sand: 0 })
+  expect plan.barrier.crest() == 30 and plan.tally.total == 0
+}
+
+test "every recorded bag is taken off the sand, needed or not" {
+  // The sand fills 1,142 bags, and the full barrier lacks 290.
+  expect begun([29]).bags_of_sand() == 301 and Plan.of(begun([29])).protection.level == 50
+  expect begun([30]).bags_of_sand() == 272 and Plan.of(begun([30])).protection.level == 40
+  expect begun([40]).bags_of_sand() == 0 and Plan.of(begun([40])).protection.level == 10
+}
+
+test "a recorded course over 150 cm isn't trusted, though the plan is lower" {
+  plenty = Situation { ..begun(List.filled(each(15, 16), 1)), sand: 99 }
+  plan = Plan.of(plenty)
+  expect plan.barrier.crest() == 50
+  expect plan.outcome == if plan.laid.by_course.size == 15 { :safe } else { :too_tall }
+}
+
+test "the plan is the one that trying every barrier finds" (
+  pegs: UnevenPegs,
+  laid: List<FewWidths>,
+  hours: Hours,
+  sand: CubicMeters,
+) {
+  survey = with_record(survey_of(pegs, true), laid.map(widths => widths.sorted().reversed()))
+  given = Situation { ..between_walls(), survey, hours, sand }
+  bags_left = max(sand.units * 100_000 / 8750 - Tally.laid(given.barrier(0)).total, 0)
+
+  var now = 0, planned = 0
+  for courses in 0..=12 {
+    barrier = given.barrier(courses)
+    missing = Tally.of(barrier).total
+    is_wanted = barrier.crest() - 10 < 45 and missing <= min(6 * hours.units, bags_left)
+    if missing == 0 { now = barrier.crest() }
+    if missing == 0 or is_wanted { planned = barrier.crest() }
+  }
+
+  expect Plan.of(given).now.level == now and Plan.of(given).protection.level == planned
 }

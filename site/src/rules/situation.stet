@@ -1,9 +1,10 @@
 // Everything that the volunteers tell the page, and how many bags it allows them.
 import json { Json }
 import ./bag { Bag }
-import ./barrier { Barrier, Courses, Spread }
+import ./barrier { Barrier, Courses, Spread, most_courses }
 import ./crew as crews { Crew, Job, Pace, Rates }
 import ./survey { Level, Survey }
+import ./tally { Tally }
 
 // How far above the water the barrier should stand, for waves and for a forecast that's too low.
 pub type Margin = Int where 1 <= it <= 100
@@ -73,22 +74,40 @@ pub fn Situation.full_barrier(self) -> Barrier {
   @barrier(@barrier(0).courses_to(@aim()))
 }
 
+// The highest barrier that lacks no bag.
+pub fn Situation.standing_barrier(self) -> Barrier {
+  claim result == @barrier(result.courses) and tally.total_of(result) == 0
+  claim every higher: Courses {
+    if higher > result.courses { tally.total_of(@barrier(higher)) > 0 }
+  }
+
+  @barrier(@barrier(most_courses).courses_standing(0))
+}
+
+// Every recorded bag, needed or not.
+pub fn Situation.bags_laid(self) -> Int { Tally.laid(@barrier(0)).total }
+
 pub fn Situation.bags_in_time(self) -> Int {
   claim result >= 0 and every bags: Int { @has_time_for(bags) == (bags <= result) }
 
   @pace() * @hours.units / 10
 }
 
+// How many bags all the sand fills, counting those that are laid.
+pub fn Situation.bags_of_all_sand(self) -> Int { @sand.units * sand_unit / @bag.volume() }
+
+// How many more bags there's sand left for.
 pub fn Situation.bags_of_sand(self) -> Int {
   claim result >= 0 and every bags: Int { @has_sand_for(bags) == (bags <= result) }
 
-  @sand.units * sand_unit / @bag.volume()
+  max(@bags_of_all_sand() - @bags_laid(), 0)
 }
 
 pub spec fn Situation.has_time_for(self, bags: Int) -> Bool { bags * 10 <= @pace() * @hours.units }
 
+// The sand has to fill the laid bags too. If it doesn't, there's none left, and no less than none.
 pub spec fn Situation.has_sand_for(self, bags: Int) -> Bool {
-  bags * (@bag.length * @bag.width * @bag.thickness) <= @sand.units * 100_000
+  bags <= 0 or (@bags_laid() + bags) * (@bag.length * @bag.width * @bag.thickness) <= @sand.units * 100_000
 }
 
 // Whether there's the time to lay this many bags, and the sand to fill them.
