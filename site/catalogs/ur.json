@@ -159,6 +159,7 @@
   "site/src/words.Say.example_open_end: Example: a line with an open end": "مثال: کھلے سرے والا بند",
   "site/src/words.Say.example_blank: Two pegs on flat ground": "ہموار زمین پر دو کھونٹیاں",
   "site/src/words.Say.replace_own: Replace all the figures that you’ve entered?": "کیا آپ کے لکھے ہوئے سب اعداد بدل دیے جائیں؟",
+  "site/src/words.Say.clears_record: This also clears the record of the bags that are laid.": "اس سے لگی ہوئی بوریوں کا ریکارڈ بھی مٹ جائے گا۔",
   "site/src/words.Say.replace_them: Replace them": "بدل دیں",
   "site/src/words.Say.keep_mine: Keep mine": "میرے اعداد رہنے دیں",
   "site/src/words.Say.is_example: This ground is made up.": "یہ زمین فرضی ہے۔",
@@ -193,6 +194,9 @@
   "site/src/words.Say.message_crew: Helpers: {filling} filling, {carrying} carrying, {laying} laying": "رضاکار: {filling} بھریں، {carrying} ڈھوئیں، {laying} لگائیں",
   "site/src/words.Say.message_total: Bags in all: {bags, number}": "کل بوریاں: {bags, number}",
   "site/src/words.Say.message_stretch: {stretch}: {bags, plural, one {# bag} other {# bags}}, base up to {base} cm": "حصہ {stretch}: {bags, plural, one {# بوری} other {# بوریاں}}، بنیاد {base} سم تک",
+  "site/src/words.Say.forgot_stretches: The record of {stretches} is forgotten: {bags, plural, one {# bag} other {# bags}}.": "{stretches} کا ریکارڈ مٹ گیا ہے: {bags, plural, one {# بوری} other {# بوریاں}}۔",
+  "site/src/words.Say.forgot_former: The record of what was {stretches} is forgotten: {bags, plural, one {# bag} other {# bags}}.": "سابقہ {stretches} کا ریکارڈ مٹ گیا ہے: {bags, plural, one {# بوری} other {# بوریاں}}۔",
+  "site/src/words.Say.forgot_all: The whole record is forgotten: {bags, plural, one {# bag} other {# bags}}.": "پورا ریکارڈ مٹ گیا ہے: {bags, plural, one {# بوری} other {# بوریاں}}۔",
   "document: Sandbags Before the Water": "پانی سے پہلے ریت کی بوریاں",
   "document: Plan a level sandbag barrier over uneven ground, and see how high you can get it in the hours left.": "ناہموار زمین پر ریت کی بوریوں کے ہموار بند کا منصوبہ بنائیں، اور دیکھیں کہ باقی وقت میں وہ کتنا اونچا ہو سکتا ہے۔",
   "text: Your changes couldn't be saved on this device.": "آپ کی تبدیلیاں اس آلے پر محفوظ نہیں ہو سکیں۔",

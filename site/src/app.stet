@@ -9,6 +9,7 @@ import ./views/bags_form { BagsForm }
 import ./views/crew_panel { CrewPanel }
 import ./views/cross_section { CrossSection }
 import ./views/ground_form { GroundForm }
+import ./views/loss_notice { LossNotice }
 import ./views/pinned_verdict { PinnedVerdict }
 import ./views/side_view { SideView }
 import ./views/toolbar { ExampleNotice, Toolbar }
@@ -53,6 +54,7 @@ view Page() {
       <div class="over-everything"><PinnedVerdict/></div>
     </main>
     <dialog.ConfirmDialog/>
+    <LossNotice/>
     <toasts.ToastList/>
   </div>
 }

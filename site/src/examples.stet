@@ -22,7 +22,8 @@ pub fn Example.situation(self) -> Situation {
 }
 
 pub fn is_made_up(ground: Survey) -> Bool {
-  Example.all.any(example => example.situation().survey == ground)
+  bare = ground.with_record([])
+  Example.all.any(example => example.situation().survey == bare)
 }
 
 // There are enough helpers here, but too few of them are filling.

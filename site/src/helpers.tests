@@ -1,9 +1,11 @@
 // Steps that the page tests share.
 import json
 import test_tabs { BrowserTab, css, open_blank_tab }
+import ./examples { Example }
 import ./rules/plan { between_walls }
+import ./rules/record { with_record }
 import ./rules/situation { Situation }
-import ./rules/survey { line_over }
+import ./rules/survey { End, Survey, line_over }
 
 // Opens the page as if this had been entered on an earlier visit. A test can't fill `:unsent`
 // before the page has loaded, so this uses the area that earlier versions saved in.
@@ -23,6 +25,26 @@ pub fn saved_by(tab: BrowserTab) -> Situation? {
 // 40 cm. One to four courses take 20, 79, 192 and 374 bags.
 pub fn dip() -> Situation {
   Situation { ..between_walls(), survey: line_over([60, 0, 20, 50]), water: 25, margin: 15 }
+}
+
+// The open-end example, sealed at E. It plans seven courses of 6, 5, 4, 4, 3, 2 and 1 bags across,
+// and D–E has no part of the first two.
+pub fn sealed_line(laid: [List<Int>] = []) -> Situation {
+  example = Example.open_end.situation()
+  survey = Survey { ..example.survey, finish: End { meets_wall: true, wall_top: 120 } }
+  Situation { ..example, survey: with_record(survey, laid) }
+}
+
+// Its first three courses are down, and there are four hours left. A–B has no part of the first.
+pub fn three_courses_down() -> Situation {
+  Situation { ..sealed_line([[5, 4], [6, 5, 4], [6, 5, 4], [4]]), hours: 4 }
+}
+
+// All seven courses are down, on its first few stretches.
+pub fn finished_on(stretches: Size) -> Situation {
+  all: List<Int> = [6, 5, 4, 4, 3, 2, 1]
+  laid: List<List<Int>> = [all[1..], all, all, all[2..]]
+  Situation { ..sealed_line(laid[..stretches]), hours: 3 }
 }
 
 pub fn enter(tab: BrowserTab, field: Str, text: Str) {

@@ -3,9 +3,20 @@ import storage
 import extra/undo
 import ./examples
 import ./rules/plan { Plan }
+import ./rules/record { Relettering }
 import ./rules/situation { Situation }
+import ./rules/tally { Tally }
 
-var history = undo.History<Situation>.new(200)
+// The part of the record that a change forgot. The stretches have the names that they had then.
+pub data Loss { stretches: List<Text>, bags: Int, is_whole: Bool, is_relettered: Bool }
+
+data Step { situation: Situation, loss: Loss? }
+
+var history = undo.History<Step>.new(200)
+
+// It outlasts other changes, so that it isn't missed, and goes when its own is undone or a record is
+// saved.
+pub var loss: Loss? = none
 
 // While something is being dragged, this is how things would be if it were let go.
 var draft: Situation? = none
@@ -25,27 +36,36 @@ pub live is_previewing = @draft is not none
 pub live can_undo = @history.can_undo()
 pub live can_redo = @history.can_redo()
 
-// Makes a change, saves it, and lets it be undone. A drag that's under way goes on, unless handles
-// come or go, since its own may then be gone or stand for another peg.
-pub fn change(make_change: fn(edit Situation)) {
+// Makes a change, saves it, and lets it be undone. The record is kept wherever it's still true. A
+// drag that's under way goes on, unless handles come or go, since its own may then be gone or stand
+// for another peg.
+pub fn change(make_change: fn(edit Situation), letters: Relettering = :unchanged) {
   var changed = copy @settled
   make_change(edit changed)
   (before, after) = (@settled.survey, changed.survey)
   if after.pegs.size != before.pegs.size or after.is_ring() != before.is_ring() { drop_preview() }
-  save(changed)
+  save_with_record(changed, letters)
   if @is_previewing { preview(make_change) }
+}
+
+// A change that brings its own record, or none.
+pub fn replace_with(situation: Situation) {
+  drop_preview()
+  save(situation)
+  @loss = none
 }
 
 pub fn begin_preview() { @draft = @given }
 
+// The record is always the settled one's, so a peg that's dragged away and back forgets nothing.
 pub fn preview(make_change: fn(edit Situation)) {
   var changed = copy @given
   make_change(edit changed)
-  @draft = changed
+  @draft = record.carry_over(@settled, changed, :unchanged)
 }
 
 pub fn keep_preview() {
-  if @draft.take() is some(changed) { save(changed) }
+  if @draft.take() is some(changed) { save_with_record(changed, :unchanged) }
 }
 
 pub fn drop_preview() { @draft = none }
@@ -53,25 +73,48 @@ pub fn drop_preview() { @draft = none }
 pub fn divide_best() { change(it => it = it.with_best_division()) }
 
 pub fn step_back() {
-  var situation = copy @settled
-  if @history.undo(edit situation) { @saved.set(situation) }
+  var step = Step { situation: @settled, loss: @loss }
+  if @history.undo(edit step) { restore(step) }
   drop_preview()
 }
 
 pub fn step_forward() {
-  var situation = copy @settled
-  if @history.redo(edit situation) { @saved.set(situation) }
+  var step = Step { situation: @settled, loss: @loss }
+  if @history.redo(edit step) { restore(step) }
   drop_preview()
+}
+
+fn restore(step: Step) {
+  @saved.set(step.situation)
+  @loss = step.loss
+}
+
+fn save_with_record(changed: Situation, letters: Relettering) {
+  before = copy @settled
+  save(record.carry_over(before, changed, letters))
+
+  lost = record.forgotten(before, changed, letters)
+  if lost.is_empty() { return }
+
+  laid = Tally.laid(before.barrier(0))
+  bags = lost.sum(stretch => laid.by_stretch[stretch])
+  @loss = Loss {
+    stretches: lost.map(stretch => before.survey.stretch_name(stretch)),
+    bags,
+    is_whole: bags == laid.total,
+    is_relettered: letters != :unchanged,
+  }
 }
 
 fn save(changed: Situation) {
   if changed == @settled { return }
-  @history.record(@settled)
+  @history.record(Step { situation: @settled, loss: @loss })
   @saved.set(changed)
 }
 
 // Undoing past another tab's change would erase it.
 fn forget_history() {
   @history.clear()
+  @loss = none
   drop_preview()
 }

@@ -155,6 +155,7 @@ pub table Say                               | text: Literal? {
   example_open_end                          | `Example: a line with an open end`
   example_blank                             | `Two pegs on flat ground`
   replace_own                               | `Replace all the figures that you’ve entered?`
+  clears_record                             | `This also clears the record of the bags that are laid.`
   replace_them                              | `Replace them`
   keep_mine                                 | `Keep mine`
   is_example                                | `This ground is made up.`
@@ -201,6 +202,11 @@ pub table Say                               | text: Literal? {
   message_crew(filling: Int, carrying: Int, laying: Int) | `Helpers: {filling} filling, {carrying} carrying, {laying} laying`
   message_total(bags: Int)                  | `Bags in all: {bags, number}`
   message_stretch(stretch: Text, bags: Int, base: Int) | `{stretch}: {bags, plural, one {# bag} other {# bags}}, base up to {base} cm`
+
+  // A record that's forgotten.
+  forgot_stretches(stretches: Text, bags: Int) | `The record of {stretches} is forgotten: {bags, plural, one {# bag} other {# bags}}.`
+  forgot_former(stretches: Text, bags: Int) | `The record of what was {stretches} is forgotten: {bags, plural, one {# bag} other {# bags}}.`
+  forgot_all(bags: Int)                     | `The whole record is forgotten: {bags, plural, one {# bag} other {# bags}}.`
 }
 
 pub Say is translated

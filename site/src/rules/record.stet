@@ -1,5 +1,7 @@
-// The record of the bags that are already down.
+// The record of the bags that are already down, and what becomes of it when the ground changes.
 import ./barrier { most_across, most_courses }
+import ./situation { Situation }
+import ./survey { Stretch }
 
 pub type Across = Int where 1 <= it <= most_across
 
@@ -13,4 +15,75 @@ fn has_no_overhang(widths: [Across]) -> Bool {
   }
 
   true
+}
+
+// What a change does to the pegs' letters. Heights and lengths can't tell, since two stretches may
+// be just alike.
+pub type Relettering = unchanged | added(after: Size) | removed(peg: Size)
+
+// The number that a peg had before the change. It's none for a new peg.
+pub fn Relettering.origin(self, peg: Size) -> Int? {
+  match self {
+    :unchanged => peg
+    :added(after) => if peg <= after { peg } else if peg == after + 1 { none } else { peg - 1 }
+    :removed(gone) => if peg < gone { peg } else { peg + 1 }
+  }
+}
+
+// Gives the situation after a change the record that's still true of it.
+pub fn carry_over(before: Situation, after: Situation, letters: Relettering) -> Situation {
+  // A stretch keeps its own record, whole, if it's as it was. Any other is bare.
+  claim result.survey.pegs.size == after.survey.pegs.size
+  claim every peg, kept in result.survey.pegs {
+    if letters.origin(peg) is some(was) and is_as_it_was(before, was, after, peg) {
+      kept.laid == before.survey.pegs[was].laid
+    } else {
+      kept.laid.is_empty()
+    }
+  }
+
+  claim never panics
+
+  laid = List.filled_by(after.survey.pegs.size, peg => {
+    if kept_from(before, after, letters, peg) is some(was) {
+      before.survey.pegs[was].laid
+    } else {
+      Widths([])
+    }
+  })
+
+  Situation { ..after, survey: after.survey.with_record(laid) }
+}
+
+// The stretches whose record a change forgets, by the numbers that they had before it.
+pub fn forgotten(before: Situation, after: Situation, letters: Relettering) -> List<Size> {
+  kept = List.filled_by(after.survey.pegs.size, peg => kept_from(before, after, letters, peg))
+  var lost = List<Size>()
+  for was, stretch in before.survey.stretches() {
+    if not stretch.laid.is_empty() and not kept.has(some(was)) { lost.push(was) }
+  }
+
+  lost
+}
+
+// The stretch that's now the one from this peg, if nothing that its bags rest on has changed.
+fn kept_from(before: Situation, after: Situation, letters: Relettering, peg: Size) -> Int? {
+  if before.bag != after.bag { return none }
+  if before.survey.lowest_ground() != after.survey.lowest_ground() { return none }
+
+  was = try letters.origin(peg)
+  earlier = try before.survey.stretches().get(was)
+  later = try after.survey.stretches().get(peg)
+  if Stretch { ..later, laid: earlier.laid } == earlier { was } else { none }
+}
+
+// Whether the two heights, the length, the bag's size and the lowest peg's level are all the same.
+spec fn is_as_it_was(before: Situation, was: Int, after: Situation, peg: Int) -> Bool {
+  before.survey.stretches().get(was) is some(earlier)
+    and after.survey.stretches().get(peg) is some(later)
+    and earlier.from == later.from
+    and earlier.to == later.to
+    and earlier.length == later.length
+    and before.bag == after.bag
+    and before.survey.lowest_ground() == after.survey.lowest_ground()
 }

@@ -138,6 +138,12 @@ pub fn Survey.lowest_peg(self) -> Size {
 
 pub fn Survey.lowest_ground(self) -> Level { @pegs[@lowest_peg()].ground }
 
+// The same ground, with these widths on its first stretches, and nothing on the rest.
+pub fn Survey.with_record(self, laid: [Widths]) -> Survey {
+  pegs = List.filled_by(@pegs.size, i => Peg { ..@pegs[i], laid: laid.get(i) else [] })
+  Survey { ..self, pegs }
+}
+
 // Whether a stretch begins at this peg.
 pub fn Survey.leads_on(self, peg: Size) -> Bool { @is_ring() or peg + 1 < @pegs.size }
 

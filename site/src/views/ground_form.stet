@@ -118,12 +118,14 @@ view PegCell(peg: Size, field: Str) {
 
 fn add_peg(after: Size) {
   if state.settled.survey.with_peg_after(after) is some(more) {
-    state.change(it => it.survey = more)
+    state.change(it => it.survey = more, letters: :added(after))
   }
 }
 
 fn remove_peg(peg: Size) {
-  if state.settled.survey.without_peg(peg) is some(fewer) { state.change(it => it.survey = fewer) }
+  if state.settled.survey.without_peg(peg) is some(fewer) {
+    state.change(it => it.survey = fewer, letters: :removed(peg))
+  }
 }
 
 view EndFields(peg: Str, end: End, on.set: End) {

@@ -45,6 +45,7 @@ action start_from(example: Example) {
   if is_own {
     is_agreed = await dialog.confirm(
       say(:replace_own),
+      detail: if state.current_plan.has_record() { say(:clears_record) } else { "" },
       accept: say(:replace_them),
       decline: say(:keep_mine),
       is_destructive: true,
@@ -52,7 +53,7 @@ action start_from(example: Example) {
     if not is_agreed { return }
   }
 
-  state.change(it => it = example.situation())
+  state.replace_with(example.situation())
 }
 
 // Each language has a document of its own. A plain host goes by the file, and Stet's by the query.

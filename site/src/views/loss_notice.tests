@@ -1,0 +1,90 @@
+import test_tabs { BrowserTab, css, open_tab }
+import ../helpers { enter, finished_on, open_with, saved_by }
+import ../rules/record { with_record }
+import ../rules/situation { Situation }
+import ../examples
+
+with test_tabs
+
+fn laid(tab: BrowserTab) -> Int? { saved_by(tab)?.bags_laid() }
+
+fn notices(tab: BrowserTab) -> List<Text> { tab.texts(css(".toast > span")) }
+
+test "a stretch whose height changes is forgotten, the page says so, and Undo brings it back" {
+  tab = open_with(finished_on(4))
+  enter(tab, "Ground at peg E", "40")
+  expect notices(tab) == ["The record of D–E is forgotten: 224 bags."] and laid(tab) == 1107
+
+  tab.click(css(".toolbar [aria-label=Undo]"))
+  expect notices(tab).is_empty() and laid(tab) == 1331
+
+  tab.click("Redo")
+  expect notices(tab).size == 1
+
+  enter(tab, "Ground at peg E", "35")
+  expect laid(tab) == 1107
+}
+
+test "a new lowest level or another bag forgets the whole record" {
+  tab = open_with(finished_on(4))
+  (field, typed) = each(("Ground at peg C", "-5"), ("Length", "36"), ("Thickness", "9"))
+  enter(tab, field, typed)
+  expect notices(tab) == ["The whole record is forgotten: 1,331 bags."] and laid(tab) == 0
+}
+
+test "a stretch that goes is named by the letters that it had" {
+  tab = open_with(finished_on(4))
+  tab.click(each("Remove peg A", "Add a peg after A"))
+  expect notices(tab) == ["The record of what was A–B is forgotten: 297 bags."]
+  expect laid(tab) == 1034
+}
+
+test "the notice outlasts later changes, and its button undoes them one by one" {
+  tab = open_with(finished_on(4))
+  tab.press_in("Peg E", "up")
+  tab.press_in("Peg E", "up")
+  tab.click(css(".toast button", text: "Undo"))
+  expect notices(tab).size == 1 and tab.value("Ground at peg E") == "36"
+
+  tab.click(css(".toast button", text: "Undo"))
+  expect notices(tab).is_empty() and saved_by(tab) == finished_on(4)
+}
+
+test "the notice goes when another tab's change ends Undo" {
+  tab = open_with(finished_on(4))
+  enter(tab, "Ground at peg E", "40")
+  expect notices(tab).size == 1
+
+  enter(open_tab("/"), "Sand", "20")
+  expect notices(tab).is_empty() and laid(tab) == 1107
+}
+
+test "a drag forgets a record only if the peg is let go somewhere else" {
+  tab = open_with(finished_on(4))
+  tab.point_at("Peg E", 10.0, 10.0)
+  start = tab.bounding_box("Peg E").y
+  tab.pointer_down()
+  tab.point_at("Peg E", 10.0, -30.0)
+  expect tab.value("Ground at peg E") != "35" and notices(tab).is_empty()
+
+  is_put_back = each(true, false)
+  if is_put_back {
+    tab.point_at("Peg E", 10.0, 10.0 + start - tab.bounding_box("Peg E").y)
+  }
+
+  tab.pointer_up()
+  expect (laid(tab), notices(tab).size) == if is_put_back { (1331, 0) } else { (1107, 1) }
+}
+
+test "an example with a record is still made up, and starting from it again asks and clears" {
+  example = examples.hollow()
+  tab = open_with(Situation { ..example, survey: with_record(example.survey, [[], [1]]) })
+  expect tab.count(css(".example-notice")) == 1
+
+  tab.click("Start from…")
+  tab.click("Example: a hollow between two banks")
+  expect tab.is_visible("This also clears the record of the bags that are laid.")
+
+  tab.click("Replace them")
+  expect saved_by(tab) == example and notices(tab).is_empty()
+}
