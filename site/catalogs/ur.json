@@ -182,6 +182,7 @@
   "site/src/words.Say.pause: Pause": "روکیں",
   "site/src/words.Say.time_worked: Time worked": "کام کا گزرا وقت",
   "site/src/words.Say.laid_after: {bags, plural, one {# bag} other {# bags}} after {time}": "{time} میں {bags, plural, one {# بوری} other {# بوریاں}}",
+  "site/src/words.Say.more_after: {bags, number} more after {time}": "{time} میں مزید {bags, number}",
   "site/src/words.Say.time_for: Time for {bags, plural, one {# bag} other {# bags}}": "وقت کی گنجائش: {bags, plural, one {# بوری} other {# بوریاں}}",
   "site/src/words.Say.sand_for: Sand for {bags, plural, one {# bag} other {# bags}}": "ریت کی گنجائش: {bags, plural, one {# بوری} other {# بوریاں}}",
   "site/src/words.Say.bags_short: {bags, number} short": "{bags, number} کم",

@@ -186,6 +186,7 @@ pub table Say                               | text: Literal? {
   pause                                     | `Pause`
   time_worked                               | `Time worked`
   laid_after(time: Text, bags: Int)         | `{bags, plural, one {# bag} other {# bags}} after {time}`
+  more_after(time: Text, bags: Int)         | `{bags, number} more after {time}`
 
   // What there's enough of.
   time_for(bags: Int)                       | `Time for {bags, plural, one {# bag} other {# bags}}`

@@ -83,6 +83,25 @@ pub fn of_course(barrier: Barrier, course: Courses) -> List<Run> {
   runs
 }
 
+// The part of a course that's on the chosen stretches.
+pub fn on_stretches(barrier: Barrier, course: Courses, is_chosen: fn(Stretch) -> Bool) -> List<Run> {
+  var runs = List<Run>(), start = 0
+  for stretch in barrier.stretches {
+    invariant start >= 0 and are_in_order(runs, start)
+
+    run = part_below(stretch, start, barrier.level_of(course) + barrier.bag.thickness)
+    if run.from < run.to and is_chosen(stretch) { add_run(edit runs, run) }
+    start += stretch.length
+  }
+
+  runs
+}
+
+// The part of a course that lacks bags. With no record, that's all of it.
+pub fn to_lay(barrier: Barrier, course: Courses) -> List<Run> {
+  on_stretches(barrier, course, stretch => barrier.across_to_add(stretch, course) > 0)
+}
+
 // The part of a stretch that's below a level, if the stretch begins at `start`.
 fn part_below(stretch: Stretch, start: Int, level: Int) -> Run {
   claim start <= result.from <= result.to <= start + stretch.length

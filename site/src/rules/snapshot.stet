@@ -5,12 +5,15 @@ import ./protection { Protection }
 import ./schedule { Progress }
 import ./situation { Situation }
 
-// Counted from the start of the work, which takes 240 hours at most.
+// Counted from now. The work that's left takes 240 hours at most.
 pub type Minute = Int where 0 <= it <= 240 * 60
 
-pub data Snapshot { bags_laid: Size, progress: Progress, protection: Protection }
+// `bags_laid` and `progress` are of the work from now on. `standing` also counts the record.
+pub data Snapshot { bags_laid: Size, progress: Progress, standing: Courses, protection: Protection }
 
 pub fn Snapshot.at(given: Situation, plan: Plan, minute: Minute) -> Snapshot {
+  require plan.tally.by_course.size == plan.barrier.courses
+
   // The bags that are down are as many as the pace allows, until the plan has no more.
   spec could_lay = given.pace() * minute
   claim result.bags_laid <= plan.tally.total and result.bags_laid * 60 <= could_lay
@@ -24,29 +27,49 @@ pub fn Snapshot.at(given: Situation, plan: Plan, minute: Minute) -> Snapshot {
   claim result.progress.in_next >= 0
   claim done == by_course.size or result.progress.in_next < by_course[done]
 
-  // The level is that of the lowest point, which is the top of those courses or else a lower end.
-  claim result.protection
-    == Protection.of(given.survey, plan.barrier.floor + done * plan.barrier.bag.thickness)
+  // The level is that of the lowest point. That's the top of the highest barrier that those courses
+  // and the record complete, or else a lower end.
+  claim result.standing == plan.barrier.courses_standing(done)
+  claim result.protection == Protection.of(
+    given.survey,
+    plan.barrier.floor + result.standing * plan.barrier.bag.thickness,
+  )
   claim never panics
 
   bags_laid = Size(min(given.pace() * minute / 60, plan.tally.total))
   progress = Progress.after(bags_laid, plan.tally.by_course)
-  crest = plan.barrier.level_of(Courses(progress.courses_done))
-  Snapshot { bags_laid, progress, protection: Protection.of(given.survey, crest) }
+  standing = plan.barrier.courses_standing(Courses(progress.courses_done))
+  protection = Protection.of(given.survey, plan.barrier.level_of(standing))
+  Snapshot { bags_laid, progress, standing, protection }
 }
 
 // The harm would be to show a level that the bags don't yet hold. For any water up to the level
-// that's shown, there has been time to lay every course up to the one at its surface.
+// that's shown, a barrier that high lacks no bag but in courses that there has been time to finish.
 pub proof fn never_ahead_of_the_work(given: Situation, plan: Plan, minute: Minute, water: Int) {
   require plan == Plan.of(given)
   require plan.barrier.floor < water <= Snapshot.at(given, plan, minute).protection.level
 
   spec course = (water - 1 - plan.barrier.floor) / plan.barrier.bag.thickness
   claim water <= plan.protection.level and 0 <= course < plan.barrier.courses
-  claim plan.tally.by_course[..course + 1].sum() * 60 <= given.pace() * minute
 
   spec done = Snapshot.at(given, plan, minute).progress.courses_done
-  more_courses_take_more(plan.tally.by_course, course + 1, done)
+  spec standing = Snapshot.at(given, plan, minute).standing
+  claim course < standing and given.barrier(standing).is_complete_above(done)
+  claim plan.tally.by_course[..done].sum() * 60 <= given.pace() * minute
+}
+
+// The playback starts at "Protected now".
+pub proof fn starts_at_what_stands(given: Situation, plan: Plan) {
+  require plan == Plan.of(given)
+
+  claim Snapshot.at(given, plan, 0).protection == plan.now
+}
+
+pub proof fn never_falls(given: Situation, plan: Plan, earlier: Minute, later: Minute) {
+  require plan == Plan.of(given) and earlier <= later
+
+  claim Snapshot.at(given, plan, earlier).protection.level
+    <= Snapshot.at(given, plan, later).protection.level
 }
 
 // When the time is up, the playback agrees with the verdict.

@@ -1,5 +1,6 @@
-import ./plan { between_walls }
-import ./survey { End, Survey }
+import ./plan { begun, between_walls }
+import ./record { FewWidths, with_record }
+import ./survey { End, Survey, UnevenPegs, survey_of }
 
 // The five courses take 116, 116, 87, 58 and 29 bags, at one a minute.
 fn level_after(given: Situation, minute: Minute) -> Int {
@@ -17,4 +18,23 @@ test "the level stops at a low wall, though the bags go on up" {
   minutes: List<Minute> = [0, 116, 232, 406]
   expect minutes.map(minute => level_after(Situation { ..between_walls(), survey: ground }, minute))
     == [0, 10, 15, 15]
+}
+
+// The five courses lack 29, 29, 29, 29 and 29 bags. Four courses have to be 4, 3, 2 and 1 across.
+test "widening the first course can be all that a higher barrier was waiting for" {
+  minutes: List<Minute> = [0, 28, 29, 144, 145]
+  expect minutes.map(minute => level_after(begun([3, 3, 2, 1]), minute)) == [30, 30, 40, 40, 50]
+}
+
+test "with any record, the playback starts at what stands, never falls, and ends at the plan" (
+  pegs: UnevenPegs,
+  laid: List<FewWidths>,
+  minutes: List<Minute>,
+) {
+  survey = with_record(survey_of(pegs, true), laid.map(widths => widths.sorted().reversed()))
+  given = Situation { ..between_walls(), survey, hours: 240, sand: 9999 }
+  plan = Plan.of(given)
+  levels = minutes.sorted().map(minute => Snapshot.at(given, plan, minute).protection.level)
+  expect level_after(given, 0) == plan.now.level and levels == levels.sorted()
+  expect level_after(given, 14_400) == plan.protection.level
 }

@@ -1,9 +1,17 @@
 import icons { Icon }
 import ../replay
+import ../state
 import ../words { say }
 
 pub view ReplayControls() {
-  live moment = say(:laid_after(say(words.duration(replay.minute)), replay.bags_laid))
+  live time = say(words.duration(replay.minute))
+  live moment = say(
+    if state.current_plan.has_record() {
+      :more_after(@time, replay.bags_laid)
+    } else {
+      :laid_after(@time, replay.bags_laid)
+    }
+  )
 
   <div class="replay">
     <button

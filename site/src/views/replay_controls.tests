@@ -1,5 +1,5 @@
 import test_tabs { css, wait }
-import ../helpers { dip, enter, open_with, protected_to }
+import ../helpers { dip, enter, finished_on, open_with, protected_to, three_courses_down }
 import ../rules/crew { Crew }
 import ../rules/situation { Situation }
 import ../rules/survey { line_over }
@@ -66,4 +66,24 @@ test "a change to the plan stops the playing, and shows the new barrier finished
 
   enter(tab, "Time left", "0")
   expect tab.is_disabled("Watch it go up")
+}
+
+// Courses 4 to 7 lack 284, 213, 142 and 71 bags, at three a minute.
+test "with a record, the playback starts at what's protected now, and counts from now" {
+  tab = open_with(three_courses_down())
+  expect tab.texts(css(".moment")) == ["710 more after 3 h 57 min"]
+  for (minute, level) in [("0", 30), ("94", 30), ("95", 40), ("236", 60), ("237", 70)] {
+    tab.type("Time worked", minute)
+    expect tab.texts(css(".lowest")) == ["Lowest point {level} cm"]
+  }
+}
+
+test "the lowest point is marked on the stretch that's behind, and not at the deepest peg" {
+  tab = open_with(Situation { ..finished_on(3), hours: 1 })
+  for (minute, level) in [("51", 60), ("0", 20)] {
+    tab.type("Time worked", minute)
+    peg = tab.bounding_box("Peg D")
+    expect tab.texts(css(".lowest")) == ["Lowest point {level} cm"]
+    expect (tab.bounding_box(css(".lowest")).x - peg.x - peg.width / 2.0).abs() < 1.0
+  }
 }
