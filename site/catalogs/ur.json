@@ -40,8 +40,14 @@
   "site/src/words.Say.level_with_water: That is level with the water, so the first ripple comes over.": "یہ پانی کے برابر ہے، اس لیے پہلی ہی لہر اوپر سے آ جائے گی۔",
   "site/src/words.Say.lowest_is_crest: The lowest point is the top of the barrier.": "سب سے نیچی جگہ بند کی اوپری سطح ہے۔",
   "site/src/words.Say.lowest_is_ground: The lowest point is the bare ground at peg {peg}.": "سب سے نیچی جگہ کھونٹی {peg} کے پاس خالی زمین ہے۔",
+  "site/src/words.Say.lowest_is_gap: The first course isn’t finished, so only the lowest ground’s level counts.": "پہلی تہہ پوری نہیں، اس لیے حفاظت صرف سب سے نیچی زمین کی سطح تک ہے۔",
   "site/src/words.Say.lowest_is_open_end: The lowest point is the open end at peg {peg}, although the bags reach {crest} cm.": "سب سے نیچی جگہ کھونٹی {peg} والا کھلا سرا ہے، حالانکہ بوریاں {crest, number} سم تک پہنچتی ہیں۔",
   "site/src/words.Say.lowest_is_wall: The lowest point is the wall at peg {peg}, although the bags reach {crest} cm.": "سب سے نیچی جگہ کھونٹی {peg} والی دیوار ہے، حالانکہ بوریاں {crest, number} سم تک پہنچتی ہیں۔",
+  "site/src/words.Say.protected_now: Protected now": "ابھی حفاظت کی سطح",
+  "site/src/words.Say.bags_laid: Bags laid": "لگی ہوئی بوریاں",
+  "site/src/words.Say.bags_to_lay: Bags to lay": "باقی بوریاں",
+  "site/src/words.Say.sand_needed: Sand still needed": "مزید درکار ریت",
+  "site/src/words.Say.time_needed: Time still needed": "مزید درکار وقت",
   "site/src/words.Say.water_heading: The water": "پانی",
   "site/src/words.Say.water_level: Expected level": "متوقع سطح",
   "site/src/words.Say.margin: Safety margin": "گنجائش",
@@ -95,6 +101,7 @@
   "site/src/words.Say.spread_two: 2 × the height": "اونچائی سے دو گنا",
   "site/src/words.Say.spread_three: 3 × the height (sturdier)": "اونچائی سے تین گنا (زیادہ مضبوط)",
   "site/src/words.Say.sand_hint: That sand fills {bags, plural, one {# bag} other {# bags}}. A heap of 100 cubic feet is 2.8 m³.": "اس ریت سے {bags, plural, one {# بوری بھرے گی} other {# بوریاں بھریں گی}}۔ 100 مکعب فٹ کا ڈھیر 2.8 مکعب میٹر ہوتا ہے۔",
+  "site/src/words.Say.sand_left: Count the sand in the laid bags too. With {laid, number} laid, there’s sand left for {left, plural, one {# bag} other {# bags}}.": "لگی ہوئی بوریوں کی ریت بھی اس میں گنیں۔ {laid, number} لگنے کے بعد {left, plural, one {# بوری} other {# بوریوں}} کی ریت باقی ہے۔",
   "site/src/words.Say.crew_heading: {helpers, plural, one {The # helper} other {The # helpers}}": "{helpers, number} رضاکار",
   "site/src/words.Say.pace_is: Together they lay {pace, plural, one {# bag} other {# bags}} an hour": "سب مل کر فی گھنٹہ {pace, plural, one {# بوری} other {# بوریاں}} لگاتے ہیں",
   "site/src/words.Say.filling: Filling": "بھرنا",
@@ -138,6 +145,8 @@
   "site/src/words.Say.to_reach: What it takes to reach {level} cm": "{level, number} سم تک پہنچنے کے لیے کیا چاہیے",
   "site/src/words.Say.no_barrier_needed: The ground is high enough all along the line, so it needs no bags.": "پوری لکیر پر زمین کافی اونچی ہے، اس لیے بوریوں کی ضرورت نہیں۔",
   "site/src/words.Say.full_barrier: The full barrier has {courses, plural, one {# course} other {# courses}}. It takes {bags, plural, one {# bag} other {# bags}} and {sand} m³ of sand.": "پورے بند میں {courses, plural, one {# تہہ ہے} other {# تہیں ہیں}}۔ اس کے لیے {bags, plural, one {# بوری} other {# بوریاں}} اور {sand} مکعب میٹر ریت چاہیے۔",
+  "site/src/words.Say.full_lacks: The full barrier has {courses, plural, one {# course} other {# courses}}. It still lacks {bags, plural, one {# bag} other {# bags}}, or {sand} m³ of sand.": "پورے بند میں {courses, plural, one {# تہہ ہے} other {# تہیں ہیں}}۔ اس میں ابھی {bags, plural, one {# بوری} other {# بوریوں}} یعنی {sand} مکعب میٹر ریت کی کمی ہے۔",
+  "site/src/words.Say.full_stands: The full barrier already stands, and lacks no bags.": "پورا بند بن چکا ہے، اور اس میں کسی بوری کی کمی نہیں۔",
   "site/src/words.Say.close_open_end: Water above {level} cm comes round the open end at peg {peg}. Carry the line on to higher ground, seal it against a wall, or close it into a ring.": "{level, number} سم سے اونچا پانی کھونٹی {peg} والے کھلے سرے سے اندر آ جائے گا۔ بند کو اونچی زمین تک لے جائیں، دیوار سے جوڑیں، یا گھیرا پورا کریں۔",
   "site/src/words.Say.raise_wall: Water above {level} cm comes over the wall at peg {peg}. Carry the line on to something higher, or close it into a ring.": "{level, number} سم سے اونچا پانی کھونٹی {peg} والی دیوار کے اوپر سے آ جائے گا۔ بند کو کسی اونچی جگہ تک لے جائیں، یا گھیرا پورا کریں۔",
   "site/src/words.Say.measure_wall: Measure the top of the wall at peg {peg}, and enter it. Until then, that end counts as open.": "کھونٹی {peg} والی دیوار کی اوپری سطح ناپ کر لکھیں۔ تب تک یہ سرا کھلا شمار ہو گا۔",
@@ -150,6 +159,7 @@
   "site/src/words.Say.find_time: As they’re divided now, the helpers would need {time}.": "موجودہ تقسیم کے ساتھ رضاکاروں کو {time} لگیں گے۔",
   "site/src/words.Say.find_sand: Find {more} m³ more sand.": "مزید {more} مکعب میٹر ریت کا بندوبست کریں۔",
   "site/src/words.Say.too_tall: The full barrier would stand {height} cm tall. One that tall can slide or burst, so get an engineer’s advice, and plan to move out.": "پورا بند {height} سم اونچا ہو گا۔ اتنا اونچا بند کھسک یا ٹوٹ سکتا ہے، اس لیے انجینئر سے مشورہ کریں اور جگہ خالی کرنے کی تیاری رکھیں۔",
+  "site/src/words.Say.laid_too_tall: The bags that are laid reach {height} cm above the lowest peg. A barrier that tall can slide or burst, so get an engineer’s advice, and plan to move out.": "لگی ہوئی بوریاں سب سے نیچی کھونٹی سے {height} سم اونچی ہیں۔ اتنا اونچا بند کھسک یا ٹوٹ سکتا ہے، اس لیے انجینئر سے مشورہ کریں اور جگہ خالی کرنے کی تیاری رکھیں۔",
   "site/src/words.Say.caution: This is an estimate, and sandbags always seep. Move patients and medicines up early, and leave if you’re told to.": "یہ ایک اندازہ ہے، اور بوریوں سے پانی ہمیشہ رستا ہے۔ مریضوں اور دواؤں کو پہلے ہی اونچی جگہ لے جائیں، اور نکلنے کو کہا جائے تو نکل جائیں۔",
   "site/src/words.Say.sand_used: Sand used": "درکار ریت",
   "site/src/words.Say.in_cubic_meters: {sand} m³": "{sand} میٹر³",
@@ -185,6 +195,7 @@
   "site/src/words.Say.more_after: {bags, number} more after {time}": "{time} میں مزید {bags, number}",
   "site/src/words.Say.time_for: Time for {bags, plural, one {# bag} other {# bags}}": "وقت کی گنجائش: {bags, plural, one {# بوری} other {# بوریاں}}",
   "site/src/words.Say.sand_for: Sand for {bags, plural, one {# bag} other {# bags}}": "ریت کی گنجائش: {bags, plural, one {# بوری} other {# بوریاں}}",
+  "site/src/words.Say.sand_left_for: Sand left for {bags, plural, one {# bag} other {# bags}}": "باقی ریت کی گنجائش: {bags, plural, one {# بوری} other {# بوریاں}}",
   "site/src/words.Say.bags_short: {bags, number} short": "{bags, number} کم",
   "site/src/words.Say.bags_spare: {bags, number} to spare": "{bags, number} زائد",
   "site/src/words.Say.copy_message: Copy as a message": "پیغام کاپی کریں",
@@ -195,6 +206,10 @@
   "site/src/words.Say.message_crew: Helpers: {filling} filling, {carrying} carrying, {laying} laying": "رضاکار: {filling} بھریں، {carrying} ڈھوئیں، {laying} لگائیں",
   "site/src/words.Say.message_total: Bags in all: {bags, number}": "کل بوریاں: {bags, number}",
   "site/src/words.Say.message_stretch: {stretch}: {bags, plural, one {# bag} other {# bags}}, base up to {base} cm": "حصہ {stretch}: {bags, plural, one {# بوری} other {# بوریاں}}، بنیاد {base} سم تک",
+  "site/src/words.Say.message_now: Protected now: {level} cm": "ابھی حفاظت: {level, number} سم تک",
+  "site/src/words.Say.message_laid: Bags laid: {bags, number}": "لگی ہوئی بوریاں: {bags, number}",
+  "site/src/words.Say.message_needed: Still needed: {bags, plural, one {# bag} other {# bags}}, {sand} m³ of sand and {time}": "مزید درکار: {bags, plural, one {# بوری} other {# بوریاں}}، {sand} مکعب میٹر ریت اور {time}",
+  "site/src/words.Say.message_to_lay: {stretch}: {bags, number} to lay, base up to {base} cm": "حصہ {stretch}: {bags, number} باقی، بنیاد {base} سم تک",
   "site/src/words.Say.forgot_stretches: The record of {stretches} is forgotten: {bags, plural, one {# bag} other {# bags}}.": "{stretches} کا ریکارڈ مٹ گیا ہے: {bags, plural, one {# بوری} other {# بوریاں}}۔",
   "site/src/words.Say.forgot_former: The record of what was {stretches} is forgotten: {bags, plural, one {# bag} other {# bags}}.": "سابقہ {stretches} کا ریکارڈ مٹ گیا ہے: {bags, plural, one {# بوری} other {# بوریاں}}۔",
   "site/src/words.Say.forgot_all: The whole record is forgotten: {bags, plural, one {# bag} other {# bags}}.": "پورا ریکارڈ مٹ گیا ہے: {bags, plural, one {# بوری} other {# بوریاں}}۔",

@@ -61,6 +61,9 @@ pub fn gist(tab: BrowserTab) -> List<Text> {
   [protected_to(tab), verdict(tab)[0], tab.texts(css(".verdict dd"))[0]]
 }
 
+// With a record: the level now, the bags laid, and the bags, sand and time that are still needed.
+pub fn figures(tab: BrowserTab) -> List<Text> { tab.texts(css(".verdict dd")) }
+
 pub fn advice_list(tab: BrowserTab) -> List<Text> { tab.texts(css(".advice li > span")) }
 
 pub fn message_lines(tab: BrowserTab) -> List<Text> {

@@ -18,8 +18,14 @@ pub table Say                               | text: Literal? {
   level_with_water                          | `That is level with the water, so the first ripple comes over.`
   lowest_is_crest                           | `The lowest point is the top of the barrier.`
   lowest_is_ground(peg: Text)               | `The lowest point is the bare ground at peg {peg}.`
+  lowest_is_gap                             | `The first course isn’t finished, so only the lowest ground’s level counts.`
   lowest_is_open_end(peg: Text, crest: Int) | `The lowest point is the open end at peg {peg}, although the bags reach {crest} cm.`
   lowest_is_wall(peg: Text, crest: Int)     | `The lowest point is the wall at peg {peg}, although the bags reach {crest} cm.`
+  protected_now                             | `Protected now`
+  bags_laid                                 | `Bags laid`
+  bags_to_lay                               | `Bags to lay`
+  sand_needed                               | `Sand still needed`
+  time_needed                               | `Time still needed`
 
   // The water.
   water_heading                             | `The water`
@@ -83,6 +89,7 @@ pub table Say                               | text: Literal? {
   spread_two                                | `2 × the height`
   spread_three                              | `3 × the height (sturdier)`
   sand_hint(bags: Int)                      | `That sand fills {bags, plural, one {# bag} other {# bags}}. A heap of 100 cubic feet is 2.8 m³.`
+  sand_left(laid: Int, left: Int)           | `Count the sand in the laid bags too. With {laid, number} laid, there’s sand left for {left, plural, one {# bag} other {# bags}}.`
 
   // The helpers.
   crew_heading(helpers: Int)                | `{helpers, plural, one {The # helper} other {The # helpers}}`
@@ -132,6 +139,8 @@ pub table Say                               | text: Literal? {
   to_reach(level: Int)                      | `What it takes to reach {level} cm`
   no_barrier_needed                         | `The ground is high enough all along the line, so it needs no bags.`
   full_barrier(courses: Int, bags: Int, sand: Text) | `The full barrier has {courses, plural, one {# course} other {# courses}}. It takes {bags, plural, one {# bag} other {# bags}} and {sand} m³ of sand.`
+  full_lacks(courses: Int, bags: Int, sand: Text) | `The full barrier has {courses, plural, one {# course} other {# courses}}. It still lacks {bags, plural, one {# bag} other {# bags}}, or {sand} m³ of sand.`
+  full_stands                               | `The full barrier already stands, and lacks no bags.`
   close_open_end(peg: Text, level: Int)     | `Water above {level} cm comes round the open end at peg {peg}. Carry the line on to higher ground, seal it against a wall, or close it into a ring.`
   raise_wall(peg: Text, level: Int)         | `Water above {level} cm comes over the wall at peg {peg}. Carry the line on to something higher, or close it into a ring.`
   measure_wall(peg: Text)                   | `Measure the top of the wall at peg {peg}, and enter it. Until then, that end counts as open.`
@@ -144,6 +153,7 @@ pub table Say                               | text: Literal? {
   find_time(time: Text)                     | `As they’re divided now, the helpers would need {time}.`
   find_sand(more: Text)                     | `Find {more} m³ more sand.`
   too_tall(height: Int)                     | `The full barrier would stand {height} cm tall. One that tall can slide or burst, so get an engineer’s advice, and plan to move out.`
+  laid_too_tall(height: Int)                | `The bags that are laid reach {height} cm above the lowest peg. A barrier that tall can slide or burst, so get an engineer’s advice, and plan to move out.`
   caution                                   | `This is an estimate, and sandbags always seep. Move patients and medicines up early, and leave if you’re told to.`
   sand_used                                 | `Sand used`
   in_cubic_meters(sand: Text)               | `{sand} m³`
@@ -191,6 +201,7 @@ pub table Say                               | text: Literal? {
   // What there's enough of.
   time_for(bags: Int)                       | `Time for {bags, plural, one {# bag} other {# bags}}`
   sand_for(bags: Int)                       | `Sand for {bags, plural, one {# bag} other {# bags}}`
+  sand_left_for(bags: Int)                  | `Sand left for {bags, plural, one {# bag} other {# bags}}`
   bags_short(bags: Int)                     | `{bags, number} short`
   bags_spare(bags: Int)                     | `{bags, number} to spare`
 
@@ -203,6 +214,10 @@ pub table Say                               | text: Literal? {
   message_crew(filling: Int, carrying: Int, laying: Int) | `Helpers: {filling} filling, {carrying} carrying, {laying} laying`
   message_total(bags: Int)                  | `Bags in all: {bags, number}`
   message_stretch(stretch: Text, bags: Int, base: Int) | `{stretch}: {bags, plural, one {# bag} other {# bags}}, base up to {base} cm`
+  message_now(level: Int)                   | `Protected now: {level} cm`
+  message_laid(bags: Int)                   | `Bags laid: {bags, number}`
+  message_needed(bags: Int, sand: Text, time: Text) | `Still needed: {bags, plural, one {# bag} other {# bags}}, {sand} m³ of sand and {time}`
+  message_to_lay(stretch: Text, bags: Int, base: Int) | `{stretch}: {bags, number} to lay, base up to {base} cm`
 
   // A record that's forgotten.
   forgot_stretches(stretches: Text, bags: Int) | `The record of {stretches} is forgotten: {bags, plural, one {# bag} other {# bags}}.`

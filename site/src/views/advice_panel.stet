@@ -2,6 +2,7 @@ import icons { Icon }
 import ../entry { write_tenths }
 import ../rules/advice as advising { Advice }
 import ../rules/protection { Protection }
+import ../rules/situation { Situation }
 import ../rules/survey
 import ../rules/tally
 import ../state
@@ -14,29 +15,38 @@ pub view AdvicePanel() {
   live full = state.given.full_barrier()
   live bags = tally.total_of(@full)
   live sand = write_tenths(advising.sand_for(state.given, @bags))
+  live has_record = state.current_plan.has_record()
+  live summary: Say = if @full.courses == 0 {
+    :no_barrier_needed
+  } else if @bags == 0 {
+    :full_stands
+  } else if @has_record {
+    :full_lacks(@full.courses, @bags, @sand)
+  } else {
+    :full_barrier(@full.courses, @bags, @sand)
+  }
+
   live reaches_aim = state.current_plan.protection.level >= state.given.aim()
 
   <section class="panel advice">
     <h2>
       <Prose text={say(if @reaches_aim { :aim_reached } else { :to_reach(state.given.aim()) })}/>
     </h2>
-    <p>
-      <Prose
-        text={say(
-          if @bags == 0 { :no_barrier_needed } else { :full_barrier(@full.courses, @bags, @sand) }
-        )}
-      />
-    </p>
+    <p><Prose text={say(@summary)}/></p>
     if @bags > 0 {
       (in_time, of_sand) = (state.given.bags_in_time(), state.given.bags_of_sand())
       <Supply label={say(:time_for(in_time))} has={in_time} needs={@bags}/>
-      <Supply label={say(:sand_for(of_sand))} has={of_sand} needs={@bags}/>
+      <Supply
+        label={say(if @has_record { :sand_left_for(of_sand) } else { :sand_for(of_sand) })}
+        has={of_sand}
+        needs={@bags}
+      />
     }
     <ul>
       for i, item in @advice key i {
         <li class.urgent={item.is_warning()}>
           <AdviceIcon advice={item}/>
-          <span><Prose text={say(wording(item))}/></span>
+          <span><Prose text={say(wording(state.given, item))}/></span>
           if item is :divide_best(_) | :divide_in_time {
             <button class="primary" on.click={state.divide_best()}>{say(:divide_them)}</button>
           }
@@ -69,7 +79,7 @@ view AdviceIcon(advice: Advice) {
   }
 }
 
-pub fn wording(advice: Advice) -> Say {
+pub fn wording(given: Situation, advice: Advice) -> Say {
   match advice {
     :close_end(Protection { level, at: :open_end(peg) }) =>
       :close_open_end(survey.letter(peg), level)
@@ -83,6 +93,8 @@ pub fn wording(advice: Advice) -> Say {
     :find_helpers(more) => :find_helpers(more)
     :find_time(minutes) => :find_time(say(words.duration(minutes)))
     :find_sand(more) => :find_sand(write_tenths(more))
+    :too_tall(height) if height > given.full_barrier().courses * given.bag.thickness =>
+      :laid_too_tall(height)
     :too_tall(height) => :too_tall(height)
   }
 }

@@ -1,5 +1,7 @@
 import test_tabs { css }
-import ../helpers { advice_list, dip, enter, open_with, protected_to }
+import ../helpers {
+  advice_list, dip, enter, finished_on, open_with, protected_to, three_courses_down,
+}
 import ../rules/situation { Situation }
 import ../rules/survey { line_over }
 
@@ -87,4 +89,21 @@ test "helpers who are enough are told to divide, even while the sand holds the l
 
   tab.click("Divide them")
   expect advice_list(tab) == ["Find 1.3 m³ more sand."]
+}
+
+test "with a record, time and the sand that's left are set against the missing bags" {
+  tab = open_with(three_courses_down())
+  expect tab.is_visible(
+    "The full barrier has 7 courses. It still lacks 710 bags, or 6.3 m³ of sand."
+  )
+  expect tab.texts(css(".supply > :is(span, b)"))
+    == ["Time for 720 bags", "10 to spare", "Sand left for 1,207 bags", "497 to spare"]
+  expect tab.is_visible("That sand fills 1,828 bags. A heap of 100 cubic feet is 2.8 m³.")
+  expect tab.has_text(css(".entries"), "With 621 laid, there’s sand left for 1,207 bags.")
+}
+
+test "a barrier that stands isn't mistaken for high ground" {
+  tab = open_with(finished_on(4))
+  expect tab.is_visible("The full barrier already stands, and lacks no bags.")
+  expect advice_list(tab).is_empty()
 }

@@ -64,6 +64,11 @@ pub view BagsForm() {
         </select>
       </label>
     </div>
-    <p class="hint"><Prose text={say(:sand_hint(state.given.bags_of_sand()))}/></p>
+    <p class="hint"><Prose text={say(:sand_hint(state.given.bags_of_all_sand()))}/></p>
+    if state.current_plan.has_record() {
+      <p class="hint">
+        <Prose text={say(:sand_left(state.current_plan.laid.total, state.given.bags_of_sand()))}/>
+      </p>
+    }
   </section>
 }

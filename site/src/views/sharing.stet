@@ -39,17 +39,31 @@ fn message(given: Situation, plan: Plan) -> Text {
   ]
 
   if examples.is_made_up(given.survey) { lines.insert(0, :is_example) }
+  if plan.has_record() { lines.push(:message_now(plan.now.level)) }
   lines.append(
-    advice.all(given, plan).filter(item => item.is_warning() or item.is_request()).map(wording)
+    advice.all(given, plan)
+      .filter(item => item.is_warning() or item.is_request())
+      .map(item => wording(given, item))
   )
   lines.push(:message_crew(given.crew.filling, given.crew.carrying, given.crew.laying))
-  lines.push(:message_total(plan.tally.total))
+  if plan.has_record() {
+    (sand, time) = (verdict.sand_to_use(given, plan), verdict.time_to_take(given, plan))
+    lines.push(:message_laid(plan.laid.total))
+    lines.push(:message_needed(plan.tally.total, sand, time))
+  } else {
+    lines.push(:message_total(plan.tally.total))
+  }
 
   for i, stretch in plan.barrier.stretches {
     bags = plan.tally.by_stretch[i]
     if bags > 0 {
+      (name, base) = (given.survey.stretch_name(i), plan.barrier.base_width(stretch.low()))
       lines.push(
-        :message_stretch(given.survey.stretch_name(i), bags, plan.barrier.base_width(stretch.low()))
+        if plan.has_record() {
+          :message_to_lay(name, bags, base)
+        } else {
+          :message_stretch(name, bags, base)
+        }
       )
     }
   }

@@ -1,6 +1,6 @@
 import test_tabs { css, open_tab }
 import ../examples { Example }
-import ../helpers { dip, enter, open_with }
+import ../helpers { dip, enter, open_with, three_courses_down }
 import ../rules/survey { Level, line_over }
 
 with test_tabs
@@ -60,4 +60,23 @@ test "a printout has the figures and not the buttons" {
 
   tab.set_printing(true)
   expect not tab.is_visible("Watch it go up") and tab.texts(css(".total b")) == ["374", "374"]
+}
+
+test "with a record, the message has what's protected now, what's laid and what's still needed" {
+  tab = open_with(three_courses_down())
+  tab.click("Copy as a message")
+  expect tab.copied() == """
+    In 4 h, protected to 70 cm
+    The water stays out
+    That is 20 cm above the water, which is expected at 50 cm.
+    The lowest point is the top of the barrier.
+    Protected now: 30 cm
+    Helpers: 15 filling, 9 carrying, 6 laying
+    Bags laid: 621
+    Still needed: 710 bags, 6.3 m³ of sand and 3 h 57 min
+    A–B: 180 to lay, base up to 125 cm
+    B–C: 150 to lay, base up to 150 cm
+    C–D: 200 to lay, base up to 150 cm
+    D–E: 180 to lay, base up to 100 cm
+    """
 }

@@ -42,17 +42,33 @@ pub view Verdict() {
 }
 
 view Totals(given: Situation, plan: Plan) {
-  bags = plan.tally.total
-  minutes = plan.minutes_to_lay(plan.barrier.courses, given.pace())
+  bags = locale.number(plan.tally.total)
+  sand = say(:in_cubic_meters(sand_to_use(given, plan)))
+  time = time_to_take(given, plan)
 
   <dl>
-    <div><dt>{say(:bags)}</dt><dd>{locale.number(bags)}</dd></div>
-    <div>
-      <dt>{say(:sand_used)}</dt>
-      <dd>{say(:in_cubic_meters(write_tenths(advice.sand_for(given, bags))))}</dd>
-    </div>
-    <div><dt>{say(:done_after)}</dt><dd>{say(words.duration(minutes))}</dd></div>
+    if plan.has_record() {
+      <Figure label={:protected_now} text={say(:in_cm(plan.now.level))}/>
+      <Figure label={:bags_laid} text={locale.number(plan.laid.total)}/>
+      <Figure label={:bags_to_lay} text={bags}/>
+      <Figure label={:sand_needed} text={sand}/>
+      <Figure label={:time_needed} text={time}/>
+    } else {
+      <Figure label={:bags} text={bags}/>
+      <Figure label={:sand_used} text={sand}/>
+      <Figure label={:done_after} text={time}/>
+    }
   </dl>
+}
+
+view Figure(label: Say, text: Str) { <div><dt>{say(label)}</dt><dd>{text}</dd></div> }
+
+pub fn sand_to_use(given: Situation, plan: Plan) -> Text {
+  write_tenths(advice.sand_for(given, plan.tally.total))
+}
+
+pub fn time_to_take(given: Situation, plan: Plan) -> Text {
+  say(words.duration(plan.minutes_to_lay(plan.barrier.courses, given.pace())))
 }
 
 pub fn headline(outcome: Outcome) -> Say {
@@ -72,6 +88,7 @@ pub fn against_water(given: Situation, plan: Plan) -> Say {
 
 pub fn lowest_point(given: Situation, plan: Plan) -> Say {
   match plan.protection.at {
+    :crest if plan.barrier.courses == 0 and plan.has_record() => :lowest_is_gap
     :crest if plan.barrier.courses == 0 =>
       :lowest_is_ground(survey.letter(given.survey.lowest_peg()))
     :crest => :lowest_is_crest

@@ -1,6 +1,9 @@
 import test_tabs { css, role }
 import ../examples { Example }
-import ../helpers { dip, enter, gist, message_lines, open_with, protected_to, verdict }
+import ../helpers {
+  dip, enter, figures, finished_on, gist, message_lines, open_with, protected_to, sealed_line,
+  three_courses_down, verdict,
+}
 import ../rules/survey { Peg, Survey, line_over }
 
 with test_tabs
@@ -130,4 +133,25 @@ test "the longest headline fits a small phone when it's pinned, in either langua
   pinned = tab.bounding_box(css(".pinned"))
   expect pinned.x >= 0.0 and pinned.x + pinned.width <= 360.0
   expect not tab.overflows_horizontally(css("html"))
+}
+
+test "with a record, the verdict gives what's protected now, what's laid and what's still needed" {
+  tab = open_with(three_courses_down())
+  expect protected_to(tab) == "70 cm" and verdict(tab)[0] == "The water stays out"
+  expect tab.texts(css(".verdict dt"))
+    == ["Protected now", "Bags laid", "Bags to lay", "Sand still needed", "Time still needed"]
+  expect figures(tab) == ["30 cm", "621", "710", "6.3 m³", "3 h 57 min"]
+}
+
+test "what's protected now is reported at an open end too" {
+  tab = open_with(finished_on(4))
+  tab.click("End E is sealed against a wall or bank")
+  expect figures(tab)[0] == "35 cm" and message_lines(tab).has("Protected now: 35 cm")
+}
+
+test "a peg that has bags on it isn't called bare ground" {
+  tab = open_with(Situation { ..sealed_line([[], [1]]), hours: 0 })
+  expect protected_to(tab) == "0 cm"
+  expect verdict(tab)[1]
+    .ends_with("The first course isn’t finished, so only the lowest ground’s level counts.")
 }
