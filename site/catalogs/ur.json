@@ -134,6 +134,13 @@
   "site/src/words.Say.course_place: Where, from peg A": "کہاں، کھونٹی A سے",
   "site/src/words.Say.done_after: Done after": "کتنی دیر میں مکمل",
   "site/src/words.Say.bags_in_all: Bags in all": "کل بوریاں",
+  "site/src/words.Say.laid: Laid": "لگ چکیں",
+  "site/src/words.Say.to_lay: To lay": "باقی",
+  "site/src/words.Say.across_to_add: Across to add": "چوڑائی میں مزید",
+  "site/src/words.Say.add_on: {across} on {stretches}": "{stretches} پر {across}",
+  "site/src/words.Say.nothing_to_add: None": "کچھ نہیں",
+  "site/src/words.Say.above_plan: None: it’s above the plan": "کچھ نہیں: یہ منصوبے سے اوپر ہے",
+  "site/src/words.Say.done_from_now: Done after, from now": "اب سے کتنی دیر میں مکمل",
   "site/src/words.Say.no_courses: There are no courses to lay.": "لگانے کو کوئی تہہ نہیں۔",
   "site/src/words.Say.in_meters: {length} m": "{length} میٹر",
   "site/src/words.Say.from_to: {from}–{to} m": "{from} تا {to} میٹر",

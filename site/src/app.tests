@@ -4,6 +4,7 @@ import ./entry { Quantity }
 import ./rules/bag { Bag }
 import ./rules/crew { Crew, Rates }
 import ./rules/plan { Plan }
+import ./rules/record { with_record }
 import ./rules/situation { Situation }
 import ./rules/survey { Survey, survey_of }
 import ./helpers { dip, enter, open_with, protected_to, saved_by, verdict }
@@ -22,7 +23,8 @@ test "nothing is cut off on a small phone" {
 test "nothing is cut off in either language, with long distances and counts in the thousands" {
   set_time_limit(120s)
   survey = survey_of([(60, 123.4), (0, 234.5), (20, 345.6), (50, 1)], false)
-  tab = open_with(Situation { ..dip(), survey, hours: 240, sand: 999 })
+  laid = each<List<List<Int>>>([], [[4, 3], [9, 2, 1, 1, 1]])
+  tab = open_with(Situation { ..dip(), survey: with_record(survey, laid), hours: 240, sand: 999 })
   tab.resize(360, 740)
   if each("en", "ur") == "ur" { tab.click("اردو") }
   for box in ["html", ".pegs", ".by-stretch .counts", ".by-course .counts"] {
@@ -128,8 +130,9 @@ test "each field sets its own part of the situation" {
 test "whatever was entered, the page's three totals are the same" (given: Situation) {
   set_time_limit(120s)
   tab = open_with(given)
-  total = tab.texts(css(".verdict dd"))[0]
-  expect tab.texts(css(".total b")) == [total, total]
+  figures = tab.texts(css(".verdict dd"))
+  totals = if Plan.of(given).has_record() { figures[1..3] } else { figures[..1] }
+  expect tab.texts(css(".total b")) == totals + totals
   expect protected_to(tab) == "{Plan.of(given).protection.level} cm"
 }
 

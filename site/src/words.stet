@@ -126,6 +126,13 @@ pub table Say                               | text: Literal? {
   course_place                              | `Where, from peg A`
   done_after                                | `Done after`
   bags_in_all                               | `Bags in all`
+  laid                                      | `Laid`
+  to_lay                                    | `To lay`
+  across_to_add                             | `Across to add`
+  add_on(across: Int, stretches: Text)      | `{across} on {stretches}`
+  nothing_to_add                            | `None`
+  above_plan                                | `None: it’s above the plan`
+  done_from_now                             | `Done after, from now`
   no_courses                                | `There are no courses to lay.`
   in_meters(length: Text)                   | `{length} m`
   from_to(from: Text, to: Text)             | `{from}–{to} m`

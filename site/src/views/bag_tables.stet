@@ -7,23 +7,39 @@ import ../rules/barrier as barriers { Barrier, Courses }
 import ../rules/plan as plans { Plan }
 import ../rules/runs { Run }
 import ../rules/situation { Situation }
+import ../rules/survey { Survey }
 import ../state
 import ../words { Say, say }
 import ./prose { Prose }
 
-data StretchRow { name: Text, length: Text, courses: Int, base: Text, bags: Text }
+data StretchRow { name: Text, length: Text, courses: Int, base: Text, laid: Text, bags: Text }
 StretchRow is fields.Fields
 
-data CourseRow { number: Text, place: Text, top: Text, across: Int, done: Text, bags: Text }
+data CourseRow {
+  number: Text,
+  place: Text,
+  top: Text,
+  across: Text,
+  add: Text,
+  done: Text,
+  laid: Text,
+  bags: Text,
+}
+
 CourseRow is fields.Fields
 
 const every_row = Query { page_size: barriers.most_courses }
 
+// This stands in a cell that has no figure.
+const blank = "–"
+
+live has_record = state.current_plan.has_record()
+
 pub view ByStretch() {
   live columns = [
     column("name", :stretch), figures("length", :stretch_length), figures("courses", :courses),
-    figures("base", :widest), figures("bags", :bags),
-  ]
+    figures("base", :widest),
+  ] + bag_columns(@has_record)
   live table = data_table.table(
     stretch_rows(state.given, state.current_plan),
     row => row.name,
@@ -36,7 +52,10 @@ pub view ByStretch() {
     <data_table.Table table={@table} label={say(:by_stretch)} cards={false} class="counts">
       view cell(row, field) { <Prose text={@table.cell_text(row, field)}/> }
     </data_table.Table>
-    <Total bags={state.current_plan.tally.by_stretch.sum()}/>
+    <Totals
+      laid={state.current_plan.laid.by_stretch.sum()}
+      to_lay={state.current_plan.tally.by_stretch.sum()}
+    />
   </section>
 }
 
@@ -46,9 +65,9 @@ pub view ByCourse() {
     data_table.column("place", say(:course_place), sortable: false, cell_class: "wrap"),
     figures("top", :course_top),
     figures("across", :bags_across),
-    figures("done", :done_after),
-    figures("bags", :bags),
-  ]
+    data_table.column("add", say(:across_to_add), sortable: false, cell_class: "wrap"),
+    figures("done", if @has_record { :done_from_now } else { :done_after }),
+  ].filter(it => @has_record or it.field != "add") + bag_columns(@has_record)
   live table = data_table.table(
     course_rows(state.given, state.current_plan),
     row => row.number,
@@ -56,24 +75,33 @@ pub view ByCourse() {
     every_row,
   )
 
+  // With a record there are too many columns for a phone, where each row is then a card.
   <section class="panel by-course">
     <h2>{say(:by_course)}</h2>
     <data_table.Table
       table={@table}
       label={say(:by_course)}
       empty={say(:no_courses)}
-      cards={false}
+      cards={@has_record}
       class="counts"
     >
       view cell(row, field) { <Prose text={@table.cell_text(row, field)}/> }
     </data_table.Table>
-    <Total bags={state.current_plan.tally.by_course.sum()}/>
+    <Totals
+      laid={state.current_plan.laid.by_course.sum()}
+      to_lay={state.current_plan.tally.by_course.sum()}
+    />
     <p class="hint">{say(:laying_hint)}</p>
   </section>
 }
 
-view Total(bags: Int) {
-  <p class="total"><span>{say(:bags_in_all)}</span><b>{locale.number(bags)}</b></p>
+view Totals(laid: Int, to_lay: Int) {
+  if @has_record { <Total label={:bags_laid} bags={laid}/> }
+  <Total label={if @has_record { :bags_to_lay } else { :bags_in_all }} bags={to_lay}/>
+}
+
+view Total(label: Say, bags: Int) {
+  <p class="total"><span>{say(label)}</span><b>{locale.number(bags)}</b></p>
 }
 
 // The rows are in the order of the ground and of the work, so neither table is sorted.
@@ -82,6 +110,14 @@ fn column(field: Str, label: Say) -> Column {
 }
 
 fn figures(field: Str, label: Say) -> Column { Column { ..column(field, label), numeric: true } }
+
+fn bag_columns(with_record: Bool) -> List<Column> {
+  if with_record {
+    [figures("laid", :laid), figures("bags", :to_lay)]
+  } else {
+    [figures("bags", :bags)]
+  }
+}
 
 fn stretch_rows(given: Situation, plan: Plan) -> List<StretchRow> {
   barrier = plan.barrier
@@ -92,24 +128,54 @@ fn stretch_rows(given: Situation, plan: Plan) -> List<StretchRow> {
       length: say(:in_meters(write_meters(stretch.length))),
       courses: barrier.courses - barrier.bottom_course(stretch.low()),
       base: say(:in_cm(barrier.base_width(stretch.low()))),
+      laid: locale.number(plan.laid.by_stretch[i]),
       bags: locale.number(plan.tally.by_stretch[i]),
     }
   })
 }
 
+// The planned courses, and then any recorded ones above them.
 fn course_rows(given: Situation, plan: Plan) -> List<CourseRow> {
   barrier = plan.barrier
-  List.filled_by(barrier.courses, i => {
+  List.filled_by(max(barrier.courses, plan.laid.by_course.size), i => {
     course = Courses(i)
+    is_planned = course < barrier.courses
+    to_lay = if is_planned { plan.tally.by_course[i] } else { 0 }
+    places = if is_planned {
+      runs.of_course(barrier, course)
+    } else {
+      runs.on_stretches(barrier, course, stretch => barrier.laid_across(stretch, course) > 0)
+    }
+
     CourseRow {
       number: "{course + 1}",
       top: say(:in_cm(barrier.level_of(course + 1))),
-      across: barrier.bags_across(course),
-      place: locale.list(runs.of_course(barrier, course).map(run => say(place_of(run)))),
-      done: say(words.duration(plan.minutes_to_lay(i + 1, given.pace()))),
-      bags: locale.number(plan.tally.by_course[i]),
+      across: if is_planned { "{barrier.bags_across(course)}" } else { blank },
+      place: locale.list(places.map(run => say(place_of(run)))),
+      add: if is_planned { additions(given.survey, barrier, course) } else { say(:above_plan) },
+      done: if to_lay == 0 {
+        blank
+      } else {
+        say(words.duration(plan.minutes_to_lay(i + 1, given.pace())))
+      },
+      laid: locale.number(plan.laid.by_course.get(i) else 0),
+      bags: locale.number(to_lay),
     }
   })
+}
+
+// How many bags across a course lacks, with the stretches that lack the same number together.
+fn additions(ground: Survey, barrier: Barrier, course: Courses) -> Text {
+  var stretches_by_width = Map<Int, List<Text>>()
+  for i, stretch in barrier.stretches {
+    if barrier.bags_lacking(stretch, course) > 0 {
+      across = barrier.across_to_add(stretch, course)
+      stretches_by_width.get_or_insert(across, []).push(ground.stretch_name(i))
+    }
+  }
+
+  if stretches_by_width.size == 0 { return say(:nothing_to_add) }
+  stretches_by_width.map((across, names) => say(:add_on(across, locale.list(names)))).join("; ")
 }
 
 // A place isn't rounded, since a shorter one would leave a gap and a longer one would run out of

@@ -1,5 +1,5 @@
 import test_tabs { BrowserTab, css }
-import ../helpers { dip, enter, open_with }
+import ../helpers { dip, enter, finished_on, open_with, sealed_line, three_courses_down }
 import ../rules/bag { Bag }
 import ../rules/crew { Crew, Rates }
 import ../rules/runs { Run }
@@ -117,4 +117,38 @@ test "each course's row gives enough bags to lay every place that it lists, and 
       expect places.any(place => place.from <= run.from and run.to <= place.to)
     }
   }
+}
+
+test "with a record, both tables give the bags laid and the bags to lay" {
+  tab = open_with(three_courses_down())
+  expect rows(tab, ".by-stretch", 6) == [
+    "A–B | 6 m | 6 | 125 cm | 117 | 180",
+    "B–C | 5 m | 7 | 150 cm | 225 | 150",
+    "C–D | 7 m | 7 | 150 cm | 235 | 200",
+    "D–E | 6 m | 5 | 100 cm | 44 | 180",
+  ]
+  expect rows(tab, ".by-course", 8)[2..5] == [
+    "3 | 0–21.7 m | 30 cm | 4 | None | – | 256 | 0",
+    "4 | 0–24 m | 40 cm | 4 | 4 on A–B, B–C, C–D, and D–E | 1 h 35 min | 0 | 284",
+    "5 | 0–24 m | 50 cm | 3 | 3 on A–B, B–C, C–D, and D–E | 2 h 46 min | 0 | 213",
+  ]
+  expect tab.texts(css(".total b")) == ["621", "710", "621", "710"]
+}
+
+test "a course says how many across to add on each stretch, and leaves out those that need none" {
+  tab = open_with(sealed_line([[2], [9, 5], [4, 2]]))
+  expect tab.texts(css(".by-course td:nth-child(5)"))[..3]
+    == ["2 on C–D", "3 on A–B and C–D", "4 on A–B, B–C, C–D, and D–E"]
+
+  uneven = open_with(sealed_line([[2], [9, 4]]))
+  expect uneven.texts(css(".by-course td:nth-child(5)"))[1] == "3 on A–B; 1 on B–C; 5 on C–D"
+}
+
+test "recorded courses above the plan are listed, where they were laid" {
+  tab = open_with(Situation { ..finished_on(3), hours: 1 })
+  expect rows(tab, ".by-course", 8)[5..] == [
+    "6 | 0–24 m | 60 cm | 1 | 1 on D–E | 51 min | 106 | 18",
+    "7 | 0–18 m | 70 cm | – | None: it’s above the plan | – | 53 | 0",
+  ]
+  expect tab.texts(css(".total b")) == ["1,107", "152", "1,107", "152"]
 }
