@@ -12,6 +12,7 @@ pub table Quantity | low: Int | high: Int | has_tenths: Bool {
   sand             | 0        | 99_990    | true
   people           | 0        | 999       | false
   rate             | 1        | 300       | false
+  across           | 0        | 1320      | false
 }
 
 // Returns none unless the text is a number that this quantity can have.

@@ -9,7 +9,23 @@ pub type Across = Int where 1 <= it <= most_across
 // rests on the stretch's lowest ground, and none is wider than the one under it.
 pub type Widths = List<Across> where it.size <= most_courses and has_no_overhang(it)
 
-fn has_no_overhang(widths: [Across]) -> Bool {
+// Takes a number for each course, which is 0 for one that isn't laid.
+pub fn widths_of(numbers: [Int]) -> Widths? {
+  require numbers.size <= most_courses and numbers.all(across => 0 <= across <= most_across)
+
+  // They're refused just if a course is wider than the one under it, and are otherwise kept as
+  // given.
+  claim (result is none) == any i in 1..numbers.size { numbers[i] > numbers[i - 1] }
+  claim if result is some(widths) {
+    widths.size <= numbers.size and every i, across in numbers { across == (widths.get(i) else 0) }
+  }
+
+  if not has_no_overhang(numbers) { return none }
+  laid = numbers.find(0) else numbers.size
+  Widths(List.filled_by(laid, i => Across(numbers[i])))
+}
+
+fn has_no_overhang(widths: [Int]) -> Bool {
   for i in 1..widths.size {
     if widths[i] > widths[i - 1] { return false }
   }
