@@ -217,6 +217,36 @@
   "site/src/words.Say.message_laid: Bags laid: {bags, number}": "لگی ہوئی بوریاں: {bags, number}",
   "site/src/words.Say.message_needed: Still needed: {bags, plural, one {# bag} other {# bags}}, {sand} m³ of sand and {time}": "مزید درکار: {bags, plural, one {# بوری} other {# بوریاں}}، {sand} مکعب میٹر ریت اور {time}",
   "site/src/words.Say.message_to_lay: {stretch}: {bags, number} to lay, base up to {base} cm": "حصہ {stretch}: {bags, number} باقی، بنیاد {base} سم تک",
+  "site/src/words.Say.record_progress: Record progress": "پیش رفت درج کریں",
+  "site/src/words.Say.courses_finished: Courses that are finished": "جو تہیں پوری ہو چکی ہیں",
+  "site/src/words.Say.choose_courses: Choose…": "چنیں…",
+  "site/src/words.Say.one_course: Course {course}": "تہہ {course}",
+  "site/src/words.Say.courses_from_to: Courses {from} to {to}": "تہیں {from} تا {to}",
+  "site/src/words.Say.where_finished: Where they’re finished": "کہاں پوری ہوئی ہیں",
+  "site/src/words.Say.whole_line: The whole line": "پوری لکیر",
+  "site/src/words.Say.chosen_stretches: Chosen stretches": "چنے ہوئے حصے",
+  "site/src/words.Say.mark_finished: Mark as finished": "پوری ہونے کا نشان لگائیں",
+  "site/src/words.Say.mark_first: These aren’t marked yet. Press “Mark as finished”, or choose none.": "ان پر ابھی نشان نہیں لگا۔ ”پوری ہونے کا نشان لگائیں“ دبائیں، یا کوئی تہہ نہ چنیں۔",
+  "site/src/words.Say.nothing_to_mark: The plan has no courses to mark as finished. Enter the widths below.": "منصوبے میں نشان لگانے کو کوئی تہہ نہیں۔ چوڑائیاں نیچے لکھیں۔",
+  "site/src/words.Say.widths_heading: Bags across that are laid": "چوڑائی میں لگی ہوئی بوریاں",
+  "site/src/words.Say.widths_hint: Marking fills in the plan’s widths. Tap a stretch to correct them. Count only rows that are finished along all of the course’s part of that stretch.": "نشان لگانے سے منصوبے کی چوڑائیاں بھر جاتی ہیں۔ درست کرنے کے لیے کسی حصے کو دبائیں۔ صرف وہ قطاریں گنیں جو اس حصے میں تہہ کی پوری لمبائی پر لگ چکی ہیں۔",
+  "site/src/words.Say.correct_stretch: Correct {stretch}": "{stretch} درست کریں",
+  "site/src/words.Say.width_of: Course {course} on {stretch}": "{stretch} پر تہہ {course}",
+  "site/src/words.Say.widths_are: {courses}: {widths} across": "{courses}: چوڑائی میں {widths}",
+  "site/src/words.Say.nothing_laid: Nothing laid": "کچھ نہیں لگا",
+  "site/src/words.Say.above_the_aim: The ground is high enough": "زمین کافی اونچی ہے",
+  "site/src/words.Say.needs_correcting: A width is refused": "ایک چوڑائی قبول نہیں",
+  "site/src/words.Say.overhang: Course {course} on {stretch} can’t be {across} across, since course {lower} is {under} across.": "{stretch} پر تہہ {course} کی چوڑائی {across} نہیں ہو سکتی، کیونکہ تہہ {lower} کی چوڑائی {under} ہے۔",
+  "site/src/words.Say.about_width: Course {course} on {stretch}: {note}": "{stretch} پر تہہ {course}: {note}",
+  "site/src/words.Say.hours_now: Time left now": "اب باقی وقت",
+  "site/src/words.Say.hours_required: Enter the time that’s left now, so that no hour counts twice.": "اب جتنا وقت باقی ہے وہ لکھیں، تاکہ کوئی گھنٹہ دو بار نہ گنا جائے۔",
+  "site/src/words.Say.save: Save": "محفوظ کریں",
+  "site/src/words.Say.cancel: Cancel": "منسوخ کریں",
+  "site/src/words.Say.form_outdated: The figures changed while the form was open, so it wasn’t saved. Open it again.": "فارم کھلا تھا کہ اعداد بدل گئے، اس لیے وہ محفوظ نہیں ہوا۔ اسے دوبارہ کھولیں۔",
+  "site/src/words.Say.clear_record: Clear the record": "ریکارڈ مٹائیں",
+  "site/src/words.Say.ask_to_clear: Clear the record, and plan from bare ground?": "کیا ریکارڈ مٹا کر خالی زمین سے منصوبہ بنایا جائے؟",
+  "site/src/words.Say.clear_it: Clear it": "مٹا دیں",
+  "site/src/words.Say.keep_it: Keep it": "رہنے دیں",
   "site/src/words.Say.forgot_stretches: The record of {stretches} is forgotten: {bags, plural, one {# bag} other {# bags}}.": "{stretches} کا ریکارڈ مٹ گیا ہے: {bags, plural, one {# بوری} other {# بوریاں}}۔",
   "site/src/words.Say.forgot_former: The record of what was {stretches} is forgotten: {bags, plural, one {# bag} other {# bags}}.": "سابقہ {stretches} کا ریکارڈ مٹ گیا ہے: {bags, plural, one {# بوری} other {# بوریاں}}۔",
   "site/src/words.Say.forgot_all: The whole record is forgotten: {bags, plural, one {# bag} other {# bags}}.": "پورا ریکارڈ مٹ گیا ہے: {bags, plural, one {# بوری} other {# بوریاں}}۔",

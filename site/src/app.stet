@@ -11,6 +11,7 @@ import ./views/cross_section { CrossSection }
 import ./views/ground_form { GroundForm }
 import ./views/loss_notice { LossNotice }
 import ./views/pinned_verdict { PinnedVerdict }
+import ./views/record_buttons { RecordButtons }
 import ./views/side_view { SideView }
 import ./views/toolbar { ExampleNotice, Toolbar }
 import ./views/verdict { Verdict }
@@ -46,7 +47,10 @@ view Page() {
     </header>
     <main>
       <div class="answer">
-        <Verdict/><SideView/><div class="pair"><AdvicePanel/><CrossSection/></div>
+        <Verdict/>
+        <RecordButtons/>
+        <SideView/>
+        <div class="pair"><AdvicePanel/><CrossSection/></div>
       </div>
       <div class="entries" id="entries"><WaterForm/><GroundForm/><BagsForm/></div>
       <div class="helpers"><CrewPanel/></div>

@@ -1,6 +1,6 @@
 // Steps that the page tests share.
 import json
-import test_tabs { BrowserTab, css, open_blank_tab }
+import test_tabs { BrowserTab, css, open_blank_tab, role }
 import ./examples { Example }
 import ./rules/plan { between_walls }
 import ./rules/record { with_record }
@@ -50,6 +50,19 @@ pub fn finished_on(stretches: Size) -> Situation {
 pub fn enter(tab: BrowserTab, field: Str, text: Str) {
   tab.type(field, text)
   tab.press("enter")
+}
+
+// In the open form, marks the first few courses as finished on these stretches, or on all of them.
+pub fn mark(tab: BrowserTab, courses: Int, stretches: [Text] = []) {
+  tab.type("Courses that are finished", "Courses 1 to {courses}")
+  tab.click(if stretches.is_empty() { "The whole line" } else { "Chosen stretches" })
+  for stretch in stretches { tab.click(role(:checkbox, stretch)) }
+  tab.click("Mark as finished")
+}
+
+pub fn save_record(tab: BrowserTab, hours: Str) {
+  tab.type("Time left now", hours)
+  tab.click("Save")
 }
 
 pub fn protected_to(tab: BrowserTab) -> Text { tab.texts(css(".verdict strong")).join("") }

@@ -226,6 +226,38 @@ pub table Say                               | text: Literal? {
   message_needed(bags: Int, sand: Text, time: Text) | `Still needed: {bags, plural, one {# bag} other {# bags}}, {sand} m³ of sand and {time}`
   message_to_lay(stretch: Text, bags: Int, base: Int) | `{stretch}: {bags, number} to lay, base up to {base} cm`
 
+  // Recording progress.
+  record_progress                           | `Record progress`
+  courses_finished                          | `Courses that are finished`
+  choose_courses                            | `Choose…`
+  one_course(course: Int)                   | `Course {course}`
+  courses_from_to(from: Int, to: Int)       | `Courses {from} to {to}`
+  where_finished                            | `Where they’re finished`
+  whole_line                                | `The whole line`
+  chosen_stretches                          | `Chosen stretches`
+  mark_finished                             | `Mark as finished`
+  mark_first                                | `These aren’t marked yet. Press “Mark as finished”, or choose none.`
+  nothing_to_mark                           | `The plan has no courses to mark as finished. Enter the widths below.`
+  widths_heading                            | `Bags across that are laid`
+  widths_hint                               | `Marking fills in the plan’s widths. Tap a stretch to correct them. Count only rows that are finished along all of the course’s part of that stretch.`
+  correct_stretch(stretch: Text)            | `Correct {stretch}`
+  width_of(course: Int, stretch: Text)      | `Course {course} on {stretch}`
+  widths_are(courses: Text, widths: Text)   | `{courses}: {widths} across`
+  nothing_laid                              | `Nothing laid`
+  above_the_aim                             | `The ground is high enough`
+  needs_correcting                          | `A width is refused`
+  overhang(course: Int, stretch: Text, across: Int, lower: Int, under: Int) | `Course {course} on {stretch} can’t be {across} across, since course {lower} is {under} across.`
+  about_width(course: Int, stretch: Text, note: Text) | `Course {course} on {stretch}: {note}`
+  hours_now                                 | `Time left now`
+  hours_required                            | `Enter the time that’s left now, so that no hour counts twice.`
+  save                                      | `Save`
+  cancel                                    | `Cancel`
+  form_outdated                             | `The figures changed while the form was open, so it wasn’t saved. Open it again.`
+  clear_record                              | `Clear the record`
+  ask_to_clear                              | `Clear the record, and plan from bare ground?`
+  clear_it                                  | `Clear it`
+  keep_it                                   | `Keep it`
+
   // A record that's forgotten.
   forgot_stretches(stretches: Text, bags: Int) | `The record of {stretches} is forgotten: {bags, plural, one {# bag} other {# bags}}.`
   forgot_former(stretches: Text, bags: Int) | `The record of what was {stretches} is forgotten: {bags, plural, one {# bag} other {# bags}}.`

@@ -76,7 +76,7 @@ pub view Field(label: Str, unit: Str, quantity: Quantity, number: Int, on.enter:
   </label>
 }
 
-fn refusal(quantity: Quantity, in_use: Int?) -> Say {
+pub fn refusal(quantity: Quantity, in_use: Int?) -> Say {
   (low, high) = (quantity.write(quantity.low), quantity.write(quantity.high))
   number = in_use else {
     return if quantity.has_tenths { :first_tenths(low, high) } else { :first_whole(low, high) }
