@@ -21,6 +21,8 @@
   --brick: light-dark(#bd7657, #8f573f);
   --bag-light: light-dark(#f6e3ad, #dcc78f);
   --bag-dark: light-dark(#d29c45, #b07f33);
+  --recorded: light-dark(#333d42, #4b585e);
+  --recorded-edge: #b9c2c4;
   --bag-edge: light-dark(#86642c, #8a6c3a);
 }
 
@@ -77,6 +79,9 @@ svg .bags {
   fill: color-mix(in srgb, var(--bag-dark) var(--depth), var(--bag-light));
   stroke: var(--bag-edge);
 }
+
+svg .recorded { fill: var(--recorded); stroke: var(--recorded-edge) }
+svg .recorded.begun { fill: url(#begun); stroke: var(--recorded) }
 
 svg .sky { fill: var(--sky) }
 svg .water { fill: var(--water); opacity: 0.5 }

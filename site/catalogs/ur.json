@@ -64,6 +64,8 @@
   "site/src/words.Say.side_hint: Drag the pegs or the water. Darker courses are wider. Heights are stretched, so one drawn bag may stand for several.": "کھونٹیوں یا پانی کو اوپر نیچے کھینچیں۔ گہرے رنگ کی تہیں زیادہ چوڑی ہیں۔ اونچائی بڑھا کر دکھائی گئی ہے، اس لیے تصویر کی ایک بوری کئی بوریوں کے برابر ہو سکتی ہے۔",
   "site/src/words.Say.key_laid: Laid in time": "وقت پر لگ جائیں گی",
   "site/src/words.Say.key_missing: Out of reach": "نہیں لگ سکیں گی",
+  "site/src/words.Say.key_down: Already laid": "لگ چکی ہیں",
+  "site/src/words.Say.key_begun: Laid, with more to add": "لگی ہیں، مزید لگانی ہیں",
   "site/src/words.Say.aim_label: Aim {level} cm": "ہدف {level, number} سم",
   "site/src/words.Say.lowest_label: Lowest point {level} cm": "سب سے نیچی جگہ {level, number} سم",
   "site/src/words.Say.ground_heading: The ground": "زمین",
@@ -193,6 +195,10 @@
   "site/src/words.Say.base_is: Base {width} cm": "بنیاد {width} سم",
   "site/src/words.Say.section_size: At peg {peg} it stands {height} cm tall, on a base {across, plural, one {# bag} other {# bags}} across.": "کھونٹی {peg} پر بند {height} سم اونچا ہے، اور بنیاد کی چوڑائی {across, plural, one {# بوری} other {# بوریاں}} ہے۔",
   "site/src/words.Say.no_bags_here: There are no bags at peg {peg}.": "کھونٹی {peg} پر کوئی بوری نہیں۔",
+  "site/src/words.Say.planned_size: At peg {peg} the plan is {height} cm tall, and needs a base {across, plural, one {# bag} other {# bags}} across.": "کھونٹی {peg} پر منصوبے کا بند {height} سم اونچا ہے، اور اسے {across, plural, one {# بوری} other {# بوریاں}} چوڑی بنیاد چاہیے۔",
+  "site/src/words.Say.none_planned_here: The plan needs no bags at peg {peg}.": "منصوبے میں کھونٹی {peg} پر کوئی بوری درکار نہیں۔",
+  "site/src/words.Say.laid_here: The dark bags are already laid on {stretch}, and any light ones are to lay.": "گہرے رنگ کی بوریاں {stretch} پر لگ چکی ہیں، اور ہلکے رنگ کی لگانی باقی ہیں۔",
+  "site/src/words.Say.none_laid_here: None of these are laid yet on {stretch}.": "{stretch} پر ان میں سے ابھی کوئی نہیں لگی۔",
   "site/src/words.Say.from_above: From above": "اوپر سے",
   "site/src/words.Say.top_description: The barrier from above, widest where the ground is lowest": "بند اوپر سے، جہاں زمین سب سے نیچی ہے وہاں سب سے چوڑا",
   "site/src/words.Say.watch: Watch it go up": "بنتا دیکھیں",

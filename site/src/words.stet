@@ -48,6 +48,8 @@ pub table Say                               | text: Literal? {
   side_hint                                 | `Drag the pegs or the water. Darker courses are wider. Heights are stretched, so one drawn bag may stand for several.`
   key_laid                                  | `Laid in time`
   key_missing                               | `Out of reach`
+  key_down                                  | `Already laid`
+  key_begun                                 | `Laid, with more to add`
   aim_label(level: Int)                     | `Aim {level} cm`
   lowest_label(level: Int)                  | `Lowest point {level} cm`
 
@@ -193,6 +195,10 @@ pub table Say                               | text: Literal? {
   base_is(width: Int)                       | `Base {width} cm`
   section_size(peg: Text, height: Int, across: Int) | `At peg {peg} it stands {height} cm tall, on a base {across, plural, one {# bag} other {# bags}} across.`
   no_bags_here(peg: Text)                   | `There are no bags at peg {peg}.`
+  planned_size(peg: Text, height: Int, across: Int) | `At peg {peg} the plan is {height} cm tall, and needs a base {across, plural, one {# bag} other {# bags}} across.`
+  none_planned_here(peg: Text)              | `The plan needs no bags at peg {peg}.`
+  laid_here(stretch: Text)                  | `The dark bags are already laid on {stretch}, and any light ones are to lay.`
+  none_laid_here(stretch: Text)             | `None of these are laid yet on {stretch}.`
 
   // The view from above.
   from_above                                | `From above`

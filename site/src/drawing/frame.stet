@@ -16,7 +16,8 @@ pub data Frame { width: F64, height: F64, length: Int, low: Int, high: Int, is_r
 pub fn Frame.around(given: Situation, width: F64) -> Frame {
   highest_ground = given.survey.pegs.map(peg => Int(peg.ground)).max() else 0
   low = min(given.survey.lowest_ground(), given.water)
-  high = max(max(highest_ground, given.full_barrier().crest()), given.aim())
+  full = given.full_barrier()
+  high = max(max(highest_ground, full.floor + full.height()), given.aim())
   height = (width * 0.36).clamp(250.0, 350.0)
   Frame {
     width,

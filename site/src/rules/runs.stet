@@ -103,7 +103,7 @@ pub fn to_lay(barrier: Barrier, course: Courses) -> List<Run> {
 }
 
 // The part of a stretch that's below a level, if the stretch begins at `start`.
-fn part_below(stretch: Stretch, start: Int, level: Int) -> Run {
+pub fn part_below(stretch: Stretch, start: Int, level: Int) -> Run {
   claim start <= result.from <= result.to <= start + stretch.length
   claim result.to - result.from == stretch.length_below(level)
   claim every place in start..start + stretch.length {

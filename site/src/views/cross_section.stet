@@ -3,7 +3,7 @@ import ../drawing/section { Section, ground_y, middle_x }
 import ../drawing/shapes
 import ../rules/survey
 import ../state
-import ../words { say }
+import ../words { Say, say }
 import ./prose { Prose }
 
 pub view CrossSection() {
@@ -16,8 +16,13 @@ pub view CrossSection() {
   }
 
   live barrier = state.current_plan.barrier
-  live cut = Section.at(@barrier, @pegs[@peg].ground, state.given.water)
-  live bottom = @barrier.bottom_course(@cut.ground)
+
+  // Two stretches meet at a peg, each with its own record. This is the one that leads on, if any
+  // does.
+  live stretch = Size(min(@peg, @barrier.stretches.size - 1))
+  live cut =
+    Section.at(@barrier, @barrier.stretches[@stretch], @pegs[@peg].ground, state.given.water)
+  live has_laid = @cut.courses().any(course => @cut.laid(course) > 0)
 
   // The letters shift when a peg comes or goes.
   task forget_choice {
@@ -43,27 +48,31 @@ pub view CrossSection() {
       water={state.given.water}
       is_flooded={state.current_plan.outcome == :flooded}
     />
-    <p>
-      if @bottom == @barrier.courses {
-        {say(:no_bags_here(survey.letter(@peg)))}
-      } else {
-        <Prose
-          text={say(
-            :section_size(
-              survey.letter(@peg),
-              @barrier.crest() - @cut.ground,
-              @barrier.bags_across(@bottom),
-            )
-          )}
-        />
-      }
-    </p>
+    <p><Prose text={say(size_at(@peg, @cut, state.current_plan.has_record()))}/></p>
+    if state.current_plan.has_record() and not @cut.courses().is_empty() {
+      name = state.given.survey.stretch_name(@stretch)
+      <p class="hint">
+        {say(if @has_laid { :laid_here(name) } else { :none_laid_here(name) })}
+      </p>
+    }
   </section>
+}
+
+// Recorded bags may stand higher and wider than the plan, so then it says which it's measuring.
+fn size_at(peg: Size, cut: Section, has_record: Bool) -> Say {
+  (name, barrier) = (survey.letter(peg), cut.barrier)
+  bottom = barrier.bottom_course(cut.ground)
+  if bottom == barrier.courses {
+    return if has_record { :none_planned_here(name) } else { :no_bags_here(name) }
+  }
+
+  (height, across) = (barrier.crest() - cut.ground, barrier.bags_across(bottom))
+  if has_record { :planned_size(name, height, across) } else { :section_size(name, height, across) }
 }
 
 view Picture(cut: Section, water: Int, is_flooded: Bool) {
   barrier = cut.barrier
-  dry_side = middle_x + cut.half_base()
+  dry_side = middle_x + F64(cut.footprint()) * cut.pixels_per_cm / 2.0
   waterline = min(cut.y(water), ground_y)
   water_width = if is_flooded { section.width } else { middle_x }
 
@@ -77,8 +86,15 @@ view Picture(cut: Section, water: Int, is_flooded: Bool) {
     <Volunteer x={dry_side + 29.0 * cut.pixels_per_cm} scale={cut.pixels_per_cm}/>
     <rect class="water" y={waterline} width={water_width} height={ground_y - waterline}/>
     <line class="waterline" x2={water_width} y1={waterline} y2={waterline}/>
-    for course in barrier.bottom_course(cut.ground)..barrier.courses {
-      <path class="bags" style.--depth="{shapes.depth(barrier, course)}%" d={cut.bags(course)}/>
+    for course in cut.courses() {
+      if cut.laid(course) < cut.across(course) {
+        <path
+          class="bags"
+          style.--depth="{shapes.depth(barrier, course)}%"
+          d={cut.bags(course, false)}
+        />
+      }
+      if cut.laid(course) > 0 { <path class="recorded" d={cut.bags(course, true)}/> }
     }
     <rect class="earth" y={ground_y} width={section.width} height={section.height - ground_y}/>
     if cut.half_base() > 0.0 {

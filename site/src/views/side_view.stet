@@ -47,6 +47,7 @@ pub view SideView() {
           full={state.given.full_barrier()}
           from={state.current_plan.barrier.courses}
         />
+        <LaidBags frame={@frame} barrier={state.current_plan.barrier}/>
         <Level frame={@frame} level={state.given.water} class="waterline"/>
         <Level frame={@frame} level={state.given.aim()} class="aim"/>
         <Ground frame={@frame} given={state.given}/>
@@ -71,7 +72,14 @@ fn picture_width() -> F64 {
 
 view Legend() {
   <ul class="legend">
-    <li><i class="key laid"></i>{say(:key_laid)}</li>
+    if state.current_plan.has_record() {
+      <li><i class="key down"></i>{say(:key_down)}</li>
+      <li><i class="key begun"></i>{say(:key_begun)}</li>
+    }
+    <li>
+      <i class="key laid"></i>
+      {say(if state.current_plan.has_record() { :to_lay } else { :key_laid })}
+    </li>
     if state.current_plan.barrier.courses < state.given.full_barrier().courses {
       <li><i class="key missing"></i>{say(:key_missing)}</li>
     }
@@ -88,10 +96,11 @@ view Scale(frame: Frame) {
   }
 }
 
+// The bags to lay, as far as the playback has got.
 view Bags(frame: Frame, barrier: Barrier, courses_done: Size, unfinished: [Run]) {
   for course in 0..min(courses_done + 1, barrier.courses) {
     laid: List<Run> = if course < courses_done {
-      runs.of_course(barrier, course)
+      runs.to_lay(barrier, course)
     } else {
       copy unfinished
     }
@@ -102,6 +111,36 @@ view Bags(frame: Frame, barrier: Barrier, courses_done: Size, unfinished: [Run])
         style.--depth="{shapes.depth(barrier, course)}%"
         d={shapes.run_of_bags(frame, barrier, course, run)}
       />
+    }
+  }
+}
+
+// The recorded bags are dark, and striped where their course has to be widened. So they can be told
+// from the others without color.
+view LaidBags(frame: Frame, barrier: Barrier) {
+  <pattern
+    id="begun"
+    width="7"
+    height="7"
+    patternUnits="userSpaceOnUse"
+    patternTransform="rotate(45)"
+  >
+    <rect class="gap" width="7" height="7"/><rect class="stripe" width="3.5" height="7"/>
+  </pattern>
+  for course in 0..barrier.recorded_courses() {
+    for is_begun in [false, true] {
+      parts = runs.on_stretches(barrier, course, stretch => {
+        barrier.laid_across(stretch, course) > 0
+          and (barrier.across_to_add(stretch, course) > 0) == is_begun
+      })
+      for i, run in parts key i {
+        <path class="shadow" d={shapes.band(frame, barrier, course, run)}/>
+        <path
+          class="recorded"
+          class.begun={is_begun}
+          d={shapes.run_of_bags(frame, barrier, course, run)}
+        />
+      }
     }
   }
 }

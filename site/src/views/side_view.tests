@@ -1,5 +1,6 @@
 import test_tabs { BrowserTab, css }
 import ../helpers { dip, enter, open_with }
+import ../rules/record { with_record }
 import ../rules/survey { line_over }
 
 with test_tabs
@@ -98,4 +99,40 @@ test "the scale, the waterline and a wall are drawn at their levels" {
     tick = tab.bounding_box(css(".tick", text: "{level}"))
     expect level_at(tab, tick.y + tick.height / 2.0) == level
   }
+}
+
+// B–C has all four courses and one to spare. A–B has two, of which the second is too narrow.
+fn partly_laid() -> Situation {
+  Situation { ..dip(), survey: with_record(dip().survey, [[4, 2], [4, 3, 2, 1, 1]]) }
+}
+
+test "laid bags, those to widen and those to lay are each drawn where they are" {
+  tab = open_with(partly_laid())
+  expect drawn_runs(tab, "recorded:not(.begun)") == [
+    "8.3 to 15.0 m, up to 10",
+    "10.0 to 20.0 m, up to 20",
+    "10.0 to 20.0 m, up to 30",
+    "10.0 to 20.0 m, up to 40",
+    "10.0 to 20.0 m, up to 50",
+  ]
+  expect drawn_runs(tab, "recorded.begun") == ["6.7 to 10.0 m, up to 20"]
+  expect drawn_runs(tab, "bags") == [
+    "6.7 to 10.0 m, up to 20",
+    "5.0 to 10.0 m, up to 30",
+    "20.0 to 23.3 m, up to 30",
+    "3.3 to 10.0 m, up to 40",
+    "20.0 to 26.7 m, up to 40",
+  ]
+
+  tab.type("Time worked", "0")
+  expect tab.count(css("#side-view .bags")) == 0 and drawn_runs(tab, "recorded").size == 6
+}
+
+test "from above, the laid bags have their own widths, and are striped where more are to come" {
+  tab = open_with(partly_laid())
+  laid = tab.bounding_boxes(css("#top-view .recorded"))
+  expect laid.map(box => (box.height / laid[6].height).to_fixed(0))
+    == ["4", "2", "4", "3", "2", "1", "1"]
+  expect tab.bounding_boxes(css("#top-view .begun")).map(box => meters_at(tab, box.x))
+    == ["8.3", "6.7"]
 }

@@ -7,5 +7,5 @@ svg {
 }
 
 line { stroke: var(--earth); stroke-dasharray: 2 3 }
-rect.bags { stroke-width: 0.75 }
+rect.bags, rect.recorded { stroke-width: 0.75 }
 text { fill: var(--foreground); font-size: 11px; text-anchor: middle }

@@ -3,7 +3,8 @@ import ../drawing/frame as frames { Frame }
 import ../drawing/shapes
 import ../entry { write_meters }
 import ../rules/barrier as barriers { Barrier, Courses }
-import ../rules/runs
+import ../rules/runs { Run }
+import ../rules/tally { Tally }
 import ../words { say }
 
 const height = 72.0
@@ -15,7 +16,8 @@ const room_for_length = 34.0
 
 pub view TopView(frame: Frame, barrier: Barrier, courses_done: Size) {
   places = runs.peg_places(barrier.stretches)
-  pixels_per_bag = widest_drawn / F64(max(barrier.bags_across(0), 5))
+  widest_laid = barrier.stretches.filter_map(stretch => stretch.laid.first()).max() else 0
+  pixels_per_bag = widest_drawn / F64(max(max(barrier.bags_across(0), widest_laid), 5))
 
   <svg
     id="top-view"
@@ -31,18 +33,11 @@ pub view TopView(frame: Frame, barrier: Barrier, courses_done: Size) {
     }
     for course in 0..Courses(courses_done) {
       width = F64(barrier.bags_across(course)) * pixels_per_bag
-      for i, run in runs.of_course(barrier, course) key i {
-        <rect
-          class="bags"
-          style.--depth="{shapes.depth(barrier, course)}%"
-          x={frame.x(run.from)}
-          y={middle_y - width / 2.0}
-          width={frame.x(run.to) - frame.x(run.from)}
-          height={width}
-          rx="3"
-        />
+      for i, run in runs.to_lay(barrier, course) key i {
+        <Strip frame={frame} run={run} width={width} class="bags" style.--depth="{shapes.depth(barrier, course)}%"/>
       }
     }
+    <LaidBags frame={frame} barrier={barrier} pixels_per_bag={pixels_per_bag}/>
     for i, stretch in barrier.stretches key i {
       (left, right) = (frame.x(places[i]), frame.x(places[i + 1]))
       if right - left >= room_for_length {
@@ -52,4 +47,36 @@ pub view TopView(frame: Frame, barrier: Barrier, courses_done: Size) {
       }
     }
   </svg>
+}
+
+// These are drawn over the bags to lay, which would hide them. They're striped on a stretch that
+// still lacks some.
+view LaidBags(frame: Frame, barrier: Barrier, pixels_per_bag: F64) {
+  places = runs.peg_places(barrier.stretches)
+  (recorded, lacking) = (barrier.recorded_courses(), Tally.of(barrier).by_stretch)
+
+  for i, stretch in barrier.stretches key i {
+    for course in barrier.first_course(stretch)..recorded {
+      across = barrier.laid_across(stretch, course)
+      if across == 0 { continue }
+      <Strip
+        frame={frame}
+        run={runs.part_below(stretch, places[i], barrier.level_of(course + 1))}
+        width={F64(across) * pixels_per_bag}
+        class="recorded"
+        class.begun={lacking[i] > 0}
+      />
+    }
+  }
+}
+
+view Strip(frame: Frame, run: Run, width: F64, ...rect) {
+  <rect
+    x={frame.x(run.from)}
+    y={middle_y - width / 2.0}
+    width={frame.x(run.to) - frame.x(run.from)}
+    height={width}
+    rx="3"
+    ...
+  />
 }
