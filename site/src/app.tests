@@ -23,12 +23,25 @@ test "nothing is cut off on a small phone" {
 test "nothing is cut off in either language, with long distances and counts in the thousands" {
   set_time_limit(120s)
   survey = survey_of([(60, 123.4), (0, 234.5), (20, 345.6), (50, 1)], false)
-  laid = each<List<List<Int>>>([], [[4, 3], [9, 2, 1, 1, 1]])
-  tab = open_with(Situation { ..dip(), survey: with_record(survey, laid), hours: 240, sand: 999 })
+  tab = open_with(Situation { ..dip(), survey, hours: 240, sand: 999 })
   tab.resize(360, 740)
   if each("en", "ur") == "ur" { tab.click("اردو") }
   for box in ["html", ".pegs", ".by-stretch .counts", ".by-course .counts"] {
     expect not tab.overflows_horizontally(css(box))
+  }
+}
+
+test "with a record, neither table is cut off where the layout is tightest" {
+  set_time_limit(120s)
+  survey = survey_of([(60, 123.4), (0, 234.5), (20, 345.6), (50, 1)], false)
+  laid = with_record(survey, [[4, 3], [9, 2, 1, 1, 1]])
+  tab = open_with(Situation { ..dip(), survey: laid, hours: 240, sand: 999 })
+  if each("en", "ur") == "ur" { tab.click("اردو") }
+  for width in [360, 645, 1056] {
+    tab.resize(width, 740)
+    for box in ["html", ".by-stretch .counts", ".by-course .counts"] {
+      expect not tab.overflows_horizontally(css(box))
+    }
   }
 }
 

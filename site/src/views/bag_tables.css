@@ -21,3 +21,17 @@
   .counts :global(td:first-child) { white-space: nowrap }
   .counts :global(td.wrap) { min-width: 4.5rem }
 }
+
+/* A record brings more columns, so their cells may wrap at any width. */
+.folded .counts :global(:is(th, td)) { padding-inline: 0.3rem; white-space: normal }
+.folded .counts :global(td.wrap) { min-width: 4.5rem }
+
+/* On a phone, each course takes three lines, in which every figure has its label above it. */
+@media (max-width: 40rem) {
+  .folded .counts :global(:is(table, tbody)) { display: block }
+  .folded .counts :global(thead) { display: none }
+  .folded .counts :global(tr) { display: grid; grid-template-columns: 1.3fr 1.3fr 0.7fr; padding-block: 0.3rem; border-block-end: 1px solid var(--border) }
+  .by-course.folded .counts :global(td:nth-child(n)) { padding-block: 0.15rem; border: 0; font-size: 0.9rem; text-align: start }
+  .folded .counts :global(td:nth-child(5)) { grid-column: span 2 }
+  .folded .counts :global(td::before) { content: attr(data-label); display: block; color: var(--muted-foreground); font-size: 0.72rem; font-weight: 400 }
+}

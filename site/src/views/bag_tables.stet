@@ -75,14 +75,14 @@ pub view ByCourse() {
     every_row,
   )
 
-  // With a record there are too many columns for a phone, where each row is then a card.
-  <section class="panel by-course">
+  // With a record there are too many columns for a phone, so the rows fold there.
+  <section class="panel by-course" class.folded={@has_record}>
     <h2>{say(:by_course)}</h2>
     <data_table.Table
       table={@table}
       label={say(:by_course)}
       empty={say(:no_courses)}
-      cards={@has_record}
+      cards={false}
       class="counts"
     >
       view cell(row, field) { <Prose text={@table.cell_text(row, field)}/> }

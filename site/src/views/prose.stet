@@ -1,12 +1,13 @@
 // Text in which a line never breaks between a number and its unit, which is the word after it.
+// Nor does it break inside a stretch's name.
 
 pub view Prose(text: Str) {
-  for i, (piece, is_measure) in pieces(text) key i {
-    if is_measure { <span class="measure">{piece}</span> } else { {piece} }
+  for i, (piece, is_whole) in pieces(text) key i {
+    if is_whole { <span class="measure">{piece}</span> } else { {piece} }
   }
 }
 
-// Cuts the text into the numbers with their units, and what lies between them.
+// Cuts the text into the numbers with their units, the names, and what lies between them.
 fn pieces(text: Str) -> List<(Text, Bool)> {
   words = text.split(' ').list()
   var found = List<(Text, Bool)>(), between = "", at = 0
@@ -19,6 +20,10 @@ fn pieces(text: Str) -> List<(Text, Bool)> {
       found.push((replace(edit between, ""), false))
       found.push(("{high else low} {words[at + 1]}", true))
       at += 2
+    } else if words[at].contains("–") and words[at].bytes.first() is some('A'..='Z') {
+      found.push((replace(edit between, ""), false))
+      found.push(("{words[at]}", true))
+      at += 1
     } else {
       between.add(words[at])
       at += 1
