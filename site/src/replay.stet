@@ -27,8 +27,11 @@ pub live protection = @shown.protection
 // just past its last bag.
 pub live lowest_place = match @protection.at {
   :open_end(peg) | :wall(peg) => place_of(peg)
-  :crest => (if @shown.standing == @progress.courses_done { @unfinished_course.last()?.to } else { none })
-    else place_of(weakest_peg(state.given, @shown))
+  :crest => (if @shown.standing == @progress.courses_done {
+    @unfinished_course.last()?.to
+  } else {
+    none
+  }) else place_of(weakest_peg(state.given, @shown))
 }
 
 // The part that's down of the course that's being laid.

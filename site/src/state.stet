@@ -14,8 +14,8 @@ data Step { situation: Situation, loss: Loss? }
 
 var history = undo.History<Step>.new(200)
 
-// It outlasts other changes, so that it isn't missed, and goes when its own is undone or a record is
-// saved.
+// It outlasts other changes, so that it isn't missed, and goes when its own is undone or a record
+// is saved.
 pub var loss: Loss? = none
 
 // While something is being dragged, this is how things would be if it were let go.

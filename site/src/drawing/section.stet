@@ -24,13 +24,16 @@ pub fn Section.at(barrier: Barrier, stretch: Stretch, ground: Level, water: Leve
 
 // The courses that are planned or laid here, from the ground up.
 pub fn Section.courses(self) -> List<Courses> {
-  List.filled_by(barriers.most_courses, course => Courses(course))
+  List
+    .filled_by(barriers.most_courses, course => Courses(course))
     .filter(course => @barrier.level_of(course + 1) > @ground and @across(course) > 0)
 }
 
 pub fn Section.laid(self, course: Courses) -> Int { @barrier.laid_across(@stretch, course) }
 
-pub fn Section.across(self, course: Courses) -> Int { max(@barrier.bags_across(course), @laid(course)) }
+pub fn Section.across(self, course: Courses) -> Int {
+  max(@barrier.bags_across(course), @laid(course))
+}
 
 // How many centimeters of ground the bags cover. It's more than the base if spare ones are laid.
 pub fn Section.footprint(self) -> Int {
@@ -41,7 +44,8 @@ pub fn Section.y(self, level: Int) -> F64 { ground_y - F64(level - @ground) * @p
 
 pub fn Section.half_base(self) -> F64 { F64(@barrier.base_width(@ground)) * @pixels_per_cm / 2.0 }
 
-// The bags across one course, seen end on. The laid ones are in the middle, and the rest beside them.
+// The bags across one course, seen end on. The laid ones are in the middle, and the rest beside
+// them.
 pub fn Section.bags(self, course: Courses, are_laid: Bool) -> Text {
   (across, laid) = (@across(course), @laid(course))
   first_laid = (across - laid) / 2

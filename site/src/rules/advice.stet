@@ -162,6 +162,8 @@ spec fn keeps_up_with_none_spare(given: Situation, bags: Int, helpers: Int) -> B
 pub proof fn never_at_a_loss(given: Situation) {
   spec plan = Plan.of(given)
   claim if all(given, plan) returns advice { plan.outcome == :safe or not advice.is_empty() }
+
+  plans.never_above_the_record(given)
 }
 
 fn ways_to_be_in_time(given: Situation, plan: Plan, bags: Int) -> List<Advice> {

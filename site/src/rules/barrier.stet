@@ -241,3 +241,16 @@ pub proof fn no_course_overhangs(barrier: Barrier, lower: Courses, upper: Course
 
   claim barrier.bags_across(lower) >= barrier.bags_across(upper) >= 1
 }
+
+// A lower barrier needs no bag that a higher one doesn't.
+pub proof fn lower_lacks_no_more(
+  barrier: Barrier,
+  lower: Courses,
+  stretch: Stretch,
+  course: Courses,
+) {
+  require lower <= barrier.courses
+
+  claim barrier.with_courses(lower).bags_lacking(stretch, course)
+    <= barrier.bags_lacking(stretch, course)
+}

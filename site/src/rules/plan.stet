@@ -170,12 +170,77 @@ pub proof fn no_gap_in_the_directions(
   prove runs.cover(runs.of_course(barrier, course), place)
 }
 
+// A barrier that lacks no bag has its top course in the record.
+pub proof fn never_above_the_record(given: Situation) {
+  spec standing = given.standing_barrier()
+  claim standing.courses <= standing.recorded_courses()
+
+  tally.complete_if_none_to_lay(standing)
+  spec lowest = standing.stretches[min(given.survey.lowest_peg(), standing.stretches.size - 1)]
+  prove lowest.low() == standing.floor
+  if standing.courses > 0 {
+    spec top = standing.courses - 1
+    prove standing.bags_along(lowest, top) > 0 and standing.bags_across(top) > 0
+    prove standing.bags_lacking(lowest, top) == 0
+    prove standing.laid_across(lowest, top) > 0
+  }
+}
+
+// Nobody is told that they're protected now by bags that aren't down. Wherever the ground is under
+// water at or below that level, each course up to the water's surface is in that stretch's own
+// record, and is wide enough for the water above it.
+pub proof fn now_rests_on_laid_bags(
+  given: Situation,
+  water: Int,
+  stretch: Stretch,
+  along: Int,
+  course: Courses,
+) {
+  spec standing = given.standing_barrier()
+
+  require water <= Plan.of(given).now.level and given.survey.stretches().has(stretch)
+  require standing.level_of(course) < water
+  require 0 <= along < stretch.length
+    and stretch.is_below(along, standing.level_of(course) + given.bag.thickness)
+
+  claim standing.laid_across(stretch, course) * given.bag.width
+    >= given.spread * (water - standing.level_of(course))
+
+  tally.complete_if_none_to_lay(standing)
+  prove course < standing.courses and standing.bags_along(stretch, course) > 0
+  prove standing.bags_lacking(stretch, course) == 0
+  prove standing.laid_across(stretch, course) >= standing.bags_across(course)
+}
+
+// With no record, nothing stands, no sand is taken off, and a barrier lacks all of its bags.
+pub proof fn starts_from_bare_ground(given: Situation, courses: Courses) {
+  require every peg in given.survey.pegs { peg.laid.is_empty() }
+
+  spec barrier = given.barrier(courses)
+  claim given.standing_barrier().courses == 0 and barrier.recorded_courses() == 0
+  claim given.bags_laid() == 0
+  claim every stretch in barrier.stretches {
+    every course: Courses {
+      barrier.bags_lacking(stretch, course) == barrier.bags_in(stretch, course)
+    }
+  }
+
+  never_above_the_record(given)
+}
+
 // Nobody is told that they're safe behind a barrier that may burst. A safe plan's crest is within
 // 150 cm of the ground at every peg.
 pub proof fn never_safe_if_tall(given: Situation, plan: Plan) {
   require plan == Plan.of(given) and plan.outcome == :safe
 
   claim every peg in given.survey.pegs { plan.barrier.crest() - peg.ground <= 150 }
+
+  // Nor is any recorded bag higher than that.
+  claim every stretch in plan.barrier.stretches {
+    every course in 0..barrier.most_courses {
+      plan.barrier.laid_across(stretch, course) == 0 or (course + 1) * given.bag.thickness <= 150
+    }
+  }
 }
 
 // Protection is never promised on a guess. Sealing an end whose wall nobody has measured leaves the

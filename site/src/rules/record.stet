@@ -1,7 +1,7 @@
 // The record of the bags that are already down, and what becomes of it when the ground changes.
 import ./barrier { most_across, most_courses }
 import ./situation { Situation }
-import ./survey { Stretch }
+import ./survey { Peg, Stretch, Survey }
 
 pub type Across = Int where 1 <= it <= most_across
 
@@ -58,6 +58,12 @@ pub fn carry_over(before: Situation, after: Situation, letters: Relettering) -> 
     }
   }
 
+  // Nothing else is touched.
+  claim result == Situation { ..after, survey: Survey { ..after.survey, pegs: result.survey.pegs } }
+  claim every i, peg in after.survey.pegs {
+    result.survey.pegs[i] == Peg { ..peg, laid: result.survey.pegs[i].laid }
+  }
+
   claim never panics
 
   laid = List.filled_by(after.survey.pegs.size, peg => {
@@ -73,6 +79,16 @@ pub fn carry_over(before: Situation, after: Situation, letters: Relettering) -> 
 
 // The stretches whose record a change forgets, by the numbers that they had before it.
 pub fn forgotten(before: Situation, after: Situation, letters: Relettering) -> List<Size> {
+  // Every record that isn't carried over is named, and no other.
+  claim every was: Size {
+    result.has(was)
+      == (before.survey.stretches().get(was) is some(stretch)
+        and not stretch.laid.is_empty()
+        and not any peg in 0..after.survey.pegs.size {
+          letters.origin(peg) == was and is_as_it_was(before, was, after, peg)
+        })
+  }
+
   kept = List.filled_by(after.survey.pegs.size, peg => kept_from(before, after, letters, peg))
   var lost = List<Size>()
   for was, stretch in before.survey.stretches() {
@@ -80,6 +96,31 @@ pub fn forgotten(before: Situation, after: Situation, letters: Relettering) -> L
   }
 
   lost
+}
+
+// A new peg leaves the stretch that it splits bare, and every other with its own record.
+pub proof fn adding_a_peg(before: Situation, after: Size, more: Survey) {
+  require before.survey.with_peg_after(after) == more
+
+  spec kept = carry_over(before, Situation { ..before, survey: more }, :added(after)).survey
+  claim kept.pegs[after].laid.is_empty() and kept.pegs[after + 1].laid.is_empty()
+  claim every was, stretch in before.survey.stretches() {
+    was == after or kept.stretches()[if was > after { was + 1 } else { was }] == stretch
+  }
+}
+
+// Removing a peg forgets just the stretches beside it, unless the lowest level goes with it.
+pub proof fn removing_a_peg(before: Situation, gone: Size, fewer: Survey) {
+  require before.survey.without_peg(gone) == fewer
+  require fewer.lowest_ground() == before.survey.lowest_ground()
+
+  spec kept = carry_over(before, Situation { ..before, survey: fewer }, :removed(gone)).survey
+  claim kept.pegs[if gone == 0 { kept.pegs.size - 1 } else { gone - 1 }].laid.is_empty()
+  claim every was, stretch in before.survey.stretches() {
+    was == gone
+      or before.survey.peg_after(was) == gone
+      or kept.stretches()[if was > gone { was - 1 } else { was }] == stretch
+  }
 }
 
 // The stretch that's now the one from this peg, if nothing that its bags rest on has changed.

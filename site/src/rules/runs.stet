@@ -84,7 +84,11 @@ pub fn of_course(barrier: Barrier, course: Courses) -> List<Run> {
 }
 
 // The part of a course that's on the chosen stretches.
-pub fn on_stretches(barrier: Barrier, course: Courses, is_chosen: fn(Stretch) -> Bool) -> List<Run> {
+pub fn on_stretches(
+  barrier: Barrier,
+  course: Courses,
+  is_chosen: fn(Stretch) -> Bool,
+) -> List<Run> {
   var runs = List<Run>(), start = 0
   for stretch in barrier.stretches {
     invariant start >= 0 and are_in_order(runs, start)

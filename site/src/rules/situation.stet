@@ -81,11 +81,22 @@ pub fn Situation.standing_barrier(self) -> Barrier {
     if higher > result.courses { tally.total_of(@barrier(higher)) > 0 }
   }
 
+  prove every courses: Courses {
+    (tally.total_of(@barrier(courses)) == 0)
+      == @barrier(most_courses).with_courses(courses).is_complete_above(0)
+  } by {
+    tally.complete_if_none_to_lay(@barrier(courses))
+  }
+
   @barrier(@barrier(most_courses).courses_standing(0))
 }
 
 // Every recorded bag, needed or not.
-pub fn Situation.bags_laid(self) -> Int { Tally.laid(@barrier(0)).total }
+pub fn Situation.bags_laid(self) -> Int {
+  claim 0 <= result <= 130_000_000 * most_courses
+
+  Tally.laid(@barrier(0)).total
+}
 
 pub fn Situation.bags_in_time(self) -> Int {
   claim result >= 0 and every bags: Int { @has_time_for(bags) == (bags <= result) }
@@ -107,7 +118,8 @@ pub spec fn Situation.has_time_for(self, bags: Int) -> Bool { bags * 10 <= @pace
 
 // The sand has to fill the laid bags too. If it doesn't, there's none left, and no less than none.
 pub spec fn Situation.has_sand_for(self, bags: Int) -> Bool {
-  bags <= 0 or (@bags_laid() + bags) * (@bag.length * @bag.width * @bag.thickness) <= @sand.units * 100_000
+  bags <= 0
+    or (@bags_laid() + bags) * (@bag.length * @bag.width * @bag.thickness) <= @sand.units * 100_000
 }
 
 // Whether there's the time to lay this many bags, and the sand to fill them.

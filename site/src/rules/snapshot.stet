@@ -4,6 +4,7 @@ import ./plan as plans { Plan }
 import ./protection { Protection }
 import ./schedule { Progress }
 import ./situation { Situation }
+import ./tally
 
 // Counted from now. The work that's left takes 240 hours at most.
 pub type Minute = Int where 0 <= it <= 240 * 60
@@ -63,6 +64,25 @@ pub proof fn starts_at_what_stands(given: Situation, plan: Plan) {
   require plan == Plan.of(given)
 
   claim Snapshot.at(given, plan, 0).protection == plan.now
+
+  spec start = Snapshot.at(given, plan, 0)
+  spec done = start.progress.courses_done
+  spec standing = given.standing_barrier()
+  tally.complete_if_none_to_lay(plan.barrier)
+  tally.complete_if_none_to_lay(standing)
+  tally.complete_if_none_to_lay(given.barrier(start.standing))
+
+  // The courses that count as done lacked nothing, so they lack nothing for a lower barrier either.
+  prove every course in 0..done { plan.tally.by_course[course] == 0 }
+  prove every course in 0..done {
+    every stretch in plan.barrier.stretches {
+      plan.barrier.with_courses(start.standing).bags_lacking(stretch, course) == 0
+    }
+  } by {
+    barrier.lower_lacks_no_more(plan.barrier, start.standing, stretch, course)
+  }
+
+  prove start.standing == standing.courses
 }
 
 pub proof fn never_falls(given: Situation, plan: Plan, earlier: Minute, later: Minute) {
@@ -70,6 +90,20 @@ pub proof fn never_falls(given: Situation, plan: Plan, earlier: Minute, later: M
 
   claim Snapshot.at(given, plan, earlier).protection.level
     <= Snapshot.at(given, plan, later).protection.level
+
+  spec first = Snapshot.at(given, plan, earlier)
+  spec second = Snapshot.at(given, plan, later)
+  prove first.bags_laid <= second.bags_laid
+  if second.progress.courses_done < first.progress.courses_done {
+    more_courses_take_more(
+      plan.tally.by_course,
+      second.progress.courses_done + 1,
+      first.progress.courses_done,
+    )
+  }
+
+  prove first.progress.courses_done <= second.progress.courses_done
+  prove first.standing <= second.standing
 }
 
 // When the time is up, the playback agrees with the verdict.

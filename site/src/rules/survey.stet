@@ -15,8 +15,8 @@ pub type Level = Int where lowest_level <= it <= highest_level
 
 pub type Meters = Decimal(1) where 0.1 <= it <= 500
 
-// The last peg's `to_next` only counts in a closed ring, where it's the way back to the first. `laid`
-// is the record of the stretch that begins at the peg.
+// The last peg's `to_next` only counts in a closed ring, where it's the way back to the first.
+// `laid` is the record of the stretch that begins at the peg.
 pub data Peg { ground: Level, to_next: Meters, laid: Widths = [] }
 pub Peg is Json
 

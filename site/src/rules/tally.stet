@@ -1,5 +1,5 @@
 // Counts the bags that a barrier lacks, and those that are laid, both by course and by stretch.
-import ./barrier { Barrier, Courses }
+import ./barrier as barriers { Barrier, Courses }
 import ./survey { Stretch }
 
 pub type Tally {
@@ -9,7 +9,7 @@ pub type Tally {
 }
   // Bags by course and by stretch add up to the same whole number.
   claim @by_course.sum() == @total and @by_stretch.sum() == @total
-  claim @by_course.size <= barrier.most_courses and every bags in @by_course { bags >= 0 }
+  claim @by_course.size <= barriers.most_courses and every bags in @by_course { bags >= 0 }
 
 // The bags to lay.
 pub fn Tally.of(barrier: Barrier) -> Tally {
@@ -93,6 +93,23 @@ pub fn total_of(barrier: Barrier) -> Int {
   courses_of(barrier).sum(course => in_course(barrier, course))
 }
 
+pub proof fn complete_if_none_to_lay(barrier: Barrier) {
+  claim (total_of(barrier) == 0) == barrier.is_complete_above(0)
+  claim every course in 0..barrier.courses {
+    (Tally.of(barrier).by_course[course] == 0)
+      == every stretch in barrier.stretches { barrier.bags_lacking(stretch, course) == 0 }
+  }
+
+  prove every course in courses_of(barrier) {
+    (in_course(barrier, course) == 0)
+      == every stretch in barrier.stretches { barrier.bags_lacking(stretch, course) == 0 }
+  }
+
+  if barrier.is_complete_above(0) {
+    sum_bounds(courses_of(barrier), course => in_course(barrier, course), 0, 0)
+  }
+}
+
 fn courses_of(barrier: Barrier) -> List<Courses> { first_courses(barrier.courses) }
 
 fn first_courses(count: Courses) -> List<Courses> {
@@ -121,5 +138,8 @@ fn laid_in_course(barrier: Barrier, course: Courses) -> Int {
 }
 
 fn laid_in_stretch(barrier: Barrier, courses: [Courses], stretch: Stretch) -> Int {
+  require courses.size <= barriers.most_courses
+  claim never panics
+
   courses.sum(course => barrier.bags_laid(stretch, course))
 }

@@ -34,7 +34,13 @@ pub view TopView(frame: Frame, barrier: Barrier, courses_done: Size) {
     for course in 0..Courses(courses_done) {
       width = F64(barrier.bags_across(course)) * pixels_per_bag
       for i, run in runs.to_lay(barrier, course) key i {
-        <Strip frame={frame} run={run} width={width} class="bags" style.--depth="{shapes.depth(barrier, course)}%"/>
+        <Strip
+          frame={frame}
+          run={run}
+          width={width}
+          class="bags"
+          style.--depth="{shapes.depth(barrier, course)}%"
+        />
       }
     }
     <LaidBags frame={frame} barrier={barrier} pixels_per_bag={pixels_per_bag}/>
