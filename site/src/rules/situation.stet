@@ -105,11 +105,21 @@ pub fn Situation.bags_in_time(self) -> Int {
 }
 
 // How many bags all the sand fills, counting those that are laid.
-pub fn Situation.bags_of_all_sand(self) -> Int { @sand.units * sand_unit / @bag.volume() }
+pub fn Situation.bags_of_all_sand(self) -> Int {
+  claim result >= 0 and every bags: Int {
+    (bags * @bag.volume() <= @sand.units * 100_000) == (bags <= result)
+  }
+
+  @sand.units * sand_unit / @bag.volume()
+}
 
 // How many more bags there's sand left for.
 pub fn Situation.bags_of_sand(self) -> Int {
   claim result >= 0 and every bags: Int { @has_sand_for(bags) == (bags <= result) }
+
+  prove every bags: Int {
+    @has_sand_for(bags) == (bags <= 0 or @bags_laid() + bags <= @bags_of_all_sand())
+  }
 
   max(@bags_of_all_sand() - @bags_laid(), 0)
 }
