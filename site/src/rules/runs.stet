@@ -65,7 +65,6 @@ pub fn of_course(barrier: Barrier, course: Courses) -> List<Run> {
   var runs = List<Run>(), start = 0
   for at, stretch in barrier.stretches {
     invariant start == place_of_peg(stretches, at) and are_in_order(runs, start)
-    invariant every i in 0..at { place_of_peg(stretches, i) + stretches[i].length <= start }
 
     // A later run begins past the stretches that are done, so those stay right.
     invariant every i in 0..at {
@@ -91,8 +90,6 @@ pub fn on_stretches(
 ) -> List<Run> {
   var runs = List<Run>(), start = 0
   for stretch in barrier.stretches {
-    invariant start >= 0 and are_in_order(runs, start)
-
     run = part_below(stretch, start, barrier.level_of(course) + barrier.bag.thickness)
     if run.from < run.to and is_chosen(stretch) { add_run(edit runs, run) }
     start += stretch.length

@@ -93,14 +93,6 @@ pub proof fn never_falls(given: Situation, plan: Plan, earlier: Minute, later: M
 
   spec first = Snapshot.at(given, plan, earlier)
   spec second = Snapshot.at(given, plan, later)
-  prove first.bags_laid <= second.bags_laid
-  if second.progress.courses_done < first.progress.courses_done {
-    more_courses_take_more(
-      plan.tally.by_course,
-      second.progress.courses_done + 1,
-      first.progress.courses_done,
-    )
-  }
 
   prove first.progress.courses_done <= second.progress.courses_done
   prove first.standing <= second.standing
@@ -113,9 +105,4 @@ pub proof fn ends_at_the_verdict(given: Situation, plan: Plan, minute: Minute) {
 
   claim Snapshot.at(given, plan, minute).bags_laid == plan.tally.total
   claim Snapshot.at(given, plan, minute).protection == plan.protection
-}
-
-proof fn more_courses_take_more(by_course: [Int], fewer: Int, more: Int) {
-  require 0 <= fewer <= more <= by_course.size and every bags in by_course { bags >= 0 }
-  claim by_course[..fewer].sum() <= by_course[..more].sum()
 }

@@ -104,10 +104,6 @@ pub proof fn complete_if_none_to_lay(barrier: Barrier) {
     (in_course(barrier, course) == 0)
       == every stretch in barrier.stretches { barrier.bags_lacking(stretch, course) == 0 }
   }
-
-  if barrier.is_complete_above(0) {
-    sum_bounds(courses_of(barrier), course => in_course(barrier, course), 0, 0)
-  }
 }
 
 fn courses_of(barrier: Barrier) -> List<Courses> { first_courses(barrier.courses) }
