@@ -260,6 +260,7 @@
   "document: Plan a level sandbag barrier over uneven ground, and see how high you can get it in the hours left.": "ناہموار زمین پر ریت کی بوریوں کے ہموار بند کا منصوبہ بنائیں، اور دیکھیں کہ باقی وقت میں وہ کتنا اونچا ہو سکتا ہے۔",
   "text: Your changes couldn't be saved on this device.": "آپ کی تبدیلیاں اس آلے پر محفوظ نہیں ہو سکیں۔",
   "text: This page changed before you could answer “{text}”": "آپ کے جواب سے پہلے صفحہ بدل گیا: ”{text}“",
+  "text: A change wasn't kept, because its item has been closed, replaced or removed.": "ایک تبدیلی محفوظ نہیں ہوئی، کیونکہ جس چیز میں کی گئی تھی وہ بند، تبدیل یا ختم ہو چکی ہے۔",
   "text: Cancel": "منسوخ کریں",
   "text: OK": "ٹھیک ہے",
   "text: Dismiss": "بند کریں",
