@@ -8,7 +8,8 @@ import ./rules/situation { Situation }
 import ./rules/tally { Tally }
 
 // The part of the record that a change forgot. The stretches have the names that they had then.
-pub data Loss { stretches: List<Text>, bags: Int, is_whole: Bool, is_relettered: Bool }
+// `bags_kept` also tells one loss from the next, where they're otherwise alike.
+pub data Loss { stretches: List<Text>, bags: Int, bags_kept: Int, is_relettered: Bool }
 
 data Step { situation: Situation, loss: Loss? }
 
@@ -101,7 +102,7 @@ fn save_with_record(changed: Situation, letters: Relettering) {
   @loss = Loss {
     stretches: lost.map(stretch => before.survey.stretch_name(stretch)),
     bags,
-    is_whole: bags == laid.total,
+    bags_kept: laid.total - bags,
     is_relettered: letters != :unchanged,
   }
 }

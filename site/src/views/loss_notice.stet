@@ -21,7 +21,7 @@ pub view LossNotice() {
 }
 
 fn wording(loss: Loss) -> Say {
-  if loss.is_whole { return :forgot_all(loss.bags) }
+  if loss.bags_kept == 0 and loss.stretches.size > 1 { return :forgot_all(loss.bags) }
   names = locale.list(loss.stretches)
   if loss.is_relettered {
     :forgot_former(names, loss.bags)

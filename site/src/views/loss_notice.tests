@@ -2,6 +2,7 @@ import test_tabs { BrowserTab, css, open_tab }
 import ../helpers { enter, finished_on, open_with, saved_by }
 import ../rules/record { with_record }
 import ../rules/situation { Situation }
+import ../rules/survey { line_over }
 import ../examples
 
 with test_tabs
@@ -87,4 +88,14 @@ test "an example with a record is still made up, and starting from it again asks
 
   tab.click("Replace them")
   expect saved_by(tab) == example and notices(tab).is_empty()
+}
+
+test "a second loss is told too, even if it reads just like one that was dismissed" {
+  survey = with_record(line_over([0, 0, 0, 0]), [[1], [1], [1]])
+  tab = open_with(Situation { ..finished_on(4), survey })
+  for _ in 0..2 {
+    tab.click("Remove peg A")
+    expect notices(tab) == ["The record of what was A–B is forgotten: 29 bags."]
+    tab.click("Dismiss")
+  }
 }
