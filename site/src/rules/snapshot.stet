@@ -59,6 +59,24 @@ pub proof fn never_ahead_of_the_work(given: Situation, plan: Plan, minute: Minut
   claim plan.tally.by_course[..done].sum() * 60 <= given.pace() * minute
 }
 
+// With no record, the level is just the top of the courses that there has been time to finish.
+pub proof fn only_work_counts_on_bare_ground(given: Situation, plan: Plan, minute: Minute) {
+  require plan == Plan.of(given) and every peg in given.survey.pegs { peg.laid.is_empty() }
+
+  spec moment = Snapshot.at(given, plan, minute)
+  claim moment.standing == moment.progress.courses_done
+
+  // Any higher barrier would lack its top course on the lowest ground.
+  spec standing = plan.barrier.with_courses(moment.standing)
+  spec lowest = standing.stretches[min(given.survey.lowest_peg(), standing.stretches.size - 1)]
+  prove lowest.low() == standing.floor and lowest.laid.is_empty()
+  if moment.standing > 0 {
+    spec top = moment.standing - 1
+    prove standing.bags_along(lowest, top) > 0 and standing.bags_across(top) > 0
+    prove standing.bags_lacking(lowest, top) > 0
+  }
+}
+
 // The playback starts at "Protected now".
 pub proof fn starts_at_what_stands(given: Situation, plan: Plan) {
   require plan == Plan.of(given)
