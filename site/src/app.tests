@@ -7,7 +7,7 @@ import ./rules/plan { Plan }
 import ./rules/record { with_record }
 import ./rules/situation { Situation }
 import ./rules/survey { Survey, survey_of }
-import ./helpers { dip, enter, open_with, protected_to, saved_by, verdict }
+import ./helpers { dip, enter, open_with, protected_to, saved_by, three_courses_down, verdict }
 
 with test_tabs
 
@@ -224,4 +224,11 @@ test "a number is taken even if the press that left it never ends" {
 test "random use never breaks the page" {
   set_time_limit(120s)
   open_tab("/").run_random_steps(80)
+}
+
+test "nor does random use with a record, or in its form" {
+  set_time_limit(120s)
+  tab = open_with(three_courses_down())
+  if each(false, true) { tab.click("Record progress") }
+  tab.run_random_steps(80)
 }

@@ -45,3 +45,18 @@ test "an open line that was saved has no top or way back, and is still known for
   tab.click("Ring")
   expect tab.value("Distance from E to A") == "" and protected_to(tab) == "35 cm"
 }
+
+test "what was saved before there were records opens with none" {
+  text =
+    `{"survey":{"stet_version":2,"pegs":[{"ground":60,"to_next":10.0},{"ground":0,"to_next":10.0},`
+      + `{"ground":20,"to_next":10.0},{"ground":50,"to_next":10.0}],"wants_ring":false,`
+      + `"has_way_back":false,"start":{"meets_wall":false},"finish":{"meets_wall":false}},`
+      + `"water":25,"margin":15,"hours":10.0,"bag":{"length":35,"width":25,"thickness":10},`
+      + `"spread":2,"sand":10.0,"crew":{"filling":5,"carrying":5,"laying":5},`
+      + `"rates":{"filling":12,"carrying":20,"laying":30}}`
+
+  tab = open_tab("/")
+  tab.store(:unsent, "sandbags", text)
+  tab.reload()
+  expect gist(tab) == ["40 cm", "The water stays out", "374"]
+}

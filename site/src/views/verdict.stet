@@ -28,7 +28,9 @@ pub view Verdict() {
     style.height={if @held_height is some(height) { "{height}px" } else { "auto" }}
   >
     <p class="figure">
-      <span>{say(:protected_to(say(words.duration(state.given.minutes_left()))))}</span>
+      <span>
+        <Prose text={say(:protected_to(say(words.duration(state.given.minutes_left()))))}/>
+      </span>
       <strong>{say(:in_cm(@plan.protection.level))}</strong>
     </p>
     <div role="status">
