@@ -37,7 +37,8 @@ ground. The starting rates and bag sizes are guesses. No Urdu speaker has read t
 - **A missing number is asked for** at its field, in the advice and in the copied message, after any
   warnings about low ends. The wait is saved, and can be undone, like any other change.
 - **In entries that an earlier version saved,** a sealed end keeps its top and a ring its way back,
-  while an unsealed end and a line have none. An earlier version can't read what this one saves.
+  while an unsealed end and a line have none. The version before this one reads today's saves
+  without their record, and those before it can't read them.
 - **What to build when time or sand is short.** The plan is the highest *complete* barrier, on the
   narrower base that it needs, and not the bottom of a taller one. Leftover bags aren't planned.
 - **Above an open end,** the bags still go up toward the aim, since the end may yet be closed. The
@@ -46,9 +47,9 @@ ground. The starting rates and bag sizes are guesses. No Urdu speaker has read t
   or three times if you choose that.
 - **How high.** The aim is the water plus a safety margin, of at least 1 cm. Level with the water
   counts as flooded. There's a warning if the full barrier would be over 150 cm tall.
-- **Too tall to trust.** If the planned barrier stands over 150 cm above the lowest peg, and the
-  protected level is above the water, the headline is "Above the water, but too tall to trust". The
-  verdict and the lowest point's mark are then amber, and never green.
+- **Too tall to trust.** If the planned barrier or a recorded course stands over 150 cm above the
+  lowest peg, and the protected level is above the water, the headline is "Above the water, but too
+  tall to trust". The verdict and the lowest point's mark are then amber, and never green.
 - **A half-laid course protects nothing,** until its last bag is down. So the playback's level can
   be up to one course too low, if the bags that are missing belong on higher ground.
 - **Each stretch rounds up to whole bags,** in every course, so many close pegs count a few more. A
@@ -63,9 +64,12 @@ ground. The starting rates and bag sizes are guesses. No Urdu speaker has read t
 - **The record** holds, for each stretch and course, how many bags across are finished along all of
   that course's part of the stretch. No course is wider than the one under it on that stretch.
 - **Marking courses as finished** fills in the widths of the plan that's on the page, and narrows
-  nothing. Any width can be corrected, on a course up to the aim or already recorded.
+  nothing. It offers only that plan's courses, so higher ones are typed in. Any width can be
+  corrected, on a course up to the aim or up to the highest that's recorded anywhere. The form can't
+  be saved while a width is refused, or while chosen courses haven't been marked.
 - **The form can't be saved without the time left,** which starts empty. Saving is one change, and
-  cancelling is none. The record can be cleared, and "Start from…" clears it after asking.
+  cancelling is none. "Clear the record" and "Start from…" both ask before they clear it. Another
+  tab's change closes the form unsaved.
 - **A course lacks only the bags across that aren't recorded** on that stretch, so raising a barrier
   includes widening the courses below. Spare width makes up for nothing elsewhere.
 - **"Protected now"** is the level of the highest barrier that lacks no bag, or of an end if that's
@@ -78,6 +82,13 @@ ground. The starting rates and bag sizes are guesses. No Urdu speaker has read t
   lowest peg's level stay the same, whatever its pegs are lettered. Otherwise the page says what it
   forgot, and Undo brings that back. A new stretch starts bare, as does one that a new peg splits.
   No other entry touches the record, and earlier saves open with none.
+- **A stretch that goes takes its record with it.** That's both stretches beside a peg that's
+  removed, and a ring's way back when you choose "Line". A drag forgets nothing until it's let go.
+  The notice stays until it's dismissed or undone, or a record is saved.
+- **In the drawings,** laid bags are dark and bags to lay are light. Stripes mark laid bags that
+  need more beside them, or from above, a stretch that still lacks some. The cut shows the record of
+  the stretch that leads on from its peg, or at a line's last peg, the one that ends there.
+- **The tables' courses, bases and "Bags across" are the plan's,** even where more is laid.
 
 ## The rules, and what's proved
 
@@ -92,32 +103,46 @@ advice and the playback's level never panics. The claims are in site/src/rules/.
 - **No way back is guessed.** While there's none, choosing a ring leaves the whole plan as it was,
   and the advice asks for it. Neither a change of pegs nor another distance supplies one, and a line
   forgets it when an end moves.
-- **No barrier over 150 cm tall is rated safe,** whatever level it protects to. If that's above the
-  water, it's rated too tall, and no lower barrier is.
-- **The bags that are counted are the bags of those courses.** On each stretch, a course's count is
-  the fewest whole bags that cover all the ground below its top, at the width that it needs.
-- **Bags by course and by stretch add up to the same whole number.**
+- **No barrier over 150 cm tall is rated safe,** whatever level it protects to, and nor is a plan
+  with a recorded course that high. If the level is above the water, it's rated too tall, and no
+  lower barrier is.
+- **The bags that are counted are the bags of those courses.** On each stretch, a course needs the
+  fewest whole bags that cover all the ground below its top, at the width that it needs.
+- **A recorded bag is never asked for again, and counts only where it was laid.** What a course
+  lacks on a stretch is what it needs there, less what's recorded there, and never below zero. With
+  no record it lacks every bag, nothing stands, and no sand is taken off.
+- **Bags by course and by stretch add up to the same whole number,** both those laid and those to
+  lay.
+- **"Protected now" rests on recorded bags.** It's the lowest point of the highest barrier that
+  lacks no bag. Wherever there's water at or below it, that stretch's own record has every course up
+  to the surface, wide enough for the water above it.
+- **After a change, a stretch has its whole record if it's as it was, and none otherwise,** and the
+  stretches that are listed as forgotten are just those that lost one. Adding or removing a peg
+  forgets only the stretches that it splits, joins or takes away, unless the lowest level changes.
+- **No recorded course overhangs.** Widths are refused just if one is wider than the one under it.
 - **Following "Where, from peg A" leaves no gap.** A course's places take in every centimeter where
-  the ground is below its top, and no other. The course's bags are enough for their whole length.
+  the ground is below its top, and no other. The bags that it needs are enough for their length.
 - **Each helper has one job, and the slowest job sets the pace.** The best division uses everyone,
   and no other division of them is faster.
-- **The height can be reached.** The plan's bags fit both the time and the sand, and no higher
-  barrier up to the aim would. It has no more courses than the aim calls for.
+- **The height can be reached.** The plan's missing bags fit both the time and the sand that's left,
+  and those of no higher barrier up to the aim would. It's never lower than the barrier that stands,
+  and beyond that has no more courses than the aim calls for.
 - **The base widens where the ground dips,** to at least the chosen multiple of the height, and no
   course overhangs the one below.
 - **No height is thrown away.** The first course starts at the lowest peg's level, and no course
   would be wide enough with one bag fewer across.
 - **Every end below the aim gets a warning,** ahead of all other advice, and no other end does. A
-  full barrier that's over 150 cm tall gets one too.
+  full barrier or a recorded course that's over 150 cm tall gets one too.
 - **There's always advice unless the plan is safe.** If there are bags to lay, each job that has
   nobody is named. Sand is asked for whenever it's short. If time is short but there's some left,
   it offers a better division where that's enough, and more helpers where it isn't. It also gives
   the time that's needed, unless a job has nobody.
 - **The advice keeps its promises.** A better division gives the level or the finish that's promised
-  for it. Any sand, time or helpers that it asks for are just enough for the full barrier.
-- **The playback shows the lowest point at that minute.** It's the top of the courses that there's
-  been time to finish, or an end if that's lower. It's never above the verdict's level, and it ends
-  at that level.
+  for it. Any sand, time or helpers that it asks for are just enough for the bags that the full
+  barrier lacks.
+- **The playback shows the lowest point at that minute.** It's the top of the highest barrier that
+  lacks no bag outside the courses that there's been time to finish, or an end if that's lower. It
+  starts at "Protected now", never falls, and ends at the verdict's level.
 - **Adding or removing a peg** keeps the other pegs' heights and places, and an end that moves is
   open and forgets its wall's top. A peg that's added between two stands on their slope, rounded
   down to the centimeter.
@@ -138,6 +163,10 @@ bag to be a box that keeps its size.
 - That the copied message has the verdict, every warning, and the requests for missing numbers.
 - That the box and the "Ring" button supply no number themselves, and that a refusal goes when a peg
   comes or goes.
+- The form "Record progress": what marking fills in, the required time, and what's saved.
+- That every change on the page goes through the rule for forgetting, and says which peg came or
+  went, and that the notice shows what was forgotten.
+- Each course's "Across to add", and the rows of recorded courses above the plan.
 - That entries which an earlier version saved open as they should.
 - Where the lowest point's mark is drawn, and the part of a course that's drawn as half laid.
 - A bag's weight.
@@ -147,7 +176,8 @@ bag to be a box that keeps its size.
   tries the site at the top of a host and in a folder. It switches language with and without a
   network, and sees that the choice is kept.
 
-The counts are also compared with laying the bags one by one, on up to 26 pegs at any distances. No
+The counts are also compared with laying the bags one by one, on up to 26 pegs at any distances,
+with and without a record. The drawings were checked in gray by eye, and not on a printer. No
 browser but Chromium has been tried.
 
 ## Other things that you'd notice
@@ -165,15 +195,17 @@ browser but Chromium has been tried.
 - Removing a peg leaves the others where they are. An end moves when a peg is removed or added
   there, and not when a height or a distance is changed. It's then open until you seal it again and
   enter the wall's top.
-- The limits are 26 pegs, 500 m between two, heights within 5 m of the mark, 240 hours and 999
-  helpers.
+- The limits are 26 pegs, 500 m between two, heights within 5 m of the mark, 240 hours, 999
+  helpers, and 1,320 bags across in a record.
 
 ## The code
 
 In site/src/, rules/ has the arithmetic and its claims, drawing/ has the pictures' geometry, and
-views/ has the page's parts, each beside its styles and tests. state.stet saves the entries, and
-words.stet has all the wording, which site/catalogs/ur.json translates.
+views/ has the page's parts, each beside its styles and tests. state.stet saves the entries,
+sheet.stet holds the widths that are being typed, and words.stet has all the wording, which
+site/catalogs/ur.json translates.
 
 The page uses Stet's look, icons, menus, dialog, toasts, shortcuts, extra/undo and extra/data_table.
 It leaves out data_table's grid, since a plain field is easier to tap on a phone than a
-spreadsheet's cell, and extra/zoomable, since dragging in the drawing moves the pegs.
+spreadsheet's cell, and extra/zoomable, since dragging in the drawing moves the pegs. The table by
+course folds its own rows on a phone, since data_table's cards take eight lines for each.
