@@ -106,7 +106,11 @@ pub proof fn complete_if_none_to_lay(barrier: Barrier) {
   }
 }
 
-fn courses_of(barrier: Barrier) -> List<Courses> { first_courses(barrier.courses) }
+fn courses_of(barrier: Barrier) -> List<Courses> {
+  claim result.size == barrier.courses and every i, course in result { course == i }
+
+  first_courses(barrier.courses)
+}
 
 fn first_courses(count: Courses) -> List<Courses> {
   claim result.size == count and every i, course in result { course == i }
