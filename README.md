@@ -66,7 +66,8 @@ ground. The starting rates and bag sizes are guesses. No Urdu speaker has read t
 - **Marking courses as finished** fills in the widths of the plan that's on the page, and narrows
   nothing. It offers only that plan's courses, so higher ones are typed in. Any width can be
   corrected, on a course up to the aim or up to the highest that's recorded anywhere. The form can't
-  be saved while a width is refused, or while chosen courses haven't been marked.
+  be saved while a width is refused, or while chosen courses haven't been marked. It says to check
+  the widths if the plan has changed since the bags went down.
 - **The form can't be saved without the time left,** which starts empty. Saving is one change, and
   cancelling is none. "Clear the record" and "Start from…" both ask before they clear it. Another
   tab's change closes the form unsaved.
@@ -89,6 +90,22 @@ ground. The starting rates and bag sizes are guesses. No Urdu speaker has read t
   need more beside them, or from above, a stretch that still lacks some. The cut shows the record of
   the stretch that leads on from its peg, or at a line's last peg, the one that ends there.
 - **The tables' courses, bases and "Bags across" are the plan's,** even where more is laid.
+
+## Spare bags
+
+**A question for the owner.** The ticket on spares rounds each row up, and the spec says that bags
+by course and by stretch add up to the same number. Often both can't hold: at 1%, stretches of 200
+and 400 bags round to 606, and their courses of 240, 180, 120 and 60 to 608. The page keeps the
+spec's rule, so the second stretch gets 406 and not 404. Should the totals be allowed to differ?
+
+- **"Spare bags"** is a whole percentage from 0 to 50. It's 0 in earlier saves and in all that
+  "Start from…" offers, and at 0 the tables and the message say nothing of spares.
+- **"With spares"** is a row's bags to lay plus that percentage, rounded up. Laid bags need none,
+  so a row with nothing to lay has 0.
+- **Both tables have the same "Bags with spares".** If rounding leaves one table's total lower, its
+  largest row takes the difference, or the first of them in a tie, and a note below it says so.
+- **The copied message** has the table's number for each stretch that it lists, and the total.
+- **Spares are empty sacks.** They take no sand or time, and don't touch the plan or the record.
 
 ## The rules, and what's proved
 
