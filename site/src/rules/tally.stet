@@ -1,5 +1,6 @@
 // Counts the bags that a barrier lacks, and those that are laid, both by course and by stretch.
 import ./barrier as barriers { Barrier, Courses }
+import ./spares { Percent }
 import ./survey { Stretch }
 
 pub type Tally {
@@ -73,6 +74,17 @@ pub fn Tally.laid(barrier: Barrier) -> Tally {
   by_course = courses.map(course => laid_in_course(barrier, course))
   by_stretch = barrier.stretches.map(stretch => laid_in_stretch(barrier, courses, stretch))
   Tally { by_course, by_stretch, total: by_course.sum() }
+}
+
+// The sacks to hand out for these bags. Rounding up adds more to one list than to the other, so
+// both are brought to the higher total.
+pub fn Tally.with_spares(self, percent: Percent) -> Tally {
+  total = max(spares.least_total(@by_course, percent), spares.least_total(@by_stretch, percent))
+  Tally {
+    by_course: spares.share_out(@by_course, percent, total),
+    by_stretch: spares.share_out(@by_stretch, percent, total),
+    total,
+  }
 }
 
 // The bags that the barrier lacks. It has a layer for every course on every stretch, and each layer
