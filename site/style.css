@@ -71,6 +71,7 @@ h2 { margin: 0; font-size: 1.25rem }
 
 .fields label { font-size: 0.85rem }
 .fields .two-wide { grid-column: span 2 }
+.fields .hint { align-self: center }
 
 .segmented { flex-wrap: wrap; justify-self: start; height: auto }
 

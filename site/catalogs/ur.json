@@ -104,6 +104,9 @@
   "site/src/words.Say.spread_three: 3 × the height (sturdier)": "اونچائی سے تین گنا (زیادہ مضبوط)",
   "site/src/words.Say.sand_hint: That sand fills {bags, plural, one {# bag} other {# bags}}. A heap of 100 cubic feet is 2.8 m³.": "اس ریت سے {bags, plural, one {# بوری بھرے گی} other {# بوریاں بھریں گی}}۔ 100 مکعب فٹ کا ڈھیر 2.8 مکعب میٹر ہوتا ہے۔",
   "site/src/words.Say.sand_left: Count the sand in the laid bags too. With {laid, number} laid, there’s sand left for {left, plural, one {# bag} other {# bags}}.": "لگی ہوئی بوریوں کی ریت بھی اس میں گنیں۔ {laid, number} لگنے کے بعد {left, plural, one {# بوری} other {# بوریوں}} کی ریت باقی ہے۔",
+  "site/src/words.Say.spare_bags: Spare bags": "اضافی بوریاں",
+  "site/src/words.Say.percent: %": "فیصد",
+  "site/src/words.Say.spares_hint: Some sacks always tear. Spares are empty sacks, and take no sand or time.": "کچھ بوریاں ہمیشہ پھٹ جاتی ہیں۔ اضافی بوریاں خالی ہوتی ہیں، اور ان پر نہ ریت لگتی ہے نہ وقت۔",
   "site/src/words.Say.crew_heading: {helpers, plural, one {The # helper} other {The # helpers}}": "{helpers, number} رضاکار",
   "site/src/words.Say.pace_is: Together they lay {pace, plural, one {# bag} other {# bags}} an hour": "سب مل کر فی گھنٹہ {pace, plural, one {# بوری} other {# بوریاں}} لگاتے ہیں",
   "site/src/words.Say.filling: Filling": "بھرنا",

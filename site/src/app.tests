@@ -87,6 +87,7 @@ test "every field takes the lowest and the highest number that it offers" {
     ("Width", :bag_side),
     ("Thickness", :bag_thickness),
     ("Sand", :sand),
+    ("Spare bags", :spares),
     ("Laying: each manages", :rate),
   ]
 
@@ -117,6 +118,7 @@ test "each field sets its own part of the situation" {
     ("Width", "27"),
     ("Thickness", "13"),
     ("Sand", "8.2"),
+    ("Spare bags", "17"),
     ("Filling: people", "11"),
     ("Carrying: people", "6"),
     ("Laying: people", "3"),
@@ -137,6 +139,7 @@ test "each field sets its own part of the situation" {
     sand: 8.2,
     crew: Crew { filling: 11, carrying: 6, laying: 3 },
     rates: Rates { filling: 14, carrying: 22, laying: 33 },
+    spares: 17,
   }
 }
 

@@ -10,6 +10,7 @@ pub table Quantity | low: Int | high: Int | has_tenths: Bool {
   bag_side         | 15       | 100       | false
   bag_thickness    | 5        | 30        | false
   sand             | 0        | 99_990    | true
+  spares           | 0        | 50        | false
   people           | 0        | 999       | false
   rate             | 1        | 300       | false
   across           | 0        | 1320      | false

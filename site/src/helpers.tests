@@ -5,7 +5,7 @@ import ./examples { Example }
 import ./rules/plan { between_walls }
 import ./rules/record { with_record }
 import ./rules/situation { Situation }
-import ./rules/survey { End, Survey, line_over }
+import ./rules/survey { End, Survey, line_over, survey_of }
 
 // Opens the page as if this had been entered on an earlier visit. A test can't fill `:unsent`
 // before the page has loaded, so this uses the area that earlier versions saved in.
@@ -45,6 +45,14 @@ pub fn finished_on(stretches: Size) -> Situation {
   all: List<Int> = [6, 5, 4, 4, 3, 2, 1]
   laid: List<List<Int>> = [all[1..], all, all, all[2..]]
   Situation { ..sealed_line(laid[..stretches]), hours: 3 }
+}
+
+// Flat ground between two walls, in stretches of 7 and 14 m. It plans 200 and 400 bags on them, in
+// courses of 240, 180, 120 and 60.
+pub fn flat_line() -> Situation {
+  wall = End { meets_wall: true, wall_top: 120 }
+  ground = survey_of([(0, 7), (0, 14), (0, 1)], false)
+  Situation { ..sealed_line(), survey: Survey { ..ground, start: wall, finish: wall }, water: 25 }
 }
 
 pub fn enter(tab: BrowserTab, field: Str, text: Str) {

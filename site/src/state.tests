@@ -1,5 +1,5 @@
 import test_tabs { BrowserTab, TabStorageArea, css, open_tab }
-import ./helpers { gist, protected_to }
+import ./helpers { figures, gist, protected_to }
 
 with test_tabs
 
@@ -59,4 +59,19 @@ test "what was saved before there were records opens with none" {
   tab.store(:unsent, "sandbags", text)
   tab.reload()
   expect gist(tab) == ["40 cm", "The water stays out", "374"]
+}
+
+test "what was saved before there were spares opens with none, and keeps its record" {
+  text = `{"survey":{"stet_version":2,"pegs":[{"ground":0,"to_next":7.0,"laid":[4,3]},`
+    + `{"ground":0,"to_next":14.0,"laid":[4,3]},{"ground":0,"to_next":1.0,"laid":[]}],`
+    + `"wants_ring":false,"has_way_back":false,"start":{"meets_wall":true,"wall_top":120},`
+    + `"finish":{"meets_wall":true,"wall_top":120}},`
+    + `"water":25,"margin":15,"hours":2.0,"bag":{"length":35,"width":25,"thickness":10},`
+    + `"spread":2,"sand":16.0,"crew":{"filling":15,"carrying":9,"laying":6},`
+    + `"rates":{"filling":12,"carrying":20,"laying":30}}`
+
+  tab = open_tab("/")
+  tab.store(:unsent, "sandbags", text)
+  tab.reload()
+  expect tab.value("Spare bags") == "0" and figures(tab)[1..3] == ["420", "180"]
 }

@@ -92,6 +92,9 @@ pub table Say                               | text: Literal? {
   spread_three                              | `3 × the height (sturdier)`
   sand_hint(bags: Int)                      | `That sand fills {bags, plural, one {# bag} other {# bags}}. A heap of 100 cubic feet is 2.8 m³.`
   sand_left(laid: Int, left: Int)           | `Count the sand in the laid bags too. With {laid, number} laid, there’s sand left for {left, plural, one {# bag} other {# bags}}.`
+  spare_bags                                | `Spare bags`
+  percent                                   | `%`
+  spares_hint                               | `Some sacks always tear. Spares are empty sacks, and take no sand or time.`
 
   // The helpers.
   crew_heading(helpers: Int)                | `{helpers, plural, one {The # helper} other {The # helpers}}`

@@ -3,6 +3,7 @@ import json { Json }
 import ./bag { Bag }
 import ./barrier { Barrier, Courses, Spread, most_courses }
 import ./crew as crews { Crew, Job, Pace, Rates }
+import ./spares { Percent }
 import ./survey { Level, Survey }
 import ./tally { Tally }
 
@@ -25,6 +26,7 @@ pub data Situation {
   sand: CubicMeters,
   crew: Crew,
   rates: Rates,
+  spares: Percent = 0,
 }
 
 pub Situation is Json { is_saved = true }

@@ -70,5 +70,15 @@ pub view BagsForm() {
         <Prose text={say(:sand_left(state.current_plan.laid.total, state.given.bags_of_sand()))}/>
       </p>
     }
+    <div class="fields">
+      <Field
+        label={say(:spare_bags)}
+        unit={say(:percent)}
+        quantity={:spares}
+        number={state.given.spares}
+        on.enter={state.change(it => it.spares = value)}
+      />
+      <p class="hint two-wide">{say(:spares_hint)}</p>
+    </div>
   </section>
 }
