@@ -141,6 +141,9 @@
   "site/src/words.Say.bags_in_all: Bags in all": "کل بوریاں",
   "site/src/words.Say.laid: Laid": "لگ چکیں",
   "site/src/words.Say.to_lay: To lay": "باقی",
+  "site/src/words.Say.with_spares: With spares": "اضافی سمیت",
+  "site/src/words.Say.bags_with_spares: Bags with spares": "اضافی سمیت بوریاں",
+  "site/src/words.Say.evened_out: The largest row has {bags, plural, one {# more spare} other {# more spares}}, so that both tables add up to the same number.": "سب سے بڑی تعداد میں {bags, plural, one {# اضافی بوری اور شامل ہے} other {# اضافی بوریاں اور شامل ہیں}}، تاکہ دونوں جدولوں کا میزان برابر رہے۔",
   "site/src/words.Say.across_to_add: Across to add": "چوڑائی میں مزید",
   "site/src/words.Say.add_on: {across} on {stretches}": "{stretches} پر {across}",
   "site/src/words.Say.nothing_to_add: None": "کچھ نہیں",

@@ -7,7 +7,9 @@ import ./rules/plan { Plan }
 import ./rules/record { with_record }
 import ./rules/situation { Situation }
 import ./rules/survey { Survey, survey_of }
-import ./helpers { dip, enter, open_with, protected_to, saved_by, three_courses_down, verdict }
+import ./helpers {
+  dip, enter, flat_line, open_with, protected_to, saved_by, three_courses_down, verdict,
+}
 
 with test_tabs
 
@@ -39,6 +41,23 @@ test "with a record, neither table is cut off where the layout is tightest" {
   if each("en", "ur") == "ur" { tab.click("اردو") }
   for width in [360, 645, 1056] {
     tab.resize(width, 740)
+    for box in ["html", ".by-stretch .counts", ".by-course .counts"] {
+      expect not tab.overflows_horizontally(css(box))
+    }
+  }
+}
+
+test "with spares and counts in the tens of thousands, both tables fit on any screen and on paper" {
+  set_time_limit(120s)
+  bare = survey_of([(60, 123.4), (0, 456.7), (20, 345.6), (50, 1)], false)
+  survey = each(bare, with_record(bare, [[4, 3], [9, 2, 1, 1, 1]]))
+  tab = open_with(Situation { ..flat_line(), survey, water: 45, hours: 240, sand: 999, spares: 13 })
+  if each("en", "ur") == "ur" { tab.click("اردو") }
+
+  // A sheet of A4 is about 700 pixels wide inside its margins.
+  for (width, is_printing) in [(360, false), (645, false), (1056, false), (700, true)] {
+    tab.resize(width, 740)
+    tab.set_printing(is_printing)
     for box in ["html", ".by-stretch .counts", ".by-course .counts"] {
       expect not tab.overflows_horizontally(css(box))
     }
@@ -148,7 +167,11 @@ test "whatever was entered, the page's three totals are the same" (given: Situat
   tab = open_with(given)
   figures = tab.texts(css(".verdict dd"))
   totals = if Plan.of(given).has_record() { figures[1..3] } else { figures[..1] }
-  expect tab.texts(css(".total b")) == totals + totals
+
+  // The verdict has no total with spares, so the tables are held to each other's.
+  shown = tab.texts(css(".total b"))
+  with_spares = if given.spares > 0 { shown[shown.size - 1..] } else { shown[..0] }
+  expect shown == totals + with_spares + totals + with_spares
   expect protected_to(tab) == "{Plan.of(given).protection.level} cm"
 }
 

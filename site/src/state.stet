@@ -33,6 +33,7 @@ live has_saved = @saved.found is not none or @saved.is_unreadable
 pub live settled = if @has_saved { @saved.value } else { @legacy.value }
 pub live given = @draft else @settled
 pub live current_plan = Plan.of(@given)
+pub live with_spares = @current_plan.tally.with_spares(@given.spares)
 pub live is_previewing = @draft is not none
 pub live can_undo = @history.can_undo()
 pub live can_redo = @history.can_redo()

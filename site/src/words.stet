@@ -133,6 +133,9 @@ pub table Say                               | text: Literal? {
   bags_in_all                               | `Bags in all`
   laid                                      | `Laid`
   to_lay                                    | `To lay`
+  with_spares                               | `With spares`
+  bags_with_spares                          | `Bags with spares`
+  evened_out(bags: Int)                     | `The largest row has {bags, plural, one {# more spare} other {# more spares}}, so that both tables add up to the same number.`
   across_to_add                             | `Across to add`
   add_on(across: Int, stretches: Text)      | `{across} on {stretches}`
   nothing_to_add                            | `None`

@@ -7,12 +7,23 @@ import ../rules/barrier as barriers { Barrier, Courses }
 import ../rules/plan as plans { Plan }
 import ../rules/runs { Run }
 import ../rules/situation { Situation }
+import ../rules/spares
 import ../rules/survey { Survey }
+import ../rules/tally { Tally }
 import ../state
 import ../words { Say, say }
 import ./prose { Prose }
 
-data StretchRow { name: Text, length: Text, courses: Int, base: Text, laid: Text, bags: Text }
+data StretchRow {
+  name: Text,
+  length: Text,
+  courses: Int,
+  base: Text,
+  laid: Text,
+  bags: Text,
+  with_spares: Text,
+}
+
 StretchRow is fields.Fields
 
 data CourseRow {
@@ -24,30 +35,39 @@ data CourseRow {
   done: Text,
   laid: Text,
   bags: Text,
+  with_spares: Text,
 }
 
 CourseRow is fields.Fields
 
 const every_row = Query { page_size: barriers.most_courses }
 
+// A table with more folds its rows there.
+const most_columns_on_a_phone = 6
+
 // This stands in a cell that has no figure.
 const blank = "–"
 
 live has_record = state.current_plan.has_record()
+live has_spares = state.given.spares > 0
 
 pub view ByStretch() {
   live columns = [
     column("name", :stretch), figures("length", :stretch_length), figures("courses", :courses),
     figures("base", :widest),
-  ] + bag_columns(@has_record)
+  ] + bag_columns(@has_record, @has_spares)
   live table = data_table.table(
-    stretch_rows(state.given, state.current_plan),
+    stretch_rows(state.given, state.current_plan, state.with_spares),
     row => row.name,
     @columns,
     every_row,
   )
 
-  <section class="panel by-stretch">
+  <section
+    class="panel by-stretch"
+    class.folded={@columns.size > most_columns_on_a_phone}
+    class.with-spares={@has_spares}
+  >
     <h2>{say(:by_stretch)}</h2>
     <data_table.Table table={@table} label={say(:by_stretch)} cards={false} class="counts">
       view cell(row, field) { <Prose text={@table.cell_text(row, field)}/> }
@@ -56,6 +76,7 @@ pub view ByStretch() {
       laid={state.current_plan.laid.by_stretch.sum()}
       to_lay={state.current_plan.tally.by_stretch.sum()}
     />
+    <SparesTotal to_lay={state.current_plan.tally.by_stretch} sacks={state.with_spares.by_stretch}/>
   </section>
 }
 
@@ -67,16 +88,20 @@ pub view ByCourse() {
     figures("across", :bags_across),
     data_table.column("add", say(:across_to_add), sortable: false, cell_class: "wrap"),
     figures("done", if @has_record { :done_from_now } else { :done_after }),
-  ].filter(it => @has_record or it.field != "add") + bag_columns(@has_record)
+  ].filter(it => @has_record or it.field != "add") + bag_columns(@has_record, @has_spares)
   live table = data_table.table(
-    course_rows(state.given, state.current_plan),
+    course_rows(state.given, state.current_plan, state.with_spares),
     row => row.number,
     @columns,
     every_row,
   )
 
-  // With a record there are too many columns for a phone, so the rows fold there.
-  <section class="panel by-course" class.folded={@has_record}>
+  <section
+    class="panel by-course"
+    class.folded={@columns.size > most_columns_on_a_phone}
+    class.with-record={@has_record}
+    class.with-spares={@has_spares}
+  >
     <h2>{say(:by_course)}</h2>
     <data_table.Table
       table={@table}
@@ -91,6 +116,7 @@ pub view ByCourse() {
       laid={state.current_plan.laid.by_course.sum()}
       to_lay={state.current_plan.tally.by_course.sum()}
     />
+    <SparesTotal to_lay={state.current_plan.tally.by_course} sacks={state.with_spares.by_course}/>
     <p class="hint">{say(:laying_hint)}</p>
   </section>
 }
@@ -98,6 +124,18 @@ pub view ByCourse() {
 view Totals(laid: Int, to_lay: Int) {
   if @has_record { <Total label={:bags_laid} bags={laid}/> }
   <Total label={if @has_record { :bags_to_lay } else { :bags_in_all }} bags={to_lay}/>
+}
+
+view SparesTotal(to_lay: [Int], sacks: [Int]) {
+  if not @has_spares { return }
+  <Total label={:bags_with_spares} bags={sacks.sum()}/>
+
+  // Someone who checked that row's sum would otherwise take it for a mistake.
+  extra = sacks.sum() - spares.least_total(to_lay, state.given.spares)
+
+  if extra > 0 {
+    <p class="hint evened-out"><Prose text={say(:evened_out(extra))}/></p>
+  }
 }
 
 view Total(label: Say, bags: Int) {
@@ -111,15 +149,18 @@ fn column(field: Str, label: Say) -> Column {
 
 fn figures(field: Str, label: Say) -> Column { Column { ..column(field, label), numeric: true } }
 
-fn bag_columns(with_record: Bool) -> List<Column> {
-  if with_record {
+fn bag_columns(with_record: Bool, with_spares: Bool) -> List<Column> {
+  var columns: List<Column> = if with_record {
     [figures("laid", :laid), figures("bags", :to_lay)]
   } else {
     [figures("bags", :bags)]
   }
+
+  if with_spares { columns.push(figures("with_spares", :with_spares)) }
+  columns
 }
 
-fn stretch_rows(given: Situation, plan: Plan) -> List<StretchRow> {
+fn stretch_rows(given: Situation, plan: Plan, sacks: Tally) -> List<StretchRow> {
   barrier = plan.barrier
   List.filled_by(barrier.stretches.size, i => {
     stretch = barrier.stretches[i]
@@ -130,12 +171,13 @@ fn stretch_rows(given: Situation, plan: Plan) -> List<StretchRow> {
       base: say(:in_cm(barrier.base_width(stretch.low()))),
       laid: locale.number(plan.laid.by_stretch[i]),
       bags: locale.number(plan.tally.by_stretch[i]),
+      with_spares: locale.number(sacks.by_stretch[i]),
     }
   })
 }
 
 // The planned courses, and then any recorded ones above them.
-fn course_rows(given: Situation, plan: Plan) -> List<CourseRow> {
+fn course_rows(given: Situation, plan: Plan, sacks: Tally) -> List<CourseRow> {
   barrier = plan.barrier
   List.filled_by(max(barrier.courses, plan.laid.by_course.size), i => {
     course = Courses(i)
@@ -160,6 +202,7 @@ fn course_rows(given: Situation, plan: Plan) -> List<CourseRow> {
       },
       laid: locale.number(plan.laid.by_course.get(i) else 0),
       bags: locale.number(to_lay),
+      with_spares: locale.number(if is_planned { sacks.by_course[i] } else { 0 }),
     }
   })
 }

@@ -1,5 +1,8 @@
 import test_tabs { BrowserTab, css }
-import ../helpers { dip, enter, finished_on, open_with, sealed_line, three_courses_down }
+import ../helpers {
+  dip, enter, finished_on, flat_line, gist, advice_list, mark, open_with, save_record, sealed_line,
+  three_courses_down,
+}
 import ../rules/bag { Bag }
 import ../rules/crew { Crew, Rates }
 import ../rules/runs { Run }
@@ -151,4 +154,116 @@ test "recorded courses above the plan are listed, where they were laid" {
     "7 | 0–18 m | 70 cm | – | None: it’s above the plan | – | 53 | 0",
   ]
   expect tab.texts(css(".total b")) == ["1,107", "152", "1,107", "152"]
+}
+
+// The column "With spares" and its total, by stretch and then by course.
+fn spares_shown(tab: BrowserTab) -> List<Text> {
+  [".by-stretch", ".by-course"].map(panel => {
+    expect tab.texts(css("{panel} th:last-child")) == ["With spares"]
+    expect tab.texts(css("{panel} .total span")).last() == "Bags with spares"
+    cells = tab.texts(css("{panel} td[data-label='With spares']"))
+    "{cells.join(" + ")} = {tab.texts(css("{panel} .total b")).last() else ""}"
+  })
+}
+
+fn open_with_spares(percent: Str) -> BrowserTab {
+  tab = open_with(flat_line())
+  enter(tab, "Spare bags", percent)
+  tab
+}
+
+test "spares add a column and a total to both tables, through a reload and until Undo" {
+  tab = open_with(flat_line())
+  before = tab.texts(css(".tables"))
+  expect tab.texts(css(".counts th:last-child")) == ["Bags", "Bags"]
+
+  enter(tab, "Spare bags", "10")
+  is_reloaded = each(false, true)
+  if is_reloaded { tab.reload() }
+  expect spares_shown(tab) == ["220 + 440 = 660", "264 + 198 + 132 + 66 = 660"]
+  expect tab.texts(css(".total b")) == ["600", "660", "600", "660"]
+  expect tab.texts(css(".verdict dd")) == ["600", "5.3 m³", "3 h 20 min"]
+  expect tab.count(css(".evened-out")) == 0
+
+  if is_reloaded { return }
+  tab.click("Undo")
+  expect tab.value("Spare bags") == "0" and tab.texts(css(".tables")) == before
+}
+
+test "spares take no sand or time, even when there's only just enough of both" {
+  tab = open_with(flat_line())
+  enter(tab, "Sand", "5.3")
+  enter(tab, "Time left", "3.4")
+  before = tab.texts(css(".answer"))
+
+  enter(tab, "Spare bags", "50")
+  expect gist(tab) == ["40 cm", "The water stays out", "600"] and advice_list(tab).is_empty()
+  expect tab.texts(css(".answer")) == before
+  expect spares_shown(tab)[0] == "300 + 600 = 900"
+}
+
+test "spares are for the barrier that can be finished" {
+  tab = open_with_spares("10")
+  enter(tab, "Time left", "1")
+  expect gist(tab) == ["20 cm", "The water gets in", "180"]
+  expect spares_shown(tab) == ["66 + 132 = 198", "132 + 66 = 198"]
+
+  enter(tab, "Time left", "0")
+  expect spares_shown(tab) == ["0 + 0 = 0", " = 0"]
+}
+
+test "courses that are laid need no spares" {
+  tab = open_with(flat_line())
+  tab.click("Record progress")
+  mark(tab, 2)
+  save_record(tab, "2")
+  enter(tab, "Spare bags", "25")
+  expect tab.texts(css(".total b")) == ["420", "180", "225", "420", "180", "225"]
+  expect spares_shown(tab) == ["75 + 150 = 225", "0 + 0 + 150 + 75 = 225"]
+}
+
+test "nor does a stretch that's laid" {
+  tab = open_with_spares("10")
+  tab.click("Record progress")
+  mark(tab, 4, ["A–B"])
+  save_record(tab, "3")
+  expect spares_shown(tab) == ["0 + 440 = 440", "176 + 132 + 88 + 44 = 440"]
+}
+
+test "nor does a recorded course above the plan" {
+  tab = open_with(Situation { ..finished_on(3), hours: 1, spares: 50 })
+  expect rows(tab, ".by-course", 9)[6].ends_with("it’s above the plan | – | 53 | 0 | 0")
+}
+
+test "spares are rounded up to whole bags" {
+  tab = open_with(flat_line())
+  tab.click("Remove peg C")
+  tab.click("End B is sealed against a wall or bank")
+  enter(tab, "Top of the wall at B", "120")
+  enter(tab, "Distance from A to B", "4.5")
+  enter(tab, "Expected level", "5")
+  enter(tab, "Safety margin", "5")
+  expect gist(tab) == ["10 cm", "The water stays out", "13"]
+  for (percent, bags) in [("1", 14), ("10", 15), ("50", 20)] {
+    enter(tab, "Spare bags", percent)
+    expect spares_shown(tab) == ["{bags} = {bags}", "{bags} = {bags}"]
+  }
+}
+
+// Rounded alone, the second stretch would have 404.
+test "where rounding would part the totals, the lower table's largest row has more, and says so" {
+  tab = open_with_spares("1")
+  expect spares_shown(tab) == ["202 + 406 = 608", "243 + 182 + 122 + 61 = 608"]
+  expect tab.texts(css(".by-stretch .evened-out"))
+    == ["The largest row has 2 more spares, so that both tables add up to the same number."]
+  expect tab.count(css(".by-course .evened-out")) == 0
+}
+
+// Rounded alone, the first course would have 19.
+test "that may be the table by course" {
+  survey = survey_of([(0, 1), (0, 1), (0, 1), (0, 1)], false)
+  tab = open_with(Situation { ..dip(), survey, water: 5, spares: 1 })
+  expect spares_shown(tab) == ["10 + 10 + 10 = 30", "20 + 10 = 30"]
+  expect tab.has_text(css(".by-course .evened-out"), "has 1 more spare,")
+  expect tab.count(css(".by-stretch .evened-out")) == 0
 }
