@@ -229,6 +229,9 @@
   "site/src/words.Say.message_laid: Bags laid: {bags, number}": "لگی ہوئی بوریاں: {bags, number}",
   "site/src/words.Say.message_needed: Still needed: {bags, plural, one {# bag} other {# bags}}, {sand} m³ of sand and {time}": "مزید درکار: {bags, plural, one {# بوری} other {# بوریاں}}، {sand} مکعب میٹر ریت اور {time}",
   "site/src/words.Say.message_to_lay: {stretch}: {bags, number} to lay, base up to {base} cm": "حصہ {stretch}: {bags, number} باقی، بنیاد {base} سم تک",
+  "site/src/words.Say.message_spares: Bags with spares: {bags, number}": "اضافی سمیت بوریاں: {bags, number}",
+  "site/src/words.Say.message_stretch_spares: {stretch}: {bags, plural, one {# bag} other {# bags}} ({sacks, number} with spares), base up to {base} cm": "حصہ {stretch}: {bags, plural, one {# بوری} other {# بوریاں}} (اضافی سمیت {sacks, number})، بنیاد {base} سم تک",
+  "site/src/words.Say.message_to_lay_spares: {stretch}: {bags, number} to lay ({sacks, number} with spares), base up to {base} cm": "حصہ {stretch}: {bags, number} باقی (اضافی سمیت {sacks, number})، بنیاد {base} سم تک",
   "site/src/words.Say.record_progress: Record progress": "پیش رفت درج کریں",
   "site/src/words.Say.courses_finished: Courses that are finished": "جو تہیں پوری ہو چکی ہیں",
   "site/src/words.Say.choose_courses: Choose…": "چنیں…",

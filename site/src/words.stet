@@ -237,6 +237,9 @@ pub table Say                               | text: Literal? {
   message_laid(bags: Int)                   | `Bags laid: {bags, number}`
   message_needed(bags: Int, sand: Text, time: Text) | `Still needed: {bags, plural, one {# bag} other {# bags}}, {sand} m³ of sand and {time}`
   message_to_lay(stretch: Text, bags: Int, base: Int) | `{stretch}: {bags, number} to lay, base up to {base} cm`
+  message_spares(bags: Int)                 | `Bags with spares: {bags, number}`
+  message_stretch_spares(stretch: Text, bags: Int, sacks: Int, base: Int) | `{stretch}: {bags, plural, one {# bag} other {# bags}} ({sacks, number} with spares), base up to {base} cm`
+  message_to_lay_spares(stretch: Text, bags: Int, sacks: Int, base: Int) | `{stretch}: {bags, number} to lay ({sacks, number} with spares), base up to {base} cm`
 
   // Recording progress.
   record_progress                           | `Record progress`

@@ -5,6 +5,7 @@ import ../examples
 import ../rules/advice
 import ../rules/plan as plans { Plan }
 import ../rules/situation { Situation }
+import ../rules/tally { Tally }
 import ../state
 import ../words { Say, say }
 import ./advice_panel { wording }
@@ -22,7 +23,7 @@ pub view Sharing() {
 action copy_message() {
   skip if running
 
-  if await Clipboard.write(message(state.given, state.current_plan)) {
+  if await Clipboard.write(message(state.given, state.current_plan, state.with_spares)) {
     toasts.show(say(:copied), kind: :success)
   } else {
     toasts.show(say(:not_copied), kind: :error)
@@ -30,7 +31,7 @@ action copy_message() {
 }
 
 // It's plain text, so that it can go by SMS to a phone that has no browser.
-fn message(given: Situation, plan: Plan) -> Text {
+fn message(given: Situation, plan: Plan, sacks: Tally) -> Text {
   var lines: List<Say> = [
     :protected_in_time(say(words.duration(given.minutes_left())), plan.protection.level),
     verdict.headline(plan.outcome),
@@ -54,17 +55,19 @@ fn message(given: Situation, plan: Plan) -> Text {
     lines.push(:message_total(plan.tally.total))
   }
 
+  has_spares = given.spares > 0
+  if has_spares { lines.push(:message_spares(sacks.total)) }
+
   for i, stretch in plan.barrier.stretches {
     bags = plan.tally.by_stretch[i]
     if bags > 0 {
       (name, base) = (given.survey.stretch_name(i), plan.barrier.base_width(stretch.low()))
-      lines.push(
-        if plan.has_record() {
-          :message_to_lay(name, bags, base)
-        } else {
-          :message_stretch(name, bags, base)
-        }
-      )
+      lines.push(match (plan.has_record(), has_spares) {
+        (false, false) => :message_stretch(name, bags, base)
+        (false, true) => :message_stretch_spares(name, bags, sacks.by_stretch[i], base)
+        (true, false) => :message_to_lay(name, bags, base)
+        (true, true) => :message_to_lay_spares(name, bags, sacks.by_stretch[i], base)
+      })
     }
   }
 

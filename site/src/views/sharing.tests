@@ -1,6 +1,8 @@
 import test_tabs { css, open_tab }
 import ../examples { Example }
-import ../helpers { dip, enter, open_with, three_courses_down }
+import ../helpers {
+  dip, enter, finished_on, flat_line, message_lines, open_with, three_courses_down,
+}
 import ../rules/survey { Level, line_over }
 
 with test_tabs
@@ -79,4 +81,42 @@ test "with a record, the message has what's protected now, what's laid and what'
     C–D: 200 to lay, base up to 150 cm
     D–E: 180 to lay, base up to 100 cm
     """
+}
+
+test "with spares, the message has their number for each stretch and in all" {
+  tab = open_with(flat_line())
+  enter(tab, "Spare bags", "10")
+  expect message_lines(tab)[5..] == [
+    "Bags in all: 600",
+    "Bags with spares: 660",
+    "A–B: 200 bags (220 with spares), base up to 100 cm",
+    "B–C: 400 bags (440 with spares), base up to 100 cm",
+  ]
+
+  // These are the table's numbers, in which the largest row makes up the total.
+  enter(tab, "Spare bags", "1")
+  expect message_lines(tab)[6..] == [
+    "Bags with spares: 608",
+    "A–B: 200 bags (202 with spares), base up to 100 cm",
+    "B–C: 400 bags (406 with spares), base up to 100 cm",
+  ]
+}
+
+// Only D–E is left, with courses of 44, 72, 54, 36 and 18 bags.
+test "with a record, its spares are for the bags to lay, and a finished stretch isn't listed" {
+  tab = open_with(Situation { ..finished_on(3), spares: 50 })
+  expect message_lines(tab)[6..] == [
+    "Bags laid: 1,107",
+    "Still needed: 224 bags, 2 m³ of sand and 1 h 15 min",
+    "Bags with spares: 336",
+    "D–E: 224 to lay (336 with spares), base up to 100 cm",
+  ]
+}
+
+test "the message gives the spares in Urdu too" {
+  tab = open_with(Situation { ..flat_line(), spares: 10 })
+  tab.click("اردو")
+  tab.click("پیغام کاپی کریں")
+  lines = (tab.copied() else "").lines()
+  expect lines[6] == "اضافی سمیت بوریاں: 660" and lines[7].contains("(اضافی سمیت 220)")
 }
