@@ -241,6 +241,7 @@
   "site/src/words.Say.whole_line: The whole line": "پوری لکیر",
   "site/src/words.Say.chosen_stretches: Chosen stretches": "چنے ہوئے حصے",
   "site/src/words.Say.mark_finished: Mark as finished": "پوری ہونے کا نشان لگائیں",
+  "site/src/words.Say.check_widths: If the plan has changed since the bags went down, check the widths that this fills in.": "اگر بوریاں لگنے کے بعد منصوبہ بدلا ہے تو اس سے بھرنے والی چوڑائیاں جانچ لیں۔",
   "site/src/words.Say.mark_first: These aren’t marked yet. Press “Mark as finished”, or choose none.": "ان پر ابھی نشان نہیں لگا۔ ”پوری ہونے کا نشان لگائیں“ دبائیں، یا کوئی تہہ نہ چنیں۔",
   "site/src/words.Say.nothing_to_mark: The plan has no courses to mark as finished. Enter the widths below.": "منصوبے میں نشان لگانے کو کوئی تہہ نہیں۔ چوڑائیاں نیچے لکھیں۔",
   "site/src/words.Say.widths_heading: Bags across that are laid": "چوڑائی میں لگی ہوئی بوریاں",

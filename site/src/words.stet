@@ -251,6 +251,7 @@ pub table Say                               | text: Literal? {
   whole_line                                | `The whole line`
   chosen_stretches                          | `Chosen stretches`
   mark_finished                             | `Mark as finished`
+  check_widths                              | `If the plan has changed since the bags went down, check the widths that this fills in.`
   mark_first                                | `These aren’t marked yet. Press “Mark as finished”, or choose none.`
   nothing_to_mark                           | `The plan has no courses to mark as finished. Enter the widths below.`
   widths_heading                            | `Bags across that are laid`

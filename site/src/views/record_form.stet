@@ -173,9 +173,14 @@ view QuickMark(
         }
       </div>
     }
-    <button disabled={@courses is none or not @chosen.has(true)} on.click={mark()}>
+    <button
+      aria-describedby="check-widths"
+      disabled={@courses is none or not @chosen.has(true)}
+      on.click={mark()}
+    >
       <Icon name={icons.check}/>{say(:mark_finished)}
     </button>
+    <p class="hint" id="check-widths">{say(:check_widths)}</p>
   </section>
 }
 

@@ -32,6 +32,17 @@ test "marking courses shows the plan's widths, which are saved with the time as 
   expect saved_by(tab) == sealed_line() and tab.is_disabled("Undo")
 }
 
+test "marking after a higher forecast fills in the new plan's widths, and says to check them" {
+  tab = open_with(sealed_line())
+  enter(tab, "Expected level", "65")
+  tab.click("Record progress")
+  mark(tab, 3)
+  expect tab.is_visible("Bags laid: 753")
+  expect tab.attribute("Mark as finished", "aria-describedby") == "check-widths"
+  expect tab.texts(css("button + #check-widths"))
+    == ["If the plan has changed since the bags went down, check the widths that this fills in."]
+}
+
 test "stretches can be marked to different heights, and each tick counts once" {
   tab = open_form(sealed_line())
   mark(tab, 2, ["A–B", "B–C"])
