@@ -4,6 +4,7 @@ import ./plan as plans { Plan }
 import ./protection { Protection }
 import ./schedule
 import ./situation { Situation, sand_unit }
+import ./spares { Percent }
 import ./survey { Survey }
 import ./tally
 
@@ -164,6 +165,27 @@ pub proof fn never_at_a_loss(given: Situation) {
   claim if all(given, plan) returns advice { plan.outcome == :safe or not advice.is_empty() }
 
   plans.never_above_the_record(given)
+}
+
+// Spares take no sand or time, so they never change the advice.
+pub proof fn spares_change_no_advice(given: Situation, percent: Percent) {
+  spec spared = Situation { ..given, spares: percent }
+  claim all(spared, Plan.of(spared)) == all(given, Plan.of(given))
+
+  plans.spares_change_no_plan(given, percent)
+  plans.spares_change_no_plan(given.with_best_division(), percent)
+  prove spared.with_best_division() == Situation { ..given.with_best_division(), spares: percent }
+  prove spared.full_barrier() == given.full_barrier()
+  prove spared.bags_laid() == given.bags_laid()
+  prove spared.bags_of_sand() == given.bags_of_sand()
+  prove spared.bags_in_time() == given.bags_in_time()
+  spec bags = tally.total_of(given.full_barrier())
+  spec plan = Plan.of(given)
+  prove sand_for(spared, given.bags_laid() + bags) == sand_for(given, given.bags_laid() + bags)
+  prove helpers_to_lay(spared, bags) == helpers_to_lay(given, bags)
+  prove if not given.has_time_for(bags) {
+    ways_to_be_in_time(spared, plan, bags) == ways_to_be_in_time(given, plan, bags)
+  }
 }
 
 fn ways_to_be_in_time(given: Situation, plan: Plan, bags: Int) -> List<Advice> {

@@ -7,6 +7,7 @@ import ./protection { Protection }
 import ./runs
 import ./schedule
 import ./situation { Situation }
+import ./spares { Percent }
 import ./survey { End, Stretch, Survey }
 import ./tally { Tally }
 
@@ -241,6 +242,16 @@ pub proof fn never_safe_if_tall(given: Situation, plan: Plan) {
       plan.barrier.laid_across(stretch, course) == 0 or (course + 1) * given.bag.thickness <= 150
     }
   }
+}
+
+// Spares are empty sacks. They change neither the plan nor the level that it protects to.
+pub proof fn spares_change_no_plan(given: Situation, percent: Percent) {
+  claim Plan.of(Situation { ..given, spares: percent }) == Plan.of(given)
+}
+
+// Every plan is small enough for its spares to be counted.
+pub proof fn spares_can_be_counted(given: Situation) {
+  claim Plan.of(given).tally.total <= spares.most_bags
 }
 
 // Protection is never promised on a guess. Sealing an end whose wall nobody has measured leaves the

@@ -1,6 +1,7 @@
 // The record of the bags that are already down, and what becomes of it when the ground changes.
 import ./barrier { most_across, most_courses }
 import ./situation { Situation }
+import ./spares { Percent }
 import ./survey { Peg, Stretch, Survey }
 
 pub type Across = Int where 1 <= it <= most_across
@@ -121,6 +122,13 @@ pub proof fn removing_a_peg(before: Situation, gone: Size, fewer: Survey) {
       or before.survey.peg_after(was) == gone
       or kept.stretches()[if was > gone { was - 1 } else { was }] == stretch
   }
+}
+
+// Entering spares leaves every stretch with its record.
+pub proof fn spares_forget_nothing(before: Situation, percent: Percent) {
+  spec after = Situation { ..before, spares: percent }
+  claim carry_over(before, after, :unchanged).survey.stretches() == before.survey.stretches()
+  claim forgotten(before, after, :unchanged).is_empty()
 }
 
 // The stretch that's now the one from this peg, if nothing that its bags rest on has changed.

@@ -11,6 +11,7 @@ pub type Tally {
   // Bags by course and by stretch add up to the same whole number.
   claim @by_course.sum() == @total and @by_stretch.sum() == @total
   claim @by_course.size <= barriers.most_courses and every bags in @by_course { bags >= 0 }
+  claim @by_stretch.size <= survey.most_pegs and every bags in @by_stretch { bags >= 0 }
 
 // The bags to lay.
 pub fn Tally.of(barrier: Barrier) -> Tally {
@@ -79,6 +80,15 @@ pub fn Tally.laid(barrier: Barrier) -> Tally {
 // The sacks to hand out for these bags. Rounding up adds more to one list than to the other, so
 // both are brought to the higher total.
 pub fn Tally.with_spares(self, percent: Percent) -> Tally {
+  require @total <= spares.most_bags
+  claim spares.has_its_spares(@by_course, percent, result.by_course)
+  claim spares.has_its_spares(@by_stretch, percent, result.by_stretch)
+
+  // One list is only rounded up, so no lower total would do for it.
+  claim spares.is_just_rounded_up(@by_course, percent, result.by_course)
+    or spares.is_just_rounded_up(@by_stretch, percent, result.by_stretch)
+  claim never panics
+
   total = max(spares.least_total(@by_course, percent), spares.least_total(@by_stretch, percent))
   Tally {
     by_course: spares.share_out(@by_course, percent, total),
