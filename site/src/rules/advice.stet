@@ -181,7 +181,6 @@ pub proof fn spares_change_no_advice(given: Situation, percent: Percent) {
   prove spared.bags_in_time() == given.bags_in_time()
   spec bags = tally.total_of(given.full_barrier())
   spec plan = Plan.of(given)
-  prove sand_for(spared, given.bags_laid() + bags) == sand_for(given, given.bags_laid() + bags)
   prove helpers_to_lay(spared, bags) == helpers_to_lay(given, bags)
   prove if not given.has_time_for(bags) {
     ways_to_be_in_time(spared, plan, bags) == ways_to_be_in_time(given, plan, bags)
