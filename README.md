@@ -9,7 +9,8 @@ level barrier over uneven ground, and says how high they can get it in the hours
 2. Enter the expected water level, the time left, the bag's size, the sand, and how many people are
    filling, carrying and laying. All heights are in centimeters from one mark of your choice.
 3. Read off the level that's protected, what it would take to get higher, the best division of the
-   helpers, and the bags by stretch and by course. Then print it, or copy it as a text message.
+   helpers, and the bags by stretch and by course, with spares if you ask for them. Then print it,
+   or copy it as a text message.
 4. If things change once the work has begun, use "Record progress". The page then plans on from the
    bags that are down.
 
@@ -38,7 +39,7 @@ ground. The starting rates and bag sizes are guesses. No Urdu speaker has read t
   warnings about low ends. The wait is saved, and can be undone, like any other change.
 - **In entries that an earlier version saved,** a sealed end keeps its top and a ring its way back,
   while an unsealed end and a line have none. The version before this one reads today's saves
-  without their record, and those before it can't read them.
+  without their spares, the one before that also drops their record, and older ones can't read them.
 - **What to build when time or sand is short.** The plan is the highest *complete* barrier, on the
   narrower base that it needs, and not the bottom of a taller one. Leftover bags aren't planned.
 - **Above an open end,** the bags still go up toward the aim, since the end may yet be closed. The
@@ -110,7 +111,7 @@ spec's rule, so the second stretch gets 406 and not 404. Should the totals be al
 ## The rules, and what's proved
 
 These are proved for every entry that the page accepts, and so is that working out the plan, the
-advice and the playback's level never panics. The claims are in site/src/rules/.
+advice, the spares and the playback's level never panics. The claims are in site/src/rules/.
 
 - **Protection is reported at the lowest point.** It's the lowest of the crest, the ground at an
   open end, and the top of a wall that closes an end. Wherever the ground is under water at or below
@@ -128,8 +129,12 @@ advice and the playback's level never panics. The claims are in site/src/rules/.
 - **A recorded bag is never asked for again, and counts only where it was laid.** What a course
   lacks on a stretch is what it needs there, less what's recorded there, and never below zero. With
   no record it lacks every bag, nothing stands, and no sand is taken off.
-- **Bags by course and by stretch add up to the same whole number,** both those laid and those to
-  lay.
+- **Bags by course and by stretch add up to the same whole number,** whether they're the bags
+  laid, the bags to lay, or the bags with spares.
+- **No row gets fewer spares than the percentage asks for,** and a row with nothing to lay gets
+  none. Each row is just rounded up, except that in one of the two tables, the first of the largest
+  rows may have more.
+- **Spares never change the plan, the protected level or the advice,** nor any stretch's record.
 - **"Protected now" rests on recorded bags.** It's the lowest point of the highest barrier that
   lacks no bag. Wherever there's water at or below it, that stretch's own record has every course up
   to the surface, wide enough for the water above it.
@@ -183,6 +188,9 @@ bag to be a box that keeps its size.
 - The form "Record progress": what marking fills in, the required time, and what's saved.
 - That every change on the page goes through the rule for forgetting, and says which peg came or
   went, and that the notice shows what was forgotten.
+- That the tables and the message show the proved numbers with spares, and only above 0, and the
+  note on a row that has more. That the column fits a screen 360 pixels wide, and print styles at
+  the width of A4.
 - Each course's "Across to add", and the rows of recorded courses above the plan.
 - That entries which an earlier version saved open as they should.
 - Where the lowest point's mark is drawn, and the part of a course that's drawn as half laid.
@@ -224,5 +232,5 @@ site/catalogs/ur.json translates.
 
 The page uses Stet's look, icons, menus, dialog, toasts, shortcuts, extra/undo and extra/data_table.
 It leaves out data_table's grid, since a plain field is easier to tap on a phone than a
-spreadsheet's cell, and extra/zoomable, since dragging in the drawing moves the pegs. The table by
-course folds its own rows on a phone, since data_table's cards take eight lines for each.
+spreadsheet's cell, and extra/zoomable, since dragging in the drawing moves the pegs. A table of over
+six columns folds its own rows on a phone, since data_table's cards take a line for every cell.
