@@ -111,37 +111,45 @@ spec's rule, so the second stretch gets 406 and not 404. Should the totals be al
 ## The rules, and what's proved
 
 These are proved for every entry that the page accepts, and so is that working out the plan, the
-advice, the spares and the playback's level never panics. The claims are in site/src/rules/.
+advice, the spares and the playback's level never panics. The claims are in site/src/rules/. Below,
+the *crest* is the barrier's top, and the *full barrier* is the lowest one that reaches the aim.
+
+**Where the proofs stop.** They begin with the numbers that were taken from the fields, and end with
+the numbers that are handed to the views. They take the ground to be straight between pegs, and a
+bag to be a box that keeps its size. **Looking up a course's width in the record is only tested.**
+So with a record, the rules on laid bags, "Protected now", the plan and the advice are proved only
+for the widths that were looked up. Nothing checks that those bags are really down.
 
 - **Protection is reported at the lowest point.** It's the lowest of the crest, the ground at an
-  open end, and the top of a wall that closes an end. Wherever the ground is under water at or below
-  that level, a course of bags stands at the water's surface.
+  open end, and the top of a wall that closes an end. For any water up to that level, the plan has a
+  course of bags at the water's surface, wherever the ground is below it.
 - **No wall is guessed.** A sealed end with no top counts as open, so sealing it leaves the whole
   plan as it was. The advice asks for each top that's missing, and no other.
-- **No way back is guessed.** While there's none, choosing a ring leaves the whole plan as it was,
-  and the advice asks for it. Neither a change of pegs nor another distance supplies one, and a line
-  forgets it when an end moves.
-- **No barrier over 150 cm tall is rated safe,** whatever level it protects to, and nor is a plan
-  with a recorded course that high. If the level is above the water, it's rated too tall, and no
-  lower barrier is.
-- **The bags that are counted are the bags of those courses.** On each stretch, a course needs the
-  fewest whole bags that cover all the ground below its top, at the width that it needs.
+- **No way back is guessed.** Until a ring's way back is entered, choosing a ring leaves the whole
+  plan as it was, and the advice asks for it. Changing the pegs or another distance never fills it
+  in, and a line forgets it when an end moves.
+- **No barrier over 150 cm tall is rated safe.** A plan is rated too tall exactly when it protects
+  above the water, and its crest or a recorded course is over 150 cm above the lowest peg.
+- **The count has no bag too few or too many.** On each stretch, a course needs the fewest whole
+  bags that cover all the ground below its top, at the width that it needs.
 - **A recorded bag is never asked for again, and counts only where it was laid.** What a course
   lacks on a stretch is what it needs there, less what's recorded there, and never below zero. With
   no record it lacks every bag, nothing stands, and no sand is taken off.
 - **Bags by course and by stretch add up to the same whole number,** whether they're the bags
   laid, the bags to lay, or the bags with spares.
 - **No row gets fewer spares than the percentage asks for,** and a row with nothing to lay gets
-  none. Each row is just rounded up, except that in one of the two tables, the first of the largest
-  rows may have more.
+  none. Every row is simply rounded up, except that one table's largest row may get more, to make
+  the two totals agree.
 - **Spares never change the plan, the protected level or the advice,** nor any stretch's record.
 - **"Protected now" rests on recorded bags.** It's the lowest point of the highest barrier that
-  lacks no bag. Wherever there's water at or below it, that stretch's own record has every course up
-  to the surface, wide enough for the water above it.
-- **After a change, a stretch has its whole record if it's as it was, and none otherwise,** and the
-  stretches that are listed as forgotten are just those that lost one. Adding or removing a peg
-  forgets only the stretches that it splits, joins or takes away, unless the lowest level changes.
-- **No recorded course overhangs.** Widths are refused just if one is wider than the one under it.
+  lacks no bag. For any water up to that level, each stretch's own record has every course that it
+  needs up to the surface, wide enough for the water above it.
+- **A change leaves a stretch all of its record, or none.** It keeps it if its heights, its length,
+  the bag's size and the lowest peg's level are the same. Exactly the stretches that lose theirs are
+  listed as forgotten. Adding or removing a peg forgets only the stretches that it splits, joins or
+  takes away, unless the lowest level changes.
+- **No recorded course overhangs.** A course that's wider than the one under it is refused, and any
+  other widths within the limits are accepted.
 - **Following "Where, from peg A" leaves no gap.** A course's places take in every centimeter where
   the ground is below its top, and no other. The bags that it needs are enough for their length.
 - **Each helper has one job, and the slowest job sets the pace.** The best division uses everyone,
@@ -155,23 +163,20 @@ advice, the spares and the playback's level never panics. The claims are in site
   would be wide enough with one bag fewer across.
 - **Every end below the aim gets a warning,** ahead of all other advice, and no other end does. A
   full barrier or a recorded course that's over 150 cm tall gets one too.
-- **There's always advice unless the plan is safe.** If there are bags to lay, each job that has
-  nobody is named. Sand is asked for whenever it's short. If time is short but there's some left,
-  it offers a better division where that's enough, and more helpers where it isn't. It also gives
-  the time that's needed, unless a job has nobody.
+- **There's always advice unless the plan is safe.** If the full barrier lacks bags, each job that
+  has nobody is named. Sand is asked for whenever it's short. If time is short, the advice says how
+  much is needed, unless a job has nobody. While any time is left, it also offers a better division
+  if that's enough, and more helpers if it isn't.
 - **The advice keeps its promises.** A better division gives the level or the finish that's promised
-  for it. Any sand, time or helpers that it asks for are just enough for the bags that the full
-  barrier lacks.
-- **The playback shows the lowest point at that minute.** It's the top of the highest barrier that
-  lacks no bag outside the courses that there's been time to finish, or an end if that's lower. It
-  starts at "Protected now", never falls, and ends at the verdict's level.
+  for it. Any time or helpers that it asks for are just enough to lay the bags that the full barrier
+  lacks. Any sand is just enough to make "Sand" cover both those and the laid bags. Each cures only
+  its own shortage, so more than one may be needed, and none mends a low end.
+- **The playback shows the lowest point at that minute.** It counts the recorded bags, and the whole
+  courses that there's been time to finish. It starts at "Protected now", never falls, and ends at
+  the verdict's level.
 - **Adding or removing a peg** keeps the other pegs' heights and places, and an end that moves is
   open and forgets its wall's top. A peg that's added between two stands on their slope, rounded
   down to the centimeter.
-
-**Where the proofs stop.** They begin with the numbers that were taken from the fields, and end with
-the numbers that are handed to the views. They take the ground to be straight between pegs, and a
-bag to be a box that keeps its size.
 
 ## What's only tested
 
