@@ -55,6 +55,11 @@ pub fn flat_line() -> Situation {
   Situation { ..sealed_line(), survey: Survey { ..ground, start: wall, finish: wall }, water: 25 }
 }
 
+// Its first two courses are down, which is 140 and 280 bags. There are 180 to lay.
+pub fn flat_line_begun() -> Situation {
+  Situation { ..flat_line(), survey: with_record(flat_line().survey, [[4, 3], [4, 3]]) }
+}
+
 pub fn enter(tab: BrowserTab, field: Str, text: Str) {
   tab.type(field, text)
   tab.press("enter")
@@ -86,6 +91,8 @@ pub fn gist(tab: BrowserTab) -> List<Text> {
 pub fn figures(tab: BrowserTab) -> List<Text> { tab.texts(css(".verdict dd")) }
 
 pub fn advice_list(tab: BrowserTab) -> List<Text> { tab.texts(css(".advice li > span")) }
+
+pub fn notices(tab: BrowserTab) -> List<Text> { tab.texts(css(".toast > span")) }
 
 pub fn message_lines(tab: BrowserTab) -> List<Text> {
   tab.click("Copy as a message")

@@ -1,5 +1,5 @@
 import test_tabs { BrowserTab, css, open_tab }
-import ../helpers { enter, finished_on, open_with, saved_by }
+import ../helpers { enter, finished_on, flat_line_begun, gist, notices, open_with, saved_by }
 import ../rules/record { with_record }
 import ../rules/situation { Situation }
 import ../rules/survey { line_over }
@@ -9,7 +9,7 @@ with test_tabs
 
 fn laid(tab: BrowserTab) -> Int? { saved_by(tab)?.bags_laid() }
 
-fn notices(tab: BrowserTab) -> List<Text> { tab.texts(css(".toast > span")) }
+fn notice_undo() -> Text { css(".toast button", text: "Undo") }
 
 test "a stretch whose height changes is forgotten, the page says so, and Undo brings it back" {
   tab = open_with(finished_on(4))
@@ -98,4 +98,21 @@ test "a second loss is told too, even if it reads just like one that was dismiss
     expect notices(tab) == ["The record of what was A–B is forgotten: 29 bags."]
     tab.click("Dismiss")
   }
+}
+
+test "after a newer forecast the notice has no Undo, until that forecast is undone" {
+  tab = open_with(flat_line_begun())
+  enter(tab, "Distance from B to C", "15")
+  told: List<Text> = ["The record of B–C is forgotten: 280 bags."]
+  expect notices(tab) == told and tab.is_visible(notice_undo())
+
+  enter(tab, "Expected level", "90")
+  expect gist(tab)[..2] == ["70 cm", "The water gets in"]
+  expect notices(tab) == told and not tab.is_visible(notice_undo())
+
+  tab.click(css(".toolbar [aria-label=Undo]"))
+  expect tab.value("Expected level") == "25" and notices(tab) == told
+
+  tab.click(notice_undo())
+  expect tab.value("Distance from B to C") == "14" and laid(tab) == 420
 }
