@@ -1,5 +1,7 @@
 import test_tabs { BrowserTab, css, open_tab }
-import ../helpers { enter, finished_on, flat_line_begun, gist, notices, open_with, saved_by }
+import ../helpers {
+  enter, finished_on, flat_line_begun, gist, mark, notices, open_with, save_record, saved_by,
+}
 import ../rules/record { with_record }
 import ../rules/situation { Situation }
 import ../rules/survey { line_over }
@@ -11,12 +13,14 @@ fn laid(tab: BrowserTab) -> Int? { saved_by(tab)?.bags_laid() }
 
 fn notice_undo() -> Text { css(".toast button", text: "Undo") }
 
+fn page_undo() -> Text { css(".toolbar [aria-label=Undo]") }
+
 test "a stretch whose height changes is forgotten, the page says so, and Undo brings it back" {
   tab = open_with(finished_on(4))
   enter(tab, "Ground at peg E", "40")
   expect notices(tab) == ["The record of D–E is forgotten: 224 bags."] and laid(tab) == 1107
 
-  tab.click(css(".toolbar [aria-label=Undo]"))
+  tab.click(page_undo())
   expect notices(tab).is_empty() and laid(tab) == 1331
 
   tab.click("Redo")
@@ -110,9 +114,66 @@ test "after a newer forecast the notice has no Undo, until that forecast is undo
   expect gist(tab)[..2] == ["70 cm", "The water gets in"]
   expect notices(tab) == told and not tab.is_visible(notice_undo())
 
-  tab.click(css(".toolbar [aria-label=Undo]"))
+  tab.click(page_undo())
   expect tab.value("Expected level") == "25" and notices(tab) == told
 
   tab.click(notice_undo())
   expect tab.value("Distance from B to C") == "14" and laid(tab) == 420
+}
+
+type Move =
+  | correct_first
+  | correct_second
+  | split
+  | nudge_water
+  | add_helper
+  | record
+  | dismiss
+  | undo
+  | redo
+
+type Moves = List<Move> where it.size <= 6
+
+fn make(tab: BrowserTab, move: Move, turn: Int) {
+  match move {
+    :correct_first => enter(tab, "Distance from A to B", "{8 + turn}")
+    :correct_second => enter(tab, "Distance from B to C", "{15 + turn}")
+    :split => tab.click("Add a peg after A")
+    :nudge_water => tab.press_in("Water", "up")
+    :add_helper => tab.click("Filling: one more")
+    :record => {
+      tab.click("Record progress")
+      mark(tab, 2)
+      save_record(tab, "{11 + turn}")
+    }
+    :dismiss => if not notices(tab).is_empty() { tab.click("Dismiss") }
+    :undo => if tab.is_enabled(page_undo()) { tab.click(page_undo()) }
+    :redo => if tab.is_enabled("Redo") { tab.click("Redo") }
+  }
+}
+
+// It goes by what was saved after each move, and not by the page's own history.
+test "whatever follows a loss, the notice's Undo brings back the bags that it names, and no more" (
+  moves: Moves,
+) {
+  set_time_limit(5m)
+  tab = open_with(flat_line_begun())
+  var earlier = List<Situation>(), now = flat_line_begun()
+  for turn, move in [Move.correct_second] + moves {
+    make(tab, move, turn)
+    saved = saved_by(tab) else panic("nothing is saved")
+    if saved != now {
+      if move == :undo { _ = earlier.pop() } else { earlier.push(now) }
+      now = saved
+    }
+
+    just_lost = (earlier.last()?.bags_laid() else 0) - now.bags_laid()
+    expect tab.is_visible(notice_undo()) == (just_lost > 0 and not notices(tab).is_empty())
+    if tab.is_visible(notice_undo()) {
+      expect notices(tab)[0].ends_with(": {just_lost} bags.")
+      tab.click(notice_undo())
+      expect saved_by(tab) == earlier.last()
+      tab.click("Redo")
+    }
+  }
 }
