@@ -86,7 +86,9 @@ ground. The starting rates and bag sizes are guesses. No Urdu speaker has read t
   No other entry touches the record, and earlier saves open with none.
 - **A stretch that goes takes its record with it.** That's both stretches beside a peg that's
   removed, and a ring's way back when you choose "Line". A drag forgets nothing until it's let go.
-  The notice stays until it's dismissed or undone, or a record is saved.
+- **The notice of what was forgotten** stays until it's dismissed or undone, or a record is saved.
+  A later loss replaces the notice of an earlier one. It offers "Undo" only while the change that it
+  tells of is the latest, and so again once the page's own Undo has taken back those after it.
 - **In the drawings,** laid bags are dark and bags to lay are light. Stripes mark laid bags that
   need more beside them, or from above, a stretch that still lacks some. The cut shows the record of
   the stretch that leads on from its peg, or at a line's last peg, the one that ends there.
@@ -193,6 +195,8 @@ for the widths that were looked up. Nothing checks that those bags are really do
 - The form "Record progress": what marking fills in, the required time, and what's saved.
 - That every change on the page goes through the rule for forgetting, and says which peg came or
   went, and that the notice shows what was forgotten.
+- That the notice's "Undo" brings back what it names and takes back nothing else, after generated
+  runs of changes, Undos and Redos.
 - That the tables and the message show the proved numbers with spares, and only above 0, and the
   note on a row that has more. That the column fits a screen 360 pixels wide, and print styles at
   the width of A4.

@@ -1,7 +1,6 @@
 import site
 import widgets/dialog
 import widgets/shortcuts { Command }
-import widgets/toasts
 import ./state
 import ./views/advice_panel { AdvicePanel }
 import ./views/bag_tables { ByCourse, ByStretch }
@@ -59,7 +58,6 @@ view Page() {
     </main>
     <dialog.ConfirmDialog/>
     <LossNotice/>
-    <toasts.ToastList/>
   </div>
 }
 

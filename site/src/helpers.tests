@@ -9,8 +9,17 @@ import ./rules/survey { End, Survey, line_over, survey_of }
 
 // Opens the page as if this had been entered on an earlier visit. A test can't fill `:unsent`
 // before the page has loaded, so this uses the area that earlier versions saved in.
-pub fn open_with(given: Situation) -> BrowserTab {
+pub fn open_with(given: Situation) -> BrowserTab { visit_with(open_blank_tab(), given) }
+
+// A touch screen has larger fields and buttons.
+pub fn open_on_phone(given: Situation, width: Int, height: Int) -> BrowserTab {
   tab = open_blank_tab()
+  tab.add_touch_screen()
+  tab.resize(width, height)
+  visit_with(tab, given)
+}
+
+fn visit_with(tab: BrowserTab, given: Situation) -> BrowserTab {
   tab.store(:local, "sandbags", json.encode(given))
   tab.visit("/")
   tab

@@ -11,13 +11,14 @@ import ./rules/tally { Tally }
 // `bags_kept` also tells one loss from the next, where they're otherwise alike.
 pub data Loss { stretches: List<Text>, bags: Int, bags_kept: Int, is_relettered: Bool }
 
-data Step { situation: Situation, loss: Loss? }
+data Step { situation: Situation, loss: Loss?, is_loss_latest: Bool }
 
 var history = undo.History<Step>.new(200)
 
 // It outlasts other changes, so that it isn't missed, and goes when its own is undone or a record
-// is saved.
+// is saved. A later loss takes its place.
 pub var loss: Loss? = none
+var is_loss_latest = false
 
 // While something is being dragged, this is how things would be if it were let go.
 var draft: Situation? = none
@@ -37,6 +38,9 @@ pub live with_spares = @current_plan.tally.with_spares(@given.spares)
 pub live is_previewing = @draft is not none
 pub live can_undo = @history.can_undo()
 pub live can_redo = @history.can_redo()
+
+// The history keeps only so many steps, so even the latest change may be past undoing.
+pub live can_undo_loss = @is_loss_latest and @can_undo
 
 // Makes a change, saves it, and lets it be undone. The record is kept wherever it's still true. A
 // drag that's under way goes on, unless handles come or go, since its own may then be gone or stand
@@ -75,20 +79,31 @@ pub fn drop_preview() { @draft = none }
 pub fn divide_best() { change(it => it = it.with_best_division()) }
 
 pub fn step_back() {
-  var step = Step { situation: @settled, loss: @loss }
+  var step = this_step()
   if @history.undo(edit step) { restore(step) }
   drop_preview()
 }
 
 pub fn step_forward() {
-  var step = Step { situation: @settled, loss: @loss }
+  var step = this_step()
   if @history.redo(edit step) { restore(step) }
   drop_preview()
+}
+
+// A number that was still being typed is taken as its field is left, so the press that asks for
+// this can itself have made a later change.
+pub fn undo_loss() {
+  if @can_undo_loss { step_back() }
+}
+
+fn this_step() -> Step {
+  Step { situation: @settled, loss: @loss, is_loss_latest: @is_loss_latest }
 }
 
 fn restore(step: Step) {
   @saved.set(step.situation)
   @loss = step.loss
+  @is_loss_latest = step.is_loss_latest
 }
 
 fn save_with_record(changed: Situation, letters: Relettering) {
@@ -106,12 +121,14 @@ fn save_with_record(changed: Situation, letters: Relettering) {
     bags_kept: laid.total - bags,
     is_relettered: letters != :unchanged,
   }
+  @is_loss_latest = true
 }
 
 fn save(changed: Situation) {
   if changed == @settled { return }
-  @history.record(Step { situation: @settled, loss: @loss })
+  @history.record(this_step())
   @saved.set(changed)
+  @is_loss_latest = false
 }
 
 // Undoing past another tab's change would erase it.

@@ -1,4 +1,5 @@
-// Says what a change made the record forget, until that's dismissed or undone.
+// Says what a change made the record forget, until that's dismissed or undone. It draws the page's
+// other toasts too.
 import locale
 import widgets/toasts
 import ../state { Loss }
@@ -8,16 +9,19 @@ pub view LossNotice() {
   task tell {
     restart on state.loss
 
-    // If other changes came after it, each press undoes one of them, and the notice comes back.
+    // Any press takes the toast away, so it's put back if the press came too late to undo the loss.
     while state.loss is some(loss) {
       text = say(wording(loss))
       if not await toasts.show_with_button(text, say(:undo), kind: :warning, duration: 0s) {
         return
       }
 
-      state.step_back()
+      state.undo_loss()
     }
   }
+
+  // Only styles can take a toast's button away. No other toast on this page has one.
+  <toasts.ToastList class.without-undo={not state.can_undo_loss}/>
 }
 
 fn wording(loss: Loss) -> Say {

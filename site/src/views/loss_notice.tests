@@ -1,6 +1,7 @@
-import test_tabs { BrowserTab, css, open_tab }
+import test_tabs { BrowserTab, css, open_tab, wait }
 import ../helpers {
-  enter, finished_on, flat_line_begun, gist, mark, notices, open_with, save_record, saved_by,
+  enter, finished_on, flat_line_begun, gist, mark, notices, open_on_phone, open_with, save_record,
+  saved_by,
 }
 import ../rules/record { with_record }
 import ../rules/situation { Situation }
@@ -44,14 +45,14 @@ test "a stretch that goes is named by the letters that it had" {
   expect laid(tab) == 1034
 }
 
-test "the notice outlasts later changes, and its button undoes them one by one" {
+test "the notice outlasts later changes, and the page's own Undo takes them back one by one" {
   tab = open_with(finished_on(4))
   tab.press_in("Peg E", "up")
   tab.press_in("Peg E", "up")
-  tab.click(css(".toast button", text: "Undo"))
+  tab.click(page_undo())
   expect notices(tab).size == 1 and tab.value("Ground at peg E") == "36"
 
-  tab.click(css(".toast button", text: "Undo"))
+  tab.click(notice_undo())
   expect notices(tab).is_empty() and saved_by(tab) == finished_on(4)
 }
 
@@ -119,6 +120,47 @@ test "after a newer forecast the notice has no Undo, until that forecast is undo
 
   tab.click(notice_undo())
   expect tab.value("Distance from B to C") == "14" and laid(tab) == 420
+}
+
+test "a press on the notice's Undo doesn't take back the number that it leaves behind" {
+  set_time_limit(120s)
+  tab = open_on_phone(flat_line_begun(), 360, 740)
+  enter(tab, "Distance from B to C", "15")
+  (field, typed) = each(("Expected level", "90"), ("Distance from A to B", "8"))
+  tab.type(field, typed)
+  if each(true, false) { tab.tap(notice_undo()) } else { tab.click(notice_undo()) }
+  wait(1s)
+  expect tab.value(field) == typed and tab.value("Distance from B to C") == "15"
+  expect notices(tab).size == 1
+}
+
+test "nor does the key that leads to it reach an Undo that's gone" {
+  tab = open_with(flat_line_begun())
+  enter(tab, "Distance from B to C", "15")
+  enter(tab, "Expected level", "90")
+  tab.press("F8")
+  tab.press("enter")
+  expect tab.value("Expected level") == "90" and notices(tab).size == 1
+}
+
+test "a notice that was dismissed doesn't come back with a later change, or with its Undo" {
+  tab = open_with(flat_line_begun())
+  enter(tab, "Distance from B to C", "15")
+  tab.click("Dismiss")
+  enter(tab, "Expected level", "90")
+  expect notices(tab).is_empty()
+
+  tab.click(page_undo())
+  expect notices(tab).is_empty()
+}
+
+test "a loss that's older than the 200 steps that are kept isn't offered to be undone" {
+  set_time_limit(5m)
+  tab = open_with(flat_line_begun())
+  enter(tab, "Distance from B to C", "15")
+  for _ in 0..200 { tab.click("Filling: one more") }
+  while tab.is_enabled(page_undo()) { tab.click(page_undo()) }
+  expect laid(tab) == 140 and notices(tab).size == 1 and not tab.is_visible(notice_undo())
 }
 
 type Move =

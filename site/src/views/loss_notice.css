@@ -1,0 +1,1 @@
+.without-undo :global(:is(button:not(.toast-dismiss), kbd)) { display: none }
