@@ -1,5 +1,7 @@
 import test_tabs { BrowserTab, css }
 import ../helpers { enter, flat_line, gist, message_lines, open_with }
+import ../rules/situation { Situation }
+import ../rules/survey { Survey }
 
 with test_tabs
 
@@ -50,3 +52,100 @@ test "a peg's refusal counts until it's cleared, and one of the spares doesn't c
   expect tab.count(css(".refusal")) == 1 and named(tab).is_empty()
   expect tab.attribute(css(".verdict"), "data-outcome") == "safe"
 }
+
+// With both ends sealed and a ring that isn't closed, every kind of field is on the page.
+fn with_every_field() -> Situation {
+  Situation { ..flat_line(), survey: Survey { ..flat_line().survey, wants_ring: true } }
+}
+
+// Each has the number that's in use. The way back has none.
+const fields: List<(Text, Text?)> = [
+  ("Expected level", "25"),
+  ("Safety margin", "15"),
+  ("Time left", "10"),
+  ("Ground at peg A", "0"),
+  ("Ground at peg B", "0"),
+  ("Ground at peg C", "0"),
+  ("Distance from A to B", "7"),
+  ("Distance from B to C", "14"),
+  ("Distance from C to A", none),
+  ("Top of the wall at A", "120"),
+  ("Top of the wall at C", "120"),
+  ("Length", "35"),
+  ("Width", "25"),
+  ("Thickness", "10"),
+  ("Sand", "16"),
+  ("Filling: people", "15"),
+  ("Carrying: people", "9"),
+  ("Laying: people", "6"),
+  ("Filling: each manages", "12"),
+  ("Carrying: each manages", "20"),
+  ("Laying: each manages", "30"),
+]
+
+fn number_fields(also: Str = "") -> Text {
+  css("input[inputmode]:not([aria-label='Spare bags']){also}")
+}
+
+test "every number that the plan rests on is named when it's refused, and nothing reassures" {
+  set_time_limit(120s)
+  tab = open_with(with_every_field())
+  expect tab.count(number_fields()) == fields.size
+
+  for (field, in_use) in fields {
+    enter(tab, field, "x")
+    line = if in_use is some(number) {
+      "The entry in “{field}” is refused, so {number} is still in use."
+    } else {
+      "The entry in “{field}” is refused, so the plan does without it."
+    }
+
+    expect not reassures(tab) and named(tab) == [line] and message_lines(tab).has(line)
+
+    enter(tab, field, in_use else "")
+    expect named(tab).is_empty() and reassures(tab)
+  }
+}
+
+// These are the ways in which a field goes, is renamed, or gets a new number from elsewhere.
+table Move   | control: Text {
+  seal_start | "End A is sealed against a wall or bank"
+  line       | "Line"
+  ring       | "Ring"
+  split      | "Add a peg after A"
+  extend     | "Add a peg"
+  remove     | "Remove peg B"
+  sack       | "Grain sack"
+  helper     | "Filling: one more"
+  undo       | "Undo"
+  redo       | "Redo"
+}
+
+type Moves = List<Move> where it.size <= 4
+
+test "as fields come, go and are renamed, the verdict names just those that hold refused text" (
+  moves: Moves,
+) {
+  set_time_limit(5m)
+  tab = open_with(with_every_field())
+  for field in [
+    "Ground at peg B",
+    "Distance from C to A",
+    "Top of the wall at A",
+    "Top of the wall at C",
+    "Length",
+    "Filling: people",
+  ] {
+    enter(tab, field, "x")
+  }
+
+  for move in moves {
+    if tab.is_enabled(move.control) { tab.click(move.control) }
+    labels = Set.of(named(tab).map(line => label_in(line)))
+    expect named(tab).size == labels.size == tab.count(number_fields(also: "[aria-invalid=true]"))
+    for label in labels { expect tab.value(label) == "x" }
+    expect labels.is_empty() or tab.count(css("[data-outcome=safe]")) == 0
+  }
+}
+
+fn label_in(line: Str) -> Text { (line.cut_text("“").1 else "").cut_text("”").0 }
