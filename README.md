@@ -51,6 +51,11 @@ ground. The starting rates and bag sizes are guesses. No Urdu speaker has read t
 - **Too tall to trust.** If the planned barrier or a recorded course stands over 150 cm above the
   lowest peg, and the protected level is above the water, the headline is "Above the water, but too
   tall to trust". The verdict and the lowest point's mark are then amber, and never green.
+- **While a field holds refused text,** the verdict and the copied message name it, with any number
+  that's still in use, and nothing is green. "The water stays out" and "Above the water, but only
+  just" both give way to "Not sure, since a number is refused", and the two worse headlines stay.
+  "Spare bags" and the fields of "Record progress" don't count. Nor does a count that would make
+  over 999 helpers, since its field goes back to the number in use.
 - **A half-laid course protects nothing,** until its last bag is down. So the playback's level can
   be up to one course too low, if the bags that are missing belong on higher ground.
 - **Each stretch rounds up to whole bags,** in every course, so many close pegs count a few more. A
@@ -132,6 +137,9 @@ for the widths that were looked up. Nothing checks that those bags are really do
   in, and a line forgets it when an end moves.
 - **No barrier over 150 cm tall is rated safe.** A plan is rated too tall exactly when it protects
   above the water, and its crest or a recorded course is over 150 cm above the lowest peg.
+- **A refusal takes away good news, and never bad news.** With one, a plan is never rated safe or
+  "only just", and with none its rating is unchanged. Knowing which fields are refused is only
+  tested.
 - **The count has no bag too few or too many.** On each stretch, a course needs the fewest whole
   bags that cover all the ground below its top, at the width that it needs.
 - **A recorded bag is never asked for again, and counts only where it was laid.** What a course
@@ -189,6 +197,8 @@ for the widths that were looked up. Nothing checks that those bags are really do
 - That each listed place can be laid with whole bags, and not just their total length.
 - That the advice offers a better division that raises the level but doesn't finish in time.
 - That the headline and the colors are those of the planned barrier's rating, in the playback too.
+- That the verdict and the message name just the fields that hold refused text, for every field, and
+  as fields come, go and are renamed.
 - That the copied message has the verdict, every warning, and the requests for missing numbers.
 - That the box and the "Ring" button supply no number themselves, and that a refusal goes when a peg
   comes or goes.
@@ -236,8 +246,8 @@ browser but Chromium has been tried.
 
 In site/src/, rules/ has the arithmetic and its claims, drawing/ has the pictures' geometry, and
 views/ has the page's parts, each beside its styles and tests. state.stet saves the entries,
-sheet.stet holds the widths that are being typed, and words.stet has all the wording, which
-site/catalogs/ur.json translates.
+refusals.stet lists the fields that are refused, sheet.stet holds the widths that are being typed,
+and words.stet has all the wording, which site/catalogs/ur.json translates.
 
 The page uses Stet's look, icons, menus, dialog, toasts, shortcuts, extra/undo and extra/data_table.
 It leaves out data_table's grid, since a plain field is easier to tap on a phone than a

@@ -36,7 +36,7 @@ html, body { background: var(--paper) }
 h2 { margin: 0; font-size: 1.25rem }
 
 [data-outcome="safe"] { --outcome: var(--safe) }
-[data-outcome="thin"], [data-outcome="too_tall"] { --outcome: var(--thin) }
+[data-outcome="thin"], [data-outcome="too_tall"], [data-outcome="in_doubt"] { --outcome: var(--thin) }
 [data-outcome="flooded"] { --outcome: var(--flooded) }
 
 .panel {

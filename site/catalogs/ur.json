@@ -35,6 +35,7 @@
   "site/src/words.Say.thin: Above the water, but only just": "پانی سے اونچا، مگر بہت کم",
   "site/src/words.Say.too_tall_to_trust: Above the water, but too tall to trust": "پانی سے اونچا، مگر اتنا اونچا کہ بھروسا نہیں",
   "site/src/words.Say.flooded: The water gets in": "پانی اندر آ جائے گا",
+  "site/src/words.Say.in_doubt: Not sure, since a number is refused": "یقینی نہیں، کیونکہ ایک عدد قبول نہیں ہوا",
   "site/src/words.Say.above_water: That is {by} cm above the water, which is expected at {water} cm.": "یہ پانی سے {by} سم اونچا ہے۔ پانی {water, number} سم تک متوقع ہے۔",
   "site/src/words.Say.below_water: That is {by} cm below the water, which is expected at {water} cm.": "یہ پانی سے {by} سم نیچا ہے۔ پانی {water, number} سم تک متوقع ہے۔",
   "site/src/words.Say.level_with_water: That is level with the water, so the first ripple comes over.": "یہ پانی کے برابر ہے، اس لیے پہلی ہی لہر اوپر سے آ جائے گی۔",
@@ -58,6 +59,8 @@
   "site/src/words.Say.enter_tenths: Enter {low} to {high}, with one decimal at most. Still using {kept}.": "{low} سے {high} تک عدد لکھیں، اعشاریہ کے بعد زیادہ سے زیادہ ایک ہندسہ۔ ابھی {kept} ہی استعمال ہو رہا ہے۔",
   "site/src/words.Say.first_whole: Enter a whole number from {low} to {high}.": "\u2066{low}\u2069 سے {high} تک پورا عدد لکھیں۔",
   "site/src/words.Say.first_tenths: Enter {low} to {high}, with one decimal at most.": "{low} سے {high} تک عدد لکھیں، اعشاریہ کے بعد زیادہ سے زیادہ ایک ہندسہ۔",
+  "site/src/words.Say.refused_using: The entry in “{field}” is refused, so {kept} is still in use.": "خانہ ”{field}“ کا اندراج قبول نہیں ہوا، اس لیے ابھی \u2066{kept}\u2069 ہی استعمال ہو رہا ہے۔",
+  "site/src/words.Say.refused_empty: The entry in “{field}” is refused, so the plan does without it.": "خانہ ”{field}“ کا اندراج قبول نہیں ہوا، اس لیے منصوبہ اس کے بغیر بنا ہے۔",
   "site/src/words.Say.measure_this: Measure this and enter it.": "اسے ناپ کر یہاں لکھیں۔",
   "site/src/words.Say.side_heading: The barrier, seen from the clinic": "بند، کلینک کی طرف سے",
   "site/src/words.Say.side_description: The courses of bags over the ground, with the water level and the lowest point": "زمین پر بوریوں کی تہیں، پانی کی سطح اور سب سے نیچی جگہ",

@@ -4,6 +4,9 @@
   padding: 1.25rem clamp(0.6rem, 2vw, 1.75rem) 3rem;
 }
 
+/* Nothing is green while a number stands refused, not even the bars of time and sand to spare. */
+.has-refusal { --safe: var(--thin) }
+
 .masthead {
   display: flex;
   flex-wrap: wrap;

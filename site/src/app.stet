@@ -1,6 +1,7 @@
 import site
 import widgets/dialog
 import widgets/shortcuts { Command }
+import ./refusals
 import ./state
 import ./views/advice_panel { AdvicePanel }
 import ./views/bag_tables { ByCourse, ByStretch }
@@ -34,6 +35,7 @@ view Page() {
 
   <div
     class="page"
+    class.has-refusal={refusals.has_any}
     on.keydown={if @listener.press(event, @commands) is some(shortcut) { run(shortcut) }}
   >
     <header class="masthead">

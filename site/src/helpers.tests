@@ -89,7 +89,7 @@ pub fn save_record(tab: BrowserTab, hours: Str) {
 
 pub fn protected_to(tab: BrowserTab) -> Text { tab.texts(css(".verdict strong")).join("") }
 
-pub fn verdict(tab: BrowserTab) -> List<Text> { tab.texts(css(".verdict h2, .verdict h2 + p")) }
+pub fn verdict(tab: BrowserTab) -> List<Text> { tab.texts(css(".verdict h2, .verdict h2 ~ p")) }
 
 // The level, the headline and the bags in all.
 pub fn gist(tab: BrowserTab) -> List<Text> {

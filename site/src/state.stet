@@ -2,6 +2,7 @@
 import storage
 import extra/undo
 import ./examples
+import ./refusals
 import ./rules/plan { Plan }
 import ./rules/record { Relettering }
 import ./rules/situation { Situation }
@@ -34,6 +35,7 @@ live has_saved = @saved.found is not none or @saved.is_unreadable
 pub live settled = if @has_saved { @saved.value } else { @legacy.value }
 pub live given = @draft else @settled
 pub live current_plan = Plan.of(@given)
+pub live current_rating = refusals.rate(@current_plan.outcome)
 pub live with_spares = @current_plan.tally.with_spares(@given.spares)
 pub live is_previewing = @draft is not none
 pub live can_undo = @history.can_undo()

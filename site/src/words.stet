@@ -13,6 +13,7 @@ pub table Say                               | text: Literal? {
   thin                                      | `Above the water, but only just`
   too_tall_to_trust                         | `Above the water, but too tall to trust`
   flooded                                   | `The water gets in`
+  in_doubt                                  | `Not sure, since a number is refused`
   above_water(by: Int, water: Int)          | `That is {by} cm above the water, which is expected at {water} cm.`
   below_water(by: Int, water: Int)          | `That is {by} cm below the water, which is expected at {water} cm.`
   level_with_water                          | `That is level with the water, so the first ripple comes over.`
@@ -40,6 +41,8 @@ pub table Say                               | text: Literal? {
   enter_tenths(low: Text, high: Text, kept: Text) | `Enter {low} to {high}, with one decimal at most. Still using {kept}.`
   first_whole(low: Text, high: Text)        | `Enter a whole number from {low} to {high}.`
   first_tenths(low: Text, high: Text)       | `Enter {low} to {high}, with one decimal at most.`
+  refused_using(field: Text, kept: Text)    | `The entry in “{field}” is refused, so {kept} is still in use.`
+  refused_empty(field: Text)                | `The entry in “{field}” is refused, so the plan does without it.`
   measure_this                              | `Measure this and enter it.`
 
   // The side view.

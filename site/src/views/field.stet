@@ -1,5 +1,6 @@
 import page
 import ../entry { Quantity }
+import ../refusals { Refusal }
 import ../words { Say, say }
 
 const longest_press = 600ms
@@ -10,6 +11,7 @@ const longest_press = 600ms
 pub view NumberInput(name: Str, unit: Str, quantity: Quantity, number: Int?, on.enter: Int) {
   var refused: Text? = none
   var waiting: Text? = none
+  live in_use = number.map(it => quantity.write(it))
 
   task forget_refusal {
     restart on number
@@ -51,13 +53,18 @@ pub view NumberInput(name: Str, unit: Str, quantity: Quantity, number: Int?, on.
       aria-description={unit}
       aria-required={number is none}
       aria-invalid={@refused is not none}
-      value={@waiting else @refused else number.map(it => quantity.write(it)) else ""}
+      value={@waiting else @refused else @in_use else ""}
       on.change={if page.exists(":active") { @waiting = value } else { enter(value) }}
     />
     if not unit.is_empty() { <span aria-hidden="true">{unit}</span> }
   </span>
   if @refused is not none {
     <small class="refusal" role="alert">{say(refusal(quantity, number))}</small>
+
+    // Spares are the only number that the plan doesn't rest on.
+    if quantity != :spares {
+      <refusals.Stands refusal={Refusal { field: name, in_use: @in_use }}/>
+    }
   } else if number is none {
     <small class="request">{say(:measure_this)}</small>
   }

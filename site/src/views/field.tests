@@ -1,5 +1,5 @@
 import test_tabs { BrowserTab, css }
-import ../helpers { enter, flat_line, gist, message_lines, open_with }
+import ../helpers { enter, flat_line, gist, message_lines, open_on_phone, open_with }
 import ../rules/situation { Situation }
 import ../rules/survey { Survey }
 
@@ -9,9 +9,13 @@ const stays_out = "The water stays out"
 
 fn named(tab: BrowserTab) -> List<Text> { tab.texts(css(".verdict li")) }
 
+fn green() -> Text {
+  css("[data-outcome=safe], .page:not(.has-refusal) .supply:not(.short)")
+}
+
 // Whether anything on the page is green, or it or the message says that the water stays out.
 fn reassures(tab: BrowserTab) -> Bool {
-  tab.count(css("[data-outcome=safe]")) > 0
+  tab.count(green()) > 0
     or tab.has_text(css("body"), stays_out)
     or message_lines(tab).has(stays_out)
 }
@@ -51,6 +55,36 @@ test "a peg's refusal counts until it's cleared, and one of the spares doesn't c
   enter(tab, "Spare bags", "51")
   expect tab.count(css(".refusal")) == 1 and named(tab).is_empty()
   expect tab.attribute(css(".verdict"), "data-outcome") == "safe"
+}
+
+test "a refusal takes the place of good news, and is added to bad news" {
+  (given, headline) = each(
+    (Situation { ..flat_line(), hours: 2 }, "Not sure, since a number is refused"),
+    (Situation { ..flat_line(), hours: 1 }, "The water gets in"),
+  )
+  tab = open_with(given)
+  enter(tab, "Sand", "-1")
+  expect gist(tab)[1] == headline and tab.has_text(css(".pinned"), headline)
+  expect message_lines(tab)[1..3] == [headline] + named(tab)
+}
+
+test "text that's refused only as Copy is pressed is in that message" {
+  tab = open_on_phone(flat_line(), 360, 740)
+  tab.type("Expected level", "90.5")
+  if each(true, false) { tab.tap("Copy as a message") } else { tab.click("Copy as a message") }
+  copied = tab.copied() else ""
+  expect copied.contains("“Expected level”") and not copied.contains(stays_out)
+}
+
+test "a refusal is told in Urdu too" {
+  tab = open_with(with_every_field())
+  tab.click("اردو")
+  enter(tab, "متوقع سطح", "90.5")
+  enter(tab, "C سے A تک فاصلہ", "0")
+  expect gist(tab)[1] == "یقینی نہیں، کیونکہ ایک عدد قبول نہیں ہوا"
+  expect named(tab).map(line => line.cut_text(" کا اندراج قبول نہیں ہوا").0)
+    == ["خانہ ”متوقع سطح“", "خانہ ”C سے A تک فاصلہ“"]
+  expect named(tab)[0].contains("25")
 }
 
 // With both ends sealed and a ring that isn't closed, every kind of field is on the page.
@@ -144,7 +178,7 @@ test "as fields come, go and are renamed, the verdict names just those that hold
     labels = Set.of(named(tab).map(line => label_in(line)))
     expect named(tab).size == labels.size == tab.count(number_fields(also: "[aria-invalid=true]"))
     for label in labels { expect tab.value(label) == "x" }
-    expect labels.is_empty() or tab.count(css("[data-outcome=safe]")) == 0
+    expect labels.is_empty() or tab.count(green()) == 0
   }
 }
 

@@ -5,8 +5,8 @@ import ./verdict
 
 pub view PinnedVerdict() {
   // A screen reader already hears each change from the verdict itself.
-  <p class="pinned" data-outcome={state.current_plan.outcome.name} aria-hidden="true">
+  <p class="pinned" data-outcome={state.current_rating.name} aria-hidden="true">
     <b>{say(:in_cm(state.current_plan.protection.level))}</b>
-    {say(verdict.headline(state.current_plan.outcome))}
+    {say(verdict.headline(state.current_rating))}
   </p>
 }

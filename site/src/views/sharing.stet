@@ -2,6 +2,7 @@
 import icons { Icon }
 import widgets/toasts
 import ../examples
+import ../refusals
 import ../rules/advice
 import ../rules/plan as plans { Plan }
 import ../rules/situation { Situation }
@@ -34,11 +35,12 @@ action copy_message() {
 fn message(given: Situation, plan: Plan, sacks: Tally) -> Text {
   var lines: List<Say> = [
     :protected_in_time(say(words.duration(given.minutes_left())), plan.protection.level),
-    verdict.headline(plan.outcome),
-    verdict.against_water(given, plan),
-    verdict.lowest_point(given, plan),
+    verdict.headline(refusals.rate(plan.outcome)),
   ]
 
+  lines.append(refusals.standing.map(refusal => refusal.wording()))
+  lines.push(verdict.against_water(given, plan))
+  lines.push(verdict.lowest_point(given, plan))
   if examples.is_made_up(given.survey) { lines.insert(0, :is_example) }
   if plan.has_record() { lines.push(:message_now(plan.now.level)) }
   lines.append(

@@ -2,6 +2,7 @@
 // lowest point.
 import icons { Icon }
 import ../drawing/frame as frames { Frame }
+import ../refusals
 import ../replay
 import ../rules/plan
 import ../rules/runs
@@ -14,6 +15,7 @@ pub view SideMarks(frame: Frame) {
   ground = state.given.survey
   places = runs.peg_places(ground.stretches())
   lowest = replay.protection.level
+  outcome = plan.outcome(state.given, state.current_plan.barrier, lowest)
   lowest_across = frame.percent_across(replay.lowest_place)
 
   // The water's handle keeps to the side that the lowest point's label isn't on.
@@ -47,7 +49,7 @@ pub view SideMarks(frame: Frame) {
 
   <div
     class="lowest"
-    data-outcome={plan.outcome(state.given, state.current_plan.barrier, lowest).name}
+    data-outcome={refusals.rate(outcome).name}
     style.left="{lowest_across}%"
     style.top="{frame.percent_down(lowest)}%"
   >

@@ -17,6 +17,9 @@
 h2 { color: var(--outcome); font-size: 1.5rem }
 p { margin: 0 }
 
+ul { margin: 0.25rem 0; padding-inline-start: 1.1rem; font-weight: 600 }
+li { margin: 0 }
+
 .figure { display: grid; font-size: 0.9rem }
 
 strong {

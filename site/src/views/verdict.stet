@@ -2,8 +2,10 @@
 import locale
 import page
 import ../entry { write_tenths }
+import ../refusals
 import ../rules/advice
-import ../rules/plan as plans { Outcome, Plan }
+import ../rules/plan as plans { Plan }
+import ../rules/rating { Rating }
 import ../rules/situation { Situation }
 import ../rules/survey
 import ../state
@@ -24,7 +26,7 @@ pub view Verdict() {
 
   <section
     class="verdict"
-    data-outcome={@plan.outcome.name}
+    data-outcome={state.current_rating.name}
     style.height={if @held_height is some(height) { "{height}px" } else { "auto" }}
   >
     <p class="figure">
@@ -34,7 +36,14 @@ pub view Verdict() {
       <strong>{say(:in_cm(@plan.protection.level))}</strong>
     </p>
     <div role="status">
-      <h2>{say(headline(@plan.outcome))}</h2>
+      <h2>{say(headline(state.current_rating))}</h2>
+      if refusals.has_any {
+        <ul>
+          for refusal in refusals.standing key refusal.field {
+            <li>{say(refusal.wording())}</li>
+          }
+        </ul>
+      }
       <p>
         <Prose text="{say(against_water(state.given, @plan))} {say(lowest_point(state.given, @plan))}"/>
       </p>
@@ -73,12 +82,13 @@ pub fn time_to_take(given: Situation, plan: Plan) -> Text {
   say(words.duration(plan.minutes_to_lay(plan.barrier.courses, given.pace())))
 }
 
-pub fn headline(outcome: Outcome) -> Say {
-  match outcome {
+pub fn headline(rated: Rating) -> Say {
+  match rated {
     :safe => :safe
     :thin => :thin
     :too_tall => :too_tall_to_trust
     :flooded => :flooded
+    :in_doubt => :in_doubt
   }
 }
 
