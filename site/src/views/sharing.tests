@@ -1,7 +1,8 @@
 import test_tabs { css, open_tab }
 import ../examples { Example }
 import ../helpers {
-  dip, enter, finished_on, flat_line, message_lines, open_with, three_courses_down,
+  dip, enter, figures, finished_on, flat_line, flat_line_begun, gist, message_lines, open_with,
+  three_courses_down,
 }
 import ../rules/survey { Level, line_over }
 
@@ -119,4 +120,55 @@ test "the message gives the spares in Urdu too" {
   tab.click("پیغام کاپی کریں")
   lines = (tab.copied() else "").lines()
   expect lines[6] == "اضافی سمیت بوریاں: 660" and lines[7].contains("(اضافی سمیت 220)")
+}
+
+const lacks_180 = "The full barrier has 4 courses. It still lacks 180 bags, or 1.6 m³ of sand."
+
+test "when the sand runs out, the message says what's lacking, and not that nothing is needed" {
+  tab = open_with(flat_line_begun())
+  enter(tab, "Sand", "3.7")
+  expect gist(tab)[..2] == ["20 cm", "The water gets in"] and figures(tab)[2] == "0"
+  expect not tab.has_text(css(".verdict"), "needed")
+  expect message_lines(tab)[4..] == [
+    "Protected now: 20 cm",
+    lacks_180,
+    "Find 1.6 m³ more sand.",
+    "Helpers: 15 filling, 9 carrying, 6 laying",
+    "Bags laid: 420",
+    "This plan takes: 0 bags, 0 m³ of sand and 0 min",
+  ]
+
+  enter(tab, "Sand", "4.5")
+  expect gist(tab)[0] == "30 cm" and figures(tab)[2..] == ["60", "0.6 m³", "20 min"]
+  expect message_lines(tab)[5..7] == [lacks_180, "Find 0.8 m³ more sand."]
+  expect message_lines(tab).has("This plan takes: 60 bags, 0.6 m³ of sand and 20 min")
+}
+
+test "when only the time runs out, the message says what's lacking, and asks for no sand" {
+  tab = open_with(flat_line_begun())
+  expect message_lines(tab)[5].starts_with("Helpers")
+
+  enter(tab, "Time left", "0")
+  expect message_lines(tab)[5..7] == [lacks_180, "Helpers: 15 filling, 9 carrying, 6 laying"]
+}
+
+test "with no record, the message says what the full barrier takes only if it's out of reach" {
+  tab = open_with(flat_line())
+  tab.click("Copy as a message")
+  expect tab.copied() == """
+    In 10 h, protected to 40 cm
+    The water stays out
+    That is 15 cm above the water, which is expected at 25 cm.
+    The lowest point is the top of the barrier.
+    Helpers: 15 filling, 9 carrying, 6 laying
+    Bags in all: 600
+    A–B: 200 bags, base up to 100 cm
+    B–C: 400 bags, base up to 100 cm
+    """
+
+  enter(tab, "Sand", "0")
+  expect message_lines(tab)[4..6] == [
+    "The full barrier has 4 courses. It takes 600 bags and 5.3 m³ of sand.",
+    "Find 5.3 m³ more sand.",
+  ]
 }
