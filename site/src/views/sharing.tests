@@ -1,4 +1,5 @@
 import test_tabs { css, open_tab }
+import ../entry { Quantity, write_tenths }
 import ../examples { Example }
 import ../helpers {
   dip, enter, figures, finished_on, flat_line, flat_line_begun, gist, message_lines, open_with,
@@ -171,4 +172,42 @@ test "with no record, the message says what the full barrier takes only if it's 
     "The full barrier has 4 courses. It takes 600 bags and 5.3 m³ of sand.",
     "Find 5.3 m³ more sand.",
   ]
+}
+
+// The word that follows `lead` in the first line that has it.
+fn word_after(lead: Str, lines: [Text]) -> Text? {
+  rest = try lines.filter_map(line => line.cut_text(lead).1.map(it => "{it}")).first()
+  "{rest.cut(' ').0}"
+}
+
+// Someone who gets only the message sends the sand that it asks for, and time is no object. That
+// has to finish the barrier, with just the bags that the message spoke of.
+test "however short the plan falls, the message alone says what would finish the barrier" {
+  set_time_limit(5m)
+  tab = open_with(
+    each(
+      flat_line(),
+      flat_line_begun(),
+      three_courses_down(),
+      Example.open_end.situation(),
+      Situation { ..finished_on(4), water: 0 },
+    )
+  )
+
+  for sand in [0, 37, 52, 53, 160] {
+    for hours in ["0", "0.5", "10"] {
+      enter(tab, "Sand", write_tenths(sand))
+      enter(tab, "Time left", hours)
+      lines = message_lines(tab)
+      bags = word_after("It still lacks ", lines) else word_after("It takes ", lines)
+      expect (bags is not none) == tab.has_text(css(".legend"), "Out of reach")
+      expect not tab.has_text(css(".verdict"), "need") and not lines.any(it => it.contains("need"))
+
+      more = Quantity.sand.read(word_after("Find ", lines) else "0") else panic("that isn't sand")
+      enter(tab, "Sand", write_tenths(sand + more))
+      enter(tab, "Time left", "240")
+      expect not tab.has_text(css(".legend"), "Out of reach")
+      expect bags is none or bags == figures(tab)[figures(tab).size - 3]
+    }
+  }
 }
