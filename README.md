@@ -42,6 +42,9 @@ ground. The starting rates and bag sizes are guesses. No Urdu speaker has read t
   without their spares, the one before that also drops their record, and older ones can't read them.
 - **What to build when time or sand is short.** The plan is the highest *complete* barrier, on the
   narrower base that it needs, and not the bottom of a taller one. Leftover bags aren't planned.
+- **The verdict's bags, sand and time are what this plan takes,** which is 0 if nothing more can be
+  laid. So whenever the plan stops short of the full barrier, the copied message also gives the bags
+  and sand that the full barrier lacks, and any more sand to find, in the advice's words.
 - **Above an open end,** the bags still go up toward the aim, since the end may yet be closed. The
   protection is reported at the end, with a warning.
 - **How wide.** A course is at least two times as wide as the height from its bottom to the crest,
@@ -166,7 +169,8 @@ for the widths that were looked up. Nothing checks that those bags are really do
   and no other division of them is faster.
 - **The height can be reached.** The plan's missing bags fit both the time and the sand that's left,
   and those of no higher barrier up to the aim would. It's never lower than the barrier that stands,
-  and beyond that has no more courses than the aim calls for.
+  and beyond that has no more courses than the aim calls for. It stops short of the full barrier
+  exactly when the time or the sand doesn't cover the bags that the full barrier lacks.
 - **The base widens where the ground dips,** to at least the chosen multiple of the height, and no
   course overhangs the one below.
 - **No height is thrown away.** The first course starts at the lowest peg's level, and no course
@@ -200,6 +204,7 @@ for the widths that were looked up. Nothing checks that those bags are really do
 - That the verdict and the message name just the fields that hold refused text, for every field, and
   as fields come, go and are renamed.
 - That the copied message has the verdict, every warning, and the requests for missing numbers.
+  That the sand it asks for, with enough time, finishes the full barrier with the bags that it names.
 - That the box and the "Ring" button supply no number themselves, and that a refusal goes when a peg
   comes or goes.
 - The form "Record progress": what marking fills in, the required time, and what's saved.

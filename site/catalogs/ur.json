@@ -47,8 +47,8 @@
   "site/src/words.Say.protected_now: Protected now": "ابھی حفاظت کی سطح",
   "site/src/words.Say.bags_laid: Bags laid": "لگی ہوئی بوریاں",
   "site/src/words.Say.bags_to_lay: Bags to lay": "باقی بوریاں",
-  "site/src/words.Say.sand_needed: Sand still needed": "مزید درکار ریت",
-  "site/src/words.Say.time_needed: Time still needed": "مزید درکار وقت",
+  "site/src/words.Say.sand_taken: Sand this plan takes": "اس منصوبے میں لگنے والی ریت",
+  "site/src/words.Say.time_taken: Time this plan takes": "اس منصوبے میں لگنے والا وقت",
   "site/src/words.Say.water_heading: The water": "پانی",
   "site/src/words.Say.water_level: Expected level": "متوقع سطح",
   "site/src/words.Say.margin: Safety margin": "گنجائش",
@@ -179,7 +179,7 @@
   "site/src/words.Say.too_tall: The full barrier would stand {height} cm tall. One that tall can slide or burst, so get an engineer’s advice, and plan to move out.": "پورا بند {height} سم اونچا ہو گا۔ اتنا اونچا بند کھسک یا ٹوٹ سکتا ہے، اس لیے انجینئر سے مشورہ کریں اور جگہ خالی کرنے کی تیاری رکھیں۔",
   "site/src/words.Say.laid_too_tall: The bags that are laid reach {height} cm above the lowest peg. A barrier that tall can slide or burst, so get an engineer’s advice, and plan to move out.": "لگی ہوئی بوریاں سب سے نیچی کھونٹی سے {height} سم اونچی ہیں۔ اتنا اونچا بند کھسک یا ٹوٹ سکتا ہے، اس لیے انجینئر سے مشورہ کریں اور جگہ خالی کرنے کی تیاری رکھیں۔",
   "site/src/words.Say.caution: This is an estimate, and sandbags always seep. Move patients and medicines up early, and leave if you’re told to.": "یہ ایک اندازہ ہے، اور بوریوں سے پانی ہمیشہ رستا ہے۔ مریضوں اور دواؤں کو پہلے ہی اونچی جگہ لے جائیں، اور نکلنے کو کہا جائے تو نکل جائیں۔",
-  "site/src/words.Say.sand_used: Sand used": "درکار ریت",
+  "site/src/words.Say.sand_used: Sand used": "لگنے والی ریت",
   "site/src/words.Say.in_cubic_meters: {sand} m³": "{sand} میٹر³",
   "site/src/words.Say.start_from: Start from…": "نمونے…",
   "site/src/words.Say.example_hollow: Example: a hollow between two banks": "مثال: دو پشتوں کے بیچ نشیب",
@@ -230,7 +230,7 @@
   "site/src/words.Say.message_stretch: {stretch}: {bags, plural, one {# bag} other {# bags}}, base up to {base} cm": "حصہ {stretch}: {bags, plural, one {# بوری} other {# بوریاں}}، بنیاد {base} سم تک",
   "site/src/words.Say.message_now: Protected now: {level} cm": "ابھی حفاظت: {level, number} سم تک",
   "site/src/words.Say.message_laid: Bags laid: {bags, number}": "لگی ہوئی بوریاں: {bags, number}",
-  "site/src/words.Say.message_needed: Still needed: {bags, plural, one {# bag} other {# bags}}, {sand} m³ of sand and {time}": "مزید درکار: {bags, plural, one {# بوری} other {# بوریاں}}، {sand} مکعب میٹر ریت اور {time}",
+  "site/src/words.Say.message_takes: This plan takes: {bags, plural, one {# bag} other {# bags}}, {sand} m³ of sand and {time}": "اس منصوبے میں لگیں گے: {bags, plural, one {# بوری} other {# بوریاں}}، {sand} مکعب میٹر ریت اور {time}",
   "site/src/words.Say.message_to_lay: {stretch}: {bags, number} to lay, base up to {base} cm": "حصہ {stretch}: {bags, number} باقی، بنیاد {base} سم تک",
   "site/src/words.Say.message_spares: Bags with spares: {bags, number}": "اضافی سمیت بوریاں: {bags, number}",
   "site/src/words.Say.message_stretch_spares: {stretch}: {bags, plural, one {# bag} other {# bags}} ({sacks, number} with spares), base up to {base} cm": "حصہ {stretch}: {bags, plural, one {# بوری} other {# بوریاں}} (اضافی سمیت {sacks, number})، بنیاد {base} سم تک",

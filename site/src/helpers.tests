@@ -96,7 +96,7 @@ pub fn gist(tab: BrowserTab) -> List<Text> {
   [protected_to(tab), verdict(tab)[0], tab.texts(css(".verdict dd"))[0]]
 }
 
-// With a record: the level now, the bags laid, and the bags, sand and time that are still needed.
+// With a record: the level now, the bags laid, and the bags, sand and time that the plan takes.
 pub fn figures(tab: BrowserTab) -> List<Text> { tab.texts(css(".verdict dd")) }
 
 pub fn advice_list(tab: BrowserTab) -> List<Text> { tab.texts(css(".advice li > span")) }

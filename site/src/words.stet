@@ -25,8 +25,8 @@ pub table Say                               | text: Literal? {
   protected_now                             | `Protected now`
   bags_laid                                 | `Bags laid`
   bags_to_lay                               | `Bags to lay`
-  sand_needed                               | `Sand still needed`
-  time_needed                               | `Time still needed`
+  sand_taken                                | `Sand this plan takes`
+  time_taken                                | `Time this plan takes`
 
   // The water.
   water_heading                             | `The water`
@@ -238,7 +238,7 @@ pub table Say                               | text: Literal? {
   message_stretch(stretch: Text, bags: Int, base: Int) | `{stretch}: {bags, plural, one {# bag} other {# bags}}, base up to {base} cm`
   message_now(level: Int)                   | `Protected now: {level} cm`
   message_laid(bags: Int)                   | `Bags laid: {bags, number}`
-  message_needed(bags: Int, sand: Text, time: Text) | `Still needed: {bags, plural, one {# bag} other {# bags}}, {sand} m³ of sand and {time}`
+  message_takes(bags: Int, sand: Text, time: Text) | `This plan takes: {bags, plural, one {# bag} other {# bags}}, {sand} m³ of sand and {time}`
   message_to_lay(stretch: Text, bags: Int, base: Int) | `{stretch}: {bags, number} to lay, base up to {base} cm`
   message_spares(bags: Int)                 | `Bags with spares: {bags, number}`
   message_stretch_spares(stretch: Text, bags: Int, sacks: Int, base: Int) | `{stretch}: {bags, plural, one {# bag} other {# bags}} ({sacks, number} with spares), base up to {base} cm`

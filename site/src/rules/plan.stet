@@ -76,6 +76,29 @@ pub fn Plan.of(given: Situation) -> Plan {
 
 pub fn Plan.has_record(self) -> Bool { @laid.total > 0 }
 
+pub fn Plan.stops_short(self, given: Situation) -> Bool {
+  @barrier.courses < given.full_barrier().courses
+}
+
+// No shortage goes untold, and none is made up. The plan stops short just when the time or the sand
+// doesn't cover the bags that the full barrier lacks.
+pub proof fn short_just_when_supplies_are(given: Situation) {
+  spec full = given.full_barrier()
+  claim Plan.of(given).stops_short(given) == not given.allows(tally.total_of(full))
+
+  // If more than the full barrier stands, the full one lacks nothing either.
+  spec standing = given.standing_barrier()
+  if full.courses < standing.courses {
+    tally.complete_if_none_to_lay(standing)
+    tally.complete_if_none_to_lay(full)
+    prove every course in 0..full.courses {
+      every stretch in full.stretches { full.bags_lacking(stretch, course) == 0 }
+    } by {
+      barrier.lower_lacks_no_more(standing, full.courses, stretch, course)
+    }
+  }
+}
+
 // How long the first few courses take, in minutes from now.
 pub fn Plan.minutes_to_lay(self, courses: Size, pace: Pace) -> Int {
   // It's the first whole minute by which their bags can all be down.

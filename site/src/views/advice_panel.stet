@@ -1,6 +1,7 @@
 import icons { Icon }
 import ../entry { write_tenths }
 import ../rules/advice as advising { Advice }
+import ../rules/plan as plans { Plan }
 import ../rules/protection { Protection }
 import ../rules/situation { Situation }
 import ../rules/survey
@@ -12,27 +13,15 @@ import ./prose { Prose }
 
 pub view AdvicePanel() {
   live advice = advising.all(state.given, state.current_plan)
-  live full = state.given.full_barrier()
-  live bags = tally.total_of(@full)
-  live sand = write_tenths(advising.sand_for(state.given, @bags))
+  live bags = tally.total_of(state.given.full_barrier())
   live has_record = state.current_plan.has_record()
-  live summary: Say = if @full.courses == 0 {
-    :no_barrier_needed
-  } else if @bags == 0 {
-    :full_stands
-  } else if @has_record {
-    :full_lacks(@full.courses, @bags, @sand)
-  } else {
-    :full_barrier(@full.courses, @bags, @sand)
-  }
-
   live reaches_aim = state.current_plan.protection.level >= state.given.aim()
 
   <section class="panel advice">
     <h2>
       <Prose text={say(if @reaches_aim { :aim_reached } else { :to_reach(state.given.aim()) })}/>
     </h2>
-    <p><Prose text={say(@summary)}/></p>
+    <p><Prose text={say(summary(state.given, state.current_plan))}/></p>
     if @bags > 0 {
       (in_time, of_sand) = (state.given.bags_in_time(), state.given.bags_of_sand())
       <Supply label={say(:time_for(in_time))} has={in_time} needs={@bags}/>
@@ -76,6 +65,22 @@ view AdviceIcon(advice: Advice) {
     :find_helpers(_) => <Icon name={icons.users}/>
     :find_time(_) => <Icon name={icons.clock}/>
     :find_sand(_) => <Icon name={icons.shovel}/>
+  }
+}
+
+// What the full barrier lacks.
+pub fn summary(given: Situation, plan: Plan) -> Say {
+  full = given.full_barrier()
+  if full.courses == 0 { return :no_barrier_needed }
+
+  bags = tally.total_of(full)
+  if bags == 0 { return :full_stands }
+
+  sand = write_tenths(advising.sand_for(given, bags))
+  if plan.has_record() {
+    :full_lacks(full.courses, bags, sand)
+  } else {
+    :full_barrier(full.courses, bags, sand)
   }
 }
 

@@ -9,7 +9,7 @@ import ../rules/situation { Situation }
 import ../rules/tally { Tally }
 import ../state
 import ../words { Say, say }
-import ./advice_panel { wording }
+import ./advice_panel { summary, wording }
 import ./verdict
 
 pub view Sharing() {
@@ -43,16 +43,23 @@ fn message(given: Situation, plan: Plan, sacks: Tally) -> Text {
   lines.push(verdict.lowest_point(given, plan))
   if examples.is_made_up(given.survey) { lines.insert(0, :is_example) }
   if plan.has_record() { lines.push(:message_now(plan.now.level)) }
+
+  advised = advice.all(given, plan)
   lines.append(
-    advice.all(given, plan)
-      .filter(item => item.is_warning() or item.is_request())
-      .map(item => wording(given, item))
+    advised.filter(item => item.is_warning() or item.is_request()).map(item => wording(given, item))
   )
+
+  // The counts below are the plan's, and are small just when the most is lacking.
+  if plan.stops_short(given) {
+    lines.push(summary(given, plan))
+    lines.append(advised.filter(item => item is :find_sand(_)).map(item => wording(given, item)))
+  }
+
   lines.push(:message_crew(given.crew.filling, given.crew.carrying, given.crew.laying))
   if plan.has_record() {
     (sand, time) = (verdict.sand_to_use(given, plan), verdict.time_to_take(given, plan))
     lines.push(:message_laid(plan.laid.total))
-    lines.push(:message_needed(plan.tally.total, sand, time))
+    lines.push(:message_takes(plan.tally.total, sand, time))
   } else {
     lines.push(:message_total(plan.tally.total))
   }

@@ -21,6 +21,7 @@ test "the message has the verdict, the crew and each stretch that needs bags" {
     The water gets in
     That is 5 cm below the water, which is expected at 25 cm.
     The lowest point is the top of the barrier.
+    The full barrier has 4 courses. It takes 374 bags and 3.3 m³ of sand.
     Helpers: 5 filling, 4 carrying, 3 laying
     Bags in all: 79
     A–B: 20 bags, base up to 50 cm
@@ -66,7 +67,7 @@ test "a printout has the figures and not the buttons" {
   expect not tab.is_visible("Watch it go up") and tab.texts(css(".total b")) == ["374", "374"]
 }
 
-test "with a record, the message has what's protected now, what's laid and what's still needed" {
+test "with a record, the message has what's protected now, what's laid and what the plan takes" {
   tab = open_with(three_courses_down())
   tab.click("Copy as a message")
   expect tab.copied() == """
@@ -77,7 +78,7 @@ test "with a record, the message has what's protected now, what's laid and what'
     Protected now: 30 cm
     Helpers: 15 filling, 9 carrying, 6 laying
     Bags laid: 621
-    Still needed: 710 bags, 6.3 m³ of sand and 3 h 57 min
+    This plan takes: 710 bags, 6.3 m³ of sand and 3 h 57 min
     A–B: 180 to lay, base up to 125 cm
     B–C: 150 to lay, base up to 150 cm
     C–D: 200 to lay, base up to 150 cm
@@ -109,7 +110,7 @@ test "with a record, its spares are for the bags to lay, and a finished stretch 
   tab = open_with(Situation { ..finished_on(3), spares: 50 })
   expect message_lines(tab)[6..] == [
     "Bags laid: 1,107",
-    "Still needed: 224 bags, 2 m³ of sand and 1 h 15 min",
+    "This plan takes: 224 bags, 2 m³ of sand and 1 h 15 min",
     "Bags with spares: 336",
     "D–E: 224 to lay (336 with spares), base up to 100 cm",
   ]
@@ -172,6 +173,17 @@ test "with no record, the message says what the full barrier takes only if it's 
     "The full barrier has 4 courses. It takes 600 bags and 5.3 m³ of sand.",
     "Find 5.3 m³ more sand.",
   ]
+}
+
+test "in Urdu too, a plan's sand isn't called what's needed, and the message asks for more" {
+  tab = open_with(Situation { ..each(flat_line(), flat_line_begun()), sand: 0 })
+  tab.click("اردو")
+  expect tab.has_text(css(".verdict"), "لگنے والی ریت")
+    and not tab.has_text(css(".verdict"), "درکار")
+
+  tab.click("پیغام کاپی کریں")
+  copied = tab.copied() else ""
+  expect copied.contains("مزید 5.3 مکعب میٹر ریت کا بندوبست کریں۔") and not copied.contains("درکار")
 }
 
 // The word that follows `lead` in the first line that has it.

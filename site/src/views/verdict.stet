@@ -62,8 +62,8 @@ view Totals(given: Situation, plan: Plan) {
       <Figure label={:protected_now} text={say(:in_cm(plan.now.level))}/>
       <Figure label={:bags_laid} text={locale.number(plan.laid.total)}/>
       <Figure label={:bags_to_lay} text={bags}/>
-      <Figure label={:sand_needed} text={sand}/>
-      <Figure label={:time_needed} text={time}/>
+      <Figure label={:sand_taken} text={sand}/>
+      <Figure label={:time_taken} text={time}/>
     } else {
       <Figure label={:bags} text={bags}/>
       <Figure label={:sand_used} text={sand}/>

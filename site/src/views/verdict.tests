@@ -135,11 +135,11 @@ test "the longest headline fits a small phone when it's pinned, in either langua
   expect not tab.overflows_horizontally(css("html"))
 }
 
-test "with a record, the verdict gives what's protected now, what's laid and what's still needed" {
+test "with a record, the verdict gives what's protected now, what's laid and what the plan takes" {
   tab = open_with(three_courses_down())
   expect protected_to(tab) == "70 cm" and verdict(tab)[0] == "The water stays out"
   expect tab.texts(css(".verdict dt"))
-    == ["Protected now", "Bags laid", "Bags to lay", "Sand still needed", "Time still needed"]
+    == ["Protected now", "Bags laid", "Bags to lay", "Sand this plan takes", "Time this plan takes"]
   expect figures(tab) == ["30 cm", "621", "710", "6.3 m³", "3 h 57 min"]
 }
 
