@@ -1,6 +1,7 @@
-import test_tabs { BrowserTab, css, open_tab, role }
+import test_tabs { BrowserTab, css, open_tab, role, wait }
 import ../helpers {
-  enter, finished_on, mark, open_with, save_record, saved_by, sealed_line, three_courses_down,
+  enter, figures, finished_on, flat_line_begun, mark, notices, open_on_phone, open_with,
+  save_record, saved_by, sealed_line, three_courses_down,
 }
 import ../rules/survey { Level, line_over, ring_of }
 
@@ -167,4 +168,30 @@ test "with 26 pegs on a small phone, it all fits, and the time and Save stay in 
 
   taps = tab.bounding_boxes(css(".record-form :is(button, .choices label, .widths input)"))
   expect taps.size > 52 and taps.all(box => box.height >= 40.0)
+}
+
+test "on a phone, the form can be saved or cancelled while there's a notice of a loss" {
+  set_time_limit(120s)
+  (width, height) = each((360, 740), (390, 844), (740, 360))
+  tab = open_on_phone(flat_line_begun(), width, height)
+  is_urdu = each(false, true)
+  if is_urdu { tab.click("اردو") }
+  distance = if is_urdu { "B سے C تک فاصلہ" } else { "Distance from B to C" }
+  enter(tab, distance, "15")
+  told = notices(tab)
+  expect told.size == 1
+
+  for button in ["footer > button:not(.primary)", "footer > button.primary"] {
+    expect figures(tab)[1] == "140" and notices(tab) == told and tab.value(distance) == "15"
+
+    tab.tap(css(".record-buttons button:first-child"))
+    tab.type(css("#courses-to-mark"), "2")
+    tab.tap(css("[aria-describedby=check-widths]"))
+    tab.type(css("#hours-now"), "2")
+    tab.tap(css(button))
+    wait(1s)
+    expect not is_open(tab)
+  }
+
+  expect figures(tab)[1..3] == ["441", "189"] and notices(tab).is_empty()
 }
