@@ -1,5 +1,5 @@
 import json
-import test_tabs { TabStorageArea, css, open_blank_tab, open_tab, wait }
+import test_tabs { BrowserTab, TabStorageArea, css, open_blank_tab, open_tab, wait }
 import ./entry { Quantity }
 import ./rules/bag { Bag }
 import ./rules/crew { Crew, Rates }
@@ -8,7 +8,8 @@ import ./rules/record { with_record }
 import ./rules/situation { Situation }
 import ./rules/survey { Survey, survey_of }
 import ./helpers {
-  dip, enter, flat_line, open_with, protected_to, saved_by, three_courses_down, verdict,
+  dip, enter, flat_line, flat_line_begun, notices, open_on_phone, open_with, protected_to, saved_by,
+  three_courses_down, verdict,
 }
 
 with test_tabs
@@ -80,6 +81,33 @@ test "the verdict stays in sight while the fields far below it are changed" {
   tab.click("Use this division")
   wait(1s)
   expect tab.texts(css(".pinned b")) == ["80 cm"] and tab.bounding_box(css(".pinned")).y == 8.0
+}
+
+fn expect_clear_dialog(tab: BrowserTab, openers: [Text]) {
+  for opener in openers { tab.press_in(opener, "enter") }
+  wait(500ms)
+  dialog = tab.bounding_box(css("dialog[open]"))
+  for box in tab.bounding_boxes(css(".toast, #notices")) { expect not box.overlaps(dialog) }
+
+  tab.press("escape")
+  expect notices(tab).has("The record of B–C is forgotten: 280 bags.")
+}
+
+// The page's toasts and Stet's own notices both float above a dialog, unless they're told not to.
+test "nothing that the page has to say lies over any part of a dialog" {
+  set_time_limit(120s)
+  (width, height) = each((320, 568), (740, 360), (1400, 700))
+  tab = open_on_phone(flat_line_begun(), width, height)
+  enter(tab, "Distance from B to C", "15")
+  expect_clear_dialog(tab, ["Copy as a message", "Record progress"])
+  expect_clear_dialog(tab, ["Clear the record"])
+  expect_clear_dialog(tab, ["Start from…", "Two pegs on flat ground"])
+
+  tab.set_storage_full(true)
+  enter(tab, "Sand", "15")
+  expect tab.is_visible(css("#notices"))
+  expect_clear_dialog(tab, ["Record progress"])
+  expect tab.is_visible("Your changes couldn't be saved on this device.")
 }
 
 test "the page switches to Urdu and back, and keeps what was entered" {
