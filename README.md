@@ -97,6 +97,7 @@ ground. The starting rates and bag sizes are guesses. No Urdu speaker has read t
 - **The notice of what was forgotten** stays until it's dismissed or undone, or a record is saved.
   A later loss replaces the notice of an earlier one. It offers "Undo" only while the change that it
   tells of is the latest, and so again once the page's own Undo has taken back those after it.
+  Like every toast, it's hidden while "Record progress" or a question is open, and then comes back.
 - **In the drawings,** laid bags are dark and bags to lay are light. Stripes mark laid bags that
   need more beside them, or from above, a stretch that still lacks some. The cut shows the record of
   the stretch that leads on from its peg, or at a line's last peg, the one that ends there.
@@ -207,7 +208,8 @@ for the widths that were looked up. Nothing checks that those bags are really do
   That the sand it asks for, with enough time, finishes the full barrier with the bags that it names.
 - That the box and the "Ring" button supply no number themselves, and that a refusal goes when a peg
   comes or goes.
-- The form "Record progress": what marking fills in, the required time, and what's saved.
+- The form "Record progress": what marking fills in, the required time, and what's saved. That no
+  toast or notice lies over it, or over a question, on a phone held either way.
 - That every change on the page goes through the rule for forgetting, and says which peg came or
   went, and that the notice shows what was forgotten.
 - That the notice's "Undo" brings back what it names and takes back nothing else, after generated

@@ -87,7 +87,9 @@ fn expect_clear_dialog(tab: BrowserTab, openers: [Text]) {
   for opener in openers { tab.press_in(opener, "enter") }
   wait(500ms)
   dialog = tab.bounding_box(css("dialog[open]"))
-  for box in tab.bounding_boxes(css(".toast, #notices")) { expect not box.overlaps(dialog) }
+  floating = css(".toast, #notices")
+  expect not tab.is_visible(floating)
+    or not tab.bounding_boxes(floating).any(box => box.overlaps(dialog))
 
   tab.press("escape")
   expect notices(tab).has("The record of B–C is forgotten: 280 bags.")
@@ -99,14 +101,13 @@ test "nothing that the page has to say lies over any part of a dialog" {
   (width, height) = each((320, 568), (740, 360), (1400, 700))
   tab = open_on_phone(flat_line_begun(), width, height)
   enter(tab, "Distance from B to C", "15")
-  expect_clear_dialog(tab, ["Copy as a message", "Record progress"])
-  expect_clear_dialog(tab, ["Clear the record"])
-  expect_clear_dialog(tab, ["Start from…", "Two pegs on flat ground"])
-
   tab.set_storage_full(true)
   enter(tab, "Sand", "15")
   expect tab.is_visible(css("#notices"))
-  expect_clear_dialog(tab, ["Record progress"])
+
+  expect_clear_dialog(tab, ["Copy as a message", "Record progress"])
+  expect_clear_dialog(tab, ["Clear the record"])
+  expect_clear_dialog(tab, ["Start from…", "Two pegs on flat ground"])
   expect tab.is_visible("Your changes couldn't be saved on this device.")
 }
 

@@ -1,6 +1,7 @@
 // "Record progress": how many bags across are finished, and how much time is left now.
 import icons { Icon }
 import locale
+import notices { Notices }
 import widgets/dialog
 import ../entry { Quantity }
 import ../rules/plan { Plan }
@@ -61,6 +62,10 @@ pub view RecordForm(given: Situation, on.save: Situation, on.close) {
   <dialog.AlertDialog class="record-form" aria-label={say(:record_progress)} on.close={on.close()}>
     <div class="scrolling">
       <h2>{say(:record_progress)}</h2>
+
+      // Stet's own notices, such as of a save that failed, would otherwise cover the buttons.
+      <Notices class="alert warning"/>
+      <Notices status class="alert"/>
       <QuickMark
         ground={given.survey}
         planned_courses={@planned.courses}
