@@ -280,6 +280,7 @@
   "text: This isn't valid.": "یہ درست نہیں۔",
   "text: This page has changed, and your text may not have been saved. You had typed: “{text}”": "یہ صفحہ بدل گیا ہے، اور شاید آپ کا لکھا محفوظ نہیں ہوا۔ آپ نے لکھا تھا: ”{text}“",
   "text: That could be two numbers. Write {whole} or {decimal}.": "اس کے دو مطلب ہو سکتے ہیں۔ {whole} یا {decimal} لکھیں۔",
+  "text: That wasn't saved, because this has changed since you opened it. Please check it and try again.": "یہ محفوظ نہیں ہوا، کیونکہ آپ کے کھولنے کے بعد یہ بدل گیا ہے۔ اسے دیکھ کر دوبارہ کوشش کریں۔",
   "text: Something went wrong.": "کچھ خرابی ہو گئی۔",
   "text: Notifications": "اطلاعات",
   "text: This page did not load fully.": "یہ صفحہ پورا لوڈ نہیں ہوا۔",
