@@ -217,6 +217,8 @@ for the widths that were looked up. Nothing checks that those bags are really do
 - That the tables and the message show the proved numbers with spares, and only above 0, and the
   note on a row that has more. That the column fits a screen 360 pixels wide, and print styles at
   the width of A4.
+- That every field shows its longest number, and every peg its buttons, in both languages and at
+  twelve widths from 320 pixels up. No Urdu font was at hand, and no real phone.
 - Each course's "Across to add", and the rows of recorded courses above the plan.
 - That entries which an earlier version saved open as they should.
 - Where the lowest point's mark is drawn, and the part of a course that's drawn as half laid.
@@ -234,7 +236,8 @@ browser but Chromium has been tried.
 ## Other things that you'd notice
 
 - The ground is taken to slope evenly between pegs.
-- A number stays on the same line as its unit.
+- A number stays on the same line as its unit, except in a field that has no room for both. From 320
+  pixels up, a field shows the whole of any number that it accepts, with the unit under it if need be.
 - The pace is steady from the first minute, so allow for rests in the rates.
 - A number that's refused stays in its field, with a note of the number that's still in use, until
   that number changes. Adding or removing a peg, also by Undo or Redo, clears every refusal in the

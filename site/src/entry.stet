@@ -30,6 +30,11 @@ pub fn Quantity.write(self, number: Int) -> Text {
   if @has_tenths { write_tenths(number) } else { "{number}" }
 }
 
+// How many characters the longest of its numbers has.
+pub fn Quantity.longest(self) -> Size {
+  max(@write(@low).size, max(@write(@high - 1).size, @write(@high).size))
+}
+
 pub fn write_tenths(tenths: Int) -> Text {
   require tenths >= 0
 

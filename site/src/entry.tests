@@ -33,6 +33,14 @@ test "what's written reads back" (quantity: Quantity, offset: u16) {
   expect quantity.read(quantity.write(number)) == number
 }
 
+test "no number is longer than the room that its field keeps" {
+  for quantity in Quantity.all {
+    for number in quantity.low..=quantity.high {
+      expect quantity.write(number).size <= quantity.longest()
+    }
+  }
+}
+
 test "meters are written to the centimeter, with no more decimals than they need" {
   expect [0, 5, 105, 250, 1500].map(write_meters) == ["0", "0.05", "1.05", "2.5", "15"]
 }

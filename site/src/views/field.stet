@@ -47,6 +47,7 @@ pub view NumberInput(name: Str, unit: Str, quantity: Quantity, number: Int?, on.
   <span class="input">
     <input
       dir="ltr"
+      style.--characters="{quantity.longest()}"
       inputmode="decimal"
       autocomplete="off"
       aria-label={name}

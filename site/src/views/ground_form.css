@@ -1,7 +1,7 @@
 .pegs { border: 0; background: none }
 .pegs :global(:is(th, td)) { height: auto; padding: 0.15rem 0.25rem; border: 0; background: none }
 .pegs :global(td) { vertical-align: top }
-.pegs :global(.input) { min-width: 5.5rem }
+.pegs :global(th:is(:nth-child(2), :nth-child(3))) { width: 32% }
 
 .letter {
   display: grid;
@@ -13,6 +13,14 @@
   background: var(--earth-deep);
   color: white;
   font-size: 0.8rem;
+}
+
+/* On a phone the table reaches into the panel's padding, to make room for the numbers. */
+@media (max-width: 30rem) {
+  .pegs { margin-inline: -0.6rem; padding-inline: 0 }
+  .pegs :global(:is(th, td)) { padding-inline: 0.12rem }
+  .pegs :global(th) { font-size: 0.75rem; white-space: normal }
+  .pegs :global(th + th) { padding-inline-start: 0.5rem }
 }
 
 .peg-buttons { display: flex; margin-block-start: 0.15rem }

@@ -56,7 +56,7 @@ view PegTable() {
     data_table.column("peg", say(:peg), sortable: false),
     data_table.column("ground", say(:ground), has_data: false),
     data_table.column("to_next", say(:to_next), has_data: false),
-    data_table.actions_column(say(:peg_actions), width: 72),
+    data_table.actions_column(say(:peg_actions), width: 80),
   ]
   live rows = List.filled_by(state.given.survey.pegs.size, peg => PegRow { peg })
   live table = data_table.table(@rows, row => survey.letter(row.peg), @columns, Query {
