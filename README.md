@@ -105,11 +105,6 @@ ground. The starting rates and bag sizes are guesses. No Urdu speaker has read t
 
 ## Spare bags
 
-**A question for the owner.** The ticket on spares rounds each row up, and the spec says that bags
-by course and by stretch add up to the same number. Often both can't hold: at 1%, stretches of 200
-and 400 bags round to 606, and their courses of 240, 180, 120 and 60 to 608. The page keeps the
-spec's rule, so the second stretch gets 406 and not 404. Should the totals be allowed to differ?
-
 - **"Spare bags"** is a whole percentage from 0 to 50. It's 0 in earlier saves and in all that
   "Start from…" offers, and at 0 the tables and the message say nothing of spares.
 - **"With spares"** is a row's bags to lay plus that percentage, rounded up. Laid bags need none,
