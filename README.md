@@ -200,7 +200,8 @@ for the widths that were looked up. Nothing checks that those bags are really do
 - That the verdict and the message name just the fields that hold refused text, for every field, and
   as fields come, go and are renamed.
 - That the copied message has the verdict, every warning, and the requests for missing numbers.
-  That the sand it asks for, with enough time, finishes the full barrier with the bags that it names.
+  That with enough time, the sand that it asks for finishes the full barrier, with the bags that it
+  names.
 - That the box and the "Ring" button supply no number themselves, and that a refusal goes when a peg
   comes or goes.
 - The form "Record progress": what marking fills in, the required time, and what's saved. That no
@@ -232,7 +233,7 @@ browser but Chromium has been tried.
 
 - The ground is taken to slope evenly between pegs.
 - A number stays on the same line as its unit, except in a field that has no room for both. From 320
-  pixels up, a field shows the whole of any number that it accepts, with the unit under it if need be.
+  pixels up, a field shows all of any number that it accepts, with the unit under it if need be.
 - The pace is steady from the first minute, so allow for rests in the rates.
 - A number that's refused stays in its field, with a note of the number that's still in use, until
   that number changes. Adding or removing a peg, also by Undo or Redo, clears every refusal in the
@@ -257,4 +258,5 @@ and words.stet has all the wording, which site/catalogs/ur.json translates.
 The page uses Stet's look, icons, menus, dialog, toasts, shortcuts, extra/undo and extra/data_table.
 It leaves out data_table's grid, since a plain field is easier to tap on a phone than a
 spreadsheet's cell, and extra/zoomable, since dragging in the drawing moves the pegs. A table of over
-six columns folds its own rows on a phone, since data_table's cards take a line for every cell.
+six columns folds its own rows on a phone, since data_table's cards take a line for every cell. A
+toast can't drop its button or stay behind a dialog, so loss_notice.css does both.

@@ -30,7 +30,7 @@ pub fn Quantity.write(self, number: Int) -> Text {
   if @has_tenths { write_tenths(number) } else { "{number}" }
 }
 
-// How many characters the longest of its numbers has.
+// How many characters the longest of its numbers has. In tenths, that's the one below the highest.
 pub fn Quantity.longest(self) -> Size {
   max(@write(@low).size, max(@write(@high - 1).size, @write(@high).size))
 }

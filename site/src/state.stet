@@ -123,6 +123,7 @@ fn save_with_record(changed: Situation, letters: Relettering) {
     bags_kept: laid.total - bags,
     is_relettered: letters != :unchanged,
   }
+
   @is_loss_latest = true
 }
 

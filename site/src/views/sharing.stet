@@ -49,7 +49,7 @@ fn message(given: Situation, plan: Plan, sacks: Tally) -> Text {
     advised.filter(item => item.is_warning() or item.is_request()).map(item => wording(given, item))
   )
 
-  // The counts below are the plan's, and are small just when the most is lacking.
+  // The counts below are only the plan's, so they don't tell anyone what to send.
   if plan.stops_short(given) {
     lines.push(summary(given, plan))
     lines.append(advised.filter(item => item is :find_sand(_)).map(item => wording(given, item)))
