@@ -70,6 +70,31 @@ test "a refusal takes the place of good news, and is added to bad news" {
   expect message_lines(tab)[1..3] == [headline] + named(tab)
 }
 
+test "a barrier that's too tall to trust keeps that headline during a refusal" {
+  tab = open_with(flat_line())
+  enter(tab, "Top of the wall at A", "200")
+  enter(tab, "Top of the wall at C", "200")
+  enter(tab, "Sand", "100")
+  enter(tab, "Time left", "48")
+  enter(tab, "Expected level", "145")
+  too_tall = "Above the water, but too tall to trust"
+  expect gist(tab) == ["160 cm", too_tall, "6,900"]
+
+  enter(tab, "Sand", "x")
+  sand = "The entry in “Sand” is refused, so 100 is still in use."
+  expect gist(tab) == ["160 cm", too_tall, "6,900"] and named(tab) == [sand]
+  expect message_lines(tab)[1..3] == [too_tall, sand]
+}
+
+test "a count that would make too many helpers goes back, and leaves no refusal standing" {
+  tab = open_with(flat_line())
+  enter(tab, "Filling: people", "990")
+  expect tab.is_visible("The page can plan for 999 helpers at most.")
+  expect tab.value("Filling: people") == "15"
+  expect gist(tab)[1] == stays_out and named(tab).is_empty()
+  expect not message_lines(tab).any(line => line.contains("refused"))
+}
+
 test "text that's refused only as Copy is pressed is in that message" {
   tab = open_on_phone(flat_line(), 360, 740)
   tab.type("Expected level", "90.5")

@@ -1,7 +1,7 @@
 import test_tabs { BrowserTab, css, open_tab, wait }
 import ../helpers {
-  enter, finished_on, flat_line_begun, gist, mark, notices, open_on_phone, open_with, save_record,
-  saved_by,
+  enter, figures, finished_on, flat_line, flat_line_begun, gist, mark, notices, open_on_phone,
+  open_with, save_record, saved_by,
 }
 import ../rules/record { with_record }
 import ../rules/situation { Situation }
@@ -120,6 +120,72 @@ test "after a newer forecast the notice has no Undo, until that forecast is undo
 
   tab.click(notice_undo())
   expect tab.value("Distance from B to C") == "14" and laid(tab) == 420
+}
+
+test "a later loss replaces the notice, and its Undo brings back the earlier one" {
+  tab = open_with(flat_line_begun())
+  enter(tab, "Distance from B to C", "15")
+  enter(tab, "Distance from A to B", "8")
+  expect figures(tab)[0] == "660" and not tab.is_visible("Bags laid")
+  expect notices(tab) == ["The record of A–B is forgotten: 140 bags."]
+
+  tab.click(notice_undo())
+  expect figures(tab)[1..3] == ["140", "490"] and tab.is_visible("Bags laid")
+  expect notices(tab) == ["The record of B–C is forgotten: 280 bags."]
+
+  tab.click(notice_undo())
+  expect figures(tab)[1..3] == ["420", "180"] and notices(tab).is_empty()
+}
+
+test "clearing the record takes the notice away, and undoing that brings it back with its Undo" {
+  tab = open_with(flat_line_begun())
+  enter(tab, "Distance from B to C", "15")
+  tab.click("Clear the record")
+  tab.click("Clear it")
+  expect figures(tab)[0] == "630" and notices(tab).is_empty()
+
+  tab.click(page_undo())
+  expect figures(tab)[1..3] == ["140", "490"] and tab.is_visible(notice_undo())
+  expect notices(tab) == ["The record of B–C is forgotten: 280 bags."]
+}
+
+test "saving a record that changes nothing takes the notice away too, and isn't a step to undo" {
+  tab = open_with(flat_line_begun())
+  enter(tab, "Distance from B to C", "15")
+  tab.click("Record progress")
+  save_record(tab, "10")
+  expect figures(tab)[1] == "140" and notices(tab).is_empty()
+
+  tab.click(page_undo())
+  expect saved_by(tab) == flat_line_begun()
+}
+
+test "a change that changes nothing leaves the notice its Undo" {
+  tab = open_with(flat_line_begun())
+  enter(tab, "Distance from B to C", "15")
+  tab.click("Line")
+  tab.click(notice_undo())
+  expect saved_by(tab) == flat_line_begun()
+}
+
+test "a ring that's opened forgets its way back's record, and closing it again isn't an Undo" {
+  tab = open_with(flat_line())
+  tab.click("Ring")
+  enter(tab, "Distance from C to A", "7")
+  expect figures(tab)[0] == "800"
+
+  tab.click("Record progress")
+  mark(tab, 2)
+  save_record(tab, "10")
+  expect figures(tab)[1..3] == ["560", "240"]
+
+  tab.click("Line")
+  told: List<Text> = ["The record of C–A is forgotten: 140 bags."]
+  expect notices(tab) == told and tab.is_visible(notice_undo())
+
+  tab.click("Ring")
+  expect figures(tab)[..3] == ["0 cm", "420", "380"]
+  expect notices(tab) == told and not tab.is_visible(notice_undo())
 }
 
 test "a press on the notice's Undo doesn't take back the number that it leaves behind" {

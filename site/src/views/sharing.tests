@@ -146,6 +146,35 @@ test "when the sand runs out, the message says what's lacking, and not that noth
   expect message_lines(tab).has("This plan takes: 60 bags, 0.6 m³ of sand and 20 min")
 }
 
+test "a message that has every kind of line gives them in order" {
+  tab = open_with(flat_line_begun())
+  enter(tab, "Spare bags", "1")
+  enter(tab, "Sand", "4.5")
+  enter(tab, "Top of the wall at C", "35")
+  enter(tab, "Safety margin", "x")
+  expect tab.texts(css(".by-course td[data-label='With spares']")) == ["0", "0", "62"]
+  expect tab.has_text(css(".by-course .evened-out"), "The largest row has 1 more spare,")
+
+  tab.click("Copy as a message")
+  expect tab.copied() == """
+    In 10 h, protected to 30 cm
+    Not sure, since a number is refused
+    The entry in “Safety margin” is refused, so 15 is still in use.
+    That is 5 cm above the water, which is expected at 25 cm.
+    The lowest point is the top of the barrier.
+    Protected now: 20 cm
+    Water above 35 cm comes over the wall at peg C. Carry the line on to something higher, or close it into a ring.
+    The full barrier has 4 courses. It still lacks 180 bags, or 1.6 m³ of sand.
+    Find 0.8 m³ more sand.
+    Helpers: 15 filling, 9 carrying, 6 laying
+    Bags laid: 420
+    This plan takes: 60 bags, 0.6 m³ of sand and 20 min
+    Bags with spares: 62
+    A–B: 20 to lay (21 with spares), base up to 75 cm
+    B–C: 40 to lay (41 with spares), base up to 75 cm
+    """
+}
+
 test "when only the time runs out, the message says what's lacking, and asks for no sand" {
   tab = open_with(flat_line_begun())
   expect message_lines(tab)[5].starts_with("Helpers")

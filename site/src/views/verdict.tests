@@ -1,8 +1,8 @@
 import test_tabs { css, role }
 import ../examples { Example }
 import ../helpers {
-  dip, enter, figures, finished_on, gist, message_lines, open_with, protected_to, sealed_line,
-  three_courses_down, verdict,
+  dip, enter, figures, finished_on, flat_line, gist, mark, message_lines, open_with, protected_to,
+  save_record, sealed_line, three_courses_down, verdict,
 }
 import ../rules/survey { Peg, Survey, line_over }
 
@@ -37,6 +37,28 @@ test "an open end is reported, and not the top of the bags" {
     "The water gets in",
     "That is level with the water, so the first ripple comes over. The lowest point is the open end at peg C, although the bags reach 40 cm.",
   ]
+}
+
+test "a wall whose top is below the ground protects to the ground there" {
+  tab = open_with(flat_line())
+  enter(tab, "Top of the wall at A", "-10")
+  expect gist(tab)[..2] == ["0 cm", "The water gets in"]
+  expect verdict(tab)[1]
+    .ends_with("The lowest point is the wall at peg A, although the bags reach 40 cm.")
+}
+
+test "levels below the mark are planned and reported like any others" {
+  tab = open_with(flat_line())
+  for peg in ["A", "B", "C"] { enter(tab, "Ground at peg {peg}", "-100") }
+  enter(tab, "Expected level", "-75")
+  expect gist(tab) == ["-60 cm", "The water stays out", "600"]
+  expect tab.texts(css(".by-course td[data-label='Top at']"))
+    == ["-90 cm", "-80 cm", "-70 cm", "-60 cm"]
+
+  tab.click("Record progress")
+  mark(tab, 2)
+  save_record(tab, "10")
+  expect figures(tab)[0] == "-80 cm"
 }
 
 test "the aim is the water plus the margin, and both last through a reload" {
