@@ -65,9 +65,9 @@
   "site/src/words.Say.side_heading: The barrier, seen from the clinic": "بند، کلینک کی طرف سے",
   "site/src/words.Say.side_description: The courses of bags over the ground, with the water level and the lowest point": "زمین پر بوریوں کی تہیں، پانی کی سطح اور سب سے نیچی جگہ",
   "site/src/words.Say.side_hint: Drag the pegs or the water. Darker courses are wider. Heights are stretched, so one drawn bag may stand for several.": "کھونٹیوں یا پانی کو اوپر نیچے کھینچیں۔ گہرے رنگ کی تہیں زیادہ چوڑی ہیں۔ اونچائی بڑھا کر دکھائی گئی ہے، اس لیے تصویر کی ایک بوری کئی بوریوں کے برابر ہو سکتی ہے۔",
-  "site/src/words.Say.key_laid: Laid in time": "وقت پر لگ جائیں گی",
+  "site/src/words.Say.key_in_time: Laid in time": "وقت پر لگ جائیں گی",
   "site/src/words.Say.key_missing: Out of reach": "نہیں لگ سکیں گی",
-  "site/src/words.Say.key_down: Already laid": "لگ چکی ہیں",
+  "site/src/words.Say.key_laid: Already laid": "لگ چکی ہیں",
   "site/src/words.Say.key_begun: Laid, with more to add": "لگی ہیں، مزید لگانی ہیں",
   "site/src/words.Say.aim_label: Aim {level} cm": "ہدف {level, number} سم",
   "site/src/words.Say.lowest_label: Lowest point {level} cm": "سب سے نیچی جگہ {level, number} سم",
@@ -213,7 +213,7 @@
   "site/src/words.Say.watch: Watch it go up": "بنتا دیکھیں",
   "site/src/words.Say.pause: Pause": "روکیں",
   "site/src/words.Say.time_worked: Time worked": "کام کا گزرا وقت",
-  "site/src/words.Say.laid_after: {bags, plural, one {# bag} other {# bags}} after {time}": "{time} میں {bags, plural, one {# بوری} other {# بوریاں}}",
+  "site/src/words.Say.bags_after: {bags, plural, one {# bag} other {# bags}} after {time}": "{time} میں {bags, plural, one {# بوری} other {# بوریاں}}",
   "site/src/words.Say.more_after: {bags, number} more after {time}": "{time} میں مزید {bags, number}",
   "site/src/words.Say.time_for: Time for {bags, plural, one {# bag} other {# bags}}": "وقت کی گنجائش: {bags, plural, one {# بوری} other {# بوریاں}}",
   "site/src/words.Say.sand_for: Sand for {bags, plural, one {# bag} other {# bags}}": "ریت کی گنجائش: {bags, plural, one {# بوری} other {# بوریاں}}",

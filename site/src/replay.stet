@@ -19,7 +19,7 @@ pub live last_minute =
 pub live minute = min(@chosen_minute else @last_minute, @last_minute)
 
 live shown = Snapshot.at(state.given, state.current_plan, Minute(@minute))
-pub live bags_laid = @shown.bags_laid
+pub live bags_added = @shown.bags_added
 pub live progress = @shown.progress
 pub live protection = @shown.protection
 
@@ -35,7 +35,7 @@ pub live lowest_place = match @protection.at {
 }
 
 // The part that's down of the course that's being laid.
-pub live unfinished_course = laid_part(state.current_plan, @progress)
+pub live unfinished_course = added_part(state.current_plan, @progress)
 
 fn place_of(peg: Size) -> Int { runs.peg_places(state.current_plan.barrier.stretches)[peg] }
 
@@ -56,9 +56,9 @@ fn weakest_peg(given: Situation, moment: Snapshot) -> Size {
   pegs.min_by(peg => (ground.pegs[peg].ground, peg)) else ground.lowest_peg()
 }
 
-fn laid_part(plan: Plan, so_far: Progress) -> List<Run> {
-  bags = plan.tally.by_course.get(so_far.courses_done) else return []
-  runs.laid_part(runs.to_lay(plan.barrier, Courses(so_far.courses_done)), so_far.in_next, bags)
+fn added_part(plan: Plan, so_far: Progress) -> List<Run> {
+  bags = plan.to_lay.by_course.get(so_far.courses_done) else return []
+  runs.added_part(runs.to_lay(plan.barrier, Courses(so_far.courses_done)), so_far.in_next, bags)
 }
 
 // A changed plan is shown finished, so that the picture agrees with the verdict.

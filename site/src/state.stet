@@ -36,7 +36,7 @@ pub live settled = if @has_saved { @saved.value } else { @legacy.value }
 pub live given = @draft else @settled
 pub live current_plan = Plan.of(@given)
 pub live current_rating = refusals.rate(@current_plan.outcome)
-pub live with_spares = @current_plan.tally.with_spares(@given.spares)
+pub live with_spares = @current_plan.to_lay.with_spares(@given.spares)
 pub live is_previewing = @draft is not none
 pub live can_undo = @history.can_undo()
 pub live can_redo = @history.can_redo()

@@ -49,9 +49,9 @@ pub table Say                               | text: Literal? {
   side_heading                              | `The barrier, seen from the clinic`
   side_description                          | `The courses of bags over the ground, with the water level and the lowest point`
   side_hint                                 | `Drag the pegs or the water. Darker courses are wider. Heights are stretched, so one drawn bag may stand for several.`
-  key_laid                                  | `Laid in time`
+  key_in_time                               | `Laid in time`
   key_missing                               | `Out of reach`
-  key_down                                  | `Already laid`
+  key_laid                                  | `Already laid`
   key_begun                                 | `Laid, with more to add`
   aim_label(level: Int)                     | `Aim {level} cm`
   lowest_label(level: Int)                  | `Lowest point {level} cm`
@@ -217,7 +217,7 @@ pub table Say                               | text: Literal? {
   watch                                     | `Watch it go up`
   pause                                     | `Pause`
   time_worked                               | `Time worked`
-  laid_after(time: Text, bags: Int)         | `{bags, plural, one {# bag} other {# bags}} after {time}`
+  bags_after(time: Text, bags: Int)         | `{bags, plural, one {# bag} other {# bags}} after {time}`
   more_after(time: Text, bags: Int)         | `{bags, number} more after {time}`
 
   // What there's enough of.

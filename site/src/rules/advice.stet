@@ -63,7 +63,7 @@ pub fn all(given: Situation, plan: Plan) -> List<Advice> {
   }
 
   // If there are bags to lay, every job that has nobody is named.
-  spec needed = tally.total_of(given.full_barrier())
+  spec needed = tally.total_lacking(given.full_barrier())
   claim every job: Job {
     result.has(:fill_job(job)) == (needed > 0 and given.crew.on(job) == 0)
   }
@@ -92,14 +92,14 @@ pub fn all(given: Situation, plan: Plan) -> List<Advice> {
   claim never panics
 
   full = given.full_barrier()
-  bags = tally.total_of(full)
+  bags = tally.total_lacking(full)
 
   var advice: List<Advice> =
     protection.ends_below(given.survey, given.aim()).map(end => :close_end(end))
   advice.append(requests(given.survey))
   if full.is_too_tall() { advice.push(:too_tall(full.height())) }
 
-  if bags > given.bags_of_sand() {
+  if bags > given.bags_of_sand_left() {
     more = sand_for(given, given.bags_laid() + bags) - given.sand.units
     prove keeps_its_promise(given, bags, :find_sand(more))
     advice.push(:find_sand(more))
@@ -177,9 +177,9 @@ pub proof fn spares_change_no_advice(given: Situation, percent: Percent) {
   prove spared.with_best_division() == Situation { ..given.with_best_division(), spares: percent }
   prove spared.full_barrier() == given.full_barrier()
   prove spared.bags_laid() == given.bags_laid()
-  prove spared.bags_of_sand() == given.bags_of_sand()
+  prove spared.bags_of_sand_left() == given.bags_of_sand_left()
   prove spared.bags_in_time() == given.bags_in_time()
-  spec bags = tally.total_of(given.full_barrier())
+  spec bags = tally.total_lacking(given.full_barrier())
   spec plan = Plan.of(given)
   prove helpers_to_lay(spared, bags) == helpers_to_lay(given, bags)
   prove if not given.has_time_for(bags) {

@@ -27,7 +27,7 @@ test "the sand and the helpers that are asked for are just enough" (
   rates: Rates,
 ) {
   given = Situation { ..between_walls(), water, hours, sand, rates }
-  bags = tally.total_of(given.full_barrier())
+  bags = tally.total_lacking(given.full_barrier())
   for advice in advice_for(given) {
     if advice is :find_sand(more) {
       expect fills(given, more) >= bags and fills(given, more - 1) < bags
@@ -40,7 +40,7 @@ test "the sand and the helpers that are asked for are just enough" (
 }
 
 fn fills(given: Situation, more_sand: Int) -> Int {
-  Situation { ..given, sand: CubicMeters.units(given.sand.units + more_sand) }.bags_of_sand()
+  Situation { ..given, sand: CubicMeters.units(given.sand.units + more_sand) }.bags_of_sand_left()
 }
 
 fn lays(given: Situation, helpers: Headcount) -> Int {

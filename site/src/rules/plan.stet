@@ -15,10 +15,11 @@ import ./tally { Tally }
 // a barrier that may burst.
 pub type Outcome = safe | thin | too_tall | flooded
 
-// `tally` has the bags to lay, and `now` is the protection before any of them is down.
+// `laid` has the recorded bags, and `to_lay` those that the barrier still lacks. `now` is the
+// protection before any more are down.
 pub data Plan {
   barrier: Barrier,
-  tally: Tally,
+  to_lay: Tally,
   laid: Tally,
   now: Protection,
   protection: Protection,
@@ -28,10 +29,11 @@ pub data Plan {
 pub fn Plan.of(given: Situation) -> Plan {
   // It can be finished with the time and the sand that there are.
   claim result.barrier == given.barrier(result.barrier.courses)
-  claim result.tally.total == tally.total_of(result.barrier) and given.allows(result.tally.total)
+  claim result.to_lay.total == tally.total_lacking(result.barrier)
+    and given.allows(result.to_lay.total)
 
   // The counts by course and by stretch are this barrier's too, and not just their total.
-  claim result.tally == Tally.of(result.barrier)
+  claim result.to_lay == Tally.lacking(result.barrier)
   claim result.laid == Tally.laid(result.barrier) and result.laid.total == given.bags_laid()
 
   // It's never lower than the barrier that stands. Beyond that, it goes no higher than the aim
@@ -42,7 +44,7 @@ pub fn Plan.of(given: Situation) -> Plan {
     <= max(given.full_barrier().courses, standing.courses)
   claim every higher: Courses {
     if result.barrier.courses < higher <= given.full_barrier().courses {
-      not given.allows(tally.total_of(given.barrier(higher)))
+      not given.allows(tally.total_lacking(given.barrier(higher)))
     }
   }
 
@@ -66,7 +68,7 @@ pub fn Plan.of(given: Situation) -> Plan {
   protection = Protection.of(given.survey, barrier.crest())
   Plan {
     barrier,
-    tally: Tally.of(barrier),
+    to_lay: Tally.lacking(barrier),
     laid: Tally.laid(barrier),
     now: Protection.of(given.survey, stands.crest()),
     protection,
@@ -84,13 +86,13 @@ pub fn Plan.stops_short(self, given: Situation) -> Bool {
 // doesn't cover the bags that the full barrier lacks.
 pub proof fn short_just_when_supplies_are(given: Situation) {
   spec full = given.full_barrier()
-  claim Plan.of(given).stops_short(given) == not given.allows(tally.total_of(full))
+  claim Plan.of(given).stops_short(given) == not given.allows(tally.total_lacking(full))
 
   // If more than the full barrier stands, the full one lacks nothing either.
   spec standing = given.standing_barrier()
   if full.courses < standing.courses {
-    tally.complete_if_none_to_lay(standing)
-    tally.complete_if_none_to_lay(full)
+    tally.complete_if_none_lacking(standing)
+    tally.complete_if_none_lacking(full)
     prove every course in 0..full.courses {
       every stretch in full.stretches { full.bags_lacking(stretch, course) == 0 }
     } by {
@@ -102,10 +104,10 @@ pub proof fn short_just_when_supplies_are(given: Situation) {
 // How long the first few courses take, in minutes from now.
 pub fn Plan.minutes_to_lay(self, courses: Size, pace: Pace) -> Int {
   // It's the first whole minute by which their bags can all be down.
-  spec bags = @tally.by_course[..courses].sum()
+  spec bags = @to_lay.by_course[..courses].sum()
   claim result * pace >= bags * 60 and (result == 0 or (result - 1) * pace < bags * 60)
 
-  schedule.minutes_for(@tally.by_course[..courses].sum(), pace)
+  schedule.minutes_for(@to_lay.by_course[..courses].sum(), pace)
     else panic("a plan has only bags that can be laid")
 }
 
@@ -114,18 +116,21 @@ pub fn Plan.minutes_to_lay(self, courses: Size, pace: Pace) -> Int {
 pub proof fn done_in_time(given: Situation, plan: Plan) {
   require plan == Plan.of(given)
 
-  claim given.pace() > 0 or plan.tally.total == 0
+  claim given.pace() > 0 or plan.to_lay.total == 0
   claim if plan.minutes_to_lay(plan.barrier.courses, given.pace()) returns minutes {
     minutes <= given.minutes_left()
   }
 
-  prove plan.tally.by_course[..plan.barrier.courses] == plan.tally.by_course
+  prove plan.to_lay.by_course[..plan.barrier.courses] == plan.to_lay.by_course
 }
 
 fn reachable_courses(given: Situation, standing: Courses) -> Courses {
   most_bags = given.most_bags()
   var courses = max(given.full_barrier().courses, standing)
-  while courses > standing and tally.total_of(given.barrier(courses)) > most_bags { courses -= 1 }
+  while courses > standing and tally.total_lacking(given.barrier(courses)) > most_bags {
+    courses -= 1
+  }
+
   courses
 }
 
@@ -199,7 +204,7 @@ pub proof fn never_above_the_record(given: Situation) {
   spec standing = given.standing_barrier()
   claim standing.courses <= standing.recorded_courses()
 
-  tally.complete_if_none_to_lay(standing)
+  tally.complete_if_none_lacking(standing)
   spec lowest = standing.stretches[min(given.survey.lowest_peg(), standing.stretches.size - 1)]
   prove lowest.low() == standing.floor
   if standing.courses > 0 {
@@ -230,7 +235,7 @@ pub proof fn now_rests_on_laid_bags(
   claim standing.laid_across(stretch, course) * given.bag.width
     >= given.spread * (water - standing.level_of(course))
 
-  tally.complete_if_none_to_lay(standing)
+  tally.complete_if_none_lacking(standing)
   prove course < standing.courses and standing.bags_along(stretch, course) > 0
   prove standing.bags_lacking(stretch, course) == 0
   prove standing.laid_across(stretch, course) >= standing.bags_across(course)
@@ -274,7 +279,7 @@ pub proof fn spares_change_no_plan(given: Situation, percent: Percent) {
 
 // Every plan is small enough for its spares to be counted.
 pub proof fn spares_can_be_counted(given: Situation) {
-  claim Plan.of(given).tally.total <= spares.most_bags
+  claim Plan.of(given).to_lay.total <= spares.most_bags
 }
 
 // Protection is never promised on a guess. Sealing an end whose wall nobody has measured leaves the

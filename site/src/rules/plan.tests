@@ -28,7 +28,7 @@ pub fn begun(widths: List<Int>) -> Situation {
 
 test "with time and sand to spare, the barrier stops at the first course above the aim" {
   plan = Plan.of(between_walls())
-  expect plan.barrier.crest() == 50 and plan.tally.total == 406 and plan.outcome == :safe
+  expect plan.barrier.crest() == 50 and plan.to_lay.total == 406 and plan.outcome == :safe
 }
 
 test "less time gives a lower barrier that's complete" {
@@ -57,7 +57,7 @@ test "a full barrier with an open end protects only to the ground there" {
 
 test "ground that's high enough needs no bags" {
   plan = Plan.of(Situation { ..between_walls(), survey: line_over([45, 60]) })
-  expect plan.tally.total == 0 and plan.protection.level == 45 and plan.outcome == :safe
+  expect plan.to_lay.total == 0 and plan.protection.level == 45 and plan.outcome == :safe
 }
 
 test "the deepest water and the thinnest bags fit in the most courses" {
@@ -88,7 +88,7 @@ test "a barrier's height is measured from the lowest peg, and not from the mark"
 test "raising a barrier includes widening the courses below" {
   plan = Plan.of(begun([3, 2, 1]))
   expect plan.now.level == 30 and plan.protection.level == 50
-  expect plan.tally.by_course == [29, 58, 58, 58, 29] and plan.laid.total == 174
+  expect plan.to_lay.by_course == [29, 58, 58, 58, 29] and plan.laid.total == 174
 }
 
 test "courses that are too narrow for their height protect only as a lower barrier does" {
@@ -97,14 +97,14 @@ test "courses that are too narrow for their height protect only as a lower barri
 
 test "the plan is never lower than the barrier that stands" {
   plan = Plan.of(Situation { ..begun([3, 2, 1]), water: each(-100, 25), hours: 0, sand: 0 })
-  expect plan.barrier.crest() == 30 and plan.tally.total == 0
+  expect plan.barrier.crest() == 30 and plan.to_lay.total == 0
 }
 
 test "every recorded bag is taken off the sand, needed or not" {
   // The sand fills 1,142 bags, and the full barrier lacks 290.
-  expect begun([29]).bags_of_sand() == 301 and Plan.of(begun([29])).protection.level == 50
-  expect begun([30]).bags_of_sand() == 272 and Plan.of(begun([30])).protection.level == 40
-  expect begun([40]).bags_of_sand() == 0 and Plan.of(begun([40])).protection.level == 10
+  expect begun([29]).bags_of_sand_left() == 301 and Plan.of(begun([29])).protection.level == 50
+  expect begun([30]).bags_of_sand_left() == 272 and Plan.of(begun([30])).protection.level == 40
+  expect begun([40]).bags_of_sand_left() == 0 and Plan.of(begun([40])).protection.level == 10
 }
 
 test "a recorded course over 150 cm isn't trusted, though the plan is lower" {
@@ -127,7 +127,7 @@ test "the plan is the one that trying every barrier finds" (
   var now = 0, planned = 0
   for courses in 0..=12 {
     barrier = given.barrier(courses)
-    missing = Tally.of(barrier).total
+    missing = Tally.lacking(barrier).total
     is_wanted = barrier.crest() - 10 < 45 and missing <= min(6 * hours.units, bags_left)
     if missing == 0 { now = barrier.crest() }
     if missing == 0 or is_wanted { planned = barrier.crest() }

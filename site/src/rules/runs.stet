@@ -116,9 +116,9 @@ pub fn part_below(stretch: Stretch, start: Int, level: Int) -> Run {
   Run { from, to: from + covered }
 }
 
-// The part of a course that's down, when `laid` of its `bags` have been laid from peg A onward.
-pub fn laid_part(runs: [Run], laid: Int, bags: Int) -> List<Run> {
-  var left = runs.sum(run => run.to - run.from) * laid / bags, part = List<Run>()
+// The part of a course that's done, when `added` of its `bags` to lay are in, from peg A onward.
+pub fn added_part(runs: [Run], added: Int, bags: Int) -> List<Run> {
+  var left = runs.sum(run => run.to - run.from) * added / bags, part = List<Run>()
   for run in runs {
     length = min(run.to - run.from, left)
     if length > 0 { part.push(Run { from: run.from, to: run.from + length }) }

@@ -12,6 +12,6 @@ test "a ridge parts the low courses, and the high ones run over it" {
 
 test "a course is laid one run after another" {
   runs = [Run { from: 100, to: 200 }, Run { from: 500, to: 800 }]
-  expect laid_part(runs, 0, 8).is_empty()
-  expect laid_part(runs, 4, 8) == [runs[0], Run { from: 500, to: 600 }]
+  expect added_part(runs, 0, 8).is_empty()
+  expect added_part(runs, 4, 8) == [runs[0], Run { from: 500, to: 600 }]
 }

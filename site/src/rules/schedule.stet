@@ -14,20 +14,21 @@ pub fn minutes_for(bags: Int, pace: Pace) -> Int? {
   (bags * 60).ceil_div(pace)
 }
 
-// How far the work has got. `in_next` is how many bags of the next course have been laid.
+// How far the work has got. `in_next` is how many bags have been added to the next course.
 pub data Progress { courses_done: Size, in_next: Int }
 
-pub fn Progress.after(bags_laid: Size, by_course: [Int]) -> Progress {
+pub fn Progress.after(bags_added: Size, by_course: [Int]) -> Progress {
   // A course counts only when its last bag is down, since a gap in it is as low as no course at
   // all.
   claim result.courses_done <= by_course.size
-  claim result.in_next == bags_laid - by_course[..result.courses_done].sum() and result.in_next >= 0
+  claim result.in_next == bags_added - by_course[..result.courses_done].sum()
+    and result.in_next >= 0
   claim if by_course.get(result.courses_done) is some(next) { result.in_next < next }
 
-  var left: Int = bags_laid
+  var left: Int = bags_added
   for course, bags in by_course {
     // What's left is the bags that the courses below didn't take.
-    invariant left >= 0 and left == bags_laid - by_course[..course].sum()
+    invariant left >= 0 and left == bags_added - by_course[..course].sum()
 
     if left < bags { return Progress { courses_done: course, in_next: left } }
     left -= bags

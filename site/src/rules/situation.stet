@@ -78,16 +78,16 @@ pub fn Situation.full_barrier(self) -> Barrier {
 
 // The highest barrier that lacks no bag.
 pub fn Situation.standing_barrier(self) -> Barrier {
-  claim result == @barrier(result.courses) and tally.total_of(result) == 0
+  claim result == @barrier(result.courses) and tally.total_lacking(result) == 0
   claim every higher: Courses {
-    if higher > result.courses { tally.total_of(@barrier(higher)) > 0 }
+    if higher > result.courses { tally.total_lacking(@barrier(higher)) > 0 }
   }
 
   prove every courses: Courses {
-    (tally.total_of(@barrier(courses)) == 0)
+    (tally.total_lacking(@barrier(courses)) == 0)
       == @barrier(most_courses).with_courses(courses).is_complete_above(0)
   } by {
-    tally.complete_if_none_to_lay(@barrier(courses))
+    tally.complete_if_none_lacking(@barrier(courses))
   }
 
   @barrier(@barrier(most_courses).courses_standing(0))
@@ -115,8 +115,8 @@ pub fn Situation.bags_of_all_sand(self) -> Int {
   @sand.units * sand_unit / @bag.volume()
 }
 
-// How many more bags there's sand left for.
-pub fn Situation.bags_of_sand(self) -> Int {
+// How many more bags the sand fills, after those that are laid.
+pub fn Situation.bags_of_sand_left(self) -> Int {
   claim result >= 0 and every bags: Int { @has_sand_for(bags) == (bags <= result) }
 
   prove every bags: Int {
@@ -142,5 +142,5 @@ pub spec fn Situation.allows(self, bags: Int) -> Bool {
 pub fn Situation.most_bags(self) -> Int {
   claim result >= 0 and every bags: Int { @allows(bags) == (bags <= result) }
 
-  min(@bags_in_time(), @bags_of_sand())
+  min(@bags_in_time(), @bags_of_sand_left())
 }

@@ -9,22 +9,27 @@ import ./tally
 // Counted from now. The work that's left takes 240 hours at most.
 pub type Minute = Int where 0 <= it <= 240 * 60
 
-// `bags_laid` and `progress` are of the work from now on. `standing` also counts the record.
-pub data Snapshot { bags_laid: Size, progress: Progress, standing: Courses, protection: Protection }
+// `bags_added` and `progress` are of the plan's bags to lay. `standing` also counts the record.
+pub data Snapshot {
+  bags_added: Size,
+  progress: Progress,
+  standing: Courses,
+  protection: Protection,
+}
 
 pub fn Snapshot.at(given: Situation, plan: Plan, minute: Minute) -> Snapshot {
-  require plan.tally.by_course.size == plan.barrier.courses
+  require plan.to_lay.by_course.size == plan.barrier.courses
 
-  // The bags that are down are as many as the pace allows, until the plan has no more.
+  // The bags that are added are as many as the pace allows, until the plan has no more.
   spec could_lay = given.pace() * minute
-  claim result.bags_laid <= plan.tally.total and result.bags_laid * 60 <= could_lay
-  claim result.bags_laid == plan.tally.total or could_lay < (result.bags_laid + 1) * 60
+  claim result.bags_added <= plan.to_lay.total and result.bags_added * 60 <= could_lay
+  claim result.bags_added == plan.to_lay.total or could_lay < (result.bags_added + 1) * 60
 
   // The courses that count are those whose last bag is down.
-  spec by_course = plan.tally.by_course
+  spec by_course = plan.to_lay.by_course
   spec done = result.progress.courses_done
   claim done <= by_course.size
-    and by_course[..done].sum() + result.progress.in_next == result.bags_laid
+    and by_course[..done].sum() + result.progress.in_next == result.bags_added
   claim result.progress.in_next >= 0
   claim done == by_course.size or result.progress.in_next < by_course[done]
 
@@ -37,11 +42,11 @@ pub fn Snapshot.at(given: Situation, plan: Plan, minute: Minute) -> Snapshot {
   )
   claim never panics
 
-  bags_laid = Size(min(given.pace() * minute / 60, plan.tally.total))
-  progress = Progress.after(bags_laid, plan.tally.by_course)
+  bags_added = Size(min(given.pace() * minute / 60, plan.to_lay.total))
+  progress = Progress.after(bags_added, plan.to_lay.by_course)
   standing = plan.barrier.courses_standing(Courses(progress.courses_done))
   protection = Protection.of(given.survey, plan.barrier.level_of(standing))
-  Snapshot { bags_laid, progress, standing, protection }
+  Snapshot { bags_added, progress, standing, protection }
 }
 
 // The harm would be to show a level that the bags don't yet hold. For any water up to the level
@@ -56,7 +61,7 @@ pub proof fn never_ahead_of_the_work(given: Situation, plan: Plan, minute: Minut
   spec done = Snapshot.at(given, plan, minute).progress.courses_done
   spec standing = Snapshot.at(given, plan, minute).standing
   claim course < standing and given.barrier(standing).is_complete_above(done)
-  claim plan.tally.by_course[..done].sum() * 60 <= given.pace() * minute
+  claim plan.to_lay.by_course[..done].sum() * 60 <= given.pace() * minute
 }
 
 // With no record, the level is just the top of the courses that there has been time to finish.
@@ -86,12 +91,12 @@ pub proof fn starts_at_what_stands(given: Situation, plan: Plan) {
   spec start = Snapshot.at(given, plan, 0)
   spec done = start.progress.courses_done
   spec standing = given.standing_barrier()
-  tally.complete_if_none_to_lay(plan.barrier)
-  tally.complete_if_none_to_lay(standing)
-  tally.complete_if_none_to_lay(given.barrier(start.standing))
+  tally.complete_if_none_lacking(plan.barrier)
+  tally.complete_if_none_lacking(standing)
+  tally.complete_if_none_lacking(given.barrier(start.standing))
 
   // The courses that count as done lacked nothing, so they lack nothing for a lower barrier either.
-  prove every course in 0..done { plan.tally.by_course[course] == 0 }
+  prove every course in 0..done { plan.to_lay.by_course[course] == 0 }
   prove every course in 0..done {
     every stretch in plan.barrier.stretches {
       plan.barrier.with_courses(start.standing).bags_lacking(stretch, course) == 0
@@ -121,6 +126,6 @@ pub proof fn ends_at_the_verdict(given: Situation, plan: Plan, minute: Minute) {
   require plan == Plan.of(given)
   require minute >= plan.minutes_to_lay(plan.barrier.courses, given.pace())
 
-  claim Snapshot.at(given, plan, minute).bags_laid == plan.tally.total
+  claim Snapshot.at(given, plan, minute).bags_added == plan.to_lay.total
   claim Snapshot.at(given, plan, minute).protection == plan.protection
 }

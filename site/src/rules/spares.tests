@@ -7,7 +7,7 @@ import ./tally { Tally }
 type FewCourses = Int where 0 <= it <= 8
 
 fn to_lay(ground: Survey, courses: FewCourses) -> Tally {
-  Tally.of(Barrier.over(ground, Bag { length: 35, width: 25, thickness: 10 }, 2, courses))
+  Tally.lacking(Barrier.over(ground, Bag { length: 35, width: 25, thickness: 10 }, 2, courses))
 }
 
 test "a row is rounded up, but not if it comes out whole" {
@@ -38,7 +38,7 @@ test "the first of the largest rows takes the difference, and an empty one never
 test "the largest barrier's spares are counted exactly" {
   pegs = List.filled(survey.most_pegs, Peg { ground: -500, to_next: 500 })
   ring = Survey { pegs, wants_ring: true, has_way_back: true }
-  bags = Tally.of(Barrier.over(ring, Bag { length: 15, width: 15, thickness: 5 }, 3, 220))
+  bags = Tally.lacking(Barrier.over(ring, Bag { length: 15, width: 15, thickness: 5 }, 3, 220))
   expect bags.with_spares(50).total == 26 * 5001 * (220 * 221 / 2)
 }
 

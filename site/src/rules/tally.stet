@@ -13,11 +13,10 @@ pub type Tally {
   claim @by_course.size <= barriers.most_courses and every bags in @by_course { bags >= 0 }
   claim @by_stretch.size <= survey.most_pegs and every bags in @by_stretch { bags >= 0 }
 
-// The bags to lay.
-pub fn Tally.of(barrier: Barrier) -> Tally {
+pub fn Tally.lacking(barrier: Barrier) -> Tally {
   claim result.by_course == courses_of(barrier).map(course => in_course(barrier, course))
   claim result.by_stretch == barrier.stretches.map(stretch => in_stretch(barrier, stretch))
-  claim result.total == total_of(barrier)
+  claim result.total == total_lacking(barrier)
 
   // Each course's count has all of its stretches in it, and each stretch's has all of its courses.
   claim result.by_course.size == barrier.courses
@@ -43,7 +42,7 @@ pub fn Tally.of(barrier: Barrier) -> Tally {
   Tally {
     by_course: courses.map(course => in_course(barrier, course)),
     by_stretch: barrier.stretches.map(stretch => in_stretch(barrier, stretch)),
-    total: total_of(barrier),
+    total: total_lacking(barrier),
   }
 }
 
@@ -107,7 +106,7 @@ pub spec fn bags_missing_from(barrier: Barrier) -> Int {
   })
 }
 
-pub fn total_of(barrier: Barrier) -> Int {
+pub fn total_lacking(barrier: Barrier) -> Int {
   claim result == bags_missing_from(barrier)
   claim 0 <= result <= 130_000_000 * barrier.courses
   claim never panics
@@ -115,10 +114,10 @@ pub fn total_of(barrier: Barrier) -> Int {
   courses_of(barrier).sum(course => in_course(barrier, course))
 }
 
-pub proof fn complete_if_none_to_lay(barrier: Barrier) {
-  claim (total_of(barrier) == 0) == barrier.is_complete_above(0)
+pub proof fn complete_if_none_lacking(barrier: Barrier) {
+  claim (total_lacking(barrier) == 0) == barrier.is_complete_above(0)
   claim every course in 0..barrier.courses {
-    (Tally.of(barrier).by_course[course] == 0)
+    (Tally.lacking(barrier).by_course[course] == 0)
       == every stretch in barrier.stretches { barrier.bags_lacking(stretch, course) == 0 }
   }
 

@@ -11,12 +11,13 @@ test "a barrier on flat ground is the same pyramid all along" {
   barrier = Barrier.over(line_over([0, 0]), small_bag, 2, 4)
 
   // Ten meters take 29 bags. The courses have to be 80, 60, 40 and 20 cm wide.
-  expect Tally.of(barrier).by_course == [29 * 4, 29 * 3, 29 * 2, 29 * 1]
-  expect Tally.of(Barrier { ..barrier, spread: 3 }).by_course == [29 * 5, 29 * 4, 29 * 3, 29 * 2]
+  expect Tally.lacking(barrier).by_course == [29 * 4, 29 * 3, 29 * 2, 29 * 1]
+  expect Tally.lacking(Barrier { ..barrier, spread: 3 }).by_course
+    == [29 * 5, 29 * 4, 29 * 3, 29 * 2]
 }
 
 test "the wide courses lie only in the dip" {
-  tally = Tally.of(Barrier.over(line_over([40, 0, 20, 35]), small_bag, 2, 3))
+  tally = Tally.lacking(Barrier.over(line_over([40, 0, 20, 35]), small_bag, 2, 3))
 
   // The courses' tops are at 10, 20 and 30 cm, and they're 3, 2 and 1 bags across. The first
   // stretch is below them for 250, 500 and 750 cm, the second for 500, 1000 and 1000, and the third
@@ -27,7 +28,7 @@ test "the wide courses lie only in the dip" {
 }
 
 test "no courses take no bags" {
-  tally = Tally.of(Barrier.over(line_over([40, 0, 20]), small_bag, 2, 0))
+  tally = Tally.lacking(Barrier.over(line_over([40, 0, 20]), small_bag, 2, 0))
   expect tally.by_course.is_empty() and tally.by_stretch == [0, 0] and tally.total == 0
 }
 
@@ -57,8 +58,8 @@ test "spare width makes up for nothing in another course, or on another stretch"
   barrier = Barrier.over(with_record(line_over([0, 0, 0]), [[9, 1, 1, 1]]), small_bag, 2, 3)
 
   // The courses have to be 3, 2 and 1 bags across, and the fourth isn't needed.
-  expect Tally.of(barrier).by_course == [29 * 3, 29 * (1 + 2), 29]
-  expect Tally.of(barrier).by_stretch == [29, 29 * 6]
+  expect Tally.lacking(barrier).by_course == [29 * 3, 29 * (1 + 2), 29]
+  expect Tally.lacking(barrier).by_stretch == [29, 29 * 6]
   expect Tally.laid(barrier).by_course == [29 * 9, 29, 29, 29]
   expect Tally.laid(barrier).by_stretch == [29 * 12, 0]
 }
@@ -81,7 +82,7 @@ test "the largest barrier is counted exactly" {
     has_way_back: true,
   }
 
-  tally = Tally.of(Barrier.over(ground, Bag { length: 15, width: 15, thickness: 5 }, 3, 220))
+  tally = Tally.lacking(Barrier.over(ground, Bag { length: 15, width: 15, thickness: 5 }, 3, 220))
 
   // Each stretch takes 3,334 bags end to end, and the courses are 220, 219 … 1 bags across.
   expect tally.total == 26 * 3334 * (220 * 221 / 2)
@@ -119,7 +120,7 @@ fn expect_count_by_laying(ground: Survey, bag: Bag, spread: Spread, courses: Cou
     }
   }
 
-  tally = Tally.of(Barrier.over(ground, bag, spread, courses))
+  tally = Tally.lacking(Barrier.over(ground, bag, spread, courses))
   expect tally.by_course == by_course and tally.by_stretch == by_stretch
 
   recorded = Tally.laid(Barrier.over(ground, bag, spread, courses))

@@ -13,7 +13,7 @@ import ./prose { Prose }
 
 pub view AdvicePanel() {
   live advice = advising.all(state.given, state.current_plan)
-  live bags = tally.total_of(state.given.full_barrier())
+  live bags = tally.total_lacking(state.given.full_barrier())
   live has_record = state.current_plan.has_record()
   live reaches_aim = state.current_plan.protection.level >= state.given.aim()
 
@@ -23,7 +23,7 @@ pub view AdvicePanel() {
     </h2>
     <p><Prose text={say(summary(state.given, state.current_plan))}/></p>
     if @bags > 0 {
-      (in_time, of_sand) = (state.given.bags_in_time(), state.given.bags_of_sand())
+      (in_time, of_sand) = (state.given.bags_in_time(), state.given.bags_of_sand_left())
       <Supply label={say(:time_for(in_time))} has={in_time} needs={@bags}/>
       <Supply
         label={say(if @has_record { :sand_left_for(of_sand) } else { :sand_for(of_sand) })}
@@ -73,7 +73,7 @@ pub fn summary(given: Situation, plan: Plan) -> Say {
   full = given.full_barrier()
   if full.courses == 0 { return :no_barrier_needed }
 
-  bags = tally.total_of(full)
+  bags = tally.total_lacking(full)
   if bags == 0 { return :full_stands }
 
   sand = write_tenths(advising.sand_for(given, bags))

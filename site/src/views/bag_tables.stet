@@ -74,9 +74,12 @@ pub view ByStretch() {
     </data_table.Table>
     <Totals
       laid={state.current_plan.laid.by_stretch.sum()}
-      to_lay={state.current_plan.tally.by_stretch.sum()}
+      to_lay={state.current_plan.to_lay.by_stretch.sum()}
     />
-    <SparesTotal to_lay={state.current_plan.tally.by_stretch} sacks={state.with_spares.by_stretch}/>
+    <SparesTotal
+      to_lay={state.current_plan.to_lay.by_stretch}
+      sacks={state.with_spares.by_stretch}
+    />
   </section>
 }
 
@@ -114,9 +117,9 @@ pub view ByCourse() {
     </data_table.Table>
     <Totals
       laid={state.current_plan.laid.by_course.sum()}
-      to_lay={state.current_plan.tally.by_course.sum()}
+      to_lay={state.current_plan.to_lay.by_course.sum()}
     />
-    <SparesTotal to_lay={state.current_plan.tally.by_course} sacks={state.with_spares.by_course}/>
+    <SparesTotal to_lay={state.current_plan.to_lay.by_course} sacks={state.with_spares.by_course}/>
     <p class="hint">{say(:laying_hint)}</p>
   </section>
 }
@@ -170,7 +173,7 @@ fn stretch_rows(given: Situation, plan: Plan, sacks: Tally) -> List<StretchRow> 
       courses: barrier.courses - barrier.bottom_course(stretch.low()),
       base: say(:in_cm(barrier.base_width(stretch.low()))),
       laid: locale.number(plan.laid.by_stretch[i]),
-      bags: locale.number(plan.tally.by_stretch[i]),
+      bags: locale.number(plan.to_lay.by_stretch[i]),
       with_spares: locale.number(sacks.by_stretch[i]),
     }
   })
@@ -182,7 +185,7 @@ fn course_rows(given: Situation, plan: Plan, sacks: Tally) -> List<CourseRow> {
   List.filled_by(max(barrier.courses, plan.laid.by_course.size), i => {
     course = Courses(i)
     is_planned = course < barrier.courses
-    to_lay = if is_planned { plan.tally.by_course[i] } else { 0 }
+    to_lay = if is_planned { plan.to_lay.by_course[i] } else { 0 }
     places = if is_planned {
       runs.of_course(barrier, course)
     } else {

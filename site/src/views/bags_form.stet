@@ -67,7 +67,9 @@ pub view BagsForm() {
     <p class="hint"><Prose text={say(:sand_hint(state.given.bags_of_all_sand()))}/></p>
     if state.current_plan.has_record() {
       <p class="hint">
-        <Prose text={say(:sand_left(state.current_plan.laid.total, state.given.bags_of_sand()))}/>
+        <Prose
+          text={say(:sand_left(state.current_plan.laid.total, state.given.bags_of_sand_left()))}
+        />
       </p>
     }
     <div class="fields">

@@ -7,9 +7,9 @@ pub view ReplayControls() {
   live time = say(words.duration(replay.minute))
   live moment = say(
     if state.current_plan.has_record() {
-      :more_after(@time, replay.bags_laid)
+      :more_after(@time, replay.bags_added)
     } else {
-      :laid_after(@time, replay.bags_laid)
+      :bags_after(@time, replay.bags_added)
     }
   )
 

@@ -59,16 +59,16 @@ fn message(given: Situation, plan: Plan, sacks: Tally) -> Text {
   if plan.has_record() {
     (sand, time) = (verdict.sand_to_use(given, plan), verdict.time_to_take(given, plan))
     lines.push(:message_laid(plan.laid.total))
-    lines.push(:message_takes(plan.tally.total, sand, time))
+    lines.push(:message_takes(plan.to_lay.total, sand, time))
   } else {
-    lines.push(:message_total(plan.tally.total))
+    lines.push(:message_total(plan.to_lay.total))
   }
 
   has_spares = given.spares > 0
   if has_spares { lines.push(:message_spares(sacks.total)) }
 
   for i, stretch in plan.barrier.stretches {
-    bags = plan.tally.by_stretch[i]
+    bags = plan.to_lay.by_stretch[i]
     if bags > 0 {
       (name, base) = (given.survey.stretch_name(i), plan.barrier.base_width(stretch.low()))
       lines.push(match (plan.has_record(), has_spares) {

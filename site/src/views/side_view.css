@@ -16,8 +16,8 @@ svg { display: block; width: 100%; border-radius: 8px; font-size: 12px }
 .legend li { display: flex; gap: 0.4rem; align-items: center; margin: 0 }
 
 .key { width: 1.5rem; height: 0.8rem; border: 1px solid var(--bag-edge); border-radius: 0.4rem }
-.key.laid { background: var(--bag-light) }
-.key.down { background: var(--recorded) }
+.key.to-lay { background: var(--bag-light) }
+.key.laid { background: var(--recorded) }
 .key.begun { background: repeating-linear-gradient(135deg, var(--recorded) 0 3px, var(--bag-light) 3px 6px) }
 .key.missing { border-style: dashed }
 .key.flood { height: 0; border: 0; border-top: 3px solid var(--water); border-radius: 0 }

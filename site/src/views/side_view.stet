@@ -73,12 +73,12 @@ fn picture_width() -> F64 {
 view Legend() {
   <ul class="legend">
     if state.current_plan.has_record() {
-      <li><i class="key down"></i>{say(:key_down)}</li>
+      <li><i class="key laid"></i>{say(:key_laid)}</li>
       <li><i class="key begun"></i>{say(:key_begun)}</li>
     }
     <li>
-      <i class="key laid"></i>
-      {say(if state.current_plan.has_record() { :to_lay } else { :key_laid })}
+      <i class="key to-lay"></i>
+      {say(if state.current_plan.has_record() { :to_lay } else { :key_in_time })}
     </li>
     if state.current_plan.barrier.courses < state.given.full_barrier().courses {
       <li><i class="key missing"></i>{say(:key_missing)}</li>
@@ -99,12 +99,12 @@ view Scale(frame: Frame) {
 // The bags to lay, as far as the playback has got.
 view Bags(frame: Frame, barrier: Barrier, courses_done: Size, unfinished: [Run]) {
   for course in 0..min(courses_done + 1, barrier.courses) {
-    laid: List<Run> = if course < courses_done {
+    added: List<Run> = if course < courses_done {
       runs.to_lay(barrier, course)
     } else {
       copy unfinished
     }
-    for i, run in laid key i {
+    for i, run in added key i {
       <path class="shadow" d={shapes.band(frame, barrier, course, run)}/>
       <path
         class="bags"

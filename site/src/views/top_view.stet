@@ -59,7 +59,7 @@ pub view TopView(frame: Frame, barrier: Barrier, courses_done: Size) {
 // still lacks some.
 view LaidBags(frame: Frame, barrier: Barrier, pixels_per_bag: F64) {
   places = runs.peg_places(barrier.stretches)
-  (recorded, lacking) = (barrier.recorded_courses(), Tally.of(barrier).by_stretch)
+  (recorded, lacking) = (barrier.recorded_courses(), Tally.lacking(barrier).by_stretch)
 
   for i, stretch in barrier.stretches key i {
     for course in barrier.first_course(stretch)..recorded {

@@ -53,7 +53,7 @@ pub view Verdict() {
 }
 
 view Totals(given: Situation, plan: Plan) {
-  bags = locale.number(plan.tally.total)
+  bags = locale.number(plan.to_lay.total)
   sand = say(:in_cubic_meters(sand_to_use(given, plan)))
   time = time_to_take(given, plan)
 
@@ -75,7 +75,7 @@ view Totals(given: Situation, plan: Plan) {
 view Figure(label: Say, text: Str) { <div><dt>{say(label)}</dt><dd>{text}</dd></div> }
 
 pub fn sand_to_use(given: Situation, plan: Plan) -> Text {
-  write_tenths(advice.sand_for(given, plan.tally.total))
+  write_tenths(advice.sand_for(given, plan.to_lay.total))
 }
 
 pub fn time_to_take(given: Situation, plan: Plan) -> Text {
