@@ -10,6 +10,15 @@ pub const most_courses = 220
 // No course is ever planned to be more bags across than this.
 pub const most_across = 1320
 
+// The longest stretch, of 500 m, takes this many of the shortest bags, of 15 cm.
+const most_along = 3334
+
+// No count can pass these, which is how the sums are proved not to overflow. A layer is one stretch
+// of one course, and its bound is `most_along` times `most_across`, rounded up.
+pub const most_in_layer = 5_000_000
+pub const most_in_course = most_in_layer * survey.most_pegs
+pub const most_in_barrier = most_in_course * most_courses
+
 // Guides to sandbagging stop at about five feet, beyond which a barrier may slide or burst.
 const tallest_usual_barrier = 150
 
@@ -80,7 +89,6 @@ pub fn Barrier.bags_across(self, course: Courses) -> Int {
   // With one bag fewer it wouldn't be, so no time or sand goes into width that isn't needed.
   claim result == 0 or (result - 1) * @bag.width < @spread * (@crest() - @level_of(course))
 
-  // The bounds here and below follow from the limits on the entries, and rule out overflow.
   claim 0 <= result <= most_across
 
   (@spread * max(@courses - course, 0) * @bag.thickness).ceil_div(@bag.width)
@@ -115,7 +123,7 @@ pub fn Barrier.bags_along(self, stretch: Stretch, course: Courses) -> Int {
   // And no bag is spare: the last one begins where the ground is still below that.
   claim result == 0
     or stretch.is_below((result - 1) * @bag.length, @level_of(course) + @bag.thickness)
-  claim 0 <= result <= 3334
+  claim 0 <= result <= most_along
 
   stretch.length_below(@level_of(course) + @bag.thickness).ceil_div(@bag.length)
 }
@@ -134,7 +142,7 @@ pub fn Barrier.bags_in(self, stretch: Stretch, course: Courses) -> Int {
     }
   }
 
-  claim 0 <= result <= 5_000_000
+  claim 0 <= result <= most_in_layer
 
   @bags_along(stretch, course) * @bags_across(course)
 }
@@ -160,7 +168,7 @@ pub fn Barrier.across_to_add(self, stretch: Stretch, course: Courses) -> Int {
 
 // The recorded bags on one stretch of a course, whether or not this barrier needs them.
 pub fn Barrier.bags_laid(self, stretch: Stretch, course: Courses) -> Int {
-  claim 0 <= result <= 5_000_000
+  claim 0 <= result <= most_in_layer
 
   @bags_along(stretch, course) * @laid_across(stretch, course)
 }
@@ -168,7 +176,7 @@ pub fn Barrier.bags_laid(self, stretch: Stretch, course: Courses) -> Int {
 pub fn Barrier.bags_lacking(self, stretch: Stretch, course: Courses) -> Int {
   // A recorded bag is never asked for again, and counts only where it was laid.
   claim result == max(@bags_in(stretch, course) - @bags_laid(stretch, course), 0)
-  claim 0 <= result <= 5_000_000
+  claim 0 <= result <= most_in_layer
 
   @bags_along(stretch, course) * @across_to_add(stretch, course)
 }

@@ -279,7 +279,7 @@ pub proof fn spares_change_no_plan(given: Situation, percent: Percent) {
 
 // Every plan is small enough for its spares to be counted.
 pub proof fn spares_can_be_counted(given: Situation) {
-  claim Plan.of(given).to_lay.total <= spares.most_bags
+  claim Plan.of(given).to_lay.total <= barrier.most_in_barrier
 }
 
 // Protection is never promised on a guess. Sealing an end whose wall nobody has measured leaves the

@@ -1,7 +1,7 @@
 // Everything that the volunteers tell the page, and how many bags it allows them.
 import json { Json }
 import ./bag { Bag }
-import ./barrier { Barrier, Courses, Spread, most_courses }
+import ./barrier { Barrier, Courses, Spread, most_courses, most_in_barrier }
 import ./crew as crews { Crew, Job, Pace, Rates }
 import ./spares { Percent }
 import ./survey { Level, Survey }
@@ -95,7 +95,7 @@ pub fn Situation.standing_barrier(self) -> Barrier {
 
 // Every recorded bag, needed or not.
 pub fn Situation.bags_laid(self) -> Int {
-  claim 0 <= result <= 130_000_000 * most_courses
+  claim 0 <= result <= most_in_barrier
 
   Tally.laid(@barrier(0)).total
 }

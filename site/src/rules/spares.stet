@@ -1,14 +1,11 @@
 // Empty sacks to hand out beyond the bags to lay, since some always tear.
-import ./barrier { most_courses }
+import ./barrier { most_courses, most_in_barrier }
 
 pub type Percent = Int where 0 <= it <= 50
 
-// No barrier has more, and this bound is what keeps the sums from overflowing.
-pub const most_bags = 130_000_000 * most_courses
-
 // The least that these rows can come to with their spares.
 pub fn least_total(rows: [Int], percent: Percent) -> Int {
-  require rows.size <= most_courses and rows.all(bags => 0 <= bags <= most_bags)
+  require rows.size <= most_courses and rows.all(bags => 0 <= bags <= most_in_barrier)
   claim never panics
 
   rows.sum(bags => rounded_up(bags, percent))

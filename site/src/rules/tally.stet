@@ -14,8 +14,6 @@ pub type Tally {
   claim @by_stretch.size <= survey.most_pegs and every bags in @by_stretch { bags >= 0 }
 
 pub fn Tally.lacking(barrier: Barrier) -> Tally {
-  claim result.by_course == courses_of(barrier).map(course => in_course(barrier, course))
-  claim result.by_stretch == barrier.stretches.map(stretch => in_stretch(barrier, stretch))
   claim result.total == total_lacking(barrier)
 
   // Each course's count has all of its stretches in it, and each stretch's has all of its courses.
@@ -25,25 +23,13 @@ pub fn Tally.lacking(barrier: Barrier) -> Tally {
       == barrier.stretches.sum(stretch => barrier.bags_lacking(stretch, course))
   }
 
+  claim result.by_stretch.size == barrier.stretches.size
   claim every i, stretch in barrier.stretches {
     result.by_stretch[i]
       == range_list(0, barrier.courses).sum(course => barrier.bags_lacking(stretch, course))
   }
 
-  courses = courses_of(barrier)
-  proof sum_by_rows_or_columns(
-    courses,
-    barrier.stretches,
-    (course, stretch) => barrier.bags_lacking(stretch, course),
-    course => in_course(barrier, course),
-    stretch => in_stretch(barrier, stretch),
-  )
-
-  Tally {
-    by_course: courses.map(course => in_course(barrier, course)),
-    by_stretch: barrier.stretches.map(stretch => in_stretch(barrier, stretch)),
-    total: total_lacking(barrier),
-  }
+  count(:lacking, barrier, barrier.courses)
 }
 
 // Every bag in the record, including any that are beside the barrier or above it.
@@ -59,27 +45,16 @@ pub fn Tally.laid(barrier: Barrier) -> Tally {
       == range_list(0, barrier.recorded_courses()).sum(course => barrier.bags_laid(stretch, course))
   }
 
-  claim 0 <= result.total <= 130_000_000 * barrier.recorded_courses()
+  claim 0 <= result.total <= barriers.most_in_course * barrier.recorded_courses()
   claim never panics
 
-  courses = first_courses(barrier.recorded_courses())
-  proof sum_by_rows_or_columns(
-    courses,
-    barrier.stretches,
-    (course, stretch) => barrier.bags_laid(stretch, course),
-    course => laid_in_course(barrier, course),
-    stretch => laid_in_stretch(barrier, courses, stretch),
-  )
-
-  by_course = courses.map(course => laid_in_course(barrier, course))
-  by_stretch = barrier.stretches.map(stretch => laid_in_stretch(barrier, courses, stretch))
-  Tally { by_course, by_stretch, total: by_course.sum() }
+  count(:laid, barrier, barrier.recorded_courses())
 }
 
 // The sacks to hand out for these bags. Rounding up adds more to one list than to the other, so
 // both are brought to the higher total.
 pub fn Tally.with_spares(self, percent: Percent) -> Tally {
-  require @total <= spares.most_bags
+  require @total <= barriers.most_in_barrier
   claim spares.has_its_spares(@by_course, percent, result.by_course)
   claim spares.has_its_spares(@by_stretch, percent, result.by_stretch)
 
@@ -108,10 +83,10 @@ pub spec fn bags_missing_from(barrier: Barrier) -> Int {
 
 pub fn total_lacking(barrier: Barrier) -> Int {
   claim result == bags_missing_from(barrier)
-  claim 0 <= result <= 130_000_000 * barrier.courses
+  claim 0 <= result <= barriers.most_in_course * barrier.courses
   claim never panics
 
-  courses_of(barrier).sum(course => in_course(barrier, course))
+  first_courses(barrier.courses).sum(course => in_course(:lacking, barrier, course))
 }
 
 pub proof fn complete_if_none_lacking(barrier: Barrier) {
@@ -121,46 +96,58 @@ pub proof fn complete_if_none_lacking(barrier: Barrier) {
       == every stretch in barrier.stretches { barrier.bags_lacking(stretch, course) == 0 }
   }
 
-  prove every course in courses_of(barrier) {
-    (in_course(barrier, course) == 0)
+  prove every course in first_courses(barrier.courses) {
+    (in_course(:lacking, barrier, course) == 0)
       == every stretch in barrier.stretches { barrier.bags_lacking(stretch, course) == 0 }
   }
 }
 
-fn courses_of(barrier: Barrier) -> List<Courses> {
-  claim result.size == barrier.courses and every i, course in result { course == i }
+type Kind = lacking | laid
 
-  first_courses(barrier.courses)
-}
-
-fn first_courses(count: Courses) -> List<Courses> {
-  claim result.size == count and every i, course in result { course == i }
-
-  List.filled_by(count, course => Courses(course))
-}
-
-fn in_course(barrier: Barrier, course: Courses) -> Int {
-  // This bound is what keeps the total from overflowing.
-  claim 0 <= result <= 5_000_000 * barrier.stretches.size
+// Counts one kind of bag in the first few courses.
+fn count(kind: Kind, barrier: Barrier, how_many: Courses) -> Tally {
+  claim result.by_course == first_courses(how_many).map(course => in_course(kind, barrier, course))
+  claim result.by_stretch
+    == barrier.stretches.map(stretch => in_stretch(kind, barrier, first_courses(how_many), stretch))
   claim never panics
 
-  barrier.stretches.sum(stretch => barrier.bags_lacking(stretch, course))
+  courses = first_courses(how_many)
+  proof sum_by_rows_or_columns(
+    courses,
+    barrier.stretches,
+    (course, stretch) => in_layer(kind, barrier, stretch, course),
+    course => in_course(kind, barrier, course),
+    stretch => in_stretch(kind, barrier, courses, stretch),
+  )
+
+  by_course = courses.map(course => in_course(kind, barrier, course))
+  by_stretch = barrier.stretches.map(stretch => in_stretch(kind, barrier, courses, stretch))
+  Tally { by_course, by_stretch, total: by_course.sum() }
 }
 
-fn in_stretch(barrier: Barrier, stretch: Stretch) -> Int {
-  courses_of(barrier).sum(course => barrier.bags_lacking(stretch, course))
+fn first_courses(how_many: Courses) -> List<Courses> {
+  claim result.size == how_many and every i, course in result { course == i }
+
+  List.filled_by(how_many, course => Courses(course))
 }
 
-fn laid_in_course(barrier: Barrier, course: Courses) -> Int {
-  claim 0 <= result <= 5_000_000 * barrier.stretches.size
+fn in_course(kind: Kind, barrier: Barrier, course: Courses) -> Int {
+  claim 0 <= result <= barriers.most_in_layer * barrier.stretches.size
   claim never panics
 
-  barrier.stretches.sum(stretch => barrier.bags_laid(stretch, course))
+  barrier.stretches.sum(stretch => in_layer(kind, barrier, stretch, course))
 }
 
-fn laid_in_stretch(barrier: Barrier, courses: [Courses], stretch: Stretch) -> Int {
+fn in_stretch(kind: Kind, barrier: Barrier, courses: [Courses], stretch: Stretch) -> Int {
   require courses.size <= barriers.most_courses
   claim never panics
 
-  courses.sum(course => barrier.bags_laid(stretch, course))
+  courses.sum(course => in_layer(kind, barrier, stretch, course))
+}
+
+fn in_layer(kind: Kind, barrier: Barrier, stretch: Stretch, course: Courses) -> Int {
+  match kind {
+    :lacking => barrier.bags_lacking(stretch, course)
+    :laid => barrier.bags_laid(stretch, course)
+  }
 }
