@@ -195,7 +195,7 @@ test "whatever was entered, the page's three totals are the same" (given: Situat
   set_time_limit(120s)
   tab = open_with(given)
   figures = tab.texts(css(".verdict dd"))
-  totals = if Plan.of(given).has_record() { figures[1..3] } else { figures[..1] }
+  totals = if given.bags_laid() > 0 { figures[1..3] } else { figures[..1] }
 
   // The verdict has no total with spares, so the tables are held to each other's.
   shown = tab.texts(css(".total b"))

@@ -8,7 +8,8 @@ import ./spares { Percent }
 import ./survey { Survey }
 import ./tally
 
-// Sand is in tenths of a cubic meter.
+// Sand is in tenths of a cubic meter. `too_tall` is about the full barrier, and `laid_too_tall`
+// about recorded courses that stand above it.
 pub type Advice =
   | close_end(Protection)
   | measure_wall(peg: Size)
@@ -20,9 +21,10 @@ pub type Advice =
   | find_time(minutes: Int)
   | find_sand(more: Int)
   | too_tall(height: Int)
+  | laid_too_tall(height: Int)
 
 // A warning is about a danger that more work won't remove. It goes wherever the plan does.
-pub fn Advice.is_warning(self) -> Bool { self is :close_end(_) | :too_tall(_) }
+pub fn Advice.is_warning(self) -> Bool { self is :close_end(_) | :too_tall(_) | :laid_too_tall(_) }
 
 // A request is for a number that the plan is doing without. It goes wherever the plan does too.
 pub fn Advice.is_request(self) -> Bool { self is :measure_wall(_) | :measure_way_back(_) }
@@ -39,11 +41,16 @@ pub fn all(given: Situation, plan: Plan) -> List<Advice> {
     if result[i] is :close_end(_) { result[i - 1] is :close_end(_) }
   }
 
-  // So does a barrier that would be over 150 cm tall, or a recorded course that's so high.
-  spec height =
-    max(given.full_barrier().courses, given.full_barrier().recorded_courses()) * given.bag.thickness
+  // So does a barrier that would be over 150 cm tall, or a recorded course that's so high. The
+  // warning is about whichever is higher.
+  spec full_height = given.full_barrier().courses * given.bag.thickness
+  spec laid_height = given.full_barrier().recorded_courses() * given.bag.thickness
   claim every said: Int {
-    result.has(:too_tall(said)) == (said == height and height > 150)
+    result.has(:too_tall(said)) == (said == full_height and said > 150 and said >= laid_height)
+  }
+
+  claim every said: Int {
+    result.has(:laid_too_tall(said)) == (said == laid_height and said > 150 and said > full_height)
   }
 
   // A wall's top is asked for at each sealed end that has none, however high the ground is there.
@@ -97,7 +104,10 @@ pub fn all(given: Situation, plan: Plan) -> List<Advice> {
   var advice: List<Advice> =
     protection.ends_below(given.survey, given.aim()).map(end => :close_end(end))
   advice.append(requests(given.survey))
-  if full.is_too_tall() { advice.push(:too_tall(full.height())) }
+  if full.is_too_tall() {
+    is_laid = full.recorded_courses() > full.courses
+    advice.push(if is_laid { :laid_too_tall(full.height()) } else { :too_tall(full.height()) })
+  }
 
   if bags > given.bags_of_sand_left() {
     more = sand_for(given, given.bags_laid() + bags) - given.sand.units
@@ -135,7 +145,8 @@ spec fn keeps_its_promise(given: Situation, bags: Int, advice: Advice) -> Bool {
       and keeps_up_with_none_spare(given, bags, given.crew.size() + more)
     :divide_best(level) => level == Plan.of(given.with_best_division()).protection.level
     :divide_in_time => given.with_best_division().has_time_for(bags)
-    :close_end(_) | :measure_wall(_) | :measure_way_back(_) | :fill_job(_) | :too_tall(_) => true
+    :close_end(_) | :measure_wall(_) | :measure_way_back(_) | :fill_job(_) => true
+    :too_tall(_) | :laid_too_tall(_) => true
   }
 }
 

@@ -93,5 +93,10 @@ test "no sand is asked for if no bag is missing, however little was entered" {
 }
 
 test "a recorded course over 150 cm gets the warning, though the full barrier is lower" {
-  expect advice_for(begun(List.filled(16, 1))) == [:too_tall(160)]
+  expect advice_for(begun(List.filled(16, 1))) == [:laid_too_tall(160)]
+}
+
+test "the warning is about the full barrier if that's as tall as what's laid" {
+  given = Situation { ..begun(List.filled(16, 1)), water: 131, hours: 240, sand: 999 }
+  expect advice_for(given) == [:too_tall(160)]
 }

@@ -76,8 +76,6 @@ pub fn Plan.of(given: Situation) -> Plan {
   }
 }
 
-pub fn Plan.has_record(self) -> Bool { @laid.total > 0 }
-
 pub fn Plan.stops_short(self, given: Situation) -> Bool {
   @barrier.courses < given.full_barrier().courses
 }

@@ -34,6 +34,8 @@ pub Situation is Json { is_saved = true }
 // The level to build to, if time and sand allow.
 pub fn Situation.aim(self) -> Int { @water + @margin }
 
+pub fn Situation.has_spares(self) -> Bool { @spares > 0 }
+
 pub fn Situation.minutes_left(self) -> Int {
   claim result * 10 == @hours.units * 60
 
@@ -91,6 +93,16 @@ pub fn Situation.standing_barrier(self) -> Barrier {
   }
 
   @barrier(@barrier(most_courses).courses_standing(0))
+}
+
+pub fn Situation.has_record(self) -> Bool {
+  claim result == (@bags_laid() > 0)
+
+  prove every stretch in @barrier(0).stretches { stretch.laid.is_empty() or @bags_laid() > 0 } by {
+    tally.counts_any_record(@barrier(0), stretch)
+  }
+
+  @survey.stretches().any(stretch => not stretch.laid.is_empty())
 }
 
 // Every recorded bag, needed or not.

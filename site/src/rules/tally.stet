@@ -102,6 +102,21 @@ pub proof fn complete_if_none_lacking(barrier: Barrier) {
   }
 }
 
+// A stretch's record begins with the course on its lowest ground, which has at least one bag.
+pub proof fn counts_any_record(barrier: Barrier, stretch: Stretch) {
+  require barrier.stretches.has(stretch) and stretch.low() >= barrier.floor
+
+  claim stretch.laid.is_empty() or Tally.laid(barrier).total > 0
+
+  if not stretch.laid.is_empty() {
+    spec course = barrier.first_course(stretch)
+    prove 0 <= course < barriers.most_courses
+    prove barrier.bags_along(stretch, course) > 0 and barrier.laid_across(stretch, course) > 0
+    prove barrier.bags_laid(stretch, course) > 0
+    prove Tally.laid(barrier).by_course[course] > 0
+  }
+}
+
 type Kind = lacking | laid
 
 // Counts one kind of bag in the first few courses.

@@ -1,7 +1,6 @@
 import icons { Icon }
 import ../entry { write_tenths }
 import ../rules/advice as advising { Advice }
-import ../rules/plan as plans { Plan }
 import ../rules/protection { Protection }
 import ../rules/situation { Situation }
 import ../rules/survey
@@ -14,14 +13,14 @@ import ./prose { Prose }
 pub view AdvicePanel() {
   live advice = advising.all(state.given, state.current_plan)
   live bags = tally.total_lacking(state.given.full_barrier())
-  live has_record = state.current_plan.has_record()
+  live has_record = state.given.has_record()
   live reaches_aim = state.current_plan.protection.level >= state.given.aim()
 
   <section class="panel advice">
     <h2>
       <Prose text={say(if @reaches_aim { :aim_reached } else { :to_reach(state.given.aim()) })}/>
     </h2>
-    <p><Prose text={say(summary(state.given, state.current_plan))}/></p>
+    <p><Prose text={say(summary(state.given))}/></p>
     if @bags > 0 {
       (in_time, of_sand) = (state.given.bags_in_time(), state.given.bags_of_sand_left())
       <Supply label={say(:time_for(in_time))} has={in_time} needs={@bags}/>
@@ -35,7 +34,7 @@ pub view AdvicePanel() {
       for i, item in @advice key i {
         <li class.urgent={item.is_warning()}>
           <AdviceIcon advice={item}/>
-          <span><Prose text={say(wording(state.given, item))}/></span>
+          <span><Prose text={say(wording(item))}/></span>
           if item is :divide_best(_) | :divide_in_time {
             <button class="primary" on.click={state.divide_best()}>{say(:divide_them)}</button>
           }
@@ -58,7 +57,7 @@ view Supply(label: Str, has: Int, needs: Int) {
 
 view AdviceIcon(advice: Advice) {
   match advice {
-    :close_end(_) | :too_tall(_) => <Icon name={icons.triangle_alert}/>
+    :close_end(_) | :too_tall(_) | :laid_too_tall(_) => <Icon name={icons.triangle_alert}/>
     :measure_wall(_) | :measure_way_back(_) => <Icon name={icons.ruler}/>
     :fill_job(_) => <Icon name={icons.user_plus}/>
     :divide_best(_) | :divide_in_time => <Icon name={icons.shuffle}/>
@@ -69,7 +68,7 @@ view AdviceIcon(advice: Advice) {
 }
 
 // What the full barrier lacks.
-pub fn summary(given: Situation, plan: Plan) -> Say {
+pub fn summary(given: Situation) -> Say {
   full = given.full_barrier()
   if full.courses == 0 { return :no_barrier_needed }
 
@@ -77,14 +76,14 @@ pub fn summary(given: Situation, plan: Plan) -> Say {
   if bags == 0 { return :full_stands }
 
   sand = write_tenths(advising.sand_for(given, bags))
-  if plan.has_record() {
+  if given.has_record() {
     :full_lacks(full.courses, bags, sand)
   } else {
     :full_barrier(full.courses, bags, sand)
   }
 }
 
-pub fn wording(given: Situation, advice: Advice) -> Say {
+pub fn wording(advice: Advice) -> Say {
   match advice {
     :close_end(Protection { level, at: :open_end(peg) }) =>
       :close_open_end(survey.letter(peg), level)
@@ -98,8 +97,7 @@ pub fn wording(given: Situation, advice: Advice) -> Say {
     :find_helpers(more) => :find_helpers(more)
     :find_time(minutes) => :find_time(say(words.duration(minutes)))
     :find_sand(more) => :find_sand(write_tenths(more))
-    :too_tall(height) if height > given.full_barrier().courses * given.bag.thickness =>
-      :laid_too_tall(height)
     :too_tall(height) => :too_tall(height)
+    :laid_too_tall(height) => :laid_too_tall(height)
   }
 }

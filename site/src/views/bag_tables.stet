@@ -48,8 +48,8 @@ const most_columns_on_a_phone = 6
 // This stands in a cell that has no figure.
 const blank = "–"
 
-live has_record = state.current_plan.has_record()
-live has_spares = state.given.spares > 0
+live has_record = state.given.has_record()
+live has_spares = state.given.has_spares()
 
 pub view ByStretch() {
   live columns = [

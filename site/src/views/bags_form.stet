@@ -65,7 +65,7 @@ pub view BagsForm() {
       </label>
     </div>
     <p class="hint"><Prose text={say(:sand_hint(state.given.bags_of_all_sand()))}/></p>
-    if state.current_plan.has_record() {
+    if state.given.has_record() {
       <p class="hint">
         <Prose
           text={say(:sand_left(state.current_plan.laid.total, state.given.bags_of_sand_left()))}

@@ -48,8 +48,8 @@ pub view CrossSection() {
       water={state.given.water}
       is_flooded={state.current_plan.outcome == :flooded}
     />
-    <p><Prose text={say(size_at(@peg, @cut, state.current_plan.has_record()))}/></p>
-    if state.current_plan.has_record() and not @cut.courses().is_empty() {
+    <p><Prose text={say(size_at(@peg, @cut, state.given.has_record()))}/></p>
+    if state.given.has_record() and not @cut.courses().is_empty() {
       name = state.given.survey.stretch_name(@stretch)
       <p class="hint">
         {say(if @has_laid { :laid_here(name) } else { :none_laid_here(name) })}

@@ -27,7 +27,9 @@ pub view RecordButtons() {
     <button on.click={@opened_on = state.settled}>
       <Icon name={icons.clipboard_check}/>{say(:record_progress)}
     </button>
-    if state.settled.bags_laid() > 0 {
+
+    // A drag forgets nothing until it's let go, so this doesn't go by the preview.
+    if state.settled.has_record() {
       <button class="ghost" on.click={clear_record()}>{say(:clear_record)}</button>
     }
   </div>

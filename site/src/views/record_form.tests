@@ -152,6 +152,17 @@ test "the record is cleared after asking, and that can be undone" {
   expect saved_by(tab) == three_courses_down()
 }
 
+test "the button that clears the record stays while a drag shows the plan without it" {
+  tab = open_with(flat_line_begun())
+  tab.point_at("Peg B", 10.0, 10.0)
+  tab.pointer_down()
+  tab.point_at("Peg B", 10.0, -30.0)
+  expect not tab.is_visible("Protected now") and tab.is_visible("Clear the record")
+
+  tab.pointer_up()
+  expect not tab.is_visible("Clear the record")
+}
+
 test "with 26 pegs on a small phone, it all fits, and the time and Save stay in sight" {
   set_time_limit(120s)
   survey = ring_of(line_over(List.filled_by(26, i => Level(i * 7 % 30))))

@@ -6,7 +6,7 @@ import ../words { say }
 pub view ReplayControls() {
   live time = say(words.duration(replay.minute))
   live moment = say(
-    if state.current_plan.has_record() {
+    if state.given.has_record() {
       :more_after(@time, replay.bags_added)
     } else {
       :bags_after(@time, replay.bags_added)

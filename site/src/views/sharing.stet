@@ -42,21 +42,21 @@ fn message(given: Situation, plan: Plan, sacks: Tally) -> Text {
   lines.push(verdict.against_water(given, plan))
   lines.push(verdict.lowest_point(given, plan))
   if examples.is_made_up(given.survey) { lines.insert(0, :is_example) }
-  if plan.has_record() { lines.push(:message_now(plan.now.level)) }
+  if given.has_record() { lines.push(:message_now(plan.now.level)) }
 
   advised = advice.all(given, plan)
   lines.append(
-    advised.filter(item => item.is_warning() or item.is_request()).map(item => wording(given, item))
+    advised.filter(item => item.is_warning() or item.is_request()).map(item => wording(item))
   )
 
   // The counts below are only the plan's, so they don't tell anyone what to send.
   if plan.stops_short(given) {
-    lines.push(summary(given, plan))
-    lines.append(advised.filter(item => item is :find_sand(_)).map(item => wording(given, item)))
+    lines.push(summary(given))
+    lines.append(advised.filter(item => item is :find_sand(_)).map(item => wording(item)))
   }
 
   lines.push(:message_crew(given.crew.filling, given.crew.carrying, given.crew.laying))
-  if plan.has_record() {
+  if given.has_record() {
     (sand, time) = (verdict.sand_to_use(given, plan), verdict.time_to_take(given, plan))
     lines.push(:message_laid(plan.laid.total))
     lines.push(:message_takes(plan.to_lay.total, sand, time))
@@ -64,14 +64,14 @@ fn message(given: Situation, plan: Plan, sacks: Tally) -> Text {
     lines.push(:message_total(plan.to_lay.total))
   }
 
-  has_spares = given.spares > 0
+  has_spares = given.has_spares()
   if has_spares { lines.push(:message_spares(sacks.total)) }
 
   for i, stretch in plan.barrier.stretches {
     bags = plan.to_lay.by_stretch[i]
     if bags > 0 {
       (name, base) = (given.survey.stretch_name(i), plan.barrier.base_width(stretch.low()))
-      lines.push(match (plan.has_record(), has_spares) {
+      lines.push(match (given.has_record(), has_spares) {
         (false, false) => :message_stretch(name, bags, base)
         (false, true) => :message_stretch_spares(name, bags, sacks.by_stretch[i], base)
         (true, false) => :message_to_lay(name, bags, base)

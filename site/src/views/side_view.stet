@@ -72,15 +72,15 @@ fn picture_width() -> F64 {
 
 view Legend() {
   <ul class="legend">
-    if state.current_plan.has_record() {
+    if state.given.has_record() {
       <li><i class="key laid"></i>{say(:key_laid)}</li>
       <li><i class="key begun"></i>{say(:key_begun)}</li>
     }
     <li>
       <i class="key to-lay"></i>
-      {say(if state.current_plan.has_record() { :to_lay } else { :key_in_time })}
+      {say(if state.given.has_record() { :to_lay } else { :key_in_time })}
     </li>
-    if state.current_plan.barrier.courses < state.given.full_barrier().courses {
+    if state.current_plan.stops_short(state.given) {
       <li><i class="key missing"></i>{say(:key_missing)}</li>
     }
     <li><i class="key flood"></i>{say(:water_label(state.given.water))}</li>

@@ -45,7 +45,7 @@ action start_from(example: Example) {
   if is_own {
     is_agreed = await dialog.confirm(
       say(:replace_own),
-      detail: if state.current_plan.has_record() { say(:clears_record) } else { "" },
+      detail: if state.given.has_record() { say(:clears_record) } else { "" },
       accept: say(:replace_them),
       decline: say(:keep_mine),
       is_destructive: true,

@@ -58,7 +58,7 @@ view Totals(given: Situation, plan: Plan) {
   time = time_to_take(given, plan)
 
   <dl>
-    if plan.has_record() {
+    if given.has_record() {
       <Figure label={:protected_now} text={say(:in_cm(plan.now.level))}/>
       <Figure label={:bags_laid} text={locale.number(plan.laid.total)}/>
       <Figure label={:bags_to_lay} text={bags}/>
@@ -100,7 +100,7 @@ pub fn against_water(given: Situation, plan: Plan) -> Say {
 
 pub fn lowest_point(given: Situation, plan: Plan) -> Say {
   match plan.protection.at {
-    :crest if plan.barrier.courses == 0 and plan.has_record() => :lowest_is_gap
+    :crest if plan.barrier.courses == 0 and given.has_record() => :lowest_is_gap
     :crest if plan.barrier.courses == 0 =>
       :lowest_is_ground(survey.letter(given.survey.lowest_peg()))
     :crest => :lowest_is_crest
