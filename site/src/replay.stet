@@ -1,10 +1,5 @@
 // The moment of the work that the side view shows. It's the finished barrier, unless someone is
 // looking at how it goes up.
-import ./rules/barrier { Courses, most_courses }
-import ./rules/plan as plans { Plan }
-import ./rules/runs { Run }
-import ./rules/schedule { Progress }
-import ./rules/situation { Situation }
 import ./rules/snapshot { Minute, Snapshot }
 import ./state
 
@@ -22,44 +17,8 @@ live shown = Snapshot.at(state.given, state.current_plan, Minute(@minute))
 pub live bags_added = @shown.bags_added
 pub live progress = @shown.progress
 pub live protection = @shown.protection
-
-// Where the protection is lowest, in centimeters from peg A. In a course that's half laid, that's
-// just past its last bag.
-pub live lowest_place = match @protection.at {
-  :open_end(peg) | :wall(peg) => place_of(peg)
-  :crest => (if @shown.standing == @progress.courses_done {
-    @unfinished_course.last()?.to
-  } else {
-    none
-  }) else place_of(weakest_peg(state.given, @shown))
-}
-
-// The part that's down of the course that's being laid.
-pub live unfinished_course = added_part(state.current_plan, @progress)
-
-fn place_of(peg: Size) -> Int { runs.peg_places(state.current_plan.barrier.stretches)[peg] }
-
-// The lowest peg on a stretch that keeps the next barrier up from standing. Elsewhere, the recorded
-// bags may stand higher.
-fn weakest_peg(given: Situation, moment: Snapshot) -> Size {
-  ground = given.survey
-  next = given.barrier(min(moment.standing + 1, most_courses))
-  courses = List.filled_by(next.courses, course => Courses(course))[moment.progress.courses_done..]
-
-  var pegs = List<Size>()
-  for peg, stretch in next.stretches {
-    if courses.any(course => next.bags_lacking(stretch, course) > 0) {
-      pegs.extend([peg, ground.peg_after(peg)])
-    }
-  }
-
-  pegs.min_by(peg => (ground.pegs[peg].ground, peg)) else ground.lowest_peg()
-}
-
-fn added_part(plan: Plan, so_far: Progress) -> List<Run> {
-  bags = plan.to_lay.by_course.get(so_far.courses_done) else return []
-  runs.added_part(runs.to_lay(plan.barrier, Courses(so_far.courses_done)), so_far.in_next, bags)
-}
+pub live lowest_place = @shown.lowest_place(state.given, state.current_plan)
+pub live unfinished_course = @shown.unfinished_course(state.current_plan)
 
 // A changed plan is shown finished, so that the picture agrees with the verdict.
 task show_changes {

@@ -1,7 +1,8 @@
 // How things stand partway through the work, for playing it back.
-import ./barrier { Courses }
+import ./barrier { Courses, most_courses }
 import ./plan as plans { Plan }
 import ./protection { Protection }
+import ./runs { Run }
 import ./schedule { Progress }
 import ./situation { Situation }
 import ./tally
@@ -47,6 +48,43 @@ pub fn Snapshot.at(given: Situation, plan: Plan, minute: Minute) -> Snapshot {
   standing = plan.barrier.courses_standing(Courses(progress.courses_done))
   protection = Protection.of(given.survey, plan.barrier.level_of(standing))
   Snapshot { bags_added, progress, standing, protection }
+}
+
+// What has been added so far to the course that's under way.
+pub fn Snapshot.unfinished_course(self, plan: Plan) -> List<Run> {
+  course = @progress.courses_done
+  bags = plan.to_lay.by_course.get(course) else return []
+  runs.added_part(runs.to_lay(plan.barrier, Courses(course)), @progress.in_next, bags)
+}
+
+// Where the protection is lowest, in centimeters from peg A.
+pub fn Snapshot.lowest_place(self, given: Situation, plan: Plan) -> Int {
+  places = runs.peg_places(plan.barrier.stretches)
+  if @protection.at is :open_end(peg) | :wall(peg) { return places[peg] }
+
+  // The course that's under way is the top one, unless it's only widening recorded bags. The gap
+  // in a top course begins just past its last bag.
+  is_on_top = @standing == @progress.courses_done
+  if is_on_top and @unfinished_course(plan).last() is some(run) { return run.to }
+
+  places[@weakest_peg(given)]
+}
+
+// The lowest peg on a stretch that keeps the next barrier up from standing. Elsewhere, the recorded
+// bags may stand higher.
+fn Snapshot.weakest_peg(self, given: Situation) -> Size {
+  ground = given.survey
+  next = given.barrier(min(@standing + 1, most_courses))
+  courses = List.filled_by(next.courses, course => Courses(course))[@progress.courses_done..]
+
+  var pegs = List<Size>()
+  for peg, stretch in next.stretches {
+    if courses.any(course => next.bags_lacking(stretch, course) > 0) {
+      pegs.extend([peg, ground.peg_after(peg)])
+    }
+  }
+
+  pegs.min_by(peg => (ground.pegs[peg].ground, peg)) else ground.lowest_peg()
 }
 
 // The harm would be to show a level that the bags don't yet hold. For any water up to the level
