@@ -1,7 +1,6 @@
 // The fields that the plan rests on and that hold refused text. Nothing here is saved.
 import ./rules/plan { Outcome }
 import ./rules/rating { Rating }
-import ./words { Say }
 
 // `in_use` is none if the field has never had a number.
 pub data Refusal { field: Text, in_use: Text? }
@@ -22,7 +21,3 @@ pub view Stands(refusal: Refusal) {
 }
 
 pub fn rate(outcome: Outcome) -> Rating { Rating.of(outcome, @has_any) }
-
-pub fn Refusal.wording(self) -> Say {
-  if @in_use is some(number) { :refused_using(@field, number) } else { :refused_empty(@field) }
-}

@@ -2,8 +2,9 @@
 import icons { Icon }
 import widgets/toasts
 import ../rules/crew as crews { Crew, Headcount, Job, Rates }
+import ../sentences
 import ../state
-import ../words { Say, say }
+import ../words { say }
 import ./field { NumberInput }
 
 // A longer row of figures wouldn't fit.
@@ -28,7 +29,7 @@ pub view CrewPanel() {
 }
 
 view JobCard(job: Job, crew: Crew, rates: Rates) {
-  name = say(job_name(job))
+  name = say(sentences.job_name(job))
   (count, output, pace) = (crew.on(job), crew.output(job, rates), crew.pace(rates))
   fastest = max(Job.all.map(it => crew.output(it, rates)).max() else 0, 1)
 
@@ -105,13 +106,5 @@ fn set_count(job: Job, people: Int) {
     state.change(it => it.crew = changed)
   } else {
     toasts.show(say(:too_many_helpers(crews.most_helpers)), kind: :warning)
-  }
-}
-
-pub fn job_name(job: Job) -> Say {
-  match job {
-    :filling => :filling
-    :carrying => :carrying
-    :laying => :laying
   }
 }

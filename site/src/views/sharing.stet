@@ -7,10 +7,9 @@ import ../rules/advice
 import ../rules/plan as plans { Plan }
 import ../rules/situation { Situation }
 import ../rules/tally { Tally }
+import ../sentences
 import ../state
 import ../words { Say, say }
-import ./advice_panel { summary, wording }
-import ./verdict
 
 pub view Sharing() {
   <button class="ghost" aria-label={say(:copy_message)} on.click={copy_message()}>
@@ -35,29 +34,33 @@ action copy_message() {
 fn message(given: Situation, plan: Plan, sacks: Tally) -> Text {
   var lines: List<Say> = [
     :protected_in_time(say(words.duration(given.minutes_left())), plan.protection.level),
-    verdict.headline(refusals.rate(plan.outcome)),
+    sentences.headline(refusals.rate(plan.outcome)),
   ]
 
-  lines.append(refusals.standing.map(refusal => refusal.wording()))
-  lines.push(verdict.against_water(given, plan))
-  lines.push(verdict.lowest_point(given, plan))
+  lines.append(refusals.standing.map(refusal => sentences.about_refusal(refusal)))
+  lines.push(sentences.against_water(given, plan))
+  lines.push(sentences.lowest_point(given, plan))
   if examples.is_made_up(given.survey) { lines.insert(0, :is_example) }
   if given.has_record() { lines.push(:message_now(plan.now.level)) }
 
   advised = advice.all(given, plan)
   lines.append(
-    advised.filter(item => item.is_warning() or item.is_request()).map(item => wording(item))
+    advised
+      .filter(item => item.is_warning() or item.is_request())
+      .map(item => sentences.about_advice(item))
   )
 
   // The counts below are only the plan's, so they don't tell anyone what to send.
   if plan.stops_short(given) {
-    lines.push(summary(given))
-    lines.append(advised.filter(item => item is :find_sand(_)).map(item => wording(item)))
+    lines.push(sentences.about_full_barrier(given))
+    lines.append(
+      advised.filter(item => item is :find_sand(_)).map(item => sentences.about_advice(item))
+    )
   }
 
   lines.push(:message_crew(given.crew.filling, given.crew.carrying, given.crew.laying))
   if given.has_record() {
-    (sand, time) = (verdict.sand_to_use(given, plan), verdict.time_to_take(given, plan))
+    (sand, time) = (sentences.sand_taken(given, plan), sentences.time_taken(given, plan))
     lines.push(:message_laid(plan.laid.total))
     lines.push(:message_takes(plan.to_lay.total, sand, time))
   } else {
