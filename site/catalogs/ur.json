@@ -227,14 +227,14 @@
   "site/src/words.Say.protected_in_time: In {time}, protected to {level} cm": "{time} میں {level, number} سم تک حفاظت",
   "site/src/words.Say.message_crew: Helpers: {filling} filling, {carrying} carrying, {laying} laying": "رضاکار: {filling} بھریں، {carrying} ڈھوئیں، {laying} لگائیں",
   "site/src/words.Say.message_total: Bags in all: {bags, number}": "کل بوریاں: {bags, number}",
-  "site/src/words.Say.message_stretch: {stretch}: {bags, plural, one {# bag} other {# bags}}, base up to {base} cm": "حصہ {stretch}: {bags, plural, one {# بوری} other {# بوریاں}}، بنیاد {base} سم تک",
   "site/src/words.Say.message_now: Protected now: {level} cm": "ابھی حفاظت: {level, number} سم تک",
   "site/src/words.Say.message_laid: Bags laid: {bags, number}": "لگی ہوئی بوریاں: {bags, number}",
   "site/src/words.Say.message_takes: This plan takes: {bags, plural, one {# bag} other {# bags}}, {sand} m³ of sand and {time}": "اس منصوبے میں لگیں گے: {bags, plural, one {# بوری} other {# بوریاں}}، {sand} مکعب میٹر ریت اور {time}",
-  "site/src/words.Say.message_to_lay: {stretch}: {bags, number} to lay, base up to {base} cm": "حصہ {stretch}: {bags, number} باقی، بنیاد {base} سم تک",
   "site/src/words.Say.message_spares: Bags with spares: {bags, number}": "اضافی سمیت بوریاں: {bags, number}",
-  "site/src/words.Say.message_stretch_spares: {stretch}: {bags, plural, one {# bag} other {# bags}} ({sacks, number} with spares), base up to {base} cm": "حصہ {stretch}: {bags, plural, one {# بوری} other {# بوریاں}} (اضافی سمیت {sacks, number})، بنیاد {base} سم تک",
-  "site/src/words.Say.message_to_lay_spares: {stretch}: {bags, number} to lay ({sacks, number} with spares), base up to {base} cm": "حصہ {stretch}: {bags, number} باقی (اضافی سمیت {sacks, number})، بنیاد {base} سم تک",
+  "site/src/words.Say.message_stretch: {stretch}: {count}, base up to {base} cm": "حصہ {stretch}: {count}، بنیاد {base} سم تک",
+  "site/src/words.Say.count_of_bags: {bags, plural, one {# bag} other {# bags}}": "{bags, plural, one {# بوری} other {# بوریاں}}",
+  "site/src/words.Say.count_to_lay: {bags, number} to lay": "{bags, number} باقی",
+  "site/src/words.Say.count_with_spares: {count} ({sacks, number} with spares)": "{count} (اضافی سمیت {sacks, number})",
   "site/src/words.Say.record_progress: Record progress": "پیش رفت درج کریں",
   "site/src/words.Say.courses_finished: Courses that are finished": "جو تہیں پوری ہو چکی ہیں",
   "site/src/words.Say.choose_courses: Choose…": "چنیں…",

@@ -235,14 +235,14 @@ pub table Say                               | text: Literal? {
   protected_in_time(time: Text, level: Int) | `In {time}, protected to {level} cm`
   message_crew(filling: Int, carrying: Int, laying: Int) | `Helpers: {filling} filling, {carrying} carrying, {laying} laying`
   message_total(bags: Int)                  | `Bags in all: {bags, number}`
-  message_stretch(stretch: Text, bags: Int, base: Int) | `{stretch}: {bags, plural, one {# bag} other {# bags}}, base up to {base} cm`
   message_now(level: Int)                   | `Protected now: {level} cm`
   message_laid(bags: Int)                   | `Bags laid: {bags, number}`
   message_takes(bags: Int, sand: Text, time: Text) | `This plan takes: {bags, plural, one {# bag} other {# bags}}, {sand} m³ of sand and {time}`
-  message_to_lay(stretch: Text, bags: Int, base: Int) | `{stretch}: {bags, number} to lay, base up to {base} cm`
   message_spares(bags: Int)                 | `Bags with spares: {bags, number}`
-  message_stretch_spares(stretch: Text, bags: Int, sacks: Int, base: Int) | `{stretch}: {bags, plural, one {# bag} other {# bags}} ({sacks, number} with spares), base up to {base} cm`
-  message_to_lay_spares(stretch: Text, bags: Int, sacks: Int, base: Int) | `{stretch}: {bags, number} to lay ({sacks, number} with spares), base up to {base} cm`
+  message_stretch(stretch: Text, count: Text, base: Int) | `{stretch}: {count}, base up to {base} cm`
+  count_of_bags(bags: Int)                  | `{bags, plural, one {# bag} other {# bags}}`
+  count_to_lay(bags: Int)                   | `{bags, number} to lay`
+  count_with_spares(count: Text, sacks: Int) | `{count} ({sacks, number} with spares)`
 
   // Recording progress.
   record_progress                           | `Record progress`
