@@ -196,7 +196,7 @@
   "site/src/words.Say.redo: Redo": "دوبارہ کریں",
   "site/src/words.Say.water_handle: Water": "پانی",
   "site/src/words.Say.water_label: Water {level} cm": "پانی {level, number} سم",
-  "site/src/words.Say.peg_handle: Peg {peg}": "کھونٹی {peg}",
+  "site/src/words.Say.peg_named: Peg {peg}": "کھونٹی {peg}",
   "site/src/words.Say.section_heading: A cut across it": "بند کا کٹا ہوا رخ",
   "site/src/words.Say.section_place: Where to cut": "کہاں سے دیکھیں",
   "site/src/words.Say.section_description: The bags stacked in a pyramid between the water and the clinic, beside a person for scale": "پانی اور کلینک کے بیچ اہرام کی شکل میں بوریاں، اور اندازے کے لیے ساتھ کھڑا ایک فرد",
@@ -228,7 +228,7 @@
   "site/src/words.Say.message_crew: Helpers: {filling} filling, {carrying} carrying, {laying} laying": "رضاکار: {filling} بھریں، {carrying} ڈھوئیں، {laying} لگائیں",
   "site/src/words.Say.message_total: Bags in all: {bags, number}": "کل بوریاں: {bags, number}",
   "site/src/words.Say.message_now: Protected now: {level} cm": "ابھی حفاظت: {level, number} سم تک",
-  "site/src/words.Say.message_laid: Bags laid: {bags, number}": "لگی ہوئی بوریاں: {bags, number}",
+  "site/src/words.Say.bags_laid_are: Bags laid: {bags, number}": "لگی ہوئی بوریاں: {bags, number}",
   "site/src/words.Say.message_takes: This plan takes: {bags, plural, one {# bag} other {# bags}}, {sand} m³ of sand and {time}": "اس منصوبے میں لگیں گے: {bags, plural, one {# بوری} other {# بوریاں}}، {sand} مکعب میٹر ریت اور {time}",
   "site/src/words.Say.message_spares: Bags with spares: {bags, number}": "اضافی سمیت بوریاں: {bags, number}",
   "site/src/words.Say.message_stretch: {stretch}: {count}, base up to {base} cm": "حصہ {stretch}: {count}، بنیاد {base} سم تک",

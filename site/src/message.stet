@@ -58,7 +58,7 @@ fn total_lines(given: Situation, plan: Plan, sacks: Tally) -> List<Say> {
   var lines: List<Say> = [:message_crew(crew.filling, crew.carrying, crew.laying)]
   if given.has_record() {
     (sand, time) = (sentences.sand_taken(given, plan), sentences.time_taken(given, plan))
-    lines.push(:message_laid(plan.laid.total))
+    lines.push(:bags_laid_are(plan.laid.total))
     lines.push(:message_takes(plan.to_lay.total, sand, time))
   } else {
     lines.push(:message_total(plan.to_lay.total))

@@ -4,8 +4,28 @@ import messages
 pub table Say                               | text: Literal? {
   title                                     | `Sandbags Before the Water`
   tagline                                   | `How high can you get the barrier in the hours left?`
+
+  // Units.
   cm                                        | `cm`
+  m                                         | `m`
+  cubic_meters                              | `m³`
+  percent                                   | `%`
+  hours_unit                                | `hours`
   in_cm(level: Int)                         | `{level} cm`
+  in_meters(length: Text)                   | `{length} m`
+  in_cubic_meters(sand: Text)               | `{sand} m³`
+  in_minutes(minutes: Int)                  | `{minutes} min`
+  in_hours(hours: Int)                      | `{hours} h`
+  in_hours_and_minutes(hours: Int, minutes: Int) | `{hours} h {minutes} min`
+
+  // Labels that several parts of the page share.
+  peg_named(peg: Text)                      | `Peg {peg}`
+  bags                                      | `Bags`
+  to_lay                                    | `To lay`
+  bags_to_lay                               | `Bags to lay`
+  bags_laid                                 | `Bags laid`
+  bags_laid_are(bags: Int)                  | `Bags laid: {bags, number}`
+  done_after                                | `Done after`
 
   // The verdict.
   protected_to(time: Text)                  | `In {time}, protected to`
@@ -23,8 +43,7 @@ pub table Say                               | text: Literal? {
   lowest_is_open_end(peg: Text, crest: Int) | `The lowest point is the open end at peg {peg}, although the bags reach {crest} cm.`
   lowest_is_wall(peg: Text, crest: Int)     | `The lowest point is the wall at peg {peg}, although the bags reach {crest} cm.`
   protected_now                             | `Protected now`
-  bags_laid                                 | `Bags laid`
-  bags_to_lay                               | `Bags to lay`
+  sand_used                                 | `Sand used`
   sand_taken                                | `Sand this plan takes`
   time_taken                                | `Time this plan takes`
 
@@ -33,7 +52,6 @@ pub table Say                               | text: Literal? {
   water_level                               | `Expected level`
   margin                                    | `Safety margin`
   hours_left                                | `Time left`
-  hours_unit                                | `hours`
   aim_is(level: Int)                        | `The barrier aims for {level} cm, which is the water plus the margin.`
 
   // A number that's refused, or missing.
@@ -55,6 +73,8 @@ pub table Say                               | text: Literal? {
   key_begun                                 | `Laid, with more to add`
   aim_label(level: Int)                     | `Aim {level} cm`
   lowest_label(level: Int)                  | `Lowest point {level} cm`
+  water_handle                              | `Water`
+  water_label(level: Int)                   | `Water {level} cm`
 
   // The ground.
   ground_heading                            | `The ground`
@@ -68,7 +88,6 @@ pub table Say                               | text: Literal? {
   ground                                    | `Ground`
   to_next                                   | `To the next`
   peg_actions                               | `Add or remove`
-  m                                         | `m`
   ground_at(peg: Text)                      | `Ground at peg {peg}`
   distance(from: Text, to: Text)            | `Distance from {from} to {to}`
   add_peg                                   | `Add a peg`
@@ -89,14 +108,12 @@ pub table Say                               | text: Literal? {
   bag_thickness                             | `Thickness`
   bag_hint(kilograms: Int)                  | `Measure one that’s half filled, laid flat and trodden down. This one weighs about {kilograms} kg.`
   sand                                      | `Sand`
-  cubic_meters                              | `m³`
   base_width                                | `Width of the base`
   spread_two                                | `2 × the height`
   spread_three                              | `3 × the height (sturdier)`
   sand_hint(bags: Int)                      | `That sand fills {bags, plural, one {# bag} other {# bags}}. A heap of 100 cubic feet is 2.8 m³.`
   sand_left(laid: Int, left: Int)           | `Count the sand in the laid bags too. With {laid, number} laid, there’s sand left for {left, plural, one {# bag} other {# bags}}.`
   spare_bags                                | `Spare bags`
-  percent                                   | `%`
   spares_hint                               | `Some sacks always tear. Spares are empty sacks, and take no sand or time.`
 
   // The helpers.
@@ -127,15 +144,12 @@ pub table Say                               | text: Literal? {
   stretch_length                            | `Length`
   courses                                   | `Courses`
   widest                                    | `Widest base`
-  bags                                      | `Bags`
   course                                    | `Course`
   course_top                                | `Top at`
   bags_across                               | `Bags across`
   course_place                              | `Where, from peg A`
-  done_after                                | `Done after`
   bags_in_all                               | `Bags in all`
   laid                                      | `Laid`
-  to_lay                                    | `To lay`
   with_spares                               | `With spares`
   bags_with_spares                          | `Bags with spares`
   evened_out(bags: Int)                     | `The largest row has {bags, plural, one {# more spare} other {# more spares}}, so that both tables add up to the same number.`
@@ -145,11 +159,7 @@ pub table Say                               | text: Literal? {
   above_plan                                | `None: it’s above the plan`
   done_from_now                             | `Done after, from now`
   no_courses                                | `There are no courses to lay.`
-  in_meters(length: Text)                   | `{length} m`
   from_to(from: Text, to: Text)             | `{from}–{to} m`
-  in_minutes(minutes: Int)                  | `{minutes} min`
-  in_hours(hours: Int)                      | `{hours} h`
-  in_hours_and_minutes(hours: Int, minutes: Int) | `{hours} h {minutes} min`
   laying_hint                               | `Finish each course before the next. Lay the bags lengthwise, over the joints below, and tread them down. Cover the water’s side with plastic sheet.`
 
   // The advice.
@@ -173,8 +183,11 @@ pub table Say                               | text: Literal? {
   too_tall(height: Int)                     | `The full barrier would stand {height} cm tall. One that tall can slide or burst, so get an engineer’s advice, and plan to move out.`
   laid_too_tall(height: Int)                | `The bags that are laid reach {height} cm above the lowest peg. A barrier that tall can slide or burst, so get an engineer’s advice, and plan to move out.`
   caution                                   | `This is an estimate, and sandbags always seep. Move patients and medicines up early, and leave if you’re told to.`
-  sand_used                                 | `Sand used`
-  in_cubic_meters(sand: Text)               | `{sand} m³`
+  time_for(bags: Int)                       | `Time for {bags, plural, one {# bag} other {# bags}}`
+  sand_for(bags: Int)                       | `Sand for {bags, plural, one {# bag} other {# bags}}`
+  sand_left_for(bags: Int)                  | `Sand left for {bags, plural, one {# bag} other {# bags}}`
+  bags_short(bags: Int)                     | `{bags, number} short`
+  bags_spare(bags: Int)                     | `{bags, number} to spare`
 
   // The toolbar.
   start_from                                | `Start from…`
@@ -190,11 +203,6 @@ pub table Say                               | text: Literal? {
   enter_own                                 | `Enter your own`
   undo                                      | `Undo`
   redo                                      | `Redo`
-
-  // The handles in the side view.
-  water_handle                              | `Water`
-  water_label(level: Int)                   | `Water {level} cm`
-  peg_handle(peg: Text)                     | `Peg {peg}`
 
   // The cross-section.
   section_heading                           | `A cut across it`
@@ -220,13 +228,6 @@ pub table Say                               | text: Literal? {
   bags_after(time: Text, bags: Int)         | `{bags, plural, one {# bag} other {# bags}} after {time}`
   more_after(time: Text, bags: Int)         | `{bags, number} more after {time}`
 
-  // What there's enough of.
-  time_for(bags: Int)                       | `Time for {bags, plural, one {# bag} other {# bags}}`
-  sand_for(bags: Int)                       | `Sand for {bags, plural, one {# bag} other {# bags}}`
-  sand_left_for(bags: Int)                  | `Sand left for {bags, plural, one {# bag} other {# bags}}`
-  bags_short(bags: Int)                     | `{bags, number} short`
-  bags_spare(bags: Int)                     | `{bags, number} to spare`
-
   // Passing the plan on.
   copy_message                              | `Copy as a message`
   print                                     | `Print`
@@ -236,7 +237,6 @@ pub table Say                               | text: Literal? {
   message_crew(filling: Int, carrying: Int, laying: Int) | `Helpers: {filling} filling, {carrying} carrying, {laying} laying`
   message_total(bags: Int)                  | `Bags in all: {bags, number}`
   message_now(level: Int)                   | `Protected now: {level} cm`
-  message_laid(bags: Int)                   | `Bags laid: {bags, number}`
   message_takes(bags: Int, sand: Text, time: Text) | `This plan takes: {bags, plural, one {# bag} other {# bags}}, {sand} m³ of sand and {time}`
   message_spares(bags: Int)                 | `Bags with spares: {bags, number}`
   message_stretch(stretch: Text, count: Text, base: Int) | `{stretch}: {count}, base up to {base} cm`

@@ -39,7 +39,7 @@ pub view CrossSection() {
           {say(:deepest_peg(survey.letter(state.given.survey.lowest_peg())))}
         </option>
         for i in 0..@pegs.size {
-          <option value="{i}">{say(:peg_handle(survey.letter(i)))}</option>
+          <option value="{i}">{say(:peg_named(survey.letter(i)))}</option>
         }
       </select>
     </header>

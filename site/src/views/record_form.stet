@@ -118,7 +118,7 @@ pub view RecordForm(given: Situation, on.save: Situation, on.close) {
       }
       <p class="laid" role="status">
         if @recorded is some(survey) {
-          {say(:message_laid(Situation { ..given, survey }.bags_laid()))}
+          {say(:bags_laid_are(Situation { ..given, survey }.bags_laid()))}
         }
       </p>
       <button on.click={on.close()}>{say(:cancel)}</button>

@@ -37,7 +37,7 @@ pub view SideMarks(frame: Frame) {
     <Handle
       frame={frame}
       level={ground.pegs[peg].ground}
-      label={say(:peg_handle(survey.letter(peg)))}
+      label={say(:peg_named(survey.letter(peg)))}
       class="peg"
       style.left="{frame.percent_across(place)}%"
       on.move={state.preview(it => it.survey.pegs[peg].ground = value)}
