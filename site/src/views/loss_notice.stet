@@ -2,12 +2,13 @@
 // other toasts too.
 import locale
 import widgets/toasts
-import ../state { Loss }
+import ../state
+import ../step { Loss }
 import ../words { Say, say }
 
 pub view LossNotice() {
   task tell {
-    restart on state.loss
+    restart on state.loss?.number
 
     // Any press takes the toast away, so it's put back if the press came too late to undo the loss.
     while state.loss is some(loss) {
@@ -25,7 +26,7 @@ pub view LossNotice() {
 }
 
 fn wording(loss: Loss) -> Say {
-  if loss.bags_kept == 0 and loss.stretches.size > 1 { return :forgot_all(loss.bags) }
+  if loss.is_whole_record and loss.stretches.size > 1 { return :forgot_all(loss.bags) }
   names = locale.list(loss.stretches)
   if loss.is_relettered {
     :forgot_former(names, loss.bags)
