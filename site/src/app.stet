@@ -10,6 +10,7 @@ import ./views/crew_panel { CrewPanel }
 import ./views/cross_section { CrossSection }
 import ./views/ground_form { GroundForm }
 import ./views/loss_notice { LossNotice }
+import ./views/page_toasts { PageToasts }
 import ./views/pinned_verdict { PinnedVerdict }
 import ./views/record_buttons { RecordButtons }
 import ./views/side_view { SideView }
@@ -60,6 +61,7 @@ view Page() {
     </main>
     <dialog.ConfirmDialog/>
     <LossNotice/>
+    <PageToasts shows_buttons={state.can_undo_loss}/>
   </div>
 }
 

@@ -1,5 +1,5 @@
-// Says what a change made the record forget, until that's dismissed or undone. It draws the page's
-// other toasts too.
+// Says what a change made the record forget, until that's dismissed or undone. It's shown as a
+// toast.
 import locale
 import widgets/toasts
 import ../state
@@ -12,7 +12,7 @@ pub view LossNotice() {
 
     // Any press takes the toast away, so it's put back if the press came too late to undo the loss.
     while state.loss is some(loss) {
-      text = say(wording(loss))
+      text = say(what_was_forgotten(loss))
       if not await toasts.show_with_button(text, say(:undo), kind: :warning, duration: 0s) {
         return
       }
@@ -20,12 +20,9 @@ pub view LossNotice() {
       state.undo_loss()
     }
   }
-
-  // Only styles can take a toast's button away. No other toast on this page has one.
-  <toasts.ToastList class.without-undo={not state.can_undo_loss}/>
 }
 
-fn wording(loss: Loss) -> Say {
+fn what_was_forgotten(loss: Loss) -> Say {
   if loss.is_whole_record and loss.stretches.size > 1 { return :forgot_all(loss.bags) }
   names = locale.list(loss.stretches)
   if loss.is_relettered {
