@@ -1,7 +1,23 @@
+/* A column is styled by the `cell_class` that bag_tables.stet gives it. */
 .counts { border: 0; background: none; font-variant-numeric: tabular-nums }
-.counts :global(:is(th, td)) { height: auto; padding: 0.35rem 0.5rem; background: none }
+.counts :global(:is(th, td)) { height: auto; padding: 0.35rem var(--gutter); background: none }
 .counts :global(th) { white-space: normal; vertical-align: bottom }
+
+/* Each row begins with its name, and ends with the number of sacks to hand out. */
 .counts :global(td:is(:first-child, :last-child)) { font-weight: 600 }
+
+/* Centered, the bags across can't be misread as part of the time beside them. */
+.counts :global(:is(th, td).across) { text-align: center }
+
+/* A table has just one of these three. */
+.roomy { --gutter: 0.5rem }
+.close { --gutter: 0.3rem }
+.tight { --gutter: 0.2rem }
+.tight :global(:is(th, td)) { font-size: 0.8rem }
+
+/* With many columns, the cells may wrap at any width. */
+.crowded :global(td) { white-space: normal }
+.crowded :global(td.wrap) { min-width: 4.5rem }
 
 .total {
   display: flex;
@@ -12,34 +28,25 @@
   font-weight: 600;
 }
 
-/* Centered, the bags across can't be misread as part of the time beside them. */
-.by-course .counts :global(:is(th, td):nth-child(4)) { text-align: center }
-
 @media (max-width: 40rem) {
+  .roomy { --gutter: 0.2rem }
+  .counts:not(.tight) :global(:is(th, td)) { font-size: 0.78rem }
+
   /* The cells wrap, since a table that scrolled would hide part of each count. */
-  .counts :global(:is(th, td)) { padding-inline: 0.2rem; font-size: 0.78rem; white-space: normal }
-  .counts :global(td:first-child) { white-space: nowrap }
+  .counts :global(td:not(:first-child)) { white-space: normal }
   .counts :global(td.wrap) { min-width: 4.5rem }
-}
 
-/* A record and spares bring more columns, so their cells may wrap at any width. */
-.folded .counts :global(:is(th, td)) { padding-inline: 0.3rem; white-space: normal }
-.folded .counts :global(td.wrap) { min-width: 4.5rem }
-.with-spares .counts :global(:is(th, td)) { padding-inline: 0.2rem; font-size: 0.8rem }
+  /* A crowded row folds into two or three lines, in which every figure has its label above it. The
+     cells' rule names both classes, so that it outranks the sizes and the centering above. */
+  .crowded :global(:is(table, tbody)) { display: block }
+  .crowded :global(thead) { display: none }
+  .crowded :global(tr) { display: grid; grid-template-columns: var(--folded-widths); padding-block: 0.3rem; border-block-end: 1px solid var(--border) }
+  .counts.crowded :global(td) { padding-block: 0.15rem; border: 0; font-size: 0.9rem; text-align: start }
+  .crowded :global(td::before) { content: attr(data-label); display: block; color: var(--muted-foreground); font-size: 0.72rem; font-weight: 400 }
 
-/* On a phone, each row takes two or three lines, in which every figure has its label above it. */
-@media (max-width: 40rem) {
-  .folded .counts :global(:is(table, tbody)) { display: block }
-  .folded .counts :global(thead) { display: none }
-  .folded .counts :global(tr) { display: grid; grid-template-columns: 1.3fr 1.3fr 0.7fr; padding-block: 0.3rem; border-block-end: 1px solid var(--border) }
-  .panel.folded .counts :global(td:nth-child(n)) { padding-block: 0.15rem; border: 0; font-size: 0.9rem; text-align: start }
-  .with-record .counts :global(td:nth-child(5)) { grid-column: span 2 }
-  .folded .counts :global(td::before) { content: attr(data-label); display: block; color: var(--muted-foreground); font-size: 0.72rem; font-weight: 400 }
-
-  /* A fourth column keeps the spares on the same line as the bags that they're for. */
-  .folded.with-spares .counts :global(tr) { grid-template-columns: 1fr 1.2fr 0.8fr 1fr }
-  .with-record.with-spares .counts :global(tr) { grid-template-columns: 1.6fr 0.8fr 0.8fr 1fr }
-  .by-stretch.folded .counts :global(td:nth-child(5)) { grid-column: 2 }
-  .by-course.with-spares .counts :global(td:nth-child(2)) { grid-column: span 2 }
-  .with-record.with-spares .counts :global(td:nth-child(5)) { grid-column: span 3 }
+  /* Any other cell takes the next slot. These fill the middle of a line, fill the rest of one, and
+     begin in a line's second slot. */
+  .crowded :global(td.place) { grid-column: 2 / -2 }
+  .crowded :global(td.to-add) { grid-column: 2 / -1 }
+  .crowded :global(td.laid) { grid-column: 2 }
 }

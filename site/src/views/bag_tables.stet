@@ -42,11 +42,14 @@ CourseRow is fields.Fields
 
 const every_row = Query { page_size: barriers.most_courses }
 
-// A table with more folds its rows there.
+// A table with more is crowded, and folds its rows there.
 const most_columns_on_a_phone = 6
 
 // This stands in a cell that has no figure.
 const blank = "–"
+
+// How closely a table's cells are set.
+type Spacing = roomy | close | tight
 
 live has_record = state.given.has_record()
 live has_spares = state.given.has_spares()
@@ -63,33 +66,24 @@ pub view ByStretch() {
     every_row,
   )
 
-  <section
-    class="panel by-stretch"
-    class.folded={@columns.size > most_columns_on_a_phone}
-    class.with-spares={@has_spares}
-  >
-    <h2>{say(:by_stretch)}</h2>
-    <data_table.Table table={@table} label={say(:by_stretch)} cards={false} class="counts">
-      view cell(row, field) { <Prose text={@table.cell_text(row, field)}/> }
-    </data_table.Table>
-    <Totals
-      laid={state.current_plan.laid.by_stretch.sum()}
-      to_lay={state.current_plan.to_lay.by_stretch.sum()}
-    />
-    <SparesTotal
-      to_lay={state.current_plan.to_lay.by_stretch}
-      sacks={state.with_spares.by_stretch}
-    />
-  </section>
+  <CountsPanel
+    class="by-stretch"
+    title={:by_stretch}
+    table={@table}
+    folded_widths="1fr 1.2fr 0.8fr 1fr"
+    laid={state.current_plan.laid.by_stretch}
+    to_lay={state.current_plan.to_lay.by_stretch}
+    sacks={state.with_spares.by_stretch}
+  />
 }
 
 pub view ByCourse() {
   live columns = [
     column("number", :course),
-    data_table.column("place", say(:course_place), sortable: false, cell_class: "wrap"),
+    column("place", :course_place, cell_class: "wrap place"),
     figures("top", :course_top),
-    figures("across", :bags_across),
-    data_table.column("add", say(:across_to_add), sortable: false, cell_class: "wrap"),
+    figures("across", :bags_across, cell_class: "across"),
+    column("add", :across_to_add, cell_class: "wrap to-add"),
     figures("done", if @has_record { :done_from_now } else { :done_after }),
   ].filter(it => @has_record or it.field != "add") + bag_columns(@has_record, @has_spares)
   live table = data_table.table(
@@ -99,38 +93,69 @@ pub view ByCourse() {
     every_row,
   )
 
-  <section
-    class="panel by-course"
-    class.folded={@columns.size > most_columns_on_a_phone}
-    class.with-record={@has_record}
-    class.with-spares={@has_spares}
+  <CountsPanel
+    class="by-course"
+    title={:by_course}
+    table={@table}
+    folded_widths={course_widths(@has_record, @has_spares)}
+    laid={state.current_plan.laid.by_course}
+    to_lay={state.current_plan.to_lay.by_course}
+    sacks={state.with_spares.by_course}
+    empty={say(:no_courses)}
   >
-    <h2>{say(:by_course)}</h2>
-    <data_table.Table
-      table={@table}
-      label={say(:by_course)}
-      empty={say(:no_courses)}
-      cards={false}
-      class="counts"
-    >
-      view cell(row, field) { <Prose text={@table.cell_text(row, field)}/> }
-    </data_table.Table>
-    <Totals
-      laid={state.current_plan.laid.by_course.sum()}
-      to_lay={state.current_plan.to_lay.by_course.sum()}
-    />
-    <SparesTotal to_lay={state.current_plan.to_lay.by_course} sacks={state.with_spares.by_course}/>
     <p class="hint">{say(:laying_hint)}</p>
+  </CountsPanel>
+}
+
+// A fourth slot keeps the spares on the same line as the bags that they're for.
+table course_widths(with_record: Bool, with_spares: Bool) -> Literal {
+  _     | false => "1.3fr 1.3fr 0.7fr"
+  false | true  => "1fr 1.2fr 0.8fr 1fr"
+  true  | true  => "1.6fr 0.8fr 0.8fr 1fr"
+}
+
+// A table, with its totals under it. If its rows fold, each line has slots of `folded_widths`.
+view CountsPanel<Row: fields.Fields + Owned + Copy>(
+  title: Say,
+  table: data_table.table<Row>,
+  folded_widths: Literal,
+  laid: [Int],
+  to_lay: [Int],
+  sacks: [Int],
+  empty: Str = "",
+  children: view() = view() {},
+  ...section,
+) {
+  is_crowded = table.visible_columns.size > most_columns_on_a_phone
+  spacing: Spacing = if @has_spares { :tight } else if is_crowded { :close } else { :roomy }
+
+  <section class="panel" ...>
+    <h2>{say(title)}</h2>
+    <data_table.Table
+      table={table}
+      label={say(title)}
+      empty={empty}
+      cards={false}
+      class="counts {spacing.name}"
+      class.crowded={is_crowded}
+      style.--folded-widths={folded_widths}
+    >
+      // data_table's own header leaves out the column's class.
+      view header(_, shown) {
+        <th scope="col" class={shown.cell_class} class.numeric={shown.numeric}>
+          <span>{shown.label}</span>
+        </th>
+      }
+      view cell(row, field) { <Prose text={table.cell_text(row, field)}/> }
+    </data_table.Table>
+    if @has_record { <Total label={:bags_laid} bags={laid.sum()}/> }
+    <Total label={if @has_record { :bags_to_lay } else { :bags_in_all }} bags={to_lay.sum()}/>
+    if @has_spares { <SparesTotal to_lay={to_lay} sacks={sacks}/> }
+    children()
   </section>
 }
 
-view Totals(laid: Int, to_lay: Int) {
-  if @has_record { <Total label={:bags_laid} bags={laid}/> }
-  <Total label={if @has_record { :bags_to_lay } else { :bags_in_all }} bags={to_lay}/>
-}
-
 view SparesTotal(to_lay: [Int], sacks: [Int]) {
-  if not @has_spares { return }
   <Total label={:bags_with_spares} bags={sacks.sum()}/>
 
   // Someone who checked that row's sum would otherwise take it for a mistake.
@@ -146,15 +171,17 @@ view Total(label: Say, bags: Int) {
 }
 
 // The rows are in the order of the ground and of the work, so neither table is sorted.
-fn column(field: Str, label: Say) -> Column {
-  data_table.column(field, say(label), sortable: false)
+fn column(field: Str, label: Say, cell_class: HtmlName? = none) -> Column {
+  data_table.column(field, say(label), sortable: false, cell_class: cell_class)
 }
 
-fn figures(field: Str, label: Say) -> Column { Column { ..column(field, label), numeric: true } }
+fn figures(field: Str, label: Say, cell_class: HtmlName? = none) -> Column {
+  Column { ..column(field, label, cell_class: cell_class), numeric: true }
+}
 
 fn bag_columns(with_record: Bool, with_spares: Bool) -> List<Column> {
   var columns: List<Column> = if with_record {
-    [figures("laid", :laid), figures("bags", :to_lay)]
+    [figures("laid", :laid, cell_class: "laid"), figures("bags", :to_lay)]
   } else {
     [figures("bags", :bags)]
   }

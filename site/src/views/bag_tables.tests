@@ -1,11 +1,12 @@
 import test_tabs { BrowserTab, css }
 import ../helpers {
-  dip, enter, finished_on, flat_line, gist, advice_list, mark, open_with, save_record, sealed_line,
-  three_courses_down,
+  advice_list, dip, enter, finished_on, flat_line, flat_line_begun, gist, mark, open_on_phone,
+  open_with, save_record, sealed_line, three_courses_down,
 }
 import ../rules/bag { Bag }
 import ../rules/crew { Crew, Rates }
 import ../rules/runs { Run }
+import ../rules/spares { Percent }
 import ../rules/survey { UnevenPegs, line_over, survey_of }
 
 with test_tabs
@@ -266,4 +267,45 @@ test "that may be the table by course" {
   expect spares_shown(tab) == ["10 + 10 + 10 = 30", "20 + 10 = 30"]
   expect tab.has_text(css(".by-course .evened-out"), "has 1 more spare,")
   expect tab.count(css(".by-stretch .evened-out")) == 0
+}
+
+// The labels of a table's first row, a line at a time.
+fn folded_row(tab: BrowserTab, panel: Str) -> List<Text> {
+  boxes = tab.bounding_boxes(css("{panel} tbody tr:first-child td"))
+  var lines = Map<Int, List<Text>>()
+  for i, box in boxes {
+    label = tab.attribute(css("{panel} tbody tr:first-child td:nth-child({i + 1})"), "data-label")
+    lines.get_or_insert(box.y.to_int() else 0, []).push(label else "")
+  }
+
+  lines.map((_, line) => line.join(" | "))
+}
+
+test "on a phone, a crowded row folds so that its counts of bags share the last line" {
+  set_time_limit(120s)
+  (begun, spares) = (flat_line_begun(), Percent(10))
+  top = "Course | Where, from peg A | Top at"
+  (given, panel, lines) = each<(Situation, Text, List<Text>)>(
+    (
+      Situation { ..flat_line(), spares },
+      ".by-course",
+      [top, "Bags across | Done after | Bags | With spares"],
+    ),
+    (
+      begun,
+      ".by-course",
+      [top, "Bags across | Across to add", "Done after, from now | Laid | To lay"],
+    ),
+    (
+      Situation { ..begun, spares },
+      ".by-course",
+      [top, "Bags across | Across to add", "Done after, from now | Laid | To lay | With spares"],
+    ),
+    (
+      Situation { ..begun, spares },
+      ".by-stretch",
+      ["Stretch | Length | Courses | Widest base", "Laid | To lay | With spares"],
+    ),
+  )
+  expect folded_row(open_on_phone(given, 360, 740), panel) == lines
 }
