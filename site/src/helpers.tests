@@ -5,7 +5,7 @@ import ./examples { Example }
 import ./rules/plan { between_walls }
 import ./rules/record { with_record }
 import ./rules/situation { Situation }
-import ./rules/survey { End, Survey, line_over, survey_of }
+import ./rules/survey { End, Peg, Survey, line_over, survey_of }
 
 // Opens the page as if this had been entered on an earlier visit. A test can't fill `:unsent`
 // before the page has loaded, so this uses the area that earlier versions saved in.
@@ -67,6 +67,12 @@ pub fn flat_line() -> Situation {
 // Its first two courses are down, which is 140 and 280 bags. There are 180 to lay.
 pub fn flat_line_begun() -> Situation {
   Situation { ..flat_line(), survey: with_record(flat_line().survey, [[4, 3], [4, 3]]) }
+}
+
+// The open-end example's bags and helpers, with plenty of time and sand, across a deep gully.
+pub fn gully() -> Situation {
+  survey = Survey { pegs: line_over([280, 0, 280]).pegs.map(peg => Peg { ..peg, to_next: 3 }) }
+  Situation { ..Example.open_end.situation(), survey, water: 255, sand: 200, hours: 48 }
 }
 
 pub fn enter(tab: BrowserTab, field: Str, text: Str) {

@@ -1,6 +1,6 @@
 import ./helpers { sealed_line }
 import ./rules/plan { Plan }
-import ./rules/record { FewWidths }
+import ./rules/record { FewWidths, stacked }
 
 fn row_with(typed: List<Text>) -> Row { Row { first_course: 0, typed } }
 
@@ -17,7 +17,7 @@ test "marking courses fills in the plan's widths, and narrows nothing" (
   courses: u8,
 ) {
   planned = Plan.of(sealed_line()).barrier
-  before = laid.sorted().reversed()
+  before = stacked(laid)
   var row = copy rows_of(sealed_line([[], before]))[1]
   row.mark_finished(planned, courses % 8)
 

@@ -17,5 +17,3 @@ pub fn Bag.volume(self) -> Int {
 
 // Damp sand weighs about 1.6 grams to the cubic centimeter.
 pub fn Bag.kilograms(self) -> Int { (@volume() * 16 + 5000) / 10_000 }
-
-expect Bag { length: 35, width: 25, thickness: 10 }.kilograms() == 14

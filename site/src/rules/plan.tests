@@ -1,8 +1,8 @@
-import ./bag { Bag }
+import ./bag { Bag, usual_bag }
 import ./crew { Crew, Rates }
-import ./record { FewWidths, with_record }
+import ./record { FewWidths, recorded_survey, with_record }
 import ./situation { CubicMeters, Hours }
-import ./survey { End, Survey, UnevenPegs, line_over, survey_of }
+import ./survey { End, Survey, UnevenPegs, line_over }
 
 // Ten flat meters between two high walls. One to five courses take 29, 87, 174, 290 and 406 bags,
 // and the crew lays 60 an hour.
@@ -13,7 +13,7 @@ pub fn between_walls() -> Situation {
     water: 25,
     margin: 20,
     hours: 10,
-    bag: Bag { length: 35, width: 25, thickness: 10 },
+    bag: usual_bag,
     spread: 2,
     sand: 10,
     crew: Crew { filling: 5, carrying: 5, laying: 5 },
@@ -120,7 +120,7 @@ test "the plan is the one that trying every barrier finds" (
   hours: Hours,
   sand: CubicMeters,
 ) {
-  survey = with_record(survey_of(pegs, true), laid.map(widths => widths.sorted().reversed()))
+  survey = recorded_survey(pegs, true, laid)
   given = Situation { ..between_walls(), survey, hours, sand }
   bags_left = max(sand.units * 100_000 / 8750 - Tally.laid(given.barrier(0)).total, 0)
 

@@ -1,10 +1,18 @@
 import json
 import ./plan { between_walls }
-import ./survey { End, Survey, line_over, ring_of }
+import ./survey { End, Survey, UnevenPegs, line_over, ring_of, survey_of }
 
 // Generated widths that are about those of a low barrier, in any order.
 pub type FewAcross = Int where 1 <= it <= 9
 pub type FewWidths = List<FewAcross> where it.size <= 10
+
+// Puts the widest at the bottom, so that none overhangs.
+pub fn stacked(widths: FewWidths) -> List<Int> { widths.sorted().reversed() }
+
+// Generated ground, with a generated record on it.
+pub fn recorded_survey(pegs: UnevenPegs, is_ring: Bool, laid: [FewWidths]) -> Survey {
+  with_record(survey_of(pegs, is_ring), laid.map(stacked))
+}
 
 // Gives the first stretches these widths.
 pub fn with_record(ground: Survey, laid: [List<Int>]) -> Survey {

@@ -1,10 +1,8 @@
-import ./bag { Bag }
+import ./bag { usual_bag }
 import ./survey { line_over }
 
-const small_bag = Bag { length: 35, width: 25, thickness: 10 }
-
 test "a ridge parts the low courses, and the high ones run over it" {
-  barrier = Barrier.over(line_over([40, 0, 20, 0]), small_bag, 2, 3)
+  barrier = Barrier.over(line_over([40, 0, 20, 0]), usual_bag, 2, 3)
   expect peg_places(barrier.stretches) == [0, 1000, 2000, 3000]
   expect of_course(barrier, 0) == [Run { from: 750, to: 1500 }, Run { from: 2500, to: 3000 }]
   expect of_course(barrier, 2) == [Run { from: 250, to: 3000 }]

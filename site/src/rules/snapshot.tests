@@ -1,6 +1,6 @@
 import ./plan { begun, between_walls }
-import ./record { FewWidths, with_record }
-import ./survey { End, Survey, UnevenPegs, line_over, survey_of }
+import ./record { FewWidths, recorded_survey, with_record }
+import ./survey { End, Survey, UnevenPegs, line_over }
 
 // The five courses take 116, 116, 87, 58 and 29 bags, at one a minute.
 fn level_after(given: Situation, minute: Minute) -> Int {
@@ -51,7 +51,7 @@ test "with any record, the playback starts at what stands, never falls, and ends
   laid: List<FewWidths>,
   minutes: List<Minute>,
 ) {
-  survey = with_record(survey_of(pegs, true), laid.map(widths => widths.sorted().reversed()))
+  survey = recorded_survey(pegs, true, laid)
   given = Situation { ..between_walls(), survey, hours: 240, sand: 9999 }
   plan = Plan.of(given)
   levels = minutes.sorted().map(minute => Snapshot.at(given, plan, minute).protection.level)

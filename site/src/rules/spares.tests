@@ -1,13 +1,11 @@
-import ./bag { Bag }
+import ./bag { Bag, usual_bag }
 import ./barrier { Barrier }
-import ./record { FewWidths, with_record }
+import ./record { FewWidths, recorded_survey }
 import ./survey { Peg, Survey, UnevenPegs, survey_of }
-import ./tally { Tally }
-
-type FewCourses = Int where 0 <= it <= 8
+import ./tally { FewCourses, Tally }
 
 fn to_lay(ground: Survey, courses: FewCourses) -> Tally {
-  Tally.lacking(Barrier.over(ground, Bag { length: 35, width: 25, thickness: 10 }, 2, courses))
+  Tally.lacking(Barrier.over(ground, usual_bag, 2, courses))
 }
 
 test "a row is rounded up, but not if it comes out whole" {
@@ -49,7 +47,7 @@ test "the spares match handing out sacks one by one" (
   laid: List<FewWidths>,
   percent: Percent,
 ) {
-  ground = with_record(survey_of(pegs, is_ring), laid.map(widths => widths.sorted().reversed()))
+  ground = recorded_survey(pegs, is_ring, laid)
   bags = to_lay(ground, courses)
 
   var by_course = handed_out(bags.by_course, percent)

@@ -1,14 +1,12 @@
-import ./bag { Bag }
+import ./bag { Bag, usual_bag }
 import ./barrier { Spread }
-import ./record { FewWidths, with_record }
+import ./record { FewWidths, recorded_survey, with_record }
 import ./survey { Level, Meters, Peg, Survey, UnevenPegs, line_over, survey_of }
 
-const small_bag = Bag { length: 35, width: 25, thickness: 10 }
-
-type FewCourses = Int where 0 <= it <= 8
+pub type FewCourses = Int where 0 <= it <= 8
 
 test "a barrier on flat ground is the same pyramid all along" {
-  barrier = Barrier.over(line_over([0, 0]), small_bag, 2, 4)
+  barrier = Barrier.over(line_over([0, 0]), usual_bag, 2, 4)
 
   // Ten meters take 29 bags. The courses have to be 80, 60, 40 and 20 cm wide.
   expect Tally.lacking(barrier).by_course == [29 * 4, 29 * 3, 29 * 2, 29 * 1]
@@ -17,7 +15,7 @@ test "a barrier on flat ground is the same pyramid all along" {
 }
 
 test "the wide courses lie only in the dip" {
-  tally = Tally.lacking(Barrier.over(line_over([40, 0, 20, 35]), small_bag, 2, 3))
+  tally = Tally.lacking(Barrier.over(line_over([40, 0, 20, 35]), usual_bag, 2, 3))
 
   // The courses' tops are at 10, 20 and 30 cm, and they're 3, 2 and 1 bags across. The first
   // stretch is below them for 250, 500 and 750 cm, the second for 500, 1000 and 1000, and the third
@@ -28,7 +26,7 @@ test "the wide courses lie only in the dip" {
 }
 
 test "no courses take no bags" {
-  tally = Tally.lacking(Barrier.over(line_over([40, 0, 20]), small_bag, 2, 0))
+  tally = Tally.lacking(Barrier.over(line_over([40, 0, 20]), usual_bag, 2, 0))
   expect tally.by_course.is_empty() and tally.by_stretch == [0, 0] and tally.total == 0
 }
 
@@ -50,12 +48,12 @@ test "so do the counts of bags laid and bags to lay, with any record" (
   courses: FewCourses,
   laid: List<FewWidths>,
 ) {
-  ground = with_record(survey_of(pegs, is_ring), laid.map(widths => widths.sorted().reversed()))
+  ground = recorded_survey(pegs, is_ring, laid)
   expect_count_by_laying(ground, bag, spread, courses)
 }
 
 test "spare width makes up for nothing in another course, or on another stretch" {
-  barrier = Barrier.over(with_record(line_over([0, 0, 0]), [[9, 1, 1, 1]]), small_bag, 2, 3)
+  barrier = Barrier.over(with_record(line_over([0, 0, 0]), [[9, 1, 1, 1]]), usual_bag, 2, 3)
 
   // The courses have to be 3, 2 and 1 bags across, and the fourth isn't needed.
   expect Tally.lacking(barrier).by_course == [29 * 3, 29 * (1 + 2), 29]
@@ -69,7 +67,7 @@ test "the count matches on the shortest stretches, the longest, and the most peg
   pegs = List.filled_by(survey.most_pegs, i => Peg { ground: Level(i * 37 % 101 - 50), to_next })
   expect_count_by_laying(
     Survey { pegs, wants_ring: each(false, true), has_way_back: true },
-    small_bag,
+    usual_bag,
     3,
     9,
   )

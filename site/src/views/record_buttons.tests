@@ -1,10 +1,10 @@
 // Planning on from a record, from start to finish, as a volunteer would do it.
 import test_tabs { BrowserTab, css, open_tab, role }
 import ../helpers {
-  advice_list, enter, figures, gist, mark, message_lines, open_with, protected_to, save_record,
-  sealed_line, verdict,
+  advice_list, enter, figures, gist, gully, mark, message_lines, open_with, protected_to,
+  save_record, verdict,
 }
-import ../rules/survey { Peg, Survey, line_over }
+import ../rules/situation { Situation }
 
 with test_tabs
 
@@ -161,8 +161,7 @@ test "a stretch that's forgotten is planned afresh" {
 }
 
 test "a tall barrier that's laid stays too tall to trust when the water falls" {
-  survey = Survey { pegs: line_over([280, 0, 280]).pegs.map(peg => Peg { ..peg, to_next: 3 }) }
-  tab = open_with(Situation { ..sealed_line(), survey, water: 136, sand: 200, hours: 48 })
+  tab = open_with(Situation { ..gully(), water: 136 })
   record(tab, 16, "0")
   enter(tab, "Expected level", "100")
   expect levels_and_bags(tab) == ["160 cm", "160 cm", "544", "0"]

@@ -1,10 +1,9 @@
 import test_tabs { css, role }
-import ../examples { Example }
 import ../helpers {
-  dip, enter, figures, finished_on, flat_line, gist, mark, message_lines, open_with, protected_to,
-  save_record, sealed_line, three_courses_down, verdict,
+  dip, enter, figures, finished_on, flat_line, gist, gully, mark, message_lines, open_with,
+  protected_to, save_record, sealed_line, three_courses_down, verdict,
 }
-import ../rules/survey { Peg, Survey, line_over }
+import ../rules/survey { line_over }
 
 with test_tabs
 
@@ -101,12 +100,6 @@ test "everything that reports the protection gives the open end, and not the cre
 }
 
 const too_tall = "Above the water, but too tall to trust"
-
-// The open-end example's bags and helpers, with plenty of time and sand, across a deep gully.
-fn gully() -> Situation {
-  survey = Survey { pegs: line_over([280, 0, 280]).pegs.map(peg => Peg { ..peg, to_next: 3 }) }
-  Situation { ..Example.open_end.situation(), survey, water: 255, sand: 200, hours: 48 }
-}
 
 test "a barrier that may burst isn't said to keep the water out" {
   tab = open_with(gully())
