@@ -8,8 +8,8 @@ import ./rules/record { with_record }
 import ./rules/situation { Situation }
 import ./rules/survey { Survey, survey_of }
 import ./helpers {
-  dip, enter, flat_line, flat_line_begun, notices, open_on_phone, open_with, protected_to, saved_by,
-  three_courses_down, verdict,
+  Language, dip, enter, figures, flat_line, flat_line_begun, notices, open_on_phone, open_with,
+  protected_to, read_in, saved_by, three_courses_down, verdict,
 }
 
 with test_tabs
@@ -28,7 +28,7 @@ test "nothing is cut off in either language, with long distances and counts in t
   survey = survey_of([(60, 123.4), (0, 234.5), (20, 345.6), (50, 1)], false)
   tab = open_with(Situation { ..dip(), survey, hours: 240, sand: 999 })
   tab.resize(360, 740)
-  if each("en", "ur") == "ur" { tab.click("اردو") }
+  read_in(tab, each(Language.all))
   for box in ["html", ".pegs", ".by-stretch .counts", ".by-course .counts"] {
     expect not tab.overflows_horizontally(css(box))
   }
@@ -39,7 +39,7 @@ test "with a record, neither table is cut off where the layout is tightest" {
   survey = survey_of([(60, 123.4), (0, 234.5), (20, 345.6), (50, 1)], false)
   laid = with_record(survey, [[4, 3], [9, 2, 1, 1, 1]])
   tab = open_with(Situation { ..dip(), survey: laid, hours: 240, sand: 999 })
-  if each("en", "ur") == "ur" { tab.click("اردو") }
+  read_in(tab, each(Language.all))
   for width in [360, 645, 1056] {
     tab.resize(width, 740)
     for box in ["html", ".by-stretch .counts", ".by-course .counts"] {
@@ -53,7 +53,7 @@ test "with spares and counts in the tens of thousands, both tables fit on any sc
   bare = survey_of([(60, 123.4), (0, 456.7), (20, 345.6), (50, 1)], false)
   survey = each(bare, with_record(bare, [[4, 3], [9, 2, 1, 1, 1]]))
   tab = open_with(Situation { ..flat_line(), survey, water: 45, hours: 240, sand: 999, spares: 13 })
-  if each("en", "ur") == "ur" { tab.click("اردو") }
+  read_in(tab, each(Language.all))
 
   // A sheet of A4 is about 700 pixels wide inside its margins.
   for (width, is_printing) in [(360, false), (645, false), (1056, false), (700, true)] {
@@ -69,7 +69,7 @@ test "the Urdu table by course shows the first digits of its counts on a small p
   tab = open_tab("/")
   tab.resize(360, 740)
   enter(tab, "Time left", "19")
-  tab.click("اردو")
+  read_in(tab, :urdu)
   expect not tab.overflows_horizontally(css(".by-course .counts"))
 }
 
@@ -113,12 +113,12 @@ test "nothing that the page has to say lies over any part of a dialog" {
 
 test "the page switches to Urdu and back, and keeps what was entered" {
   tab = open_with(dip())
-  tab.click("اردو")
+  read_in(tab, :urdu)
   expect tab.attribute(css("html"), "dir") == "rtl"
   expect protected_to(tab) == "40 سم" and verdict(tab)[0] == "پانی باہر رہے گا"
 
   enter(tab, "باقی وقت", "۲")
-  tab.click("English")
+  read_in(tab, :english)
   expect protected_to(tab) == "20 cm"
 }
 
@@ -194,8 +194,8 @@ test "each field sets its own part of the situation" {
 test "whatever was entered, the page's three totals are the same" (given: Situation) {
   set_time_limit(120s)
   tab = open_with(given)
-  figures = tab.texts(css(".verdict dd"))
-  totals = if given.bags_laid() > 0 { figures[1..3] } else { figures[..1] }
+  in_verdict = figures(tab)
+  totals = if given.bags_laid() > 0 { in_verdict[1..3] } else { in_verdict[..1] }
 
   // The verdict has no total with spares, so the tables are held to each other's.
   shown = tab.texts(css(".total b"))

@@ -75,6 +75,19 @@ pub fn gully() -> Situation {
   Situation { ..Example.open_end.situation(), survey, water: 255, sand: 200, hours: 48 }
 }
 
+pub table Language | link: Text | copy_button: Text {
+  english          | "English"  | "Copy as a message"
+  urdu             | "اردو"     | "پیغام کاپی کریں"
+}
+
+fn language_of(tab: BrowserTab) -> Language {
+  if tab.attribute(css("html"), "lang") == "ur" { :urdu } else { :english }
+}
+
+pub fn read_in(tab: BrowserTab, language: Language) {
+  if language_of(tab) != language { tab.click(language.link) }
+}
+
 pub fn enter(tab: BrowserTab, field: Str, text: Str) {
   tab.type(field, text)
   tab.press("enter")
@@ -97,19 +110,27 @@ pub fn protected_to(tab: BrowserTab) -> Text { tab.texts(css(".verdict strong"))
 
 pub fn verdict(tab: BrowserTab) -> List<Text> { tab.texts(css(".verdict h2, .verdict h2 ~ p")) }
 
-// The level, the headline and the bags in all.
-pub fn gist(tab: BrowserTab) -> List<Text> {
-  [protected_to(tab), verdict(tab)[0], tab.texts(css(".verdict dd"))[0]]
-}
+// The level, the headline and the first figure, which with no record is the bags in all.
+pub fn gist(tab: BrowserTab) -> List<Text> { [protected_to(tab), verdict(tab)[0], figures(tab)[0]] }
 
-// With a record: the level now, the bags laid, and the bags, sand and time that the plan takes.
+// The bags, sand and time that the plan takes. With a record, the level now and the bags laid come
+// before those.
 pub fn figures(tab: BrowserTab) -> List<Text> { tab.texts(css(".verdict dd")) }
 
 pub fn advice_list(tab: BrowserTab) -> List<Text> { tab.texts(css(".advice li > span")) }
 
 pub fn notices(tab: BrowserTab) -> List<Text> { tab.texts(css(".toast > span")) }
 
+// One column of the table by "stretch" or by "course".
+pub fn column_of(tab: BrowserTab, table: Str, label: Str) -> List<Text> {
+  tab.texts(css(".by-{table} td[data-label='{label}']"))
+}
+
+pub fn copy_message(tab: BrowserTab) -> Text {
+  tab.click(language_of(tab).copy_button)
+  tab.copied() else ""
+}
+
 pub fn message_lines(tab: BrowserTab) -> List<Text> {
-  tab.click("Copy as a message")
-  (tab.copied() else "").lines().map(line => "{line}")
+  copy_message(tab).lines().map(line => "{line}")
 }

@@ -2,8 +2,8 @@ import test_tabs { css, open_tab }
 import ./entry { Quantity, write_tenths }
 import ./examples { Example }
 import ./helpers {
-  dip, enter, figures, finished_on, flat_line, flat_line_begun, gist, message_lines, open_with,
-  three_courses_down,
+  column_of, copy_message, dip, enter, figures, finished_on, flat_line, flat_line_begun, gist,
+  message_lines, open_with, read_in, three_courses_down,
 }
 import ./rules/situation { Situation }
 import ./rules/survey { Level, line_over }
@@ -15,8 +15,7 @@ test "the message has the verdict, the crew and each stretch that needs bags" {
   enter(tab, "Time left", "2.5")
   enter(tab, "Carrying: people", "4")
   enter(tab, "Laying: people", "3")
-  tab.click("Copy as a message")
-  expect tab.copied() == """
+  expect copy_message(tab) == """
     In 2 h 30 min, protected to 20 cm
     The water gets in
     That is 5 cm below the water, which is expected at 25 cm.
@@ -32,16 +31,14 @@ test "the message has the verdict, the crew and each stretch that needs bags" {
 test "a message about a tall barrier says that it can't be trusted, and why" {
   tall = Situation { ..dip(), survey: line_over([300, 0, 300]), water: 250, hours: 240, sand: 99 }
   tab = open_with(tall)
-  tab.click("Copy as a message")
-  lines = (tab.copied() else "").lines()
+  lines = message_lines(tab)
   expect lines[1] == "Above the water, but too tall to trust"
   expect lines[4].starts_with("The full barrier would stand 270 cm tall. One that tall can slide")
 }
 
 test "an example's message begins by saying that it's made up" {
   tab = open_tab("/")
-  tab.click("Copy as a message")
-  expect (tab.copied() else "").starts_with("This ground is made up.\nIn 10 h, protected to 60 cm")
+  expect copy_message(tab).starts_with("This ground is made up.\nIn 10 h, protected to 60 cm")
 }
 
 test "every warning that's on the page is in the message" (
@@ -53,16 +50,14 @@ test "every warning that's on the page is in the message" (
   set_time_limit(5m)
   survey = example?.situation().survey else line_over([start, 0, finish])
   tab = open_with(Situation { ..dip(), survey, water })
-  tab.click("Copy as a message")
-  lines = (tab.copied() else "").lines()
+  lines = message_lines(tab)
   for warning in tab.texts(css(".urgent > span")) { expect lines.has(warning) }
   expect lines.has("This ground is made up.") == (tab.count(css(".example-notice")) == 1)
 }
 
 test "with a record, the message has what's protected now, what's laid and what the plan takes" {
   tab = open_with(three_courses_down())
-  tab.click("Copy as a message")
-  expect tab.copied() == """
+  expect copy_message(tab) == """
     In 4 h, protected to 70 cm
     The water stays out
     That is 20 cm above the water, which is expected at 50 cm.
@@ -110,9 +105,8 @@ test "with a record, its spares are for the bags to lay, and a finished stretch 
 
 test "the message gives the spares in Urdu too" {
   tab = open_with(Situation { ..flat_line(), spares: 10 })
-  tab.click("اردو")
-  tab.click("پیغام کاپی کریں")
-  lines = (tab.copied() else "").lines()
+  read_in(tab, :urdu)
+  lines = message_lines(tab)
   expect lines[6] == "اضافی سمیت بوریاں: 660" and lines[7].contains("(اضافی سمیت 220)")
 }
 
@@ -130,9 +124,8 @@ test "a stretch's line is whole in Urdu, with or without a record and spares" {
     ),
   )
   tab = open_with(given)
-  tab.click("اردو")
-  tab.click("پیغام کاپی کریں")
-  expect (tab.copied() else "").contains(line)
+  read_in(tab, :urdu)
+  expect copy_message(tab).contains(line)
 }
 
 const lacks_180 = "The full barrier has 4 courses. It still lacks 180 bags, or 1.6 m³ of sand."
@@ -163,11 +156,10 @@ test "a message that has every kind of line gives them in order" {
   enter(tab, "Sand", "4.5")
   enter(tab, "Top of the wall at C", "35")
   enter(tab, "Safety margin", "x")
-  expect tab.texts(css(".by-course td[data-label='With spares']")) == ["0", "0", "62"]
+  expect column_of(tab, "course", "With spares") == ["0", "0", "62"]
   expect tab.has_text(css(".by-course .evened-out"), "The largest row has 1 more spare,")
 
-  tab.click("Copy as a message")
-  expect tab.copied() == """
+  expect copy_message(tab) == """
     In 10 h, protected to 30 cm
     Not sure, since a number is refused
     The entry in “Safety margin” is refused, so 15 is still in use.
@@ -196,8 +188,7 @@ test "when only the time runs out, the message says what's lacking, and asks for
 
 test "with no record, the message says what the full barrier takes only if it's out of reach" {
   tab = open_with(flat_line())
-  tab.click("Copy as a message")
-  expect tab.copied() == """
+  expect copy_message(tab) == """
     In 10 h, protected to 40 cm
     The water stays out
     That is 15 cm above the water, which is expected at 25 cm.
@@ -217,12 +208,11 @@ test "with no record, the message says what the full barrier takes only if it's 
 
 test "in Urdu too, a plan's sand isn't called what's needed, and the message asks for more" {
   tab = open_with(Situation { ..each(flat_line(), flat_line_begun()), sand: 0 })
-  tab.click("اردو")
+  read_in(tab, :urdu)
   expect tab.has_text(css(".verdict"), "لگنے والی ریت")
     and not tab.has_text(css(".verdict"), "درکار")
 
-  tab.click("پیغام کاپی کریں")
-  copied = tab.copied() else ""
+  copied = copy_message(tab)
   expect copied.contains("مزید 5.3 مکعب میٹر ریت کا بندوبست کریں۔") and not copied.contains("درکار")
 }
 

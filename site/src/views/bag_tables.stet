@@ -56,8 +56,8 @@ live has_spares = state.given.has_spares()
 
 pub view ByStretch() {
   live columns = [
-    column("name", :stretch), figures("length", :stretch_length), figures("courses", :courses),
-    figures("base", :widest),
+    column("name", :stretch), number_column("length", :stretch_length),
+    number_column("courses", :courses), number_column("base", :widest),
   ] + bag_columns(@has_record, @has_spares)
   live table = data_table.table(
     stretch_rows(state.given, state.current_plan, state.with_spares),
@@ -81,10 +81,10 @@ pub view ByCourse() {
   live columns = [
     column("number", :course),
     column("place", :course_place, cell_class: "wrap place"),
-    figures("top", :course_top),
-    figures("across", :bags_across, cell_class: "across"),
+    number_column("top", :course_top),
+    number_column("across", :bags_across, cell_class: "across"),
     column("add", :across_to_add, cell_class: "wrap to-add"),
-    figures("done", if @has_record { :done_from_now } else { :done_after }),
+    number_column("done", if @has_record { :done_from_now } else { :done_after }),
   ].filter(it => @has_record or it.field != "add") + bag_columns(@has_record, @has_spares)
   live table = data_table.table(
     course_rows(state.given, state.current_plan, state.with_spares),
@@ -175,18 +175,18 @@ fn column(field: Str, label: Say, cell_class: HtmlName? = none) -> Column {
   data_table.column(field, say(label), sortable: false, cell_class: cell_class)
 }
 
-fn figures(field: Str, label: Say, cell_class: HtmlName? = none) -> Column {
+fn number_column(field: Str, label: Say, cell_class: HtmlName? = none) -> Column {
   Column { ..column(field, label, cell_class: cell_class), numeric: true }
 }
 
 fn bag_columns(with_record: Bool, with_spares: Bool) -> List<Column> {
   var columns: List<Column> = if with_record {
-    [figures("laid", :laid, cell_class: "laid"), figures("bags", :to_lay)]
+    [number_column("laid", :laid, cell_class: "laid"), number_column("bags", :to_lay)]
   } else {
-    [figures("bags", :bags)]
+    [number_column("bags", :bags)]
   }
 
-  if with_spares { columns.push(figures("with_spares", :with_spares)) }
+  if with_spares { columns.push(number_column("with_spares", :with_spares)) }
   columns
 }
 

@@ -1,7 +1,7 @@
 import test_tabs { BrowserTab, css }
 import ../helpers {
-  advice_list, dip, enter, finished_on, flat_line, flat_line_begun, gist, mark, open_on_phone,
-  open_with, save_record, sealed_line, three_courses_down,
+  advice_list, column_of, dip, enter, figures, finished_on, flat_line, flat_line_begun, gist, mark,
+  open_on_phone, open_with, save_record, sealed_line, three_courses_down,
 }
 import ../rules/bag { Bag }
 import ../rules/crew { Crew, Rates }
@@ -141,11 +141,11 @@ test "with a record, both tables give the bags laid and the bags to lay" {
 
 test "a course says how many across to add on each stretch, and leaves out those that need none" {
   tab = open_with(sealed_line([[2], [9, 5], [4, 2]]))
-  expect tab.texts(css(".by-course td:nth-child(5)"))[..3]
+  expect column_of(tab, "course", "Across to add")[..3]
     == ["2 on C–D", "3 on A–B and C–D", "4 on A–B, B–C, C–D, and D–E"]
 
   uneven = open_with(sealed_line([[2], [9, 4]]))
-  expect uneven.texts(css(".by-course td:nth-child(5)"))[1] == "3 on A–B; 1 on B–C; 5 on C–D"
+  expect column_of(uneven, "course", "Across to add")[1] == "3 on A–B; 1 on B–C; 5 on C–D"
 }
 
 test "recorded courses above the plan are listed, where they were laid" {
@@ -159,10 +159,11 @@ test "recorded courses above the plan are listed, where they were laid" {
 
 // The column "With spares" and its total, by stretch and then by course.
 fn spares_shown(tab: BrowserTab) -> List<Text> {
-  [".by-stretch", ".by-course"].map(panel => {
+  ["stretch", "course"].map(table => {
+    panel = ".by-{table}"
     expect tab.texts(css("{panel} th:last-child")) == ["With spares"]
     expect tab.texts(css("{panel} .total span")).last() == "Bags with spares"
-    cells = tab.texts(css("{panel} td[data-label='With spares']"))
+    cells = column_of(tab, table, "With spares")
     "{cells.join(" + ")} = {tab.texts(css("{panel} .total b")).last() else ""}"
   })
 }
@@ -183,7 +184,7 @@ test "spares add a column and a total to both tables, through a reload and until
   if is_reloaded { tab.reload() }
   expect spares_shown(tab) == ["220 + 440 = 660", "264 + 198 + 132 + 66 = 660"]
   expect tab.texts(css(".total b")) == ["600", "660", "600", "660"]
-  expect tab.texts(css(".verdict dd")) == ["600", "5.3 m³", "3 h 20 min"]
+  expect figures(tab) == ["600", "5.3 m³", "3 h 20 min"]
   expect tab.count(css(".evened-out")) == 0
 
   if is_reloaded { return }

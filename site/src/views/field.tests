@@ -1,5 +1,7 @@
 import test_tabs { BrowserTab, css }
-import ../helpers { enter, flat_line, gist, message_lines, open_on_phone, open_with }
+import ../helpers {
+  Language, enter, flat_line, gist, message_lines, open_on_phone, open_with, read_in,
+}
 import ../rules/bag { Bag }
 import ../rules/crew { Crew, Rates }
 import ../rules/situation { Situation }
@@ -105,7 +107,7 @@ test "text that's refused only as Copy is pressed is in that message" {
 
 test "a refusal is told in Urdu too" {
   tab = open_with(with_every_field())
-  tab.click("اردو")
+  read_in(tab, :urdu)
   enter(tab, "متوقع سطح", "90.5")
   enter(tab, "C سے A تک فاصلہ", "0")
   expect gist(tab)[1] == "یقینی نہیں، کیونکہ ایک عدد قبول نہیں ہوا"
@@ -239,7 +241,7 @@ test "from 320 pixels up, every field shows its longest number, and each peg its
   set_time_limit(5m)
   given = with_longest_numbers()
   tab = if each(true, false) { open_on_phone(given, 320, 740) } else { open_with(given) }
-  if each("en", "ur") == "ur" { tab.click("اردو") }
+  read_in(tab, each(Language.all))
   tab.click(css(".record-buttons button:first-child"))
   tab.click(css("li:first-child > .stretch"))
   tab.type(css("#hours-now"), "239.5")

@@ -1,7 +1,8 @@
 import test_tabs { BrowserTab, css, open_tab, wait }
 import ../examples { Example }
 import ../helpers {
-  advice_list, dip, enter, gist, message_lines, open_on_phone, open_with, protected_to, verdict,
+  Language, advice_list, dip, enter, gist, message_lines, open_on_phone, open_with, protected_to,
+  read_in, verdict,
 }
 import ../rules/survey { Level, Meters, Peg, Survey, line_over }
 import ../rules/situation { Situation }
@@ -313,7 +314,7 @@ test "on a phone, the pegs' numbers and buttons show whole in either language" {
   measured: List<(Level, Meters)> = [(105, 12.5), (-15, 100), (0, 7.5), (-105, 25), (120, 1)]
   survey = Survey { pegs: measured.map(((ground, to_next)) => Peg { ground, to_next }) }
   tab = open_on_phone(Situation { ..dip(), survey }, 360, 740)
-  if each("ur", "en") == "ur" { tab.click("اردو") }
+  read_in(tab, each(Language.all))
   for width in [360, 320, 390] {
     tab.resize(width, 740)
     expect tab.count(css(".pegs input")) == 9 and not tab.overflows_horizontally(css(".pegs input"))

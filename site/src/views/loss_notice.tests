@@ -10,7 +10,7 @@ import ../examples
 
 with test_tabs
 
-fn laid(tab: BrowserTab) -> Int? { saved_by(tab)?.bags_laid() }
+fn saved_bags_laid(tab: BrowserTab) -> Int? { saved_by(tab)?.bags_laid() }
 
 fn notice_undo() -> Text { css(".toast button", text: "Undo") }
 
@@ -19,30 +19,32 @@ fn page_undo() -> Text { css(".toolbar [aria-label=Undo]") }
 test "a stretch whose height changes is forgotten, the page says so, and Undo brings it back" {
   tab = open_with(finished_on(4))
   enter(tab, "Ground at peg E", "40")
-  expect notices(tab) == ["The record of D–E is forgotten: 224 bags."] and laid(tab) == 1107
+  expect notices(tab) == ["The record of D–E is forgotten: 224 bags."]
+    and saved_bags_laid(tab) == 1107
 
   tab.click(page_undo())
-  expect notices(tab).is_empty() and laid(tab) == 1331
+  expect notices(tab).is_empty() and saved_bags_laid(tab) == 1331
 
   tab.click("Redo")
   expect notices(tab).size == 1
 
   enter(tab, "Ground at peg E", "35")
-  expect laid(tab) == 1107
+  expect saved_bags_laid(tab) == 1107
 }
 
 test "a new lowest level or another bag forgets the whole record" {
   tab = open_with(finished_on(4))
   (field, typed) = each(("Ground at peg C", "-5"), ("Length", "36"), ("Thickness", "9"))
   enter(tab, field, typed)
-  expect notices(tab) == ["The whole record is forgotten: 1,331 bags."] and laid(tab) == 0
+  expect notices(tab) == ["The whole record is forgotten: 1,331 bags."]
+    and saved_bags_laid(tab) == 0
 }
 
 test "a stretch that goes is named by the letters that it had" {
   tab = open_with(finished_on(4))
   tab.click(each("Remove peg A", "Add a peg after A"))
   expect notices(tab) == ["The record of what was A–B is forgotten: 297 bags."]
-  expect laid(tab) == 1034
+  expect saved_bags_laid(tab) == 1034
 }
 
 test "the notice outlasts later changes, and the page's own Undo takes them back one by one" {
@@ -62,7 +64,7 @@ test "the notice goes when another tab's change ends Undo" {
   expect notices(tab).size == 1
 
   enter(open_tab("/"), "Sand", "20")
-  expect notices(tab).is_empty() and laid(tab) == 1107
+  expect notices(tab).is_empty() and saved_bags_laid(tab) == 1107
 }
 
 test "a drag forgets a record only if the peg is let go somewhere else" {
@@ -79,7 +81,8 @@ test "a drag forgets a record only if the peg is let go somewhere else" {
   }
 
   tab.pointer_up()
-  expect (laid(tab), notices(tab).size) == if is_put_back { (1331, 0) } else { (1107, 1) }
+  expect (saved_bags_laid(tab), notices(tab).size)
+    == if is_put_back { (1331, 0) } else { (1107, 1) }
 }
 
 test "an example with a record is still made up, and starting from it again asks and clears" {
@@ -119,7 +122,7 @@ test "after a newer forecast the notice has no Undo, until that forecast is undo
   expect tab.value("Expected level") == "25" and notices(tab) == told
 
   tab.click(notice_undo())
-  expect tab.value("Distance from B to C") == "14" and laid(tab) == 420
+  expect tab.value("Distance from B to C") == "14" and saved_bags_laid(tab) == 420
 }
 
 test "a later loss replaces the notice, and its Undo brings back the earlier one" {
@@ -226,7 +229,9 @@ test "a loss that's older than the 200 steps that are kept isn't offered to be u
   enter(tab, "Distance from B to C", "15")
   for _ in 0..200 { tab.click("Filling: one more") }
   while tab.is_enabled(page_undo()) { tab.click(page_undo()) }
-  expect laid(tab) == 140 and notices(tab).size == 1 and not tab.is_visible(notice_undo())
+  expect saved_bags_laid(tab) == 140
+    and notices(tab).size == 1
+    and not tab.is_visible(notice_undo())
 }
 
 type Move =

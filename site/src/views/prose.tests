@@ -1,5 +1,5 @@
 import test_tabs { css }
-import ../helpers { dip, open_with }
+import ../helpers { dip, open_with, read_in }
 import ../rules/situation { Situation }
 
 test "cutting text into pieces loses none of it" (text: Text) {
@@ -15,7 +15,7 @@ test "each number in the advice stays with its unit, in either language" with te
   tab = open_with(Situation { ..dip(), hours: 0, sand: 2 })
   expect tab.texts(css(".advice li .measure")) == ["1.3 m³", "6 h", "14 min."]
 
-  tab.click("اردو")
+  read_in(tab, :urdu)
   expect tab.texts(css(".advice li .measure")) == ["1.3 مکعب", "6 گھنٹے", "14 منٹ"]
 }
 

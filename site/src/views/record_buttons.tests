@@ -1,7 +1,7 @@
 // Planning on from a record, from start to finish, as a volunteer would do it.
 import test_tabs { BrowserTab, css, open_tab, role }
 import ../helpers {
-  advice_list, enter, figures, gist, gully, mark, message_lines, open_with, protected_to,
+  advice_list, column_of, enter, figures, gist, gully, mark, message_lines, open_with, protected_to,
   save_record, verdict,
 }
 import ../rules/situation { Situation }
@@ -31,12 +31,6 @@ fn levels_and_bags(tab: BrowserTab) -> List<Text> {
   [figures(tab)[0], protected_to(tab), bags[0], bags[1]]
 }
 
-fn laid(tab: BrowserTab, table: Str) -> List<Text> {
-  tab.texts(css(".by-{table} td:nth-last-child(2)"))
-}
-
-fn to_lay(tab: BrowserTab, table: Str) -> List<Text> { tab.texts(css(".by-{table} td:last-child")) }
-
 test "three finished courses count toward the plan, through a reload and until Undo" {
   tab = open_sealed()
   record(tab, 3, "")
@@ -47,8 +41,8 @@ test "three finished courses count toward the plan, through a reload and until U
   if is_reloaded { tab.reload() }
   expect figures(tab) == ["30 cm", "621", "710", "6.3 m³", "3 h 57 min"]
   expect protected_to(tab) == "70 cm" and verdict(tab)[0] == "The water stays out"
-  expect laid(tab, "stretch") == ["117", "225", "235", "44"]
-  expect to_lay(tab, "stretch") == ["180", "150", "200", "180"]
+  expect column_of(tab, "stretch", "Laid") == ["117", "225", "235", "44"]
+  expect column_of(tab, "stretch", "To lay") == ["180", "150", "200", "180"]
   expect tab.is_visible("Sand left for 1,207 bags")
   if is_reloaded { return }
 
@@ -63,9 +57,9 @@ test "when the forecast rises, widening what's there reaches higher than startin
   enter(tab, "Time left", "6.5")
   expect levels_and_bags(tab) == ["30 cm", "80 cm", "621", "1,126"]
   expect verdict(tab)[0] == "Above the water, but only just" and figures(tab)[4] == "6 h 16 min"
-  expect tab.texts(css(".by-course td:nth-child(5)"))[..3]
+  expect column_of(tab, "course", "Across to add")[..3]
     == ["1 on B–C and C–D", "1 on A–B, B–C, and C–D", "1 on A–B, B–C, C–D, and D–E"]
-  expect to_lay(tab, "course") == ["25", "43", "64", "284", "284", "213", "142", "71"]
+  expect column_of(tab, "course", "To lay") == ["25", "43", "64", "284", "284", "213", "142", "71"]
   expect tab.has_text(css(".advice"), "It still lacks 1,613 bags")
   expect advice_list(tab)[0] == "Find 3.6 m³ more sand."
 
@@ -84,7 +78,8 @@ test "with little time one course is added, and with no sand left none is" {
   tab = open_sealed()
   record(tab, 3, "4")
   enter(tab, "Time left", "1")
-  expect protected_to(tab) == "40 cm" and to_lay(tab, "course") == ["0", "0", "0", "71"]
+  expect protected_to(tab) == "40 cm"
+    and column_of(tab, "course", "To lay") == ["0", "0", "0", "71"]
 
   enter(tab, "Sand", "5")
   expect levels_and_bags(tab) == ["30 cm", "30 cm", "621", "0"]
@@ -95,7 +90,7 @@ test "one bare stretch holds the level down, and gets all the bags to lay" {
   tab = open_sealed()
   record(tab, 7, "1", ["A–B", "B–C", "C–D"])
   expect levels_and_bags(tab) == ["20 cm", "60 cm", "1,107", "152"]
-  expect to_lay(tab, "stretch") == ["0", "0", "0", "152"]
+  expect column_of(tab, "stretch", "To lay") == ["0", "0", "0", "152"]
 
   enter(tab, "Time left", "1.3")
   expect levels_and_bags(tab) == ["20 cm", "70 cm", "1,107", "224"]
@@ -123,7 +118,8 @@ test "a finished barrier outlasts lower water, an open end and a wider base" {
   tab.click("End E is sealed against a wall or bank")
   tab.type("Width of the base", "3 × the height (sturdier)")
   enter(tab, "Time left", "0")
-  expect levels_and_bags(tab) == ["50 cm", "50 cm", "1,331", "0"] and laid(tab, "course").size == 7
+  expect levels_and_bags(tab) == ["50 cm", "50 cm", "1,331", "0"]
+    and column_of(tab, "course", "Laid").size == 7
 }
 
 test "a new stretch starts bare, and the others keep their record" {
@@ -133,7 +129,8 @@ test "a new stretch starts bare, and the others keep their record" {
   enter(tab, "Distance from E to F", "5")
   enter(tab, "Ground at peg F", "80")
   expect levels_and_bags(tab) == ["30 cm", "70 cm", "1,331", "51"]
-  expect to_lay(tab, "stretch") == ["0", "0", "0", "0", "51"] and tab.count(css(".toast")) == 0
+  expect column_of(tab, "stretch", "To lay") == ["0", "0", "0", "0", "51"]
+    and tab.count(css(".toast")) == 0
 }
 
 test "stretches keep their record when their pegs are relettered" {
@@ -141,7 +138,7 @@ test "stretches keep their record when their pegs are relettered" {
   record(tab, 7, "3")
   tab.click("Remove peg A")
   expect levels_and_bags(tab) == ["10 cm", "10 cm", "1,034", "0"]
-  expect laid(tab, "stretch") == ["375", "435", "224"]
+  expect column_of(tab, "stretch", "Laid") == ["375", "435", "224"]
   expect verdict(tab)[1].contains("the open end at peg A")
 }
 

@@ -1,7 +1,7 @@
 import test_tabs { BrowserTab, css, open_tab, role, wait }
 import ../helpers {
-  enter, figures, finished_on, flat_line_begun, mark, notices, open_on_phone, open_with,
-  save_record, saved_by, sealed_line, three_courses_down,
+  Language, enter, figures, finished_on, flat_line_begun, mark, notices, open_on_phone, open_with,
+  read_in, save_record, saved_by, sealed_line, three_courses_down,
 }
 import ../rules/survey { Level, line_over, ring_of }
 
@@ -168,7 +168,7 @@ test "with 26 pegs on a small phone, it all fits, and the time and Save stay in 
   survey = ring_of(line_over(List.filled_by(26, i => Level(i * 7 % 30))))
   tab = open_with(Situation { ..sealed_line(), survey, hours: 240, sand: 999 })
   tab.resize(360, 640)
-  if each("en", "ur") == "ur" { tab.click("اردو") }
+  read_in(tab, each(Language.all))
   tab.click(css(".record-buttons button"))
   tab.click(css(".record-form .segmented button:last-child"))
   tab.click(css("li:last-child > .stretch"))
@@ -185,9 +185,9 @@ test "on a phone, the form can be saved or cancelled while there's a notice of a
   set_time_limit(120s)
   (width, height) = each((360, 740), (390, 844), (740, 360))
   tab = open_on_phone(flat_line_begun(), width, height)
-  is_urdu = each(false, true)
-  if is_urdu { tab.click("اردو") }
-  distance = if is_urdu { "B سے C تک فاصلہ" } else { "Distance from B to C" }
+  language = each(Language.all)
+  read_in(tab, language)
+  distance = if language == :urdu { "B سے C تک فاصلہ" } else { "Distance from B to C" }
   enter(tab, distance, "15")
   told = notices(tab)
   expect told.size == 1

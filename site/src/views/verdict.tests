@@ -1,7 +1,8 @@
 import test_tabs { css, role }
 import ../helpers {
-  dip, enter, figures, finished_on, flat_line, gist, gully, mark, message_lines, open_with,
-  protected_to, save_record, sealed_line, three_courses_down, verdict,
+  Language, column_of, copy_message, dip, enter, figures, finished_on, flat_line, gist, gully, mark,
+  message_lines, open_with, protected_to, read_in, save_record, sealed_line, three_courses_down,
+  verdict,
 }
 import ../rules/survey { line_over }
 
@@ -51,8 +52,7 @@ test "levels below the mark are planned and reported like any others" {
   for peg in ["A", "B", "C"] { enter(tab, "Ground at peg {peg}", "-100") }
   enter(tab, "Expected level", "-75")
   expect gist(tab) == ["-60 cm", "The water stays out", "600"]
-  expect tab.texts(css(".by-course td[data-label='Top at']"))
-    == ["-90 cm", "-80 cm", "-70 cm", "-60 cm"]
+  expect column_of(tab, "course", "Top at") == ["-90 cm", "-80 cm", "-70 cm", "-60 cm"]
 
   tab.click("Record progress")
   mark(tab, 2)
@@ -81,10 +81,10 @@ test "a number that's refused changes nothing, and the field says so until it's 
 
 test "the totals are those of the barrier that can be finished" {
   tab = open_with(dip())
-  expect tab.texts(css(".verdict dd")) == ["374", "3.3 m³", "6 h 14 min"]
+  expect figures(tab) == ["374", "3.3 m³", "6 h 14 min"]
 
   enter(tab, "Time left", "6")
-  expect tab.texts(css(".verdict dd")) == ["192", "1.7 m³", "3 h 12 min"]
+  expect figures(tab) == ["192", "1.7 m³", "3 h 12 min"]
 }
 
 test "everything that reports the protection gives the open end, and not the crest" {
@@ -95,8 +95,7 @@ test "everything that reports the protection gives the open end, and not the cre
     expect tab.attribute(css(part), "data-outcome") == "flooded"
   }
 
-  tab.click("Copy as a message")
-  expect (tab.copied() else "").starts_with("In 9 h 30 min, protected to 15 cm")
+  expect copy_message(tab).starts_with("In 9 h 30 min, protected to 15 cm")
 }
 
 const too_tall = "Above the water, but too tall to trust"
@@ -144,7 +143,7 @@ test "a tall barrier's mark is never green as it goes up, and its printout has t
 test "the longest headline fits a small phone when it's pinned, in either language" {
   tab = open_with(gully())
   tab.resize(360, 740)
-  if each("en", "ur") == "ur" { tab.click("اردو") }
+  read_in(tab, each(Language.all))
   pinned = tab.bounding_box(css(".pinned"))
   expect pinned.x >= 0.0 and pinned.x + pinned.width <= 360.0
   expect not tab.overflows_horizontally(css("html"))
