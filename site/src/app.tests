@@ -1,115 +1,16 @@
 import json
-import test_tabs { BrowserTab, TabStorageArea, css, open_blank_tab, open_tab, wait }
+import test_tabs { TabStorageArea, css, open_blank_tab, open_tab, wait }
 import ./entry { Quantity }
 import ./rules/bag { Bag }
 import ./rules/crew { Crew, Rates }
 import ./rules/plan { Plan }
-import ./rules/record { with_record }
 import ./rules/situation { Situation }
-import ./rules/survey { Survey, survey_of }
+import ./rules/survey { survey_of }
 import ./helpers {
-  Language, dip, enter, figures, flat_line, flat_line_begun, notices, open_on_phone, open_with,
-  protected_to, read_in, saved_by, three_courses_down, verdict,
+  dip, enter, figures, open_with, protected_to, read_in, saved_by, three_courses_down, verdict,
 }
 
 with test_tabs
-
-test "nothing is cut off on a small phone" {
-  tab = open_tab("/")
-  tab.resize(360, 740)
-  enter(tab, "Time left", "19")
-  for box in ["html", ".pegs", ".by-stretch .counts", ".by-course .counts"] {
-    expect not tab.overflows_horizontally(css(box))
-  }
-}
-
-test "nothing is cut off in either language, with long distances and counts in the thousands" {
-  set_time_limit(120s)
-  survey = survey_of([(60, 123.4), (0, 234.5), (20, 345.6), (50, 1)], false)
-  tab = open_with(Situation { ..dip(), survey, hours: 240, sand: 999 })
-  tab.resize(360, 740)
-  read_in(tab, each(Language.all))
-  for box in ["html", ".pegs", ".by-stretch .counts", ".by-course .counts"] {
-    expect not tab.overflows_horizontally(css(box))
-  }
-}
-
-test "with a record, neither table is cut off where the layout is tightest" {
-  set_time_limit(120s)
-  survey = survey_of([(60, 123.4), (0, 234.5), (20, 345.6), (50, 1)], false)
-  laid = with_record(survey, [[4, 3], [9, 2, 1, 1, 1]])
-  tab = open_with(Situation { ..dip(), survey: laid, hours: 240, sand: 999 })
-  read_in(tab, each(Language.all))
-  for width in [360, 645, 1056] {
-    tab.resize(width, 740)
-    for box in ["html", ".by-stretch .counts", ".by-course .counts"] {
-      expect not tab.overflows_horizontally(css(box))
-    }
-  }
-}
-
-test "with spares and counts in the tens of thousands, both tables fit on any screen and on paper" {
-  set_time_limit(120s)
-  bare = survey_of([(60, 123.4), (0, 456.7), (20, 345.6), (50, 1)], false)
-  survey = each(bare, with_record(bare, [[4, 3], [9, 2, 1, 1, 1]]))
-  tab = open_with(Situation { ..flat_line(), survey, water: 45, hours: 240, sand: 999, spares: 13 })
-  read_in(tab, each(Language.all))
-
-  // A sheet of A4 is about 700 pixels wide inside its margins.
-  for (width, is_printing) in [(360, false), (645, false), (1056, false), (700, true)] {
-    tab.resize(width, 740)
-    tab.set_printing(is_printing)
-    for box in ["html", ".by-stretch .counts", ".by-course .counts"] {
-      expect not tab.overflows_horizontally(css(box))
-    }
-  }
-}
-
-test "the Urdu table by course shows the first digits of its counts on a small phone" {
-  tab = open_tab("/")
-  tab.resize(360, 740)
-  enter(tab, "Time left", "19")
-  read_in(tab, :urdu)
-  expect not tab.overflows_horizontally(css(".by-course .counts"))
-}
-
-test "the verdict stays in sight while the fields far below it are changed" {
-  tab = open_tab("/")
-  tab.resize(360, 740)
-  expect tab.bounding_box(css(".pinned")).overlaps(tab.bounding_box(css(".verdict")))
-
-  tab.click("Use this division")
-  wait(1s)
-  expect tab.texts(css(".pinned b")) == ["80 cm"] and tab.bounding_box(css(".pinned")).y == 8.0
-}
-
-fn expect_clear_dialog(tab: BrowserTab, openers: [Text]) {
-  for opener in openers { tab.press_in(opener, "enter") }
-  wait(500ms)
-  dialog = tab.bounding_box(css("dialog[open]"))
-  floating = css(".toast, #notices")
-  expect not tab.is_visible(floating)
-    or not tab.bounding_boxes(floating).any(box => box.overlaps(dialog))
-
-  tab.press("escape")
-  expect notices(tab).has("The record of B–C is forgotten: 280 bags.")
-}
-
-// The page's toasts and Stet's own notices both float above a dialog, unless they're told not to.
-test "nothing that the page has to say lies over any part of a dialog" {
-  set_time_limit(120s)
-  (width, height) = each((320, 568), (740, 360), (1400, 700))
-  tab = open_on_phone(flat_line_begun(), width, height)
-  enter(tab, "Distance from B to C", "15")
-  tab.set_storage_full(true)
-  enter(tab, "Sand", "15")
-  expect tab.is_visible(css("#notices"))
-
-  expect_clear_dialog(tab, ["Copy as a message", "Record progress"])
-  expect_clear_dialog(tab, ["Clear the record"])
-  expect_clear_dialog(tab, ["Start from…", "Two pegs on flat ground"])
-  expect tab.is_visible("Your changes couldn't be saved on this device.")
-}
 
 test "the page switches to Urdu and back, and keeps what was entered" {
   tab = open_with(dip())

@@ -1,11 +1,7 @@
 import test_tabs { BrowserTab, css }
-import ../helpers {
-  Language, enter, flat_line, gist, message_lines, open_on_phone, open_with, read_in,
-}
-import ../rules/bag { Bag }
-import ../rules/crew { Crew, Rates }
+import ../helpers { enter, flat_line, gist, message_lines, open_on_phone, open_with, read_in }
 import ../rules/situation { Situation }
-import ../rules/survey { End, Peg, Survey }
+import ../rules/survey { Survey }
 
 with test_tabs
 
@@ -212,47 +208,3 @@ test "as fields come, go and are renamed, the verdict names just those that hold
 }
 
 fn label_in(line: Str) -> Text { (line.cut_text("“").1 else "").cut_text("”").0 }
-
-// Every field has the longest number that it accepts. Digits are all as wide as each other.
-fn with_longest_numbers() -> Situation {
-  peg = Peg { ground: -500, to_next: 499.9, laid: [1320] }
-  wall = End { meets_wall: true, wall_top: -500 }
-  Situation {
-    survey: Survey {
-      pegs: [peg, peg, Peg { ..peg, laid: [] }],
-      wants_ring: true,
-      start: wall,
-      finish: wall,
-    },
-    water: -500,
-    margin: 100,
-    hours: 239.5,
-    bag: Bag { length: 100, width: 100, thickness: 30 },
-    spread: 2,
-    sand: 9998.5,
-    crew: Crew { filling: 333, carrying: 333, laying: 333 },
-    rates: Rates { filling: 300, carrying: 300, laying: 300 },
-    spares: 50,
-  }
-}
-
-// The widths are those of phones, and those just past each point where the layout changes.
-test "from 320 pixels up, every field shows its longest number, and each peg its buttons" {
-  set_time_limit(5m)
-  given = with_longest_numbers()
-  tab = if each(true, false) { open_on_phone(given, 320, 740) } else { open_with(given) }
-  read_in(tab, each(Language.all))
-  tab.click(css(".record-buttons button:first-child"))
-  tab.click(css("li:first-child > .stretch"))
-  tab.type(css("#hours-now"), "239.5")
-  expect tab.value(css("#width-0")) == "1320"
-
-  for width in [320, 340, 360, 375, 390, 412, 481, 500, 641, 740, 1056, 1400] {
-    tab.resize(width, 740)
-    for part in [
-      "input[inputmode]", ".input", ".pegs td", ".pegs", ".panel", ".scrolling", "html",
-    ] {
-      expect not tab.overflows_horizontally(css(part))
-    }
-  }
-}

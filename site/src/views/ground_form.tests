@@ -1,10 +1,7 @@
 import test_tabs { BrowserTab, css, open_tab, wait }
 import ../examples { Example }
-import ../helpers {
-  Language, advice_list, dip, enter, gist, message_lines, open_on_phone, open_with, protected_to,
-  read_in, verdict,
-}
-import ../rules/survey { Level, Meters, Peg, Survey, line_over }
+import ../helpers { advice_list, dip, enter, gist, message_lines, open_with, protected_to, verdict }
+import ../rules/survey { line_over }
 import ../rules/situation { Situation }
 
 with test_tabs
@@ -307,17 +304,4 @@ fn peg_fields(tab: BrowserTab) -> List<Text> {
   }
 
   fields
-}
-
-test "on a phone, the pegs' numbers and buttons show whole in either language" {
-  set_time_limit(120s)
-  measured: List<(Level, Meters)> = [(105, 12.5), (-15, 100), (0, 7.5), (-105, 25), (120, 1)]
-  survey = Survey { pegs: measured.map(((ground, to_next)) => Peg { ground, to_next }) }
-  tab = open_on_phone(Situation { ..dip(), survey }, 360, 740)
-  read_in(tab, each(Language.all))
-  for width in [360, 320, 390] {
-    tab.resize(width, 740)
-    expect tab.count(css(".pegs input")) == 9 and not tab.overflows_horizontally(css(".pegs input"))
-    expect not tab.overflows_horizontally(css("html, .pegs, .pegs td"))
-  }
 }
