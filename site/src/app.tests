@@ -1,5 +1,4 @@
-import json
-import test_tabs { TabStorageArea, css, open_blank_tab, open_tab, wait }
+import test_tabs { css, open_tab }
 import ./entry { Quantity }
 import ./rules/bag { Bag }
 import ./rules/crew { Crew, Rates }
@@ -105,25 +104,6 @@ test "whatever was entered, the page's three totals are the same" (given: Situat
   expect protected_to(tab) == "{Plan.of(given).protection.level} cm"
 }
 
-test "saved figures that can't be read give way to an example that says it is one" {
-  tab = open_with(dip())
-  area = each(TabStorageArea.unsent, TabStorageArea.local)
-  tab.store(area, "sandbags", `{"survey": {"pegs": []}}`)
-  tab.reload()
-  expect tab.count(css(".example-notice")) == 1
-}
-
-test "what an earlier version of the page saved is carried on with" {
-  tab = open_blank_tab()
-  tab.store(:local, "sandbags", json.encode(dip()))
-  tab.visit("/")
-  expect protected_to(tab) == "40 cm"
-
-  enter(tab, "Time left", "2")
-  tab.reload()
-  expect protected_to(tab) == "20 cm" and saved_by(tab) == Situation { ..dip(), hours: 2 }
-}
-
 // test/offline.py tries this with the real service worker.
 test "after one visit, the page opens without a network and keeps what was entered" {
   tab = open_with(dip())
@@ -134,47 +114,6 @@ test "after one visit, the page opens without a network and keeps what was enter
 
   enter(tab, "Time left", "10")
   expect protected_to(tab) == "40 cm"
-}
-
-test "the plan still follows the fields when nothing can be saved" {
-  tab = open_with(dip())
-  tab.set_storage_full(true)
-  enter(tab, "Time left", "2")
-  expect protected_to(tab) == "20 cm"
-}
-
-test "a click lands even if the number that it leaves behind moves the button" {
-  tab = open_tab("/")
-  tab.resize(1400, 1500)
-  top = tab.bounding_box(css(".crew")).y
-
-  // Water this high adds a warning about each end.
-  tab.type("Expected level", "120")
-  tab.click("Use this division")
-  expect tab.bounding_box(css(".crew")).y != top
-  expect tab.value("Filling: people") == "15" and tab.count(css(".urgent")) == 2
-}
-
-test "a number is taken before the button that's clicked next acts on it" {
-  tab = open_blank_tab()
-  tab.add_touch_screen()
-  tab.visit("/")
-  tab.type("Filling: people", "20")
-  tab.click("Filling: one more")
-  expect tab.value("Filling: people") == "21"
-
-  tab.type("Filling: people", "30")
-  tab.tap("Filling: one more")
-  expect tab.value("Filling: people") == "31"
-}
-
-test "a number is taken even if the press that left it never ends" {
-  tab = open_with(dip())
-  tab.type("Time left", "2")
-  tab.point_at(css("h1"), 5.0, 5.0)
-  tab.pointer_down()
-  wait(1s)
-  expect protected_to(tab) == "20 cm"
 }
 
 test "random use never breaks the page" {

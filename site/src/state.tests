@@ -1,5 +1,6 @@
-import test_tabs { BrowserTab, TabStorageArea, css, open_tab }
-import ./helpers { figures, gist, protected_to }
+import json
+import test_tabs { BrowserTab, TabStorageArea, css, open_blank_tab, open_tab }
+import ./helpers { dip, enter, figures, gist, open_with, protected_to, saved_by }
 
 with test_tabs
 
@@ -74,4 +75,30 @@ test "what was saved before there were spares opens with none, and keeps its rec
   tab.store(:unsent, "sandbags", text)
   tab.reload()
   expect tab.value("Spare bags") == "0" and figures(tab)[1..3] == ["420", "180"]
+}
+
+test "what an earlier version of the page saved is carried on with" {
+  tab = open_blank_tab()
+  tab.store(:local, "sandbags", json.encode(dip()))
+  tab.visit("/")
+  expect protected_to(tab) == "40 cm"
+
+  enter(tab, "Time left", "2")
+  tab.reload()
+  expect protected_to(tab) == "20 cm" and saved_by(tab) == Situation { ..dip(), hours: 2 }
+}
+
+test "saved figures that can't be read give way to an example that says it is one" {
+  tab = open_with(dip())
+  area = each(TabStorageArea.unsent, TabStorageArea.local)
+  tab.store(area, "sandbags", `{"survey": {"pegs": []}}`)
+  tab.reload()
+  expect tab.count(css(".example-notice")) == 1
+}
+
+test "the plan still follows the fields when nothing can be saved" {
+  tab = open_with(dip())
+  tab.set_storage_full(true)
+  enter(tab, "Time left", "2")
+  expect protected_to(tab) == "20 cm"
 }

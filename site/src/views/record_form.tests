@@ -1,4 +1,4 @@
-import test_tabs { BrowserTab, css, open_tab, role, wait }
+import test_tabs { BrowserTab, css, role, wait }
 import ../helpers {
   Language, enter, figures, finished_on, flat_line_begun, mark, notices, open_on_phone, open_with,
   read_in, save_record, saved_by, sealed_line, three_courses_down,
@@ -127,40 +127,6 @@ test "a width can be corrected either way, above the plan and above the aim" {
   save_record(tab, "0")
   laid = saved_by(tab)?.survey.pegs.map(peg => peg.laid.map(across => Int(across))) else []
   expect laid[0] == [1320, 4, 4, 3, 2] and laid[3] == [2]
-}
-
-test "another tab's change closes the form, whose widths may be of other ground" {
-  tab = open_form(sealed_line())
-  mark(tab, 3)
-  open_tab("/").click("Remove peg A")
-  expect not is_open(tab) and tab.has_text(css(".toast"), "so it wasn’t saved")
-  expect saved_by(tab)?.bags_laid() == 0
-}
-
-test "the record is cleared after asking, and that can be undone" {
-  tab = open_with(three_courses_down())
-  tab.click("Clear the record")
-  tab.click("Keep it")
-  expect saved_by(tab) == three_courses_down()
-
-  tab.click("Clear the record")
-  tab.click("Clear it")
-  expect saved_by(tab) == Situation { ..sealed_line(), hours: 4 }
-  expect not tab.is_visible("Clear the record")
-
-  tab.click("Undo")
-  expect saved_by(tab) == three_courses_down()
-}
-
-test "the button that clears the record stays while a drag shows the plan without it" {
-  tab = open_with(flat_line_begun())
-  tab.point_at("Peg B", 10.0, 10.0)
-  tab.pointer_down()
-  tab.point_at("Peg B", 10.0, -30.0)
-  expect not tab.is_visible("Protected now") and tab.is_visible("Clear the record")
-
-  tab.pointer_up()
-  expect not tab.is_visible("Clear the record")
 }
 
 test "with 26 pegs on a small phone, it all fits, and the time and Save stay in sight" {

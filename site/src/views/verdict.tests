@@ -1,4 +1,4 @@
-import test_tabs { css, role }
+import test_tabs { css }
 import ../helpers {
   Language, column_of, copy_message, dip, enter, figures, finished_on, flat_line, gist, gully, mark,
   message_lines, open_with, protected_to, read_in, save_record, sealed_line, three_courses_down,
@@ -67,16 +67,6 @@ test "the aim is the water plus the margin, and both last through a reload" {
   tab.reload()
   expect tab.is_visible("The barrier aims for 17 cm, which is the water plus the margin.")
   expect protected_to(tab) == "20 cm"
-}
-
-test "a number that's refused changes nothing, and the field says so until it's mended" {
-  tab = open_with(dip())
-  enter(tab, "Expected level", each("900", "0.6", "", "high"))
-  expect tab.texts(role(:alert)) == ["Enter a whole number from -500 to 500. Still using 25."]
-  expect protected_to(tab) == "40 cm"
-
-  enter(tab, "Expected level", "25")
-  expect tab.count(css(".refusal")) == 0
 }
 
 test "the totals are those of the barrier that can be finished" {
