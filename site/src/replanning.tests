@@ -167,3 +167,34 @@ test "a tall barrier that's laid stays too tall to trust when the water falls" {
     .starts_with("The bags that are laid reach 160 cm above the lowest peg.")
   expect message_lines(tab).has(advice_list(tab)[0])
 }
+
+test "the example in README.md runs as it's shown" {
+  tab = open_tab("/")
+  tab.click("Start from…")
+  tab.click("Two pegs on flat ground")
+  tab.click("Add a peg")
+  enter(tab, "Distance from A to B", "7")
+  enter(tab, "Distance from B to C", "14")
+  enter(tab, "Expected level", "25")
+  expect verdict(tab)[0] == "The water gets in" and tab.count(css(".urgent")) == 2
+
+  for peg in ["A", "C"] {
+    tab.click("End {peg} is sealed against a wall or bank")
+    enter(tab, "Top of the wall at {peg}", "120")
+  }
+
+  expect tab.is_visible("In 10 h, protected to")
+  expect gist(tab)[..2] == ["40 cm", "The water stays out"]
+  expect figures(tab) == ["600", "5.3 m³", "6 h 15 min"]
+  expect column_of(tab, "stretch", "Bags") == ["200", "400"]
+
+  enter(tab, "Time left", "4")
+  expect gist(tab)[..2] == ["30 cm", "Above the water, but only just"]
+
+  tab.click("Divide them")
+  expect message_lines(tab).has("Helpers: 15 filling, 9 carrying, 6 laying")
+  expect protected_to(tab) == "40 cm"
+
+  record(tab, 2, "2")
+  expect levels_and_bags(tab) == ["20 cm", "40 cm", "420", "180"]
+}
