@@ -110,8 +110,6 @@ pub proof fn counts_any_record(barrier: Barrier, stretch: Stretch) {
 
   if not stretch.laid.is_empty() {
     spec course = barrier.first_course(stretch)
-    prove 0 <= course < barriers.most_courses
-    prove barrier.bags_along(stretch, course) > 0 and barrier.laid_across(stretch, course) > 0
     prove barrier.bags_laid(stretch, course) > 0
     prove Tally.laid(barrier).by_course[course] > 0
   }
