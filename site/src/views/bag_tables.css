@@ -40,12 +40,16 @@
      cells' rule names both classes, so that it outranks the sizes and the centering above. */
   .crowded :global(:is(table, tbody)) { display: block }
   .crowded :global(thead) { display: none }
-  .crowded :global(tr) { display: grid; grid-template-columns: var(--folded-widths); padding-block: 0.3rem; border-block-end: 1px solid var(--border) }
+  .crowded :global(tr) { display: grid; grid-template-columns: var(--slots); padding-block: 0.3rem; border-block-end: 1px solid var(--border) }
   .counts.crowded :global(td) { padding-block: 0.15rem; border: 0; font-size: 0.9rem; text-align: start }
   .crowded :global(td::before) { content: attr(data-label); display: block; color: var(--muted-foreground); font-size: 0.72rem; font-weight: 400 }
 
-  /* Any other cell takes the next slot. These fill the middle of a line, fill the rest of one, and
-     begin in a line's second slot. */
+  .slots-three { --slots: 1.3fr 1.3fr 0.7fr }
+  .slots-four { --slots: 1fr 1.2fr 0.8fr 1fr }
+  .slots-four_wide_first { --slots: 1.6fr 0.8fr 0.8fr 1fr }
+
+  /* A cell takes the next slot, except these. They fill the middle of a line, fill the rest of one,
+     and begin in a line's second slot. */
   .crowded :global(td.place) { grid-column: 2 / -2 }
   .crowded :global(td.to-add) { grid-column: 2 / -1 }
   .crowded :global(td.laid) { grid-column: 2 }

@@ -51,6 +51,9 @@ const blank = "–"
 // How closely a table's cells are set.
 type Spacing = roomy | close | tight
 
+// The slots in each line of a folded row. bag_tables.css has their widths.
+type Slots = three | four | four_wide_first
+
 live has_record = state.given.has_record()
 live has_spares = state.given.has_spares()
 
@@ -70,7 +73,7 @@ pub view ByStretch() {
     class="by-stretch"
     title={:by_stretch}
     table={@table}
-    folded_widths="1fr 1.2fr 0.8fr 1fr"
+    slots={:four}
     laid={state.current_plan.laid.by_stretch}
     to_lay={state.current_plan.to_lay.by_stretch}
     sacks={state.with_spares.by_stretch}
@@ -97,7 +100,7 @@ pub view ByCourse() {
     class="by-course"
     title={:by_course}
     table={@table}
-    folded_widths={course_widths(@has_record, @has_spares)}
+    slots={course_slots(@has_record, @has_spares)}
     laid={state.current_plan.laid.by_course}
     to_lay={state.current_plan.to_lay.by_course}
     sacks={state.with_spares.by_course}
@@ -108,17 +111,17 @@ pub view ByCourse() {
 }
 
 // A fourth slot keeps the spares on the same line as the bags that they're for.
-table course_widths(with_record: Bool, with_spares: Bool) -> Literal {
-  _     | false => "1.3fr 1.3fr 0.7fr"
-  false | true  => "1fr 1.2fr 0.8fr 1fr"
-  true  | true  => "1.6fr 0.8fr 0.8fr 1fr"
+table course_slots(with_record: Bool, with_spares: Bool) -> Slots {
+  _     | false => :three
+  false | true  => :four
+  true  | true  => :four_wide_first
 }
 
-// A table, with its totals under it. If its rows fold, each line has slots of `folded_widths`.
+// A table, with its totals under it.
 view CountsPanel<Row: fields.Fields + Owned + Copy>(
   title: Say,
   table: data_table.table<Row>,
-  folded_widths: Literal,
+  slots: Slots,
   laid: [Int],
   to_lay: [Int],
   sacks: [Int],
@@ -136,9 +139,8 @@ view CountsPanel<Row: fields.Fields + Owned + Copy>(
       label={say(title)}
       empty={empty}
       cards={false}
-      class="counts {spacing.name}"
+      class="counts {spacing.name} slots-{slots.name}"
       class.crowded={is_crowded}
-      style.--folded-widths={folded_widths}
     >
       // data_table's own header leaves out the column's class.
       view header(_, shown) {
